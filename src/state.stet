@@ -1,0 +1,28 @@
+// The stored data, and the rules that every change to it has to follow.
+import server/saved_state { Tx }
+import server/store
+import ./points { PointsTable }
+
+pub type State {
+  // By version, from 1. Old ones are kept, to show a mill how a flaw was scored.
+  pub points_tables: store.Table<Int, PointsTable> = store.Table(),
+}
+
+pub State is store.Tables
+
+pub const database = saved_state.Database<State>.new()
+
+// The version of the points table that's in force, or 0 if the clerk hasn't entered one.
+pub fn State.points_version(self) -> Int { @points_tables.size() }
+
+pub State is saved_state.Stored {
+  keeps_members = true
+
+  fn rules(before: State, after: State, edit tx: Tx) {
+    // A new table won't compile until it's listed here.
+    State { points_tables } = after
+
+    tables_kept = points_tables.all_old_rows(before.points_tables, _ => false)
+    tx.guard_rule("a points table never changes", tables_kept)
+  }
+}
