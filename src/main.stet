@@ -11,11 +11,13 @@ import server/saved_state
 import ./access { Role }
 import ./routes/accounts
 import ./routes/points_table
+import ./routes/rolls
 import ./state { database }
 
 fn add_routes(edit router: http.Router<Text>) {
   accounts.add_routes(edit router)
   points_table.add_routes(edit router)
+  rolls.add_routes(edit router)
   router.health("/healthz", () => true)
 }
 

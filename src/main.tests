@@ -27,6 +27,31 @@ const four_points = """
   ]}
   """
 
+const lawn_ticket =
+  `{"mill":"Indus","fabric":"LAWN","length_cm":10000,"width_cm":100,"max_points_per_100_m2":20}`
+
+fn add_roll(clerk: TestClient, id: Str) -> Reply {
+  clerk.post("/rolls", "\{\"id\":\"{id}\",\"ticket\":{lawn_ticket}}")
+}
+
+// Enters a points table and the roll R1, and returns a clerk and an inspector.
+fn open_shop() -> (TestClient, TestClient) {
+  clerk = hire("sana", :clerk)
+  expect clerk.put("/points-table", four_points).status() == 200
+  expect add_roll(clerk, "R1").status() == 201
+  (clerk, hire("bilal", :inspector))
+}
+
+fn report(from_cm: Int, to_cm: Int, flaws: Str = "", shade: Str = "A") -> Text {
+  """
+    \{"from_cm":{from_cm},"to_cm":{to_cm},"width_cm":100,"shade":"{shade}","flaws":[{flaws}]}
+    """
+}
+
+fn flaw(kind: Str, from_cm: Int, to_cm: Int) -> Text {
+  json.object().put("kind", kind).put("from_cm", from_cm).put("to_cm", to_cm).finish()
+}
+
 test "every version of the points table survives a crash" {
   with_server(() => {
     owner = log_in("omar")
@@ -72,5 +97,49 @@ test "a new password ends the old one and its sessions" {
     expect inspector.post("/password", change).status() == 200
     expect inspector.get("/points-table").status() == 401
     expect anonymous().post("/login", "name=bilal&password=bilal+password", :form).status() == 401
+  })
+}
+
+test "a flaw keeps the points that it was given when it was reported" {
+  with_server(() => {
+    (clerk, inspector) = open_shop()
+    expect inspector.post("/rolls/R1/reports", report(0, 500, flaw("HOLE", 10, 12))).status() == 200
+    expect clerk.put("/points-table", `{"bands":[{"kind":"HOLE","points":9}]}`).status() == 200
+    _ = inspector.post("/rolls/R1/reports", report(500, 900, flaw("HOLE", 600, 602)))
+
+    roll = clerk.get("/rolls/R1")
+    expect roll.int_at("measured_cm") == 900 and roll.text_at("stretches.1.seen.by") == "bilal"
+    expect roll.int_at("flaws.0.points") == 4 and roll.int_at("flaws.0.table_version") == 1
+    expect roll.int_at("flaws.1.points") == 9 and roll.int_at("flaws.1.table_version") == 2
+  })
+}
+
+test "a report that can't be scored leaves its cloth uninspected" {
+  with_server(() => {
+    (_, inspector) = open_shop()
+    for (body, status) in [
+      (report(0, 500, flaw("STAIN", 10, 12)), 409),
+      (report(0, 500, flaw("HOLE", 499, 501)), 409),
+      (report(0, 500, flaw("HOLE", 10, 10)), 400),
+      (report(0, 500, shade: "a"), 400),
+      (report(0, 500).replace("500", "500.5"), 400),
+      (report(0, 0), 400),
+    ] {
+      expect inspector.post("/rolls/R1/reports", body).status() == status
+    }
+
+    expect inspector.get("/rolls/R1").int_at("measured_cm") == 0
+  })
+}
+
+test "only a clerk enters a roll, once, and rolls are listed in pages" {
+  with_server(() => {
+    (clerk, inspector) = open_shop()
+    expect add_roll(inspector, "R2").status() == 403
+    expect add_roll(clerk, "R1").text_at("error") == "id_taken"
+    expect inspector.post("/rolls/R2/reports", report(0, 500)).status() == 404
+    expect add_roll(clerk, "R2").status() == 201
+    next = clerk.get("/rolls?limit=1").text_at("next")
+    expect clerk.get("/rolls?from={next}").text_at("items.0.id") == "R2"
   })
 }

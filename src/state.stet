@@ -1,11 +1,16 @@
 // The stored data, and the rules that every change to it has to follow.
 import server/saved_state { Tx }
 import server/store
+import ./cloth { Sighting }
 import ./points { PointsTable }
+import ./refusal { Refusal }
+import ./roll { Roll }
+import ./units { Stamp }
 
 pub type State {
   // By version, from 1. Old ones are kept, to show a mill how a flaw was scored.
   pub points_tables: store.Table<Int, PointsTable> = store.Table(),
+  pub rolls: store.Table<Text, Roll> = store.Table(),
 }
 
 pub State is store.Tables
@@ -15,12 +20,19 @@ pub const database = saved_state.Database<State>.new()
 // The version of the points table that's in force, or 0 if the clerk hasn't entered one.
 pub fn State.points_version(self) -> Int { @points_tables.size() }
 
+// Scores a sighting by the points table that's in force, and adds it to the roll.
+pub fn State.add_sighting(self, edit roll: Roll, sighting: Sighting, seen: Stamp) {
+  version = @points_version()
+  scores = @points_tables.get(version) else fail Refusal.not_in_points_table
+  for flaw in sighting.score(scores, version, seen) { roll.add_flaw(flaw) }
+}
+
 pub State is saved_state.Stored {
   keeps_members = true
 
   fn rules(before: State, after: State, edit tx: Tx) {
     // A new table won't compile until it's listed here.
-    State { points_tables } = after
+    State { points_tables, rolls: _ } = after
 
     tables_kept = points_tables.all_old_rows(before.points_tables, _ => false)
     tx.guard_rule("a points table never changes", tables_kept)
