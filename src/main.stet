@@ -10,6 +10,7 @@ import server/members
 import server/saved_state
 import ./access { Role }
 import ./routes/accounts
+import ./routes/orders
 import ./routes/points_table
 import ./routes/rolls
 import ./state { database }
@@ -17,6 +18,7 @@ import ./state { database }
 fn add_routes(edit router: http.Router<Text>) {
   accounts.add_routes(edit router)
   points_table.add_routes(edit router)
+  orders.add_routes(edit router)
   rolls.add_routes(edit router)
   router.health("/healthz", () => true)
 }

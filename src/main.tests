@@ -34,6 +34,16 @@ fn add_roll(clerk: TestClient, id: Str) -> Reply {
   clerk.post("/rolls", "\{\"id\":\"{id}\",\"ticket\":{lawn_ticket}}")
 }
 
+// Two pieces of 10 meters in one shade, each of which may have 2 points.
+const usual_terms = """
+  \{"buyer": "Noor & Sons", "fabric": "LAWN", "pieces": 2, "piece_cm": 1000, "min_width_cm": 100,
+    "max_points_per_100_m2": 20, "one_shade": true}
+  """
+
+fn add_order(clerk: TestClient, id: Str, terms: Str = usual_terms) -> Reply {
+  clerk.post("/orders", "\{\"id\":\"{id}\",\"terms\":{terms}}")
+}
+
 // Enters a points table and the roll R1, and returns a clerk and an inspector.
 fn open_shop() -> (TestClient, TestClient) {
   clerk = hire("sana", :clerk)
@@ -141,5 +151,26 @@ test "only a clerk enters a roll, once, and rolls are listed in pages" {
     expect add_roll(clerk, "R2").status() == 201
     next = clerk.get("/rolls?limit=1").text_at("next")
     expect clerk.get("/rolls?from={next}").text_at("items.0.id") == "R2"
+  })
+}
+
+test "only a clerk places and closes an order" {
+  with_server(() => {
+    (clerk, inspector) = open_shop()
+    expect add_order(inspector, "O1").status() == 403
+    expect add_order(clerk, "O1").text_at("status") == "open"
+    expect add_order(clerk, "O1").text_at("error") == "id_taken"
+    expect inspector.post("/orders/O1/close", "").status() == 403
+    expect clerk.post("/orders/O1/close", "").status() == 200
+    expect inspector.get("/orders").text_at("items.0.status") == "closed"
+  })
+}
+
+test "terms that contradict themselves are refused" {
+  with_server(() => {
+    owner = log_in("omar")
+    for ending in [`false, "shade": "A"`, `true, "short_pieces": {"count": 1, "min_cm": 1000}`] {
+      expect add_order(owner, "O1", usual_terms.replace("true", ending)).status() == 400
+    }
   })
 }

@@ -1,5 +1,6 @@
 // Short ways to build the values that tests need.
 import ./cloth { Flaw, Stretch }
+import ./order { Order, Terms }
 import ./points { Points }
 import ./roll { Roll, Ticket }
 import ./units { Code, Length, Position, Span, Stamp, Width }
@@ -51,3 +52,18 @@ pub fn ended(stretches: [Stretch], flaws: [Flaw] = []) -> Roll {
   roll.end(roll.measured_cm)
   roll
 }
+
+// A buyer who takes no flaws and no short pieces, in any shades.
+pub fn strict(pieces: Int, piece_cm: Length) -> Terms {
+  Terms {
+    buyer: "Noor",
+    fabric: "LAWN",
+    pieces,
+    piece_cm,
+    min_width_cm: 100,
+    max_points_per_100_m2: 0,
+    one_shade: false,
+  }
+}
+
+pub fn placed(terms: Terms) -> Order { Order(terms, Moment.epoch()) }
