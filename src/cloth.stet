@@ -36,3 +36,71 @@ pub fn Sighting.score(self, scores: PointsTable, table_version: Int, seen: Stamp
 
   flaws
 }
+
+// What a length of cloth in one shade is like: its narrowest width, the points of all the flaws
+// that it touches, and the points of the worst.
+pub data Grade { shade: Code, width_cm: Width, points: Size, worst_flaw: Points }
+
+// A flaw that a cut goes through counts in full on both sides.
+pub spec fn points_in(flaws: [Flaw], span: Span) -> Int {
+  flaws.sum(flaw => if flaw.span.overlaps(span) { flaw.points } else { 0 })
+}
+
+// The cloth in `span` is no worse than this grade says.
+pub spec fn Grade.describes(self, stretches: [Stretch], flaws: [Flaw], span: Span) -> Bool {
+  @points == points_in(flaws, span)
+    and (every flaw in flaws {
+      if flaw.span.overlaps(span) { flaw.points <= @worst_flaw }
+    })
+    and every stretch in stretches {
+      if stretch.span.overlaps(span) { stretch.shade == @shade and stretch.width_cm >= @width_cm }
+    }
+}
+
+// Returns none if the shade changes in `span`, which has to have been inspected.
+pub fn grade(stretches: [Stretch], flaws: [Flaw], span: Span) -> Grade? {
+  claim if result is some(found) { found.describes(stretches, flaws, span) }
+
+  inside = stretches.filter(stretch => stretch.span.overlaps(span))
+  narrowest = inside.min_by(stretch => stretch.width_cm) else panic("the span was inspected")
+  if inside.any(stretch => stretch.shade != narrowest.shade) { return none }
+
+  var points: Size = 0, worst_flaw: Points = 0
+  for flaw in flaws {
+    if not flaw.span.overlaps(span) { continue }
+    points += flaw.points
+    worst_flaw = max(worst_flaw, flaw.points)
+  }
+
+  Grade { shade: narrowest.shade, width_cm: narrowest.width_cm, points, worst_flaw }
+}
+
+pub const cm2_per_100_m2 = 1_000_000
+
+// The poorest cloth that a buyer takes.
+pub data Tolerance {
+  min_width_cm: Width,
+  max_points_per_100_m2: PointsRate,
+  max_flaw_points: Points,
+}
+
+pub spec fn Tolerance.accepts(self, found: Grade, length_cm: Int) -> Bool {
+  found.width_cm >= @min_width_cm
+    and found.worst_flaw <= @max_flaw_points
+    and found.points * 100 * 100 * 100 <= @max_points_per_100_m2 * length_cm * found.width_cm
+}
+
+// The most points that a rate allows in this much cloth. It's rounded down, in the buyer's favor.
+pub fn allowed_points(rate: PointsRate, area_cm2: Int) -> Int { rate * area_cm2 / cm2_per_100_m2 }
+
+pub fn Tolerance.refusal(self, found: Grade, length_cm: Length) -> Refusal? {
+  claim (result is none) == @accepts(found, length_cm)
+
+  if found.width_cm < @min_width_cm { return :too_narrow }
+  if found.worst_flaw > @max_flaw_points { return :flaw_too_serious }
+  if found.points > allowed_points(@max_points_per_100_m2, length_cm * found.width_cm) {
+    return :too_many_points
+  }
+
+  none
+}

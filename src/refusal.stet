@@ -9,6 +9,11 @@ pub table Refusal     | message: Literal {
   not_inspected       | "Some of that cloth hasn't been inspected."
   inspected_farther   | "The roll has been inspected past that position."
   already_cut         | "Some of that cloth has been cut off the roll."
+  not_at_loose_end    | "A cut has to start where the last one ended."
+  mixed_shades        | "The shade changes within that piece."
+  too_narrow          | "That piece is narrower than the buyer accepts."
+  flaw_too_serious    | "That piece has a flaw with more points than the buyer accepts."
+  too_many_points     | "That piece is over the buyer's flaw allowance."
   roll_is_full        | "A roll can have 2,000 reports, 2,000 flaws and 2,000 cuts."
 }
 

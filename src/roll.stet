@@ -1,8 +1,8 @@
-// One roll: what the mill says of it, and what the inspector has seen.
+// One roll: what the mill says of it, what the inspector has seen, and what has been cut off it.
 import server/store
-import ./cloth { Flaw, PointsRate, Stretch }
+import ./cloth { Flaw, Grade, PointsRate, Stretch, Tolerance }
 import ./refusal { Refusal }
-import ./units { Code, Length, Name, Position, Span, Width }
+import ./units { Code, Length, Name, Position, Span, Stamp, Width }
 
 // The most stretches, flaws or cuts on one roll. Each change saves the whole roll.
 pub const max_records = 2_000
@@ -17,16 +17,38 @@ pub data Ticket {
   max_points_per_100_m2: PointsRate,
 }
 
+// A piece keeps its buyer's tolerance, so that a roll can vouch for its pieces by itself.
+pub data Piece { order_id: Text, tolerance: Tolerance, grade: Grade }
+
+// Cloth that has left the roll. It's waste unless it has a piece.
+pub data Cut { span: Span, piece: Piece?, made: Stamp }
+
+// Cloth is cut from the roll's loose end, which is at `cut_cm`.
 pub type Roll {
   pub readonly ticket: Ticket,
   pub readonly stretches: List<Stretch> = [],
   pub readonly flaws: List<Flaw> = [],
+  pub readonly cuts: List<Cut> = [],
+  pub readonly cut_cm: Position = 0,
   pub readonly measured_cm: Position = 0,
   pub readonly has_ended: Bool = false,
 }
   // The inspector's reports cover the measured roll, with no gap and no overlap.
   claim runs_to(@stretches.map(stretch => stretch.span), @measured_cm)
   claim every flaw in @flaws { flaw.span.to_cm <= @measured_cm }
+
+  // No cloth is cut twice, or before it's inspected.
+  claim runs_to(@cuts.map(cut => cut.span), @cut_cm)
+  claim @cut_cm <= @measured_cm and every cut in @cuts { cut.span.to_cm <= @cut_cm }
+  claim @cuts.sum(cut => cut.span.to_cm - cut.span.from_cm) == @cut_cm
+
+  // Each piece is as good as its label says, and good enough for its buyer.
+  claim every cut in @cuts {
+    if cut.piece is some(piece) {
+      piece.grade.describes(@stretches, @flaws, cut.span)
+        and piece.tolerance.accepts(piece.grade, cut.span.to_cm - cut.span.from_cm)
+    }
+  }
 
 pub Roll is store.Row
 
@@ -52,6 +74,7 @@ pub fn Roll.inspect(edit self, take stretch: Stretch) {
 
 pub fn Roll.add_flaw(edit self, take flaw: Flaw) {
   if flaw.span.to_cm > @measured_cm { fail Refusal.not_inspected }
+  if flaw.span.from_cm < @cut_cm { fail Refusal.already_cut }
   if @flaws.size >= max_records { fail Refusal.roll_is_full }
   @flaws.push(flaw)
 }
@@ -61,4 +84,51 @@ pub fn Roll.end(edit self, at_cm: Position) {
   if at_cm > @measured_cm { fail Refusal.not_inspected }
   if at_cm < @measured_cm { fail Refusal.inspected_farther }
   @has_ended = true
+}
+
+fn Roll.check_cut(self, span: Span) {
+  if span.from_cm < @cut_cm { fail Refusal.already_cut }
+  if span.from_cm > @cut_cm { fail Refusal.not_at_loose_end }
+  if span.to_cm > @measured_cm { fail Refusal.not_inspected }
+  if @cuts.size >= max_records { fail Refusal.roll_is_full }
+}
+
+pub fn Roll.cut_piece(
+  edit self,
+  span: Span,
+  order_id: Str,
+  tolerance: Tolerance,
+  made: Stamp,
+) -> Grade {
+  @check_cut(span)
+  grade = cloth.grade(@stretches, @flaws, span) else fail Refusal.mixed_shades
+  if tolerance.refusal(grade, span.length()) is some(refused) { fail refused }
+  @cuts.push(Cut { span, piece: Piece { order_id, tolerance, grade }, made })
+  @cut_cm = span.to_cm
+  grade
+}
+
+pub fn Roll.remove(edit self, span: Span, made: Stamp) {
+  @check_cut(span)
+  @cuts.push(Cut { span, piece: none, made })
+  @cut_cm = span.to_cm
+}
+
+pub data Balance { measured_cm: Int, pieces_cm: Int, waste_cm: Int, remainder_cm: Int }
+
+pub fn Roll.balance(self) -> Balance {
+  claim result.pieces_cm + result.waste_cm + result.remainder_cm == result.measured_cm
+  claim result.measured_cm == @measured_cm
+  claim result.pieces_cm == @cuts.sum(cut => if cut.piece is none { 0 } else { cut.span.length() })
+  claim result.waste_cm == @cuts.sum(cut => if cut.piece is none { cut.span.length() } else { 0 })
+  claim result.remainder_cm >= 0
+
+  var pieces_cm = 0, waste_cm = 0
+  for done, cut in @cuts {
+    invariant pieces_cm + waste_cm == @cuts[..done].sum(made => made.span.to_cm - made.span.from_cm)
+
+    if cut.piece is none { waste_cm += cut.span.length() } else { pieces_cm += cut.span.length() }
+  }
+
+  Balance { measured_cm: @measured_cm, pieces_cm, waste_cm, remainder_cm: @measured_cm - @cut_cm }
 }
