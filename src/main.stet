@@ -10,6 +10,7 @@ import server/members
 import server/saved_state
 import ./access { Role }
 import ./routes/accounts
+import ./routes/cuts
 import ./routes/orders
 import ./routes/points_table
 import ./routes/rolls
@@ -20,6 +21,7 @@ fn add_routes(edit router: http.Router<Text>) {
   points_table.add_routes(edit router)
   orders.add_routes(edit router)
   rolls.add_routes(edit router)
+  cuts.add_routes(edit router)
   router.health("/healthz", () => true)
 }
 

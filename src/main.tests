@@ -1,5 +1,6 @@
 // These tests run the real server on a simulated network, disk and clock.
 import json
+import tasks
 import server/scenarios { Reply, TestClient, anonymous, as_user, kill, start }
 
 with scenarios
@@ -60,6 +61,10 @@ fn report(from_cm: Int, to_cm: Int, flaws: Str = "", shade: Str = "A") -> Text {
 
 fn flaw(kind: Str, from_cm: Int, to_cm: Int) -> Text {
   json.object().put("kind", kind).put("from_cm", from_cm).put("to_cm", to_cm).finish()
+}
+
+fn piece(order: Str, from_cm: Int, to_cm: Int) -> Text {
+  json.object().put("order", order).put("from_cm", from_cm).put("to_cm", to_cm).finish()
 }
 
 test "every version of the points table survives a crash" {
@@ -172,5 +177,55 @@ test "terms that contradict themselves are refused" {
     for ending in [`false, "shade": "A"`, `true, "short_pieces": {"count": 1, "min_cm": 1000}`] {
       expect add_order(owner, "O1", usual_terms.replace("true", ending)).status() == 400
     }
+  })
+}
+
+test "of two inspectors who start one order in different shades at once, only one succeeds" {
+  with_server(() => {
+    (clerk, inspector) = open_shop()
+    _ = add_order(clerk, "O1")
+    _ = add_roll(clerk, "R2")
+    _ = inspector.post("/rolls/R1/reports", report(0, 1_000))
+    _ = inspector.post("/rolls/R2/reports", report(0, 1_000, shade: "B"))
+    replies = simulate(only: [], () => tasks.map_index(2, i => {
+      inspector.post("/rolls/R{i + 1}/pieces", piece("O1", 0, 1_000))
+    }))
+
+    expect replies.count(reply => reply.status() == 201) == 1
+    expect replies.any(reply => reply.contains("wrong_shade"))
+    expect clerk.get("/rolls/R1").int_at("pieces_cm") + clerk.get("/rolls/R2").int_at("pieces_cm")
+      == 1_000
+  })
+}
+
+test "cloth that two orders want at once is cut for only one" {
+  with_server(() => {
+    (clerk, inspector) = open_shop()
+    for id in ["O0", "O1"] { _ = add_order(clerk, id) }
+    _ = inspector.post("/rolls/R1/reports", report(0, 2_000))
+    statuses = simulate(only: [], () => tasks.map_index(2, i => {
+      inspector.post("/rolls/R1/pieces", piece("O{i}", 0, 1_000)).status()
+    }))
+
+    expect statuses.has(201) and statuses.has(409)
+  })
+}
+
+test "whatever fails, a cut is in both its roll and its order or in neither, and is made once" {
+  with_server(() => {
+    (clerk, inspector) = open_shop()
+    _ = add_order(clerk, "O1")
+    _ = inspector.post("/rolls/R1/reports", report(0, 2_500))
+    retrying = inspector.with_header("idempotency-key", "cut-1")
+    reply = simulate(() => retrying.post("/rolls/R1/pieces", piece("O1", 0, 1_000)))
+
+    saved_cm = clerk.get("/rolls/R1").int_at("pieces_cm")
+    expect clerk.get("/orders/O1").int_at("supplied_cm") == saved_cm
+    if reply.end is :status(201) { expect saved_cm == 1_000 }
+
+    expect retrying.post("/rolls/R1/pieces", piece("O1", 0, 1_000)).status() == 201
+    roll = inspector.post("/rolls/R1/waste", `{"from_cm":1000,"to_cm":1100}`)
+    expect roll.int_at("pieces_cm") == 1_000 and roll.int_at("waste_cm") == 100
+    expect roll.int_at("remainder_cm") == 1_400 and roll.int_at("measured_cm") == 2_500
   })
 }

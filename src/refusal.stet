@@ -14,6 +14,10 @@ pub table Refusal     | message: Literal {
   too_narrow          | "That piece is narrower than the buyer accepts."
   flaw_too_serious    | "That piece has a flaw with more points than the buyer accepts."
   too_many_points     | "That piece is over the buyer's flaw allowance."
+  order_not_open      | "That order is filled or closed."
+  wrong_fabric        | "That order is for another fabric."
+  wrong_length        | "That order doesn't take a piece of that length."
+  wrong_shade         | "That order needs another shade group."
   roll_is_full        | "A roll can have 2,000 reports, 2,000 flaws and 2,000 cuts."
 }
 

@@ -43,6 +43,7 @@ pub type Roll {
   claim @cuts.sum(cut => cut.span.to_cm - cut.span.from_cm) == @cut_cm
 
   // Each piece is as good as its label says, and good enough for its buyer.
+  // allow(slow-guard): max_records bounds all three lists.
   claim every cut in @cuts {
     if cut.piece is some(piece) {
       piece.grade.describes(@stretches, @flaws, cut.span)

@@ -17,10 +17,26 @@ pub fn add_routes(edit router: http.Router<Text>) {
   router.write("POST /orders/:id/close", close)
 }
 
-data OrderView is Json { id: Text, terms: Terms, placed_at: Moment, status: Status }
+data OrderView is Json {
+  id: Text,
+  terms: Terms,
+  placed_at: Moment,
+  status: Status,
+  pieces_cut: Int,
+  supplied_cm: Int,
+  shade: Code?,
+}
 
 fn view(id: Str, order: Order) -> OrderView {
-  OrderView { id, terms: order.terms, placed_at: order.placed_at, status: order.status() }
+  OrderView {
+    id,
+    terms: order.terms,
+    placed_at: order.placed_at,
+    status: order.status(),
+    pieces_cut: order.supplied.size,
+    supplied_cm: order.supplied.sum(piece => piece.length_cm),
+    shade: order.required_shade(),
+  }
 }
 
 data NewOrder is Json { id: Code, terms: Terms }

@@ -7,7 +7,7 @@ import server/verbs { Verbs }
 import /src/access { Clerk }
 import /src/cloth { Flaw, Sighting, Stretch }
 import /src/refusal { Refusal }
-import /src/roll { Roll, Ticket }
+import /src/roll { Balance, Cut, Roll, Ticket }
 import /src/state { database, State }
 import /src/units { Code, Position, Span, Stamp, Width }
 import ./paging { Page, Paging }
@@ -20,14 +20,19 @@ pub fn add_routes(edit router: http.Router<Text>) {
   router.write("POST /rolls/:id/end", end)
 }
 
-data Summary is Json { id: Text, ticket: Ticket, has_ended: Bool, measured_cm: Int }
+pub data Summary is Json { id: Text, ticket: Ticket, has_ended: Bool, balance: Flat<Balance> }
 
-fn summary(id: Str, roll: Roll) -> Summary {
-  Summary { id, ticket: roll.ticket, has_ended: roll.has_ended, measured_cm: roll.measured_cm }
+pub fn summary(id: Str, roll: Roll) -> Summary {
+  Summary {
+    id,
+    ticket: roll.ticket,
+    has_ended: roll.has_ended,
+    balance: Flat { value: roll.balance() },
+  }
 }
 
 // Edits one roll in a transaction, and replies with its summary.
-fn change_roll(
+pub fn change_roll(
   caller: SignedIn<Text>,
   request: Request,
   id: Str,
@@ -60,7 +65,12 @@ fn list(_: SignedIn<Text>, request: Request, wanted: Paging) -> Page<Summary> {
   })
 }
 
-data Details is Json { summary: Flat<Summary>, stretches: List<Stretch>, flaws: List<Flaw> }
+data Details is Json {
+  summary: Flat<Summary>,
+  stretches: List<Stretch>,
+  flaws: List<Flaw>,
+  cuts: List<Cut>,
+}
 
 fn show(_: SignedIn<Text>, request: Request, id: Str) -> Details {
   database.read(request, state => {
@@ -69,6 +79,7 @@ fn show(_: SignedIn<Text>, request: Request, id: Str) -> Details {
       summary: Flat { value: summary(id, roll) },
       stretches: roll.stretches,
       flaws: roll.flaws,
+      cuts: roll.cuts,
     }
   })
 }

@@ -1,0 +1,46 @@
+// The routes that record what the inspector cuts off a roll.
+import error
+import format { Flat }
+import json { Json }
+import server/http { Created, Reply, Request, Response, SignedIn }
+import server/verbs { Verbs }
+import /src/access
+import /src/cutting
+import /src/state { database }
+import /src/units { Code, Span }
+import ./rolls
+
+pub fn add_routes(edit router: http.Router<Text>) {
+  router.write("POST /rolls/:id/pieces", cut_piece)
+  router.write("POST /rolls/:id/waste", remove)
+}
+
+data NewPiece is Json { order: Code, span: Flat<Span> }
+
+fn cut_piece(caller: SignedIn<Text>, request: Request, id: Str, new: NewPiece) -> Response {
+  database.write(request, caller, (state, tx) => {
+    uncut = error.found(state.rolls.get(id))
+    wanted = error.found(state.orders.get(new.order))
+    (roll, order) = cutting.cut_for_order(
+      id,
+      uncut,
+      new.order,
+      wanted,
+      new.span.value,
+      access.stamp(tx),
+    ) catch refused {
+      fail refused.to_error()
+    }
+
+    response = Created(rolls.summary(id, roll)).respond()
+    state.rolls.put(id, roll)
+    state.orders.put(new.order, order)
+    response
+  })
+}
+
+data Waste is Json { span: Flat<Span> }
+
+fn remove(caller: SignedIn<Text>, request: Request, id: Str, waste: Waste) -> Response {
+  rolls.change_roll(caller, request, id, (roll, _, made) => roll.remove(waste.span.value, made))
+}
