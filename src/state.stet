@@ -2,10 +2,10 @@
 import server/saved_state { Tx }
 import server/store
 import ./cloth { Sighting }
-import ./order { Order }
+import ./order { Order, Supply }
 import ./points { PointsTable }
 import ./refusal { Refusal }
-import ./roll { Roll }
+import ./roll { Cut, Roll }
 import ./units { Stamp }
 
 pub type State {
@@ -40,15 +40,50 @@ pub fn State.add_sighting(self, edit roll: Roll, sighting: Sighting, seen: Stamp
   for flaw in sighting.score(scores, version, seen) { roll.add_flaw(flaw) }
 }
 
+// Whether a cut is waste, or a piece that its order has on record, under that order's tolerance.
+fn State.is_in_its_order(self, roll_id: Str, cut_number: Int, cut: Cut) -> Bool {
+  piece = cut.piece else return true
+  order = @orders.get(piece.order_id) else return false
+  supply = Supply { roll_id, cut_number, length_cm: cut.span.length(), shade: piece.grade.shade }
+  piece.tolerance == order.terms.tolerance() and order.supplied.has(supply)
+}
+
 pub State is saved_state.Stored {
   keeps_members = true
 
   fn rules(before: State, after: State, edit tx: Tx) {
     // A new table won't compile until it's listed here.
-    State { points_tables, rolls: _, orders } = after
+    State { points_tables, rolls, orders } = after
 
     tables_kept = points_tables.all_old_rows(before.points_tables, _ => false)
     tx.guard_rule("a points table never changes", tables_kept)
+
+    cuts_kept = rolls.all_changes(before.rolls, (_, old_roll, new_roll) => {
+      was = old_roll else return true
+      new_roll is some(roll) and roll.cuts.first_items(was.cuts.size) == was.cuts
+    })
+
+    keeps_cuts = tx.keeps_rule("a cut is never lost or changed", cuts_kept)
+    proved require keeps_cuts
+
+    orders_kept = orders.all_changes(before.orders, (_, old_order, new_order) => {
+      was = old_order else return true
+      new_order is some(order)
+        and order.terms == was.terms
+        and order.supplied.first_items(was.supplied.size) == was.supplied
+    })
+
+    keeps_orders = tx.keeps_rule("an order keeps its terms and its pieces", orders_kept)
+    proved require keeps_orders
+
+    pieces_supplied = rolls.all_changes(before.rolls, (id, old_roll, new_roll) => {
+      roll = new_roll else return true
+      every at in (old_roll?.cuts.size else 0)..roll.cuts.size {
+        after.is_in_its_order(id, at + 1, roll.cuts[at])
+      }
+    })
+
+    tx.guard_rule("each piece is in its order", pieces_supplied)
 
     within_quota = orders.all_new_values(
       before.orders,

@@ -1,12 +1,34 @@
 // These tests break each rule in `State.rules` on purpose. The routes never do, so nothing else
 // would notice if a rule were weakened or removed.
+import ./cutting
+import ./order { Terms }
 import ./points { Band }
-import ./samples { placed, strict }
+import ./samples { inspected, placed, span, stamp, stretch, strict }
 
 fn sample_state() -> State {
   var state = State {}
   state.points_tables.insert(1, PointsTable { bands: [Band { kind: "HOLE", points: 4 }] })
+  state.rolls.insert("R1", inspected([stretch(0, 900)]))
+  state.orders.insert("O1", placed(strict(3, 100)))
+  state.cut_next(:both)
   state
+}
+
+type Saved = both | roll_only
+
+fn State.cut_next(edit self, saved: Saved) {
+  uncut = @rolls.get("R1") else panic("the sample has it")
+  wanted = @orders.get("O1") else panic("the sample has it")
+  (roll, order) = cutting.cut_for_order(
+    "R1",
+    uncut,
+    "O1",
+    wanted,
+    span(uncut.cut_cm, uncut.cut_cm + 100),
+    stamp(),
+  )
+  @rolls.put("R1", roll)
+  if saved is :both { @orders.put("O1", order) }
 }
 
 fn is_allowed(make_edit: fn(edit State)) -> Bool {
@@ -24,11 +46,38 @@ test "a points table never changes" {
 }
 
 test "a fabric has at most 200 open orders" {
-  order = placed(order.Terms { ..strict(1, 100), fabric: "SILK" })
+  order = placed(Terms { ..strict(1, 100), fabric: "SILK" })
   expect is_allowed(state => for i in 0..200 { state.orders.put("{i}", order) })
   expect not is_allowed(state => for i in 0..201 { state.orders.put("{i}", order) })
 
   var closed = copy order
   closed.close()
   expect is_allowed(state => for i in 0..201 { state.orders.put("{i}", closed) })
+}
+
+test "a cut is never lost or changed" {
+  var scrapped = inspected([stretch(0, 900)])
+  scrapped.remove(span(0, 100), stamp())
+  expect not is_allowed(state => state.rolls.put("R1", scrapped))
+  expect not is_allowed(state => state.rolls.put("R1", inspected([stretch(0, 900)])))
+  expect not is_allowed(state => state.rolls.remove("R1"))
+}
+
+test "an order keeps its terms and its pieces" {
+  expect not is_allowed(state => state.orders.put("O1", placed(strict(3, 100))))
+  expect not is_allowed(state => state.orders.remove("O1"))
+  (_, larger) = cutting.cut_for_order(
+    "R1",
+    inspected([stretch(0, 900)]),
+    "O1",
+    placed(strict(4, 100)),
+    span(0, 100),
+    stamp(),
+  )
+  expect not is_allowed(state => state.orders.put("O1", larger))
+}
+
+test "each piece is in its order" {
+  expect is_allowed(state => state.cut_next(:both))
+  expect not is_allowed(state => state.cut_next(:roll_only))
 }
