@@ -1,7 +1,7 @@
 // What an inspector sees of the cloth.
 import ./points { Points, PointsTable }
 import ./refusal { Refusal }
-import ./units { Code, Length, Span, Stamp, Width }
+import ./units { Code, Length, Position, Span, Stamp, Width, runs_to }
 
 pub type PointsRate = Int where 0 <= it <= 100_000  // points for each 100 square meters
 
@@ -73,6 +73,44 @@ pub fn grade(stretches: [Stretch], flaws: [Flaw], span: Span) -> Grade? {
   }
 
   Grade { shade: narrowest.shade, width_cm: narrowest.width_cm, points, worst_flaw }
+}
+
+// The parts of the stretches that lie before `end`.
+pub fn stretches_before(stretches: [Stretch], end: Position) -> List<Stretch> {
+  claim if stretches.is_empty() { result.is_empty() }
+  claim if stretches.last() is some(last)
+      and end <= last.span.to_cm
+      and runs_to(stretches.map(stretch => stretch.span), last.span.to_cm) {
+    runs_to(result.map(stretch => stretch.span), end)
+  }
+
+  var kept = List<Stretch>()
+  for done, stretch in stretches {
+    invariant kept.size == done
+    invariant every i in 0..done {
+      stretches[i].span.from_cm < end
+        and kept[i] == Stretch { ..stretches[i], span: stretches[i].span.before(end) }
+    }
+
+    if stretch.span.from_cm >= end { break }
+    kept.push(Stretch { ..stretch, span: stretch.span.before(end) })
+  }
+
+  kept
+}
+
+// The parts of the flaws that lie before `end`, with all of their points.
+pub fn flaws_before(flaws: [Flaw], end: Position) -> List<Flaw> {
+  claim every span: Span {
+    if span.to_cm <= end { points_in(result, span) == points_in(flaws, span) }
+  }
+
+  var kept = List<Flaw>()
+  for flaw in flaws {
+    if flaw.span.from_cm < end { kept.push(Flaw { ..flaw, span: flaw.span.before(end) }) }
+  }
+
+  kept
 }
 
 pub const cm2_per_100_m2 = 1_000_000

@@ -229,3 +229,27 @@ test "whatever fails, a cut is in both its roll and its order or in neither, and
     expect roll.int_at("remainder_cm") == 1_400 and roll.int_at("measured_cm") == 2_500
   })
 }
+
+test "a missed flaw stops a cut, and a mistaken one can be taken back" {
+  with_server(() => {
+    (clerk, inspector) = open_shop()
+    _ = add_order(clerk, "O1")
+    _ = inspector.post("/rolls/R1/reports", report(0, 2_000))
+    expect inspector.post("/rolls/R1/flaws", flaw("HOLE", 700, 702)).status() == 200
+    expect inspector.post("/rolls/R1/pieces", piece("O1", 0, 1_000)).contains("too_many_points")
+
+    expect inspector.post("/rolls/R1/rewind", `{"at_cm":700}`).int_at("measured_cm") == 700
+    expect inspector.post("/rolls/R1/pieces", piece("O1", 0, 1_000)).contains("not_inspected")
+    _ = inspector.post("/rolls/R1/reports", report(700, 2_000))
+    expect inspector.post("/rolls/R1/pieces", piece("O1", 0, 1_000)).status() == 201
+  })
+}
+
+test "only a clerk corrects a ticket" {
+  with_server(() => {
+    (clerk, inspector) = open_shop()
+    ticket = lawn_ticket.replace("Indus", "Ravi")
+    expect inspector.put("/rolls/R1/ticket", ticket).status() == 403
+    expect clerk.put("/rolls/R1/ticket", ticket).text_at("ticket.mill") == "Ravi"
+  })
+}

@@ -18,6 +18,7 @@ pub table Refusal     | message: Literal {
   wrong_fabric        | "That order is for another fabric."
   wrong_length        | "That order doesn't take a piece of that length."
   wrong_shade         | "That order needs another shade group."
+  fabric_is_fixed     | "A roll's fabric can't change once a piece has been cut from it."
   roll_is_full        | "A roll can have 2,000 reports, 2,000 flaws and 2,000 cuts."
 }
 

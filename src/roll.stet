@@ -1,14 +1,15 @@
 // One roll: what the mill says of it, what the inspector has seen, and what has been cut off it.
+import json { Json }
 import server/store
 import ./cloth { Flaw, Grade, PointsRate, Stretch, Tolerance }
 import ./refusal { Refusal }
-import ./units { Code, Length, Name, Position, Span, Stamp, Width }
+import ./units { Code, Length, Name, Position, Span, Stamp, Width, runs_to }
 
 // The most stretches, flaws or cuts on one roll. Each change saves the whole roll.
 pub const max_records = 2_000
 
 // What the mill billed for.
-pub data Ticket {
+pub data Ticket is Json {
   mill: Name,
   invoice: Name? = none,
   fabric: Code,
@@ -53,16 +54,6 @@ pub type Roll {
 
 pub Roll is store.Row
 
-// The spans lie end to end, from the start of the roll to `end`.
-spec fn runs_to(spans: [Span], end: Int) -> Bool {
-  (every i in 1..spans.size { spans[i - 1].to_cm == spans[i].from_cm })
-    and if spans.size == 0 {
-      end == 0
-    } else {
-      spans[0].from_cm == 0 and spans[spans.size - 1].to_cm == end
-    }
-}
-
 pub fn Roll.new(take ticket: Ticket) -> Roll { Roll { ticket } }
 
 pub fn Roll.inspect(edit self, take stretch: Stretch) {
@@ -85,6 +76,27 @@ pub fn Roll.end(edit self, at_cm: Position) {
   if at_cm > @measured_cm { fail Refusal.not_inspected }
   if at_cm < @measured_cm { fail Refusal.inspected_farther }
   @has_ended = true
+}
+
+// Takes back all that was reported past `at_cm`, and the roll's end, so that the inspector can
+// report it again. A flaw that starts earlier keeps its size and its points.
+pub fn Roll.rewind(edit self, at_cm: Position) {
+  claim @cuts == old @cuts
+
+  if at_cm > @measured_cm { fail Refusal.not_inspected }
+  if at_cm < @cut_cm { fail Refusal.already_cut }
+  @stretches = cloth.stretches_before(@stretches, at_cm)
+  @flaws = cloth.flaws_before(@flaws, at_cm)
+  @measured_cm = at_cm
+  @has_ended = false
+}
+
+pub fn Roll.correct_ticket(edit self, take ticket: Ticket) {
+  if ticket.fabric != @ticket.fabric and @cuts.any(cut => cut.piece is not none) {
+    fail Refusal.fabric_is_fixed
+  }
+
+  @ticket = ticket
 }
 
 fn Roll.check_cut(self, span: Span) {

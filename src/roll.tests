@@ -73,3 +73,24 @@ test "cuts come off the loose end, from inspected cloth, and add up" {
   expect roll.balance()
     == Balance { measured_cm: 1_000, pieces_cm: 600, waste_cm: 100, remainder_cm: 300 }
 }
+
+test "a rewind takes back what was reported past it, but no cloth that has been cut" {
+  var roll = ended([stretch(0, 600), stretch(600, 9_000)], [flaw(490, 510), flaw(500, 501)])
+  _ = roll.cut_to(400)
+  expect roll.rewind(399) fails :already_cut
+  expect roll.rewind(9_001) fails :not_inspected
+  roll.rewind(500)
+  expect roll.stretches == [stretch(0, 500)]
+  expect roll.flaws == [Flaw { ..flaw(490, 510), span: span(490, 500) }]
+  expect roll.cut_to(501) fails :not_inspected
+  roll.inspect(stretch(500, 900))
+}
+
+test "a ticket can be corrected, except for the fabric of cloth that's been sold" {
+  var roll = inspected([stretch(0, 500)])
+  roll.correct_ticket(Ticket { ..roll.ticket, fabric: "SILK" })
+  _ = roll.cut_to(400)
+  expect roll.correct_ticket(Ticket { ..roll.ticket, fabric: "LAWN" }) fails :fabric_is_fixed
+  roll.correct_ticket(Ticket { ..roll.ticket, length_cm: 700 })
+  expect roll.ticket.fabric == "SILK" and roll.ticket.length_cm == 700
+}

@@ -19,6 +19,23 @@ pub fn Span.overlaps(self, other: Span) -> Bool {
   @from_cm < other.to_cm and other.from_cm < @to_cm
 }
 
+// The part that lies before `end`.
+pub fn Span.before(self, end: Position) -> Span {
+  require @from_cm < end
+
+  Span { from_cm: @from_cm, to_cm: min(@to_cm, end) }
+}
+
+// The spans lie end to end, from the start of the roll to `end`.
+pub spec fn runs_to(spans: [Span], end: Int) -> Bool {
+  (every i in 1..spans.size { spans[i - 1].to_cm == spans[i].from_cm })
+    and if spans.size == 0 {
+      end == 0
+    } else {
+      spans[0].from_cm == 0 and spans[spans.size - 1].to_cm == end
+    }
+}
+
 // Who did something, and when.
 pub data Stamp { by: Text, at: Moment }
 

@@ -18,6 +18,11 @@ pub fn add_routes(edit router: http.Router<Text>) {
   router.read("GET /rolls/:id", show)
   router.write("POST /rolls/:id/reports", report)
   router.write("POST /rolls/:id/end", end)
+  router.write("POST /rolls/:id/flaws", add_missed_flaw)
+  router.write("POST /rolls/:id/rewind", rewind)
+
+  // allow(mass-assignment): the clerk sets the whole ticket.
+  router.write("PUT /rolls/:id/ticket", correct_ticket)
 }
 
 pub data Summary is Json { id: Text, ticket: Ticket, has_ended: Bool, balance: Flat<Balance> }
@@ -110,4 +115,26 @@ data Place is Json { at_cm: Position }
 
 fn end(caller: SignedIn<Text>, request: Request, id: Str, place: Place) -> Response {
   change_roll(caller, request, id, (roll, _, _) => roll.end(place.at_cm))
+}
+
+fn add_missed_flaw(
+  caller: SignedIn<Text>,
+  request: Request,
+  id: Str,
+  flaw: FlawReport,
+) -> Response {
+  change_roll(
+    caller,
+    request,
+    id,
+    (roll, state, seen) => state.add_sighting(edit roll, flaw.sighting(), seen),
+  )
+}
+
+fn rewind(caller: SignedIn<Text>, request: Request, id: Str, place: Place) -> Response {
+  change_roll(caller, request, id, (roll, _, _) => roll.rewind(place.at_cm))
+}
+
+fn correct_ticket(clerk: Clerk, request: Request, id: Str, ticket: Ticket) -> Response {
+  change_roll(clerk.caller, request, id, (roll, _, _) => roll.correct_ticket(ticket))
 }
