@@ -1,6 +1,6 @@
 // Short ways to build the values that tests need.
 import ./cloth { Flaw, Stretch }
-import ./order { Order, Terms }
+import ./order { Order, ShortPieces, Terms }
 import ./points { Points }
 import ./roll { Roll, Ticket }
 import ./units { Code, Length, Position, Span, Stamp, Width }
@@ -67,3 +67,62 @@ pub fn strict(pieces: Int, piece_cm: Length) -> Terms {
 }
 
 pub fn placed(terms: Terms) -> Order { Order(terms, Moment.epoch()) }
+
+// Generated rolls and orders. They're tiny, so that edges often meet and a model can try every cut.
+type Few = Int where 1 <= it <= 4
+type Small = Int where 1 <= it <= 16
+type Place = Int where 0 <= it < 80
+
+data DrawnStretch { length_cm: Small, is_narrow: Bool, is_dark: Bool }
+data DrawnFlaw { at_cm: Place, length_cm: Few, points: Few }
+type DrawnStretches = List<DrawnStretch> where 1 <= it.size <= 5
+type DrawnFlaws = List<DrawnFlaw> where it.size <= 6
+pub data DrawnRoll { stretches: DrawnStretches, flaws: DrawnFlaws }
+
+// The roll, inspected to its end. Its flaws have 0 to 3 points.
+pub fn DrawnRoll.build(self) -> Roll {
+  var roll = Roll(ticket())
+  for drawn in @stretches {
+    width_cm = if drawn.is_narrow { 80 } else { 100 }
+    shade = if drawn.is_dark { "B" } else { "A" }
+    roll.inspect(stretch(roll.measured_cm, roll.measured_cm + drawn.length_cm, width_cm, shade))
+  }
+
+  for drawn in @flaws {
+    from_cm = drawn.at_cm % roll.measured_cm
+    roll.add_flaw(flaw(from_cm, min(from_cm + drawn.length_cm, roll.measured_cm), drawn.points - 1))
+  }
+
+  roll.end(roll.measured_cm)
+  roll
+}
+
+type DrawnShade = mixed | one | dark
+
+pub data DrawnOrder {
+  pieces: Few,
+  piece_cm: Small,
+  short_count: Few,
+  short_cm: Small,
+  takes_narrow: Bool,
+  leniency: Few,
+  max_flaw_points: Few,
+  shade: DrawnShade,
+}
+
+// The order, which allows 0 to 3 points in 10 centimeters of full width.
+pub fn DrawnOrder.build(self) -> Order {
+  placed(Terms {
+    ..strict(@pieces, @piece_cm),
+    short_pieces: if @short_cm < @piece_cm {
+      ShortPieces { count: @short_count, min_cm: @short_cm }
+    } else {
+      none
+    },
+    min_width_cm: if @takes_narrow { 80 } else { 100 },
+    max_points_per_100_m2: (@leniency - 1) * 1_000,
+    max_flaw_points: @max_flaw_points,
+    one_shade: @shade is not :mixed,
+    shade: if @shade is :dark { "B" } else { none },
+  })
+}

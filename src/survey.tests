@@ -1,0 +1,37 @@
+import ./model
+import ./samples { DrawnOrder, DrawnRoll, ended, flaw, inspected, span, stamp, stretch, strict }
+
+test "the longest piece is the one that trying every length finds" (
+  drawn: DrawnRoll,
+  wanted: DrawnOrder,
+  removed: u8,
+) {
+  var roll = drawn.build()
+  if 0 < removed <= roll.measured_cm { roll.remove(span(0, removed), stamp()) }
+  (survey, terms) = (Survey(roll, 100), wanted.build().terms)
+  for from_cm in roll.cut_cm..=roll.measured_cm {
+    var longest: Span? = none
+    for to_cm in from_cm + 1..=roll.measured_cm {
+      if model.accepts(terms, roll, from_cm, to_cm) { longest = span(from_cm, to_cm) }
+    }
+
+    expect survey.longest_piece(terms, from_cm) == longest
+  }
+}
+
+test "cloth is sound unless it's narrow or has a flaw that scores" {
+  roll = ended(
+    [stretch(0, 100), stretch(100, 130, 99), stretch(130, 300)],
+    [flaw(10, 20), flaw(15, 25), flaw(50, 60, 0)],
+  )
+  expect Survey(roll, 100).sound_cm_before(12) == 10
+  expect Survey(roll, 100).sound_cm_before(200) == 155
+  expect Survey(roll, 99).sound_cm_before(200) == 185
+}
+
+test "a roll is guessed to go on until its end is reported" {
+  terms = strict(1, 500)
+  expect Survey(inspected([stretch(0, 100)]), 100).longest_piece(terms, 0) == span(0, 500)
+  expect Survey(ended([stretch(0, 100)]), 100).longest_piece(terms, 0) is none
+  expect Survey(inspected([]), 100).longest_piece(terms, 0) is none
+}
