@@ -23,3 +23,17 @@ pub fn accepts(terms: Terms, roll: Roll, from_cm: Int, to_cm: Int) -> Bool {
     and scores.all(points => points <= terms.max_flaw_points)
     and scores.sum() * 1_000_000 <= terms.max_points_per_100_m2 * length_cm * width_cm
 }
+
+// The centimeters that are as wide as the ticket says, and have no flaw that scores.
+pub fn sound_cm(roll: Roll, from_cm: Int, to_cm: Int) -> Int {
+  var total = 0
+  for cm in from_cm..to_cm {
+    is_narrow = roll.stretches.any(
+      it => it.span.from_cm <= cm < it.span.to_cm and it.width_cm < roll.ticket.width_cm
+    )
+    is_flawed = roll.flaws.any(it => it.span.from_cm <= cm < it.span.to_cm and it.points > 0)
+    if not is_narrow and not is_flawed { total += 1 }
+  }
+
+  total
+}

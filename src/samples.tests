@@ -66,6 +66,10 @@ pub fn strict(pieces: Int, piece_cm: Length) -> Terms {
   }
 }
 
+pub fn with_shorts(terms: Terms, count: Int, min_cm: Length) -> Terms {
+  Terms { ..terms, short_pieces: ShortPieces { count, min_cm } }
+}
+
 pub fn placed(terms: Terms) -> Order { Order(terms, Moment.epoch()) }
 
 // Generated rolls and orders. They're tiny, so that edges often meet and a model can try every cut.
@@ -109,6 +113,8 @@ pub data DrawnOrder {
   max_flaw_points: Few,
   shade: DrawnShade,
 }
+
+pub type DrawnOrders = List<DrawnOrder> where 1 <= it.size <= 3
 
 // The order, which allows 0 to 3 points in 10 centimeters of full width.
 pub fn DrawnOrder.build(self) -> Order {

@@ -77,13 +77,33 @@ pub fn Survey.sound_cm_before(self, position: Position) -> Int {
   section.sound_before_cm + if section.is_sound { position - section.span.from_cm } else { 0 }
 }
 
+// The unbroken lengths of sound cloth in one shade.
+pub fn Survey.sound_runs(self) -> List<Span> {
+  var runs = List<Span>()
+  for at, section in @sections {
+    if not section.is_sound { continue }
+    if at > 0 and @sections[at - 1].is_sound and @sections[at - 1].shade == section.shade {
+      runs[runs.size - 1].to_cm = section.span.to_cm
+    } else {
+      runs.push(section.span)
+    }
+  }
+
+  runs
+}
+
 // The longest piece that starts at `from_cm` and whose length, width and flaws meet the terms.
-pub fn Survey.longest_piece(self, terms: Terms, from_cm: Position) -> Span? {
+pub fn Survey.longest_piece(
+  self,
+  terms: Terms,
+  from_cm: Position,
+  at_most_cm: Int = units.max_cm,
+) -> Span? {
   first = @section_at(from_cm)
   start = try @sections.get(first)
   tolerance = terms.tolerance()
   shortest_cm = terms.short_pieces?.min_cm else terms.piece_cm
-  full_end = from_cm + terms.piece_cm
+  full_end = from_cm + min(terms.piece_cm, at_most_cm)
   var grade = Grade {
     shade: start.shade,
     width_cm: start.width_cm,

@@ -1,0 +1,96 @@
+// Where an open order's next piece could be cut.
+import ./order { Order, Terms }
+import ./survey { Survey }
+import ./units { Code, Position, Span }
+
+// This much sound cloth in one shade is stock that another buyer could use, and not a bad stretch.
+const stock_cm = 1_000
+
+// What an order still needs. A plan has its own for each order, which its pieces use up.
+pub data Need { pieces: Int, short_pieces: Int, shade: Code? }
+
+pub fn Need.new(order: Order) -> Need {
+  Need {
+    pieces: order.pieces_left(),
+    short_pieces: order.short_pieces_left(),
+    shade: order.required_shade(),
+  }
+}
+
+pub type Demand {
+  pub readonly terms: Terms,
+  openings: List<Span>,  // the longest piece from the start of each section that has one
+  full_openings: List<Span>,
+  stock_runs: List<Span>,
+}
+
+// Sliding a piece along the roll only improves it when it leaves a section behind, so after waste
+// there's no need to try any start but a section's.
+pub fn Demand.new(terms: Terms, survey: Survey) -> Demand {
+  openings =
+    survey.sections.filter_map(section => survey.longest_piece(terms, section.span.from_cm))
+  Demand {
+    terms,
+    full_openings: openings.filter(piece => piece.length() == terms.piece_cm),
+    openings,
+    stock_runs: survey.sound_runs().filter(run => run.length() >= least_stock_cm(terms)),
+  }
+}
+
+fn least_stock_cm(terms: Terms) -> Int { max(stock_cm, terms.piece_cm) }
+
+// The pieces that are worth trying once the roll has been cut up to `from_cm`: the first full one,
+// and the longest and the shortest at the first place where a short one fits.
+pub fn Demand.choices(self, survey: Survey, need: Need, from_cm: Position) -> List<Span> {
+  var choices = List<Span>()
+  if need.pieces == 0 { return choices }
+
+  here = survey.longest_piece(@terms, from_cm)
+  full_here = if here?.length() == @terms.piece_cm { here } else { none }
+  if @first_usable(survey, need, from_cm, full_here, @full_openings) is some(full) {
+    choices.push(full)
+  }
+
+  if need.short_pieces > 0
+      and @terms.short_pieces is some(short)
+      and @first_usable(survey, need, from_cm, here, @openings) is some(longest) {
+    choices.push_unique(longest)
+    if survey.longest_piece(@terms, longest.from_cm, at_most_cm: short.min_cm) is some(shortest) {
+      choices.push_unique(shortest)
+    }
+  }
+
+  choices
+}
+
+// The first piece in the right shade that can be reached without scrapping stock.
+fn Demand.first_usable(
+  self,
+  survey: Survey,
+  need: Need,
+  from_cm: Position,
+  here: Span?,
+  later: [Span],
+) -> Span? {
+  if here is some(piece) and need.takes_shade(survey, piece) { return piece }
+
+  least_cm = least_stock_cm(@terms)
+  next_stock = @stock_runs.get(@stock_runs.partition_point(run => run.to_cm - least_cm < from_cm))
+  for piece in later[later.partition_point(opening => opening.from_cm <= from_cm)..] {
+    if next_stock is some(run) and piece.from_cm >= max(run.from_cm, from_cm) + least_cm { break }
+    if need.takes_shade(survey, piece) { return piece }
+  }
+
+  none
+}
+
+fn Need.takes_shade(self, survey: Survey, piece: Span) -> Bool {
+  shade = @shade else return true
+  shade == survey.shade_at(piece.from_cm)
+}
+
+pub fn Need.use_up(edit self, terms: Terms, survey: Survey, piece: Span) {
+  @pieces -= 1
+  if piece.length() < terms.piece_cm { @short_pieces -= 1 }
+  if terms.one_shade { @shade = survey.shade_at(piece.from_cm) }
+}

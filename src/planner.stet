@@ -1,0 +1,128 @@
+// Chooses the pieces to cut from the cloth that has been seen, by a beam search along the roll. It
+// only proposes them: a cut has to pass the roll's and the order's own rules to be recorded.
+import ./demand { Demand, Need }
+import ./order { Order }
+import ./roll { Roll }
+import ./survey { Survey }
+import ./units { Position, Span }
+
+// The cloth is divided among the rounds, and each round extends the best drafts that end in its
+// part. That bounds the work, however long the roll is. A plan has at most one piece a round.
+const round_count = 200
+const drafts_per_round = 16
+
+// `order` is an index into the orders that were planned for. The cloth between pieces is waste.
+pub data PlannedPiece { order: Size, span: Span }
+
+// A draft's worth is the cloth that it sells, less the sound cloth that it scraps.
+type Draft { pieces: List<PlannedPiece> = [], score: Score }
+
+data Score {
+  end_cm: Position,
+  worth: Int = 0,
+  short_pieces: Int = 0,
+  first: PlannedPiece? = none,
+  // how many of the first pieces are inspected, and worth more than their waste
+  sure_pieces: Size = 0,
+}
+
+// Between equals, prefer fewer short pieces, then cutting before scrapping, the older order and
+// the longer piece.
+fn Score.tie_break(self) -> (Int, Int, Int, Int) {
+  first = @first else return (0, 0, 0, 0)
+  (@short_pieces, first.span.from_cm, first.order, -first.span.to_cm)
+}
+
+// Drafts that end in different places are compared by what they've lost on the way.
+fn Score.loses_less(self, other: Score) -> Bool {
+  (@end_cm - @worth, @tie_break()) < (other.end_cm - other.worth, other.tie_break())
+}
+
+fn Score.is_worth_more(self, other: Score) -> Bool {
+  (-@worth, @tie_break()) < (-other.worth, other.tie_break())
+}
+
+type Search {
+  roll: read Roll,
+  survey: Survey,
+  demands: List<Demand>,
+  needs: List<Need>,
+  rounds: List<List<Draft>>,
+  best: Draft,
+}
+
+// `orders` are the open ones for the roll's fabric, oldest first.
+pub fn plan(roll: Roll, orders: [Order]) -> List<PlannedPiece> {
+  narrowest_wanted = orders.map(order => order.terms.min_width_cm).min() else return []
+  survey = Survey(roll, min(narrowest_wanted, roll.ticket.width_cm))
+  empty = Draft { score: Score { end_cm: roll.cut_cm } }
+  var search = Search {
+    roll,
+    demands: orders.map(order => Demand(order.terms, survey)),
+    survey,
+    needs: orders.map(order => Need(order)),
+    rounds: List.filled(round_count, List<Draft>()),
+    best: empty,
+  }
+
+  if roll.cut_cm < roll.measured_cm { search.rounds[0].push(empty) }
+  for round in 0..round_count {
+    for draft in replace(edit search.rounds[round], []) { search.extend(draft, round) }
+  }
+
+  search.best.pieces[..search.best.score.sure_pieces]
+}
+
+// Tries each order's choices as the draft's next piece.
+fn Search.extend(edit self, draft: Draft, round: Int) {
+  var needs = copy @needs
+  for piece in draft.pieces {
+    needs[piece.order].use_up(@demands[piece.order].terms, @survey, piece.span)
+  }
+
+  for order, need in needs {
+    for span in @demands[order].choices(@survey, need, draft.score.end_cm) {
+      if span.from_cm >= @roll.measured_cm { continue }
+      piece = PlannedPiece { order, span }
+      score = @score_with(draft, piece)
+      if score.is_worth_more(@best.score) { @best = draft.followed_by(piece, score) }
+
+      share = (span.to_cm - @roll.cut_cm) * round_count / (@roll.measured_cm - @roll.cut_cm)
+      if edit @rounds.get(max(share, round + 1)) is some(rivals) {
+        offer(edit rivals, draft, piece, score)
+      }
+    }
+  }
+}
+
+fn Search.score_with(self, draft: Draft, piece: PlannedPiece) -> Score {
+  (span, before) = (piece.span, draft.score)
+  full_cm = @demands[piece.order].terms.piece_cm
+
+  // A piece may run on into cloth that's only guessed at, but just its inspected part counts. A
+  // short piece counts for less than its length, since it takes a full one's place in the order.
+  seen_cm = min(span.to_cm, @roll.measured_cm) - span.from_cm
+  sold = (seen_cm * span.length()).ceil_div(full_cm)
+  scrapped = @survey.sound_cm_before(span.from_cm) - @survey.sound_cm_before(before.end_cm)
+  worth = before.worth + sold - scrapped
+  is_sure = span.to_cm <= @roll.measured_cm and worth > 0
+  Score {
+    end_cm: span.to_cm,
+    worth,
+    short_pieces: before.short_pieces + if span.length() < full_cm { 1 } else { 0 },
+    first: before.first else piece,
+    sure_pieces: if is_sure { draft.pieces.size + 1 } else { before.sure_pieces },
+  }
+}
+
+fn Draft.followed_by(self, piece: PlannedPiece, score: Score) -> Draft {
+  Draft { pieces: @pieces + [piece], score }
+}
+
+// Adds the extended draft to a round if it's among that round's best, which are kept in order.
+fn offer(edit rivals: List<Draft>, draft: Draft, piece: PlannedPiece, score: Score) {
+  place = rivals.partition_point(rival => not score.loses_less(rival.score))
+  if place >= drafts_per_round { return }
+  rivals.insert(place, draft.followed_by(piece, score))
+  rivals.truncate(drafts_per_round)
+}

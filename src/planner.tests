@@ -1,0 +1,94 @@
+import ./cutting
+import ./model
+import ./order { ShortPieces, Terms }
+import ./samples {
+  DrawnOrder, DrawnOrders, DrawnRoll, ended, flaw, inspected, placed, span, stamp, stretch, strict,
+  with_shorts,
+}
+
+// Each piece's order, start and end.
+fn planned(roll: Roll, terms: [Terms]) -> List<(Int, Int, Int)> {
+  plan(roll, terms.map(placed)).map(it => (Int(it.order), Int(it.span.from_cm), Int(it.span.to_cm)))
+}
+
+test "a flaw goes to the buyer who tolerates it, and the clean cloth to the one who doesn't" {
+  roll = ended([stretch(0, 6_000)], [flaw(500, 510)])
+  lenient = Terms { ..strict(1, 3_000), max_points_per_100_m2: 20 }
+  expect planned(roll, [strict(1, 3_000), lenient]) == [(1, 0, 3_000), (0, 3_000, 6_000)]
+}
+
+test "lengths are chosen to fill the cloth up to a hole" {
+  roll = ended([stretch(0, 7_005)], [flaw(4_000, 4_005)])
+  expect planned(roll, [strict(2, 3_000), strict(2, 2_000)])
+    == [(1, 0, 2_000), (1, 2_000, 4_000), (0, 4_005, 7_005)]
+}
+
+test "the older order wins a tie" {
+  expect planned(ended([stretch(0, 3_000)]), [strict(1, 3_000), strict(1, 3_000)])
+    == [(0, 0, 3_000)]
+}
+
+test "short pieces are used to save a long offcut, but not a small one" {
+  terms = with_shorts(strict(2, 3_000), 2, 1_500)
+  expect planned(ended([stretch(0, 4_400)]), [terms]) == [(0, 0, 1_500), (0, 1_500, 4_400)]
+  expect planned(ended([stretch(0, 3_100)]), [terms]) == [(0, 0, 3_000)]
+}
+
+test "the end of the inspected cloth isn't taken for the end of the roll" {
+  terms = with_shorts(strict(2, 3_000), 2, 1_500)
+  expect planned(inspected([stretch(0, 4_400)]), [terms]) == [(0, 0, 3_000)]
+}
+
+test "narrow cloth is removed, however much there is" {
+  roll = ended([stretch(0, 5_000, 99), stretch(5_000, 8_000)])
+  expect planned(roll, [strict(1, 3_000)]) == [(0, 5_000, 8_000)]
+}
+
+test "a little sound cloth in the wrong shade is removed, but not enough to sell" {
+  (piece_cm, stock_cm) = each((200, 1_000), (3_000, 3_000))
+  dark = Terms { ..strict(50, piece_cm), one_shade: true, shade: "B" }
+  light_cm = each(stock_cm - 1, stock_cm)
+  roll = ended([stretch(0, light_cm), stretch(light_cm, 20_000, shade: "B")])
+  expect planned(roll, [dark]).is_empty() == (light_cm == stock_cm)
+}
+
+test "nearly clean cloth isn't scrapped to reach one piece for a strict buyer" {
+  roll = ended(
+    [stretch(0, 9_001)],
+    [flaw(2_000, 2_001, 1), flaw(4_000, 4_001, 1), flaw(6_000, 6_001, 1)],
+  )
+  expect planned(roll, [strict(1, 3_000)]).is_empty()
+}
+
+test "a whole plan can be cut, and sells more than the sound cloth that it scraps" (
+  drawn: DrawnRoll,
+  wanted: DrawnOrders,
+  seen_cm: u8,
+) {
+  var roll = drawn.build(), orders = wanted.map(order => order.build()), gain_cm = 0
+  if seen_cm > 0 { roll.rewind(min(Int(seen_cm), roll.measured_cm)) }
+  pieces = plan(roll, orders)
+  for PlannedPiece { order, span: piece } in pieces {
+    expect model.accepts(orders[order].terms, roll, piece.from_cm, piece.to_cm)
+    gain_cm += piece.length() - model.sound_cm(roll, roll.cut_cm, piece.from_cm)
+    if roll.cut_cm < piece.from_cm { roll.remove(span(roll.cut_cm, piece.from_cm), stamp()) }
+    (cut_roll, cut_order) = cutting.cut_for_order("R1", roll, "O", orders[order], piece, stamp())
+    roll = cut_roll
+    orders[order] = cut_order
+  }
+
+  expect pieces.is_empty() or gain_cm > 0
+}
+
+test "there's a plan whenever a buyer would take a piece off the loose end" (
+  drawn: DrawnRoll,
+  wanted: DrawnOrders,
+) {
+  (roll, orders) = (drawn.build(), wanted.map(order => order.build()))
+  is_wanted = orders.any(order => {
+    (order.terms.shade is none or order.terms.shade == roll.stretches[0].shade)
+      and any to_cm in 1..=roll.measured_cm { model.accepts(order.terms, roll, 0, to_cm) }
+  })
+
+  if is_wanted { expect not plan(roll, orders).is_empty() }
+}
