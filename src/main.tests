@@ -1,7 +1,7 @@
 // These tests run the real server on a simulated network, disk and clock.
 import json
 import tasks
-import server/scenarios { Reply, TestClient, anonymous, as_user, kill, start }
+import server/scenarios { Reply, TestClient, anonymous, as_user, kill, start, wait }
 
 with scenarios
 
@@ -66,6 +66,8 @@ fn flaw(kind: Str, from_cm: Int, to_cm: Int) -> Text {
 fn piece(order: Str, from_cm: Int, to_cm: Int) -> Text {
   json.object().put("order", order).put("from_cm", from_cm).put("to_cm", to_cm).finish()
 }
+
+fn next_step(client: TestClient) -> Text { client.get("/rolls/R1/advice").json_at("next") }
 
 test "every version of the points table survives a crash" {
   with_server(() => {
@@ -251,5 +253,35 @@ test "only a clerk corrects a ticket" {
     ticket = lawn_ticket.replace("Indus", "Ravi")
     expect inspector.put("/rolls/R1/ticket", ticket).status() == 403
     expect clerk.put("/rolls/R1/ticket", ticket).text_at("ticket.mill") == "Ravi"
+  })
+}
+
+test "the advice leads an inspector along a roll" {
+  with_server(() => {
+    (clerk, inspector) = open_shop()
+    _ = add_order(clerk, "O1")
+    expect next_step(inspector) == `{"action":"inspect","to_cm":1000}`
+    _ = inspector.post("/rolls/R1/reports", report(0, 1_500, flaw("HOLE", 90, 100)))
+    expect next_step(inspector) == `{"action":"remove","from_cm":0,"to_cm":100}`
+    _ = inspector.post("/rolls/R1/waste", `{"from_cm":0,"to_cm":100}`)
+    expect next_step(inspector) == `{"action":"cut","order":"O1","from_cm":100,"to_cm":1100}`
+    _ = inspector.post("/rolls/R1/pieces", piece("O1", 100, 1_100))
+    _ = inspector.post("/rolls/R1/end", `{"at_cm":1500}`)
+    expect next_step(inspector) == `{"action":"keep","from_cm":1100,"to_cm":1500}`
+  })
+}
+
+test "the advice is for the oldest open order in the roll's fabric" {
+  with_server(() => {
+    (clerk, inspector) = open_shop()
+    _ = add_order(clerk, "A", usual_terms.replace("LAWN", "SILK"))
+    for id in ["B", "D", "C"] {
+      wait(1s)
+      _ = add_order(clerk, id)
+    }
+
+    _ = clerk.post("/orders/B/close", "")
+    _ = inspector.post("/rolls/R1/reports", report(0, 2_000))
+    expect inspector.get("/rolls/R1/advice").text_at("next.order") == "D"
   })
 }

@@ -33,6 +33,12 @@ const max_open_orders = 200
 // The version of the points table that's in force, or 0 if the clerk hasn't entered one.
 pub fn State.points_version(self) -> Int { @points_tables.size() }
 
+// The open orders for a fabric with their ids, oldest first.
+pub fn State.open_orders(self, fabric: Str) -> List<(Text, Order)> {
+  open = @orders.all_with_key(it => it.open_in_fabric, fabric).to_list()
+  open.sorted_by(((_, order)) => order.placed_at)
+}
+
 // Scores a sighting by the points table that's in force, and adds it to the roll.
 pub fn State.add_sighting(self, edit roll: Roll, sighting: Sighting, seen: Stamp) {
   version = @points_version()

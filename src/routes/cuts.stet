@@ -1,10 +1,11 @@
-// The routes that record what the inspector cuts off a roll.
+// The routes that say where to cut a roll, and record what the inspector cuts.
 import error
 import format { Flat }
 import json { Json }
 import server/http { Created, Reply, Request, Response, SignedIn }
 import server/verbs { Verbs }
 import /src/access
+import /src/advice { Advice }
 import /src/cutting
 import /src/state { database }
 import /src/units { Code, Span }
@@ -13,6 +14,16 @@ import ./rolls
 pub fn add_routes(edit router: http.Router<Text>) {
   router.write("POST /rolls/:id/pieces", cut_piece)
   router.write("POST /rolls/:id/waste", remove)
+
+  // A plan for the longest roll and the most orders takes seconds.
+  router.with(http.Options { cpu: 30s }, group => group.read("GET /rolls/:id/advice", advise))
+}
+
+fn advise(_: SignedIn<Text>, request: Request, id: Str) -> Advice {
+  database.read(request, state => {
+    roll = error.found(state.rolls.get(id))
+    advice.advise(roll, state.open_orders(roll.ticket.fabric))
+  })
 }
 
 data NewPiece is Json { order: Code, span: Flat<Span> }

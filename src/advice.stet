@@ -1,0 +1,87 @@
+// What the inspector should do next. It's planned afresh each time, and nothing is reserved.
+import json { Json }
+import ./order { Order }
+import ./planner { PlannedPiece }
+import ./roll { Roll }
+import ./units { Position, Span }
+
+// `keep` leaves the remainder on the roll for later orders, and `done` means that there's none.
+pub type Step = inspect(Inspect) | cut(CutFor) | remove(Span) | keep(Span) | done
+pub Step is Json { tag = :member("action") }
+
+// Inspect at least to this position, or to the roll's end if there's none or that comes first.
+pub data Inspect { to_cm: Position? }
+
+pub data CutFor { order: Text, from_cm: Position, to_cm: Position }
+
+// `plan` is how the inspected cloth would be cut, which may change as more is seen.
+pub data Advice is Json { next: Step, reason: Text, plan: List<Step> = [] }
+
+// `open` has the ids and the open orders for the roll's fabric, oldest first.
+pub fn advise(roll: Roll, open: [(Text, Order)]) -> Advice {
+  orders = open.map(((_, order)) => order)
+  pieces = planner.plan(roll, orders)
+  first = pieces.first() else return without_plan(roll, orders)
+  plan = steps(roll.cut_cm, pieces, open.map(((id, _)) => id))
+
+  // A cut can't be undone, so where there's a choice, see what the next piece would meet.
+  look_to_cm = one_piece_past(first.span.to_cm, orders)
+  if not roll.has_ended and roll.measured_cm < look_to_cm and has_choice(orders, first) {
+    reason = "The cloth ahead may change which length is best to cut first."
+    return Advice { next: :inspect(Inspect { to_cm: look_to_cm }), reason, plan }
+  }
+
+  reason = if plan[0] is :remove(_) {
+    "This stretch is in the way of a piece that a buyer accepts."
+  } else {
+    "This piece meets its order's terms."
+  }
+
+  Advice { next: plan[0], reason, plan }
+}
+
+fn without_plan(roll: Roll, orders: [Order]) -> Advice {
+  if roll.has_ended and roll.cut_cm == roll.measured_cm {
+    return Advice { next: :done, reason: "Nothing is left of the roll." }
+  }
+
+  reason = if orders.is_empty() {
+    "No order is open for this fabric."
+  } else {
+    "No order's piece fits the inspected cloth without scrapping too much that's sound."
+  }
+
+  if roll.has_ended {
+    return Advice { next: :keep(Span { from_cm: roll.cut_cm, to_cm: roll.measured_cm }), reason }
+  }
+
+  to_cm: Position? = if orders.is_empty() { none } else { one_piece_past(roll.measured_cm, orders) }
+  Advice { next: :inspect(Inspect { to_cm }), reason }
+}
+
+// Where the longest piece on order would end if it started at `position`.
+fn one_piece_past(position: Position, orders: [Order]) -> Position {
+  longest_cm = orders.map(order => order.terms.piece_cm).max() else panic("there's an open order")
+  min(position + longest_cm, units.max_cm)
+}
+
+// Whether some other length could be cut in place of the plan's first.
+fn has_choice(orders: [Order], first: PlannedPiece) -> Bool {
+  [only] = orders else return true
+  first.span.length() < only.terms.piece_cm
+    or (only.short_pieces_left() > 0 and only.pieces_left() > 1)
+}
+
+fn steps(loose_end: Position, pieces: [PlannedPiece], order_ids: [Text]) -> List<Step> {
+  var plan = List<Step>(), at_cm = loose_end
+  for PlannedPiece { order, span } in pieces {
+    if at_cm < span.from_cm {
+      plan.push(:remove(Span { from_cm: at_cm, to_cm: span.from_cm }))
+    }
+
+    plan.push(:cut(CutFor { order: order_ids[order], from_cm: span.from_cm, to_cm: span.to_cm }))
+    at_cm = span.to_cm
+  }
+
+  plan
+}
