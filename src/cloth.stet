@@ -113,7 +113,7 @@ pub fn flaws_before(flaws: [Flaw], end: Position) -> List<Flaw> {
   kept
 }
 
-pub const cm2_per_100_m2 = 1_000_000
+const cm2_per_100_m2 = 1_000_000
 
 // The poorest cloth that a buyer takes.
 pub data Tolerance {
@@ -130,6 +130,16 @@ pub spec fn Tolerance.accepts(self, found: Grade, length_cm: Int) -> Bool {
 
 // The most points that a rate allows in this much cloth. It's rounded down, in the buyer's favor.
 pub fn allowed_points(rate: PointsRate, area_cm2: Int) -> Int { rate * area_cm2 / cm2_per_100_m2 }
+
+pub type MeasuredRate = Decimal(2)
+
+// Points for each 100 square meters. It's rounded up, so cloth that's over a limit never looks as
+// if it met it.
+pub fn measured_rate(points: Int, area_cm2: Int) -> MeasuredRate {
+  require area_cm2 > 0
+
+  MeasuredRate.units((100 * points * cm2_per_100_m2).ceil_div(area_cm2))
+}
 
 pub fn Tolerance.refusal(self, found: Grade, length_cm: Length) -> Refusal? {
   claim (result is none) == @accepts(found, length_cm)

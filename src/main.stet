@@ -12,6 +12,7 @@ import ./access { Role }
 import ./routes/accounts
 import ./routes/cuts
 import ./routes/orders
+import ./routes/papers
 import ./routes/points_table
 import ./routes/rolls
 import ./state { database }
@@ -22,6 +23,7 @@ fn add_routes(edit router: http.Router<Text>) {
   orders.add_routes(edit router)
   rolls.add_routes(edit router)
   cuts.add_routes(edit router)
+  papers.add_routes(edit router)
   router.health("/healthz", () => true)
 }
 

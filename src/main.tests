@@ -285,3 +285,26 @@ test "the advice is for the oldest open order in the roll's fabric" {
     expect inspector.get("/rolls/R1/advice").text_at("next.order") == "D"
   })
 }
+
+test "a piece has the same label when it's cut, under its roll and under its order" {
+  with_server(() => {
+    (clerk, inspector) = open_shop()
+    _ = add_order(clerk, "O1")
+    _ = inspector.post("/rolls/R1/reports", report(0, 1_500, flaw("SLUB", 300, 305)))
+    _ = inspector.post("/rolls/R1/waste", `{"from_cm":0,"to_cm":100}`)
+    label = inspector.post("/rolls/R1/pieces", piece("O1", 100, 1_100))
+    expect label.int_at("cut_number") == 2 and label.int_at("points") == 1
+
+    _ = inspector.post("/rolls/R1/rewind", `{"at_cm":1100}`)
+    kill()
+    start([])
+    for path in ["/rolls/R1/labels", "/orders/O1/labels"] {
+      expect clerk.get(path).body == "\{\"labels\":[{label.body}]}"
+    }
+
+    expect clerk.get("/rolls/R1/labels/2").body.contains("Noor &amp; Sons")
+    for cut_number in [0, 1, 3] {
+      expect clerk.get("/rolls/R1/labels/{cut_number}").status() == 404
+    }
+  })
+}

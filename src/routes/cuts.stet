@@ -7,6 +7,7 @@ import server/verbs { Verbs }
 import /src/access
 import /src/advice { Advice }
 import /src/cutting
+import /src/label { Label }
 import /src/state { database }
 import /src/units { Code, Span }
 import ./rolls
@@ -43,7 +44,7 @@ fn cut_piece(caller: SignedIn<Text>, request: Request, id: Str, new: NewPiece) -
       fail refused.to_error()
     }
 
-    response = Created(rolls.summary(id, roll)).respond()
+    response = Created(Label(id, roll, roll.cuts.size, order.terms)).respond()
     state.rolls.put(id, roll)
     state.orders.put(new.order, order)
     response

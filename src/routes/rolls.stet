@@ -25,9 +25,9 @@ pub fn add_routes(edit router: http.Router<Text>) {
   router.write("PUT /rolls/:id/ticket", correct_ticket)
 }
 
-pub data Summary is Json { id: Text, ticket: Ticket, has_ended: Bool, balance: Flat<Balance> }
+data Summary is Json { id: Text, ticket: Ticket, has_ended: Bool, balance: Flat<Balance> }
 
-pub fn summary(id: Str, roll: Roll) -> Summary {
+fn summary(id: Str, roll: Roll) -> Summary {
   Summary {
     id,
     ticket: roll.ticket,

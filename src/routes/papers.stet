@@ -1,0 +1,58 @@
+// The routes for piece labels.
+import error
+import json { Json }
+import server/http { Request, Response, SignedIn }
+import server/page
+import server/verbs { Verbs }
+import /src/label { Label }
+import /src/roll { Roll }
+import /src/state { database, State }
+
+pub fn add_routes(edit router: http.Router<Text>) {
+  router.read("GET /rolls/:id/labels", roll_labels)
+  router.read("GET /rolls/:id/labels/:cut_number", printable_label)
+  router.read("GET /orders/:id/labels", order_labels)
+}
+
+data Labels is Json { labels: List<Label> }
+
+// Returns none if there's no such cut, or it was waste.
+fn find_label(state: State, roll_id: Str, roll: Roll, cut_number: Size) -> Label? {
+  piece = try roll.cuts.get(cut_number - 1)?.piece
+  state.orders.read(piece.order_id, order => Label(roll_id, roll, cut_number, order.terms))
+    else panic("an order is never removed")
+}
+
+fn roll_labels(_: SignedIn<Text>, request: Request, id: Str) -> Labels {
+  database.read(request, state => {
+    roll = error.found(state.rolls.get(id))
+    var labels = List<Label>()
+    for cut_number in 1..=roll.cuts.size {
+      if find_label(state, id, roll, cut_number) is some(label) { labels.push(label) }
+    }
+
+    Labels { labels }
+  })
+}
+
+fn printable_label(_: SignedIn<Text>, request: Request, id: Str, cut_number: Size) -> Response {
+  label = database.read(request, state => {
+    error.found(find_label(state, id, error.found(state.rolls.get(id)), cut_number))
+  })
+
+  page.html(200, label.html())
+}
+
+fn order_labels(_: SignedIn<Text>, request: Request, id: Str) -> Labels {
+  database.read(request, state => {
+    order = error.found(state.orders.get(id))
+    labels = order.supplied.map(piece => {
+      state.rolls.read(
+        piece.roll_id,
+        roll => Label(piece.roll_id, roll, piece.cut_number, order.terms),
+      ) else panic("a roll is never removed")
+    })
+
+    Labels { labels }
+  })
+}
