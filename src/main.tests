@@ -1,6 +1,8 @@
 // These tests run the real server on a simulated network, disk and clock.
 import json
 import tasks
+import server/access_test { Customer }
+import server/request_search
 import server/scenarios { Reply, TestClient, anonymous, as_user, kill, start, wait }
 
 with scenarios
@@ -307,4 +309,63 @@ test "a piece has the same label when it's cut, under its roll and under its ord
       expect clerk.get("/rolls/R1/labels/{cut_number}").status() == 404
     }
   })
+}
+
+test "a claim shows the points table that scored the flaws, and not a later one" {
+  with_server(() => {
+    (clerk, inspector) = open_shop()
+    _ = inspector.post("/rolls/R1/reports", report(0, 1_500, flaw("HOLE", 90, 100)))
+    _ = inspector.post("/rolls/R1/end", `{"at_cm":1500}`)
+    _ = clerk.put("/points-table", `{"bands":[{"kind":"HOLE","points":9}]}`)
+
+    evidence = clerk.get("/rolls/R1/claim")
+    expect evidence.json_at("grounds") == `["short_length","too_many_points"]`
+    expect evidence.int_at("shortage_cm") == 8_500 and evidence.int_at("points") == 4
+    expect evidence.int_at("points_tables.size") == 1
+    expect evidence.int_at("points_tables.0.version") == 1
+  })
+}
+
+// Two more of the merchant's staff, with a roll that's partly cut for an order.
+fn set_up_shift(name: Str) -> Customer {
+  (clerk, inspector) = (hire("{name}_clerk", :clerk), hire("{name}_inspector", :inspector))
+  id = name.upper_ascii()
+  _ = clerk.put("/points-table", four_points)
+  _ = add_order(clerk, id, usual_terms.replace("Noor", name))
+  _ = add_roll(clerk, id)
+  _ = clerk.put("/rolls/{id}/ticket", lawn_ticket.replace("Indus", name))
+  _ = inspector.post("/rolls/{id}/reports", report(0, 3_000, flaw("SLUB", 5, 10)))
+  expect inspector.post("/rolls/{id}/pieces", piece(id, 0, 1_000)).status() == 201
+  _ = inspector.get("/rolls/{id}/labels/1")
+  _ = inspector.post("/rolls/{id}/flaws", flaw("HOLE", 1_090, 1_100))
+  _ = inspector.post("/rolls/{id}/waste", `{"from_cm":1000,"to_cm":1100}`)
+  _ = inspector.post("/rolls/{id}/end", `{"at_cm":3000}`)
+  _ = inspector.post("/rolls/{id}/rewind", `{"at_cm":2500}`)
+
+  // A cut only works once, so the search needs uncut rolls to repeat those requests on.
+  for spare in ["{id}-2", "{id}-3"] {
+    _ = add_roll(clerk, spare)
+    _ = inspector.post("/rolls/{spare}/reports", report(0, 3_000))
+  }
+
+  _ = inspector.post("/rolls/{id}-2/waste", `{"from_cm":0,"to_cm":1000}`)
+  Customer {
+    people: [log_in("omar"), clerk, inspector],
+    refused: [
+      (clerk, "/staff/*"),
+      (inspector, "/staff/*"),
+      (inspector, "POST /orders/*"),
+      (inspector, "PUT /*"),
+    ],
+  }
+}
+
+test "no route shows a stranger anything, or lets a role do another's job" {
+  set_time_limit(5m)
+  access_test.run(with_server, set_up_shift, [:shared("/*")])
+}
+
+test "no sequence of requests breaks a rule or panics" (seed: request_search.Seed) {
+  set_time_limit(2m)
+  request_search.run(with_server, seed, set_up_shift)
 }

@@ -1,17 +1,21 @@
-// The routes for piece labels.
+// The routes for piece labels, and for the evidence against a mill.
 import error
+import format { Flat }
 import json { Json }
 import server/http { Request, Response, SignedIn }
 import server/page
 import server/verbs { Verbs }
+import /src/evidence { Evidence }
 import /src/label { Label }
 import /src/roll { Roll }
 import /src/state { database, State }
+import ./points_table { TableView }
 
 pub fn add_routes(edit router: http.Router<Text>) {
   router.read("GET /rolls/:id/labels", roll_labels)
   router.read("GET /rolls/:id/labels/:cut_number", printable_label)
   router.read("GET /orders/:id/labels", order_labels)
+  router.read("GET /rolls/:id/claim", mill_claim)
 }
 
 data Labels is Json { labels: List<Label> }
@@ -54,5 +58,20 @@ fn order_labels(_: SignedIn<Text>, request: Request, id: Str) -> Labels {
     })
 
     Labels { labels }
+  })
+}
+
+// `points_tables` has each version that scored one of the roll's flaws.
+data MillClaim is Json { roll: Text, evidence: Flat<Evidence>, points_tables: List<TableView> }
+
+fn mill_claim(_: SignedIn<Text>, request: Request, id: Str) -> MillClaim {
+  database.read(request, state => {
+    roll = error.found(state.rolls.get(id))
+    versions = Set.of(roll.flaws.map(flaw => flaw.table_version))
+    points_tables = versions.map(version => {
+      points_table.find(state, version) else panic("a points table is never removed")
+    })
+
+    MillClaim { roll: id, evidence: Flat { value: Evidence(roll) }, points_tables }
   })
 }

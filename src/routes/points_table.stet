@@ -5,7 +5,7 @@ import server/http { Request, Response, SignedIn }
 import server/verbs { Verbs }
 import /src/access { Clerk }
 import /src/points { Band, PointsTable }
-import /src/state { database }
+import /src/state { database, State }
 
 pub fn add_routes(edit router: http.Router<Text>) {
   // allow(mass-assignment): the clerk sets the whole table.
@@ -13,7 +13,11 @@ pub fn add_routes(edit router: http.Router<Text>) {
   router.read("GET /points-table", show)
 }
 
-data TableView is Json { version: Int, bands: List<Band> }
+pub data TableView is Json { version: Int, bands: List<Band> }
+
+pub fn find(state: State, version: Int) -> TableView? {
+  state.points_tables.get(version).map(scores => TableView { version, bands: scores.bands })
+}
 
 fn set_table(clerk: Clerk, request: Request, new: PointsTable) -> Response {
   database.write(request, clerk.caller, (state, _) => {
@@ -27,7 +31,6 @@ data Wanted is http.Query { version: Int? }
 
 fn show(_: SignedIn<Text>, request: Request, wanted: Wanted) -> TableView {
   database.read(request, state => {
-    version = wanted.version else state.points_version()
-    TableView { version, bands: error.found(state.points_tables.get(version)).bands }
+    error.found(find(state, wanted.version else state.points_version()))
   })
 }
