@@ -2,7 +2,7 @@
 import json { Json }
 import ./order { Order }
 import ./planner { PlannedPiece }
-import ./roll { Roll }
+import ./roll { Roll, max_records }
 import ./units { Position, Span }
 
 // `keep` leaves the remainder on the roll for later orders, and `done` means that there's none.
@@ -22,7 +22,11 @@ pub fn advise(roll: Roll, open: [(Text, Order)]) -> Advice {
   orders = open.map(((_, order)) => order)
   pieces = planner.plan(roll, orders)
   first = pieces.first() else return without_plan(roll, orders)
-  plan = steps(roll.cut_cm, pieces, open.map(((id, _)) => id))
+  all_steps = steps(roll.cut_cm, pieces, open.map(((id, _)) => id))
+  plan = that_fit(all_steps, room: max_records - roll.cuts.size)
+  if plan.is_empty() {
+    return Advice { next: keep(roll), reason: "The roll is at its limit of cuts." }
+  }
 
   // A cut can't be undone, so where there's a choice, see what the next piece would meet.
   look_to_cm = one_piece_past(first.span.to_cm, orders)
@@ -51,12 +55,14 @@ fn without_plan(roll: Roll, orders: [Order]) -> Advice {
     "No order's piece fits the inspected cloth without scrapping too much that's sound."
   }
 
-  if roll.has_ended {
-    return Advice { next: :keep(Span { from_cm: roll.cut_cm, to_cm: roll.measured_cm }), reason }
-  }
+  if roll.has_ended { return Advice { next: keep(roll), reason } }
 
   to_cm: Position? = if orders.is_empty() { none } else { one_piece_past(roll.measured_cm, orders) }
   Advice { next: :inspect(Inspect { to_cm }), reason }
+}
+
+fn keep(roll: Roll) -> Step {
+  :keep(Span { from_cm: roll.cut_cm, to_cm: roll.measured_cm })
 }
 
 // Where the longest piece on order would end if it started at `position`.
@@ -84,4 +90,11 @@ fn steps(loose_end: Position, pieces: [PlannedPiece], order_ids: [Text]) -> List
   }
 
   plan
+}
+
+// If the roll can't record the whole plan, stop before any removal, since the pieces that would pay
+// for it may not be cut.
+fn that_fit(plan: [Step], room: Size) -> [Step] {
+  if plan.size <= room { return plan }
+  plan[..plan[..room].find_where(step => step is :remove(_)) else room]
 }

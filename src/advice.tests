@@ -56,6 +56,20 @@ test "the longest roll is cut without a look past its limit" {
   expect next(inspected([stretch(0, 500_000)]), terms) == cut("0", 0, 500_000)
 }
 
+test "no cut is advised that the roll has no room to record" {
+  var roll = ended([stretch(0, 3_000)])
+  for at in 0..1_999 { roll.remove(span(at, at + 1), stamp()) }
+  terms = [strict(5, 100)]
+  expect advise(roll, numbered(terms.map(placed))).plan == [cut("0", 1_999, 2_099)]
+
+  var flawed = copy roll
+  flawed.add_flaw(flaw(1_999, 2_000))
+  expect next(flawed, terms) == :keep(span(1_999, 3_000))
+  roll.remove(span(1_999, 2_000), stamp())
+  expect next(roll, terms) == :keep(span(2_000, 3_000))
+  expect roll.remove(span(2_000, 2_001), stamp()) fails :roll_is_full
+}
+
 // Reports the real cloth up to `to_cm`, or a little past it to take in a whole flaw.
 fn unwind(edit roll: Roll, real: Roll, to_cm: Int) {
   start = roll.measured_cm
