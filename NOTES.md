@@ -5,6 +5,7 @@
 - **Is an order counted in pieces or in meters?** Here it's a number of pieces of one length. A short piece that the buyer tolerates counts as one of them, and its missing length isn't made up.
 - **What is a flaw allowance?** Here it's points per 100 square meters of each piece, at the piece's narrowest width. A buyer may also limit the points of any one flaw. There's no cap on the points in one meter, though some mills' contracts have one.
 - **Does a shade group mean the same on every roll?** Here it does, for one fabric, so an order in one shade may be filled from several rolls.
+- **How much good cloth may be scrapped to reach a piece?** The brief doesn't say, and has no prices. See Advice, below, for what was chosen.
 
 ## Rules that must always hold
 1. Pieces, waste and the remainder add up to the measured roll, in whole centimeters.
@@ -14,3 +15,27 @@
 5. No buyer gets more pieces, shorter pieces, more short pieces or narrower cloth than they agreed to.
 6. A cut that has been recorded is never lost or changed, so its label stays true.
 7. The service never advises a cut that it would refuse, or a plan that scraps more sound cloth than it sells.
+
+## Other rules
+Scoring
+- A flaw is scored by its larger dimension, with the points table that's in force when it's reported. A later table doesn't rescore it.
+- A flaw that runs along the roll scores again for each meter that it starts, and each meter is listed as a flaw.
+- A flaw that a cut goes through counts in full on both sides. One that a rewind goes through keeps its points.
+- A report with a flaw that the table can't score is refused whole.
+
+Cutting
+- Cloth is only cut from the loose end, and no piece crosses a change of shade, whatever its order.
+- An order in one shade that doesn't name it takes its first piece's, even if there's little of that shade.
+- An order's terms never change. The clerk closes it and places another.
+
+Advice
+- A plan aims to sell the most cloth, less the sound cloth that it scraps. A short piece counts for its length times its share of a full one.
+- Cloth is sound unless it has a flaw that scores, or is narrower than both the ticket and every open order.
+- No removal is advised that holds an unbroken sound length in one shade of 10 meters or more that's also as long as the piece behind it. The roll is kept for another order, though the inspector may still remove that cloth.
+- Between equal plans, it prefers fewer short pieces, then cutting before removing, then the older order.
+- Where there's a choice of order or length, the inspector first looks one longest piece past the next cut. A removal is only advised once the piece behind it has been inspected.
+- Advice reserves nothing, so another inspector may fill the order first. Record a cut before making it.
+- A roll's tail stays as its remainder, however short or flawed, until someone removes it.
+
+Claims
+- The grounds are any length or width under the ticket's, more points than it allows over the measured area, and more than one shade group. Length and points count only once the roll has ended.

@@ -1,4 +1,11 @@
 // A service that follows an inspector along a roll of cloth, and says where to cut it.
+//
+// What must never happen, and what stops it:
+// - A roll doesn't add up, or cloth is cut twice or uninspected. `Roll`'s claims rule those out.
+// - A piece is too flawed or too narrow for its buyer. So do they.
+// - An order gets mixed shades, or pieces that it didn't agree to. `Order`'s claims rule that out.
+// - A roll and an order disagree about a piece, or lose one. See `cut_for_order` and `State.rules`.
+// - The advice is refused, or scraps more than it sells. planner.tests and advice.tests try that.
 
 import cores
 import settings
