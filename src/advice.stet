@@ -51,6 +51,8 @@ fn without_plan(roll: Roll, orders: [Order]) -> Advice {
 
   reason = if orders.is_empty() {
     "No order is open for this fabric."
+  } else if roll.cut_cm == roll.measured_cm {
+    "There's no inspected cloth to cut."
   } else {
     "No order's piece fits the inspected cloth without scrapping too much that's sound."
   }

@@ -20,6 +20,7 @@ fn cut(order: Str, from_cm: Position, to_cm: Position) -> Step {
 test "the only length on order is cut as soon as it has been inspected" {
   terms = [strict(3, 3_000)]
   expect next(inspected([]), terms) == inspect(3_000)
+  expect advise(inspected([]), numbered(terms.map(placed))).reason.contains("no inspected cloth")
   expect next(inspected([stretch(0, 2_999)]), terms) is :inspect(_)
   expect next(inspected([stretch(0, 3_000)]), terms) == cut("0", 0, 3_000)
 }
