@@ -23,9 +23,37 @@ pub data Sighting { kind: Code, span: Span, across_cm: Width }
 
 const cm_per_meter = 100
 
+pub spec fn Sighting.size_cm(self) -> Int { max(@span.to_cm - @span.from_cm, @across_cm) }
+
+// How many meters it starts.
+pub spec fn Sighting.meters(self) -> Int { (@span.to_cm - @span.from_cm + 99) / 100 }
+
+// `flaw` is this meter of the sighting, counted from 0, with the points that the table gives it.
+pub spec fn Sighting.has_meter(self, meter: Int, flaw: Flaw, scores: PointsTable) -> Bool {
+  flaw.span.from_cm == @span.from_cm + 100 * meter
+    and flaw.span.to_cm == min(flaw.span.from_cm + 100, @span.to_cm)
+    and flaw.kind == @kind
+    and flaw.size_cm == @size_cm()
+    and scores.gives(@kind, @size_cm(), flaw.points)
+}
+
+// Each of its meters is among the flaws, so none of its length is taken for clean cloth.
+pub spec fn Sighting.is_recorded(self, flaws: [Flaw], scores: PointsTable) -> Bool {
+  every meter in 0..@meters() {
+    any flaw in flaws { @has_meter(meter, flaw, scores) }
+  }
+}
+
 // A flaw is scored by its larger dimension. One that runs along the roll scores again for each
 // meter that it starts, or a piece could be flawed from end to end and only get a few points.
 pub fn Sighting.score(self, scores: PointsTable, table_version: Int, seen: Stamp) -> List<Flaw> {
+  claim succeeds == scores.can_score(@kind, @size_cm())
+  claim if succeeds {
+    result.size == @meters() and every meter, flaw in result {
+      @has_meter(meter, flaw, scores) and flaw.table_version == table_version and flaw.seen == seen
+    }
+  }
+
   size_cm = max(@span.length(), @across_cm)
   points = scores.score(@kind, size_cm) else fail Refusal.not_in_points_table
   var flaws = List<Flaw>()

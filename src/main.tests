@@ -133,6 +133,31 @@ test "a flaw keeps the points that it was given when it was reported" {
   })
 }
 
+test "every flaw that's sent is stored, with its size across and all of its length" {
+  with_server(() => {
+    (_, inspector) = open_shop()
+    wide = `{"kind":"SLUB","from_cm":10,"to_cm":11,"across_cm":8}`
+    flaws = [wide, flaw("SLUB", 50, 251), flaw("SLUB", 20, 27), flaw("SLUB", 20, 27)]
+    expect inspector.post("/rolls/R1/reports", report(0, 500, flaws.join(","))).status() == 200
+    expect inspector.post("/rolls/R1/flaws", wide).status() == 200
+
+    roll = inspector.get("/rolls/R1")
+    stored = List.filled_by(roll.int_at("flaws.size"), at => {
+      ["span.from_cm", "span.to_cm", "points"].map(field => roll.int_at("flaws.{at}.{field}"))
+    })
+
+    expect stored == [
+      [10, 11, 4],
+      [50, 150, 4],
+      [150, 250, 4],
+      [250, 251, 4],
+      [20, 27, 1],
+      [20, 27, 1],
+      [10, 11, 4],
+    ]
+  })
+}
+
 test "a report that can't be scored leaves its cloth uninspected" {
   with_server(() => {
     (_, inspector) = open_shop()

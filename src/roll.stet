@@ -57,6 +57,12 @@ pub Roll is store.Row
 pub fn Roll.new(take ticket: Ticket) -> Roll { Roll { ticket } }
 
 pub fn Roll.inspect(edit self, take stretch: Stretch) {
+  claim succeeds
+    == old (not @has_ended
+      and stretch.span.from_cm == @measured_cm
+      and @stretches.size < max_records)
+  claim if succeeds { @stretches == old @stretches + [old stretch] }
+
   if @has_ended { fail Refusal.roll_ended }
   if stretch.span.from_cm != @measured_cm { fail Refusal.not_next_stretch }
   if @stretches.size >= max_records { fail Refusal.roll_is_full }
@@ -65,6 +71,12 @@ pub fn Roll.inspect(edit self, take stretch: Stretch) {
 }
 
 pub fn Roll.add_flaw(edit self, take flaw: Flaw) {
+  claim succeeds
+    == old (@cut_cm <= flaw.span.from_cm
+      and flaw.span.to_cm <= @measured_cm
+      and @flaws.size < max_records)
+  claim if succeeds { @flaws == old @flaws + [old flaw] }
+
   if flaw.span.to_cm > @measured_cm { fail Refusal.not_inspected }
   if flaw.span.from_cm < @cut_cm { fail Refusal.already_cut }
   if @flaws.size >= max_records { fail Refusal.roll_is_full }

@@ -1,7 +1,7 @@
 // The stored data, and the rules that every change to it has to follow.
 import server/saved_state { Tx }
 import server/store
-import ./cloth { Sighting }
+import ./cloth { Sighting, Stretch }
 import ./order { Order, Supply }
 import ./points { PointsTable }
 import ./refusal { Refusal }
@@ -41,9 +41,35 @@ pub fn State.open_orders(self, fabric: Str) -> List<(Text, Order)> {
 
 // Scores a sighting by the points table that's in force, and adds it to the roll.
 pub fn State.add_sighting(self, edit roll: Roll, sighting: Sighting, seen: Stamp) {
+  claim if succeeds { @has_recorded(roll, sighting) }
+  claim if succeeds {
+    (old roll.flaws).is_prefix_of(roll.flaws)
+      and roll.flaws.size == old roll.flaws.size + sighting.meters()
+  }
+
   version = @points_version()
   scores = @points_tables.get(version) else fail Refusal.not_in_points_table
   for flaw in sighting.score(scores, version, seen) { roll.add_flaw(flaw) }
+}
+
+// Adds the next stretch to the roll, with the flaws that were seen as it was unwound.
+pub fn State.add_report(self, edit roll: Roll, stretch: Stretch, sightings: [Sighting]) {
+  claim if succeeds { roll.stretches == old roll.stretches + [stretch] }
+  claim if succeeds {
+    every sighting in sightings { @has_recorded(roll, sighting) }
+  }
+
+  claim if succeeds {
+    (old roll.flaws).is_prefix_of(roll.flaws)
+      and roll.flaws.size == old roll.flaws.size + sightings.sum(sighting => sighting.meters())
+  }
+
+  roll.inspect(stretch)
+  for sighting in sightings { @add_sighting(edit roll, sighting, stretch.seen) }
+}
+
+spec fn State.has_recorded(self, roll: Roll, sighting: Sighting) -> Bool {
+  @points_tables.row(@points_version()) is some(scores) and sighting.is_recorded(roll.flaws, scores)
 }
 
 // Whether a cut is waste, or a piece that its order has on record, under that order's tolerance.

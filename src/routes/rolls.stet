@@ -100,14 +100,8 @@ data Report is Json { span: Flat<Span>, width_cm: Width, shade: Code, flaws: Lis
 
 fn report(caller: SignedIn<Text>, request: Request, id: Str, sent: Report) -> Response {
   change_roll(caller, request, id, (roll, state, seen) => {
-    roll.inspect(Stretch {
-      span: sent.span.value,
-      width_cm: sent.width_cm,
-      shade: sent.shade,
-      seen,
-    })
-
-    for flaw in sent.flaws { state.add_sighting(edit roll, flaw.sighting(), seen) }
+    stretch = Stretch { span: sent.span.value, width_cm: sent.width_cm, shade: sent.shade, seen }
+    state.add_report(edit roll, stretch, sent.flaws.map(flaw => flaw.sighting()))
   })
 }
 
