@@ -74,19 +74,40 @@ pub spec fn points_in(flaws: [Flaw], span: Span) -> Int {
   flaws.sum(flaw => if flaw.span.overlaps(span) { flaw.points } else { 0 })
 }
 
-// The cloth in `span` is no worse than this grade says.
+// The cloth in `span` is just as this grade says, and neither worse nor better.
 pub spec fn Grade.describes(self, stretches: [Stretch], flaws: [Flaw], span: Span) -> Bool {
+  @describes_stretches(stretches, span) and @describes_flaws(flaws, span)
+}
+
+pub spec fn Grade.describes_stretches(self, stretches: [Stretch], span: Span) -> Bool {
+  (every stretch in stretches {
+    if stretch.span.overlaps(span) { stretch.shade == @shade and stretch.width_cm >= @width_cm }
+  })
+    and any stretch in stretches {
+      stretch.span.overlaps(span) and stretch.width_cm == @width_cm
+    }
+}
+
+pub spec fn Grade.describes_flaws(self, flaws: [Flaw], span: Span) -> Bool {
   @points == points_in(flaws, span)
     and (every flaw in flaws {
       if flaw.span.overlaps(span) { flaw.points <= @worst_flaw }
     })
-    and every stretch in stretches {
-      if stretch.span.overlaps(span) { stretch.shade == @shade and stretch.width_cm >= @width_cm }
+    and (@worst_flaw == 0
+      or any flaw in flaws { flaw.span.overlaps(span) and flaw.points == @worst_flaw })
+}
+
+spec fn is_one_shade(stretches: [Stretch], span: Span) -> Bool {
+  every a in stretches {
+    every b in stretches {
+      if a.span.overlaps(span) and b.span.overlaps(span) { a.shade == b.shade }
     }
+  }
 }
 
 // Returns none if the shade changes in `span`, which has to have been inspected.
 pub fn grade(stretches: [Stretch], flaws: [Flaw], span: Span) -> Grade? {
+  claim (result is not none) == is_one_shade(stretches, span)
   claim if result is some(found) { found.describes(stretches, flaws, span) }
 
   inside = stretches.filter(stretch => stretch.span.overlaps(span))
@@ -112,6 +133,17 @@ pub fn stretches_before(stretches: [Stretch], end: Position) -> List<Stretch> {
     runs_to(result.map(stretch => stretch.span), end)
   }
 
+  claim if stretches.last() is some(last)
+      and runs_to(stretches.map(stretch => stretch.span), last.span.to_cm) {
+    every span: Span {
+      every found: Grade {
+        if span.to_cm <= end and found.describes_stretches(stretches, span) {
+          found.describes_stretches(result, span)
+        }
+      }
+    }
+  }
+
   var kept = List<Stretch>()
   for done, stretch in stretches {
     invariant kept.size == done
@@ -129,16 +161,22 @@ pub fn stretches_before(stretches: [Stretch], end: Position) -> List<Stretch> {
 
 // The parts of the flaws that lie before `end`, with all of their points.
 pub fn flaws_before(flaws: [Flaw], end: Position) -> List<Flaw> {
+  claim every flaw in result { flaw.span.to_cm <= end }
   claim every span: Span {
     if span.to_cm <= end { points_in(result, span) == points_in(flaws, span) }
   }
 
-  var kept = List<Flaw>()
-  for flaw in flaws {
-    if flaw.span.from_cm < end { kept.push(Flaw { ..flaw, span: flaw.span.before(end) }) }
+  claim every span: Span {
+    every found: Grade {
+      if span.to_cm <= end and found.describes_flaws(flaws, span) {
+        found.describes_flaws(result, span)
+      }
+    }
   }
 
-  kept
+  flaws
+    .filter(flaw => flaw.span.from_cm < end)
+    .map(flaw => Flaw { ..flaw, span: flaw.span.before(end) })
 }
 
 const cm2_per_100_m2 = 1_000_000
@@ -161,10 +199,16 @@ pub fn allowed_points(rate: PointsRate, area_cm2: Int) -> Int { rate * area_cm2 
 
 pub type MeasuredRate = Decimal(2)
 
+// The rate is the least hundredth of a point for each 100 square meters that isn't too low.
+pub spec fn is_rate(rate: MeasuredRate, points: Int, area_cm2: Int) -> Bool {
+  (rate.units - 1) * area_cm2 < points * 100 * 100 * 100 * 100 <= rate.units * area_cm2
+}
+
 // Points for each 100 square meters. It's rounded up, so cloth that's over a limit never looks as
 // if it met it.
 pub fn measured_rate(points: Int, area_cm2: Int) -> MeasuredRate {
   require area_cm2 > 0
+  claim is_rate(result, points, area_cm2)
 
   MeasuredRate.units((100 * points * cm2_per_100_m2).ceil_div(area_cm2))
 }

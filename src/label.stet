@@ -1,13 +1,20 @@
 // The label that goes on a piece.
 import json { Json }
 import markup
-import ./cloth { MeasuredRate }
+import ./cloth { Flaw, MeasuredRate }
 import ./order { Terms }
 import ./roll { Roll }
 import ./units { Span, Stamp }
 
 // A flaw's place is measured from the start of the piece.
 pub data MarkedFlaw { kind: Text, from_cm: Int, to_cm: Int, points: Int }
+
+spec fn MarkedFlaw.shows(self, flaw: Flaw, piece: Span) -> Bool {
+  @kind == flaw.kind
+    and @points == flaw.points
+    and piece.from_cm + @from_cm == max(flaw.span.from_cm, piece.from_cm)
+    and piece.from_cm + @to_cm == min(flaw.span.to_cm, piece.to_cm)
+}
 
 pub data Label is Json {
   roll: Text,
@@ -28,6 +35,34 @@ pub data Label is Json {
 
 // `terms` are those of the order that the piece was cut for.
 pub fn Label.new(roll_id: Str, roll: Roll, cut_number: Int, terms: Terms) -> Label {
+  spec cut_span = roll.cuts[cut_number - 1].span
+  claim result.span == cut_span and result.length_cm == cut_span.to_cm - cut_span.from_cm
+  claim result.short_by_cm == terms.piece_cm - result.length_cm
+  claim result.fabric == roll.ticket.fabric
+
+  // All of the piece is in this shade, and this is the narrowest width that was measured in it.
+  claim every stretch in roll.stretches {
+    if stretch.span.overlaps(cut_span) {
+      stretch.shade == result.shade and stretch.width_cm >= result.width_cm
+    }
+  }
+
+  claim any stretch in roll.stretches {
+    stretch.span.overlaps(cut_span) and stretch.width_cm == result.width_cm
+  }
+
+  // It marks each flaw that the piece touches, and no others, and they add up to its points.
+  claim result.flaws.size == roll.flaws.count(flaw => flaw.span.overlaps(cut_span))
+  claim every flaw in roll.flaws {
+    if flaw.span.overlaps(cut_span) {
+      any mark in result.flaws { mark.shows(flaw, cut_span) }
+    }
+  }
+
+  claim result.points == cloth.points_in(roll.flaws, cut_span)
+  claim result.points == result.flaws.sum(mark => mark.points)
+  claim cloth.is_rate(result.points_per_100_m2, result.points, result.length_cm * result.width_cm)
+
   cut = roll.cuts[cut_number - 1]
   piece = cut.piece else panic("waste has no label")
   (span, grade) = (cut.span, piece.grade)

@@ -43,7 +43,7 @@ pub type Roll {
   claim @cut_cm <= @measured_cm and every cut in @cuts { cut.span.to_cm <= @cut_cm }
   claim @cuts.sum(cut => cut.span.to_cm - cut.span.from_cm) == @cut_cm
 
-  // Each piece is as good as its label says, and good enough for its buyer.
+  // Each piece is just as its label says, and good enough for its buyer.
   // allow(slow-guard): max_records bounds all three lists.
   claim every cut in @cuts {
     if cut.piece is some(piece) {
@@ -111,6 +111,11 @@ pub fn Roll.correct_ticket(edit self, take ticket: Ticket) {
   @ticket = ticket
 }
 
+// The cloth is at the loose end and has been inspected, and there's room to record a cut.
+spec fn Roll.can_cut(self, span: Span) -> Bool {
+  span.from_cm == @cut_cm and span.to_cm <= @measured_cm and @cuts.size < max_records
+}
+
 fn Roll.check_cut(self, span: Span) {
   if span.from_cm < @cut_cm { fail Refusal.already_cut }
   if span.from_cm > @cut_cm { fail Refusal.not_at_loose_end }
@@ -125,6 +130,13 @@ pub fn Roll.cut_piece(
   tolerance: Tolerance,
   made: Stamp,
 ) -> Grade {
+  // A piece that the buyer accepts is never refused.
+  claim every found: Grade {
+    if found.describes(@stretches, @flaws, span) and tolerance.accepts(found, span.length()) {
+      succeeds == old @can_cut(span)
+    }
+  }
+
   @check_cut(span)
   grade = cloth.grade(@stretches, @flaws, span) else fail Refusal.mixed_shades
   if tolerance.refusal(grade, span.length()) is some(refused) { fail refused }
@@ -134,6 +146,8 @@ pub fn Roll.cut_piece(
 }
 
 pub fn Roll.remove(edit self, span: Span, made: Stamp) {
+  claim succeeds == old @can_cut(span)
+
   @check_cut(span)
   @cuts.push(Cut { span, piece: none, made })
   @cut_cm = span.to_cm
