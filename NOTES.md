@@ -13,7 +13,7 @@
 3. No piece has more flaws than its buyer allows.
 4. All the pieces for an order that requires one shade come from the same shade group.
 5. No buyer gets more pieces, shorter pieces, more short pieces or narrower cloth than they agreed to.
-6. A cut that has been recorded is never lost or changed, so its label stays true.
+6. A cut that has been recorded is never lost or changed, and nor are the flaws in its cloth or a piece's fabric, so its label stays true.
 7. The service never advises a cut that it would refuse, or a plan that scraps more sound cloth than it sells.
 
 ## Other rules

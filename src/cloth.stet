@@ -179,6 +179,21 @@ pub fn flaws_before(flaws: [Flaw], end: Position) -> List<Flaw> {
     .map(flaw => Flaw { ..flaw, span: flaw.span.before(end) })
 }
 
+pub proof fn earlier_end_decides(flaws: [Flaw], end: Position, earlier_end: Position) {
+  require earlier_end <= end
+
+  claim flaws_before(flaws_before(flaws, end), earlier_end) == flaws_before(flaws, earlier_end)
+
+  last = flaws.last() else return
+  rest = flaws[..flaws.size - 1]
+  earlier_end_decides(rest, end, earlier_end)
+  prove flaws == rest + [last]
+  prove flaws_before(flaws, end) == flaws_before(rest, end) + flaws_before([last], end)
+  prove flaws_before(flaws, earlier_end)
+    == flaws_before(rest, earlier_end) + flaws_before([last], earlier_end)
+  prove flaws_before(flaws_before([last], end), earlier_end) == flaws_before([last], earlier_end)
+}
+
 const cm2_per_100_m2 = 1_000_000
 
 // The poorest cloth that a buyer takes.

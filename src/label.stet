@@ -4,7 +4,7 @@ import markup
 import ./cloth { Flaw, MeasuredRate }
 import ./order { Terms }
 import ./roll { Roll }
-import ./units { Span, Stamp }
+import ./units { Position, Span, Stamp }
 
 // A flaw's place is measured from the start of the piece.
 pub data MarkedFlaw { kind: Text, from_cm: Int, to_cm: Int, points: Int }
@@ -52,6 +52,7 @@ pub fn Label.new(roll_id: Str, roll: Roll, cut_number: Int, terms: Terms) -> Lab
   }
 
   // It marks each flaw that the piece touches, and no others, and they add up to its points.
+  claim result.flaws == in_order(marks(roll.flaws, cut_span))
   claim result.flaws.size == roll.flaws.count(flaw => flaw.span.overlaps(cut_span))
   claim every flaw in roll.flaws {
     if flaw.span.overlaps(cut_span) {
@@ -66,13 +67,6 @@ pub fn Label.new(roll_id: Str, roll: Roll, cut_number: Int, terms: Terms) -> Lab
   cut = roll.cuts[cut_number - 1]
   piece = cut.piece else panic("waste has no label")
   (span, grade) = (cut.span, piece.grade)
-  flaws = roll.flaws.filter(flaw => flaw.span.overlaps(span)).map(flaw => MarkedFlaw {
-    kind: flaw.kind,
-    from_cm: max(flaw.span.from_cm, span.from_cm) - span.from_cm,
-    to_cm: min(flaw.span.to_cm, span.to_cm) - span.from_cm,
-    points: flaw.points,
-  })
-
   Label {
     roll: roll_id,
     cut_number,
@@ -86,9 +80,57 @@ pub fn Label.new(roll_id: Str, roll: Roll, cut_number: Int, terms: Terms) -> Lab
     shade: grade.shade,
     points: grade.points,
     points_per_100_m2: cloth.measured_rate(grade.points, span.length() * grade.width_cm),
-    flaws: flaws.sorted_by(flaw => flaw.from_cm),
+    flaws: in_order(marks(roll.flaws, span)),
     made: cut.made,
   }
+}
+
+fn marks(flaws: [Flaw], piece: Span) -> List<MarkedFlaw> {
+  flaws.filter(flaw => flaw.span.overlaps(piece)).map(flaw => MarkedFlaw {
+    kind: flaw.kind,
+    from_cm: max(flaw.span.from_cm, piece.from_cm) - piece.from_cm,
+    to_cm: min(flaw.span.to_cm, piece.to_cm) - piece.from_cm,
+    points: flaw.points,
+  })
+}
+
+fn in_order(marked: [MarkedFlaw]) -> List<MarkedFlaw> { marked.sorted_by(mark => mark.from_cm) }
+
+// What `State.rules` keeps of a roll and an order is all that a label is made from.
+pub proof fn label_never_changes(
+  id: Str,
+  earlier: Roll,
+  later: Roll,
+  cut_number: Int,
+  terms: Terms,
+) {
+  require earlier.cuts.is_prefix_of(later.cuts) and later.keeps_cut_cloth_of(earlier)
+  require 1 <= cut_number <= earlier.cuts.size and earlier.cuts[cut_number - 1].piece is not none
+
+  claim Label(id, later, cut_number, terms) == Label(id, earlier, cut_number, terms)
+
+  piece = earlier.cuts[cut_number - 1].span
+  later_flaws_leave_no_mark(earlier.flaws, earlier.cut_cm, piece)
+  later_flaws_leave_no_mark(later.flaws, earlier.cut_cm, piece)
+  prove later.cuts[cut_number - 1] == earlier.cuts[cut_number - 1]
+  prove later.ticket.fabric == earlier.ticket.fabric
+  prove marks(later.flaws, piece) == marks(earlier.flaws, piece)
+  prove Label(id, later, cut_number, terms).flaws == Label(id, earlier, cut_number, terms).flaws
+}
+
+proof fn later_flaws_leave_no_mark(flaws: [Flaw], end: Position, piece: Span) {
+  require piece.to_cm <= end
+
+  claim marks(cloth.flaws_before(flaws, end), piece) == marks(flaws, piece)
+
+  last = flaws.last() else return
+  rest = flaws[..flaws.size - 1]
+  later_flaws_leave_no_mark(rest, end, piece)
+  prove flaws == rest + [last]
+  prove cloth.flaws_before(flaws, end)
+    == cloth.flaws_before(rest, end) + cloth.flaws_before([last], end)
+  prove marks(flaws, piece) == marks(rest, piece) + marks([last], piece)
+  prove marks(cloth.flaws_before([last], end), piece) == marks([last], piece)
 }
 
 fn meters(cm: Int) -> Text { "{cm / 100}.{(cm % 100).zero_pad(2)} m" }

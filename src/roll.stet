@@ -76,6 +76,7 @@ pub fn Roll.add_flaw(edit self, take flaw: Flaw) {
       and flaw.span.to_cm <= @measured_cm
       and @flaws.size < max_records)
   claim if succeeds { @flaws == old @flaws + [old flaw] }
+  claim @keeps_cut_cloth_of(old self)
 
   if flaw.span.to_cm > @measured_cm { fail Refusal.not_inspected }
   if flaw.span.from_cm < @cut_cm { fail Refusal.already_cut }
@@ -94,10 +95,12 @@ pub fn Roll.end(edit self, at_cm: Position) {
 // report it again. A flaw that starts earlier keeps its size and its points.
 pub fn Roll.rewind(edit self, at_cm: Position) {
   claim @cuts == old @cuts
+  claim @keeps_cut_cloth_of(old self)
 
   if at_cm > @measured_cm { fail Refusal.not_inspected }
   if at_cm < @cut_cm { fail Refusal.already_cut }
   @stretches = cloth.stretches_before(@stretches, at_cm)
+  proof cloth.earlier_end_decides(@flaws, at_cm, @cut_cm)
   @flaws = cloth.flaws_before(@flaws, at_cm)
   @measured_cm = at_cm
   @has_ended = false
@@ -151,6 +154,13 @@ pub fn Roll.remove(edit self, span: Span, made: Stamp) {
   @check_cut(span)
   @cuts.push(Cut { span, piece: none, made })
   @cut_cm = span.to_cm
+}
+
+// Whether the cloth that had been cut from `earlier` still has the same flaws, and the same fabric
+// if any of it was sold. A label is made from those, as well as from its cut.
+pub fn Roll.keeps_cut_cloth_of(self, earlier: Roll) -> Bool {
+  cloth.flaws_before(@flaws, earlier.cut_cm) == cloth.flaws_before(earlier.flaws, earlier.cut_cm)
+    and (@ticket.fabric == earlier.ticket.fabric or earlier.cuts.all(cut => cut.piece is none))
 }
 
 pub data Balance { measured_cm: Int, pieces_cm: Int, waste_cm: Int, remainder_cm: Int }

@@ -41,6 +41,7 @@ pub fn State.open_orders(self, fabric: Str) -> List<(Text, Order)> {
 
 // Scores a sighting by the points table that's in force, and adds it to the roll.
 pub fn State.add_sighting(self, edit roll: Roll, sighting: Sighting, seen: Stamp) {
+  claim roll.keeps_cut_cloth_of(old roll)
   claim if succeeds { @has_recorded(roll, sighting) }
   claim if succeeds {
     (old roll.flaws).is_prefix_of(roll.flaws)
@@ -54,6 +55,7 @@ pub fn State.add_sighting(self, edit roll: Roll, sighting: Sighting, seen: Stamp
 
 // Adds the next stretch to the roll, with the flaws that were seen as it was unwound.
 pub fn State.add_report(self, edit roll: Roll, stretch: Stretch, sightings: [Sighting]) {
+  claim roll.keeps_cut_cloth_of(old roll)
   claim if succeeds { roll.stretches == old roll.stretches + [stretch] }
   claim if succeeds {
     every sighting in sightings { @has_recorded(roll, sighting) }
@@ -97,6 +99,14 @@ pub State is saved_state.Stored {
 
     keeps_cuts = tx.keeps_rule("a cut is never lost or changed", cuts_kept)
     proved require keeps_cuts
+
+    cloth_kept = rolls.all_changes(before.rolls, (_, old_roll, new_roll) => {
+      was = old_roll else return true
+      new_roll is some(roll) and roll.keeps_cut_cloth_of(was)
+    })
+
+    keeps_cloth = tx.keeps_rule("cut cloth keeps its flaws and its fabric", cloth_kept)
+    proved require keeps_cloth
 
     orders_kept = orders.all_changes(before.orders, (_, old_order, new_order) => {
       was = old_order else return true

@@ -1,14 +1,19 @@
 // These tests break each rule in `State.rules` on purpose. The routes never do, so nothing else
 // would notice if a rule were weakened or removed.
 import ./cutting
+import ./cloth { Flaw }
 import ./order { Terms }
 import ./points { Band }
-import ./samples { inspected, placed, span, stamp, stretch, strict }
+import ./roll { Ticket }
+import ./units { Position }
+import ./samples { flaw, inspected, placed, span, stamp, stretch, strict }
+
+fn harmless_flaw(from_cm: Position, to_cm: Position) -> Flaw { flaw(from_cm, to_cm, points: 0) }
 
 fn sample_state() -> State {
   var state = State {}
   state.points_tables.insert(1, PointsTable { bands: [Band { kind: "HOLE", points: 4 }] })
-  state.rolls.insert("R1", inspected([stretch(0, 900)]))
+  state.rolls.insert("R1", inspected([stretch(0, 900)], [harmless_flaw(90, 110)]))
   state.orders.insert("O1", placed(strict(3, 100)))
   state.cut_next(:both)
   state
@@ -56,11 +61,36 @@ test "a fabric has at most 200 open orders" {
 }
 
 test "a cut is never lost or changed" {
-  var scrapped = inspected([stretch(0, 900)])
+  uncut = inspected([stretch(0, 900)], [harmless_flaw(90, 110)])
+  var scrapped = copy uncut
   scrapped.remove(span(0, 100), stamp())
   expect not is_allowed(state => state.rolls.put("R1", scrapped))
-  expect not is_allowed(state => state.rolls.put("R1", inspected([stretch(0, 900)])))
+  expect not is_allowed(state => state.rolls.put("R1", uncut))
   expect not is_allowed(state => state.rolls.remove("R1"))
+}
+
+// A roll with the same cut as the sample's.
+fn recut(flaws: [Flaw], fabric: Str = "LAWN") -> Roll {
+  var roll = inspected([stretch(0, 900)], flaws)
+  roll.correct_ticket(Ticket { ..roll.ticket, fabric })
+  _ = roll.cut_piece(span(0, 100), "O1", strict(3, 100).tolerance(), stamp())
+  roll
+}
+
+test "cut cloth keeps its flaws and its fabric, even if its points would be the same" {
+  found = harmless_flaw(90, 110)
+  fair: [[Flaw]] = [[found, flaw(100, 101)], [Flaw { ..found, span: span(90, 100) }]]
+  for flaws in fair {
+    expect is_allowed(state => state.rolls.put("R1", recut(flaws)))
+  }
+
+  (moved, renamed) = (Flaw { ..found, span: span(91, 110) }, Flaw { ..found, kind: "HOLE" })
+  unfair: [[Flaw]] = [[], [moved], [renamed], [found, harmless_flaw(99, 100)]]
+  for flaws in unfair {
+    expect not is_allowed(state => state.rolls.put("R1", recut(flaws)))
+  }
+
+  expect not is_allowed(state => state.rolls.put("R1", recut([found], fabric: "SILK")))
 }
 
 test "an order keeps its terms and its pieces" {
