@@ -15,6 +15,7 @@
 5. No buyer gets more pieces, shorter pieces, more short pieces or narrower cloth than they agreed to.
 6. A cut that has been recorded is never lost or changed, and nor are the flaws in its cloth or a piece's fabric, so its label stays true.
 7. The service never advises a cut that it would refuse, or a plan that scraps more sound cloth than it sells.
+8. A roll and an order agree about their pieces. Each piece on a roll is in its order, once, and each piece in an order is a cut on a roll of that fabric.
 
 ## Other rules
 Scoring

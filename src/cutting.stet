@@ -23,8 +23,16 @@ pub fn cut_for_order(
       and piece.tolerance.max_points_per_100_m2 == old order.terms.max_points_per_100_m2
       and piece.tolerance.max_flaw_points == old order.terms.max_flaw_points
       and result.1.supplied.last() is some(supply)
+      and supply.roll_id == roll_id
+      and supply.cut_number == result.0.cuts.size
       and supply.shade == piece.grade.shade
       and supply.length_cm == span.to_cm - span.from_cm
+  }
+
+  // Nothing else is added to either, or lost.
+  claim if succeeds {
+    result.0.cuts[..result.0.cuts.size - 1] == old roll.cuts
+      and result.1.supplied[..result.1.supplied.size - 1] == old order.supplied
   }
 
   if order.terms.fabric != roll.ticket.fabric { fail Refusal.wrong_fabric }

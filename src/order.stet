@@ -90,7 +90,33 @@ pub fn Order.required_shade(self) -> Code? {
   if @terms.one_shade { @supplied.first()?.shade else @terms.shade } else { none }
 }
 
+// Whether no piece before the one at this index is the same cut.
+pub fn Order.is_first_record(self, at: Size) -> Bool {
+  piece = @supplied[at]
+  every i in 0..at {
+    @supplied[i].roll_id != piece.roll_id or @supplied[i].cut_number != piece.cut_number
+  }
+}
+
+spec fn Order.has_room_for(self, piece: Supply) -> Bool {
+  shorts = @supplied.count(other => other.length_cm < @terms.piece_cm)
+  is_fair_short = @terms.short_pieces is some(short)
+    and shorts < short.count
+    and short.min_cm <= piece.length_cm < @terms.piece_cm
+
+  not @is_closed
+    and @supplied.size < @terms.pieces
+    and (piece.length_cm == @terms.piece_cm or is_fair_short)
+    and (if @terms.shade is some(named) { piece.shade == named })
+    and if @terms.one_shade {
+      every other in @supplied { other.shade == piece.shade }
+    }
+}
+
 pub fn Order.add(edit self, take piece: Supply) {
+  // A piece is refused only if it breaks the terms, or the order is closed.
+  claim succeeds == old @has_room_for(piece)
+
   if @status() is not :open { fail Refusal.order_not_open }
   if not (@shortest_cm() <= piece.length_cm <= @terms.piece_cm) { fail Refusal.wrong_length }
   if @required_shade() is some(shade) and shade != piece.shade { fail Refusal.wrong_shade }

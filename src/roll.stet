@@ -159,7 +159,11 @@ pub fn Roll.remove(edit self, span: Span, made: Stamp) {
 // Whether the cloth that had been cut from `earlier` still has the same flaws, and the same fabric
 // if any of it was sold. A label is made from those, as well as from its cut.
 pub fn Roll.keeps_cut_cloth_of(self, earlier: Roll) -> Bool {
-  cloth.flaws_before(@flaws, earlier.cut_cm) == cloth.flaws_before(earlier.flaws, earlier.cut_cm)
+  end = earlier.cut_cm
+
+  // The first test only saves a cut from copying every flaw.
+  (@flaws == earlier.flaws
+      or cloth.flaws_before(@flaws, end) == cloth.flaws_before(earlier.flaws, end))
     and (@ticket.fabric == earlier.ticket.fabric or earlier.cuts.all(cut => cut.piece is none))
 }
 

@@ -1,12 +1,17 @@
 // The stored data, and the rules that every change to it has to follow.
+part proofs/state
+
+import error
 import server/saved_state { Tx }
 import server/store
 import ./cloth { Sighting, Stretch }
+import ./cutting
+import ./label { Label }
 import ./order { Order, Supply }
 import ./points { PointsTable }
 import ./refusal { Refusal }
 import ./roll { Cut, Roll }
-import ./units { Stamp }
+import ./units { Span, Stamp }
 
 pub type State {
   // By version, from 1. Old ones are kept, to show a mill how a flaw was scored.
@@ -74,12 +79,70 @@ spec fn State.has_recorded(self, roll: Roll, sighting: Sighting) -> Bool {
   @points_tables.row(@points_version()) is some(scores) and sighting.is_recorded(roll.flaws, scores)
 }
 
-// Whether a cut is waste, or a piece that its order has on record, under that order's tolerance.
-fn State.is_in_its_order(self, roll_id: Str, cut_number: Int, cut: Cut) -> Bool {
+// Cuts a piece for an order, saves it in both, and returns its label.
+pub fn State.cut_piece(edit self, roll_id: Str, order_id: Str, span: Span, made: Stamp) -> Label {
+  claim if (old self).is_valid() { @is_valid() }
+
+  spec before = self
+  uncut = error.found(@rolls.get(roll_id))
+  wanted = error.found(@orders.get(order_id))
+  (roll, order) = cutting.cut_for_order(
+    roll_id, uncut, order_id, wanted, span, made,
+  ) catch refused {
+    fail refused.to_error()
+  }
+
+  label = Label(roll_id, roll, roll.cuts.size, order.terms)
+  @rolls.put(roll_id, roll)
+  @orders.put(order_id, order)
+  proof cut_keeps_valid(before, self, roll_id, order_id)
+  label
+}
+
+// Whether a cut is waste, or a piece that its order has on record, in that order's fabric and under
+// its tolerance. `at` is the cut's index.
+fn State.is_in_its_order(self, roll_id: Str, roll: Roll, at: Size) -> Bool {
+  cut = roll.cuts[at]
   piece = cut.piece else return true
   order = @orders.get(piece.order_id) else return false
-  supply = Supply { roll_id, cut_number, length_cm: cut.span.length(), shade: piece.grade.shade }
-  piece.tolerance == order.terms.tolerance() and order.supplied.has(supply)
+  piece.tolerance == order.terms.tolerance()
+    and roll.ticket.fabric == order.terms.fabric
+    and order.supplied.any(supply => {
+      supply.roll_id == roll_id
+        and supply.cut_number == at + 1
+        and is_same_piece(supply, cut, piece.order_id)
+    })
+}
+
+// Whether a piece that an order has on record is a cut that was made for it.
+fn State.is_on_its_roll(self, order_id: Str, supply: Supply) -> Bool {
+  @rolls.read(supply.roll_id, roll => {
+    1 <= supply.cut_number <= roll.cuts.size
+      and is_same_piece(supply, roll.cuts[supply.cut_number - 1], order_id)
+  }) else false
+}
+
+fn is_same_piece(supply: Supply, cut: Cut, order_id: Str) -> Bool {
+  cut.piece is some(piece)
+    and piece.order_id == order_id
+    and piece.grade.shade == supply.shade
+    and cut.span.length() == supply.length_cm
+}
+
+// The rolls and the orders have the same pieces. Every change keeps this true.
+spec fn State.is_valid(self) -> Bool {
+  (every id: Text {
+    if @rolls.row(id) is some(roll) {
+      every at in 0..roll.cuts.size { @is_in_its_order(id, roll, at) }
+    }
+  })
+    and every id: Text {
+      if @orders.row(id) is some(order) {
+        every at, supply in order.supplied {
+          @is_on_its_roll(id, supply) and order.is_first_record(at)
+        }
+      }
+    }
 }
 
 pub State is saved_state.Stored {
@@ -121,11 +184,21 @@ pub State is saved_state.Stored {
     pieces_supplied = rolls.all_changes(before.rolls, (id, old_roll, new_roll) => {
       roll = new_roll else return true
       every at in (old_roll?.cuts.size else 0)..roll.cuts.size {
-        after.is_in_its_order(id, at + 1, roll.cuts[at])
+        after.is_in_its_order(id, roll, at)
       }
     })
 
-    tx.guard_rule("each piece is in its order", pieces_supplied)
+    supplies_pieces = tx.keeps_rule("each piece is in its order", pieces_supplied)
+    proved require supplies_pieces
+
+    supplies_cut = orders.all_changes(before.orders, (id, old_order, new_order) => {
+      order = new_order else return true
+      every at in (old_order?.supplied.size else 0)..order.supplied.size {
+        after.is_on_its_roll(id, order.supplied[at]) and order.is_first_record(at)
+      }
+    })
+
+    tx.guard_rule("each of an order's pieces is a cut of its own", supplies_cut)
 
     within_quota = orders.all_new_values(
       before.orders,
@@ -140,5 +213,10 @@ pub State is saved_state.Stored {
       within_quota,
       message: "A fabric can have 200 open orders.",
     )
+
+    if not tx.skips_proof {
+      proved require if before.is_valid() { after.is_valid() }
+      proved require if before.is_valid() { supplies_cut }
+    }
   }
 }

@@ -1,12 +1,12 @@
 // These tests break each rule in `State.rules` on purpose. The routes never do, so nothing else
 // would notice if a rule were weakened or removed.
 import ./cutting
-import ./cloth { Flaw }
+import ./cloth { Flaw, Tolerance }
 import ./order { Terms }
 import ./points { Band }
 import ./roll { Ticket }
 import ./units { Position }
-import ./samples { flaw, inspected, placed, span, stamp, stretch, strict }
+import ./samples { flaw, inspected, placed, span, stamp, stretch, strict, with_shorts }
 
 fn harmless_flaw(from_cm: Position, to_cm: Position) -> Flaw { flaw(from_cm, to_cm, points: 0) }
 
@@ -19,7 +19,7 @@ fn sample_state() -> State {
   state
 }
 
-type Saved = both | roll_only
+type Saved = both | roll_only | order_only
 
 fn State.cut_next(edit self, saved: Saved) {
   uncut = @rolls.get("R1") else panic("the sample has it")
@@ -32,16 +32,19 @@ fn State.cut_next(edit self, saved: Saved) {
     span(uncut.cut_cm, uncut.cut_cm + 100),
     stamp(),
   )
-  @rolls.put("R1", roll)
-  if saved is :both { @orders.put("O1", order) }
+  if saved is not :order_only { @rolls.put("R1", roll) }
+  if saved is not :roll_only { @orders.put("O1", order) }
 }
 
-fn is_allowed(make_edit: fn(edit State)) -> Bool {
+fn is_allowed(make_edit: fn(edit State)) -> Bool { broken_rule(make_edit) is none }
+
+// The name of the first rule that the edit breaks.
+fn broken_rule(make_edit: fn(edit State)) -> Text? {
   before = sample_state()
   var after = copy before, tx = saved_state.fake_tx("", Moment.epoch())
   make_edit(edit after)
   saved_state.run_rules(before, after, edit tx)
-  tx.broken_rule is none
+  tx.broken_rule.map(broken => "{broken.text()}")
 }
 
 test "a points table never changes" {
@@ -64,9 +67,10 @@ test "a cut is never lost or changed" {
   uncut = inspected([stretch(0, 900)], [harmless_flaw(90, 110)])
   var scrapped = copy uncut
   scrapped.remove(span(0, 100), stamp())
-  expect not is_allowed(state => state.rolls.put("R1", scrapped))
-  expect not is_allowed(state => state.rolls.put("R1", uncut))
-  expect not is_allowed(state => state.rolls.remove("R1"))
+  rule = "a cut is never lost or changed"
+  expect broken_rule(state => state.rolls.put("R1", scrapped)) == rule
+  expect broken_rule(state => state.rolls.put("R1", uncut)) == rule
+  expect broken_rule(state => state.rolls.remove("R1")) == rule
 }
 
 // A roll with the same cut as the sample's.
@@ -94,8 +98,9 @@ test "cut cloth keeps its flaws and its fabric, even if its points would be the 
 }
 
 test "an order keeps its terms and its pieces" {
-  expect not is_allowed(state => state.orders.put("O1", placed(strict(3, 100))))
-  expect not is_allowed(state => state.orders.remove("O1"))
+  rule = "an order keeps its terms and its pieces"
+  expect broken_rule(state => state.orders.put("O1", placed(strict(3, 100)))) == rule
+  expect broken_rule(state => state.orders.remove("O1")) == rule
   (_, larger) = cutting.cut_for_order(
     "R1",
     inspected([stretch(0, 900)]),
@@ -104,10 +109,70 @@ test "an order keeps its terms and its pieces" {
     span(0, 100),
     stamp(),
   )
-  expect not is_allowed(state => state.orders.put("O1", larger))
+  expect broken_rule(state => state.orders.put("O1", larger)) == rule
 }
 
 test "each piece is in its order" {
   expect is_allowed(state => state.cut_next(:both))
   expect not is_allowed(state => state.cut_next(:roll_only))
+}
+
+// The sample order, with its first piece and these.
+fn order_with(supplies: [Supply]) -> Order {
+  var order = sample_state().orders.get("O1") else panic("the sample has it")
+  for supply in supplies { order.add(supply) }
+  order
+}
+
+test "a piece has its order's fabric and tolerance" {
+  var roll = inspected([stretch(0, 900)])
+  (fabric, min_width_cm, is_fair) =
+    each(("LAWN", 100, true), ("SILK", 100, false), ("LAWN", 99, false))
+  roll.correct_ticket(Ticket { ..roll.ticket, fabric })
+  tolerance = Tolerance { ..strict(3, 100).tolerance(), min_width_cm }
+  _ = roll.cut_piece(span(0, 100), "O1", tolerance, stamp())
+  broken = broken_rule(state => {
+    state.rolls.put("R2", roll)
+    state.orders.put("O1", order_with([
+      Supply { roll_id: "R2", cut_number: 1, length_cm: 100, shade: "A" },
+    ]))
+  })
+
+  if is_fair { expect broken is none } else { expect broken == "each piece is in its order" }
+}
+
+test "each of an order's pieces is a cut of its own" {
+  rule = "each of an order's pieces is a cut of its own"
+  expect broken_rule(state => state.cut_next(:order_only)) == rule
+
+  first = Supply { roll_id: "R1", cut_number: 1, length_cm: 100, shade: "A" }
+  for false_piece in [first, Supply { ..first, roll_id: "R2" }, Supply { ..first, cut_number: 0 }] {
+    expect broken_rule(state => state.orders.put("O1", order_with([false_piece]))) == rule
+  }
+
+  // The piece is real, but it's another order's.
+  var other = placed(strict(3, 100))
+  other.add(first)
+  expect broken_rule(state => state.orders.put("O2", other)) == rule
+
+  // The cut is real, but it's waste.
+  var scrapped = recut([harmless_flaw(90, 110)])
+  scrapped.remove(span(100, 200), stamp())
+  expect broken_rule(state => {
+    state.rolls.put("R1", scrapped)
+    state.orders.put("O1", order_with([Supply { ..first, cut_number: 2 }]))
+  }) == rule
+}
+
+test "a roll and an order can't differ on a piece's length or shade" {
+  (length_cm, shade) = each((100, "A"), (99, "A"), (100, "B"))
+  var roll = inspected([stretch(0, 900)]), order = placed(with_shorts(strict(1, 100), 1, 50))
+  _ = roll.cut_piece(span(0, 100), "O2", order.terms.tolerance(), stamp())
+  order.add(Supply { roll_id: "R2", cut_number: 1, length_cm, shade })
+  is_fair = is_allowed(state => {
+    state.rolls.put("R2", roll)
+    state.orders.put("O2", order)
+  })
+
+  expect is_fair == (length_cm == 100 and shade == "A")
 }

@@ -6,8 +6,6 @@ import server/http { Created, Reply, Request, Response, SignedIn }
 import server/verbs { Verbs }
 import /src/access
 import /src/advice { Advice }
-import /src/cutting
-import /src/label { Label }
 import /src/state { database }
 import /src/units { Code, Span }
 import ./rolls
@@ -31,23 +29,7 @@ data NewPiece is Json { order: Code, span: Flat<Span> }
 
 fn cut_piece(caller: SignedIn<Text>, request: Request, id: Str, new: NewPiece) -> Response {
   database.write(request, caller, (state, tx) => {
-    uncut = error.found(state.rolls.get(id))
-    wanted = error.found(state.orders.get(new.order))
-    (roll, order) = cutting.cut_for_order(
-      id,
-      uncut,
-      new.order,
-      wanted,
-      new.span.value,
-      access.stamp(tx),
-    ) catch refused {
-      fail refused.to_error()
-    }
-
-    response = Created(Label(id, roll, roll.cuts.size, order.terms)).respond()
-    state.rolls.put(id, roll)
-    state.orders.put(new.order, order)
-    response
+    Created(state.cut_piece(id, new.order, new.span.value, access.stamp(tx))).respond()
   })
 }
 
