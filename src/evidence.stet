@@ -29,12 +29,52 @@ pub data Evidence is Json {
 const whole_roll = Span { from_cm: 0, to_cm: units.max_cm }
 
 pub fn Evidence.new(roll: Roll) -> Evidence {
+  spec measured_cm2 = roll.stretches.sum(it => (it.span.to_cm - it.span.from_cm) * it.width_cm)
+  spec all_points = roll.flaws.sum(flaw => flaw.points)
+  spec points_by_rate = roll.ticket.max_points_per_100_m2 * measured_cm2
+
+  // The mill is blamed for just the ways in which the roll misses its ticket.
+  claim result.grounds.has(:short_length)
+    == (roll.has_ended and roll.measured_cm < roll.ticket.length_cm)
+  claim result.grounds.has(:narrow_width)
+    == roll.stretches.any(stretch => stretch.width_cm < roll.ticket.width_cm)
+  claim result.grounds.has(:too_many_points)
+    == (roll.has_ended and all_points * 1_000_000 > points_by_rate)
+  claim result.grounds.has(:shade_variation) == any a in roll.stretches {
+    any b in roll.stretches { a.shade != b.shade }
+  }
+
+  claim result.is_final == roll.has_ended and (result.shortage_cm is not none) == roll.has_ended
+  claim if result.shortage_cm is some(short) {
+    short == max(roll.ticket.length_cm - roll.measured_cm, 0)
+  }
+
+  claim result.narrow_cm == roll.stretches.sum(it => {
+    if it.width_cm < roll.ticket.width_cm { it.span.to_cm - it.span.from_cm } else { 0 }
+  })
+
+  claim result.points == all_points
+  claim result.allowed_points == points_by_rate / 1_000_000
+  claim match result.points_per_100_m2 {
+    some(rate) => cloth.is_rate(rate, all_points, measured_cm2)
+    none => roll.stretches.is_empty()
+  }
+
   area_cm2 = roll.stretches.sum(stretch => stretch.span.length() * stretch.width_cm)
   points = points_in(roll, whole_roll)
   allowed_points = cloth.allowed_points(roll.ticket.max_points_per_100_m2, area_cm2)
   shortage_cm = max(roll.ticket.length_cm - roll.measured_cm, 0)
   narrow_cm = narrow_cm_in(roll, whole_roll)
   shades = shades_in(roll, whole_roll)
+  prove every stretch in roll.stretches { shades.has(stretch.shade) }
+  prove if shades.size <= 1 {
+    every stretch in roll.stretches { stretch.shade == shades[0] }
+  }
+
+  prove if shades.size > 1 {
+    (any a in roll.stretches { a.shade == shades[0] })
+      and any b in roll.stretches { b.shade == shades[1] }
+  }
 
   // The length and the points are judged on the whole roll, since the rest may make up for them.
   var grounds = List<Ground>()
@@ -69,6 +109,8 @@ pub fn Evidence.new(roll: Roll) -> Evidence {
 }
 
 fn points_in(roll: Roll, span: Span) -> Int {
+  claim result == cloth.points_in(roll.flaws, span)
+
   roll.flaws.filter(flaw => flaw.span.overlaps(span)).sum(flaw => flaw.points)
 }
 
@@ -80,8 +122,22 @@ fn narrow_cm_in(roll: Roll, span: Span) -> Int {
 }
 
 fn shades_in(roll: Roll, span: Span) -> List<Text> {
+  claim every stretch in roll.stretches {
+    if stretch.span.overlaps(span) { result.has(stretch.shade) }
+  }
+
+  claim every shade in result {
+    any stretch in roll.stretches { stretch.span.overlaps(span) and stretch.shade == shade }
+  }
+
+  claim if result.size > 1 { result[0] != result[1] }
+
   var shades = Set<Text>()
-  for stretch in roll.stretches {
+  for done, stretch in roll.stretches {
+    invariant every seen in roll.stretches[..done] {
+      if seen.span.overlaps(span) { shades.has(seen.shade) }
+    }
+
     if stretch.span.overlaps(span) { shades.add(stretch.shade) }
   }
 
