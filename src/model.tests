@@ -1,5 +1,5 @@
 // What a buyer accepts, worked out a centimeter at a time. It calls none of the code's rules.
-import ./order { Terms }
+import ./order { Order, Terms }
 import ./roll { Roll }
 
 pub fn accepts(terms: Terms, roll: Roll, from_cm: Int, to_cm: Int) -> Bool {
@@ -24,16 +24,74 @@ pub fn accepts(terms: Terms, roll: Roll, from_cm: Int, to_cm: Int) -> Bool {
     and scores.sum() * 1_000_000 <= terms.max_points_per_100_m2 * length_cm * width_cm
 }
 
-// The centimeters that are as wide as the ticket says, and have no flaw that scores.
-pub fn sound_cm(roll: Roll, from_cm: Int, to_cm: Int) -> Int {
-  var total = 0
-  for cm in from_cm..to_cm {
-    is_narrow = roll.stretches.any(
-      it => it.span.from_cm <= cm < it.span.to_cm and it.width_cm < roll.ticket.width_cm
-    )
-    is_flawed = roll.flaws.any(it => it.span.from_cm <= cm < it.span.to_cm and it.points > 0)
-    if not is_narrow and not is_flawed { total += 1 }
+// The shade of each centimeter that's sound, and none for one that has a flaw that scores, or is
+// narrower than both the ticket and all of these orders.
+pub fn sound_shades(roll: Roll, open: [Order]) -> List<Text?> {
+  var shades = List<Text?>()
+  for seen in roll.stretches {
+    is_wide = seen.width_cm >= roll.ticket.width_cm
+      or open.any(order => seen.width_cm >= order.terms.min_width_cm)
+    shades.grow_to(seen.span.to_cm, if is_wide { seen.shade } else { none })
   }
 
-  total
+  for flaw in roll.flaws {
+    if flaw.points == 0 { continue }
+    for cm in flaw.span.from_cm..flaw.span.to_cm { shades[cm] = none }
+  }
+
+  shades
+}
+
+pub fn sound_cm(shades: [Text?]) -> Int { shades.count(shade => shade is not none) }
+
+// What a piece counts for in a plan: its length, times its share of a full one, rounded up.
+pub fn piece_worth(terms: Terms, length_cm: Int) -> Int {
+  (length_cm * length_cm).ceil_div(terms.piece_cm)
+}
+
+// What an order has been given so far. `shade` is "" until an order in one shade has one.
+data Given { pieces: Int = 0, short_pieces: Int = 0, shade: Text }
+
+// The most that any plan is worth, for new orders and a roll that's too short to hold stock. At
+// each centimeter it tries scrapping that, and every length for every order.
+pub fn best_worth(roll: Roll, orders: [Order]) -> Int {
+  sound = sound_shades(roll, orders)
+  var best_at = List.filled(roll.measured_cm + 1, Map<List<Given>, Int>()), best = 0
+  best_at[0][orders.map(order => Given { shade: order.terms.shade else "" })] = 0
+  for from_cm in 0..roll.measured_cm {
+    reached = replace(edit best_at[from_cm], Map())
+    for given, worth in reached {
+      keep_best(edit best_at[from_cm + 1], given, worth - sound_cm(sound[from_cm..from_cm + 1]))
+    }
+
+    shade =
+      roll.stretches.first_where(it => from_cm < it.span.to_cm)?.shade else panic("it's inspected")
+    for at, order in orders {
+      for to_cm in from_cm + 1..=roll.measured_cm {
+        if not accepts(order.terms, roll, from_cm, to_cm) { continue }
+        for given, worth in reached {
+          var next = copy given
+          next[at] = given[at].with_piece(order.terms, to_cm - from_cm, shade) else continue
+          total = worth + piece_worth(order.terms, to_cm - from_cm)
+          keep_best(edit best_at[to_cm], next, total)
+          best = max(best, total)
+        }
+      }
+    }
+  }
+
+  best
+}
+
+// Returns none if the order can't have another piece like this.
+fn Given.with_piece(self, terms: Terms, length_cm: Int, shade: Str) -> Given? {
+  short_pieces = @short_pieces + if length_cm < terms.piece_cm { 1 } else { 0 }
+  if @pieces == terms.pieces or short_pieces > (terms.short_pieces?.count else 0) { return none }
+  if @shade != "" and @shade != shade { return none }
+  Given { pieces: @pieces + 1, short_pieces, shade: if terms.one_shade { shade } else { "" } }
+}
+
+fn keep_best(edit best: Map<List<Given>, Int>, given: [Given], worth: Int) {
+  edit kept = best.get_or_insert(given, worth)
+  kept = max(kept, worth)
 }

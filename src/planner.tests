@@ -1,3 +1,4 @@
+import random
 import ./cutting
 import ./model
 import ./order { ShortPieces, Terms }
@@ -67,10 +68,10 @@ test "a whole plan can be cut, and sells more than the sound cloth that it scrap
 ) {
   var roll = drawn.build(), orders = wanted.map(order => order.build()), gain_cm = 0
   if seen_cm > 0 { roll.rewind(min(Int(seen_cm), roll.measured_cm)) }
-  pieces = plan(roll, orders)
+  (pieces, sound) = (plan(roll, orders), model.sound_shades(roll, orders))
   for PlannedPiece { order, span: piece } in pieces {
     expect model.accepts(orders[order].terms, roll, piece.from_cm, piece.to_cm)
-    gain_cm += piece.length() - model.sound_cm(roll, roll.cut_cm, piece.from_cm)
+    gain_cm += piece.length() - model.sound_cm(sound[roll.cut_cm..piece.from_cm])
     if roll.cut_cm < piece.from_cm { roll.remove(span(roll.cut_cm, piece.from_cm), stamp()) }
     (cut_roll, cut_order) = cutting.cut_for_order("R1", roll, "O", orders[order], piece, stamp())
     roll = cut_roll
@@ -91,4 +92,55 @@ test "there's a plan whenever a buyer would take a piece off the loose end" (
   })
 
   if is_wanted { expect not plan(roll, orders).is_empty() }
+}
+
+fn worth_of(pieces: [PlannedPiece], roll: Roll, orders: [Order]) -> Int {
+  sound = model.sound_shades(roll, orders)
+  var worth = 0, loose_end = 0
+  for PlannedPiece { order, span: piece } in pieces {
+    worth += model.piece_worth(orders[order].terms, piece.length())
+      - model.sound_cm(sound[loose_end..piece.from_cm])
+    loose_end = piece.to_cm
+  }
+
+  worth
+}
+
+// Four pieces for three orders can be arranged in at most 12 ways, so no round has to drop a draft.
+test "the plan is the best there is, for four full pieces with no flaws and no shade to choose" (
+  drawn: DrawnRoll,
+  wanted: DrawnOrders,
+) {
+  roll = drawn.build()
+  orders = List.filled_by(wanted.size, at => {
+    terms = wanted[at].build().terms
+    placed(Terms {
+      ..terms,
+      pieces: if at == 0 { 5 - wanted.size } else { 1 },
+      short_pieces: none,
+      max_points_per_100_m2: 0,
+      one_shade: terms.shade is not none,
+    })
+  })
+
+  expect worth_of(plan(roll, orders), roll, orders) == model.best_worth(roll, orders)
+}
+
+// Otherwise the search leaves out some lengths and starts, so one plan can be far from the best.
+// These floors are just under what it reaches, so that a change for the worse is noticed.
+test "over many small rolls, plans are worth nearly as much as the best ones" {
+  set_time_limit(2m)
+  var rng = random.new(1), planned_worth = 0, best_worth = 0, misses = 0
+  for _ in 0..10_000 {
+    (drawn, wanted) = samples.draw_case(edit rng)
+    (roll, orders) = (drawn.build(), wanted.map(order => order.build()))
+    (found, best) = (worth_of(plan(roll, orders), roll, orders), model.best_worth(roll, orders))
+    expect found <= best
+    planned_worth += found
+    best_worth += best
+    if found < best { misses += 1 }
+  }
+
+  expect 1_000 * planned_worth >= 990 * best_worth
+  expect misses <= 400
 }

@@ -1,4 +1,5 @@
 // Short ways to build the values that tests need.
+import random
 import ./cloth { Flaw, Stretch }
 import ./order { Order, ShortPieces, Terms }
 import ./points { Points }
@@ -131,4 +132,40 @@ pub fn DrawnOrder.build(self) -> Order {
     one_shade: @shade is not :mixed,
     shade: if @shade is :dark { "B" } else { none },
   })
+}
+
+// A roll and its orders, drawn evenly. Generated parameters lean toward the ends of their ranges,
+// and vary from run to run, so they don't suit a test of an average.
+pub fn draw_case(edit rng: random.Rng) -> (DrawnRoll, DrawnOrders) {
+  var stretches = List<DrawnStretch>(), flaws = List<DrawnFlaw>(), orders = List<DrawnOrder>()
+  for _ in 0..=rng.below(5) {
+    stretches.push(DrawnStretch {
+      length_cm: 1 + rng.below(16),
+      is_narrow: rng.below(4) == 0,
+      is_dark: rng.below(4) == 0,
+    })
+  }
+
+  for _ in 0..rng.below(7) {
+    flaws.push(DrawnFlaw {
+      at_cm: rng.below(80),
+      length_cm: 1 + rng.below(4),
+      points: 1 + rng.below(4),
+    })
+  }
+
+  for _ in 0..=rng.below(3) {
+    orders.push(DrawnOrder {
+      pieces: 1 + rng.below(4),
+      piece_cm: 1 + rng.below(16),
+      short_count: 1 + rng.below(4),
+      short_cm: 1 + rng.below(16),
+      takes_narrow: rng.below(2) == 0,
+      leniency: 1 + rng.below(4),
+      max_flaw_points: 1 + rng.below(4),
+      shade: DrawnShade.all[rng.below(3)],
+    })
+  }
+
+  (DrawnRoll { stretches, flaws }, orders)
 }
