@@ -22,6 +22,7 @@ pub type Demand {
   openings: List<Span>,  // the longest piece from the start of each section that has one
   full_openings: List<Span>,
   stock_runs: List<Span>,
+  full_stock_runs: List<Span>,  // those that are as long as a full piece
 }
 
 // Sliding a piece along the roll only improves it when it leaves a section behind, so after waste
@@ -29,15 +30,18 @@ pub type Demand {
 pub fn Demand.new(terms: Terms, survey: Survey) -> Demand {
   openings =
     survey.sections.filter_map(section => survey.longest_piece(terms, section.span.from_cm))
+  stock_runs = survey.sound_runs().filter(run => run.length() >= stock_cm)
   Demand {
     terms,
     full_openings: openings.filter(piece => piece.length() == terms.piece_cm),
     openings,
-    stock_runs: survey.sound_runs().filter(run => run.length() >= least_stock_cm(terms)),
+    full_stock_runs: stock_runs.filter(run => run.length() >= terms.piece_cm),
+    stock_runs,
   }
 }
 
-fn least_stock_cm(terms: Terms) -> Int { max(stock_cm, terms.piece_cm) }
+// The least sound cloth that isn't removed to reach a piece of this length.
+fn least_stock_cm(piece_cm: Int) -> Int { max(stock_cm, piece_cm) }
 
 // The pieces that are worth trying once the roll has been cut up to `from_cm`: the first full one,
 // and the longest and the shortest at the first place where a short one fits.
@@ -54,8 +58,11 @@ pub fn Demand.choices(self, survey: Survey, need: Need, from_cm: Position) -> Li
   if need.short_pieces > 0
       and @terms.short_pieces is some(short)
       and @first_usable(survey, need, from_cm, here, @openings) is some(longest) {
+    // A full piece farther on would scrap the same stock, and this piece too.
+    if @scraps_stock(from_cm, longest) { return [] }
     choices.push_unique(longest)
-    if survey.longest_piece(@terms, longest.from_cm, at_most_cm: short.min_cm) is some(shortest) {
+    if survey.longest_piece(@terms, longest.from_cm, at_most_cm: short.min_cm) is some(shortest)
+        and not @scraps_stock(from_cm, shortest) {
       choices.push_unique(shortest)
     }
   }
@@ -63,7 +70,18 @@ pub fn Demand.choices(self, survey: Survey, need: Need, from_cm: Position) -> Li
   choices
 }
 
-// The first piece in the right shade that can be reached without scrapping stock.
+fn Demand.scraps_stock(self, from_cm: Position, piece: Span) -> Bool {
+  least_cm = least_stock_cm(piece.length())
+  if piece.from_cm - from_cm < least_cm { return false }
+  for run in @stock_runs[@stock_runs.partition_point(it => it.to_cm <= from_cm)..] {
+    if run.from_cm >= piece.from_cm { break }
+    if min(run.to_cm, piece.from_cm) - max(run.from_cm, from_cm) >= least_cm { return true }
+  }
+
+  false
+}
+
+// The first piece in the right shade that isn't behind more stock than even a full one is worth.
 fn Demand.first_usable(
   self,
   survey: Survey,
@@ -74,8 +92,9 @@ fn Demand.first_usable(
 ) -> Span? {
   if here is some(piece) and need.takes_shade(survey, piece) { return piece }
 
-  least_cm = least_stock_cm(@terms)
-  next_stock = @stock_runs.get(@stock_runs.partition_point(run => run.to_cm - least_cm < from_cm))
+  least_cm = least_stock_cm(@terms.piece_cm)
+  runs = @full_stock_runs
+  next_stock = runs.get(runs.partition_point(run => run.to_cm - least_cm < from_cm))
   for piece in later[later.partition_point(opening => opening.from_cm <= from_cm)..] {
     if next_stock is some(run) and piece.from_cm >= max(run.from_cm, from_cm) + least_cm { break }
     if need.takes_shade(survey, piece) { return piece }

@@ -44,6 +44,17 @@ pub fn sound_shades(roll: Roll, open: [Order]) -> List<Text?> {
 
 pub fn sound_cm(shades: [Text?]) -> Int { shades.count(shade => shade is not none) }
 
+// The longest unbroken length of sound cloth in one shade.
+pub fn longest_sound_cm(shades: [Text?]) -> Int {
+  var longest = 0, run = 0
+  for cm, shade in shades {
+    run = if shade is none { 0 } else if cm > 0 and shades[cm - 1] == shade { run + 1 } else { 1 }
+    longest = max(longest, run)
+  }
+
+  longest
+}
+
 // What a piece counts for in a plan: its length, times its share of a full one, rounded up.
 pub fn piece_worth(terms: Terms, length_cm: Int) -> Int {
   (length_cm * length_cm).ceil_div(terms.piece_cm)

@@ -53,6 +53,24 @@ test "a little sound cloth in the wrong shade is removed, but not enough to sell
   expect planned(roll, [dark]).is_empty() == (light_cm == stock_cm)
 }
 
+test "stock isn't removed to reach a short piece, even if it's shorter than a full one" {
+  dark = Terms {
+    ..with_shorts(strict(3, 3_000), 1, each(1_200, 1_500)),
+    one_shade: true,
+    shade: "B",
+  }
+
+  light_cm = each(1_499, 1_500)
+  roll = ended(
+    [stretch(0, light_cm), stretch(light_cm, light_cm + 7_501, shade: "B")],
+    [flaw(light_cm + 1_500, light_cm + 1_501)],
+  )
+
+  // Nor are the 15 dark meters scrapped along with it, to reach the full piece behind them.
+  first = plan(roll, [placed(dark)]).first()?.span
+  expect first == if light_cm < 1_500 { span(1_499, 2_999) } else { none }
+}
+
 test "nearly clean cloth isn't scrapped to reach one piece for a strict buyer" {
   roll = ended(
     [stretch(0, 9_001)],
@@ -92,6 +110,18 @@ test "there's a plan whenever a buyer would take a piece off the loose end" (
   })
 
   if is_wanted { expect not plan(roll, orders).is_empty() }
+}
+
+// At these scales, stretches and pieces are often just either side of 10 meters.
+test "no plan removes sound stock" (drawn: DrawnRoll, wanted: DrawnOrders) {
+  scale = each(100, 333)
+  (roll, orders) = (drawn.build(scale), wanted.map(order => order.build(scale)))
+  sound = model.sound_shades(roll, orders)
+  var loose_end = 0
+  for PlannedPiece { span: piece, .. } in plan(roll, orders) {
+    expect model.longest_sound_cm(sound[loose_end..piece.from_cm]) < max(1_000, piece.length())
+    loose_end = piece.to_cm
+  }
 }
 
 fn worth_of(pieces: [PlannedPiece], roll: Roll, orders: [Order]) -> Int {

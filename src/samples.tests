@@ -84,17 +84,19 @@ type DrawnStretches = List<DrawnStretch> where 1 <= it.size <= 5
 type DrawnFlaws = List<DrawnFlaw> where it.size <= 6
 pub data DrawnRoll { stretches: DrawnStretches, flaws: DrawnFlaws }
 
-// The roll, inspected to its end. Its flaws have 0 to 3 points.
-pub fn DrawnRoll.build(self) -> Roll {
+// The roll, inspected to its end. Its flaws have 0 to 3 points. `scale` stretches it, though the
+// flaws stay small.
+pub fn DrawnRoll.build(self, scale: Int = 1) -> Roll {
   var roll = Roll(ticket())
   for drawn in @stretches {
     width_cm = if drawn.is_narrow { 80 } else { 100 }
     shade = if drawn.is_dark { "B" } else { "A" }
-    roll.inspect(stretch(roll.measured_cm, roll.measured_cm + drawn.length_cm, width_cm, shade))
+    to_cm = roll.measured_cm + drawn.length_cm * scale
+    roll.inspect(stretch(roll.measured_cm, to_cm, width_cm, shade))
   }
 
   for drawn in @flaws {
-    from_cm = drawn.at_cm % roll.measured_cm
+    from_cm = drawn.at_cm * scale % roll.measured_cm
     roll.add_flaw(flaw(from_cm, min(from_cm + drawn.length_cm, roll.measured_cm), drawn.points - 1))
   }
 
@@ -117,17 +119,17 @@ pub data DrawnOrder {
 
 pub type DrawnOrders = List<DrawnOrder> where 1 <= it.size <= 3
 
-// The order, which allows 0 to 3 points in 10 centimeters of full width.
-pub fn DrawnOrder.build(self) -> Order {
+// The order, which allows 0 to 3 points in 10 centimeters of full width, before it's scaled.
+pub fn DrawnOrder.build(self, scale: Int = 1) -> Order {
   placed(Terms {
-    ..strict(@pieces, @piece_cm),
+    ..strict(@pieces, @piece_cm * scale),
     short_pieces: if @short_cm < @piece_cm {
-      ShortPieces { count: @short_count, min_cm: @short_cm }
+      ShortPieces { count: @short_count, min_cm: @short_cm * scale }
     } else {
       none
     },
     min_width_cm: if @takes_narrow { 80 } else { 100 },
-    max_points_per_100_m2: (@leniency - 1) * 1_000,
+    max_points_per_100_m2: (@leniency - 1) * 1_000 / scale,
     max_flaw_points: @max_flaw_points,
     one_shade: @shade is not :mixed,
     shade: if @shade is :dark { "B" } else { none },
