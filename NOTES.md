@@ -14,7 +14,7 @@
 4. All the pieces for an order that requires one shade come from the same shade group.
 5. No buyer gets more pieces, shorter pieces, more short pieces or narrower cloth than they agreed to.
 6. A cut that has been recorded is never lost or changed, and nor are the flaws in its cloth or a piece's fabric, so its label stays true.
-7. The service never advises a cut that it would refuse, or a plan that scraps more sound cloth than it sells.
+7. The service never advises a cut that it would refuse, or a plan that scraps more sound cloth than it sells. Nor does following it along a roll scrap more than that, so long as the orders stay open.
 8. A roll and an order agree about their pieces. Each piece on a roll is in its order, once, and each piece in an order is a cut on a roll of that fabric.
 
 ## Other rules
@@ -32,9 +32,10 @@ Cutting
 Advice
 - A plan aims to sell the most cloth, less the sound cloth that it scraps. A short piece counts for its length times its share of a full one.
 - Cloth is sound unless it has a flaw that scores, or is narrower than both the ticket and every open order.
-- No removal is advised that holds an unbroken sound length in one shade of 10 meters or more that's also as long as the piece behind it. If that stops an order's short piece, the plan doesn't go past it to a full one. The roll is kept for another order, though the inspector may still remove that cloth.
+- No removal is advised that holds an unbroken sound length in one shade of 10 meters or more that's also as long as the piece that's planned behind it. If that stops an order's short piece, the plan doesn't go past it to a full one. The roll is kept for another order, though the inspector may still remove that cloth.
 - Between equal plans, it prefers fewer short pieces, then cutting before removing, then the older order.
 - Where there's a choice of order or length, the inspector first looks one longest piece past the next cut. A removal is only advised once the piece behind it has been inspected.
+- While a roll has lost more sound cloth as waste than it has sold, whoever chose to remove it, the advice is to inspect farther until the pieces in sight outweigh the difference, or the roll ends.
 - Advice reserves nothing, so another inspector may fill the order first. Record a cut before making it.
 - A roll's tail stays as its remainder, however short or flawed, until someone removes it.
 

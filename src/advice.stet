@@ -53,6 +53,8 @@ fn without_plan(roll: Roll, orders: [Order]) -> Advice {
     "No order is open for this fabric."
   } else if roll.cut_cm == roll.measured_cm {
     "There's no inspected cloth to cut."
+  } else if planner.owed_cm(roll, orders) > 0 {
+    "The pieces seen so far wouldn't make up for the sound cloth that has been removed."
   } else {
     "No order's piece fits the inspected cloth without scrapping too much that's sound."
   }

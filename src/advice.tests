@@ -4,6 +4,7 @@ import ./samples {
   DrawnOrders, DrawnRoll, ended, flaw, inspected, placed, span, stamp, stretch, strict, with_shorts,
 }
 import ./order { Terms }
+import ./units { Length }
 
 fn numbered(orders: [Order]) -> List<(Text, Order)> {
   List.filled_by(orders.size, at => ("{at}", orders[at]))
@@ -71,13 +72,14 @@ test "no cut is advised that the roll has no room to record" {
   expect roll.remove(span(2_000, 2_001), stamp()) fails :roll_is_full
 }
 
-// Reports the real cloth up to `to_cm`, or a little past it to take in a whole flaw.
+// Reports the real cloth up to `to_cm`, or a little past it to take in a whole flaw. The roll's end
+// is only found by trying to go past it.
 fn unwind(edit roll: Roll, real: Roll, to_cm: Int) {
   start = roll.measured_cm
   var stop = min(to_cm, real.measured_cm)
   while real.flaws.any(it => it.span.from_cm < stop < it.span.to_cm) { stop += 1 }
   for seen in real.stretches {
-    if not seen.span.overlaps(span(start, stop)) { continue }
+    if max(seen.span.from_cm, start) >= min(seen.span.to_cm, stop) { continue }
     roll.inspect(stretch(roll.measured_cm, min(seen.span.to_cm, stop), seen.width_cm, seen.shade))
   }
 
@@ -85,16 +87,33 @@ fn unwind(edit roll: Roll, real: Roll, to_cm: Int) {
     if start <= found.span.from_cm < stop { roll.add_flaw(found) }
   }
 
-  if stop == real.measured_cm { roll.end(stop) }
+  if to_cm > real.measured_cm { roll.end(stop) }
 }
 
-// Does as the service says until it has no more to say. Each step has to move along the roll.
-fn follow_advice(real: Roll, edit orders: List<Order>) -> Roll {
-  var roll = Roll(real.ticket)
+// `scrapped` has the shade of each centimeter that was sound when it was removed, and none for the
+// rest.
+data Outcome { roll: Roll, scrapped: List<Text?> }
+
+// Does as the service says until it has no more to say. Each step has to move along the roll. The
+// inspector unwinds `extra_cm` more than they're asked to.
+fn follow_advice(real: Roll, edit orders: List<Order>, extra_cm: u8) -> Outcome {
+  var roll = Roll(real.ticket), scrapped = List<Text?>()
+  scrapped.grow_to(real.measured_cm, none)
   loop {
-    match advise(roll, numbered(orders).filter(((_, order)) => order.status() is :open)).next {
-      :inspect(look) => unwind(edit roll, real, look.to_cm else real.measured_cm)
-      :remove(bad) => roll.remove(bad, stamp())
+    open = numbered(orders).filter(((_, order)) => order.status() is :open)
+    advice = advise(roll, open)
+    match advice.next {
+      :inspect(look) => unwind(edit roll, real, (look.to_cm else units.max_cm) + extra_cm)
+      :remove(bad) => {
+        sound = model.sound_shades(real, open.map(((_, order)) => order))
+        for cm in bad.from_cm..bad.to_cm { scrapped[cm] = sound[cm] }
+
+        // It holds no stock.
+        [_, :cut(behind), ..] = advice.plan else panic("a piece is planned behind each removal")
+        expect model.longest_sound_cm(sound[bad.from_cm..bad.to_cm])
+          < max(1_000, behind.to_cm - behind.from_cm)
+        roll.remove(bad, stamp())
+      }
       :cut(CutFor { order: id, from_cm, to_cm }) => {
         at = id.to_int() else panic("ids are indexes")
         (cut_roll, cut_order) =
@@ -102,7 +121,7 @@ fn follow_advice(real: Roll, edit orders: List<Order>) -> Roll {
         roll = cut_roll
         orders[at] = cut_order
       }
-      :keep(_) | :done => return roll
+      :keep(_) | :done => return Outcome { roll, scrapped }
     }
   }
 }
@@ -110,10 +129,11 @@ fn follow_advice(real: Roll, edit orders: List<Order>) -> Roll {
 test "following the advice along two rolls is never refused, and keeps every rule" (
   drawn: [DrawnRoll; 2],
   wanted: DrawnOrders,
+  extra_cm: u8,
 ) {
   var orders = wanted.map(order => order.build()), shades = List.filled(wanted.size, Set<Text>())
   for real in drawn.map(it => it.build()) {
-    roll = follow_advice(real, edit orders)
+    roll = follow_advice(real, edit orders, extra_cm).roll
     balance = roll.balance()
     expect balance.pieces_cm + balance.waste_cm + balance.remainder_cm == real.measured_cm
     for made in roll.cuts {
@@ -129,4 +149,64 @@ test "following the advice along two rolls is never refused, and keeps every rul
   for at, order in orders {
     if order.terms.one_shade { expect shades[at].size <= 1 }
   }
+}
+
+// Rule 7, over a whole roll. A later plan can differ from the one that a removal was made for.
+fn expect_advice_pays(real: Roll, take orders: List<Order>, extra_cm: u8) {
+  Outcome { roll, scrapped } = follow_advice(real, edit orders, extra_cm)
+  expect model.sound_cm(scrapped) <= roll.balance().pieces_cm
+
+  // Nothing is removed unless a piece is cut behind it.
+  if roll.cuts.last() is some(last) { expect last.piece is not none }
+}
+
+test "following the advice scraps no more sound cloth than it sells" (
+  drawn: DrawnRoll,
+  wanted: DrawnOrders,
+  extra_cm: u8,
+) {
+  scale = each(1, 200)
+  expect_advice_pays(drawn.build(scale), wanted.map(order => order.build(scale)), extra_cm)
+}
+
+fn dark(pieces: Int, piece_cm: Length) -> Terms {
+  Terms { ..strict(pieces, piece_cm), one_shade: true, shade: "B" }
+}
+
+// Generated rolls seldom have a removal that only just pays.
+test "it does so on every small roll whose wanted shade lies behind another" {
+  set_time_limit(2m)
+  for light_cm in 1..=20 {
+    for dark_cm in 1..=24 {
+      real = ended([stretch(0, light_cm), stretch(light_cm, light_cm + dark_cm, shade: "B")])
+      for long_cm in 1..=9 {
+        for short_cm in 1..long_cm {
+          expect_advice_pays(real, [placed(dark(2, short_cm)), placed(dark(2, long_cm))], 0)
+        }
+      }
+    }
+  }
+}
+
+test "the pieces that a removal was made for aren't traded for cloth that nobody has seen" {
+  terms = [dark(1, 300), dark(2, 1_600)]
+  var roll = inspected([stretch(0, 3_001), stretch(3_001, 6_201, shade: "B")], [flaw(1_500, 1_501)])
+  expect next(roll, terms) == :remove(span(0, 3_001))
+  roll.remove(span(0, 3_001), stamp())
+
+  // Cutting the 3 meters first would sell 19 for the 30 that were scrapped, if the roll ended here.
+  waiting = advise(roll, numbered(terms.map(placed)))
+  expect waiting.next is :inspect(_) and waiting.reason.contains("make up for")
+  roll.end(6_201)
+  expect next(roll, terms) == cut("1", 3_001, 4_601)
+}
+
+test "a cut waits only for sound waste that hasn't been made up for, and not past the roll's end" {
+  terms = [strict(1, 100)]
+  var roll = inspected([stretch(0, 900)], [flaw(0, 100)])
+  waste_cm = each(199, 200)
+  roll.remove(span(0, waste_cm), stamp())
+  expect (next(roll, terms) is :cut(_)) == (waste_cm == 199)
+  roll.end(900)
+  expect next(roll, terms) is :cut(_)
 }

@@ -2,7 +2,7 @@
 // only proposes them: a cut has to pass the roll's and the order's own rules to be recorded.
 import ./demand { Demand, Need }
 import ./order { Order }
-import ./roll { Roll }
+import ./roll { Balance, Roll }
 import ./survey { Survey }
 import ./units { Position, Span }
 
@@ -14,7 +14,7 @@ const drafts_per_round = 16
 // `order` is an index into the orders that were planned for. The cloth between pieces is waste.
 pub data PlannedPiece { order: Size, span: Span }
 
-// A draft's worth is the cloth that it sells, less the sound cloth that it scraps.
+// A draft's worth is the cloth that it sells, less the sound cloth that it scraps or still owes.
 type Draft { pieces: List<PlannedPiece> = [], score: Score }
 
 data Score {
@@ -53,9 +53,9 @@ type Search {
 
 // `orders` are the open ones for the roll's fabric, oldest first.
 pub fn plan(roll: Roll, orders: [Order]) -> List<PlannedPiece> {
-  narrowest_wanted = orders.map(order => order.terms.min_width_cm).min() else return []
-  survey = Survey(roll, min(narrowest_wanted, roll.ticket.width_cm))
-  empty = Draft { score: Score { end_cm: roll.cut_cm } }
+  if orders.is_empty() or roll.cut_cm == roll.measured_cm { return [] }
+  survey = Survey(roll, sound_width_cm(roll, orders))
+  empty = Draft { score: Score { end_cm: roll.cut_cm, worth: -owed_cm(roll, orders) } }
   var search = Search {
     roll,
     demands: orders.map(order => Demand(order.terms, survey)),
@@ -65,12 +65,28 @@ pub fn plan(roll: Roll, orders: [Order]) -> List<PlannedPiece> {
     best: empty,
   }
 
-  if roll.cut_cm < roll.measured_cm { search.rounds[0].push(empty) }
+  search.rounds[0].push(empty)
   for round in 0..round_count {
     for draft in replace(edit search.rounds[round], []) { search.extend(draft, round) }
   }
 
   search.best.pieces[..search.best.score.sure_pieces]
+}
+
+fn sound_width_cm(roll: Roll, orders: [Order]) -> Int {
+  narrowest_wanted = orders.map(order => order.terms.min_width_cm).min() else roll.ticket.width_cm
+  min(narrowest_wanted, roll.ticket.width_cm)
+}
+
+// The sound cloth that has been scrapped and not yet made up for by pieces. A plan has to sell this
+// much from inspected cloth, or it could trade the pieces that a removal was made for against cloth
+// that's only guessed at. Once the roll has ended there's no guess, and nothing to wait for.
+pub fn owed_cm(roll: Roll, orders: [Order]) -> Int {
+  require roll.cut_cm < roll.measured_cm
+
+  Balance { pieces_cm, waste_cm, .. } = roll.balance()
+  if roll.has_ended or waste_cm <= pieces_cm { return 0 }
+  max(survey.sound_waste_cm(roll, sound_width_cm(roll, orders)) - pieces_cm, 0)
 }
 
 // Tries each order's choices as the draft's next piece.

@@ -24,7 +24,21 @@ pub type Survey { pub readonly sections: List<Section> }
 
 // Cloth is sound unless it has a flaw that scores, or is narrower than `sound_width_cm`.
 pub fn Survey.new(roll: Roll, sound_width_cm: Int) -> Survey {
-  var survey = Survey { sections: divide(roll) }
+  survey_from(roll.cut_cm, roll, sound_width_cm)
+}
+
+// How much of the roll's waste was sound.
+pub fn sound_waste_cm(roll: Roll, sound_width_cm: Int) -> Int {
+  require roll.cut_cm < roll.measured_cm
+
+  whole = survey_from(0, roll, sound_width_cm)
+  roll.cuts
+    .filter(cut => cut.piece is none)
+    .sum(cut => whole.sound_cm_before(cut.span.to_cm) - whole.sound_cm_before(cut.span.from_cm))
+}
+
+fn survey_from(start: Position, roll: Roll, sound_width_cm: Int) -> Survey {
+  var survey = Survey { sections: divide(roll, start) }
   for flaw in roll.flaws {
     first = survey.section_at(flaw.span.from_cm)
     for at in first..survey.sections.size {
@@ -46,13 +60,13 @@ pub fn Survey.new(roll: Roll, sound_width_cm: Int) -> Survey {
   survey
 }
 
-fn divide(roll: Roll) -> List<Section> {
+fn divide(roll: Roll, start: Position) -> List<Section> {
   if roll.stretches.is_empty() { return [] }
-  var edges: List<Position> = [roll.cut_cm]
+  var edges: List<Position> = [start]
   for stretch in roll.stretches { edges.push(stretch.span.to_cm) }
   for flaw in roll.flaws { edges.extend([flaw.span.from_cm, flaw.span.to_cm]) }
   if not roll.has_ended { edges.push(units.max_cm) }
-  edges.retain(edge => edge >= roll.cut_cm)
+  edges.retain(edge => edge >= start)
   edges.sort()
   edges.dedup()
 
