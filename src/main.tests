@@ -4,6 +4,7 @@ import tasks
 import server/access_test { Customer }
 import server/request_search
 import server/scenarios { Reply, TestClient, anonymous, as_user, kill, start, wait }
+import ./shop_model
 
 with scenarios
 
@@ -348,6 +349,49 @@ test "a claim shows the points table that scored the flaws, and not a later one"
     expect evidence.int_at("shortage_cm") == 8_500 and evidence.int_at("points") == 4
     expect evidence.int_at("points_tables.size") == 1
     expect evidence.int_at("points_tables.0.version") == 1
+  })
+}
+
+type Steps = List<shop_model.Step> where it.size <= 30
+
+test "the server accepts just what a plain model does, and its labels never change" (steps: Steps) {
+  set_time_limit(5m)
+  with_server(() => {
+    owner = log_in("omar")
+    _ = owner.put("/points-table", shop_model.points_table)
+    for at, terms in shop_model.terms {
+      expect add_order(owner, "O{at}", terms).status() == 201
+      expect add_roll(owner, "R{at}").status() == 201
+    }
+
+    var shop = shop_model.Shop {}, labels = List.filled(2, List<Text>())
+    for step in shop_model.opening_steps() + steps {
+      sent = shop.perform(step)
+      (path, roll) = ("/rolls/R{step.roll}", shop.rolls[step.roll])
+      reply = owner.post("{path}/{sent.route}", sent.body)
+      expect reply.status()
+        == if not sent.is_fair { 409 } else if sent.route == "pieces" { 201 } else { 200 }
+      if reply.status() == 201 {
+        made = roll.pieces.last() else panic("the model has cut it")
+        expect ["length_cm", "width_cm", "points"].map(name => reply.int_at(name))
+          == [made.length_cm, made.width_cm, made.points]
+        expect reply.text_at("shade") == made.shade and reply.text_at("order") == "O{made.order}"
+        labels[step.roll].push(reply.body)
+      }
+
+      saved = owner.get(path)
+      expect ["measured_cm", "pieces_cm", "waste_cm", "remainder_cm"].map(
+        name => saved.int_at(name)
+      ) == roll.balance()
+      expect saved.int_at("flaws.size") == roll.marks.size
+    }
+
+    kill()
+    start([])
+    for at in 0..2 {
+      expect owner.get("/rolls/R{at}/labels").body == "\{\"labels\":[{labels[at].join(",")}]}"
+      expect owner.get("/orders/O{at}/labels").int_at("labels.size") == shop.pieces_for(at).size
+    }
   })
 }
 

@@ -1,0 +1,177 @@
+// What the whole service should accept, written from SPEC.md and NOTES.md with none of its code. It
+// has two rolls and two orders, and its lengths go by half meters, so that they often meet.
+import json
+
+const half_cm = 50
+
+type Which = Int where 0 <= it <= 1
+type Halves = Int where 1 <= it <= 5
+
+// It starts `back` half meters before the end of the inspected cloth.
+pub data DrawnFlaw { back: Halves, length: Halves, is_wide: Bool }
+type DrawnFlaws = List<DrawnFlaw> where it.size <= 2
+pub data DrawnReport { length: Halves, is_narrow: Bool, is_dark: Bool, flaws: DrawnFlaws }
+
+pub type Action =
+  | report(DrawnReport)
+  | missed_flaw(DrawnFlaw)
+  | rewind(Halves)
+  | end
+  | piece(order: Which, length: Halves)
+  | waste(Halves)
+
+pub data Step { roll: Which, action: Action }
+
+// Each roll starts with some clean cloth, in a shade of its own, so that cuts are soon possible.
+pub fn opening_steps() -> List<Step> {
+  List.filled_by(2, roll => Step {
+    roll,
+    action: :report(DrawnReport { length: 4, is_narrow: false, is_dark: roll == 1, flaws: [] }),
+  })
+}
+
+pub const points_table =
+  `{"bands": [{"kind":"SLUB","points":3}, {"kind":"SLUB","up_to_cm":50,"points":1}]}`
+
+// The first takes one short piece, and a point in each meter. The second takes narrow cloth.
+pub const terms = [
+  """
+    \{"buyer": "Noor", "fabric": "LAWN", "pieces": 3, "piece_cm": 150, "min_width_cm": 100,
+      "short_pieces": \{"count": 1, "min_cm": 100}, "max_points_per_100_m2": 100, "one_shade": true}
+    """,
+  """
+    \{"buyer": "Zia", "fabric": "LAWN", "pieces": 4, "piece_cm": 50, "min_width_cm": 80,
+      "max_points_per_100_m2": 700, "max_flaw_points": 1, "one_shade": false}
+    """,
+]
+
+data Half { width_cm: Int, shade: Text }
+data Mark { from: Int, to: Int, points: Int }
+pub data Piece { order: Which, length_cm: Int, width_cm: Int, shade: Text, points: Int }
+
+// Positions are in half meters.
+pub data ModelRoll {
+  halves: List<Half> = [],
+  marks: List<Mark> = [],
+  loose_end: Int = 0,
+  has_ended: Bool = false,
+  pieces: List<Piece> = [],
+}
+
+// The measured length, and its pieces, waste and remainder.
+pub fn ModelRoll.balance(self) -> [Int; 4] {
+  (measured_cm, cut_cm) = (@halves.size * half_cm, @loose_end * half_cm)
+  pieces_cm = @pieces.sum(piece => piece.length_cm)
+  [measured_cm, pieces_cm, cut_cm - pieces_cm, measured_cm - cut_cm]
+}
+
+pub data Shop { rolls: List<ModelRoll> = [ModelRoll {}, ModelRoll {}] }
+
+pub fn Shop.pieces_for(self, order: Which) -> List<Piece> {
+  @rolls.flat_map(roll => roll.pieces.filter(piece => piece.order == order))
+}
+
+// What to post to one of the roll's routes, and whether that has to be accepted or refused.
+pub data Sent { route: Text, body: Text, is_fair: Bool }
+
+pub fn Shop.perform(edit self, step: Step) -> Sent {
+  var roll = @rolls[step.roll]
+  (loose_end, measured) = (roll.loose_end, roll.halves.size)
+  sent = match step.action {
+    :report(drawn) => roll.report(drawn)
+    :missed_flaw(drawn) => roll.add_flaw(drawn)
+    :rewind(back) => roll.rewind(max(measured - back + 1, 0))
+    :end => {
+      roll.has_ended = true
+      Sent { route: "end", body: place(measured), is_fair: true }
+    }
+    :piece(order, length) => roll.cut(order, loose_end + length, @pieces_for(order))
+    :waste(length) => {
+      roll.loose_end += length
+      body = span(loose_end, roll.loose_end).finish()
+      Sent { route: "waste", body, is_fair: roll.loose_end <= measured }
+    }
+  }
+
+  if sent.is_fair { @rolls[step.roll] = roll }
+  sent
+}
+
+fn span(from: Int, to: Int) -> json.Writer {
+  json.object().put("from_cm", from * half_cm).put("to_cm", to * half_cm)
+}
+
+fn place(at: Int) -> Text { json.object().put("at_cm", at * half_cm).finish() }
+
+fn ModelRoll.report(edit self, drawn: DrawnReport) -> Sent {
+  half = Half {
+    width_cm: if drawn.is_narrow { 80 } else { 100 },
+    shade: if drawn.is_dark { "B" } else { "A" },
+  }
+
+  from = @halves.size
+  @halves.grow_by(drawn.length, half)
+  var flaws = List<Sent>()
+  for flaw in drawn.flaws { flaws.push(@add_flaw(flaw)) }
+  body = """
+    \{"from_cm": {from * half_cm}, "to_cm": {@halves.size * half_cm}, "width_cm": {half.width_cm},
+      "shade": "{half.shade}", "flaws": [{flaws.map(flaw => flaw.body).join(",")}]}
+    """
+
+  Sent { route: "reports", body, is_fair: not @has_ended and flaws.all(flaw => flaw.is_fair) }
+}
+
+fn ModelRoll.add_flaw(edit self, drawn: DrawnFlaw) -> Sent {
+  from = max(@halves.size - drawn.back, 0)
+  to = from + drawn.length
+  points = if drawn.is_wide or drawn.length > 1 { 3 } else { 1 }
+  for meter in from..to by 2 {
+    @marks.push(Mark { from: meter, to: min(meter + 2, to), points })
+  }
+
+  body = span(from, to).put("kind", "SLUB").put("across_cm", if drawn.is_wide { 51 } else { 50 })
+  Sent { route: "flaws", body: body.finish(), is_fair: @loose_end <= from and to <= @halves.size }
+}
+
+fn ModelRoll.rewind(edit self, at: Int) -> Sent {
+  @halves.truncate(at)
+  @marks.retain(mark => mark.from < at)
+  for edit mark in @marks { mark.to = min(mark.to, at) }
+  @has_ended = false
+  Sent { route: "rewind", body: place(at), is_fair: @loose_end <= at }
+}
+
+// `earlier` are the pieces that the order has had.
+fn ModelRoll.cut(edit self, order: Which, to: Int, earlier: [Piece]) -> Sent {
+  from = @loose_end
+  body = span(from, to).put("order", "O{order}").finish()
+  if to > @halves.size { return Sent { route: "pieces", body, is_fair: false } }
+
+  scores = @marks.filter(mark => mark.from < to and from < mark.to).map(mark => mark.points)
+  piece = Piece {
+    order,
+    length_cm: (to - from) * half_cm,
+    width_cm: @halves[from..to].map(half => half.width_cm).min() else panic("it has a length"),
+    shade: @halves[from].shade,
+    points: scores.sum(),
+  }
+
+  pieces = earlier + [piece]
+  is_wanted = if order == 0 {
+    pieces.size <= 3
+      and pieces.all(it => it.length_cm is 100 | 150 and it.shade == piece.shade)
+      and pieces.count(it => it.length_cm == 100) <= 1
+      and piece.width_cm == 100
+      and piece.points * 100 <= piece.length_cm
+  } else {
+    pieces.size <= 4
+      and piece.length_cm == 50
+      and scores.all(points => points == 1)
+      and piece.points <= (if piece.width_cm == 100 { 3 } else { 2 })
+  }
+
+  is_one_shade = @halves[from..to].all(half => half.shade == piece.shade)
+  @pieces.push(piece)
+  @loose_end = to
+  Sent { route: "pieces", body, is_fair: is_wanted and is_one_shade }
+}
