@@ -418,6 +418,11 @@ fn set_up_shift(name: Str) -> Customer {
   }
 
   _ = inspector.post("/rolls/{id}-2/waste", `{"from_cm":0,"to_cm":1000}`)
+
+  // Likewise, a report only works where the last one ended, so the search needs a roll with none.
+  _ = add_roll(clerk, "{id}-4")
+  _ = add_roll(clerk, "{id}-5")
+  _ = inspector.post("/rolls/{id}-4/reports", report(0, 1_000))
   Customer {
     people: [log_in("omar"), clerk, inspector],
     refused: [
