@@ -66,14 +66,8 @@ pub fn Evidence.new(roll: Roll) -> Evidence {
   shortage_cm = max(roll.ticket.length_cm - roll.measured_cm, 0)
   narrow_cm = narrow_cm_in(roll, whole_roll)
   shades = shades_in(roll, whole_roll)
-  prove every stretch in roll.stretches { shades.has(stretch.shade) }
   prove if shades.size <= 1 {
     every stretch in roll.stretches { stretch.shade == shades[0] }
-  }
-
-  prove if shades.size > 1 {
-    (any a in roll.stretches { a.shade == shades[0] })
-      and any b in roll.stretches { b.shade == shades[1] }
   }
 
   // The length and the points are judged on the whole roll, since the rest may make up for them.

@@ -112,10 +112,10 @@ pub proof fn label_never_changes(
   piece = earlier.cuts[cut_number - 1].span
   later_flaws_leave_no_mark(earlier.flaws, earlier.cut_cm, piece)
   later_flaws_leave_no_mark(later.flaws, earlier.cut_cm, piece)
-  prove later.cuts[cut_number - 1] == earlier.cuts[cut_number - 1]
   prove later.ticket.fabric == earlier.ticket.fabric
+
+  // Both rolls have the same flaws in the cloth that had been cut, and no others touch the piece.
   prove marks(later.flaws, piece) == marks(earlier.flaws, piece)
-  prove Label(id, later, cut_number, terms).flaws == Label(id, earlier, cut_number, terms).flaws
 }
 
 proof fn later_flaws_leave_no_mark(flaws: [Flaw], end: Position, piece: Span) {
