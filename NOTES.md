@@ -6,6 +6,7 @@
 - **What is a flaw allowance?** Here it's points per 100 square meters of each piece, at the piece's narrowest width. A buyer may also limit the points of any one flaw. There's no cap on the points in one meter, though some mills' contracts have one.
 - **Does a shade group mean the same on every roll?** Here it does, for one fabric, so an order in one shade may be filled from several rolls.
 - **How much good cloth may be scrapped to reach a piece?** The brief doesn't say, and has no prices. See Advice, below, for what was chosen.
+- **Should cloth that someone removed by hand hold up the advice?** Here it does, since a roll doesn't record why cloth was removed. After a large removal of sound cloth, the advice may be to inspect to the roll's end before the next cut. The inspector may still cut sooner.
 
 ## Rules that must always hold
 1. Pieces, waste and the remainder add up to the measured roll, in whole centimeters.

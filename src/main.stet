@@ -4,8 +4,11 @@
 // - A roll doesn't add up, or cloth is cut twice or uninspected. `Roll`'s claims rule those out.
 // - A piece is too flawed or too narrow for its buyer. So do they.
 // - An order gets mixed shades, or pieces that it didn't agree to. `Order`'s claims rule that out.
-// - A roll and an order disagree about a piece, or lose one. See `cut_for_order` and `State.rules`.
-// - The advice is refused, or scraps more than it sells. planner.tests and advice.tests try that.
+// - A reported flaw is dropped, or gets the wrong points. See the claims of `State.add_report`.
+// - A cut is lost, or its label changes. See `State.rules` and `label_never_changes`.
+// - A roll and an order disagree about a piece. Every change is proved to keep `State.is_valid`.
+// - The advice is refused, or scraps more than it sells, in one plan or along a roll. That's only
+//   tested, in planner.tests and advice.tests.
 
 import cores
 import settings
