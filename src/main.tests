@@ -110,6 +110,14 @@ test "someone who is dismissed is shut out at once, and the owner can't dismiss 
   })
 }
 
+test "a partner who leaves can be dismissed" {
+  with_server(() => {
+    (owner, partner) = (log_in("omar"), hire("zia", :owner))
+    expect owner.delete("/staff/{owner.get("/staff").text_at("staff.1.id")}").status() == 204
+    expect partner.get("/staff").status() == 401
+  })
+}
+
 test "a new password ends the old one and its sessions" {
   with_server(() => {
     inspector = hire("bilal", :inspector)
