@@ -118,6 +118,34 @@ test "a partner who leaves can be dismissed" {
   })
 }
 
+test "whoever can be hired can be shut out, but only by an owner" {
+  with_server(() => {
+    (role, by_role) = (each(Role.all), each(Role.all))
+    (leaver, colleague) = (hire("zia", role), hire("sana", by_role))
+    id = log_in("omar").get("/staff").text_at("staff.1.id")
+    expect leaver.delete("/staff/{id}").status() == 403
+
+    is_owner = by_role is :owner
+    expect colleague.delete("/staff/{id}").status() == if is_owner { 204 } else { 403 }
+    expect leaver.get("/orders").status() == if is_owner { 401 } else { 200 }
+    expect anonymous().post("/login", "name=zia&password=zia+password", :form).status()
+      == if is_owner { 403 } else { 200 }
+  })
+}
+
+test "of two owners who dismiss each other at once, one is left" {
+  with_server(() => {
+    owners = [log_in("omar"), hire("zia", :owner)]
+    staff = owners[0].get("/staff")
+    _ = simulate(only: [], () => tasks.map_index(2, i => {
+      owners[i].delete("/staff/{staff.text_at("staff.{1 - i}.id")}")
+    }))
+
+    expect [owners[0].get("/staff").status(), owners[1].get("/staff").status()].sorted()
+      == [200, 401]
+  })
+}
+
 test "a new password ends the old one and its sessions" {
   with_server(() => {
     inspector = hire("bilal", :inspector)
