@@ -40,5 +40,8 @@ Advice
 - Advice reserves nothing, so another inspector may fill the order first. Record a cut before making it.
 - A roll's tail stays as its remainder, however short or flawed, until someone removes it.
 
+Staff
+- An owner may dismiss anyone but themselves, including another owner. If every owner's password is lost, start the server with a new `OWNER_NAME`.
+
 Claims
 - The grounds are any length or width under the ticket's, more points than it allows over the measured area, and more than one shade group. Length and points count only once the roll has ended.

@@ -1,4 +1,5 @@
 // Logging in and out, and the owner's routes for the staff. Nobody signs themselves up.
+import error
 import json { Json }
 import server/account
 import server/http { Anyone, Created, NoLimit, Reply, Request, Response, SignedIn }
@@ -65,7 +66,9 @@ fn hire(owner: Owner, request: Request, new: NewPerson) -> Response {
 // The account is kept, so that nobody else can take a name that's on labels and reports.
 fn dismiss(owner: Owner, request: Request, id: Str) -> Response {
   database.write(request, owner, (_, tx) => {
-    members.disable(edit tx, id, members.as_staff(owner), database)
+    // `as_staff` wouldn't cover another owner. The caller stays, so there's always an owner.
+    if id == tx.user_id { fail error.forbidden("You can't dismiss yourself.") }
+    members.disable(edit tx, id, members.allowed_by_app(), database)
     http.empty(204)
   })
 }
