@@ -72,6 +72,12 @@ test "no cut is advised that the roll has no room to record" {
   expect roll.remove(span(2_000, 2_001), stamp()) fails :roll_is_full
 }
 
+test "a roll with 2,000 reports is cut without a look ahead, which it couldn't record" {
+  roll = inspected(List.filled_by(2_000, at => stretch(at, at + 1)))
+  expect next(roll, [strict(1, 2_000), strict(1, 1_500)]) == cut("0", 0, 2_000)
+  expect next(roll, [strict(1, 2_001)]) == :keep(span(0, 2_000))
+}
+
 // Reports the real cloth up to `to_cm`, or a little past it to take in a whole flaw. The roll's end
 // is only found by trying to go past it.
 fn unwind(edit roll: Roll, real: Roll, to_cm: Int) {
