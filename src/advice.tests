@@ -78,6 +78,49 @@ test "a roll with 2,000 reports is cut without a look ahead, which it couldn't r
   expect next(roll, [strict(1, 2_001)]) == :keep(span(0, 2_000))
 }
 
+// The drawn cloth, behind some that has been removed. It's `spare` reports or centimeters short of
+// the most that a roll can have, and its end hasn't been reported.
+fn near_limit(drawn: Roll, limit: Limit, spare: Int) -> Roll {
+  (reports, start_cm) = match limit {
+    :reports => (2_000 - drawn.stretches.size - spare, 2_000)
+    :length => (1, 500_000 - drawn.measured_cm - spare)
+  }
+
+  var roll = inspected(List.filled_by(reports - 1, at => stretch(at, at + 1)))
+  roll.inspect(stretch(reports - 1, start_cm, width_cm: 1))
+  roll.remove(span(0, start_cm), stamp())
+  for seen in drawn.stretches {
+    roll.inspect(stretch(roll.measured_cm, start_cm + seen.span.to_cm, seen.width_cm, seen.shade))
+  }
+
+  for found in drawn.flaws {
+    roll.add_flaw(flaw(start_cm + found.span.from_cm, start_cm + found.span.to_cm, found.points))
+  }
+
+  roll
+}
+
+type Limit = reports | length
+
+test "the advice is to inspect only what can be reported, and otherwise to cut as at a roll's end" (
+  drawn: DrawnRoll,
+  wanted: DrawnOrders,
+  limit: Limit,
+  has_room: Bool,
+) {
+  var roll = near_limit(drawn.build(), limit, spare: if has_room { 1 } else { 0 })
+  open = numbered(wanted.map(order => order.build()))
+  advice = advise(roll, open)
+  if advice.next is :inspect(look) {
+    expect (look.to_cm else units.max_cm) > roll.measured_cm
+    roll.inspect(stretch(roll.measured_cm, roll.measured_cm + 1))
+  } else if not has_room {
+    roll.end(roll.measured_cm)
+    at_end = advise(roll, open)
+    expect (advice.next, advice.plan) == (at_end.next, at_end.plan)
+  }
+}
+
 // Reports the real cloth up to `to_cm`, or a little past it to take in a whole flaw. The roll's end
 // is only found by trying to go past it.
 fn unwind(edit roll: Roll, real: Roll, to_cm: Int) {
