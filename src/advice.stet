@@ -30,7 +30,7 @@ pub fn advise(roll: Roll, open: [(Text, Order)]) -> Advice {
 
   // A cut can't be undone, so where there's a choice, see what the next piece would meet.
   look_to_cm = one_piece_past(first.span.to_cm, orders)
-  if not roll.has_ended and roll.measured_cm < look_to_cm and has_choice(orders, first) {
+  if roll.can_grow() and roll.measured_cm < look_to_cm and has_choice(orders, first) {
     reason = "The cloth ahead may change which length is best to cut first."
     return Advice { next: :inspect(Inspect { to_cm: look_to_cm }), reason, plan }
   }
@@ -45,11 +45,11 @@ pub fn advise(roll: Roll, open: [(Text, Order)]) -> Advice {
 }
 
 fn without_plan(roll: Roll, orders: [Order]) -> Advice {
-  if roll.has_ended and roll.cut_cm == roll.measured_cm {
-    return Advice { next: :done, reason: "Nothing is left of the roll." }
-  }
-
-  reason = if orders.is_empty() {
+  reason = if not roll.has_ended and not roll.can_grow() {
+    "The roll has no room for another report. If it ends here, report its end."
+  } else if roll.has_ended and roll.cut_cm == roll.measured_cm {
+    "Nothing is left of the roll."
+  } else if orders.is_empty() {
     "No order is open for this fabric."
   } else if roll.cut_cm == roll.measured_cm {
     "There's no inspected cloth to cut."
@@ -59,13 +59,14 @@ fn without_plan(roll: Roll, orders: [Order]) -> Advice {
     "No order's piece fits the inspected cloth without scrapping too much that's sound."
   }
 
-  if roll.has_ended { return Advice { next: keep(roll), reason } }
+  if not roll.can_grow() { return Advice { next: keep(roll), reason } }
 
   to_cm: Position? = if orders.is_empty() { none } else { one_piece_past(roll.measured_cm, orders) }
   Advice { next: :inspect(Inspect { to_cm }), reason }
 }
 
 fn keep(roll: Roll) -> Step {
+  if roll.cut_cm == roll.measured_cm { return :done }
   :keep(Span { from_cm: roll.cut_cm, to_cm: roll.measured_cm })
 }
 

@@ -76,6 +76,11 @@ test "a roll with 2,000 reports is cut without a look ahead, which it couldn't r
   roll = inspected(List.filled_by(2_000, at => stretch(at, at + 1)))
   expect next(roll, [strict(1, 2_000), strict(1, 1_500)]) == cut("0", 0, 2_000)
   expect next(roll, [strict(1, 2_001)]) == :keep(span(0, 2_000))
+
+  var spent = copy roll
+  spent.remove(span(0, 2_000), stamp())
+  last = advise(spent, [])
+  expect last.next == :done and last.reason.contains("no room for another report")
 }
 
 // The drawn cloth, behind some that has been removed. It's `spare` reports or centimeters short of

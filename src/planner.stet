@@ -80,12 +80,12 @@ fn sound_width_cm(roll: Roll, orders: [Order]) -> Int {
 
 // The sound cloth that has been scrapped and not yet made up for by pieces. A plan has to sell this
 // much from inspected cloth, or it could trade the pieces that a removal was made for against cloth
-// that's only guessed at. Once the roll has ended there's no guess, and nothing to wait for.
+// that's only guessed at. Once the roll can't grow there's no guess, and nothing to wait for.
 pub fn owed_cm(roll: Roll, orders: [Order]) -> Int {
   require roll.cut_cm < roll.measured_cm
 
   Balance { pieces_cm, waste_cm, .. } = roll.balance()
-  if roll.has_ended or waste_cm <= pieces_cm { return 0 }
+  if not roll.can_grow() or waste_cm <= pieces_cm { return 0 }
   max(survey.sound_waste_cm(roll, sound_width_cm(roll, orders)) - pieces_cm, 0)
 }
 

@@ -56,6 +56,11 @@ pub Roll is store.Row
 
 pub fn Roll.new(take ticket: Ticket) -> Roll { Roll { ticket } }
 
+// Whether more cloth can be reported. If not, what has been measured is all there is to cut.
+pub fn Roll.can_grow(self) -> Bool {
+  not @has_ended and @stretches.size < max_records and @measured_cm < units.max_cm
+}
+
 pub fn Roll.inspect(edit self, take stretch: Stretch) {
   claim succeeds
     == old (not @has_ended

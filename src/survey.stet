@@ -65,7 +65,7 @@ fn divide(roll: Roll, start: Position) -> List<Section> {
   var edges: List<Position> = [start]
   for stretch in roll.stretches { edges.push(stretch.span.to_cm) }
   for flaw in roll.flaws { edges.extend([flaw.span.from_cm, flaw.span.to_cm]) }
-  if not roll.has_ended { edges.push(units.max_cm) }
+  if roll.can_grow() { edges.push(units.max_cm) }
   edges.retain(edge => edge >= start)
   edges.sort()
   edges.dedup()
