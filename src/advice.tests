@@ -72,6 +72,12 @@ test "no cut is advised that the roll has no room to record" {
   expect roll.remove(span(2_000, 2_001), stamp()) fails :roll_is_full
 }
 
+test "a roll with room for 150 more cuts isn't given up because its plan has more" {
+  var roll = ended([stretch(0, 21_850)], [flaw(1_850, 1_851)])
+  for at in 0..1_850 { roll.remove(span(at, at + 1), stamp()) }
+  expect next(roll, [strict(500, 100)]) == :remove(span(1_850, 1_851))
+}
+
 test "a roll with 2,000 reports is cut without a look ahead, which it couldn't record" {
   roll = inspected(List.filled_by(2_000, at => stretch(at, at + 1)))
   expect next(roll, [strict(1, 2_000), strict(1, 1_500)]) == cut("0", 0, 2_000)
