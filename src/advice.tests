@@ -100,6 +100,12 @@ fn near_limit(drawn: Roll, limit: Limit, spare: Int) -> Roll {
   var roll = inspected(List.filled_by(reports - 1, at => stretch(at, at + 1)))
   roll.inspect(stretch(reports - 1, start_cm, width_cm: 1))
   roll.remove(span(0, start_cm), stamp())
+  continue_with(edit roll, drawn)
+  roll
+}
+
+fn continue_with(edit roll: Roll, drawn: Roll) {
+  start_cm = roll.measured_cm
   for seen in drawn.stretches {
     roll.inspect(stretch(roll.measured_cm, start_cm + seen.span.to_cm, seen.width_cm, seen.shade))
   }
@@ -107,8 +113,6 @@ fn near_limit(drawn: Roll, limit: Limit, spare: Int) -> Roll {
   for found in drawn.flaws {
     roll.add_flaw(flaw(start_cm + found.span.from_cm, start_cm + found.span.to_cm, found.points))
   }
-
-  roll
 }
 
 type Limit = reports | length
@@ -129,6 +133,35 @@ test "the advice is to inspect only what can be reported, and otherwise to cut a
     roll.end(roll.measured_cm)
     at_end = advise(roll, open)
     expect (advice.next, advice.plan) == (at_end.next, at_end.plan)
+  }
+}
+
+type Room = Int where 0 <= it <= 6
+
+test "near the limit of cuts, a plan fits and pays, and there's one if a first piece does both" (
+  drawn: DrawnRoll,
+  wanted: DrawnOrders,
+  room: Room,
+) {
+  (fresh, orders) = (drawn.build(), wanted.map(order => order.build()))
+  var roll = inspected([stretch(0, 2_000 - room)])
+  for at in 0..2_000 - room { roll.remove(span(at, at + 1), stamp()) }
+  continue_with(edit roll, fresh)
+  roll.end(roll.measured_cm)
+
+  plan = advise(roll, numbered(orders)).plan
+  sound = model.sound_shades(roll, orders)
+  gain_cm = plan.sum(step => match step {
+    :cut(piece) => piece.to_cm - piece.from_cm
+    :remove(bad) => -model.sound_cm(sound[bad.from_cm..bad.to_cm])
+    else => panic("a plan only cuts and removes")
+  })
+
+  expect plan.size <= room and (plan.is_empty() or gain_cm > 0)
+  if planner.plan(fresh, orders).first() is some(first) {
+    pays = model.piece_worth(orders[first.order].terms, first.span.length())
+      > model.sound_cm(model.sound_shades(fresh, orders)[..first.span.from_cm])
+    if pays and room >= 2 { expect not plan.is_empty() }
   }
 }
 
