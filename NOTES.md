@@ -38,6 +38,7 @@ Advice
 - Where there's a choice of order or length, the inspector first looks one longest piece past the next cut. A removal is only advised once the piece behind it has been inspected.
 - While a roll has lost more sound cloth as waste than it has sold, whoever chose to remove it, the advice is to inspect farther until the pieces in sight outweigh the difference, or the roll ends.
 - A roll that has 2,000 reports, or is 5 km long, is planned as if it had ended, since no more of it can be reported.
+- A plan has no more cuts than the roll can still record. A roll that can't record any is still inspected to its end, for the claim.
 - Advice reserves nothing, so another inspector may fill the order first. Record a cut before making it.
 - A roll's tail stays as its remainder, however short or flawed, until someone removes it.
 

@@ -2,7 +2,7 @@
 import json { Json }
 import ./order { Order }
 import ./planner { PlannedPiece }
-import ./roll { Roll, max_records }
+import ./roll { Roll }
 import ./units { Position, Span }
 
 // `keep` leaves the remainder on the roll for later orders, and `done` means that there's none.
@@ -22,11 +22,7 @@ pub fn advise(roll: Roll, open: [(Text, Order)]) -> Advice {
   orders = open.map(((_, order)) => order)
   pieces = planner.plan(roll, orders)
   first = pieces.first() else return without_plan(roll, orders)
-  all_steps = steps(roll.cut_cm, pieces, open.map(((id, _)) => id))
-  plan = that_fit(all_steps, room: max_records - roll.cuts.size)
-  if plan.is_empty() {
-    return Advice { next: keep(roll), reason: "The roll is at its limit of cuts." }
-  }
+  plan = steps(roll.cut_cm, pieces, open.map(((id, _)) => id))
 
   // A cut can't be undone, so where there's a choice, see what the next piece would meet.
   look_to_cm = one_piece_past(first.span.to_cm, orders)
@@ -53,6 +49,8 @@ fn without_plan(roll: Roll, orders: [Order]) -> Advice {
     "No order is open for this fabric."
   } else if roll.cut_cm == roll.measured_cm {
     "There's no inspected cloth to cut."
+  } else if roll.cuts_left() < 2 {
+    "The roll is too near its limit of cuts."
   } else if planner.owed_cm(roll, orders) > 0 {
     "The pieces seen so far wouldn't make up for the sound cloth that has been removed."
   } else {
@@ -95,11 +93,4 @@ fn steps(loose_end: Position, pieces: [PlannedPiece], order_ids: [Text]) -> List
   }
 
   plan
-}
-
-// If the roll can't record the whole plan, stop before any removal, since the pieces that would pay
-// for it may not be cut.
-fn that_fit(plan: [Step], room: Size) -> [Step] {
-  if plan.size <= room { return plan }
-  plan[..plan[..room].find_where(step => step is :remove(_)) else room]
 }

@@ -20,6 +20,7 @@ type Draft { pieces: List<PlannedPiece> = [], score: Score }
 data Score {
   end_cm: Position,
   worth: Int = 0,
+  cuts: Int = 0,  // its pieces and its removals
   short_pieces: Int = 0,
   first: PlannedPiece? = none,
   // how many of the first pieces are inspected, and worth more than their waste
@@ -101,6 +102,7 @@ fn Search.extend(edit self, draft: Draft, round: Int) {
       if span.from_cm >= @roll.measured_cm { continue }
       piece = PlannedPiece { order, span }
       score = @score_with(draft, piece)
+      if score.cuts > @roll.cuts_left() { continue }
       if score.is_worth_more(@best.score) { @best = draft.followed_by(piece, score) }
 
       share = (span.to_cm - @roll.cut_cm) * round_count / (@roll.measured_cm - @roll.cut_cm)
@@ -125,6 +127,7 @@ fn Search.score_with(self, draft: Draft, piece: PlannedPiece) -> Score {
   Score {
     end_cm: span.to_cm,
     worth,
+    cuts: before.cuts + if span.from_cm > before.end_cm { 2 } else { 1 },
     short_pieces: before.short_pieces + if span.length() < full_cm { 1 } else { 0 },
     first: before.first else piece,
     sure_pieces: if is_sure { draft.pieces.size + 1 } else { before.sure_pieces },

@@ -61,6 +61,9 @@ pub fn Roll.can_grow(self) -> Bool {
   not @has_ended and @stretches.size < max_records and @measured_cm < units.max_cm
 }
 
+// How many more pieces and removals can be recorded.
+pub fn Roll.cuts_left(self) -> Int { max_records - @cuts.size }
+
 pub fn Roll.inspect(edit self, take stretch: Stretch) {
   claim succeeds
     == old (not @has_ended
