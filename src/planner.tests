@@ -79,6 +79,14 @@ test "nearly clean cloth isn't scrapped to reach one piece for a strict buyer" {
   expect planned(roll, [strict(1, 3_000)]).is_empty()
 }
 
+test "cloth that one buyer wants isn't scrapped because the rest makes over 200 pieces for another" {
+  light = Terms { ..strict(3, 300), one_shade: true, shade: "A" }
+  dark = Terms { ..strict(300, 900), one_shade: true, shade: "B" }
+  roll = ended([stretch(0, 900), stretch(900, 200_000, shade: "B")])
+  expect planned(roll, [light, dark])[..4]
+    == [(0, 0, 300), (0, 300, 600), (0, 600, 900), (1, 900, 1_800)]
+}
+
 test "a whole plan can be cut, and sells more than the sound cloth that it scraps" (
   drawn: DrawnRoll,
   wanted: DrawnOrders,
