@@ -120,6 +120,39 @@ test "there's a plan whenever a buyer would take a piece off the loose end" (
   if is_wanted { expect not plan(roll, orders).is_empty() }
 }
 
+// The tail is in a shade of its own, for a buyer who takes all of it.
+type TailPieces = Int where 1 <= it <= 400
+
+test "no plan scraps a full piece that an order still wants, however long the roll is" (
+  drawn: DrawnRoll,
+  wanted: DrawnOrders,
+  tail_pieces: TailPieces,
+) {
+  var roll = drawn.build(), orders = wanted.map(order => order.build())
+  roll.rewind(roll.measured_cm)
+  roll.inspect(stretch(roll.measured_cm, roll.measured_cm + 40 * tail_pieces, shade: "C"))
+  roll.end(roll.measured_cm)
+  orders.push(placed(Terms { ..strict(tail_pieces, 40), one_shade: true, shade: "C" }))
+
+  pieces = plan(roll, orders)
+  for PlannedPiece { order, span: piece } in pieces {
+    if roll.cut_cm < piece.from_cm { roll.remove(span(roll.cut_cm, piece.from_cm), stamp()) }
+    (cut_roll, cut_order) = cutting.cut_for_order("R1", roll, "O", orders[order], piece, stamp())
+    roll = cut_roll
+    orders[order] = cut_order
+  }
+
+  for waste in roll.cuts.filter(cut => cut.piece is none) {
+    for order in orders.filter(it => it.status() is :open) {
+      for from_cm in waste.span.from_cm..=waste.span.to_cm - order.terms.piece_cm {
+        shade = roll.stretches.first_where(it => from_cm < it.span.to_cm)?.shade
+        if order.required_shade() is not none and order.required_shade() != shade { continue }
+        expect not model.accepts(order.terms, roll, from_cm, from_cm + order.terms.piece_cm)
+      }
+    }
+  }
+}
+
 // At these scales, stretches and pieces are often just either side of 10 meters.
 test "no plan removes sound stock" (drawn: DrawnRoll, wanted: DrawnOrders) {
   scale = each(100, 333)
