@@ -34,6 +34,7 @@ Advice
 - A plan aims to sell the most cloth, less the sound cloth that it scraps. A short piece counts for its length times its share of a full one.
 - Cloth is sound unless it has a flaw that scores, or is narrower than both the ticket and every open order.
 - No removal is advised that holds an unbroken sound length in one shade of 10 meters or more that's also as long as the piece that's planned behind it. If that stops an order's short piece, the plan doesn't go past it to a full one. The roll is kept for another order, though the inspector may still remove that cloth.
+- A plan on a long roll may stop after 200 pieces, and goes on as they're cut. That's no reason to scrap a full piece that an order still wants.
 - Between equal plans, it prefers fewer short pieces, then cutting before removing, then the older order.
 - Where there's a choice of order or length, the inspector first looks one longest piece past the next cut. A removal is only advised once the piece behind it has been inspected.
 - While a roll has lost more sound cloth as waste than it has sold, whoever chose to remove it, the advice is to inspect farther until the pieces in sight outweigh the difference, or the roll ends.

@@ -7,7 +7,7 @@ import ./survey { Survey }
 import ./units { Position, Span }
 
 // The cloth is divided among the rounds, and each round extends the best drafts that end in its
-// part. That bounds the work, however long the roll is. A plan has at most one piece a round.
+// part. That bounds the work, however long the roll is. A draft has at most one piece a round.
 const round_count = 200
 const drafts_per_round = 16
 
@@ -71,7 +71,7 @@ pub fn plan(roll: Roll, orders: [Order]) -> List<PlannedPiece> {
     for draft in replace(edit search.rounds[round], []) { search.extend(draft, round) }
   }
 
-  search.best.pieces[..search.best.score.sure_pieces]
+  search.with_gaps_filled(search.best)
 }
 
 fn sound_width_cm(roll: Roll, orders: [Order]) -> Int {
@@ -90,14 +90,18 @@ pub fn owed_cm(roll: Roll, orders: [Order]) -> Int {
   max(survey.sound_waste_cm(roll, sound_width_cm(roll, orders)) - pieces_cm, 0)
 }
 
-// Tries each order's choices as the draft's next piece.
-fn Search.extend(edit self, draft: Draft, round: Int) {
+fn Search.needs_after(self, draft: Draft) -> List<Need> {
   var needs = copy @needs
   for piece in draft.pieces {
     needs[piece.order].use_up(@demands[piece.order].terms, @survey, piece.span)
   }
 
-  for order, need in needs {
+  needs
+}
+
+// Tries each order's choices as the draft's next piece.
+fn Search.extend(edit self, draft: Draft, round: Int) {
+  for order, need in @needs_after(draft) {
     for span in @demands[order].choices(@survey, need, draft.score.end_cm) {
       if span.from_cm >= @roll.measured_cm { continue }
       piece = PlannedPiece { order, span }
@@ -132,6 +136,40 @@ fn Search.score_with(self, draft: Draft, piece: PlannedPiece) -> Score {
     first: before.first else piece,
     sure_pieces: if is_sure { draft.pieces.size + 1 } else { before.sure_pieces },
   }
+}
+
+// The draft's sure pieces, and any others that are still wanted and fit in the waste between them.
+// A draft that's short of rounds skips small pieces to have more large ones, which would scrap
+// them.
+fn Search.with_gaps_filled(self, draft: Draft) -> List<PlannedPiece> {
+  var needs = @needs_after(draft), pieces = List<PlannedPiece>(), at_cm = @roll.cut_cm
+  var spare_cuts = @roll.cuts_left() - draft.score.cuts
+  for planned in draft.pieces[..draft.score.sure_pieces] {
+    while at_cm < planned.span.from_cm and spare_cuts >= 2 {
+      extra = @first_between(needs, at_cm, planned.span.from_cm) else break
+      needs[extra.order].use_up(@demands[extra.order].terms, @survey, extra.span)
+      pieces.push(extra)
+      at_cm = extra.span.to_cm
+      spare_cuts -= 2  // It may divide one removal into two.
+    }
+
+    pieces.push(planned)
+    at_cm = planned.span.to_cm
+  }
+
+  pieces
+}
+
+// The longest of the pieces that start first.
+fn Search.first_between(self, needs: [Need], from_cm: Position, to_cm: Position) -> PlannedPiece? {
+  var fitting = List<PlannedPiece>()
+  for order, need in needs {
+    for span in @demands[order].choices(@survey, need, from_cm) {
+      if span.to_cm <= to_cm { fitting.push(PlannedPiece { order, span }) }
+    }
+  }
+
+  fitting.min_by(piece => (piece.span.from_cm, -piece.span.to_cm))
 }
 
 fn Draft.followed_by(self, piece: PlannedPiece, score: Score) -> Draft {
