@@ -94,6 +94,9 @@ pub fn Roll.add_flaw(edit self, take flaw: Flaw) {
 
 // The inspector says where the roll ends, so that a lost report can't pass for a short roll.
 pub fn Roll.end(edit self, at_cm: Position) {
+  claim succeeds == (at_cm == old @measured_cm)
+  claim @has_ended == (succeeds or old @has_ended)
+
   if at_cm > @measured_cm { fail Refusal.not_inspected }
   if at_cm < @measured_cm { fail Refusal.inspected_farther }
   @has_ended = true
@@ -104,6 +107,17 @@ pub fn Roll.end(edit self, at_cm: Position) {
 pub fn Roll.rewind(edit self, at_cm: Position) {
   claim @cuts == old @cuts
   claim @keeps_cut_cloth_of(old self)
+  claim succeeds == old (@cut_cm <= at_cm <= @measured_cm)
+  claim if succeeds { @measured_cm == at_cm and not @has_ended }
+
+  // The cloth that's left is no better or worse than it was reported to be.
+  claim every span: Span {
+    every found: Grade {
+      if span.to_cm <= at_cm and found.describes(old @stretches, old @flaws, span) {
+        found.describes(@stretches, @flaws, span)
+      }
+    }
+  }
 
   if at_cm > @measured_cm { fail Refusal.not_inspected }
   if at_cm < @cut_cm { fail Refusal.already_cut }

@@ -75,8 +75,10 @@ pub fn State.add_report(self, edit roll: Roll, stretch: Stretch, sightings: [Sig
   for sighting in sightings { @add_sighting(edit roll, sighting, stretch.seen) }
 }
 
+// By the newest table. It doesn't share `points_version` with the code.
 spec fn State.has_recorded(self, roll: Roll, sighting: Sighting) -> Bool {
-  @points_tables.row(@points_version()) is some(scores) and sighting.is_recorded(roll.flaws, scores)
+  @points_tables.row(@points_tables.size()) is some(scores)
+    and sighting.is_recorded(roll.flaws, scores)
 }
 
 // Cuts a piece for an order, saves it in both, and returns its label.
