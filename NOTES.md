@@ -7,6 +7,11 @@
 - **Does a shade group mean the same on every roll?** Here it does, for one fabric, so an order in one shade may be filled from several rolls.
 - **How much good cloth may be scrapped to reach a piece?** The brief doesn't say, and has no prices. See Advice, below, for what was chosen.
 - **Should cloth that someone removed by hand hold up the advice?** Here it does, since a roll doesn't record why cloth was removed. After a large removal of sound cloth, the advice may be to inspect to the roll's end before the next cut. The inspector may still cut sooner.
+- **Should a flaw that's reported in two parts count once?** Here each part counts. If a rewind goes through a flaw, its first part stays, so reporting it again doubles its points on labels and in the claim against the mill. Rewinding to the flaw's start avoids that. The alternatives are to refuse such a rewind, or to join the parts.
+- **May a report list a flaw that lies wholly before its stretch?** Here it may, in uncut cloth. So a mistyped position flaws the wrong cloth and leaves the right cloth clean, and a rewind to the report's start doesn't take it back. The alternative is to refuse it, and have it sent as a missed flaw.
+- **Should a flaw that's found after the cut count against the mill?** Here it's refused, so that labels never change, and the claim leaves it out. The alternative is to record it for the claim alone.
+- **Should the advice pass over a short piece for a much longer one just behind it?** Here it only tries the first place where a short one fits. For a 30 m piece that may be as short as 2 m, on a 25 m roll with a hole at 2 m, it fills the order with the 2 m and keeps the rest. The alternative is to scrap those and sell nearly 23 m.
+- **How long can a piece be?** Here it can be as long as a roll, and advice for pieces of kilometers can time out (see README.md). With a limit of 100 m, it took about a second at the other limits.
 
 ## Rules that must always hold
 1. Pieces, waste and the remainder add up to the measured roll, in whole centimeters.
@@ -15,7 +20,7 @@
 4. All the pieces for an order that requires one shade come from the same shade group.
 5. No buyer gets more pieces, shorter pieces, more short pieces or narrower cloth than they agreed to.
 6. A cut that has been recorded is never lost or changed, and nor are the flaws in its cloth or a piece's fabric, so its label stays true.
-7. The service never advises a cut that it would refuse, or a plan that scraps more sound cloth than it sells. Nor does following it along a roll scrap more than that, so long as the orders stay open.
+7. The service never advises a cut that it would refuse, or a plan that scraps more sound cloth than it sells. Nor does following it along a roll scrap more than that, so long as the orders stay open, nobody else cuts for them, and no report is corrected.
 8. A roll and an order agree about their pieces. Each piece on a roll is in its order, once, and each piece in an order is a cut on a roll of that fabric.
 
 ## Other rules
@@ -34,7 +39,7 @@ Advice
 - A plan aims to sell the most cloth, less the sound cloth that it scraps. A short piece counts for its length times its share of a full one.
 - Cloth is sound unless it has a flaw that scores, or is narrower than both the ticket and every open order.
 - No removal is advised that holds an unbroken sound length in one shade of 10 meters or more that's also as long as the piece that's planned behind it. If that stops an order's short piece, the plan doesn't go past it to a full one. The roll is kept for another order, though the inspector may still remove that cloth.
-- A plan on a long roll may stop after 200 pieces, and goes on as they're cut. That's no reason to scrap a full piece that an order still wants.
+- A plan on a long roll may stop after 200 pieces, and goes on as they're cut. Its waste is searched again for pieces that an order still wants, unless the roll is running out of cuts.
 - Between equal plans, it prefers fewer short pieces, then cutting before removing, then the older order.
 - Where there's a choice of order or length, the inspector first looks one longest piece past the next cut. A removal is only advised once the piece behind it has been inspected.
 - While a roll has lost more sound cloth as waste than it has sold, whoever chose to remove it, the advice is to inspect farther until the pieces in sight outweigh the difference, or the roll ends.
