@@ -1,17 +1,10 @@
 # Notes
 
 ## Open questions for the owner
-- **What is "the measured roll"?** Here it's the length that the inspector has reported so far, and it's final once they report the roll's end. The length on the mill's ticket is only evidence for a claim.
-- **Is an order counted in pieces or in meters?** Here it's a number of pieces of one length. A short piece that the buyer tolerates counts as one of them, and its missing length isn't made up.
-- **What is a flaw allowance?** Here it's points per 100 square meters of each piece, at the piece's narrowest width. A buyer may also limit the points of any one flaw. There's no cap on the points in one meter, though some mills' contracts have one.
-- **Does a shade group mean the same on every roll?** Here it does, for one fabric, so an order in one shade may be filled from several rolls.
-- **How much good cloth may be scrapped to reach a piece?** The brief doesn't say, and has no prices. See Advice, below, for what was chosen.
 - **Should cloth that someone removed by hand hold up the advice?** Here it does, since a roll doesn't record why cloth was removed. After a large removal of sound cloth, the advice may be to inspect to the roll's end before the next cut. The inspector may still cut sooner.
 - **Should a flaw that's reported in two parts count once?** Here each part counts. If a rewind goes through a flaw, its first part stays, so reporting it again doubles its points on labels and in the claim against the mill. Rewinding to the flaw's start avoids that. The alternatives are to refuse such a rewind, or to join the parts.
 - **May a report list a flaw that lies wholly before its stretch?** Here it may, in uncut cloth. So a mistyped position flaws the wrong cloth and leaves the right cloth clean, and a rewind to the report's start doesn't take it back. The alternative is to refuse it, and have it sent as a missed flaw.
-- **Should a flaw that's found after the cut count against the mill?** Here it's refused, so that labels never change, and the claim leaves it out. The alternative is to record it for the claim alone.
 - **Should the advice pass over a short piece for a much longer one just behind it?** Here it only tries the first place where a short one fits. For a 30 m piece that may be as short as 2 m, on a 25 m roll with a hole at 2 m, it fills the order with the 2 m and keeps the rest. The alternative is to scrap those and sell nearly 23 m.
-- **How long can a piece be?** Here it can be as long as a roll, and advice for pieces of kilometers can time out (see README.md). With a limit of 100 m, it took about a second at the other limits.
 
 ## Rules that must always hold
 1. Pieces, waste and the remainder add up to the measured roll, in whole centimeters.
@@ -24,11 +17,18 @@
 8. A roll and an order agree about their pieces. Each piece on a roll is in its order, once, and each piece in an order is a cut on a roll of that fabric.
 
 ## Other rules
+Rolls and orders
+- The measured roll is the length that the inspector has reported so far, and it's final once they report the roll's end. The length on the mill's ticket is only evidence for a claim.
+- An order is a number of pieces of one length, which may be as long as a roll. A short piece that the buyer tolerates counts as one of them, and its missing length isn't made up.
+- A flaw allowance is points per 100 square meters of each piece, at the piece's narrowest width. A buyer may also limit the points of any one flaw. There's no cap on the points in one meter.
+- A shade group means the same on every roll of a fabric, so an order in one shade may be filled from several rolls.
+
 Scoring
 - A flaw is scored by its larger dimension, with the points table that's in force when it's reported. A later table doesn't rescore it.
 - A flaw that runs along the roll scores again for each meter that it starts, and each meter is listed as a flaw.
 - A flaw that a cut goes through counts in full on both sides. One that a rewind goes through keeps its points.
 - A report with a flaw that the table can't score is refused whole.
+- A flaw that's found after its cloth has been cut is refused, so that labels never change, and the claim leaves it out.
 
 Cutting
 - Cloth is only cut from the loose end, and no piece crosses a change of shade, whatever its order.
