@@ -110,6 +110,11 @@ pub fn Roll.rewind(edit self, at_cm: Position) {
   claim succeeds == old (@cut_cm <= at_cm <= @measured_cm)
   claim if succeeds { @measured_cm == at_cm and not @has_ended }
 
+  // No flaw is cut short, unless the rewind is to the loose end.
+  claim if at_cm != @cut_cm {
+    every flaw in @flaws { (old @flaws).has(flaw) }
+  }
+
   // The cloth that's left is no better or worse than it was reported to be.
   claim every span: Span {
     every found: Grade {

@@ -49,9 +49,10 @@ data Half { width_cm: Int, shade: Text }
 data Mark { from: Int, to: Int, points: Int }
 pub data Piece { order: Which, length_cm: Int, width_cm: Int, shade: Text, points: Int }
 
-// Positions are in half meters.
+// Positions are in half meters. `flaws` are whole, as they were sent, and `marks` are their meters.
 pub data ModelRoll {
   halves: List<Half> = [],
+  flaws: List<Mark> = [],
   marks: List<Mark> = [],
   loose_end: Int = 0,
   has_ended: Bool = false,
@@ -125,6 +126,7 @@ fn ModelRoll.add_flaw(edit self, drawn: DrawnFlaw) -> Sent {
   from = max(@halves.size - drawn.back, 0)
   to = from + drawn.length
   points = if drawn.is_wide or drawn.length > 1 { 3 } else { 1 }
+  @flaws.push(Mark { from, to, points })
   for meter in from..to by 2 {
     @marks.push(Mark { from: meter, to: min(meter + 2, to), points })
   }
@@ -134,11 +136,17 @@ fn ModelRoll.add_flaw(edit self, drawn: DrawnFlaw) -> Sent {
 }
 
 fn ModelRoll.rewind(edit self, at: Int) -> Sent {
+  parts_a_flaw = @flaws.any(flaw => flaw.from < at < flaw.to)
+  is_fair = at == @loose_end or (at > @loose_end and not parts_a_flaw)
   @halves.truncate(at)
-  @marks.retain(mark => mark.from < at)
-  for edit mark in @marks { mark.to = min(mark.to, at) }
+  @flaws = marks_before(@flaws, at)
+  @marks = marks_before(@marks, at)
   @has_ended = false
-  Sent { route: "rewind", body: place(at), is_fair: @loose_end <= at }
+  Sent { route: "rewind", body: place(at), is_fair }
+}
+
+fn marks_before(marks: [Mark], at: Int) -> List<Mark> {
+  marks.filter(mark => mark.from < at).map(mark => Mark { ..mark, to: min(mark.to, at) })
 }
 
 // `earlier` are the pieces that the order has had.

@@ -1,5 +1,5 @@
 // These tests break each rule in `State.rules` on purpose. The routes never do, so nothing else
-// would notice if a rule were weakened or removed.
+// would notice if a rule were weakened or removed. The last ones try reports on generated flaws.
 import ./cutting
 import ./cloth { Flaw, Tolerance }
 import ./order { Terms }
@@ -175,4 +175,37 @@ test "a roll and an order can't differ on a piece's length or shade" {
   })
 
   expect is_fair == (length_cm == 100 and shade == "A")
+}
+
+// Places and lengths go by half meters, so that flaws often meet, overlap and run for meters.
+type Halves = Int where 0 <= it <= 6
+data DrawnSighting { start: Halves, extra: Halves, is_wide: Bool }
+type DrawnSightings = List<DrawnSighting> where it.size <= 4
+
+fn DrawnSighting.build(self) -> Sighting {
+  along = span(50 * @start, 50 * (@start + 1 + @extra))
+  Sighting { kind: "HOLE", span: along, across_cm: if @is_wide { 1_000 } else { 1 } }
+}
+
+test "reporting the same cloth again after a rewind changes none of its flaws" (
+  drawn: DrawnSightings,
+  removed: Halves,
+) {
+  (state, sightings) = (sample_state(), drawn.map(it => it.build()))
+  var reported = inspected([])
+  state.add_report(edit reported, stretch(0, 700), sightings)
+  if removed > 0 { reported.remove(span(0, 50 * removed), stamp()) }
+
+  for at_cm in reported.cut_cm + 25..700 by 25 {
+    var roll = copy reported
+    roll.rewind(at_cm) catch _ {
+      expect sightings.any(it => it.span.from_cm < at_cm < it.span.to_cm)
+      expect roll == reported
+      continue
+    }
+
+    state.add_report(edit roll, stretch(at_cm, 700), sightings.filter(it => it.span.to_cm > at_cm))
+    expect roll.flaws.size == reported.flaws.size
+    for found in reported.flaws { expect roll.flaws.has(found) }
+  }
 }
