@@ -1,4 +1,6 @@
 // What an inspector sees of the cloth.
+import json { Json }
+import server/store
 import ./points { Points, PointsTable }
 import ./refusal { Refusal }
 import ./units { Code, Length, Position, Span, Stamp, Width, runs_to }
@@ -8,7 +10,7 @@ pub type PointsRate = Int where 0 <= it <= 100_000  // points for each 100 squar
 // Inspected cloth of one shade group, with its narrowest width.
 pub data Stretch { span: Span, width_cm: Width, shade: Code, seen: Stamp }
 
-// `table_version` is the points table that scored it.
+// A flaw, or one meter of a running flaw. `table_version` is the points table that scored it.
 pub data Flaw {
   span: Span,
   kind: Code,
@@ -16,7 +18,15 @@ pub data Flaw {
   points: Points,
   table_version: Int,
   seen: Stamp,
+  // How much of a running flaw lies before this meter. Rolls that were saved without it have 0.
+  earlier_cm: Position = 0,
 }
+
+pub Flaw is store.Row
+pub Flaw is Json { skip earlier_cm }
+
+// Where the whole flaw starts.
+pub fn Flaw.start_cm(self) -> Int { @span.from_cm - @earlier_cm }
 
 // A flaw as it's reported: the cloth that it takes up along the roll, and its size across.
 pub data Sighting { kind: Code, span: Span, across_cm: Width }
@@ -32,6 +42,7 @@ pub spec fn Sighting.meters(self) -> Int { (@span.to_cm - @span.from_cm + 99) / 
 pub spec fn Sighting.has_meter(self, meter: Int, flaw: Flaw, scores: PointsTable) -> Bool {
   flaw.span.from_cm == @span.from_cm + 100 * meter
     and flaw.span.to_cm == min(flaw.span.from_cm + 100, @span.to_cm)
+    and flaw.start_cm() == @span.from_cm
     and flaw.kind == @kind
     and flaw.size_cm == @size_cm()
     and scores.gives(@kind, @size_cm(), flaw.points)
@@ -59,7 +70,8 @@ pub fn Sighting.score(self, scores: PointsTable, table_version: Int, seen: Stamp
   var flaws = List<Flaw>()
   for from_cm in @span.from_cm..@span.to_cm by cm_per_meter {
     span = Span { from_cm, to_cm: min(from_cm + cm_per_meter, @span.to_cm) }
-    flaws.push(Flaw { span, kind: @kind, size_cm, points, table_version, seen })
+    earlier_cm = from_cm - @span.from_cm
+    flaws.push(Flaw { span, kind: @kind, size_cm, points, table_version, seen, earlier_cm })
   }
 
   flaws

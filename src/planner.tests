@@ -1,4 +1,5 @@
 import random
+import ./cloth
 import ./cutting
 import ./model
 import ./order { ShortPieces, Terms }
@@ -93,7 +94,12 @@ test "a whole plan can be cut, and sells more than the sound cloth that it scrap
   seen_cm: u8,
 ) {
   var roll = drawn.build(), orders = wanted.map(order => order.build()), gain_cm = 0
-  if seen_cm > 0 { roll.rewind(min(Int(seen_cm), roll.measured_cm)) }
+  if seen_cm > 0 {
+    end = min(Int(seen_cm), roll.measured_cm)
+    roll =
+      inspected(cloth.stretches_before(roll.stretches, end), cloth.flaws_before(roll.flaws, end))
+  }
+
   (pieces, sound) = (plan(roll, orders), model.sound_shades(roll, orders))
   for PlannedPiece { order, span: piece } in pieces {
     expect model.accepts(orders[order].terms, roll, piece.from_cm, piece.to_cm)

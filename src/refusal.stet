@@ -1,5 +1,6 @@
 // Why the service turns down a request that's well formed.
 import error
+import ./units { Position }
 
 pub table Refusal     | message: Literal {
   id_taken            | "That id is already in use."
@@ -23,3 +24,13 @@ pub table Refusal     | message: Literal {
 }
 
 pub fn Refusal.to_error(self) -> error.Error { error.conflict("{@message}", code: "{self}") }
+
+// A rewind would part a flaw. `nearest_cm` is the nearest earlier position that would be accepted.
+pub data ThroughAFlaw { nearest_cm: Position }
+
+pub fn ThroughAFlaw.to_error(self) -> error.Error {
+  error.conflict(
+    "That would part a flaw. Rewind to {@nearest_cm} cm instead.",
+    code: "through_a_flaw",
+  )
+}

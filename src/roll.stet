@@ -2,7 +2,7 @@
 import json { Json }
 import server/store
 import ./cloth { Flaw, Grade, PointsRate, Stretch, Tolerance }
-import ./refusal { Refusal }
+import ./refusal { Refusal, ThroughAFlaw }
 import ./units { Code, Length, Name, Position, Span, Stamp, Width, runs_to }
 
 // The most stretches, flaws or cuts on one roll. Each change saves the whole roll.
@@ -102,17 +102,42 @@ pub fn Roll.end(edit self, at_cm: Position) {
   @has_ended = true
 }
 
+// A flaw that was parted would count twice once it was reported again. The loose end has to be
+// allowed even so, or a mistake in the cloth just behind it could never be corrected.
+spec fn Roll.can_rewind_to(self, at_cm: Int) -> Bool {
+  @cut_cm <= at_cm <= @measured_cm
+    and (at_cm == @cut_cm
+      or every flaw in @flaws { at_cm <= flaw.start_cm() or flaw.span.to_cm <= at_cm })
+}
+
+// The last position, up to `at_cm`, that the roll can be rewound to.
+fn Roll.nearest_rewind(self, at_cm: Position) -> Position {
+  require @cut_cm <= at_cm <= @measured_cm
+  claim result <= at_cm and @can_rewind_to(result)
+  claim every later in result + 1..=at_cm { not @can_rewind_to(later) }
+
+  var nearest_cm = at_cm
+  while nearest_cm > @cut_cm {
+    parted = @flaws.first_where(flaw => flaw.start_cm() < nearest_cm < flaw.span.to_cm) else break
+    nearest_cm = max(parted.start_cm(), @cut_cm)
+  }
+
+  nearest_cm
+}
+
 // Takes back all that was reported past `at_cm`, and the roll's end, so that the inspector can
-// report it again. A flaw that starts earlier keeps its size and its points.
+// report it again. A flaw that's parted at the loose end keeps its size and its points.
 pub fn Roll.rewind(edit self, at_cm: Position) {
   claim @cuts == old @cuts
   claim @keeps_cut_cloth_of(old self)
-  claim succeeds == old (@cut_cm <= at_cm <= @measured_cm)
+  claim succeeds == old @can_rewind_to(at_cm)
+  claim if fails { self == old self }
   claim if succeeds { @measured_cm == at_cm and not @has_ended }
 
-  // No flaw is cut short, unless the rewind is to the loose end.
-  claim if at_cm != @cut_cm {
-    every flaw in @flaws { (old @flaws).has(flaw) }
+  // No flaw is cut short, unless the rewind is to the loose end. A running flaw's meters share
+  // their start, so they all stay or all go.
+  claim if succeeds and at_cm != @cut_cm {
+    @flaws == (old @flaws).filter(flaw => flaw.start_cm() < at_cm)
   }
 
   // The cloth that's left is no better or worse than it was reported to be.
@@ -126,6 +151,8 @@ pub fn Roll.rewind(edit self, at_cm: Position) {
 
   if at_cm > @measured_cm { fail Refusal.not_inspected }
   if at_cm < @cut_cm { fail Refusal.already_cut }
+  nearest_cm = @nearest_rewind(at_cm)
+  if nearest_cm < at_cm { fail ThroughAFlaw { nearest_cm } }
   @stretches = cloth.stretches_before(@stretches, at_cm)
   proof cloth.earlier_end_decides(@flaws, at_cm, @cut_cm)
   @flaws = cloth.flaws_before(@flaws, at_cm)

@@ -79,6 +79,8 @@ test "a rewind takes back what was reported past it, but no cloth that has been 
   _ = roll.cut_to(400)
   expect roll.rewind(399) fails :already_cut
   expect roll.rewind(9_001) fails :not_inspected
+  expect roll.rewind(500) fails ThroughAFlaw { nearest_cm: 490 }
+  roll.remove(span(400, 500), stamp())
   roll.rewind(500)
   expect roll.stretches == [stretch(0, 500)]
   expect roll.flaws == [Flaw { ..flaw(490, 510), span: span(490, 500) }]

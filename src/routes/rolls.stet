@@ -6,7 +6,7 @@ import server/http { Created, Reply, Request, Response, SignedIn }
 import server/verbs { Verbs }
 import /src/access { Clerk }
 import /src/cloth { Flaw, Sighting, Stretch }
-import /src/refusal { Refusal }
+import /src/refusal { Refusal, ThroughAFlaw }
 import /src/roll { Balance, Cut, Roll, Ticket }
 import /src/state { database, State }
 import /src/units { Code, Position, Span, Stamp, Width }
@@ -41,11 +41,17 @@ pub fn change_roll(
   caller: SignedIn<Text>,
   request: Request,
   id: Str,
-  change: pure fn(edit Roll, State, Stamp) fails Refusal,
+  change: pure fn(edit Roll, State, Stamp) fails Refusal | ThroughAFlaw,
 ) -> Response {
   database.write(request, caller, (state, tx) => {
     var roll = error.found(state.rolls.get(id))
-    change(edit roll, state, access.stamp(tx)) catch refused { fail refused.to_error() }
+    change(edit roll, state, access.stamp(tx)) catch failure {
+      match failure {
+        Refusal(refused) => fail refused.to_error()
+        ThroughAFlaw(refused) => fail refused.to_error()
+      }
+    }
+
     response = http.json_of(200, summary(id, roll))
     state.rolls.put(id, roll)
     response
