@@ -213,6 +213,44 @@ test "a report that can't be scored leaves its cloth uninspected" {
   })
 }
 
+test "a report with a flaw outside its stretch is refused whole" {
+  with_server(() => {
+    (_, inspector) = open_shop()
+    _ = inspector.post("/rolls/R1/reports", report(0, 2_000))
+    before = inspector.get("/rolls/R1").body
+    for flaws in [
+      flaw("HOLE", 250, 253),
+      [flaw("HOLE", 2_500, 2_503), flaw("HOLE", 1_997, 2_000)].join(","),
+    ] {
+      refusal = inspector.post("/rolls/R1/reports", report(2_000, 3_000, flaws))
+      expect refusal.status() == 409 and refusal.text_at("error") == "flaw_outside_report"
+      expect inspector.get("/rolls/R1").body == before
+    }
+
+    running_in = report(2_000, 3_000, flaw("HOLE", 1_999, 2_002))
+    expect inspector.post("/rolls/R1/reports", running_in).status() == 200
+    expect inspector.post("/rolls/R1/flaws", flaw("HOLE", 250, 253)).status() == 200
+  })
+}
+
+test "a report that's wrong in another way too is refused for that" {
+  with_server(() => {
+    (_, inspector) = open_shop()
+    _ = inspector.post("/rolls/R1/reports", report(0, 2_000))
+    _ = inspector.post("/rolls/R1/waste", `{"from_cm":0,"to_cm":100}`)
+    typo = flaw("HOLE", 250, 253)
+    for (body, code) in [
+      (report(2_001, 3_000, typo), "not_next_stretch"),
+      (report(2_000, 3_000, flaw("HOLE", 50, 53)), "already_cut"),
+      (report(2_000, 3_000, flaw("HOLE", 3_000, 3_003)), "not_inspected"),
+      (report(2_000, 3_000, "{typo},{flaw("STAIN", 2_500, 2_503)}"), "not_in_points_table"),
+      (report(2_000, 300_000, "{typo},{flaw("SLUB", 2_000, 202_000)}"), "roll_is_full"),
+    ] {
+      expect inspector.post("/rolls/R1/reports", body).text_at("error") == code
+    }
+  })
+}
+
 test "only a clerk enters a roll, once, and rolls are listed in pages" {
   with_server(() => {
     (clerk, inspector) = open_shop()
