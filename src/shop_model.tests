@@ -119,7 +119,9 @@ fn ModelRoll.report(edit self, drawn: DrawnReport) -> Sent {
       "shade": "{half.shade}", "flaws": [{flaws.map(flaw => flaw.body).join(",")}]}
     """
 
-  Sent { route: "reports", body, is_fair: not @has_ended and flaws.all(flaw => flaw.is_fair) }
+  all_reach_it = @flaws.last_items(flaws.size).all(flaw => flaw.to > from)
+  is_fair = not @has_ended and flaws.all(flaw => flaw.is_fair) and all_reach_it
+  Sent { route: "reports", body, is_fair }
 }
 
 fn ModelRoll.add_flaw(edit self, drawn: DrawnFlaw) -> Sent {

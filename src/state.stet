@@ -66,6 +66,14 @@ pub fn State.add_report(self, edit roll: Roll, stretch: Stretch, sightings: [Sig
     every sighting in sightings { @has_recorded(roll, sighting) }
   }
 
+  // Each flaw has a centimeter in the stretch.
+  claim if succeeds {
+    every sighting in sightings {
+      max(sighting.span.from_cm, stretch.span.from_cm)
+        < min(sighting.span.to_cm, stretch.span.to_cm)
+    }
+  }
+
   claim if succeeds {
     (old roll.flaws).is_prefix_of(roll.flaws)
       and roll.flaws.size == old roll.flaws.size + sightings.sum(sighting => sighting.meters())

@@ -4,6 +4,7 @@ import ./cutting
 import ./cloth { Flaw, Tolerance }
 import ./order { Terms }
 import ./points { Band }
+import ./refusal { ThroughAFlaw }
 import ./roll { Ticket }
 import ./units { Position }
 import ./samples { flaw, inspected, placed, span, stamp, stretch, strict, with_shorts }
@@ -208,4 +209,20 @@ test "reporting the same cloth again after a rewind changes none of its flaws" (
     expect roll.flaws.size == reported.flaws.size
     for found in reported.flaws { expect roll.flaws.has(found) }
   }
+}
+
+test "a report whose flaws reach its stretch is accepted, and can be taken back with all of them" (
+  drawn: DrawnSightings,
+  start: Halves,
+) {
+  (state, sightings, from_cm) = (sample_state(), drawn.map(it => it.build()), 50 * (start + 1))
+  var roll = inspected([stretch(0, from_cm)])
+  state.add_report(edit roll, stretch(from_cm, 700), sightings) catch _ {
+    expect sightings.any(it => it.span.to_cm <= from_cm)
+    return
+  }
+
+  // Go back as far as the flaws that run into the stretch, which the refusal gives.
+  roll.rewind(from_cm) catch ThroughAFlaw(refused) { roll.rewind(refused.nearest_cm) }
+  expect roll.flaws.is_empty()
 }
