@@ -2,7 +2,6 @@
 
 ## Open questions for the owner
 - **Should cloth that someone removed by hand hold up the advice?** Here it does, since a roll doesn't record why cloth was removed. After a large removal of sound cloth, the advice may be to inspect to the roll's end before the next cut. The inspector may still cut sooner.
-- **May a report list a flaw that lies wholly before its stretch?** Here it may, in uncut cloth. So a mistyped position flaws the wrong cloth and leaves the right cloth clean, and a rewind to the report's start doesn't take it back. The alternative is to refuse it, and have it sent as a missed flaw.
 - **Should the advice pass over a short piece for a much longer one just behind it?** Here it only tries the first place where a short one fits. For a 30 m piece that may be as short as 2 m, on a 25 m roll with a hole at 2 m, it fills the order with the 2 m and keeps the rest. The alternative is to scrap those and sell nearly 23 m.
 
 ## Rules that must always hold
@@ -15,6 +14,8 @@
 7. The service never advises a cut that it would refuse, or a plan that scraps more sound cloth than it sells. Nor does following it along a roll scrap more than that, so long as the orders stay open, nobody else cuts for them, and no report is corrected.
 8. A roll and an order agree about their pieces. Each piece on a roll is in its order, once, and each piece in an order is a cut on a roll of that fabric.
 9. A rewind keeps each flaw whole or takes it back whole, unless it's to the loose end.
+10. Each flaw in an accepted report touches that report's stretch.
+11. A refused request changes nothing.
 
 ## Other rules
 Rolls and orders
@@ -28,7 +29,7 @@ Scoring
 - A flaw that runs along the roll scores again for each meter that it starts, and each meter is listed as a flaw.
 - A flaw that a cut goes through counts in full on both sides. One that a rewind parts at the loose end keeps its points.
 - For a rewind, a running flaw is one flaw. If it was saved before rule 9 was enforced, each of its meters counts as its own.
-- A report with a flaw that the table can't score is refused whole.
+- A report with a flaw that the table can't score is refused whole. So is one with a flaw outside its stretch, though any other refusal comes first.
 - A flaw that's found after its cloth has been cut is refused, so that labels never change, and the claim leaves it out.
 
 Cutting

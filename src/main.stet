@@ -4,7 +4,9 @@
 // - A roll doesn't add up, or cloth is cut twice or uninspected. `Roll`'s claims rule those out.
 // - A piece is too flawed or too narrow for its buyer. So do they.
 // - An order gets mixed shades, or pieces that it didn't agree to. `Order`'s claims rule that out.
-// - A reported flaw is dropped, or gets the wrong points. See the claims of `State.add_report`.
+// - A reported flaw is dropped, gets the wrong points, or misses its report's stretch. See the
+//   claims of `State.add_report`.
+// - A refused request leaves part of its change behind. Each is one transaction of the store.
 // - A rewind parts a flaw, away from the loose end, so that it counts twice. See `Roll.rewind`.
 // - A cut is lost, or its label changes. See `State.rules` and `label_never_changes`.
 // - A roll and an order disagree about a piece. Every change is proved to keep `State.is_valid`.

@@ -6,6 +6,7 @@ pub table Refusal     | message: Literal {
   id_taken            | "That id is already in use."
   not_in_points_table | "The points table has no band for a flaw of that kind and size."
   not_next_stretch    | "A report has to start where the last one ended."
+  flaw_outside_report | "Each flaw in a report has to touch that report's stretch."
   roll_ended          | "The end of this roll has been reported."
   not_inspected       | "Some of that cloth hasn't been inspected."
   inspected_farther   | "The roll has been inspected past that position."

@@ -81,6 +81,11 @@ pub fn State.add_report(self, edit roll: Roll, stretch: Stretch, sightings: [Sig
 
   roll.inspect(stretch)
   for sighting in sightings { @add_sighting(edit roll, sighting, stretch.seen) }
+
+  // This comes last, so that any other refusal of the report is the one that's given.
+  if not sightings.all(sighting => sighting.span.overlaps(stretch.span)) {
+    fail Refusal.flaw_outside_report
+  }
 }
 
 // By the newest table. It doesn't share `points_version` with the code.
