@@ -40,6 +40,21 @@ test "a short piece waits for a look ahead" {
   expect next(inspected([stretch(0, 1_300)], [flaw(1_200, 1_201)]), terms) == inspect(4_200)
 }
 
+test "a short piece is passed over for a much longer one behind a hole" {
+  terms = [with_shorts(strict(1, 3_000), 1, 500)]
+  var roll = ended([stretch(0, 3_400)], [flaw(500, 503)])
+  expect advise(roll, numbered(terms.map(placed))).plan
+    == [:remove(span(0, 503)), cut("0", 503, 3_400)]
+  roll.remove(span(0, 503), stamp())
+  expect next(roll, terms) == cut("0", 503, 3_400)
+}
+
+test "but not for one that isn't worth the cloth before it" {
+  order = placed(with_shorts(strict(1, 3_000), 1, 500))
+  roll = ended([stretch(0, 4_100)], [flaw(2_000, 2_003)])
+  expect advise(roll, numbered([order])).plan == [cut("0", 0, 2_000)]
+}
+
 test "a bad stretch is removed only once the piece behind it has been seen" {
   (terms, hole) = ([strict(1, 3_000)], [flaw(100, 105)])
   expect next(inspected([stretch(0, 3_104)], hole), terms) is :inspect(_)
