@@ -203,6 +203,25 @@ test "the plan is the best there is, for four full pieces with no flaws and no s
   expect worth_of(plan(roll, orders), roll, orders) == model.best_worth(roll, orders)
 }
 
+test "the plan is the best there is, for one piece that may be short" (
+  drawn: DrawnRoll,
+  wanted: DrawnOrder,
+) {
+  (roll, terms) = (drawn.build(), wanted.build().terms)
+  for piece_cm in 2..=32 {
+    orders = [
+      placed(
+        with_shorts(
+          Terms { ..terms, pieces: 1, piece_cm, short_pieces: none },
+          1,
+          min(wanted.short_cm, piece_cm - 1),
+        )
+      ),
+    ]
+    expect worth_of(plan(roll, orders), roll, orders) == model.best_worth(roll, orders)
+  }
+}
+
 // Otherwise the search leaves out some lengths and starts, so one plan can be far from the best.
 // These floors are just under what it reaches, so that a change for the worse is noticed.
 test "over many small rolls, plans are worth nearly as much as the best ones" {
