@@ -2,7 +2,6 @@
 
 ## Open questions for the owner
 - **Should cloth that someone removed by hand hold up the advice?** Here it does, since a roll doesn't record why cloth was removed. After a large removal of sound cloth, the advice may be to inspect to the roll's end before the next cut. The inspector may still cut sooner.
-- **Should the advice pass over a short piece for a much longer one just behind it?** Here it only tries the first place where a short one fits. For a 30 m piece that may be as short as 2 m, on a 25 m roll with a hole at 2 m, it fills the order with the 2 m and keeps the rest. The alternative is to scrap those and sell nearly 23 m.
 
 ## Rules that must always hold
 1. Pieces, waste and the remainder add up to the measured roll, in whole centimeters.
@@ -39,8 +38,9 @@ Cutting
 
 Advice
 - A plan aims to sell the most cloth, less the sound cloth that it scraps. A short piece counts for its length times its share of a full one.
+- It weighs an order's first short piece, and each later one that's longer than all before it, until it has passed four full pieces' length of sound cloth.
 - Cloth is sound unless it has a flaw that scores, or is narrower than both the ticket and every open order.
-- No removal is advised that holds an unbroken sound length in one shade of 10 meters or more that's also as long as the piece that's planned behind it. If that stops an order's short piece, the plan doesn't go past it to a full one. The roll is kept for another order, though the inspector may still remove that cloth.
+- No removal is advised that holds an unbroken sound length in one shade of 10 meters or more that's also as long as the piece that's planned behind it. If that stops an order's first short piece, the plan doesn't go past it to a longer or a full one. The roll is kept for another order, though the inspector may still remove that cloth.
 - A plan on a long roll may stop after 200 pieces, and goes on as they're cut. Its waste is searched again for pieces that an order still wants, unless the roll is running out of cuts.
 - Between equal plans, it prefers fewer short pieces, then cutting before removing, then the older order.
 - Where there's a choice of order or length, the inspector first looks one longest piece past the next cut. A removal is only advised once the piece behind it has been inspected.

@@ -6,6 +6,10 @@ import ./units { Code, Position, Span }
 // This much sound cloth in one shade is stock that another buyer could use, and not a bad stretch.
 const stock_cm = 1_000
 
+// The search for a longer short piece stops once it has passed this many full pieces' length of
+// sound cloth, which bounds its work. Past the first of those, only later pieces can pay for it.
+const reach_in_pieces = 4
+
 // What an order still needs. A plan has its own for each order, which its pieces use up.
 pub data Need { pieces: Int, short_pieces: Int, shade: Code? }
 
@@ -44,7 +48,7 @@ pub fn Demand.new(terms: Terms, survey: Survey) -> Demand {
 fn least_stock_cm(piece_cm: Int) -> Int { max(stock_cm, piece_cm) }
 
 // The pieces that are worth trying once the roll has been cut up to `from_cm`: the first full one,
-// and the longest and the shortest at the first place where a short one fits.
+// the longest and the shortest at the first place where a short one fits, and longer ones behind.
 pub fn Demand.choices(self, survey: Survey, need: Need, from_cm: Position) -> List<Span> {
   var choices = List<Span>()
   if need.pieces == 0 { return choices }
@@ -65,9 +69,34 @@ pub fn Demand.choices(self, survey: Survey, need: Need, from_cm: Position) -> Li
         and not @scraps_stock(from_cm, shortest) {
       choices.push_unique(shortest)
     }
+
+    choices.append(@longer_short_pieces(survey, need, from_cm, longest))
   }
 
   choices
+}
+
+// The short pieces that start behind `first`, and are longer than any before them. The others would
+// scrap more to sell no more.
+fn Demand.longer_short_pieces(
+  self,
+  survey: Survey,
+  need: Need,
+  from_cm: Position,
+  first: Span,
+) -> List<Span> {
+  if first.length() == @terms.piece_cm { return [] }
+  later = @openings[@openings.partition_point(it => it.from_cm <= first.from_cm)..]
+  reach_cm = survey.sound_cm_before(first.from_cm) + reach_in_pieces * @terms.piece_cm
+  var longer = List<Span>(), longest_cm = first.length()
+  for piece in later[..later.partition_point(it => survey.sound_cm_before(it.from_cm) < reach_cm)] {
+    if piece.length() <= longest_cm or not need.takes_shade(survey, piece) { continue }
+    if piece.length() == @terms.piece_cm { break }
+    longest_cm = piece.length()
+    if not @scraps_stock(from_cm, piece) { longer.push(piece) }
+  }
+
+  longer
 }
 
 fn Demand.scraps_stock(self, from_cm: Position, piece: Span) -> Bool {

@@ -72,6 +72,30 @@ test "stock isn't removed to reach a short piece, even if it's shorter than a fu
   expect first == if light_cm < 1_500 { span(1_499, 2_999) } else { none }
 }
 
+test "nor is it removed to reach a longer short piece" {
+  dark = Terms { ..with_shorts(strict(1, 1_500), 1, 100), one_shade: true, shade: "B" }
+  light_cm = each(1_399, 1_400)
+  start = 100 + light_cm
+  roll = ended([
+    stretch(0, 100, shade: "B"),
+    stretch(100, start),
+    stretch(start, start + 1_400, shade: "B"),
+    stretch(start + 1_400, start + 4_400, shade: "C"),
+  ])
+
+  // The last piece would pay for the removal either way.
+  tail = Terms { ..strict(1, 3_000), one_shade: true, shade: "C" }
+  expect planned(roll, [dark, tail])[0]
+    == if light_cm < 1_400 { (0, start, start + 1_400) } else { (0, 0, 100) }
+}
+
+test "a longer short piece is found behind several holes, if the pieces after it pay for them" {
+  holes = [500, 1_400, 2_300, 3_200, 6_100].map(at => flaw(at, at + 1))
+  roll = ended([stretch(0, 9_101)], holes)
+  expect planned(roll, [with_shorts(strict(2, 3_000), 1, 500)])
+    == [(0, 3_201, 6_100), (0, 6_101, 9_101)]
+}
+
 test "nearly clean cloth isn't scrapped to reach one piece for a strict buyer" {
   roll = ended(
     [stretch(0, 9_001)],
@@ -237,6 +261,6 @@ test "over many small rolls, plans are worth nearly as much as the best ones" {
     if found < best { misses += 1 }
   }
 
-  expect 1_000 * planned_worth >= 990 * best_worth
-  expect misses <= 400
+  expect 1_000 * planned_worth >= 993 * best_worth
+  expect misses <= 320
 }
