@@ -1,3 +1,4 @@
+import ./cloth { Flaw }
 import ./cutting
 import ./model
 import ./samples {
@@ -317,4 +318,19 @@ test "a cut waits only for sound waste that hasn't been made up for, and not pas
   expect (next(roll, terms) is :cut(_)) == (waste_cm == 199)
   roll.end(900)
   expect next(roll, terms) is :cut(_)
+}
+
+// 40 meters have been inspected, and the first 20 were removed by hand.
+fn half_removed(flaws: [Flaw] = []) -> Roll {
+  var roll = inspected([stretch(0, 4_000)], flaws)
+  roll.remove(span(0, 2_000), stamp())
+  roll
+}
+
+test "cloth that's already gone doesn't hold up a piece that fits" {
+  expect next(half_removed(), [strict(1, 1_000)]) == cut("0", 2_000, 3_000)
+}
+
+test "it still holds up another removal" {
+  expect next(half_removed([flaw(2_500, 2_503)]), [strict(1, 1_000)]) == inspect(5_000)
 }
