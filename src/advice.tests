@@ -334,3 +334,38 @@ test "cloth that's already gone doesn't hold up a piece that fits" {
 test "it still holds up another removal" {
   expect next(half_removed([flaw(2_500, 2_503)]), [strict(1, 1_000)]) == inspect(5_000)
 }
+
+// The drawn cloth is too short to make up for the meter before it. The cloth behind it is of no
+// use, and long enough for any look ahead.
+test "after a great loss, a piece is advised just if one fits, and nothing more is removed" (
+  drawn: DrawnRoll,
+  wanted: DrawnOrders,
+) {
+  fresh = drawn.build()
+  var roll = inspected([stretch(0, 100)]), orders = wanted.map(order => order.build())
+  roll.remove(span(0, 100), stamp())
+  continue_with(edit roll, fresh)
+  roll.inspect(stretch(roll.measured_cm, roll.measured_cm + 16, width_cm: 1))
+
+  advice = advise(roll, numbered(orders))
+  expect if model.wants_first_cloth(fresh, orders) {
+    advice.next is :cut(_)
+  } else {
+    advice.next is :inspect(_)
+  }
+
+  for step in advice.plan {
+    :cut(piece) = step else panic("a removal has to wait")
+    at = piece.order.to_int() else panic("ids are indexes")
+    (cut_roll, cut_order) = cutting.cut_for_order(
+      "R",
+      roll,
+      piece.order,
+      orders[at],
+      span(piece.from_cm, piece.to_cm),
+      stamp(),
+    )
+    roll = cut_roll
+    orders[at] = cut_order
+  }
+}

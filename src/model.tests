@@ -24,6 +24,14 @@ pub fn accepts(terms: Terms, roll: Roll, from_cm: Int, to_cm: Int) -> Bool {
     and scores.sum() * 1_000_000 <= terms.max_points_per_100_m2 * length_cm * width_cm
 }
 
+// Whether one of these new orders would take a piece off the start of the roll.
+pub fn wants_first_cloth(roll: Roll, orders: [Order]) -> Bool {
+  orders.any(order => {
+    (order.terms.shade is none or order.terms.shade == roll.stretches[0].shade)
+      and any to_cm in 1..=roll.measured_cm { accepts(order.terms, roll, 0, to_cm) }
+  })
+}
+
 // The shade of each centimeter that's sound, and none for one that has a flaw that scores, or is
 // narrower than both the ticket and all of these orders.
 pub fn sound_shades(roll: Roll, open: [Order]) -> List<Text?> {

@@ -142,12 +142,7 @@ test "there's a plan whenever a buyer would take a piece off the loose end" (
   wanted: DrawnOrders,
 ) {
   (roll, orders) = (drawn.build(), wanted.map(order => order.build()))
-  is_wanted = orders.any(order => {
-    (order.terms.shade is none or order.terms.shade == roll.stretches[0].shade)
-      and any to_cm in 1..=roll.measured_cm { model.accepts(order.terms, roll, 0, to_cm) }
-  })
-
-  if is_wanted { expect not plan(roll, orders).is_empty() }
+  if model.wants_first_cloth(roll, orders) { expect not plan(roll, orders).is_empty() }
 }
 
 // The tail is in a shade of its own, for a buyer who takes all of it.
