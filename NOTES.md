@@ -1,7 +1,7 @@
 # Notes
 
 ## Open questions for the owner
-- **Should cloth that someone removed by hand hold up the advice?** Here it does, since a roll doesn't record why cloth was removed. After a large removal of sound cloth, the advice may be to inspect to the roll's end before the next cut. The inspector may still cut sooner.
+- **Should a short piece wait for a longer one, when the removal between them has to wait?** Here it doesn't. If 40 m was removed by hand, and behind it are 5 m, a hole and 29 m, an order for one 30 m piece that may be short is given the 5 m, unless the roll has ended. The alternative is to inspect on until the removal is allowed, which may be at the roll's end.
 
 ## Rules that must always hold
 1. Pieces, waste and the remainder add up to the measured roll, in whole centimeters.
@@ -44,7 +44,8 @@ Advice
 - A plan on a long roll may stop after 200 pieces, and goes on as they're cut. Its waste is searched again for pieces that an order still wants, unless the roll is running out of cuts.
 - Between equal plans, it prefers fewer short pieces, then cutting before removing, then the older order.
 - Where there's a choice of order or length, the inspector first looks one longest piece past the next cut. A removal is only advised once the piece behind it has been inspected.
-- While a roll has lost more sound cloth as waste than it has sold, whoever chose to remove it, the advice is to inspect farther until the pieces in sight outweigh the difference, or the roll ends.
+- While a roll has lost more sound cloth as waste than it has sold, whoever chose to remove it, no further removal is advised until the pieces in sight outweigh the difference, or the roll ends.
+- If no pieces in sight can outweigh it, a wanted piece that fits at the loose end is still advised, after the usual look ahead. If some can, but the best plan needs cloth that hasn't been seen to do so, the advice is to inspect farther.
 - A roll that has 2,000 reports, or is 5 km long, is planned as if it had ended, since no more of it can be reported.
 - A plan has no more cuts than the roll can still record. A roll that can't record any is still inspected to its end, for the claim.
 - Advice reserves nothing, so another inspector may fill the order first. Record a cut before making it.

@@ -310,14 +310,18 @@ test "the pieces that a removal was made for aren't traded for cloth that nobody
   expect next(roll, terms) == cut("1", 3_001, 4_601)
 }
 
-test "a cut waits only for sound waste that hasn't been made up for, and not past the roll's end" {
+test "a removal waits only for sound waste that isn't made up for, and not past the roll's end" {
   terms = [strict(1, 100)]
   var roll = inspected([stretch(0, 900)], [flaw(0, 100)])
   waste_cm = each(199, 200)
   roll.remove(span(0, waste_cm), stamp())
-  expect (next(roll, terms) is :cut(_)) == (waste_cm == 199)
-  roll.end(900)
   expect next(roll, terms) is :cut(_)
+
+  hole = flaw(waste_cm, waste_cm + 1)
+  roll.add_flaw(hole)
+  expect next(roll, terms) == if waste_cm == 199 { :remove(hole.span) } else { inspect(1_000) }
+  roll.end(900)
+  expect next(roll, terms) == :remove(hole.span)
 }
 
 // 40 meters have been inspected, and the first 20 were removed by hand.
@@ -331,7 +335,26 @@ test "cloth that's already gone doesn't hold up a piece that fits" {
   expect next(half_removed(), [strict(1, 1_000)]) == cut("0", 2_000, 3_000)
 }
 
-test "it still holds up another removal" {
+test "a choice of lengths behind it gets the usual look ahead" {
+  open = numbered([strict(1, 1_100), strict(1, 800)].map(placed))
+  var roll = half_removed()
+  early = advise(roll, open)
+  expect early.next == inspect(4_200)
+  expect early.plan == [cut("0", 2_000, 3_100), cut("1", 3_100, 3_900)]
+  roll.inspect(stretch(4_000, 4_200))
+  expect advise(roll, open).next == cut("0", 2_000, 3_100)
+}
+
+test "a short piece that fits doesn't wait for a longer one whose removal has to" {
+  var roll = inspected([stretch(0, 8_000)], [flaw(4_500, 4_503), flaw(7_400, 8_000)])
+  roll.remove(span(0, 4_000), stamp())
+  terms = [with_shorts(strict(1, 3_000), 1, 500)]
+  expect next(roll, terms) == cut("0", 4_000, 4_500)
+  roll.end(8_000)
+  expect next(roll, terms) == :remove(span(4_000, 4_503))
+}
+
+test "cloth that's already gone still holds up another removal" {
   expect next(half_removed([flaw(2_500, 2_503)]), [strict(1, 1_000)]) == inspect(5_000)
 }
 

@@ -50,6 +50,8 @@ type Search {
   needs: List<Need>,
   rounds: List<List<Draft>>,
   best: Draft,
+  has_sure_draft: Bool = false,
+  best_from_loose_end: Draft,  // only kept up while there's no sure draft
 }
 
 // `orders` are the open ones for the roll's fabric, oldest first.
@@ -64,6 +66,7 @@ pub fn plan(roll: Roll, orders: [Order]) -> List<PlannedPiece> {
     needs: orders.map(order => Need(order)),
     rounds: List.filled(round_count, List<Draft>()),
     best: empty,
+    best_from_loose_end: empty,
   }
 
   search.rounds[0].push(empty)
@@ -71,7 +74,13 @@ pub fn plan(roll: Roll, orders: [Order]) -> List<PlannedPiece> {
     for draft in replace(edit search.rounds[round], []) { search.extend(draft, round) }
   }
 
-  search.with_gaps_filled(search.best)
+  // If any draft makes up for what's owed, wait until the best one does, since another cut could
+  // spoil the pieces that a removal was made for. If none does, only further removals need wait.
+  if search.has_sure_draft {
+    search.with_gaps_filled(search.best)
+  } else {
+    search.best_from_loose_end.pieces_before_waste(roll)
+  }
 }
 
 fn sound_width_cm(roll: Roll, orders: [Order]) -> Int {
@@ -108,6 +117,12 @@ fn Search.extend(edit self, draft: Draft, round: Int) {
       score = @score_with(draft, piece)
       if score.cuts > @roll.cuts_left() { continue }
       if score.is_worth_more(@best.score) { @best = draft.followed_by(piece, score) }
+      if score.sure_pieces > 0 { @has_sure_draft = true }
+      if not @has_sure_draft
+          and score.first?.span.from_cm == @roll.cut_cm
+          and score.is_worth_more(@best_from_loose_end.score) {
+        @best_from_loose_end = draft.followed_by(piece, score)
+      }
 
       share = (span.to_cm - @roll.cut_cm) * round_count / (@roll.measured_cm - @roll.cut_cm)
       if edit @rounds.get(max(share, round + 1)) is some(rivals) {
@@ -170,6 +185,18 @@ fn Search.first_between(self, needs: [Need], from_cm: Position, to_cm: Position)
   }
 
   fitting.min_by(piece => (piece.span.from_cm, -piece.span.to_cm))
+}
+
+// Its first pieces, for as long as they're inspected and need no removal.
+fn Draft.pieces_before_waste(self, roll: Roll) -> List<PlannedPiece> {
+  var pieces = List<PlannedPiece>(), at_cm = roll.cut_cm
+  for piece in @pieces {
+    if piece.span.from_cm > at_cm or piece.span.to_cm > roll.measured_cm { break }
+    pieces.push(piece)
+    at_cm = piece.span.to_cm
+  }
+
+  pieces
 }
 
 fn Draft.followed_by(self, piece: PlannedPiece, score: Score) -> Draft {
