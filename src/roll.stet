@@ -132,6 +132,7 @@ pub fn Roll.rewind(edit self, at_cm: Position) {
   claim @keeps_cut_cloth_of(old self)
   claim succeeds == old @can_rewind_to(at_cm)
   claim if fails { self == old self }
+  claim if fails ThroughAFlaw(refused) { refused.nearest_cm == @nearest_rewind(at_cm) }
   claim if succeeds { @measured_cm == at_cm and not @has_ended }
 
   // No flaw is cut short, unless the rewind is to the loose end. A running flaw's meters share
