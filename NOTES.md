@@ -1,6 +1,7 @@
 # Notes
 
 ## Open questions for the owner
+- **Should the service remember the plan that a removal was made for?** Here it doesn't, and that can break rule 7. Each step is searched afresh, and with four or more open orders the search can lose the earlier plan. If the removal only just paid, the roll then ends a little behind. That happened on about 1 in 10,000 generated rolls that were built to have such a removal, and the worst that was looked at scrapped 117 for 108 sold. The alternative is to save the plan with the removal, and go back to it when the search finds nothing better.
 - **Should a short piece wait for a longer one, when the removal between them has to wait?** Here it doesn't. If 40 m was removed by hand, and behind it are 5 m, a hole and 29 m, an order for one 30 m piece that may be short is given the 5 m, unless the roll has ended. The alternative is to inspect on until the removal is allowed, which may be at the roll's end.
 
 ## Rules that must always hold
