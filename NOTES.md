@@ -1,21 +1,23 @@
 # Notes
 
 ## Open questions for the owner
-- **Should the service remember the plan that a removal was made for?** Here it doesn't, and that can break rule 7. Each step is searched afresh, and with four or more open orders the search can lose the earlier plan. If the removal only just paid, the roll then ends a little behind. That happened on about 1 in 10,000 generated rolls that were built to have such a removal, and the worst that was looked at scrapped 117 for 108 sold. The alternative is to save the plan with the removal, and go back to it when the search finds nothing better.
-- **Should a short piece wait for a longer one, when the removal between them has to wait?** Here it doesn't. If 40 m was removed by hand, and behind it are 5 m, a hole and 29 m, an order for one 30 m piece that may be short is given the 5 m, unless the roll has ended. The alternative is to inspect on until the removal is allowed, which may be at the roll's end.
+- **Should a plan shelve a length that an order could use, to save the scrap at its end?** Here it does, since setting aside costs a plan nothing. With a shortest offcut of 5 m, and two 30 m pieces wanted from 34 m, a hole and 60 m, it sets the 34 m aside and doesn't scrap 4. The alternative is to give cloth that's set aside a small cost.
 
 ## Rules that must always hold
-1. Pieces, waste and the remainder add up to the measured roll, in whole centimeters.
-2. No piece includes cloth that nobody has inspected, and no cloth is cut twice.
+1. Pieces, waste and the remainder add up to the measured roll, in whole centimeters. What's left of offcuts is part of the remainder.
+2. No piece includes cloth that nobody has inspected, and no cloth is cut twice from a roll or from an offcut.
 3. No piece has more flaws than its buyer allows.
 4. All the pieces for an order that requires one shade come from the same shade group.
 5. No buyer gets more pieces, shorter pieces, more short pieces or narrower cloth than they agreed to.
 6. A cut that has been recorded is never lost or changed, and nor are the flaws in its cloth or a piece's fabric, so its label stays true.
-7. The service never advises a cut that it would refuse, or a plan that scraps more sound cloth than it sells. Nor does following it along a roll scrap more than that, so long as the orders stay open, nobody else cuts for them, and no report is corrected.
+7. The service never advises a cut that it would refuse, or a plan that scraps more sound cloth than it sells. Nor does following it along a roll scrap more than that, so long as the orders stay open, nobody else cuts for them, and no report is corrected. That second part has a known limit. Plans aren't saved, so with four or more open orders a later search can lose the plan that a removal was made for, and a roll whose removal only just paid can end a little behind.
 8. A roll and an order agree about their pieces. Each piece on a roll is in its order, once, and each piece in an order is a cut on a roll of that fabric.
 9. A rewind keeps each flaw whole or takes it back whole, unless it's to the loose end.
 10. Each flaw in an accepted report touches that report's stretch.
 11. A refused request changes nothing.
+12. Each centimeter of an offcut is in exactly one place: a piece, waste, or what's left of that offcut.
+13. A piece from an offcut meets every term of its order, including its one shade, and its label never changes.
+14. A roll's advice never scraps a flawless length in one shade that's as long as the shortest offcut.
 
 ## Other rules
 Rolls and orders
@@ -33,20 +35,27 @@ Scoring
 - A flaw that's found after its cloth has been cut is refused, so that labels never change, and the claim leaves it out.
 
 Cutting
-- Cloth is only cut from the loose end, and no piece crosses a change of shade, whatever its order.
+- Cloth is only cut from a loose end, the roll's or an offcut's, and no piece crosses a change of shade, whatever its order.
 - An order in one shade that doesn't name it takes its first piece's, even if there's little of that shade.
 - An order's terms never change. The clerk closes it and places another.
+
+Offcuts
+- An offcut is in one shade, and can't be set aside from another offcut. Rewinds and missed flaws treat it as cut cloth.
+- A roll that has 2,000 cuts can't record any from its offcuts either, so no order's list has them.
+- Pieces and waste from a roll's offcuts count in what that roll has sold and lost.
 
 Advice
 - A plan aims to sell the most cloth, less the sound cloth that it scraps. A short piece counts for its length times its share of a full one.
 - It weighs an order's first short piece, and each later one that's longer than all before it, until it has passed four full pieces' length of sound cloth.
 - Cloth is sound unless it has a flaw that scores, or is narrower than both the ticket and every open order.
+- Once a shortest offcut is set, a roll's plan sets aside each whole unbroken length in one shade with no scoring flaw that it would have removed, however narrow, if it's at least that long. That cloth is neither sold nor scrapped, so the limits on scrapping ignore it. Setting aside waits as a removal does.
+- An offcut is planned as an ended roll would be with no shortest offcut.
 - No removal is advised that holds an unbroken sound length in one shade of 10 meters or more that's also as long as the piece that's planned behind it. If that stops an order's first short piece, the plan doesn't go past it to a longer or a full one. The roll is kept for another order, though the inspector may still remove that cloth.
 - A plan on a long roll may stop after 200 pieces, and goes on as they're cut. Its waste is searched again for pieces that an order still wants, unless the roll is running out of cuts.
-- Between equal plans, it prefers fewer short pieces, then cutting before removing, then the older order.
+- Between equal plans, it prefers fewer short pieces, then less cloth set aside, then cutting before removing, then the older order.
 - Where there's a choice of order or length, the inspector first looks one longest piece past the next cut. A removal is only advised once the piece behind it has been inspected.
 - While a roll has lost more sound cloth as waste than it has sold, whoever chose to remove it, no further removal is advised until the pieces in sight outweigh the difference, or the roll ends.
-- If no pieces in sight can outweigh it, a wanted piece that fits at the loose end is still advised, after the usual look ahead. If some can, but the best plan needs cloth that hasn't been seen to do so, the advice is to inspect farther.
+- If no pieces in sight can outweigh it, a wanted piece that fits at the loose end is still advised, after the usual look ahead. A short one doesn't wait for a longer one behind a removal. If some can, but the best plan needs cloth that hasn't been seen to do so, the advice is to inspect farther.
 - A roll that has 2,000 reports, or is 5 km long, is planned as if it had ended, since no more of it can be reported.
 - A plan has no more cuts than the roll can still record. A roll that can't record any is still inspected to its end, for the claim.
 - Advice reserves nothing, so another inspector may fill the order first. Record a cut before making it.
