@@ -109,7 +109,7 @@ pub spec fn Grade.describes_flaws(self, flaws: [Flaw], span: Span) -> Bool {
       or any flaw in flaws { flaw.span.overlaps(span) and flaw.points == @worst_flaw })
 }
 
-spec fn is_one_shade(stretches: [Stretch], span: Span) -> Bool {
+pub spec fn is_one_shade(stretches: [Stretch], span: Span) -> Bool {
   every a in stretches {
     every b in stretches {
       if a.span.overlaps(span) and b.span.overlaps(span) { a.shade == b.shade }

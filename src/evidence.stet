@@ -77,7 +77,7 @@ pub fn Evidence.new(roll: Roll) -> Evidence {
   if roll.has_ended and points > allowed_points { grounds.push(:too_many_points) }
   if shades.size > 1 { grounds.push(:shade_variation) }
 
-  waste = roll.cuts.filter(cut => cut.piece is none).map(cut => Removal {
+  waste = roll.cuts.filter(cut => cut.is_waste()).map(cut => Removal {
     span: cut.span,
     points: points_in(roll, cut.span),
     narrow_cm: narrow_cm_in(roll, cut.span),

@@ -1,4 +1,4 @@
-// The label that goes on a piece.
+// The label that goes on a piece, and the tag that goes on an offcut.
 import json { Json }
 import markup
 import ./cloth { Flaw, MeasuredRate }
@@ -6,7 +6,7 @@ import ./order { Terms }
 import ./roll { Roll }
 import ./units { Position, Span, Stamp }
 
-// A flaw's place is measured from the start of the piece.
+// A flaw's place is measured from the start of the piece, or of what's left of the offcut.
 pub data MarkedFlaw { kind: Text, from_cm: Int, to_cm: Int, points: Int }
 
 spec fn MarkedFlaw.shows(self, flaw: Flaw, piece: Span) -> Bool {
@@ -133,17 +133,47 @@ proof fn later_flaws_leave_no_mark(flaws: [Flaw], end: Position, piece: Span) {
   prove marks(cloth.flaws_before([last], end), piece) == marks([last], piece)
 }
 
+// It describes what's left of the offcut, so it changes as that's cut.
+pub data Tag is Json {
+  roll: Text,
+  cut_number: Int,
+  fabric: Text,
+  span: Span,
+  length_cm: Int,
+  width_cm: Int,
+  shade: Text,
+  points: Int,
+  flaws: List<MarkedFlaw>,
+}
+
+// Returns none if that cut isn't an offcut.
+pub fn tag(roll_id: Str, roll: Roll, cut_number: Int) -> Tag? {
+  if not roll.has_offcut(cut_number) { return none }
+  span = roll.cuts[cut_number - 1].span
+  grade = cloth.grade(roll.stretches, roll.flaws, span) else panic("an offcut is in one shade")
+  Tag {
+    roll: roll_id,
+    cut_number,
+    fabric: roll.ticket.fabric,
+    span,
+    length_cm: span.length(),
+    width_cm: grade.width_cm,
+    shade: grade.shade,
+    points: grade.points,
+    flaws: in_order(marks(roll.flaws, span)),
+  }
+}
+
 fn meters(cm: Int) -> Text { "{cm / 100}.{(cm % 100).zero_pad(2)} m" }
+
+fn listed(flaws: [MarkedFlaw]) -> Text {
+  if flaws.is_empty() { return "None" }
+  flaws.map(flaw => "{flaw.kind} at {meters(flaw.from_cm)}").join(", ")
+}
 
 // A page to print.
 pub fn Label.html(self) -> Html {
   shortfall = if @short_by_cm > 0 { " (short by {meters(@short_by_cm)})" } else { "" }
-  flaws = if @flaws.is_empty() {
-    "None"
-  } else {
-    @flaws.map(flaw => "{flaw.kind} at {meters(flaw.from_cm)}").join(", ")
-  }
-
   """
     <!doctype html>
     <meta charset="utf-8">
@@ -158,8 +188,29 @@ pub fn Label.html(self) -> Html {
       <tr><td>Length</td><td><b>{meters(@length_cm)}</b>{shortfall}</td></tr>
       <tr><td>Width</td><td><b>{@width_cm} cm</b></td></tr>
       <tr><td>Points</td><td><b>{@points}</b> ({@points_per_100_m2.text()} per 100 m²)</td></tr>
-      <tr><td>Flaws</td><td>{flaws}</td></tr>
+      <tr><td>Flaws</td><td>{listed(@flaws)}</td></tr>
       <tr><td>Cut by</td><td>{@made.by}</td></tr>
+    </table>
+    </body>
+    """
+}
+
+pub fn Tag.html(self) -> Html {
+  """
+    <!doctype html>
+    <meta charset="utf-8">
+    <title>{@roll}/{@cut_number}</title>
+    <body style="font: 12pt sans-serif; width: 90mm; padding: 4mm; border: 1px solid">
+    <h1 style="margin: 0">{@roll}/{@cut_number}</h1>
+    <h2 style="margin: 2mm 0">OFFCUT</h2>
+    <table>
+      <tr><td>Fabric</td><td><b>{@fabric}</b></td></tr>
+      <tr><td>Shade</td><td><b>{@shade}</b></td></tr>
+      <tr><td>Length</td><td><b>{meters(@length_cm)}</b></td></tr>
+      <tr><td>Position</td><td>{@span.from_cm} to {@span.to_cm} cm</td></tr>
+      <tr><td>Width</td><td><b>{@width_cm} cm</b></td></tr>
+      <tr><td>Points</td><td><b>{@points}</b></td></tr>
+      <tr><td>Flaws</td><td>{listed(@flaws)}</td></tr>
     </table>
     </body>
     """

@@ -24,6 +24,7 @@ import server/saved_state
 import ./access { Role }
 import ./routes/accounts
 import ./routes/cuts
+import ./routes/offcuts
 import ./routes/orders
 import ./routes/papers
 import ./routes/points_table
@@ -36,6 +37,7 @@ fn add_routes(edit router: http.Router<Text>) {
   orders.add_routes(edit router)
   rolls.add_routes(edit router)
   cuts.add_routes(edit router)
+  offcuts.add_routes(edit router)
   papers.add_routes(edit router)
   router.health("/healthz", () => true)
 }

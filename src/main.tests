@@ -481,6 +481,68 @@ test "a claim shows the points table that scored the flaws, and not a later one"
   })
 }
 
+fn length(from_cm: Int, to_cm: Int, offcut: Int? = none) -> Text {
+  var body = json.object().put("from_cm", from_cm).put("to_cm", to_cm)
+  if offcut is some(number) { body = body.put("offcut", number) }
+  body.finish()
+}
+
+fn set_aside(client: TestClient, from_cm: Int, to_cm: Int, roll: Str = "R1") -> Reply {
+  client.post("/rolls/{roll}/offcuts", length(from_cm, to_cm))
+}
+
+// The pieces, the waste, the remainder and the offcuts.
+fn balance(client: TestClient) -> List<Int> {
+  roll = client.get("/rolls/R1")
+  ["pieces_cm", "waste_cm", "remainder_cm", "offcuts_cm"].map(name => roll.int_at(name))
+}
+
+test "an offcut gets a tag, stays in the remainder, and is treated as cut cloth" {
+  with_server(() => {
+    (_, inspector) = open_shop()
+    _ = inspector.post("/rolls/R1/reports", report(0, 2_000, flaw("SLUB", 990, 1_030)))
+    tag = set_aside(inspector, 0, 1_000)
+    expect tag.status() == 201
+    expect tag.body
+      == """
+        \{"roll":"R1","cut_number":1,"fabric":"LAWN","span":\{"from_cm":0,"to_cm":1000},
+        "length_cm":1000,"width_cm":100,"shade":"A","points":4,
+        "flaws":[\{"kind":"SLUB","from_cm":990,"to_cm":1000,"points":4}]}
+        """.replace("\n", "")
+
+    expect balance(inspector) == [0, 0, 2_000, 1_000]
+    expect rewind(inspector, 500).text_at("error") == "already_cut"
+    expect inspector.post("/rolls/R1/flaws", flaw("HOLE", 100, 103)).text_at("error")
+      == "already_cut"
+
+    printed = inspector.get("/rolls/R1/labels/1").body
+    expect printed.contains("OFFCUT") and printed.contains("SLUB at 9.90 m")
+    expect inspector.get("/rolls/R1/labels").int_at("labels.size") == 0
+    evidence = inspector.get("/rolls/R1/claim")
+    expect evidence.int_at("waste.size") == 0 and evidence.int_at("balance.offcuts_cm") == 1_000
+  })
+}
+
+test "setting aside is refused as a removal is, or else for a change of shade" {
+  with_server(() => {
+    (_, inspector) = open_shop()
+    _ = inspector.post("/rolls/R1/reports", report(0, 1_000))
+    _ = inspector.post("/rolls/R1/reports", report(1_000, 2_000, shade: "B"))
+    expect set_aside(inspector, 0, 1).status() == 201
+    for (from_cm, to_cm, code) in [
+      (0, 1_001, "already_cut"),
+      (2, 1_001, "not_at_loose_end"),
+      (1, 2_001, "not_inspected"),
+      (1, 1_001, "mixed_shades"),
+    ] {
+      expect set_aside(inspector, from_cm, to_cm).text_at("error") == code
+    }
+
+    expect set_aside(inspector, 1, 1_000, roll: "R2").status() == 404
+    expect balance(inspector) == [0, 0, 2_000, 1]
+  })
+}
+
 type Steps = List<shop_model.Step> where it.size <= 30
 
 test "the server accepts just what a plain model does, and its labels never change" (steps: Steps) {
@@ -547,6 +609,7 @@ fn set_up_shift(name: Str) -> Customer {
   }
 
   _ = inspector.post("/rolls/{id}-2/waste", `{"from_cm":0,"to_cm":1000}`)
+  _ = set_aside(inspector, 1_000, 2_500, roll: "{id}-2")
 
   // Likewise, a report only works where the last one ended, so the search needs a roll with none.
   _ = add_roll(clerk, "{id}-4")

@@ -21,8 +21,13 @@ pub data Ticket is Json {
 // A piece keeps its buyer's tolerance, so that a roll can vouch for its pieces by itself.
 pub data Piece { order_id: Text, tolerance: Tolerance, grade: Grade }
 
-// Cloth that has left the roll. It's waste unless it has a piece.
-pub data Cut { span: Span, piece: Piece?, made: Stamp }
+// An offcut is a length in one shade that's kept on the shelf, to cut from later.
+pub data SetAside { shade: Code }
+
+// Cloth that has left the roll. It's waste unless it has a piece, or was set aside.
+pub data Cut { span: Span, piece: Piece?, made: Stamp, set_aside: SetAside? = none }
+
+pub fn Cut.is_waste(self) -> Bool { @piece is none and @set_aside is none }
 
 // Cloth is cut from the roll's loose end, which is at `cut_cm`.
 pub type Roll {
@@ -52,6 +57,16 @@ pub type Roll {
     }
   }
 
+  // An offcut hasn't been sold, and all of it is in one shade.
+  // allow(slow-guard): max_records bounds both lists.
+  claim every cut in @cuts {
+    if cut.set_aside is some(kept) {
+      cut.piece is none and every stretch in @stretches {
+        if stretch.span.overlaps(cut.span) { stretch.shade == kept.shade }
+      }
+    }
+  }
+
 pub Roll is store.Row
 
 pub fn Roll.new(take ticket: Ticket) -> Roll { Roll { ticket } }
@@ -61,7 +76,7 @@ pub fn Roll.can_grow(self) -> Bool {
   not @has_ended and @stretches.size < max_records and @measured_cm < units.max_cm
 }
 
-// How many more pieces and removals can be recorded.
+// How many more pieces, removals and offcuts can be recorded.
 pub fn Roll.cuts_left(self) -> Int { max_records - @cuts.size }
 
 pub fn Roll.inspect(edit self, take stretch: Stretch) {
@@ -211,6 +226,21 @@ pub fn Roll.remove(edit self, span: Span, made: Stamp) {
   @cut_cm = span.to_cm
 }
 
+// Shelves the cloth as an offcut, which goes by this cut's number.
+pub fn Roll.set_aside(edit self, span: Span, made: Stamp) {
+  claim succeeds == old (@can_cut(span) and cloth.is_one_shade(@stretches, span))
+
+  @check_cut(span)
+  grade = cloth.grade(@stretches, @flaws, span) else fail Refusal.mixed_shades
+  @cuts.push(Cut { span, piece: none, made, set_aside: SetAside { shade: grade.shade } })
+  @cut_cm = span.to_cm
+}
+
+// Whether there's a cut with this number, and it was set aside.
+pub fn Roll.has_offcut(self, cut_number: Int) -> Bool {
+  1 <= cut_number <= @cuts.size and @cuts[cut_number - 1].set_aside is not none
+}
+
 // Whether the cloth that had been cut from `earlier` still has the same flaws, and the same fabric
 // if any of it was sold. A label is made from those, as well as from its cut.
 pub fn Roll.keeps_cut_cloth_of(self, earlier: Roll) -> Bool {
@@ -222,21 +252,35 @@ pub fn Roll.keeps_cut_cloth_of(self, earlier: Roll) -> Bool {
     and (@ticket.fabric == earlier.ticket.fabric or earlier.cuts.all(cut => cut.piece is none))
 }
 
-pub data Balance { measured_cm: Int, pieces_cm: Int, waste_cm: Int, remainder_cm: Int }
+// `offcuts_cm` is the part of the remainder that's on the shelf.
+pub data Balance {
+  measured_cm: Int,
+  pieces_cm: Int,
+  waste_cm: Int,
+  remainder_cm: Int,
+  offcuts_cm: Int,
+}
 
 pub fn Roll.balance(self) -> Balance {
   claim result.pieces_cm + result.waste_cm + result.remainder_cm == result.measured_cm
   claim result.measured_cm == @measured_cm
   claim result.pieces_cm == @cuts.sum(cut => if cut.piece is none { 0 } else { cut.span.length() })
-  claim result.waste_cm == @cuts.sum(cut => if cut.piece is none { cut.span.length() } else { 0 })
-  claim result.remainder_cm >= 0
+  claim result.waste_cm == @cuts.sum(cut => {
+    if cut.piece is none and cut.set_aside is none { cut.span.length() } else { 0 }
+  })
 
-  var pieces_cm = 0, waste_cm = 0
+  claim result.remainder_cm >= result.offcuts_cm >= 0
+
+  var pieces_cm = 0, waste_cm = 0, offcuts_cm = 0
   for done, cut in @cuts {
-    invariant pieces_cm + waste_cm == @cuts[..done].sum(made => made.span.to_cm - made.span.from_cm)
+    invariant pieces_cm + waste_cm + offcuts_cm
+      == @cuts[..done].sum(made => made.span.to_cm - made.span.from_cm)
 
-    if cut.piece is none { waste_cm += cut.span.length() } else { pieces_cm += cut.span.length() }
+    if cut.piece is not none { pieces_cm += cut.span.length() }
+    if cut.is_waste() { waste_cm += cut.span.length() }
+    if cut.set_aside is not none { offcuts_cm += cut.span.length() }
   }
 
-  Balance { measured_cm: @measured_cm, pieces_cm, waste_cm, remainder_cm: @measured_cm - @cut_cm }
+  remainder_cm = @measured_cm - @cut_cm + offcuts_cm
+  Balance { measured_cm: @measured_cm, pieces_cm, waste_cm, remainder_cm, offcuts_cm }
 }

@@ -70,8 +70,13 @@ test "cuts come off the loose end, from inspected cloth, and add up" {
   expect roll.remove(span(601, 700), stamp()) fails :not_at_loose_end
   expect roll.add_flaw(flaw(599, 601)) fails :already_cut
   roll.remove(span(600, 700), stamp())
-  expect roll.balance()
-    == Balance { measured_cm: 1_000, pieces_cm: 600, waste_cm: 100, remainder_cm: 300 }
+  expect roll.balance() == Balance {
+    measured_cm: 1_000,
+    pieces_cm: 600,
+    waste_cm: 100,
+    remainder_cm: 300,
+    offcuts_cm: 0,
+  }
 }
 
 test "a rewind takes back what was reported past it, but no cloth that has been cut" {

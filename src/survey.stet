@@ -33,7 +33,7 @@ pub fn sound_waste_cm(roll: Roll, sound_width_cm: Int) -> Int {
 
   whole = survey_from(0, roll, sound_width_cm)
   roll.cuts
-    .filter(cut => cut.piece is none)
+    .filter(cut => cut.is_waste())
     .sum(cut => whole.sound_cm_before(cut.span.to_cm) - whole.sound_cm_before(cut.span.from_cm))
 }
 

@@ -1,4 +1,4 @@
-// The routes for piece labels, and for the evidence against a mill.
+// The routes for labels and tags, and for the evidence against a mill.
 import error
 import format { Flat }
 import json { Json }
@@ -20,7 +20,7 @@ pub fn add_routes(edit router: http.Router<Text>) {
 
 data Labels is Json { labels: List<Label> }
 
-// Returns none if there's no such cut, or it was waste.
+// Returns none if there's no such cut, or it isn't a piece.
 fn find_label(state: State, roll_id: Str, roll: Roll, cut_number: Size) -> Label? {
   piece = try roll.cuts.get(cut_number - 1)?.piece
   state.orders.read(piece.order_id, order => Label(roll_id, roll, cut_number, order.terms))
@@ -32,7 +32,7 @@ fn roll_labels(_: SignedIn<Text>, request: Request, id: Str) -> Labels {
     roll = error.found(state.rolls.get(id))
     var labels = List<Label>()
     for cut_number in 1..=roll.cuts.size {
-      if find_label(state, id, roll, cut_number) is some(label) { labels.push(label) }
+      if find_label(state, id, roll, cut_number) is some(found) { labels.push(found) }
     }
 
     Labels { labels }
@@ -40,11 +40,13 @@ fn roll_labels(_: SignedIn<Text>, request: Request, id: Str) -> Labels {
 }
 
 fn printable_label(_: SignedIn<Text>, request: Request, id: Str, cut_number: Size) -> Response {
-  label = database.read(request, state => {
-    error.found(find_label(state, id, error.found(state.rolls.get(id)), cut_number))
+  printable = database.read(request, state => {
+    roll = error.found(state.rolls.get(id))
+    if label.tag(id, roll, cut_number) is some(tag) { return tag.html() }
+    error.found(find_label(state, id, roll, cut_number)).html()
   })
 
-  page.html(200, label.html())
+  page.html(200, printable)
 }
 
 fn order_labels(_: SignedIn<Text>, request: Request, id: Str) -> Labels {
