@@ -12,11 +12,13 @@ pub fn cut_for_order(
   take order: Order,
   span: Span,
   made: Stamp,
+  offcut: Int? = none,
 ) -> (Roll, Order) {
   // Both record the same piece, so what each type claims about its pieces is true of this one.
   claim if succeeds {
     result.0.cuts.last() is some(cut)
       and cut.span == span
+      and cut.offcut == offcut
       and cut.piece is some(piece)
       and piece.order_id == order_id
       and piece.tolerance.min_width_cm == old order.terms.min_width_cm
@@ -35,8 +37,9 @@ pub fn cut_for_order(
       and result.1.supplied[..result.1.supplied.size - 1] == old order.supplied
   }
 
+  roll.check_offcut(offcut)
   if order.terms.fabric != roll.ticket.fabric { fail Refusal.wrong_fabric }
-  grade = roll.cut_piece(span, order_id, order.terms.tolerance(), made)
+  grade = roll.cut_piece(span, order_id, order.terms.tolerance(), made, offcut)
   order.add(Supply {
     roll_id,
     cut_number: roll.cuts.size,

@@ -19,6 +19,7 @@ spec fn MarkedFlaw.shows(self, flaw: Flaw, piece: Span) -> Bool {
 pub data Label is Json {
   roll: Text,
   cut_number: Int,
+  offcut: Int?,
   span: Span,
   order: Text,
   buyer: Text,
@@ -38,7 +39,7 @@ pub fn Label.new(roll_id: Str, roll: Roll, cut_number: Int, terms: Terms) -> Lab
   spec cut_span = roll.cuts[cut_number - 1].span
   claim result.span == cut_span and result.length_cm == cut_span.to_cm - cut_span.from_cm
   claim result.short_by_cm == terms.piece_cm - result.length_cm
-  claim result.fabric == roll.ticket.fabric
+  claim result.fabric == roll.ticket.fabric and result.offcut == roll.cuts[cut_number - 1].offcut
 
   // All of the piece is in this shade, and this is the narrowest width that was measured in it.
   claim every stretch in roll.stretches {
@@ -65,11 +66,12 @@ pub fn Label.new(roll_id: Str, roll: Roll, cut_number: Int, terms: Terms) -> Lab
   claim cloth.is_rate(result.points_per_100_m2, result.points, result.length_cm * result.width_cm)
 
   cut = roll.cuts[cut_number - 1]
-  piece = cut.piece else panic("waste has no label")
+  piece = cut.piece else panic("only a piece has a label")
   (span, grade) = (cut.span, piece.grade)
   Label {
     roll: roll_id,
     cut_number,
+    offcut: cut.offcut,
     span,
     order: piece.order_id,
     buyer: terms.buyer,
@@ -146,10 +148,10 @@ pub data Tag is Json {
   flaws: List<MarkedFlaw>,
 }
 
-// Returns none if that cut isn't an offcut.
+// Returns none if that cut isn't an offcut, or is used up.
 pub fn tag(roll_id: Str, roll: Roll, cut_number: Int) -> Tag? {
   if not roll.has_offcut(cut_number) { return none }
-  span = roll.cuts[cut_number - 1].span
+  span = try roll.uncut(cut_number).span()
   grade = cloth.grade(roll.stretches, roll.flaws, span) else panic("an offcut is in one shade")
   Tag {
     roll: roll_id,
@@ -174,6 +176,7 @@ fn listed(flaws: [MarkedFlaw]) -> Text {
 // A page to print.
 pub fn Label.html(self) -> Html {
   shortfall = if @short_by_cm > 0 { " (short by {meters(@short_by_cm)})" } else { "" }
+  source = if @offcut is some(number) { ", from offcut {@roll}/{number}" } else { "" }
   """
     <!doctype html>
     <meta charset="utf-8">
@@ -189,7 +192,7 @@ pub fn Label.html(self) -> Html {
       <tr><td>Width</td><td><b>{@width_cm} cm</b></td></tr>
       <tr><td>Points</td><td><b>{@points}</b> ({@points_per_100_m2.text()} per 100 m²)</td></tr>
       <tr><td>Flaws</td><td>{listed(@flaws)}</td></tr>
-      <tr><td>Cut by</td><td>{@made.by}</td></tr>
+      <tr><td>Cut by</td><td>{@made.by}{source}</td></tr>
     </table>
     </body>
     """

@@ -66,8 +66,13 @@ fn flaw(kind: Str, from_cm: Int, to_cm: Int) -> Text {
   json.object().put("kind", kind).put("from_cm", from_cm).put("to_cm", to_cm).finish()
 }
 
-fn piece(order: Str, from_cm: Int, to_cm: Int) -> Text {
-  json.object().put("order", order).put("from_cm", from_cm).put("to_cm", to_cm).finish()
+fn length(from_cm: Int, to_cm: Int, offcut: Int? = none) -> json.Writer {
+  body = json.object().put("from_cm", from_cm).put("to_cm", to_cm)
+  if offcut is some(number) { body.put("offcut", number) } else { body }
+}
+
+fn piece(order: Str, from_cm: Int, to_cm: Int, offcut: Int? = none) -> Text {
+  length(from_cm, to_cm, offcut).put("order", order).finish()
 }
 
 fn next_step(client: TestClient) -> Text { client.get("/rolls/R1/advice").json_at("next") }
@@ -481,14 +486,12 @@ test "a claim shows the points table that scored the flaws, and not a later one"
   })
 }
 
-fn length(from_cm: Int, to_cm: Int, offcut: Int? = none) -> Text {
-  var body = json.object().put("from_cm", from_cm).put("to_cm", to_cm)
-  if offcut is some(number) { body = body.put("offcut", number) }
-  body.finish()
+fn remove(client: TestClient, from_cm: Int, to_cm: Int, offcut: Int? = none) -> Reply {
+  client.post("/rolls/R1/waste", length(from_cm, to_cm, offcut).finish())
 }
 
 fn set_aside(client: TestClient, from_cm: Int, to_cm: Int, roll: Str = "R1") -> Reply {
-  client.post("/rolls/{roll}/offcuts", length(from_cm, to_cm))
+  client.post("/rolls/{roll}/offcuts", length(from_cm, to_cm).finish())
 }
 
 // The pieces, the waste, the remainder and the offcuts.
@@ -540,6 +543,61 @@ test "setting aside is refused as a removal is, or else for a change of shade" {
 
     expect set_aside(inspector, 1, 1_000, roll: "R2").status() == 404
     expect balance(inspector) == [0, 0, 2_000, 1]
+  })
+}
+
+test "an offcut is cut from its own loose end until it's used up" {
+  with_server(() => {
+    (clerk, inspector) = open_shop()
+    _ = add_order(clerk, "O1")
+    _ = inspector.post("/rolls/R1/reports", report(0, 4_000, flaw("SLUB", 1_200, 1_205)))
+    _ = remove(inspector, 0, 100)
+    _ = set_aside(inspector, 100, 1_500)
+    expect not inspector.post("/rolls/R1/pieces", piece("O1", 1_500, 2_500)).contains("offcut")
+    label = inspector.post("/rolls/R1/pieces", piece("O1", 100, 1_100, offcut: 2))
+    expect label.int_at("cut_number") == 4 and label.int_at("offcut") == 2
+    expect inspector.get("/rolls/R1/labels/4").body.contains("from offcut R1/2")
+    expect inspector.get("/rolls/R1/labels/2").body.contains("SLUB at 1.00 m")
+    expect balance(inspector) == [2_000, 100, 1_900, 400]
+
+    for offcut in [-1, 0, 1, 3, 5] {
+      expect remove(inspector, 1_100, 1_500, offcut).status() == 404
+    }
+
+    expect remove(inspector, 1_100, 1_500, offcut: 2).status() == 200
+    expect remove(inspector, 1_500, 1_501, offcut: 2).text_at("error") == "outside_offcut"
+    expect balance(inspector) == [2_000, 500, 1_500, 0]
+    expect inspector.get("/rolls/R1/labels/2").status() == 404
+    expect inspector.get("/rolls/R1/claim").int_at("waste.1.points") == 1
+
+    _ = rewind(inspector, 2_500)
+    kill()
+    start([])
+    expect clerk.get("/orders/O1/labels").json_at("labels.1") == label.body
+  })
+}
+
+test "an offcut that doesn't exist gets 404 before any refusal" {
+  with_server(() => {
+    (clerk, inspector) = open_shop()
+    _ = add_order(clerk, "O1", usual_terms.replace("LAWN", "SILK"))
+    expect inspector.post("/rolls/R1/pieces", piece("O1", 5, 6, offcut: 1)).status() == 404
+  })
+}
+
+test "of a piece and a removal from one offcut at once, only one is made" {
+  with_server(() => {
+    (clerk, inspector) = open_shop()
+    _ = add_order(clerk, "O1")
+    _ = inspector.post("/rolls/R1/reports", report(0, 2_000))
+    _ = set_aside(inspector, 0, 2_000)
+    replies = simulate(only: [], () => tasks.map_index(2, i => {
+      if i == 0 { return remove(inspector, 0, 1_000, offcut: 1) }
+      inspector.post("/rolls/R1/pieces", piece("O1", 0, 1_000, offcut: 1))
+    }))
+
+    expect replies.count(reply => reply.contains("already_cut")) == 1
+    expect balance(inspector)[2..] == [1_000, 1_000]
   })
 }
 
@@ -610,6 +668,7 @@ fn set_up_shift(name: Str) -> Customer {
 
   _ = inspector.post("/rolls/{id}-2/waste", `{"from_cm":0,"to_cm":1000}`)
   _ = set_aside(inspector, 1_000, 2_500, roll: "{id}-2")
+  _ = inspector.post("/rolls/{id}-2/waste", length(1_000, 1_100, offcut: 2).finish())
 
   // Likewise, a report only works where the last one ended, so the search needs a roll with none.
   _ = add_roll(clerk, "{id}-4")

@@ -12,6 +12,8 @@ pub table Refusal     | message: Literal {
   inspected_farther   | "The roll has been inspected past that position."
   already_cut         | "Some of that cloth has been cut off the roll."
   not_at_loose_end    | "A cut has to start where the last one ended."
+  not_an_offcut       | "That cut isn't an offcut."
+  outside_offcut      | "That runs past the end of the offcut."
   mixed_shades        | "The shade changes within that piece."
   too_narrow          | "That piece is narrower than the buyer accepts."
   flaw_too_serious    | "That piece has a flaw with more points than the buyer accepts."
@@ -24,7 +26,10 @@ pub table Refusal     | message: Literal {
   roll_is_full        | "A roll can have 2,000 reports, 2,000 flaws and 2,000 cuts."
 }
 
-pub fn Refusal.to_error(self) -> error.Error { error.conflict("{@message}", code: "{self}") }
+pub fn Refusal.to_error(self) -> error.Error {
+  if self is :not_an_offcut { return error.not_found("{@message}") }
+  error.conflict("{@message}", code: "{self}")
+}
 
 // A rewind would part a flaw. `nearest_cm` is the nearest earlier position that would be accepted.
 pub data ThroughAFlaw { nearest_cm: Position }

@@ -24,12 +24,24 @@ pub data Piece { order_id: Text, tolerance: Tolerance, grade: Grade }
 // An offcut is a length in one shade that's kept on the shelf, to cut from later.
 pub data SetAside { shade: Code }
 
-// Cloth that has left the roll. It's waste unless it has a piece, or was set aside.
-pub data Cut { span: Span, piece: Piece?, made: Stamp, set_aside: SetAside? = none }
+// Cloth that has left the roll. It's waste unless it has a piece, or was set aside. `offcut` is the
+// number of the offcut that it was cut from, or none if it came straight off the roll.
+pub data Cut {
+  span: Span,
+  piece: Piece?,
+  made: Stamp,
+  set_aside: SetAside? = none,
+  offcut: Int? = none,
+}
 
 pub fn Cut.is_waste(self) -> Bool { @piece is none and @set_aside is none }
 
-// Cloth is cut from the roll's loose end, which is at `cut_cm`.
+// How much it took from this offcut, or for none, from the roll itself.
+spec fn Cut.taken_from(self, offcut: Int?) -> Int {
+  if @offcut == offcut { @span.to_cm - @span.from_cm } else { 0 }
+}
+
+// Cloth is cut from the roll's loose end, which is at `cut_cm`, or from an offcut's.
 pub type Roll {
   pub readonly ticket: Ticket,
   pub readonly stretches: List<Stretch> = [],
@@ -44,9 +56,21 @@ pub type Roll {
   claim every flaw in @flaws { flaw.span.to_cm <= @measured_cm }
 
   // No cloth is cut twice, or before it's inspected.
-  claim runs_to(@cuts.map(cut => cut.span), @cut_cm)
+  claim runs_to(@cuts.filter(cut => cut.offcut is none).map(cut => cut.span), @cut_cm)
   claim @cut_cm <= @measured_cm and every cut in @cuts { cut.span.to_cm <= @cut_cm }
-  claim @cuts.sum(cut => cut.span.to_cm - cut.span.from_cm) == @cut_cm
+  claim @cuts.sum(cut => cut.taken_from(none)) == @cut_cm
+
+  // The cuts from an offcut lie end to end from its start, and stay inside it.
+  // allow(slow-guard): max_records bounds the list.
+  claim every at, cut in @cuts {
+    if cut.offcut is some(number) {
+      1 <= number <= at
+        and @cuts[number - 1].set_aside is not none
+        and cut.span.from_cm
+          == @cuts[number - 1].span.from_cm + @cuts[..at].sum(earlier => earlier.taken_from(number))
+        and cut.span.to_cm <= @cuts[number - 1].span.to_cm
+    }
+  }
 
   // Each piece is just as its label says, and good enough for its buyer.
   // allow(slow-guard): max_records bounds all three lists.
@@ -57,11 +81,11 @@ pub type Roll {
     }
   }
 
-  // An offcut hasn't been sold, and all of it is in one shade.
+  // An offcut comes straight off the roll, unsold, and all of it is in one shade.
   // allow(slow-guard): max_records bounds both lists.
   claim every cut in @cuts {
     if cut.set_aside is some(kept) {
-      cut.piece is none and every stretch in @stretches {
+      cut.piece is none and cut.offcut is none and every stretch in @stretches {
         if stretch.span.overlaps(cut.span) { stretch.shade == kept.shade }
       }
     }
@@ -184,15 +208,52 @@ pub fn Roll.correct_ticket(edit self, take ticket: Ticket) {
   @ticket = ticket
 }
 
-// The cloth is at the loose end and has been inspected, and there's room to record a cut.
-spec fn Roll.can_cut(self, span: Span) -> Bool {
-  span.from_cm == @cut_cm and span.to_cm <= @measured_cm and @cuts.size < max_records
+// Whether there's a cut with this number, and it was set aside.
+pub fn Roll.has_offcut(self, cut_number: Int) -> Bool {
+  1 <= cut_number <= @cuts.size and @cuts[cut_number - 1].set_aside is not none
 }
 
-fn Roll.check_cut(self, span: Span) {
-  if span.from_cm < @cut_cm { fail Refusal.already_cut }
-  if span.from_cm > @cut_cm { fail Refusal.not_at_loose_end }
-  if span.to_cm > @measured_cm { fail Refusal.not_inspected }
+// The inspected cloth that's left to cut, from its loose end. There may be none.
+pub data Uncut { from_cm: Position, to_cm: Position }
+
+pub fn Uncut.span(self) -> Span? {
+  if @from_cm == @to_cm { none } else { Span { from_cm: @from_cm, to_cm: @to_cm } }
+}
+
+// What's left of this offcut, or for none, of the roll itself.
+pub fn Roll.uncut(self, offcut: Int?) -> Uncut {
+  require if offcut is some(number) { @has_offcut(number) }
+
+  number = offcut else return Uncut { from_cm: @cut_cm, to_cm: @measured_cm }
+  whole = @cuts[number - 1].span
+  taken_cm = @cuts.sum(cut => if cut.offcut == offcut { cut.span.length() } else { 0 })
+  Uncut { from_cm: whole.from_cm + taken_cm, to_cm: whole.to_cm }
+}
+
+pub fn Roll.check_offcut(self, offcut: Int?) {
+  if offcut is some(number) and not @has_offcut(number) { fail Refusal.not_an_offcut }
+}
+
+// The cloth is at the loose end of the roll and has been inspected, or is at the loose end of the
+// offcut and inside it. And there's room to record a cut.
+spec fn Roll.can_cut(self, span: Span, offcut: Int?) -> Bool {
+  @cuts.size < max_records and match offcut {
+    none => span.from_cm == @cut_cm and span.to_cm <= @measured_cm
+    some(number) => @has_offcut(number)
+      and span.from_cm == @cuts[number - 1].span.from_cm + @cuts.sum(cut => cut.taken_from(number))
+      and span.to_cm <= @cuts[number - 1].span.to_cm
+  }
+}
+
+fn Roll.check_cut(self, span: Span, offcut: Int?) {
+  @check_offcut(offcut)
+  uncut = @uncut(offcut)
+  if span.from_cm < uncut.from_cm { fail Refusal.already_cut }
+  if span.from_cm > uncut.from_cm { fail Refusal.not_at_loose_end }
+  if span.to_cm > uncut.to_cm {
+    fail if offcut is none { Refusal.not_inspected } else { Refusal.outside_offcut }
+  }
+
   if @cuts.size >= max_records { fail Refusal.roll_is_full }
 }
 
@@ -202,43 +263,39 @@ pub fn Roll.cut_piece(
   order_id: Str,
   tolerance: Tolerance,
   made: Stamp,
+  offcut: Int? = none,
 ) -> Grade {
   // A piece that the buyer accepts is never refused.
   claim every found: Grade {
     if found.describes(@stretches, @flaws, span) and tolerance.accepts(found, span.length()) {
-      succeeds == old @can_cut(span)
+      succeeds == old @can_cut(span, offcut)
     }
   }
 
-  @check_cut(span)
+  @check_cut(span, offcut)
   grade = cloth.grade(@stretches, @flaws, span) else fail Refusal.mixed_shades
   if tolerance.refusal(grade, span.length()) is some(refused) { fail refused }
-  @cuts.push(Cut { span, piece: Piece { order_id, tolerance, grade }, made })
-  @cut_cm = span.to_cm
+  @cuts.push(Cut { span, piece: Piece { order_id, tolerance, grade }, made, offcut })
+  if offcut is none { @cut_cm = span.to_cm }
   grade
 }
 
-pub fn Roll.remove(edit self, span: Span, made: Stamp) {
-  claim succeeds == old @can_cut(span)
+pub fn Roll.remove(edit self, span: Span, made: Stamp, offcut: Int? = none) {
+  claim succeeds == old @can_cut(span, offcut)
 
-  @check_cut(span)
-  @cuts.push(Cut { span, piece: none, made })
-  @cut_cm = span.to_cm
+  @check_cut(span, offcut)
+  @cuts.push(Cut { span, piece: none, made, offcut })
+  if offcut is none { @cut_cm = span.to_cm }
 }
 
 // Shelves the cloth as an offcut, which goes by this cut's number.
 pub fn Roll.set_aside(edit self, span: Span, made: Stamp) {
-  claim succeeds == old (@can_cut(span) and cloth.is_one_shade(@stretches, span))
+  claim succeeds == old (@can_cut(span, none) and cloth.is_one_shade(@stretches, span))
 
-  @check_cut(span)
+  @check_cut(span, none)
   grade = cloth.grade(@stretches, @flaws, span) else fail Refusal.mixed_shades
   @cuts.push(Cut { span, piece: none, made, set_aside: SetAside { shade: grade.shade } })
   @cut_cm = span.to_cm
-}
-
-// Whether there's a cut with this number, and it was set aside.
-pub fn Roll.has_offcut(self, cut_number: Int) -> Bool {
-  1 <= cut_number <= @cuts.size and @cuts[cut_number - 1].set_aside is not none
 }
 
 // Whether the cloth that had been cut from `earlier` still has the same flaws, and the same fabric
@@ -269,16 +326,17 @@ pub fn Roll.balance(self) -> Balance {
     if cut.piece is none and cut.set_aside is none { cut.span.length() } else { 0 }
   })
 
+  claim result.remainder_cm == @measured_cm - @cut_cm + result.offcuts_cm
   claim result.remainder_cm >= result.offcuts_cm >= 0
 
   var pieces_cm = 0, waste_cm = 0, offcuts_cm = 0
   for done, cut in @cuts {
-    invariant pieces_cm + waste_cm + offcuts_cm
-      == @cuts[..done].sum(made => made.span.to_cm - made.span.from_cm)
+    invariant pieces_cm + waste_cm + offcuts_cm == @cuts[..done].sum(made => made.taken_from(none))
 
     if cut.piece is not none { pieces_cm += cut.span.length() }
     if cut.is_waste() { waste_cm += cut.span.length() }
     if cut.set_aside is not none { offcuts_cm += cut.span.length() }
+    if cut.offcut is not none { offcuts_cm -= cut.span.length() }
   }
 
   remainder_cm = @measured_cm - @cut_cm + offcuts_cm

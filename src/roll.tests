@@ -101,3 +101,16 @@ test "a ticket can be corrected, except for the fabric of cloth that's been sold
   roll.correct_ticket(Ticket { ..roll.ticket, length_cm: 700 })
   expect roll.ticket.fabric == "SILK" and roll.ticket.length_cm == 700
 }
+
+test "cuts from an offcut count toward a roll's 2,000, and fix its fabric" {
+  var roll = inspected([stretch(0, 9_000)])
+  roll.set_aside(span(0, 5_000), stamp())
+  roll.correct_ticket(Ticket { ..roll.ticket, fabric: "SILK" })
+  _ = roll.cut_piece(span(0, 1), "O1", usual, stamp(), offcut: 1)
+  expect roll.correct_ticket(Ticket { ..roll.ticket, fabric: "LAWN" }) fails :fabric_is_fixed
+
+  for at in 1..1_999 { roll.remove(span(at, at + 1), stamp(), offcut: 1) }
+  expect roll.remove(span(1_999, 5_001), stamp(), offcut: 1) fails :outside_offcut
+  expect roll.remove(span(1_999, 5_000), stamp(), offcut: 1) fails :roll_is_full
+  expect roll.set_aside(span(5_000, 6_000), stamp()) fails :roll_is_full
+}

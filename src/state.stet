@@ -95,14 +95,21 @@ spec fn State.has_recorded(self, roll: Roll, sighting: Sighting) -> Bool {
 }
 
 // Cuts a piece for an order, saves it in both, and returns its label.
-pub fn State.cut_piece(edit self, roll_id: Str, order_id: Str, span: Span, made: Stamp) -> Label {
+pub fn State.cut_piece(
+  edit self,
+  roll_id: Str,
+  order_id: Str,
+  span: Span,
+  made: Stamp,
+  offcut: Int?,
+) -> Label {
   claim if (old self).is_valid() { @is_valid() }
 
   spec before = self
   uncut = error.found(@rolls.get(roll_id))
   wanted = error.found(@orders.get(order_id))
   (roll, order) = cutting.cut_for_order(
-    roll_id, uncut, order_id, wanted, span, made,
+    roll_id, uncut, order_id, wanted, span, made, offcut,
   ) catch refused {
     fail refused.to_error()
   }

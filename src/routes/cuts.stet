@@ -25,16 +25,18 @@ fn advise(_: SignedIn<Text>, request: Request, id: Str) -> Advice {
   })
 }
 
-data NewPiece is Json { order: Code, span: Flat<Span> }
+data NewPiece is Json { order: Code, span: Flat<Span>, offcut: Int? }
 
 fn cut_piece(caller: SignedIn<Text>, request: Request, id: Str, new: NewPiece) -> Response {
   database.write(request, caller, (state, tx) => {
-    Created(state.cut_piece(id, new.order, new.span.value, access.stamp(tx))).respond()
+    Created(state.cut_piece(id, new.order, new.span.value, access.stamp(tx), new.offcut)).respond()
   })
 }
 
-data Waste is Json { span: Flat<Span> }
+data Waste is Json { span: Flat<Span>, offcut: Int? }
 
 fn remove(caller: SignedIn<Text>, request: Request, id: Str, waste: Waste) -> Response {
-  rolls.change_roll(caller, request, id, (roll, _, made) => roll.remove(waste.span.value, made))
+  rolls.change_roll(caller, request, id, (roll, _, made) => {
+    roll.remove(waste.span.value, made, waste.offcut)
+  })
 }
