@@ -618,9 +618,9 @@ test "the server accepts just what a plain model does, and its labels never chan
       sent = shop.perform(step)
       (path, roll) = ("/rolls/R{step.roll}", shop.rolls[step.roll])
       reply = owner.post("{path}/{sent.route}", sent.body)
-      expect reply.status()
-        == if not sent.is_fair { 409 } else if sent.route == "pieces" { 201 } else { 200 }
-      if reply.status() == 201 {
+      creates = sent.route is "pieces" | "offcuts"
+      expect reply.status() == if not sent.is_fair { 409 } else if creates { 201 } else { 200 }
+      if sent.is_fair and sent.route == "pieces" {
         made = roll.pieces.last() else panic("the model has cut it")
         expect ["length_cm", "width_cm", "points"].map(name => reply.int_at(name))
           == [made.length_cm, made.width_cm, made.points]
@@ -629,7 +629,7 @@ test "the server accepts just what a plain model does, and its labels never chan
       }
 
       saved = owner.get(path)
-      expect ["measured_cm", "pieces_cm", "waste_cm", "remainder_cm"].map(
+      expect ["measured_cm", "pieces_cm", "waste_cm", "remainder_cm", "offcuts_cm"].map(
         name => saved.int_at(name)
       ) == roll.balance()
       expect saved.int_at("flaws.size") == roll.marks.size

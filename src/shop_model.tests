@@ -19,15 +19,23 @@ pub type Action =
   | end
   | piece(order: Which, length: Halves)
   | waste(Halves)
+  | set_aside(Halves)
+  | offcut_piece(offcut: Which, order: Which, length: Halves)
+  | offcut_waste(offcut: Which, length: Halves)
 
 pub data Step { roll: Which, action: Action }
 
 // Each roll starts with some clean cloth, in a shade of its own, so that cuts are soon possible.
+// Half of it is an offcut.
 pub fn opening_steps() -> List<Step> {
-  List.filled_by(2, roll => Step {
-    roll,
-    action: :report(DrawnReport { length: 4, is_narrow: false, is_dark: roll == 1, flaws: [] }),
-  })
+  var steps = List<Step>()
+  for roll in 0..2 {
+    clean = DrawnReport { length: 4, is_narrow: false, is_dark: roll == 1, flaws: [] }
+    actions: [Action] = [:report(clean), :set_aside(4), :report(clean)]
+    for action in actions { steps.push(Step { roll, action }) }
+  }
+
+  steps
 }
 
 pub const points_table =
@@ -49,6 +57,9 @@ data Half { width_cm: Int, shade: Text }
 data Mark { from: Int, to: Int, points: Int }
 pub data Piece { order: Which, length_cm: Int, width_cm: Int, shade: Text, points: Int }
 
+// What's left of an offcut.
+data Shelved { cut_number: Int, from: Int, to: Int }
+
 // Positions are in half meters. `flaws` are whole, as they were sent, and `marks` are their meters.
 pub data ModelRoll {
   halves: List<Half> = [],
@@ -57,13 +68,17 @@ pub data ModelRoll {
   loose_end: Int = 0,
   has_ended: Bool = false,
   pieces: List<Piece> = [],
+  waste_halves: Int = 0,
+  cuts: Int = 0,
+  shelf: List<Shelved> = [],
 }
 
-// The measured length, and its pieces, waste and remainder.
-pub fn ModelRoll.balance(self) -> [Int; 4] {
-  (measured_cm, cut_cm) = (@halves.size * half_cm, @loose_end * half_cm)
+// The measured length, and its pieces, waste, remainder and offcuts.
+pub fn ModelRoll.balance(self) -> [Int; 5] {
+  (measured_cm, waste_cm) = (@halves.size * half_cm, @waste_halves * half_cm)
   pieces_cm = @pieces.sum(piece => piece.length_cm)
-  [measured_cm, pieces_cm, cut_cm - pieces_cm, measured_cm - cut_cm]
+  offcuts_cm = @shelf.sum(left => left.to - left.from) * half_cm
+  [measured_cm, pieces_cm, waste_cm, measured_cm - pieces_cm - waste_cm, offcuts_cm]
 }
 
 pub data Shop { rolls: List<ModelRoll> = [ModelRoll {}, ModelRoll {}] }
@@ -77,7 +92,7 @@ pub data Sent { route: Text, body: Text, is_fair: Bool }
 
 pub fn Shop.perform(edit self, step: Step) -> Sent {
   var roll = @rolls[step.roll]
-  (loose_end, measured) = (roll.loose_end, roll.halves.size)
+  measured = roll.halves.size
   sent = match step.action {
     :report(drawn) => roll.report(drawn)
     :missed_flaw(drawn) => roll.add_flaw(drawn)
@@ -86,12 +101,11 @@ pub fn Shop.perform(edit self, step: Step) -> Sent {
       roll.has_ended = true
       Sent { route: "end", body: place(measured), is_fair: true }
     }
-    :piece(order, length) => roll.cut(order, loose_end + length, @pieces_for(order))
-    :waste(length) => {
-      roll.loose_end += length
-      body = span(loose_end, roll.loose_end).finish()
-      Sent { route: "waste", body, is_fair: roll.loose_end <= measured }
-    }
+    :piece(order, length) => roll.cut(none, order, length, @pieces_for(order))
+    :waste(length) => roll.remove(none, length)
+    :set_aside(length) => roll.set_aside(length)
+    :offcut_piece(offcut, order, length) => roll.cut(offcut, order, length, @pieces_for(order))
+    :offcut_waste(offcut, length) => roll.remove(offcut, length)
   }
 
   if sent.is_fair { @rolls[step.roll] = roll }
@@ -151,11 +165,47 @@ fn marks_before(marks: [Mark], at: Int) -> List<Mark> {
   marks.filter(mark => mark.from < at).map(mark => Mark { ..mark, to: min(mark.to, at) })
 }
 
+data Taken { from: Int, to: Int, body: json.Writer, is_there: Bool }
+
+// Takes the next cloth off the roll, or else off its first offcut or its last.
+fn ModelRoll.take_next(edit self, offcut: Which?, length: Halves) -> Taken {
+  @cuts += 1
+  which = offcut else {
+    (from, to) = (@loose_end, @loose_end + length)
+    @loose_end = to
+    return Taken { from, to, body: span(from, to), is_there: to <= @halves.size }
+  }
+
+  edit left = @shelf[if which == 0 { 0 } else { @shelf.size - 1 }]
+  (from, to) = (left.from, left.from + length)
+  left.from = to
+  Taken { from, to, body: span(from, to).put("offcut", left.cut_number), is_there: to <= left.to }
+}
+
+fn ModelRoll.remove(edit self, offcut: Which?, length: Halves) -> Sent {
+  Taken { body, is_there, .. } = @take_next(offcut, length)
+  @waste_halves += length
+  Sent { route: "waste", body: body.finish(), is_fair: is_there }
+}
+
+fn ModelRoll.set_aside(edit self, length: Halves) -> Sent {
+  Taken { from, to, body, is_there } = @take_next(none, length)
+  @shelf.push(Shelved { cut_number: @cuts, from, to })
+  is_fair = is_there and @halves[from..to].all(half => half.shade == @halves[from].shade)
+  Sent { route: "offcuts", body: body.finish(), is_fair }
+}
+
 // `earlier` are the pieces that the order has had.
-fn ModelRoll.cut(edit self, order: Which, to: Int, earlier: [Piece]) -> Sent {
-  from = @loose_end
-  body = span(from, to).put("order", "O{order}").finish()
-  if to > @halves.size { return Sent { route: "pieces", body, is_fair: false } }
+fn ModelRoll.cut(
+  edit self,
+  offcut: Which?,
+  order: Which,
+  length: Halves,
+  earlier: [Piece],
+) -> Sent {
+  Taken { from, to, body: taken, is_there } = @take_next(offcut, length)
+  body = taken.put("order", "O{order}").finish()
+  if not is_there { return Sent { route: "pieces", body, is_fair: false } }
 
   scores = @marks.filter(mark => mark.from < to and from < mark.to).map(mark => mark.points)
   piece = Piece {
@@ -182,6 +232,5 @@ fn ModelRoll.cut(edit self, order: Which, to: Int, earlier: [Piece]) -> Sent {
 
   is_one_shade = @halves[from..to].all(half => half.shade == piece.shade)
   @pieces.push(piece)
-  @loose_end = to
   Sent { route: "pieces", body, is_fair: is_wanted and is_one_shade }
 }
