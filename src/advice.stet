@@ -3,9 +3,11 @@ import json { Json }
 import ./order { Order }
 import ./planner { PlannedPiece }
 import ./roll { Roll }
+import ./survey { Subject }
 import ./units { Position, Span }
 
-// `keep` leaves the remainder on the roll for later orders, and `done` means that there's none.
+// `keep` leaves the rest of the roll or the offcut for later orders, and `done` means that there's
+// none.
 pub type Step = inspect(Inspect) | cut(CutFor) | remove(Span) | keep(Span) | done
 pub Step is Json { tag = :member("action") }
 
@@ -18,15 +20,15 @@ pub data CutFor { order: Text, from_cm: Position, to_cm: Position }
 pub data Advice is Json { next: Step, reason: Text, plan: List<Step> = [] }
 
 // `open` has the ids and the open orders for the roll's fabric, oldest first.
-pub fn advise(roll: Roll, open: [(Text, Order)]) -> Advice {
+pub fn advise(roll: Roll, open: [(Text, Order)], subject: Subject = :roll) -> Advice {
   orders = open.map(((_, order)) => order)
-  pieces = planner.plan(roll, orders)
-  first = pieces.first() else return without_plan(roll, orders)
-  plan = steps(roll.cut_cm, pieces, open.map(((id, _)) => id))
+  pieces = planner.plan(roll, orders, subject)
+  first = pieces.first() else return without_plan(roll, orders, subject)
+  plan = steps(subject.uncut(roll).from_cm, pieces, open.map(((id, _)) => id))
 
   // A cut can't be undone, so where there's a choice, see what the next piece would meet.
   look_to_cm = one_piece_past(first.span.to_cm, orders)
-  if roll.can_grow() and roll.measured_cm < look_to_cm and has_choice(orders, first) {
+  if subject.can_grow(roll) and roll.measured_cm < look_to_cm and has_choice(orders, first) {
     reason = "The cloth ahead may change which length is best to cut first."
     return Advice { next: :inspect(Inspect { to_cm: look_to_cm }), reason, plan }
   }
@@ -40,32 +42,34 @@ pub fn advise(roll: Roll, open: [(Text, Order)]) -> Advice {
   Advice { next: plan[0], reason, plan }
 }
 
-fn without_plan(roll: Roll, orders: [Order]) -> Advice {
-  reason = if not roll.has_ended and not roll.can_grow() {
+fn without_plan(roll: Roll, orders: [Order], subject: Subject) -> Advice {
+  rest = subject.uncut(roll).span()
+  reason = if subject is :offcut(_) and rest is none {
+    "Nothing is left of the offcut."
+  } else if subject is :roll and not roll.has_ended and not roll.can_grow() {
     "The roll has no room for another report. If it ends here, report its end."
-  } else if roll.has_ended and roll.cut_cm == roll.measured_cm {
+  } else if roll.has_ended and rest is none {
     "Nothing is left of the roll."
   } else if orders.is_empty() {
     "No order is open for this fabric."
-  } else if roll.cut_cm == roll.measured_cm {
+  } else if rest is none {
     "There's no inspected cloth to cut."
   } else if roll.cuts_left() < 2 {
     "The roll is too near its limit of cuts."
-  } else if planner.owed_cm(roll, orders) > 0 {
+  } else if planner.owed_cm(roll, orders, subject) > 0 {
     "The pieces seen so far wouldn't make up for the sound cloth that has been removed."
   } else {
     "No order's piece fits the inspected cloth without scrapping too much that's sound."
   }
 
-  if not roll.can_grow() { return Advice { next: keep(roll), reason } }
+  if not subject.can_grow(roll) { return Advice { next: keep(rest), reason } }
 
   to_cm: Position? = if orders.is_empty() { none } else { one_piece_past(roll.measured_cm, orders) }
   Advice { next: :inspect(Inspect { to_cm }), reason }
 }
 
-fn keep(roll: Roll) -> Step {
-  if roll.cut_cm == roll.measured_cm { return :done }
-  :keep(Span { from_cm: roll.cut_cm, to_cm: roll.measured_cm })
+fn keep(rest: Span?) -> Step {
+  if rest is some(span) { :keep(span) } else { :done }
 }
 
 // Where the longest piece on order would end if it started at `position`.

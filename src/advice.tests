@@ -120,6 +120,39 @@ fn near_limit(drawn: Roll, limit: Limit, spare: Int) -> Roll {
   roll
 }
 
+test "an offcut is planned as an ended roll of just that cloth would be, whatever the roll has lost" (
+  drawn: DrawnRoll,
+  wanted: DrawnOrders,
+  start: u8,
+  extra: u8,
+) {
+  whole = drawn.build()
+  from_cm = start % whole.measured_cm
+  to_cm = from_cm + 1 + extra % (whole.measured_cm - from_cm)
+  one_shade =
+    whole.stretches.map(seen => stretch(seen.span.from_cm, seen.span.to_cm, seen.width_cm))
+
+  var shelved = inspected(one_shade, whole.flaws)
+  shelved.set_aside(span(0, to_cm), stamp())
+  var alone =
+    ended(cloth.stretches_before(one_shade, to_cm), cloth.flaws_before(whole.flaws, to_cm))
+  if from_cm > 0 {
+    shelved.remove(span(0, from_cm), stamp(), offcut: 1)
+    alone.remove(span(0, from_cm), stamp())
+  }
+
+  open = numbered(wanted.map(order => order.build()))
+  expect advise(shelved, open, :offcut(1)) == advise(alone, open)
+}
+
+test "an offcut isn't waste that holds up a removal, until it's scrapped" {
+  var roll = inspected([stretch(0, 4_000)], [flaw(2_000, 2_003)])
+  roll.set_aside(span(0, 2_000), stamp())
+  expect next(roll, [strict(1, 1_000)]) == :remove(span(2_000, 2_003))
+  roll.remove(span(0, 2_000), stamp(), offcut: 1)
+  expect next(roll, [strict(1, 1_000)]) == inspect(5_000)
+}
+
 fn continue_with(edit roll: Roll, drawn: Roll) {
   start_cm = roll.measured_cm
   for seen in drawn.stretches {

@@ -75,7 +75,14 @@ fn piece(order: Str, from_cm: Int, to_cm: Int, offcut: Int? = none) -> Text {
   length(from_cm, to_cm, offcut).put("order", order).finish()
 }
 
-fn next_step(client: TestClient) -> Text { client.get("/rolls/R1/advice").json_at("next") }
+fn advice(client: TestClient, offcut: Int? = none) -> Reply {
+  if offcut is some(number) { return client.get("/rolls/R1/advice?offcut={number}") }
+  client.get("/rolls/R1/advice")
+}
+
+fn next_step(client: TestClient, offcut: Int? = none) -> Text {
+  advice(client, offcut).json_at("next")
+}
 
 test "every version of the points table survives a crash" {
   with_server(() => {
@@ -574,6 +581,25 @@ test "an offcut is cut from its own loose end until it's used up" {
     kill()
     start([])
     expect clerk.get("/orders/O1/labels").json_at("labels.1") == label.body
+  })
+}
+
+test "a roll and its offcut each have their own advice" {
+  with_server(() => {
+    (clerk, inspector) = open_shop()
+    _ = add_order(clerk, "O1")
+    _ = inspector.post("/rolls/R1/reports", report(0, 1_500, flaw("HOLE", 90, 100)))
+    _ = set_aside(inspector, 0, 1_500)
+    expect next_step(inspector) == `{"action":"inspect","to_cm":2500}`
+    expect next_step(inspector, offcut: 1) == `{"action":"remove","from_cm":0,"to_cm":100}`
+    _ = inspector.post("/rolls/R1/end", `{"at_cm":1500}`)
+    expect next_step(inspector) == `{"action":"done"}`
+
+    _ = remove(inspector, 0, 1_000, offcut: 1)
+    expect next_step(inspector, offcut: 1) == `{"action":"keep","from_cm":1000,"to_cm":1500}`
+    for number in [0, 2, 3] {
+      expect inspector.get("/rolls/R1/advice?offcut={number}").status() == 404
+    }
   })
 }
 

@@ -2,8 +2,8 @@
 // only proposes them: a cut has to pass the roll's and the order's own rules to be recorded.
 import ./demand { Demand, Need }
 import ./order { Order }
-import ./roll { Balance, Roll }
-import ./survey { Survey }
+import ./roll { Balance, Roll, Uncut }
+import ./survey { Subject, Survey }
 import ./units { Position, Span }
 
 // The cloth is divided among the rounds, and each round extends the best drafts that end in its
@@ -44,7 +44,8 @@ fn Score.is_worth_more(self, other: Score) -> Bool {
 }
 
 type Search {
-  roll: read Roll,
+  uncut: Uncut,
+  cuts_left: Int,
   survey: Survey,
   demands: List<Demand>,
   needs: List<Need>,
@@ -55,12 +56,14 @@ type Search {
 }
 
 // `orders` are the open ones for the roll's fabric, oldest first.
-pub fn plan(roll: Roll, orders: [Order]) -> List<PlannedPiece> {
-  if orders.is_empty() or roll.cut_cm == roll.measured_cm { return [] }
-  survey = Survey(roll, sound_width_cm(roll, orders))
-  empty = Draft { score: Score { end_cm: roll.cut_cm, worth: -owed_cm(roll, orders) } }
+pub fn plan(roll: Roll, orders: [Order], subject: Subject = :roll) -> List<PlannedPiece> {
+  uncut = subject.uncut(roll)
+  if orders.is_empty() or uncut.span() is none { return [] }
+  survey = Survey(roll, sound_width_cm(roll, orders), subject)
+  empty = Draft { score: Score { end_cm: uncut.from_cm, worth: -owed_cm(roll, orders, subject) } }
   var search = Search {
-    roll,
+    uncut,
+    cuts_left: roll.cuts_left(),
     demands: orders.map(order => Demand(order.terms, survey)),
     survey,
     needs: orders.map(order => Need(order)),
@@ -79,7 +82,7 @@ pub fn plan(roll: Roll, orders: [Order]) -> List<PlannedPiece> {
   if search.has_sure_draft {
     search.with_gaps_filled(search.best)
   } else {
-    search.best_from_loose_end.pieces_before_waste(roll)
+    search.best_from_loose_end.pieces_before_waste(uncut)
   }
 }
 
@@ -91,11 +94,11 @@ fn sound_width_cm(roll: Roll, orders: [Order]) -> Int {
 // The sound cloth that has been scrapped and not yet made up for by pieces. A plan has to sell this
 // much from inspected cloth, or it could trade the pieces that a removal was made for against cloth
 // that's only guessed at. Once the roll can't grow there's no guess, and nothing to wait for.
-pub fn owed_cm(roll: Roll, orders: [Order]) -> Int {
-  require roll.cut_cm < roll.measured_cm
+pub fn owed_cm(roll: Roll, orders: [Order], subject: Subject) -> Int {
+  require subject.uncut(roll).span() is not none
 
   Balance { pieces_cm, waste_cm, .. } = roll.balance()
-  if not roll.can_grow() or waste_cm <= pieces_cm { return 0 }
+  if not subject.can_grow(roll) or waste_cm <= pieces_cm { return 0 }
   max(survey.sound_waste_cm(roll, sound_width_cm(roll, orders)) - pieces_cm, 0)
 }
 
@@ -112,19 +115,19 @@ fn Search.needs_after(self, draft: Draft) -> List<Need> {
 fn Search.extend(edit self, draft: Draft, round: Int) {
   for order, need in @needs_after(draft) {
     for span in @demands[order].choices(@survey, need, draft.score.end_cm) {
-      if span.from_cm >= @roll.measured_cm { continue }
+      if span.from_cm >= @uncut.to_cm { continue }
       piece = PlannedPiece { order, span }
       score = @score_with(draft, piece)
-      if score.cuts > @roll.cuts_left() { continue }
+      if score.cuts > @cuts_left { continue }
       if score.is_worth_more(@best.score) { @best = draft.followed_by(piece, score) }
       if score.sure_pieces > 0 { @has_sure_draft = true }
       if not @has_sure_draft
-          and score.first?.span.from_cm == @roll.cut_cm
+          and score.first?.span.from_cm == @uncut.from_cm
           and score.is_worth_more(@best_from_loose_end.score) {
         @best_from_loose_end = draft.followed_by(piece, score)
       }
 
-      share = (span.to_cm - @roll.cut_cm) * round_count / (@roll.measured_cm - @roll.cut_cm)
+      share = (span.to_cm - @uncut.from_cm) * round_count / (@uncut.to_cm - @uncut.from_cm)
       if edit @rounds.get(max(share, round + 1)) is some(rivals) {
         offer(edit rivals, draft, piece, score)
       }
@@ -138,11 +141,11 @@ fn Search.score_with(self, draft: Draft, piece: PlannedPiece) -> Score {
 
   // A piece may run on into cloth that's only guessed at, but just its inspected part counts. A
   // short piece counts for less than its length, since it takes a full one's place in the order.
-  seen_cm = min(span.to_cm, @roll.measured_cm) - span.from_cm
+  seen_cm = min(span.to_cm, @uncut.to_cm) - span.from_cm
   sold = (seen_cm * span.length()).ceil_div(full_cm)
   scrapped = @survey.sound_cm_before(span.from_cm) - @survey.sound_cm_before(before.end_cm)
   worth = before.worth + sold - scrapped
-  is_sure = span.to_cm <= @roll.measured_cm and worth > 0
+  is_sure = span.to_cm <= @uncut.to_cm and worth > 0
   Score {
     end_cm: span.to_cm,
     worth,
@@ -157,8 +160,8 @@ fn Search.score_with(self, draft: Draft, piece: PlannedPiece) -> Score {
 // A draft that's short of rounds skips small pieces to have more large ones, which would scrap
 // them.
 fn Search.with_gaps_filled(self, draft: Draft) -> List<PlannedPiece> {
-  var needs = @needs_after(draft), pieces = List<PlannedPiece>(), at_cm = @roll.cut_cm
-  var spare_cuts = @roll.cuts_left() - draft.score.cuts
+  var needs = @needs_after(draft), pieces = List<PlannedPiece>(), at_cm = @uncut.from_cm
+  var spare_cuts = @cuts_left - draft.score.cuts
   for planned in draft.pieces[..draft.score.sure_pieces] {
     while at_cm < planned.span.from_cm and spare_cuts >= 2 {
       extra = @first_between(needs, at_cm, planned.span.from_cm) else break
@@ -188,10 +191,10 @@ fn Search.first_between(self, needs: [Need], from_cm: Position, to_cm: Position)
 }
 
 // Its first pieces, for as long as they're inspected and need no removal.
-fn Draft.pieces_before_waste(self, roll: Roll) -> List<PlannedPiece> {
-  var pieces = List<PlannedPiece>(), at_cm = roll.cut_cm
+fn Draft.pieces_before_waste(self, uncut: Uncut) -> List<PlannedPiece> {
+  var pieces = List<PlannedPiece>(), at_cm = uncut.from_cm
   for piece in @pieces {
-    if piece.span.from_cm > at_cm or piece.span.to_cm > roll.measured_cm { break }
+    if piece.span.from_cm > at_cm or piece.span.to_cm > uncut.to_cm { break }
     pieces.push(piece)
     at_cm = piece.span.to_cm
   }

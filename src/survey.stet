@@ -1,10 +1,19 @@
-// The cloth that's still on a roll, arranged so that the planner can quickly ask where a piece fits
-// and what a removal would lose.
+// The cloth that's still on a roll or in an offcut, arranged so that the planner can quickly ask
+// where a piece fits and what a removal would lose.
 import ./cloth { Grade }
 import ./order { Terms }
 import ./points { Points }
-import ./roll { Roll }
+import ./roll { Roll, Uncut }
 import ./units { Code, Position, Span, Width }
+
+// Which of a roll's cloth is being planned: what's still on it, or what's left of one offcut.
+pub type Subject = roll | offcut(cut_number: Int)
+
+pub fn Subject.uncut(self, roll: Roll) -> Uncut {
+  roll.uncut(if self is :offcut(number) { number } else { none })
+}
+
+pub fn Subject.can_grow(self, roll: Roll) -> Bool { self is :roll and roll.can_grow() }
 
 // Cloth that's the same throughout, since no stretch or flaw starts or ends inside it.
 pub data Section {
@@ -23,22 +32,24 @@ pub data Section {
 pub type Survey { pub readonly sections: List<Section> }
 
 // Cloth is sound unless it has a flaw that scores, or is narrower than `sound_width_cm`.
-pub fn Survey.new(roll: Roll, sound_width_cm: Int) -> Survey {
-  survey_from(roll.cut_cm, roll, sound_width_cm)
+pub fn Survey.new(roll: Roll, sound_width_cm: Int, subject: Subject = :roll) -> Survey {
+  Uncut { from_cm, to_cm } = subject.uncut(roll)
+  end = if subject.can_grow(roll) { units.max_cm } else { to_cm }
+  survey_between(from_cm, end, roll, sound_width_cm)
 }
 
 // How much of the roll's waste was sound.
 pub fn sound_waste_cm(roll: Roll, sound_width_cm: Int) -> Int {
   require roll.cut_cm < roll.measured_cm
 
-  whole = survey_from(0, roll, sound_width_cm)
+  whole = survey_between(0, roll.measured_cm, roll, sound_width_cm)
   roll.cuts
     .filter(cut => cut.is_waste())
     .sum(cut => whole.sound_cm_before(cut.span.to_cm) - whole.sound_cm_before(cut.span.from_cm))
 }
 
-fn survey_from(start: Position, roll: Roll, sound_width_cm: Int) -> Survey {
-  var survey = Survey { sections: divide(roll, start) }
+fn survey_between(start: Position, end: Position, roll: Roll, sound_width_cm: Int) -> Survey {
+  var survey = Survey { sections: divide(roll, start, end) }
   for flaw in roll.flaws {
     first = survey.section_at(flaw.span.from_cm)
     for at in first..survey.sections.size {
@@ -60,13 +71,12 @@ fn survey_from(start: Position, roll: Roll, sound_width_cm: Int) -> Survey {
   survey
 }
 
-fn divide(roll: Roll, start: Position) -> List<Section> {
+fn divide(roll: Roll, start: Position, end: Position) -> List<Section> {
   if roll.stretches.is_empty() { return [] }
-  var edges: List<Position> = [start]
+  var edges: List<Position> = [start, end]
   for stretch in roll.stretches { edges.push(stretch.span.to_cm) }
   for flaw in roll.flaws { edges.extend([flaw.span.from_cm, flaw.span.to_cm]) }
-  if roll.can_grow() { edges.push(units.max_cm) }
-  edges.retain(edge => edge >= start)
+  edges.retain(edge => start <= edge <= end)
   edges.sort()
   edges.dedup()
 

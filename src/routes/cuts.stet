@@ -7,6 +7,7 @@ import server/verbs { Verbs }
 import /src/access
 import /src/advice { Advice }
 import /src/state { database }
+import /src/survey { Subject }
 import /src/units { Code, Span }
 import ./rolls
 
@@ -18,10 +19,14 @@ pub fn add_routes(edit router: http.Router<Text>) {
   router.with(http.Options { cpu: 30s }, group => group.read("GET /rolls/:id/advice", advise))
 }
 
-fn advise(_: SignedIn<Text>, request: Request, id: Str) -> Advice {
+data Wanted is http.Query { offcut: Int? }
+
+fn advise(_: SignedIn<Text>, request: Request, id: Str, wanted: Wanted) -> Advice {
   database.read(request, state => {
     roll = error.found(state.rolls.get(id))
-    advice.advise(roll, state.open_orders(roll.ticket.fabric))
+    roll.check_offcut(wanted.offcut) catch refused { fail refused.to_error() }
+    subject: Subject = if wanted.offcut is some(number) { :offcut(number) } else { :roll }
+    advice.advise(roll, state.open_orders(roll.ticket.fabric), subject)
   })
 }
 
