@@ -3,7 +3,7 @@ import json { Json }
 import ./order { Order }
 import ./planner { PlannedPiece }
 import ./roll { Roll }
-import ./survey { Subject }
+import ./survey { Subject, Survey }
 import ./units { Position, Span }
 
 // `keep` leaves the rest of the roll or the offcut for later orders, and `done` means that there's
@@ -40,6 +40,21 @@ pub fn advise(roll: Roll, open: [(Text, Order)], subject: Subject = :roll) -> Ad
   }
 
   Advice { next: plan[0], reason, plan }
+}
+
+// The longest piece that the order would accept now from the offcut's loose end.
+pub fn longest_from_offcut(roll: Roll, cut_number: Int, order: Order) -> Span? {
+  if order.status() is not :open or order.terms.fabric != roll.ticket.fabric { return none }
+  if roll.cuts_left() == 0 { return none }
+
+  survey = Survey(roll, order.terms.min_width_cm, :offcut(cut_number))
+  piece = try survey.longest_piece(order.terms, roll.uncut(cut_number).from_cm)
+  if piece.length() < order.shortest_cm() { return none }
+  if order.required_shade() is some(shade) and shade != survey.shade_at(piece.from_cm) {
+    return none
+  }
+
+  piece
 }
 
 fn without_plan(roll: Roll, orders: [Order], subject: Subject) -> Advice {

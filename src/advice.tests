@@ -2,7 +2,8 @@ import ./cloth { Flaw }
 import ./cutting
 import ./model
 import ./samples {
-  DrawnOrders, DrawnRoll, ended, flaw, inspected, placed, span, stamp, stretch, strict, with_shorts,
+  DrawnOrder, DrawnOrders, DrawnRoll, ended, flaw, inspected, placed, span, stamp, stretch, strict,
+  with_shorts,
 }
 import ./order { Terms }
 import ./units { Length }
@@ -143,6 +144,52 @@ test "an offcut is planned as an ended roll of just that cloth would be, whateve
 
   open = numbered(wanted.map(order => order.build()))
   expect advise(shelved, open, :offcut(1)) == advise(alone, open)
+}
+
+test "the longest piece from an offcut is the one that trying every cut finds" (
+  drawn: DrawnRoll,
+  wanted: DrawnOrder,
+) {
+  var roll = drawn.build(), order = wanted.build()
+  for seen in copy roll.stretches { roll.set_aside(seen.span, stamp()) }
+  for number in 1..=roll.stretches.size {
+    while roll.uncut(number).span() is some(left) {
+      var longest: Span? = none
+      for to_cm in left.from_cm + 1..=roll.measured_cm {
+        tried = span(left.from_cm, to_cm)
+        _ = cutting.cut_for_order("R", roll, "O", order, tried, stamp(), number) catch _ {
+          continue
+        }
+
+        longest = tried
+      }
+
+      expect longest_from_offcut(roll, number, order) == longest
+      if longest is some(piece) {
+        expect model.accepts(order.terms, roll, piece.from_cm, piece.to_cm)
+        (roll, order) = cutting.cut_for_order("R", roll, "O", order, piece, stamp(), number)
+      } else {
+        roll.remove(span(left.from_cm, left.from_cm + 1), stamp(), number)
+      }
+    }
+
+    expect longest_from_offcut(roll, number, order) is none
+  }
+}
+
+test "no piece is offered to a closed order, one for another fabric, or from a roll that's full" {
+  var roll = inspected([stretch(0, 5_000)]), order = placed(strict(1, 100))
+  roll.set_aside(span(0, 100), stamp())
+  for at in 100..2_098 { roll.remove(span(at, at + 1), stamp()) }
+  expect longest_from_offcut(roll, 1, order) == span(0, 100)
+
+  match each(["closed", "silk", "full"]) {
+    "closed" => order.close()
+    "silk" => order = placed(Terms { ..order.terms, fabric: "SILK" })
+    else => roll.remove(span(2_098, 2_099), stamp())
+  }
+
+  expect longest_from_offcut(roll, 1, order) is none
 }
 
 test "an offcut isn't waste that holds up a removal, until it's scrapped" {

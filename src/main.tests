@@ -584,6 +584,55 @@ test "an offcut is cut from its own loose end until it's used up" {
   })
 }
 
+// Each offcut's roll and cut number.
+fn shelf(page: Reply) -> List<Text> {
+  List.filled_by(page.int_at("items.size"), at => {
+    "{page.text_at("items.{at}.roll")}/{page.int_at("items.{at}.cut_number")}"
+  })
+}
+
+test "offcuts are listed by roll and cut number, in pages, for a fabric or an order" {
+  with_server(() => {
+    (clerk, inspector) = open_shop()
+    _ = add_order(clerk, "O1")
+    for id in ["R1-A", "R0"] { _ = add_roll(clerk, id) }
+    _ = clerk.put("/rolls/R0/ticket", lawn_ticket.replace("LAWN", "SILK"))
+    for roll in ["R1-A", "R1", "R0"] {
+      _ = inspector.post("/rolls/{roll}/reports", report(0, 3_000))
+      for (from_cm, to_cm) in [(0, 1_000), (1_000, 1_999), (1_999, 3_000)] {
+        _ = set_aside(inspector, from_cm, to_cm, roll)
+      }
+    }
+
+    _ = remove(inspector, 0, 1_000, offcut: 1)
+    lists: List<(Text, List<Text>)> = [
+      ("", ["R0/1", "R0/2", "R0/3", "R1/2", "R1/3", "R1-A/1", "R1-A/2", "R1-A/3"]),
+      ("fabric=LAWN", ["R1/2", "R1/3", "R1-A/1", "R1-A/2", "R1-A/3"]),
+      ("order=O1", ["R1/3", "R1-A/1", "R1-A/3"]),
+      ("order=O1&fabric=SILK", []),
+    ]
+    for (query, expected) in lists {
+      for limit in 1..=4 {
+        var page = inspector.get("/offcuts?limit={limit}&{query}")
+        var pages = [shelf(page)].map(it => it)
+        while page.json_at("next") != "null" {
+          page = inspector.get("/offcuts?limit={limit}&{query}&from={page.text_at("next")}")
+          pages.push(shelf(page))
+        }
+
+        expect pages.flat_map(it => it) == expected
+          and pages.size == max(expected.size.ceil_div(limit), 1)
+      }
+    }
+
+    expect inspector.get("/offcuts?order=O1").json_at("items.0.piece")
+      == length(1_999, 2_999).finish()
+    expect not inspector.get("/offcuts").body.contains("piece")
+    expect shelf(inspector.get("/offcuts?limit=1&from=nonsense")) == ["R0/1"]
+    expect inspector.get("/offcuts?order=O2").status() == 404
+  })
+}
+
 test "a roll and its offcut each have their own advice" {
   with_server(() => {
     (clerk, inspector) = open_shop()

@@ -16,13 +16,24 @@ import ./units { Span, Stamp }
 pub type State {
   // By version, from 1. Old ones are kept, to show a mill how a flaw was scored.
   pub points_tables: store.Table<Int, PointsTable> = store.Table(),
-  pub rolls: store.Table<Text, Roll> = store.Table(),
+  pub rolls: store.Table<Text, Roll, store.InMemory, RollIndexes> = store.Table(),
   pub orders: store.Table<Text, Order, store.InMemory, OrderIndexes> = store.Table(),
 }
 
 pub State is store.Tables
 
 pub const database = saved_state.Database<State>.new()
+
+// The rolls that have cloth on the shelf, by id and by fabric.
+pub data RollIndexes { shelved: store.Index<Text>, shelved_in_fabric: store.Index<Text> }
+
+RollIndexes is store.Indexes<Text, Roll> {
+  fn add_keys(edit self, id: Text, roll: Roll) {
+    if roll.balance().offcuts_cm == 0 { return }
+    @shelved.add(id)
+    @shelved_in_fabric.add(roll.ticket.fabric)
+  }
+}
 
 pub data OrderIndexes { open_in_fabric: store.Index<Text> }
 
