@@ -29,11 +29,13 @@ import ./routes/orders
 import ./routes/papers
 import ./routes/points_table
 import ./routes/rolls
+import ./routes/shop_settings
 import ./state { database }
 
 fn add_routes(edit router: http.Router<Text>) {
   accounts.add_routes(edit router)
   points_table.add_routes(edit router)
+  shop_settings.add_routes(edit router)
   orders.add_routes(edit router)
   rolls.add_routes(edit router)
   cuts.add_routes(edit router)

@@ -614,7 +614,7 @@ test "offcuts are listed by roll and cut number, in pages, for a fabric or an or
     for (query, expected) in lists {
       for limit in 1..=4 {
         var page = inspector.get("/offcuts?limit={limit}&{query}")
-        var pages = [shelf(page)].map(it => it)
+        var pages: List<List<Text>> = [shelf(page)]
         while page.json_at("next") != "null" {
           page = inspector.get("/offcuts?limit={limit}&{query}&from={page.text_at("next")}")
           pages.push(shelf(page))
@@ -676,6 +676,45 @@ test "of a piece and a removal from one offcut at once, only one is made" {
   })
 }
 
+fn set_shortest_offcut(client: TestClient, cm: Str) -> Reply {
+  client.put("/settings", "\{\"shortest_offcut_cm\":{cm}}")
+}
+
+test "the shortest offcut starts as null, and a clerk sets it to a length or to null" {
+  with_server(() => {
+    (clerk, inspector) = open_shop()
+    expect inspector.get("/settings").body == `{"shortest_offcut_cm":null}`
+    for cm in ["1", "null", "500000"] {
+      expect set_shortest_offcut(clerk, cm).json_at("shortest_offcut_cm") == cm
+      expect inspector.get("/settings").json_at("shortest_offcut_cm") == cm
+    }
+
+    for cm in ["0", "500001", "1.5"] { expect set_shortest_offcut(clerk, cm).status() == 400 }
+    expect clerk.put("/settings", `{}`).status() == 400
+    expect inspector.get("/settings").int_at("shortest_offcut_cm") == 500_000
+  })
+}
+
+test "an offcut is made once, and follows its ticket's fabric past a restart, like the setting" {
+  with_server(() => {
+    (clerk, inspector) = open_shop()
+    _ = set_shortest_offcut(clerk, "500")
+    _ = inspector.post("/rolls/R1/reports", report(0, 2_000))
+    retrying = inspector.with_header("idempotency-key", "offcut-1")
+    _ = simulate(() => set_aside(retrying, 0, 300))
+    expect set_aside(retrying, 0, 300).int_at("cut_number") == 1
+    expect clerk.put("/rolls/R1/ticket", lawn_ticket.replace("LAWN", "SILK")).status() == 200
+
+    kill()
+    start([])
+    expect shelf(clerk.get("/offcuts")) == ["R1/1"]
+    expect clerk.get("/offcuts?fabric=SILK").text_at("items.0.fabric") == "SILK"
+    expect shelf(clerk.get("/offcuts?fabric=LAWN")).is_empty()
+    expect set_shortest_offcut(inspector, "600").status() == 403
+    expect clerk.get("/settings").int_at("shortest_offcut_cm") == 500
+  })
+}
+
 type Steps = List<shop_model.Step> where it.size <= 30
 
 test "the server accepts just what a plain model does, and its labels never change" (steps: Steps) {
@@ -724,6 +763,7 @@ fn set_up_shift(name: Str) -> Customer {
   (clerk, inspector) = (hire("{name}_clerk", :clerk), hire("{name}_inspector", :inspector))
   id = name.upper_ascii()
   _ = clerk.put("/points-table", four_points)
+  _ = set_shortest_offcut(clerk, "500")
   _ = add_order(clerk, id, usual_terms.replace("Noor", name))
   _ = add_roll(clerk, id)
   _ = clerk.put("/rolls/{id}/ticket", lawn_ticket.replace("Indus", name))
@@ -736,14 +776,14 @@ fn set_up_shift(name: Str) -> Customer {
   _ = inspector.post("/rolls/{id}/rewind", `{"at_cm":2500}`)
 
   // A cut only works once, so the search needs uncut rolls to repeat those requests on.
-  for spare in ["{id}-2", "{id}-3"] {
+  for spare in ["{id}-2", "{id}-3", "{id}-6"] {
     _ = add_roll(clerk, spare)
     _ = inspector.post("/rolls/{spare}/reports", report(0, 3_000))
   }
 
   _ = inspector.post("/rolls/{id}-2/waste", `{"from_cm":0,"to_cm":1000}`)
-  _ = set_aside(inspector, 1_000, 2_500, roll: "{id}-2")
-  _ = inspector.post("/rolls/{id}-2/waste", length(1_000, 1_100, offcut: 2).finish())
+  _ = set_aside(inspector, 0, 2_500, roll: "{id}-6")
+  _ = inspector.post("/rolls/{id}-6/waste", length(0, 1_000, offcut: 1).finish())
 
   // Likewise, a report only works where the last one ended, so the search needs a roll with none.
   _ = add_roll(clerk, "{id}-4")

@@ -11,13 +11,16 @@ import ./order { Order, Supply }
 import ./points { PointsTable }
 import ./refusal { Refusal }
 import ./roll { Cut, Roll }
-import ./units { Span, Stamp }
+import ./units { Length, Span, Stamp }
 
 pub type State {
   // By version, from 1. Old ones are kept, to show a mill how a flaw was scored.
   pub points_tables: store.Table<Int, PointsTable> = store.Table(),
   pub rolls: store.Table<Text, Roll, store.InMemory, RollIndexes> = store.Table(),
   pub orders: store.Table<Text, Order, store.InMemory, OrderIndexes> = store.Table(),
+
+  // The shortest length that advice sets aside. While it's none, advice sets none aside.
+  pub shortest_offcut_cm: Length? = none,
 }
 
 pub State is store.Tables
@@ -183,7 +186,7 @@ pub State is saved_state.Stored {
 
   fn rules(before: State, after: State, edit tx: Tx) {
     // A new table won't compile until it's listed here.
-    State { points_tables, rolls, orders } = after
+    State { points_tables, rolls, orders, shortest_offcut_cm: _ } = after
 
     tables_kept = points_tables.all_old_rows(before.points_tables, _ => false)
     tx.guard_rule("a points table never changes", tables_kept)
