@@ -1,14 +1,14 @@
 // What the inspector should do next. It's planned afresh each time, and nothing is reserved.
 import json { Json }
 import ./order { Order }
-import ./planner { PlannedPiece }
+import ./planner { Plan, PlannedPiece }
 import ./roll { Roll }
 import ./survey { Subject, Survey }
 import ./units { Position, Span }
 
 // `keep` leaves the rest of the roll or the offcut for later orders, and `done` means that there's
 // none.
-pub type Step = inspect(Inspect) | cut(CutFor) | remove(Span) | keep(Span) | done
+pub type Step = inspect(Inspect) | cut(CutFor) | remove(Span) | set_aside(Span) | keep(Span) | done
 pub Step is Json { tag = :member("action") }
 
 // Inspect at least to this position, or to the roll's end if there's none or that comes first.
@@ -20,11 +20,11 @@ pub data CutFor { order: Text, from_cm: Position, to_cm: Position }
 pub data Advice is Json { next: Step, reason: Text, plan: List<Step> = [] }
 
 // `open` has the ids and the open orders for the roll's fabric, oldest first.
-pub fn advise(roll: Roll, open: [(Text, Order)], subject: Subject = :roll) -> Advice {
+pub fn advise(roll: Roll, open: [(Text, Order)], subject: Subject = :roll(none)) -> Advice {
   orders = open.map(((_, order)) => order)
-  pieces = planner.plan(roll, orders, subject)
-  first = pieces.first() else return without_plan(roll, orders, subject)
-  plan = steps(subject.uncut(roll).from_cm, pieces, open.map(((id, _)) => id))
+  planned = planner.plan(roll, orders, subject)
+  first = planned.pieces.first() else return without_plan(roll, orders, subject)
+  plan = steps(subject.uncut(roll).from_cm, planned, open.map(((id, _)) => id))
 
   // A cut can't be undone, so where there's a choice, see what the next piece would meet.
   look_to_cm = one_piece_past(first.span.to_cm, orders)
@@ -35,6 +35,8 @@ pub fn advise(roll: Roll, open: [(Text, Order)], subject: Subject = :roll) -> Ad
 
   reason = if plan[0] is :remove(_) {
     "This stretch is in the way of a piece that a buyer accepts."
+  } else if plan[0] is :set_aside(_) {
+    "This length is in the way of a piece, but is good enough to sell later."
   } else {
     "This piece meets its order's terms."
   }
@@ -61,7 +63,7 @@ fn without_plan(roll: Roll, orders: [Order], subject: Subject) -> Advice {
   rest = subject.uncut(roll).span()
   reason = if subject is :offcut(_) and rest is none {
     "Nothing is left of the offcut."
-  } else if subject is :roll and not roll.has_ended and not roll.can_grow() {
+  } else if subject is :roll(_) and not roll.has_ended and not roll.can_grow() {
     "The roll has no room for another report. If it ends here, report its end."
   } else if roll.has_ended and rest is none {
     "Nothing is left of the roll."
@@ -100,14 +102,22 @@ fn has_choice(orders: [Order], first: PlannedPiece) -> Bool {
     or (only.short_pieces_left() > 0 and only.pieces_left() > 1)
 }
 
-fn steps(loose_end: Position, pieces: [PlannedPiece], order_ids: [Text]) -> List<Step> {
+fn steps(loose_end: Position, planned: Plan, order_ids: [Text]) -> List<Step> {
+  var saved = List<(Span, Step)>()
+  for span in planned.set_aside { saved.push((span, :set_aside(span))) }
+  for PlannedPiece { order, span } in planned.pieces {
+    piece = CutFor { order: order_ids[order], from_cm: span.from_cm, to_cm: span.to_cm }
+    saved.push((span, :cut(piece)))
+  }
+
+  saved.sort_by(((span, _)) => span.from_cm)
   var plan = List<Step>(), at_cm = loose_end
-  for PlannedPiece { order, span } in pieces {
+  for (span, step) in take saved {
     if at_cm < span.from_cm {
       plan.push(:remove(Span { from_cm: at_cm, to_cm: span.from_cm }))
     }
 
-    plan.push(:cut(CutFor { order: order_ids[order], from_cm: span.from_cm, to_cm: span.to_cm }))
+    plan.push(step)
     at_cm = span.to_cm
   }
 

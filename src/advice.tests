@@ -254,7 +254,7 @@ test "near the limit of cuts, a plan fits and pays, and there's one if a first p
   })
 
   expect plan.size <= room and (plan.is_empty() or gain_cm > 0)
-  if planner.plan(fresh, orders).first() is some(first) {
+  if planner.plan(fresh, orders).pieces.first() is some(first) {
     pays = model.piece_worth(orders[first.order].terms, first.span.length())
       > model.sound_cm(model.sound_shades(fresh, orders)[..first.span.from_cm])
     if pays and room >= 2 { expect not plan.is_empty() }
@@ -310,6 +310,7 @@ fn follow_advice(real: Roll, edit orders: List<Order>, extra_cm: u8) -> Outcome 
         roll = cut_roll
         orders[at] = cut_order
       }
+      :set_aside(_) => panic("there's no shortest offcut")
       :keep(_) | :done => return Outcome { roll, scrapped }
     }
   }
@@ -402,6 +403,57 @@ test "a removal waits only for sound waste that isn't made up for, and not past 
   expect next(roll, terms) == if waste_cm == 199 { :remove(hole.span) } else { inspect(1_000) }
   roll.end(900)
   expect next(roll, terms) == :remove(hole.span)
+}
+
+// The advice with a shortest offcut, which is usually 5 meters.
+fn thrifty(roll: Roll, terms: [Terms], shortest_cm: Length = 500) -> Advice {
+  advise(roll, numbered(terms.map(placed)), :roll(shortest_cm))
+}
+
+test "a flawless length is set aside if it's as long as the shortest offcut, and the tail is kept" {
+  roll = ended([stretch(0, 4_100)], [flaw(500, 503), flaw(1_002, 1_005)])
+  expect thrifty(roll, [strict(1, 3_000)]).plan
+    == [:set_aside(span(0, 500)), :remove(span(500, 1_005)), cut("0", 1_005, 4_005)]
+  expect thrifty(roll, [strict(1, 4_000)]).next == :keep(span(0, 4_100))
+}
+
+test "a head in the wrong shade only blocks a roll if it's stock that's too short to set aside" {
+  roll = ended([stretch(0, 2_000), stretch(2_000, 9_000, shade: "B")])
+  expect thrifty(roll, [dark(7, 1_000)], 2_000).next == :set_aside(span(0, 2_000))
+  expect thrifty(roll, [dark(7, 1_000)], 2_001).next == :keep(span(0, 9_000))
+  expect thrifty(roll, [dark(1, 1)], 2_000).next == :set_aside(span(0, 2_000))
+}
+
+test "setting aside waits for the piece behind it, and for earlier waste to be made up" {
+  hole = [flaw(2_600, 2_603)]
+  var roll = inspected([stretch(0, 5_602)], hole)
+  expect thrifty(roll, [strict(1, 3_000)]).next is :inspect(_)
+  roll.inspect(stretch(5_602, 5_603))
+  expect thrifty(roll, [strict(1, 3_000)]).next == :set_aside(span(0, 2_600))
+
+  var owing = half_removed(hole)
+  expect thrifty(owing, [strict(1, 1_000)]).next is :inspect(_)
+  owing.end(4_000)
+  expect thrifty(owing, [strict(1, 1_000)]).next == :set_aside(span(2_000, 2_600))
+}
+
+test "an offcut takes one of a roll's cuts, and isn't scrapped to save one" {
+  var roll = ended([stretch(0, 4_000)], [flaw(2_600, 2_603)])
+  for at in 0..1_997 { roll.remove(span(at, at + 1), stamp()) }
+  expect thrifty(roll, [strict(1, 1_000)]).plan.size == 3
+  roll.remove(span(1_997, 1_998), stamp())
+  expect thrifty(roll, [strict(1, 1_000)]).next == :keep(span(1_998, 4_000))
+}
+
+test "cloth that a buyer wants isn't set aside because the rest makes over 200 pieces for another" {
+  light = Terms { ..strict(3, 300), one_shade: true, shade: "A" }
+  roll = ended([stretch(0, 900), stretch(900, 200_000, shade: "B")])
+  expect thrifty(roll, [light, dark(300, 900)]).plan[..3]
+    == [cut("0", 0, 300), cut("0", 300, 600), cut("0", 600, 900)]
+
+  // But an offcut isn't spoiled for a piece that's worth less than what it would leave.
+  expect thrifty(roll, [Terms { ..light, pieces: 1 }, dark(300, 900)], 900).next
+    == :set_aside(span(0, 900))
 }
 
 // 40 meters have been inspected, and the first 20 were removed by hand.

@@ -26,7 +26,8 @@ pub type Demand {
   openings: List<Span>,  // the longest piece from the start of each section that has one
   full_openings: List<Span>,
   stock_runs: List<Span>,
-  full_stock_runs: List<Span>,  // those that are as long as a full piece
+  lost_stock_runs: List<Span>,  // those that no plan can set aside
+  full_stock_runs: List<Span>,  // those of the lost ones that are as long as a full piece
 }
 
 // Sliding a piece along the roll only improves it when it leaves a section behind, so after waste
@@ -35,11 +36,13 @@ pub fn Demand.new(terms: Terms, survey: Survey) -> Demand {
   openings =
     survey.sections.filter_map(section => survey.longest_piece(terms, section.span.from_cm))
   stock_runs = survey.sound_runs().filter(run => run.length() >= stock_cm)
+  lost_stock_runs = stock_runs.filter(run => not survey.is_in_clean_run(run.from_cm))
   Demand {
     terms,
     full_openings: openings.filter(piece => piece.length() == terms.piece_cm),
     openings,
-    full_stock_runs: stock_runs.filter(run => run.length() >= terms.piece_cm),
+    full_stock_runs: lost_stock_runs.filter(run => run.length() >= terms.piece_cm),
+    lost_stock_runs,
     stock_runs,
   }
 }
@@ -63,28 +66,22 @@ pub fn Demand.choices(self, survey: Survey, need: Need, from_cm: Position) -> Li
       and @terms.short_pieces is some(short)
       and @first_usable(survey, need, from_cm, here, @openings) is some(longest) {
     // A full piece farther on would scrap the same stock, and this piece too.
-    if @scraps_stock(from_cm, longest) { return [] }
+    if @scraps_stock(survey, from_cm, longest) { return [] }
     choices.push_unique(longest)
-    if survey.longest_piece(@terms, longest.from_cm, at_most_cm: short.min_cm) is some(shortest)
-        and not @scraps_stock(from_cm, shortest) {
+    if survey.longest_piece(@terms, longest.from_cm, at_most_cm: short.min_cm) is some(shortest) {
       choices.push_unique(shortest)
     }
 
-    choices.append(@longer_short_pieces(survey, need, from_cm, longest))
+    choices.append(@longer_short_pieces(survey, need, longest))
   }
 
+  choices.retain(piece => not @scraps_stock(survey, from_cm, piece))
   choices
 }
 
 // The short pieces that start behind `first`, and are longer than any before them. The others would
 // scrap more to sell no more.
-fn Demand.longer_short_pieces(
-  self,
-  survey: Survey,
-  need: Need,
-  from_cm: Position,
-  first: Span,
-) -> List<Span> {
+fn Demand.longer_short_pieces(self, survey: Survey, need: Need, first: Span) -> List<Span> {
   if first.length() == @terms.piece_cm { return [] }
   later = @openings[@openings.partition_point(it => it.from_cm <= first.from_cm)..]
   reach_cm = survey.sound_cm_before(first.from_cm) + reach_in_pieces * @terms.piece_cm
@@ -93,24 +90,35 @@ fn Demand.longer_short_pieces(
     if piece.length() <= longest_cm or not need.takes_shade(survey, piece) { continue }
     if piece.length() == @terms.piece_cm { break }
     longest_cm = piece.length()
-    if not @scraps_stock(from_cm, piece) { longer.push(piece) }
+    longer.push(piece)
   }
 
   longer
 }
 
-fn Demand.scraps_stock(self, from_cm: Position, piece: Span) -> Bool {
-  least_cm = least_stock_cm(piece.length())
-  if piece.from_cm - from_cm < least_cm { return false }
-  for run in @stock_runs[@stock_runs.partition_point(it => it.to_cm <= from_cm)..] {
-    if run.from_cm >= piece.from_cm { break }
-    if min(run.to_cm, piece.from_cm) - max(run.from_cm, from_cm) >= least_cm { return true }
+// Whether stock would be removed, and not set aside, on the way from `from_cm` to the piece.
+pub fn Demand.scraps_stock(self, survey: Survey, from_cm: Position, piece: Span) -> Bool {
+  (to_cm, least_cm) = (piece.from_cm, least_stock_cm(piece.length()))
+  offcuts = survey.reach_of_offcuts(from_cm, to_cm)
+    else return has_run(@stock_runs, from_cm, to_cm, least_cm)
+  has_run(@stock_runs, from_cm, offcuts.from_cm, least_cm)
+    or has_run(@lost_stock_runs, offcuts.from_cm, offcuts.to_cm, least_cm)
+    or has_run(@stock_runs, offcuts.to_cm, to_cm, least_cm)
+}
+
+// Whether one of the runs has at least this much between these positions.
+fn has_run(runs: [Span], from_cm: Position, to_cm: Position, least_cm: Int) -> Bool {
+  if to_cm - from_cm < least_cm { return false }
+  for run in runs[runs.partition_point(it => it.to_cm <= from_cm)..] {
+    if run.from_cm >= to_cm { break }
+    if min(run.to_cm, to_cm) - max(run.from_cm, from_cm) >= least_cm { return true }
   }
 
   false
 }
 
-// The first piece in the right shade that isn't behind more stock than even a full one is worth.
+// The first piece in the right shade that isn't behind more lost stock than even a full one is
+// worth.
 fn Demand.first_usable(
   self,
   survey: Survey,

@@ -1,6 +1,7 @@
 // What a buyer accepts, worked out a centimeter at a time. It calls none of the code's rules.
 import ./order { Order, Terms }
 import ./roll { Roll }
+import ./units { Span }
 
 pub fn accepts(terms: Terms, roll: Roll, from_cm: Int, to_cm: Int) -> Bool {
   length_cm = to_cm - from_cm
@@ -61,6 +62,50 @@ pub fn longest_sound_cm(shades: [Text?]) -> Int {
   }
 
   longest
+}
+
+// The shade of each centimeter that has no flaw that scores, however narrow, and none for the rest.
+pub fn flawless_shades(roll: Roll) -> List<Text?> {
+  var shades = List<Text?>()
+  for seen in roll.stretches { shades.grow_to(seen.span.to_cm, seen.shade) }
+  for flaw in roll.flaws {
+    if flaw.points == 0 { continue }
+    for cm in flaw.span.from_cm..flaw.span.to_cm { shades[cm] = none }
+  }
+
+  shades
+}
+
+// `scrapped` has the shade of each centimeter that's sound and is removed, and none for the rest.
+pub data Passed { offcuts: List<Span> = [], removals: Int = 0, scrapped: List<Text?> = [] }
+
+// What becomes of cloth that a plan would remove. `sound` is from `sound_shades`.
+pub fn pass_over(
+  roll: Roll,
+  sound: [Text?],
+  from_cm: Int,
+  to_cm: Int,
+  shortest_cm: Int?,
+) -> Passed {
+  flawless = flawless_shades(roll)
+  var passed = Passed {}, start = from_cm, is_removing = false
+  while start < to_cm {
+    var end = start + 1
+    while end < to_cm and flawless[end] == flawless[start] { end += 1 }
+    if flawless[start] is not none and shortest_cm is some(least_cm) and end - start >= least_cm {
+      passed.offcuts.push(Span { from_cm: start, to_cm: end })
+      passed.scrapped.grow_by(end - start, none)
+      is_removing = false
+    } else {
+      if not is_removing { passed.removals += 1 }
+      passed.scrapped.extend(sound[start..end])
+      is_removing = true
+    }
+
+    start = end
+  }
+
+  passed
 }
 
 // What a piece counts for in a plan: its length, times its share of a full one, rounded up.

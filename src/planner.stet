@@ -11,8 +11,14 @@ import ./units { Position, Span }
 const round_count = 200
 const drafts_per_round = 16
 
-// `order` is an index into the orders that were planned for. The cloth between pieces is waste.
+// A piece that's put in a gap may divide a removal or an offcut into two.
+const cuts_per_extra = 2
+
+// `order` is an index into the orders that were planned for.
 pub data PlannedPiece { order: Size, span: Span }
+
+// The cloth before and between the pieces is waste, unless it's set aside.
+pub data Plan { pieces: List<PlannedPiece> = [], set_aside: List<Span> = [] }
 
 // A draft's worth is the cloth that it sells, less the sound cloth that it scraps or still owes.
 type Draft { pieces: List<PlannedPiece> = [], score: Score }
@@ -20,18 +26,19 @@ type Draft { pieces: List<PlannedPiece> = [], score: Score }
 data Score {
   end_cm: Position,
   worth: Int = 0,
-  cuts: Int = 0,  // its pieces and its removals
+  cuts: Int = 0,  // its pieces, its removals and its offcuts
   short_pieces: Int = 0,
+  set_aside_cm: Int = 0,
   first: PlannedPiece? = none,
   // how many of the first pieces are inspected, and worth more than their waste
   sure_pieces: Size = 0,
 }
 
-// Between equals, prefer fewer short pieces, then cutting before scrapping, the older order and
-// the longer piece.
-fn Score.tie_break(self) -> (Int, Int, Int, Int) {
-  first = @first else return (0, 0, 0, 0)
-  (@short_pieces, first.span.from_cm, first.order, -first.span.to_cm)
+// Between equals, prefer fewer short pieces, then less cloth set aside, cutting before scrapping,
+// the older order and the longer piece.
+fn Score.tie_break(self) -> (Int, Int, Int, Int, Int) {
+  first = @first else return (0, 0, 0, 0, 0)
+  (@short_pieces, @set_aside_cm, first.span.from_cm, first.order, -first.span.to_cm)
 }
 
 // Drafts that end in different places are compared by what they've lost on the way.
@@ -56,9 +63,9 @@ type Search {
 }
 
 // `orders` are the open ones for the roll's fabric, oldest first.
-pub fn plan(roll: Roll, orders: [Order], subject: Subject = :roll) -> List<PlannedPiece> {
+pub fn plan(roll: Roll, orders: [Order], subject: Subject = :roll(none)) -> Plan {
   uncut = subject.uncut(roll)
-  if orders.is_empty() or uncut.span() is none { return [] }
+  if orders.is_empty() or uncut.span() is none { return Plan {} }
   survey = Survey(roll, sound_width_cm(roll, orders), subject)
   empty = Draft { score: Score { end_cm: uncut.from_cm, worth: -owed_cm(roll, orders, subject) } }
   var search = Search {
@@ -79,11 +86,18 @@ pub fn plan(roll: Roll, orders: [Order], subject: Subject = :roll) -> List<Plann
 
   // If any draft makes up for what's owed, wait until the best one does, since another cut could
   // spoil the pieces that a removal was made for. If none does, only further removals need wait.
-  if search.has_sure_draft {
-    search.with_gaps_filled(search.best)
-  } else {
-    search.best_from_loose_end.pieces_before_waste(uncut)
+  if not search.has_sure_draft {
+    return Plan { pieces: search.best_from_loose_end.pieces_before_waste(uncut) }
   }
+
+  pieces = search.with_gaps_filled(search.best)
+  var set_aside = List<Span>(), at_cm = uncut.from_cm
+  for piece in pieces {
+    set_aside.append(search.survey.offcuts_in(at_cm, piece.span.from_cm))
+    at_cm = piece.span.to_cm
+  }
+
+  Plan { pieces, set_aside }
 }
 
 fn sound_width_cm(roll: Roll, orders: [Order]) -> Int {
@@ -135,40 +149,41 @@ fn Search.extend(edit self, draft: Draft, round: Int) {
   }
 }
 
+// A piece may run on into cloth that's only guessed at, but just its inspected part counts. A
+// short piece counts for less than its length, since it takes a full one's place in the order.
+fn Search.sold_cm(self, piece: PlannedPiece) -> Int {
+  seen_cm = min(piece.span.to_cm, @uncut.to_cm) - piece.span.from_cm
+  (seen_cm * piece.span.length()).ceil_div(@demands[piece.order].terms.piece_cm)
+}
+
 fn Search.score_with(self, draft: Draft, piece: PlannedPiece) -> Score {
   (span, before) = (piece.span, draft.score)
   full_cm = @demands[piece.order].terms.piece_cm
-
-  // A piece may run on into cloth that's only guessed at, but just its inspected part counts. A
-  // short piece counts for less than its length, since it takes a full one's place in the order.
-  seen_cm = min(span.to_cm, @uncut.to_cm) - span.from_cm
-  sold = (seen_cm * span.length()).ceil_div(full_cm)
-  scrapped = @survey.sound_cm_before(span.from_cm) - @survey.sound_cm_before(before.end_cm)
-  worth = before.worth + sold - scrapped
+  gap = @survey.gap(before.end_cm, span.from_cm)
+  worth = before.worth + @sold_cm(piece) - gap.scrapped_cm
   is_sure = span.to_cm <= @uncut.to_cm and worth > 0
   Score {
     end_cm: span.to_cm,
     worth,
-    cuts: before.cuts + if span.from_cm > before.end_cm { 2 } else { 1 },
+    cuts: before.cuts + gap.cuts + 1,
     short_pieces: before.short_pieces + if span.length() < full_cm { 1 } else { 0 },
+    set_aside_cm: before.set_aside_cm + gap.set_aside_cm,
     first: before.first else piece,
     sure_pieces: if is_sure { draft.pieces.size + 1 } else { before.sure_pieces },
   }
 }
 
-// The draft's sure pieces, and any others that are still wanted and fit in the waste between them.
+// The draft's sure pieces, and any others that are still wanted and fit in the gaps between them.
 // A draft that's short of rounds skips small pieces to have more large ones, which would scrap
 // them.
 fn Search.with_gaps_filled(self, draft: Draft) -> List<PlannedPiece> {
   var needs = @needs_after(draft), pieces = List<PlannedPiece>(), at_cm = @uncut.from_cm
   var spare_cuts = @cuts_left - draft.score.cuts
   for planned in draft.pieces[..draft.score.sure_pieces] {
-    while at_cm < planned.span.from_cm and spare_cuts >= 2 {
-      extra = @first_between(needs, at_cm, planned.span.from_cm) else break
+    for extra in @extras_before(planned, at_cm, needs, spare_cuts) {
       needs[extra.order].use_up(@demands[extra.order].terms, @survey, extra.span)
       pieces.push(extra)
-      at_cm = extra.span.to_cm
-      spare_cuts -= 2  // It may divide one removal into two.
+      spare_cuts -= cuts_per_extra
     }
 
     pieces.push(planned)
@@ -176,6 +191,36 @@ fn Search.with_gaps_filled(self, draft: Draft) -> List<PlannedPiece> {
   }
 
   pieces
+}
+
+// A piece in a gap can leave too little of an offcut to set aside, so this stops at the one after
+// which the plan is worth the most.
+fn Search.extras_before(
+  self,
+  planned: PlannedPiece,
+  from_cm: Position,
+  needs: [Need],
+  spare_cuts: Int,
+) -> List<PlannedPiece> {
+  to_cm = planned.span.from_cm
+  var left = copy needs, extras = List<PlannedPiece>(), at_cm = from_cm, worth = 0
+  var best_worth = -@survey.gap(from_cm, to_cm).scrapped_cm, best_count: Size = 0
+  while at_cm < to_cm and cuts_per_extra * (extras.size + 1) <= spare_cuts {
+    extra = @first_between(left, at_cm, to_cm) else break
+    left[extra.order].use_up(@demands[extra.order].terms, @survey, extra.span)
+    extras.push(extra)
+    worth += @sold_cm(extra) - @survey.gap(at_cm, extra.span.from_cm).scrapped_cm
+    at_cm = extra.span.to_cm
+
+    total = worth - @survey.gap(at_cm, to_cm).scrapped_cm
+    if total > best_worth
+        and not @demands[planned.order].scraps_stock(@survey, at_cm, planned.span) {
+      (best_worth, best_count) = (total, extras.size)
+    }
+  }
+
+  extras.truncate(best_count)
+  extras
 }
 
 // The longest of the pieces that start first.

@@ -10,7 +10,8 @@ import ./samples {
 
 // Each piece's order, start and end.
 fn planned(roll: Roll, terms: [Terms]) -> List<(Int, Int, Int)> {
-  plan(roll, terms.map(placed)).map(it => (Int(it.order), Int(it.span.from_cm), Int(it.span.to_cm)))
+  plan(roll, terms.map(placed)).pieces
+    .map(it => (Int(it.order), Int(it.span.from_cm), Int(it.span.to_cm)))
 }
 
 test "a flaw goes to the buyer who tolerates it, and the clean cloth to the one who doesn't" {
@@ -68,7 +69,7 @@ test "stock isn't removed to reach a short piece, even if it's shorter than a fu
   )
 
   // Nor are the 15 dark meters scrapped along with it, to reach the full piece behind them.
-  first = plan(roll, [placed(dark)]).first()?.span
+  first = plan(roll, [placed(dark)]).pieces.first()?.span
   expect first == if light_cm < 1_500 { span(1_499, 2_999) } else { none }
 }
 
@@ -124,7 +125,7 @@ test "a whole plan can be cut, and sells more than the sound cloth that it scrap
       inspected(cloth.stretches_before(roll.stretches, end), cloth.flaws_before(roll.flaws, end))
   }
 
-  (pieces, sound) = (plan(roll, orders), model.sound_shades(roll, orders))
+  (pieces, sound) = (plan(roll, orders).pieces, model.sound_shades(roll, orders))
   for PlannedPiece { order, span: piece } in pieces {
     expect model.accepts(orders[order].terms, roll, piece.from_cm, piece.to_cm)
     gain_cm += piece.length() - model.sound_cm(sound[roll.cut_cm..piece.from_cm])
@@ -142,7 +143,7 @@ test "there's a plan whenever a buyer would take a piece off the loose end" (
   wanted: DrawnOrders,
 ) {
   (roll, orders) = (drawn.build(), wanted.map(order => order.build()))
-  if model.wants_first_cloth(roll, orders) { expect not plan(roll, orders).is_empty() }
+  if model.wants_first_cloth(roll, orders) { expect not plan(roll, orders).pieces.is_empty() }
 }
 
 // The tail is in a shade of its own, for a buyer who takes all of it.
@@ -159,7 +160,7 @@ test "no plan scraps a full piece that an order still wants, however long the ro
   roll.end(roll.measured_cm)
   orders.push(placed(Terms { ..strict(tail_pieces, 40), one_shade: true, shade: "C" }))
 
-  pieces = plan(roll, orders)
+  pieces = plan(roll, orders).pieces
   for PlannedPiece { order, span: piece } in pieces {
     if roll.cut_cm < piece.from_cm { roll.remove(span(roll.cut_cm, piece.from_cm), stamp()) }
     (cut_roll, cut_order) = cutting.cut_for_order("R1", roll, "O", orders[order], piece, stamp())
@@ -184,7 +185,7 @@ test "no plan removes sound stock" (drawn: DrawnRoll, wanted: DrawnOrders) {
   (roll, orders) = (drawn.build(scale), wanted.map(order => order.build(scale)))
   sound = model.sound_shades(roll, orders)
   var loose_end = 0
-  for PlannedPiece { span: piece, .. } in plan(roll, orders) {
+  for PlannedPiece { span: piece, .. } in plan(roll, orders).pieces {
     expect model.longest_sound_cm(sound[loose_end..piece.from_cm]) < max(1_000, piece.length())
     loose_end = piece.to_cm
   }
@@ -219,7 +220,7 @@ test "the plan is the best there is, for four full pieces with no flaws and no s
     })
   })
 
-  expect worth_of(plan(roll, orders), roll, orders) == model.best_worth(roll, orders)
+  expect worth_of(plan(roll, orders).pieces, roll, orders) == model.best_worth(roll, orders)
 }
 
 test "the plan is the best there is, for one piece that may be short" (
@@ -237,7 +238,7 @@ test "the plan is the best there is, for one piece that may be short" (
         )
       ),
     ]
-    expect worth_of(plan(roll, orders), roll, orders) == model.best_worth(roll, orders)
+    expect worth_of(plan(roll, orders).pieces, roll, orders) == model.best_worth(roll, orders)
   }
 }
 
@@ -249,7 +250,8 @@ test "over many small rolls, plans are worth nearly as much as the best ones" {
   for _ in 0..10_000 {
     (drawn, wanted) = samples.draw_case(edit rng)
     (roll, orders) = (drawn.build(), wanted.map(order => order.build()))
-    (found, best) = (worth_of(plan(roll, orders), roll, orders), model.best_worth(roll, orders))
+    (found, best) =
+      (worth_of(plan(roll, orders).pieces, roll, orders), model.best_worth(roll, orders))
     expect found <= best
     planned_worth += found
     best_worth += best

@@ -4,16 +4,17 @@ import ./cloth { Grade }
 import ./order { Terms }
 import ./points { Points }
 import ./roll { Roll, Uncut }
-import ./units { Code, Position, Span, Width }
+import ./units { Code, Length, Position, Span, Width }
 
 // Which of a roll's cloth is being planned: what's still on it, or what's left of one offcut.
-pub type Subject = roll | offcut(cut_number: Int)
+// Cloth is only set aside from a roll, and only if there's a shortest offcut.
+pub type Subject = roll(shortest_offcut_cm: Length?) | offcut(cut_number: Int)
 
 pub fn Subject.uncut(self, roll: Roll) -> Uncut {
   roll.uncut(if self is :offcut(number) { number } else { none })
 }
 
-pub fn Subject.can_grow(self, roll: Roll) -> Bool { self is :roll and roll.can_grow() }
+pub fn Subject.can_grow(self, roll: Roll) -> Bool { self is :roll(_) and roll.can_grow() }
 
 // Cloth that's the same throughout, since no stretch or flaw starts or ends inside it.
 pub data Section {
@@ -27,15 +28,50 @@ pub data Section {
   sound_before_cm: Int = 0,
 }
 
+// What becomes of the cloth that a plan passes over to reach a piece.
+pub data Gap {
+  scrapped_cm: Int = 0,  // of sound cloth
+  set_aside_cm: Int = 0,
+  cuts: Int = 0,
+}
+
+// An unbroken length in one shade with no flaw that scores, which is long enough to set aside.
+// `before` is the gap from the start of the first such length to the start of this one.
+data CleanRun { span: Span, before: Gap }
+
 // The sections run from the loose end. If there's more to inspect, the last is a guess that the
 // cloth goes on as it is, without flaws. Otherwise a plan would be cut to suit a false end.
-pub type Survey { pub readonly sections: List<Section> }
+pub type Survey {
+  pub readonly sections: List<Section>,
+  pub readonly shortest_offcut_cm: Length? = none,
+  clean_runs: List<CleanRun> = [],
+}
 
 // Cloth is sound unless it has a flaw that scores, or is narrower than `sound_width_cm`.
-pub fn Survey.new(roll: Roll, sound_width_cm: Int, subject: Subject = :roll) -> Survey {
+pub fn Survey.new(roll: Roll, sound_width_cm: Int, subject: Subject = :roll(none)) -> Survey {
   Uncut { from_cm, to_cm } = subject.uncut(roll)
   end = if subject.can_grow(roll) { units.max_cm } else { to_cm }
-  survey_between(from_cm, end, roll, sound_width_cm)
+  var survey = survey_between(from_cm, end, roll, sound_width_cm)
+  if subject is :roll(some(shortest_cm)) { survey.find_clean_runs(shortest_cm) }
+  survey
+}
+
+fn Survey.find_clean_runs(edit self, shortest_cm: Length) {
+  @shortest_offcut_cm = shortest_cm
+  for span in @runs_of(section => section.points == 0) {
+    if span.length() < shortest_cm { continue }
+    var before = Gap {}
+    if @clean_runs.last() is some(last) {
+      between = @removal(last.span.to_cm, span.from_cm)
+      before = Gap {
+        scrapped_cm: last.before.scrapped_cm + between.scrapped_cm,
+        set_aside_cm: last.before.set_aside_cm + last.span.length(),
+        cuts: last.before.cuts + 1 + between.cuts,
+      }
+    }
+
+    @clean_runs.push(CleanRun { span, before })
+  }
 }
 
 // How much of the roll's waste was sound.
@@ -102,11 +138,13 @@ pub fn Survey.sound_cm_before(self, position: Position) -> Int {
 }
 
 // The unbroken lengths of sound cloth in one shade.
-pub fn Survey.sound_runs(self) -> List<Span> {
+pub fn Survey.sound_runs(self) -> List<Span> { @runs_of(section => section.is_sound) }
+
+fn Survey.runs_of(self, belongs: fn(Section) -> Bool) -> List<Span> {
   var runs = List<Span>()
   for at, section in @sections {
-    if not section.is_sound { continue }
-    if at > 0 and @sections[at - 1].is_sound and @sections[at - 1].shade == section.shade {
+    if not belongs(section) { continue }
+    if at > 0 and belongs(@sections[at - 1]) and @sections[at - 1].shade == section.shade {
       runs[runs.size - 1].to_cm = section.span.to_cm
     } else {
       runs.push(section.span)
@@ -114,6 +152,61 @@ pub fn Survey.sound_runs(self) -> List<Span> {
   }
 
   runs
+}
+
+// The clean run that has the centimeter after this position.
+fn Survey.clean_run_at(self, position: Position) -> Span? {
+  run = try @clean_runs.get(@clean_runs.partition_point(it => it.span.to_cm <= position))
+  if run.span.from_cm <= position { run.span } else { none }
+}
+
+pub fn Survey.is_in_clean_run(self, position: Position) -> Bool {
+  @clean_run_at(position) is not none
+}
+
+// The clean runs that have at least the shortest offcut between these positions.
+fn Survey.clean_runs_in(self, from_cm: Position, to_cm: Position) -> [CleanRun] {
+  shortest_cm = @shortest_offcut_cm else return []
+  if to_cm - from_cm < shortest_cm { return [] }
+  later = @clean_runs[@clean_runs.partition_point(run => run.span.to_cm < from_cm + shortest_cm)..]
+  later[..later.partition_point(run => run.span.from_cm + shortest_cm <= to_cm)]
+}
+
+// What's set aside by a plan that passes over the cloth between these positions.
+pub fn Survey.offcuts_in(self, from_cm: Position, to_cm: Position) -> List<Span> {
+  @clean_runs_in(from_cm, to_cm)
+    .map(run => Span { from_cm: max(run.span.from_cm, from_cm), to_cm: min(run.span.to_cm, to_cm) })
+}
+
+// From the start of the first of those offcuts to the end of the last.
+pub fn Survey.reach_of_offcuts(self, from_cm: Position, to_cm: Position) -> Span? {
+  runs = @clean_runs_in(from_cm, to_cm)
+  (first, last) = (try runs.first(), try runs.last())
+  Span { from_cm: max(first.span.from_cm, from_cm), to_cm: min(last.span.to_cm, to_cm) }
+}
+
+// The totals for those offcuts and the removals around them, without visiting each.
+pub fn Survey.gap(self, from_cm: Position, to_cm: Position) -> Gap {
+  runs = @clean_runs_in(from_cm, to_cm)
+  if runs.is_empty() { return @removal(from_cm, to_cm) }
+
+  (first, last) = (runs[0], runs[runs.size - 1])
+  (start, end) = (max(first.span.from_cm, from_cm), min(last.span.to_cm, to_cm))
+  (head, tail) = (@removal(from_cm, start), @removal(end, to_cm))
+  whole_runs_cm = last.before.set_aside_cm + last.span.length() - first.before.set_aside_cm
+  Gap {
+    scrapped_cm: head.scrapped_cm
+      + last.before.scrapped_cm
+      - first.before.scrapped_cm
+      + tail.scrapped_cm,
+    set_aside_cm: whole_runs_cm - (start - first.span.from_cm) - (last.span.to_cm - end),
+    cuts: head.cuts + last.before.cuts + 1 - first.before.cuts + tail.cuts,
+  }
+}
+
+fn Survey.removal(self, from_cm: Position, to_cm: Position) -> Gap {
+  if from_cm == to_cm { return Gap {} }
+  Gap { scrapped_cm: @sound_cm_before(to_cm) - @sound_cm_before(from_cm), cuts: 1 }
 }
 
 // The longest piece that starts at `from_cm` and whose length, width and flaws meet the terms.

@@ -35,3 +35,24 @@ test "a roll is guessed to go on until its end is reported" {
   expect Survey(ended([stretch(0, 100)]), 100).longest_piece(terms, 0) is none
   expect Survey(inspected([]), 100).longest_piece(terms, 0) is none
 }
+
+type Shortest = Int where 1 <= it <= 12
+
+test "a gap's offcuts and totals are those that going by centimeters finds" (
+  drawn: DrawnRoll,
+  shortest_cm: Shortest,
+) {
+  roll = drawn.build()
+  (survey, sound) = (Survey(roll, 100, :roll(shortest_cm)), model.sound_shades(roll, []))
+  for from_cm in 0..roll.measured_cm {
+    for to_cm in from_cm..roll.measured_cm {
+      passed = model.pass_over(roll, sound, from_cm, to_cm, shortest_cm)
+      expect survey.offcuts_in(from_cm, to_cm) == passed.offcuts
+      expect survey.gap(from_cm, to_cm) == Gap {
+        scrapped_cm: model.sound_cm(passed.scrapped),
+        set_aside_cm: passed.offcuts.sum(offcut => offcut.length()),
+        cuts: passed.offcuts.size + passed.removals,
+      }
+    }
+  }
+}

@@ -25,7 +25,12 @@ fn advise(_: SignedIn<Text>, request: Request, id: Str, wanted: Wanted) -> Advic
   database.read(request, state => {
     roll = error.found(state.rolls.get(id))
     roll.check_offcut(wanted.offcut) catch refused { fail refused.to_error() }
-    subject: Subject = if wanted.offcut is some(number) { :offcut(number) } else { :roll }
+    subject: Subject = if wanted.offcut is some(number) {
+      :offcut(number)
+    } else {
+      :roll(state.shortest_offcut_cm)
+    }
+
     advice.advise(roll, state.open_orders(roll.ticket.fabric), subject)
   })
 }
