@@ -437,6 +437,13 @@ test "setting aside waits for the piece behind it, and for earlier waste to be m
   expect thrifty(owing, [strict(1, 1_000)]).next == :set_aside(span(2_000, 2_600))
 }
 
+test "a longer short piece is found behind any amount of cloth that's set aside" {
+  holes = List.filled_by(100, at => flaw(601 * at + 600, 601 * at + 601))
+  roll = ended([stretch(0, 63_000)], holes)
+  plan = thrifty(roll, [with_shorts(strict(1, 3_000), 1, 500)]).plan
+  expect plan.size == 201 and plan.last() == cut("0", 60_100, 63_000)
+}
+
 test "an offcut takes one of a roll's cuts, and isn't scrapped to save one" {
   var roll = ended([stretch(0, 4_000)], [flaw(2_600, 2_603)])
   for at in 0..1_997 { roll.remove(span(at, at + 1), stamp()) }

@@ -7,8 +7,12 @@ import ./units { Code, Position, Span }
 const stock_cm = 1_000
 
 // The search for a longer short piece stops once it has passed this many full pieces' length of
-// sound cloth, which bounds its work. Past the first of those, only later pieces can pay for it.
+// sound cloth that would be scrapped, which bounds its work. Past the first of those, only later
+// pieces can pay for it.
 const reach_in_pieces = 4
+
+// Cloth that's set aside doesn't count toward that, so with a shortest offcut this bounds it too.
+const max_longer_pieces = 12
 
 // What an order still needs. A plan has its own for each order, which its pieces use up.
 pub data Need { pieces: Int, short_pieces: Int, shade: Code? }
@@ -23,7 +27,8 @@ pub fn Need.new(order: Order) -> Need {
 
 pub type Demand {
   pub readonly terms: Terms,
-  openings: List<Span>,  // the longest piece from the start of each section that has one
+  openings: List<Span>,     // the longest piece from the start of each section that has one
+  next_longer: List<Size>,  // for each opening, the index of the next that's longer
   full_openings: List<Span>,
   stock_runs: List<Span>,
   lost_stock_runs: List<Span>,  // those that no plan can set aside
@@ -40,11 +45,24 @@ pub fn Demand.new(terms: Terms, survey: Survey) -> Demand {
   Demand {
     terms,
     full_openings: openings.filter(piece => piece.length() == terms.piece_cm),
+    next_longer: next_longer(openings),
     openings,
     full_stock_runs: lost_stock_runs.filter(run => run.length() >= terms.piece_cm),
     lost_stock_runs,
     stock_runs,
   }
+}
+
+// If no later piece is longer, the index is the list's size.
+fn next_longer(pieces: [Span]) -> List<Size> {
+  var next: List<Size> = List.filled(pieces.size, pieces.size)
+  for at, piece in reverse pieces {
+    var later = at + 1
+    while later < pieces.size and pieces[later].length() <= piece.length() { later = next[later] }
+    next[at] = later
+  }
+
+  next
 }
 
 // The least sound cloth that isn't removed to reach a piece of this length.
@@ -56,7 +74,12 @@ pub fn Demand.choices(self, survey: Survey, need: Need, from_cm: Position) -> Li
   var choices = List<Span>()
   if need.pieces == 0 { return choices }
 
-  here = survey.longest_piece(@terms, from_cm)
+  here = if need.takes_shade(survey, from_cm) {
+    survey.longest_piece(@terms, from_cm)
+  } else {
+    none
+  }
+
   full_here = if here?.length() == @terms.piece_cm { here } else { none }
   if @first_usable(survey, need, from_cm, full_here, @full_openings) is some(full) {
     choices.push(full)
@@ -83,14 +106,24 @@ pub fn Demand.choices(self, survey: Survey, need: Need, from_cm: Position) -> Li
 // scrap more to sell no more.
 fn Demand.longer_short_pieces(self, survey: Survey, need: Need, first: Span) -> List<Span> {
   if first.length() == @terms.piece_cm { return [] }
-  later = @openings[@openings.partition_point(it => it.from_cm <= first.from_cm)..]
-  reach_cm = survey.sound_cm_before(first.from_cm) + reach_in_pieces * @terms.piece_cm
+  reach_cm = reach_in_pieces * @terms.piece_cm
   var longer = List<Span>(), longest_cm = first.length()
-  for piece in later[..later.partition_point(it => survey.sound_cm_before(it.from_cm) < reach_cm)] {
-    if piece.length() <= longest_cm or not need.takes_shade(survey, piece) { continue }
+  var at = @openings.partition_point(it => it.from_cm <= first.from_cm)
+  while need.first_in_shade(survey, @openings, at) is some(found) {
+    piece = @openings[found]
+    at = @next_longer[found]
+    if piece.length() <= longest_cm { continue }
     if piece.length() == @terms.piece_cm { break }
+
+    // The first test only saves time.
+    if piece.from_cm - first.from_cm >= reach_cm
+        and survey.gap(first.from_cm, piece.from_cm).scrapped_cm >= reach_cm {
+      break
+    }
+
     longest_cm = piece.length()
     longer.push(piece)
+    if longer.size == max_longer_pieces and survey.shortest_offcut_cm is not none { break }
   }
 
   longer
@@ -127,22 +160,35 @@ fn Demand.first_usable(
   here: Span?,
   later: [Span],
 ) -> Span? {
-  if here is some(piece) and need.takes_shade(survey, piece) { return piece }
+  if here is not none { return here }
 
   least_cm = least_stock_cm(@terms.piece_cm)
   runs = @full_stock_runs
-  next_stock = runs.get(runs.partition_point(run => run.to_cm - least_cm < from_cm))
-  for piece in later[later.partition_point(opening => opening.from_cm <= from_cm)..] {
-    if next_stock is some(run) and piece.from_cm >= max(run.from_cm, from_cm) + least_cm { break }
-    if need.takes_shade(survey, piece) { return piece }
+  var usable = later[later.partition_point(opening => opening.from_cm <= from_cm)..]
+  if runs.get(runs.partition_point(run => run.to_cm - least_cm < from_cm)) is some(stock) {
+    end = max(stock.from_cm, from_cm) + least_cm
+    usable = usable[..usable.partition_point(opening => opening.from_cm < end)]
+  }
+
+  usable[try need.first_in_shade(survey, usable, 0)]
+}
+
+fn Need.takes_shade(self, survey: Survey, position: Position) -> Bool {
+  shade = @shade else return true
+  survey.next_in_shade(shade, position) == position
+}
+
+// The index of the first of these pieces, from `start` on, that's in the right shade.
+fn Need.first_in_shade(self, survey: Survey, pieces: [Span], start: Size) -> Size? {
+  var at = start
+  while pieces.get(at) is some(piece) {
+    shade = @shade else return at
+    next_cm = try survey.next_in_shade(shade, piece.from_cm)
+    if next_cm == piece.from_cm { return at }
+    at = pieces.partition_point(it => it.from_cm < next_cm)
   }
 
   none
-}
-
-fn Need.takes_shade(self, survey: Survey, piece: Span) -> Bool {
-  shade = @shade else return true
-  shade == survey.shade_at(piece.from_cm)
 }
 
 pub fn Need.use_up(edit self, terms: Terms, survey: Survey, piece: Span) {

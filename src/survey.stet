@@ -45,6 +45,7 @@ pub type Survey {
   pub readonly sections: List<Section>,
   pub readonly shortest_offcut_cm: Length? = none,
   clean_runs: List<CleanRun> = [],
+  shade_runs: Map<Text, List<Span>> = Map(),
 }
 
 // Cloth is sound unless it has a flaw that scores, or is narrower than `sound_width_cm`.
@@ -52,6 +53,11 @@ pub fn Survey.new(roll: Roll, sound_width_cm: Int, subject: Subject = :roll(none
   Uncut { from_cm, to_cm } = subject.uncut(roll)
   end = if subject.can_grow(roll) { units.max_cm } else { to_cm }
   var survey = survey_between(from_cm, end, roll, sound_width_cm)
+  for run in survey.runs_of(_ => true) {
+    shade = copy survey.shade_at(run.from_cm)
+    survey.shade_runs.get_or_insert(shade, []).push(run)
+  }
+
   if subject is :roll(some(shortest_cm)) { survey.find_clean_runs(shortest_cm) }
   survey
 }
@@ -130,6 +136,13 @@ fn Survey.section_at(self, position: Int) -> Size {
 }
 
 pub fn Survey.shade_at(self, position: Position) -> Str { @sections[@section_at(position)].shade }
+
+// The first position, from this one on, where the cloth is in this shade.
+pub fn Survey.next_in_shade(self, shade: Str, position: Position) -> Position? {
+  runs = try @shade_runs.get(shade)
+  run = try runs.get(runs.partition_point(it => it.to_cm <= position))
+  max(run.from_cm, position)
+}
 
 // How much sound cloth lies between the loose end and `position`, where a piece could start.
 pub fn Survey.sound_cm_before(self, position: Position) -> Int {
