@@ -46,9 +46,10 @@ Offcuts
 
 Advice
 - A plan aims to sell the most cloth, less the sound cloth that it scraps. A short piece counts for its length times its share of a full one.
-- It weighs an order's first short piece, and each later one that's longer than all before it, until it has passed four full pieces' length of sound cloth.
+- It weighs an order's first short piece, and each later one that's longer than all before it, until it has passed four full pieces' length of sound cloth that it would scrap. With a shortest offcut, it weighs at most 12 of those later ones.
 - Cloth is sound unless it has a flaw that scores, or is narrower than both the ticket and every open order.
 - Once a shortest offcut is set, a roll's plan sets aside each whole unbroken length in one shade with no scoring flaw that it would have removed, however narrow, if it's at least that long. That cloth is neither sold nor scrapped, so the limits on scrapping ignore it. Setting aside waits as a removal does.
+- Such a plan may pass over cloth that an order could use: to start an order in one shade in any of the roll's eight largest shades, or to keep a length whole that a piece would leave too short to set aside.
 - An offcut is planned as an ended roll would be with no shortest offcut.
 - No removal is advised that holds an unbroken sound length in one shade of 10 meters or more that's also as long as the piece that's planned behind it. If that stops an order's first short piece, the plan doesn't go past it to a longer or a full one. The roll is kept for another order, though the inspector may still remove that cloth.
 - A plan on a long roll may stop after 200 pieces, and goes on as they're cut. Its waste is searched again for pieces that an order still wants, unless the roll is running out of cuts.

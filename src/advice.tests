@@ -444,6 +444,49 @@ test "a longer short piece is found behind any amount of cloth that's set aside"
   expect plan.size == 201 and plan.last() == cut("0", 60_100, 63_000)
 }
 
+test "an order in one shade passes over a shade that has too little, but no more than it has to" {
+  holes = [1_000, 2_001, 3_002].map(at => flaw(at, at + 1))
+  roll = ended(
+    [stretch(0, 4_003), stretch(4_003, 9_003, shade: "B"), stretch(9_003, 19_003, shade: "C")],
+    holes,
+  )
+  (pieces, start_cm) = each((4, 0), (5, 4_003), (6, 9_003))
+  plan = thrifty(roll, [Terms { ..strict(pieces, 1_000), one_shade: true }]).plan
+  expect plan.first_where(step => step is :cut(_)) == cut("0", start_cm, start_cm + 1_000)
+  expect plan.count(step => step is :cut(_)) == pieces
+}
+
+test "a piece starts a little later, if the cloth before it is then an offcut" {
+  roll = ended([stretch(0, 1_200), stretch(1_200, 9_000, 110)])
+  wide = Terms {
+    ..each(strict(1, 1_000), with_shorts(strict(1, 1_000), 1, 500)),
+    min_width_cm: 110,
+  }
+
+  expect thrifty(roll, [wide], 1_500).plan == [:set_aside(span(0, 1_500)), cut("0", 1_500, 2_500)]
+}
+
+test "a length is set aside whole to save scrap, but not if cutting it is as good" {
+  terms = [strict(2, 3_000)]
+  expect thrifty(ended([stretch(0, 9_403)], [flaw(3_400, 3_403)]), terms).next
+    == :set_aside(span(0, 3_400))
+  expect thrifty(ended([stretch(0, 9_503)], [flaw(3_500, 3_503)]), terms).plan[..2]
+    == [cut("0", 0, 3_000), :set_aside(span(3_000, 3_500))]
+}
+
+test "between equal plans, fewer short pieces come first, and then less cloth set aside" {
+  // Half of a piece of 20 meters counts for as much as one of 5.
+  half = with_shorts(strict(1, 2_000), 1, 1_000)
+  wide = Terms { ..strict(1, 500), min_width_cm: 110 }
+  expect thrifty(ended([stretch(0, 500), stretch(500, 1_000, 110)]), [half, wide]).plan
+    == [:set_aside(span(0, 500)), cut("1", 500, 1_000)]
+
+  // Starting in shade A would sell as much, and cut first, but pass over all of shade B.
+  roll = ended([stretch(0, 1_000), stretch(1_000, 3_000, shade: "B"), stretch(3_000, 4_000)])
+  expect thrifty(roll, [Terms { ..strict(2, 1_000), one_shade: true }]).plan
+    == [:set_aside(span(0, 1_000)), cut("0", 1_000, 2_000), cut("0", 2_000, 3_000)]
+}
+
 test "an offcut takes one of a roll's cuts, and isn't scrapped to save one" {
   var roll = ended([stretch(0, 4_000)], [flaw(2_600, 2_603)])
   for at in 0..1_997 { roll.remove(span(at, at + 1), stamp()) }

@@ -14,6 +14,9 @@ const reach_in_pieces = 4
 // Cloth that's set aside doesn't count toward that, so with a shortest offcut this bounds it too.
 const max_longer_pieces = 12
 
+// How many later starts are tried for a piece that would spoil an offcut.
+const max_later_starts = 3
+
 // What an order still needs. A plan has its own for each order, which its pieces use up.
 pub data Need { pieces: Int, short_pieces: Int, shade: Code? }
 
@@ -36,7 +39,7 @@ pub type Demand {
 }
 
 // Sliding a piece along the roll only improves it when it leaves a section behind, so after waste
-// there's no need to try any start but a section's.
+// there's no need to try any start but a section's, except to save an offcut.
 pub fn Demand.new(terms: Terms, survey: Survey) -> Demand {
   openings =
     survey.sections.filter_map(section => survey.longest_piece(terms, section.span.from_cm))
@@ -68,28 +71,87 @@ fn next_longer(pieces: [Span]) -> List<Size> {
 // The least sound cloth that isn't removed to reach a piece of this length.
 fn least_stock_cm(piece_cm: Int) -> Int { max(stock_cm, piece_cm) }
 
-// The pieces that are worth trying once the roll has been cut up to `from_cm`: the first full one,
-// the longest and the shortest at the first place where a short one fits, and longer ones behind.
+// The pieces that are worth trying once the roll has been cut up to `from_cm`.
 pub fn Demand.choices(self, survey: Survey, need: Need, from_cm: Position) -> List<Span> {
+  var choices = @nearest(survey, need, from_cm, from_cm)
+  choices.retain(piece => not @scraps_stock(survey, from_cm, piece))
+  choices
+}
+
+// Those, and some that pass over cloth that the order could use, which may cost nothing if it's set
+// aside. That can save an offcut from being spoiled, or start the order in another of the `shades`.
+pub fn Demand.far_choices(
+  self,
+  survey: Survey,
+  need: Need,
+  from_cm: Position,
+  shades: [Text],
+) -> List<Span> {
+  var choices = List<Span>()
+  @add_sparing(edit choices, survey, need, from_cm)
+  if @terms.one_shade and need.shade is none {
+    for shade in shades {
+      @add_sparing(edit choices, survey, Need { ..need, shade }, from_cm)
+    }
+  }
+
+  choices.retain(piece => not @scraps_stock(survey, from_cm, piece))
+  choices
+}
+
+// Adds the nearest pieces, and while one of them would spoil an offcut, the nearest behind that.
+fn Demand.add_sparing(
+  self,
+  edit choices: List<Span>,
+  survey: Survey,
+  need: Need,
+  from_cm: Position,
+) {
+  var start_cm = from_cm
+  for _ in 0..=max_later_starts {
+    found = @nearest(survey, need, from_cm, start_cm)
+    for piece in found { choices.push_unique(piece) }
+    later_starts = found.filter_map(piece => {
+      survey.start_that_saves_head(from_cm, piece) else survey.start_that_saves_tail(from_cm, piece)
+    })
+
+    start_cm = later_starts.min() else return
+  }
+}
+
+// From `start_cm` on: the first full piece, the longest and the shortest at the first place where a
+// short one fits, and longer ones behind. The roll has been cut up to `from_cm`.
+fn Demand.nearest(
+  self,
+  survey: Survey,
+  need: Need,
+  from_cm: Position,
+  start_cm: Position,
+) -> List<Span> {
   var choices = List<Span>()
   if need.pieces == 0 { return choices }
 
-  here = if need.takes_shade(survey, from_cm) {
-    survey.longest_piece(@terms, from_cm)
+  here = if need.takes_shade(survey, start_cm) {
+    survey.longest_piece(@terms, start_cm)
   } else {
     none
   }
 
   full_here = if here?.length() == @terms.piece_cm { here } else { none }
-  if @first_usable(survey, need, from_cm, full_here, @full_openings) is some(full) {
+  if @first_usable(survey, need, start_cm, full_here, @full_openings) is some(full) {
     choices.push(full)
   }
 
   if need.short_pieces > 0
       and @terms.short_pieces is some(short)
-      and @first_usable(survey, need, from_cm, here, @openings) is some(longest) {
-    // A full piece farther on would scrap the same stock, and this piece too.
-    if @scraps_stock(survey, from_cm, longest) { return [] }
+      and @first_usable(survey, need, start_cm, here, @openings) is some(longest) {
+    // A full piece farther on would scrap the same stock, and this piece too, unless that
+    // would make it long enough to set aside.
+    if @scraps_stock(survey, from_cm, longest)
+        and survey.start_that_saves_head(from_cm, longest) is none {
+      return []
+    }
+
     choices.push_unique(longest)
     if survey.longest_piece(@terms, longest.from_cm, at_most_cm: short.min_cm) is some(shortest) {
       choices.push_unique(shortest)
@@ -98,7 +160,6 @@ pub fn Demand.choices(self, survey: Survey, need: Need, from_cm: Position) -> Li
     choices.append(@longer_short_pieces(survey, need, longest))
   }
 
-  choices.retain(piece => not @scraps_stock(survey, from_cm, piece))
   choices
 }
 

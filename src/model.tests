@@ -117,15 +117,22 @@ pub fn piece_worth(terms: Terms, length_cm: Int) -> Int {
 data Given { pieces: Int = 0, short_pieces: Int = 0, shade: Text }
 
 // The most that any plan is worth, for new orders and a roll that's too short to hold stock. At
-// each centimeter it tries scrapping that, and every length for every order.
-pub fn best_worth(roll: Roll, orders: [Order]) -> Int {
-  sound = sound_shades(roll, orders)
+// each centimeter it tries scrapping that, every length that could be set aside, and every length
+// for every order.
+pub fn best_worth(roll: Roll, orders: [Order], shortest_offcut_cm: Int? = none) -> Int {
+  (sound, flawless) = (sound_shades(roll, orders), flawless_shades(roll))
   var best_at = List.filled(roll.measured_cm + 1, Map<List<Given>, Int>()), best = 0
   best_at[0][orders.map(order => Given { shade: order.terms.shade else "" })] = 0
   for from_cm in 0..roll.measured_cm {
     reached = replace(edit best_at[from_cm], Map())
     for given, worth in reached {
       keep_best(edit best_at[from_cm + 1], given, worth - sound_cm(sound[from_cm..from_cm + 1]))
+    }
+
+    for to_cm in from_cm + 1..=roll.measured_cm {
+      if flawless[to_cm - 1] is none or flawless[to_cm - 1] != flawless[from_cm] { break }
+      if to_cm - from_cm < (shortest_offcut_cm else break) { continue }
+      for given, worth in reached { keep_best(edit best_at[to_cm], given, worth) }
     }
 
     shade =

@@ -11,6 +11,11 @@ import ./units { Position, Span }
 const round_count = 200
 const drafts_per_round = 16
 
+// Where cloth can be set aside, each round's best drafts look farther along the roll, until that
+// has been done for this many orders. They look at the shades that have the most cloth.
+const far_looks_per_round = 64
+const max_shades = 8
+
 // A piece that's put in a gap may divide a removal or an offcut into two.
 const cuts_per_extra = 2
 
@@ -54,6 +59,7 @@ type Search {
   uncut: Uncut,
   cuts_left: Int,
   survey: Survey,
+  shades: List<Text>,
   demands: List<Demand>,
   needs: List<Need>,
   rounds: List<List<Draft>>,
@@ -72,6 +78,7 @@ pub fn plan(roll: Roll, orders: [Order], subject: Subject = :roll(none)) -> Plan
     uncut,
     cuts_left: roll.cuts_left(),
     demands: orders.map(order => Demand(order.terms, survey)),
+    shades: survey.shades().first_items(max_shades),
     survey,
     needs: orders.map(order => Need(order)),
     rounds: List.filled(round_count, List<Draft>()),
@@ -81,7 +88,9 @@ pub fn plan(roll: Roll, orders: [Order], subject: Subject = :roll(none)) -> Plan
 
   search.rounds[0].push(empty)
   for round in 0..round_count {
-    for draft in replace(edit search.rounds[round], []) { search.extend(draft, round) }
+    for place, draft in replace(edit search.rounds[round], []) {
+      search.extend(draft, round, may_look_far: place * orders.size < far_looks_per_round)
+    }
   }
 
   // If any draft makes up for what's owed, wait until the best one does, since another cut could
@@ -125,10 +134,24 @@ fn Search.needs_after(self, draft: Draft) -> List<Need> {
   needs
 }
 
+fn Search.choices(
+  self,
+  order: Size,
+  need: Need,
+  from_cm: Position,
+  may_look_far: Bool,
+) -> List<Span> {
+  if may_look_far and @survey.shortest_offcut_cm is not none {
+    return @demands[order].far_choices(@survey, need, from_cm, @shades)
+  }
+
+  @demands[order].choices(@survey, need, from_cm)
+}
+
 // Tries each order's choices as the draft's next piece.
-fn Search.extend(edit self, draft: Draft, round: Int) {
+fn Search.extend(edit self, draft: Draft, round: Int, may_look_far: Bool) {
   for order, need in @needs_after(draft) {
-    for span in @demands[order].choices(@survey, need, draft.score.end_cm) {
+    for span in @choices(order, need, draft.score.end_cm, may_look_far) {
       if span.from_cm >= @uncut.to_cm { continue }
       piece = PlannedPiece { order, span }
       score = @score_with(draft, piece)

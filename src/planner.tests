@@ -191,12 +191,13 @@ test "no plan removes sound stock" (drawn: DrawnRoll, wanted: DrawnOrders) {
   }
 }
 
-fn worth_of(pieces: [PlannedPiece], roll: Roll, orders: [Order]) -> Int {
+fn worth_of(pieces: [PlannedPiece], roll: Roll, orders: [Order], shortest_cm: Int? = none) -> Int {
   sound = model.sound_shades(roll, orders)
   var worth = 0, loose_end = 0
   for PlannedPiece { order, span: piece } in pieces {
+    passed = model.pass_over(roll, sound, loose_end, piece.from_cm, shortest_cm)
     worth += model.piece_worth(orders[order].terms, piece.length())
-      - model.sound_cm(sound[loose_end..piece.from_cm])
+      - model.sound_cm(passed.scrapped)
     loose_end = piece.to_cm
   }
 
@@ -260,4 +261,22 @@ test "over many small rolls, plans are worth nearly as much as the best ones" {
 
   expect 1_000 * planned_worth >= 993 * best_worth
   expect misses <= 320
+}
+
+test "and so are plans that may set cloth aside" {
+  set_time_limit(2m)
+  var rng = random.new(2), planned_worth = 0, best_worth = 0, misses = 0
+  for _ in 0..10_000 {
+    (drawn, wanted) = samples.draw_case(edit rng)
+    (roll, orders, shortest_cm) = (drawn.build(), wanted.map(it => it.build()), 1 + rng.below(12))
+    found = worth_of(plan(roll, orders, :roll(shortest_cm)).pieces, roll, orders, shortest_cm)
+    best = model.best_worth(roll, orders, shortest_cm)
+    expect found <= best
+    planned_worth += found
+    best_worth += best
+    if found < best { misses += 1 }
+  }
+
+  expect 1_000 * planned_worth >= 995 * best_worth
+  expect misses <= 310
 }

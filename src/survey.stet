@@ -144,6 +144,12 @@ pub fn Survey.next_in_shade(self, shade: Str, position: Position) -> Position? {
   max(run.from_cm, position)
 }
 
+// The shades, from the one with the most cloth to the one with the least.
+pub fn Survey.shades(self) -> List<Text> {
+  totals = @shade_runs.map((shade, runs) => (-runs.sum(run => run.length()), shade))
+  totals.sorted().map(((_, shade)) => shade)
+}
+
 // How much sound cloth lies between the loose end and `position`, where a piece could start.
 pub fn Survey.sound_cm_before(self, position: Position) -> Int {
   section = @sections[@section_at(position)]
@@ -175,6 +181,23 @@ fn Survey.clean_run_at(self, position: Position) -> Span? {
 
 pub fn Survey.is_in_clean_run(self, position: Position) -> Bool {
   @clean_run_at(position) is not none
+}
+
+// If the cloth from `from_cm` to the piece ends in a clean run, but has too little of it to set
+// aside, this is where it would have enough.
+pub fn Survey.start_that_saves_head(self, from_cm: Position, piece: Span) -> Position? {
+  run = try @clean_run_at(piece.from_cm)
+  start = max(run.from_cm, from_cm)
+  enough = start + try @shortest_offcut_cm
+  if start < piece.from_cm < enough <= run.to_cm { enough } else { none }
+}
+
+// If the piece would leave too little of a clean run to set aside, and passing over it wouldn't,
+// this is that run's end.
+pub fn Survey.start_that_saves_tail(self, from_cm: Position, piece: Span) -> Position? {
+  run = try @clean_run_at(piece.to_cm)
+  last_start = run.to_cm - try @shortest_offcut_cm
+  if from_cm <= last_start < piece.to_cm { run.to_cm } else { none }
 }
 
 // The clean runs that have at least the shortest offcut between these positions.
