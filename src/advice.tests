@@ -2,8 +2,8 @@ import ./cloth { Flaw }
 import ./cutting
 import ./model
 import ./samples {
-  DrawnOrder, DrawnOrders, DrawnRoll, ended, flaw, inspected, placed, span, stamp, stretch, strict,
-  with_shorts,
+  DrawnOrder, DrawnOrders, DrawnRoll, DrawnShortest, ended, flaw, inspected, placed, span, stamp,
+  stretch, strict, with_shorts,
 }
 import ./order { Terms }
 import ./units { Length }
@@ -238,23 +238,26 @@ test "near the limit of cuts, a plan fits and pays, and there's one if a first p
   drawn: DrawnRoll,
   wanted: DrawnOrders,
   room: Room,
+  shortest: DrawnShortest,
 ) {
+  subject: Subject = :roll(each(none, some(shortest)))
   (fresh, orders) = (drawn.build(), wanted.map(order => order.build()))
   var roll = inspected([stretch(0, 2_000 - room)])
   for at in 0..2_000 - room { roll.remove(span(at, at + 1), stamp()) }
   continue_with(edit roll, fresh)
   roll.end(roll.measured_cm)
 
-  plan = advise(roll, numbered(orders)).plan
+  plan = advise(roll, numbered(orders), subject).plan
   sound = model.sound_shades(roll, orders)
   gain_cm = plan.sum(step => match step {
     :cut(piece) => piece.to_cm - piece.from_cm
     :remove(bad) => -model.sound_cm(sound[bad.from_cm..bad.to_cm])
-    else => panic("a plan only cuts and removes")
+    :set_aside(_) if subject != :roll(none) => 0
+    else => panic("a plan only cuts, removes and sets aside")
   })
 
   expect plan.size <= room and (plan.is_empty() or gain_cm > 0)
-  if planner.plan(fresh, orders).pieces.first() is some(first) {
+  if planner.plan(fresh, orders).pieces.first() is some(first) and subject == :roll(none) {
     pays = model.piece_worth(orders[first.order].terms, first.span.length())
       > model.sound_cm(model.sound_shades(fresh, orders)[..first.span.from_cm])
     if pays and room >= 2 { expect not plan.is_empty() }
@@ -285,12 +288,17 @@ data Outcome { roll: Roll, scrapped: List<Text?> }
 
 // Does as the service says until it has no more to say. Each step has to move along the roll. The
 // inspector unwinds `extra_cm` more than they're asked to.
-fn follow_advice(real: Roll, edit orders: List<Order>, extra_cm: u8) -> Outcome {
+fn follow_advice(
+  real: Roll,
+  edit orders: List<Order>,
+  extra_cm: u8,
+  shortest_cm: Length? = none,
+) -> Outcome {
   var roll = Roll(real.ticket), scrapped = List<Text?>()
   scrapped.grow_to(real.measured_cm, none)
   loop {
     open = numbered(orders).filter(((_, order)) => order.status() is :open)
-    advice = advise(roll, open)
+    advice = advise(roll, open, :roll(shortest_cm))
     match advice.next {
       :inspect(look) => unwind(edit roll, real, (look.to_cm else units.max_cm) + extra_cm)
       :remove(bad) => {
@@ -298,7 +306,9 @@ fn follow_advice(real: Roll, edit orders: List<Order>, extra_cm: u8) -> Outcome 
         for cm in bad.from_cm..bad.to_cm { scrapped[cm] = sound[cm] }
 
         // It holds no stock.
-        [_, :cut(behind), ..] = advice.plan else panic("a piece is planned behind each removal")
+        some(:cut(behind)) = advice.plan.first_where(step => step is :cut(_))
+          else panic("a piece is planned behind each removal")
+        if shortest_cm is none { expect advice.plan[1] is :cut(_) }
         expect model.longest_sound_cm(sound[bad.from_cm..bad.to_cm])
           < max(1_000, behind.to_cm - behind.from_cm)
         roll.remove(bad, stamp())
@@ -310,7 +320,12 @@ fn follow_advice(real: Roll, edit orders: List<Order>, extra_cm: u8) -> Outcome 
         roll = cut_roll
         orders[at] = cut_order
       }
-      :set_aside(_) => panic("there's no shortest offcut")
+      :set_aside(good) => {
+        flawless = model.flawless_shades(real)[good.from_cm..good.to_cm]
+        expect shortest_cm is some(least_cm)
+          and model.longest_sound_cm(flawless) == good.length() >= least_cm
+        roll.set_aside(good, stamp())
+      }
       :keep(_) | :done => return Outcome { roll, scrapped }
     }
   }
@@ -342,12 +357,26 @@ test "following the advice along two rolls is never refused, and keeps every rul
 }
 
 // Rule 7, over a whole roll. A later plan can differ from the one that a removal was made for.
-fn expect_advice_pays(real: Roll, take orders: List<Order>, extra_cm: u8) {
-  Outcome { roll, scrapped } = follow_advice(real, edit orders, extra_cm)
+fn expect_advice_pays(
+  real: Roll,
+  take orders: List<Order>,
+  extra_cm: u8,
+  shortest_cm: Length? = none,
+) {
+  Outcome { roll, scrapped } = follow_advice(real, edit orders, extra_cm, shortest_cm)
   expect model.sound_cm(scrapped) <= roll.balance().pieces_cm
 
-  // Nothing is removed unless a piece is cut behind it.
+  // Nothing is removed or set aside unless a piece is cut behind it.
   if roll.cuts.last() is some(last) { expect last.piece is not none }
+
+  // Rule 14, even across removals that follow one another.
+  least_cm = shortest_cm else return
+  var wasted = model.flawless_shades(real)
+  for kept in roll.cuts.filter(made => not made.is_waste()) {
+    for cm in kept.span.from_cm..kept.span.to_cm { wasted[cm] = none }
+  }
+
+  expect model.longest_sound_cm(wasted[..roll.cut_cm]) < least_cm
 }
 
 test "following the advice scraps no more sound cloth than it sells" (
@@ -357,6 +386,17 @@ test "following the advice scraps no more sound cloth than it sells" (
 ) {
   scale = each(1, 200)
   expect_advice_pays(drawn.build(scale), wanted.map(order => order.build(scale)), extra_cm)
+}
+
+test "with a shortest offcut it does so too, and scraps no flawless length that's as long" (
+  drawn: DrawnRoll,
+  wanted: DrawnOrders,
+  extra_cm: u8,
+  shortest: DrawnShortest,
+) {
+  scale = each(1, 200)
+  orders = wanted.map(order => order.build(scale))
+  expect_advice_pays(drawn.build(scale), orders, extra_cm, shortest * scale)
 }
 
 fn dark(pieces: Int, piece_cm: Length) -> Terms {
@@ -506,6 +546,13 @@ test "cloth that a buyer wants isn't set aside because the rest makes over 200 p
     == :set_aside(span(0, 900))
 }
 
+test "nor is it scrapped because the piece before it would have spoiled an offcut" {
+  light = Terms { ..with_shorts(strict(1, 5), 1, 1), one_shade: true, shade: "A" }
+  roll = ended([stretch(0, 17), stretch(17, 8_017, shade: "B")], [flaw(10, 12)])
+  expect thrifty(roll, [light, dark(200, 40)], 6).plan[..3]
+    == [:set_aside(span(0, 10)), :remove(span(10, 12)), cut("0", 12, 17)]
+}
+
 // 40 meters have been inspected, and the first 20 were removed by hand.
 fn half_removed(flaws: [Flaw] = []) -> Roll {
   var roll = inspected([stretch(0, 4_000)], flaws)
@@ -545,6 +592,7 @@ test "cloth that's already gone still holds up another removal" {
 test "after a great loss, a piece is advised just if one fits, and nothing more is removed" (
   drawn: DrawnRoll,
   wanted: DrawnOrders,
+  shortest: DrawnShortest,
 ) {
   fresh = drawn.build()
   var roll = inspected([stretch(0, 100)]), orders = wanted.map(order => order.build())
@@ -552,7 +600,7 @@ test "after a great loss, a piece is advised just if one fits, and nothing more 
   continue_with(edit roll, fresh)
   roll.inspect(stretch(roll.measured_cm, roll.measured_cm + 16, width_cm: 1))
 
-  advice = advise(roll, numbered(orders))
+  advice = advise(roll, numbered(orders), :roll(each(none, some(shortest))))
   expect if model.wants_first_cloth(fresh, orders) {
     advice.next is :cut(_)
   } else {
@@ -560,7 +608,7 @@ test "after a great loss, a piece is advised just if one fits, and nothing more 
   }
 
   for step in advice.plan {
-    :cut(piece) = step else panic("a removal has to wait")
+    :cut(piece) = step else panic("a removal or an offcut has to wait")
     at = piece.order.to_int() else panic("ids are indexes")
     (cut_roll, cut_order) = cutting.cut_for_order(
       "R",

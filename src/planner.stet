@@ -200,50 +200,78 @@ fn Search.score_with(self, draft: Draft, piece: PlannedPiece) -> Score {
 // A draft that's short of rounds skips small pieces to have more large ones, which would scrap
 // them.
 fn Search.with_gaps_filled(self, draft: Draft) -> List<PlannedPiece> {
-  var needs = @needs_after(draft), pieces = List<PlannedPiece>(), at_cm = @uncut.from_cm
-  var spare_cuts = @cuts_left - draft.score.cuts
-  for planned in draft.pieces[..draft.score.sure_pieces] {
-    for extra in @extras_before(planned, at_cm, needs, spare_cuts) {
-      needs[extra.order].use_up(@demands[extra.order].terms, @survey, extra.span)
-      pieces.push(extra)
-      spare_cuts -= cuts_per_extra
+  var spare = Spare { needs: @needs_after(draft), cuts: @cuts_left - draft.score.cuts }
+  pieces = @fill(draft.pieces[..draft.score.sure_pieces], edit spare, (from_cm, to_cm) => {
+    [Span { from_cm, to_cm }]
+  })
+
+  if @survey.shortest_offcut_cm is none { return pieces }
+
+  // A piece that would have spoiled an offcut may have hidden one in the waste behind it.
+  @fill(pieces, edit spare, (from_cm, to_cm) => @survey.removals_in(from_cm, to_cm))
+}
+
+// What a plan hasn't used.
+data Spare { needs: List<Need>, cuts: Int }
+
+// `rooms` gives the parts of a gap to look in.
+fn Search.fill(
+  self,
+  planned: [PlannedPiece],
+  edit spare: Spare,
+  rooms: fn(Position, Position) -> List<Span>,
+) -> List<PlannedPiece> {
+  var pieces = List<PlannedPiece>(), at_cm = @uncut.from_cm
+  for next in planned {
+    if at_cm < next.span.from_cm {
+      for room in rooms(at_cm, next.span.from_cm) {
+        for extra in @extras_in(room, at_cm, next, spare) {
+          spare.needs[extra.order].use_up(@demands[extra.order].terms, @survey, extra.span)
+          spare.cuts -= cuts_per_extra
+          pieces.push(extra)
+          at_cm = extra.span.to_cm
+        }
+      }
     }
 
-    pieces.push(planned)
-    at_cm = planned.span.to_cm
+    pieces.push(next)
+    at_cm = next.span.to_cm
   }
 
   pieces
 }
 
-// A piece in a gap can leave too little of an offcut to set aside, so this stops at the one after
-// which the plan is worth the most.
-fn Search.extras_before(
+// The pieces to add in a part of the gap from `from_cm` to `next`. One can leave too little of an
+// offcut to set aside, so they stop where the plan is worth the most.
+fn Search.extras_in(
   self,
-  planned: PlannedPiece,
+  room: Span,
   from_cm: Position,
-  needs: [Need],
-  spare_cuts: Int,
+  next: PlannedPiece,
+  spare: Spare,
 ) -> List<PlannedPiece> {
-  to_cm = planned.span.from_cm
-  var left = copy needs, extras = List<PlannedPiece>(), at_cm = from_cm, worth = 0
-  var best_worth = -@survey.gap(from_cm, to_cm).scrapped_cm, best_count: Size = 0
-  while at_cm < to_cm and cuts_per_extra * (extras.size + 1) <= spare_cuts {
-    extra = @first_between(left, at_cm, to_cm) else break
-    left[extra.order].use_up(@demands[extra.order].terms, @survey, extra.span)
+  var needs = copy spare.needs, extras = List<PlannedPiece>(), at_cm = from_cm, worth = 0
+  var best_worth = -@survey.gap(from_cm, next.span.from_cm).scrapped_cm, best_count: Size = 0
+  while at_cm < room.to_cm and cuts_per_extra * (extras.size + 1) <= spare.cuts {
+    extra = @first_between(needs, max(at_cm, room.from_cm), room.to_cm) else break
+    if @scraps_stock(at_cm, extra) { break }
+    needs[extra.order].use_up(@demands[extra.order].terms, @survey, extra.span)
     extras.push(extra)
     worth += @sold_cm(extra) - @survey.gap(at_cm, extra.span.from_cm).scrapped_cm
     at_cm = extra.span.to_cm
 
-    total = worth - @survey.gap(at_cm, to_cm).scrapped_cm
-    if total > best_worth
-        and not @demands[planned.order].scraps_stock(@survey, at_cm, planned.span) {
+    total = worth - @survey.gap(at_cm, next.span.from_cm).scrapped_cm
+    if total > best_worth and not @scraps_stock(at_cm, next) {
       (best_worth, best_count) = (total, extras.size)
     }
   }
 
   extras.truncate(best_count)
   extras
+}
+
+fn Search.scraps_stock(self, from_cm: Position, piece: PlannedPiece) -> Bool {
+  @demands[piece.order].scraps_stock(@survey, from_cm, piece.span)
 }
 
 // The longest of the pieces that start first.

@@ -2,10 +2,11 @@ import random
 import ./cloth
 import ./cutting
 import ./model
+import ./units { Length }
 import ./order { ShortPieces, Terms }
 import ./samples {
-  DrawnOrder, DrawnOrders, DrawnRoll, ended, flaw, inspected, placed, span, stamp, stretch, strict,
-  with_shorts,
+  DrawnOrder, DrawnOrders, DrawnRoll, DrawnShortest, ended, flaw, inspected, placed, span, stamp,
+  stretch, strict, with_shorts,
 }
 
 // Each piece's order, start and end.
@@ -153,6 +154,7 @@ test "no plan scraps a full piece that an order still wants, however long the ro
   drawn: DrawnRoll,
   wanted: DrawnOrders,
   tail_pieces: TailPieces,
+  shortest: DrawnShortest,
 ) {
   var roll = drawn.build(), orders = wanted.map(order => order.build())
   roll.rewind(roll.measured_cm)
@@ -160,15 +162,21 @@ test "no plan scraps a full piece that an order still wants, however long the ro
   roll.end(roll.measured_cm)
   orders.push(placed(Terms { ..strict(tail_pieces, 40), one_shade: true, shade: "C" }))
 
-  pieces = plan(roll, orders).pieces
+  Plan { pieces, set_aside } = plan(roll, orders, :roll(each(none, some(shortest))))
   for PlannedPiece { order, span: piece } in pieces {
+    for offcut in set_aside {
+      if not (roll.cut_cm <= offcut.from_cm < piece.from_cm) { continue }
+      if roll.cut_cm < offcut.from_cm { roll.remove(span(roll.cut_cm, offcut.from_cm), stamp()) }
+      roll.set_aside(offcut, stamp())
+    }
+
     if roll.cut_cm < piece.from_cm { roll.remove(span(roll.cut_cm, piece.from_cm), stamp()) }
     (cut_roll, cut_order) = cutting.cut_for_order("R1", roll, "O", orders[order], piece, stamp())
     roll = cut_roll
     orders[order] = cut_order
   }
 
-  for waste in roll.cuts.filter(cut => cut.piece is none) {
+  for waste in roll.cuts.filter(cut => cut.is_waste()) {
     for order in orders.filter(it => it.status() is :open) {
       for from_cm in waste.span.from_cm..=waste.span.to_cm - order.terms.piece_cm {
         shade = roll.stretches.first_where(it => from_cm < it.span.to_cm)?.shade
@@ -180,13 +188,19 @@ test "no plan scraps a full piece that an order still wants, however long the ro
 }
 
 // At these scales, stretches and pieces are often just either side of 10 meters.
-test "no plan removes sound stock" (drawn: DrawnRoll, wanted: DrawnOrders) {
+test "no plan removes sound stock" (
+  drawn: DrawnRoll,
+  wanted: DrawnOrders,
+  shortest: DrawnShortest,
+) {
   scale = each(100, 333)
+  shortest_cm: Length? = each(none, some(shortest * scale))
   (roll, orders) = (drawn.build(scale), wanted.map(order => order.build(scale)))
   sound = model.sound_shades(roll, orders)
   var loose_end = 0
-  for PlannedPiece { span: piece, .. } in plan(roll, orders).pieces {
-    expect model.longest_sound_cm(sound[loose_end..piece.from_cm]) < max(1_000, piece.length())
+  for PlannedPiece { span: piece, .. } in plan(roll, orders, :roll(shortest_cm)).pieces {
+    passed = model.pass_over(roll, sound, loose_end, piece.from_cm, shortest_cm)
+    expect model.longest_sound_cm(passed.scrapped) < max(1_000, piece.length())
     loose_end = piece.to_cm
   }
 }

@@ -104,6 +104,9 @@ pub fn DrawnRoll.build(self, scale: Int = 1) -> Roll {
   roll
 }
 
+// The shortest offcut, before it's scaled.
+pub type DrawnShortest = Int where 1 <= it <= 20
+
 type DrawnShade = mixed | one | dark
 
 pub data DrawnOrder {

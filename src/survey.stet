@@ -214,6 +214,21 @@ pub fn Survey.offcuts_in(self, from_cm: Position, to_cm: Position) -> List<Span>
     .map(run => Span { from_cm: max(run.span.from_cm, from_cm), to_cm: min(run.span.to_cm, to_cm) })
 }
 
+// The cloth around those offcuts.
+pub fn Survey.removals_in(self, from_cm: Position, to_cm: Position) -> List<Span> {
+  var removals = List<Span>(), at_cm = from_cm
+  for offcut in @offcuts_in(from_cm, to_cm) {
+    if at_cm < offcut.from_cm {
+      removals.push(Span { from_cm: at_cm, to_cm: offcut.from_cm })
+    }
+
+    at_cm = offcut.to_cm
+  }
+
+  if at_cm < to_cm { removals.push(Span { from_cm: at_cm, to_cm }) }
+  removals
+}
+
 // From the start of the first of those offcuts to the end of the last.
 pub fn Survey.reach_of_offcuts(self, from_cm: Position, to_cm: Position) -> Span? {
   runs = @clean_runs_in(from_cm, to_cm)

@@ -1,5 +1,7 @@
 import ./model
-import ./samples { DrawnOrder, DrawnRoll, ended, flaw, inspected, span, stamp, stretch, strict }
+import ./samples {
+  DrawnOrder, DrawnRoll, DrawnShortest, ended, flaw, inspected, span, stamp, stretch, strict,
+}
 
 test "the longest piece is the one that trying every length finds" (
   drawn: DrawnRoll,
@@ -36,11 +38,9 @@ test "a roll is guessed to go on until its end is reported" {
   expect Survey(inspected([]), 100).longest_piece(terms, 0) is none
 }
 
-type Shortest = Int where 1 <= it <= 12
-
 test "a gap's offcuts and totals are those that going by centimeters finds" (
   drawn: DrawnRoll,
-  shortest_cm: Shortest,
+  shortest_cm: DrawnShortest,
 ) {
   roll = drawn.build()
   (survey, sound) = (Survey(roll, 100, :roll(shortest_cm)), model.sound_shades(roll, []))
