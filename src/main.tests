@@ -1,9 +1,12 @@
 // These tests run the real server on a simulated network, disk and clock.
-import json
+import json { Json }
 import tasks
 import server/access_test { Customer }
 import server/request_search
 import server/scenarios { Reply, TestClient, anonymous, as_user, kill, start, wait }
+import ./order { Terms }
+import ./roll { Ticket }
+import ./samples { strict, with_shorts }
 import ./shop_model
 
 with scenarios
@@ -56,9 +59,15 @@ fn open_shop() -> (TestClient, TestClient) {
   (clerk, hire("bilal", :inspector))
 }
 
-fn report(from_cm: Int, to_cm: Int, flaws: Str = "", shade: Str = "A") -> Text {
+fn report(
+  from_cm: Int,
+  to_cm: Int,
+  flaws: Str = "",
+  shade: Str = "A",
+  width_cm: Int = 100,
+) -> Text {
   """
-    \{"from_cm":{from_cm},"to_cm":{to_cm},"width_cm":100,"shade":"{shade}","flaws":[{flaws}]}
+    \{"from_cm":{from_cm},"to_cm":{to_cm},"width_cm":{width_cm},"shade":"{shade}","flaws":[{flaws}]}
     """
 }
 
@@ -712,6 +721,129 @@ test "an offcut is made once, and follows its ticket's fabric past a restart, li
     expect shelf(clerk.get("/offcuts?fabric=LAWN")).is_empty()
     expect set_shortest_offcut(inspector, "600").status() == 403
     expect clerk.get("/settings").int_at("shortest_offcut_cm") == 500
+  })
+}
+
+// A shop whose shortest offcut is 5 meters. Its roll R1 has these reports, and has ended.
+fn shop_with_roll(reports: [Text], end_cm: Int, width_cm: Int = 100) -> TestClient {
+  (clerk, _) = open_shop()
+  ticket = Ticket { ..samples.ticket(), length_cm: end_cm, width_cm }
+  expect clerk.put("/rolls/R1/ticket", json.encode(ticket)).status() == 200
+  expect set_shortest_offcut(clerk, "500").status() == 200
+  for body in reports { expect clerk.post("/rolls/R1/reports", body).status() == 200 }
+  expect clerk.post("/rolls/R1/end", "\{\"at_cm\":{end_cm}}").status() == 200
+  clerk
+}
+
+data SentOrder is Json { id: Text, terms: Terms }
+
+fn place(clerk: TestClient, id: Str, terms: Terms) {
+  expect clerk.post("/orders", json.encode(SentOrder { id, terms })).status() == 201
+}
+
+// Records each step of the plan, and returns them in words.
+fn follow_plan(client: TestClient, offcut: Int? = none) -> List<Text> {
+  advised = advice(client, offcut)
+  var steps = List<Text>()
+  for at in 0..advised.int_at("plan.size") {
+    action = advised.text_at("plan.{at}.action")
+    (from_cm, to_cm) = (advised.int_at("plan.{at}.from_cm"), advised.int_at("plan.{at}.to_cm"))
+    expect next_step(client, offcut) == advised.json_at("plan.{at}")
+    reply = match action {
+      "set_aside" => set_aside(client, from_cm, to_cm)
+      "remove" => remove(client, from_cm, to_cm, offcut)
+      else => {
+        order = advised.text_at("plan.{at}.order")
+        client.post("/rolls/R1/pieces", piece(order, from_cm, to_cm, offcut))
+      }
+    }
+
+    expect reply.status() == if action == "remove" { 200 } else { 201 }
+    steps.push("{action} {from_cm}-{to_cm}")
+  }
+
+  steps
+}
+
+test "clean cloth before a hole is set aside, sold to a later order, and used up" {
+  with_server(() => {
+    clerk = shop_with_roll([report(0, 9_000, flaw("HOLE", 2_950, 2_953))], 9_000)
+    place(clerk, "O1", strict(5, 3_000))
+    _ = set_shortest_offcut(clerk, "null")
+    expect next_step(clerk) == `{"action":"remove","from_cm":0,"to_cm":2953}`
+    _ = set_shortest_offcut(clerk, "500")
+    expect follow_plan(clerk)
+      == ["set_aside 0-2950", "remove 2950-2953", "cut 2953-5953", "cut 5953-8953"]
+    expect balance(clerk) == [6_000, 3, 2_997, 2_950]
+    expect next_step(clerk) == `{"action":"keep","from_cm":8953,"to_cm":9000}`
+
+    place(clerk, "O2", strict(3, 1_200))
+    found = clerk.get("/offcuts?order=O2")
+    expect shelf(found) == ["R1/1"] and found.json_at("items.0.piece") == length(0, 1_200).finish()
+    expect shelf(clerk.get("/offcuts?order=O1")).is_empty()
+    expect follow_plan(clerk, offcut: 1) == ["cut 0-1200", "cut 1200-2400"]
+    labels = clerk.get("/orders/O2/labels")
+    for at in 0..2 {
+      expect labels.int_at("labels.{at}.cut_number") == 5 + at
+      expect labels.int_at("labels.{at}.offcut") == 1
+    }
+
+    expect clerk.get("/offcuts").json_at("items.0.span") == length(2_400, 2_950).finish()
+    expect balance(clerk) == [8_400, 3, 597, 550]
+    expect next_step(clerk, offcut: 1) == `{"action":"keep","from_cm":2400,"to_cm":2950}`
+
+    again = clerk.post("/rolls/R1/pieces", piece("O2", 1_200, 2_400, offcut: 1))
+    expect again.text_at("error") == "already_cut"
+    expect remove(clerk, 2_500, 2_600, offcut: 1).text_at("error") == "not_at_loose_end"
+    past_its_end = remove(clerk, 2_400, 2_951, offcut: 1)
+    expect past_its_end.status() == 409 and past_its_end.text_at("error") == "outside_offcut"
+    expect remove(clerk, 2_400, 2_950).text_at("error") == "already_cut"
+    expect remove(clerk, 2_400, 2_950, offcut: 2).status() == 404
+    expect remove(clerk, 2_400, 2_950, offcut: 1).status() == 200
+    expect balance(clerk) == [8_400, 553, 47, 0]
+    expect shelf(clerk.get("/offcuts?fabric=LAWN")).is_empty()
+    expect next_step(clerk, offcut: 1) == `{"action":"done"}`
+    expect clerk.get("/rolls/R1/claim").int_at("waste.size") == 2
+  })
+}
+
+test "a head in another shade is set aside, and can't then be cut for the same order" {
+  with_server(() => {
+    clerk = shop_with_roll([report(0, 1_000), report(1_000, 11_000, shade: "B")], 11_000)
+    place(clerk, "O1", Terms { ..strict(11, 1_000), one_shade: true })
+    expect set_aside(clerk, 0, 1_001).text_at("error") == "mixed_shades"
+    in_b = List.filled_by(10, at => "cut {1_000 * (at + 1)}-{1_000 * (at + 2)}")
+    steps = follow_plan(clerk)
+    expect steps[0] == "set_aside 0-1000" and steps[1..] == in_b
+
+    expect shelf(clerk.get("/offcuts?order=O1")).is_empty()
+    expect clerk.post("/rolls/R1/pieces", piece("O1", 0, 1_000, offcut: 1)).text_at("error")
+      == "wrong_shade"
+  })
+}
+
+test "narrow cloth is set aside, and still counts against the mill" {
+  with_server(() => {
+    reports = [report(0, 9_000, width_cm: 109), report(9_000, 10_000, width_cm: 112)]
+    clerk = shop_with_roll(reports, 10_000, width_cm: 110)
+    place(clerk, "O1", Terms { ..strict(1, 1_000), min_width_cm: 110 })
+    expect follow_plan(clerk) == ["set_aside 0-9000", "cut 9000-10000"]
+
+    evidence = clerk.get("/rolls/R1/claim")
+    expect evidence.json_at("grounds") == `["narrow_width"]`
+    expect evidence.int_at("narrow_cm") == 9_000 and evidence.int_at("waste.size") == 0
+  })
+}
+
+test "an offcut with a flaw is listed with the short piece before it" {
+  with_server(() => {
+    clerk = shop_with_roll([report(0, 2_000, flaw("SLUB", 990, 1_030))], 2_000)
+    _ = set_aside(clerk, 0, 1_000)
+    expect set_aside(clerk, 1_000, 2_001).text_at("error") == "not_inspected"
+    place(clerk, "O1", with_shorts(strict(1, 1_000), 1, 500))
+    expect clerk.get("/offcuts?order=O1").json_at("items.0.piece") == length(0, 990).finish()
+    expect clerk.post("/rolls/R1/pieces", piece("O1", 0, 1_000, offcut: 1)).text_at("error")
+      == "too_many_points"
   })
 }
 
