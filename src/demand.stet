@@ -255,5 +255,5 @@ fn Need.first_in_shade(self, survey: Survey, pieces: [Span], start: Size) -> Siz
 pub fn Need.use_up(edit self, terms: Terms, survey: Survey, piece: Span) {
   @pieces -= 1
   if piece.length() < terms.piece_cm { @short_pieces -= 1 }
-  if terms.one_shade { @shade = survey.shade_at(piece.from_cm) }
+  if terms.one_shade and @shade is none { @shade = survey.shade_at(piece.from_cm) }
 }

@@ -13,7 +13,7 @@ const drafts_per_round = 16
 
 // Where cloth can be set aside, each round's best drafts look farther along the roll, until that
 // has been done for this many orders. They look at the shades that have the most cloth.
-const far_looks_per_round = 64
+const far_looks_per_round = 32
 const max_shades = 8
 
 // A piece that's put in a gap may divide a removal or an offcut into two.

@@ -43,6 +43,7 @@ data CleanRun { span: Span, before: Gap }
 // cloth goes on as it is, without flaws. Otherwise a plan would be cut to suit a false end.
 pub type Survey {
   pub readonly sections: List<Section>,
+  section_ends: List<Position>,  // apart from the sections, since they're searched so often
   pub readonly shortest_offcut_cm: Length? = none,
   clean_runs: List<CleanRun> = [],
   shade_runs: Map<Text, List<Span>> = Map(),
@@ -91,7 +92,8 @@ pub fn sound_waste_cm(roll: Roll, sound_width_cm: Int) -> Int {
 }
 
 fn survey_between(start: Position, end: Position, roll: Roll, sound_width_cm: Int) -> Survey {
-  var survey = Survey { sections: divide(roll, start, end) }
+  sections = divide(roll, start, end)
+  var survey = Survey { section_ends: sections.map(section => section.span.to_cm), sections }
   for flaw in roll.flaws {
     first = survey.section_at(flaw.span.from_cm)
     for at in first..survey.sections.size {
@@ -132,7 +134,7 @@ fn divide(roll: Roll, start: Position, end: Position) -> List<Section> {
 
 // The index of the first section that ends after `position`.
 fn Survey.section_at(self, position: Int) -> Size {
-  @sections.partition_point(section => section.span.to_cm <= position)
+  @section_ends.partition_point(end => end <= position)
 }
 
 pub fn Survey.shade_at(self, position: Position) -> Str { @sections[@section_at(position)].shade }

@@ -86,6 +86,22 @@ fn cut_roll(api: web.Client, cuts: Int) {
   }
 }
 
+fn check_advice(api: web.Client, path: Url) {
+  if get(api, path).at("next").at("action").text() != "cut" { panic("no cut is advised") }
+}
+
+// Shelves the rest of a shade, and cuts its first piece from there.
+fn cut_by_offcut(api: web.Client, from_cm: Int, cut_number: Int) {
+  to_cm = (from_cm + 1).round_up(50_000)
+  post(api, "/rolls/R1/offcuts", json.object().put("from_cm", from_cm).put("to_cm", to_cm).finish())
+  check_advice(api, "/rolls/R1/advice?offcut={cut_number}")
+  found = get(api, "/offcuts?order=O0").at("items").item(0).at("piece")
+  piece = json.object().put("order", "O0").put("offcut", cut_number).put("from_cm", from_cm)
+  if found.at("from_cm").int() != from_cm { panic("the offcut isn't listed") }
+  post(api, "/rolls/R1/pieces", piece.put("to_cm", from_cm + stretch_cm).finish())
+}
+
+// The last two cuts are an offcut and a piece from it.
 pub fn try_with_cuts(cuts: Int) {
   var server = start()
   api = log_in()
@@ -93,17 +109,22 @@ pub fn try_with_cuts(cuts: Int) {
   _ = api.request("/points-table", bands)
   enter_orders(api)
   inspect_roll(api)
-  if get(api, "/rolls/R1/advice").at("next").at("action").text() != "cut" {
-    panic("no cut is advised")
-  }
+  check_advice(api, "/rolls/R1/advice")
+  shortest = web.Request { method: "PUT", body: :json(`{"shortest_offcut_cm":100}`) }
+  _ = api.request("/settings", shortest)
+  check_advice(api, "/rolls/R1/advice")
 
-  cut_roll(api, cuts)
+  cut_roll(api, cuts - 2)
+  cut_by_offcut(api, (cuts - 2) * stretch_cm, cut_number: cuts - 1)
 
   // It's all really on the disk.
   _ = exec.stop(server, :kill, 0s)
   server = start()
   evidence = get(api, "/rolls/R1/claim")
-  if evidence.at("balance").at("pieces_cm").int() != cuts * stretch_cm { panic("a piece is lost") }
+  if evidence.at("balance").at("pieces_cm").int() != (cuts - 1) * stretch_cm {
+    panic("a piece is lost")
+  }
+
   if evidence.at("points").int() != records { panic("a flaw is lost") }
   if get(api, "/rolls/R1/labels") != get(api, "/orders/O0/labels") { panic("the labels differ") }
   if exec.stop(server, :term, 10s) is not :exited(0) { panic("the server didn't stop cleanly") }
