@@ -150,6 +150,30 @@ pub data Tag is Json {
 
 // Returns none if that cut isn't an offcut, or is used up.
 pub fn tag(roll_id: Str, roll: Roll, cut_number: Int) -> Tag? {
+  claim (result is not none)
+    == (roll.has_offcut(cut_number)
+      and roll.uncut(cut_number).from_cm < roll.uncut(cut_number).to_cm)
+  claim if result is some(found) {
+    found.span.from_cm == roll.uncut(cut_number).from_cm
+      and found.span.to_cm == roll.cuts[cut_number - 1].span.to_cm
+      and found.length_cm == found.span.to_cm - found.span.from_cm
+      and found.fabric == roll.ticket.fabric
+      and found.points == cloth.points_in(roll.flaws, found.span)
+      and found.flaws == in_order(marks(roll.flaws, found.span))
+  }
+
+  // All that's left is in this shade, and this is the narrowest width that was measured in it.
+  claim if result is some(found) {
+    (every stretch in roll.stretches {
+      if stretch.span.overlaps(found.span) {
+        stretch.shade == found.shade and stretch.width_cm >= found.width_cm
+      }
+    })
+      and any stretch in roll.stretches {
+        stretch.span.overlaps(found.span) and stretch.width_cm == found.width_cm
+      }
+  }
+
   if not roll.has_offcut(cut_number) { return none }
   span = try roll.uncut(cut_number).span()
   grade = cloth.grade(roll.stretches, roll.flaws, span) else panic("an offcut is in one shade")

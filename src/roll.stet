@@ -1,4 +1,6 @@
 // One roll: what the mill says of it, what the inspector has seen, and what has been cut off it.
+part proofs/roll
+
 import json { Json }
 import server/store
 import ./cloth { Flaw, Grade, PointsRate, Stretch, Tolerance }
@@ -41,6 +43,19 @@ spec fn Cut.taken_from(self, offcut: Int?) -> Int {
   if @offcut == offcut { @span.to_cm - @span.from_cm } else { 0 }
 }
 
+// The cuts from each offcut lie end to end from its start, and stay inside it.
+spec fn offcuts_are_cut_in_turn(cuts: [Cut]) -> Bool {
+  every at, cut in cuts {
+    if cut.offcut is some(number) {
+      1 <= number <= at
+        and cuts[number - 1].set_aside is not none
+        and cut.span.from_cm
+          == cuts[number - 1].span.from_cm + cuts[..at].sum(earlier => earlier.taken_from(number))
+        and cut.span.to_cm <= cuts[number - 1].span.to_cm
+    }
+  }
+}
+
 // Cloth is cut from the roll's loose end, which is at `cut_cm`, or from an offcut's.
 pub type Roll {
   pub readonly ticket: Ticket,
@@ -59,18 +74,8 @@ pub type Roll {
   claim runs_to(@cuts.filter(cut => cut.offcut is none).map(cut => cut.span), @cut_cm)
   claim @cut_cm <= @measured_cm and every cut in @cuts { cut.span.to_cm <= @cut_cm }
   claim @cuts.sum(cut => cut.taken_from(none)) == @cut_cm
-
-  // The cuts from an offcut lie end to end from its start, and stay inside it.
   // allow(slow-guard): max_records bounds the list.
-  claim every at, cut in @cuts {
-    if cut.offcut is some(number) {
-      1 <= number <= at
-        and @cuts[number - 1].set_aside is not none
-        and cut.span.from_cm
-          == @cuts[number - 1].span.from_cm + @cuts[..at].sum(earlier => earlier.taken_from(number))
-        and cut.span.to_cm <= @cuts[number - 1].span.to_cm
-    }
-  }
+  claim offcuts_are_cut_in_turn(@cuts)
 
   // Each piece is just as its label says, and good enough for its buyer.
   // allow(slow-guard): max_records bounds all three lists.
@@ -223,10 +228,14 @@ pub fn Uncut.span(self) -> Span? {
 // What's left of this offcut, or for none, of the roll itself.
 pub fn Roll.uncut(self, offcut: Int?) -> Uncut {
   require if offcut is some(number) { @has_offcut(number) }
+  claim never panics
+  claim result.from_cm <= result.to_cm
 
   number = offcut else return Uncut { from_cm: @cut_cm, to_cm: @measured_cm }
   whole = @cuts[number - 1].span
   taken_cm = @cuts.sum(cut => if cut.offcut == offcut { cut.span.length() } else { 0 })
+  prove taken_cm == @cuts.sum(cut => cut.taken_from(number))
+  prove left_cm(@cuts, number - 1) >= 0 by { shelf_adds_up(@cuts) }
   Uncut { from_cm: whole.from_cm + taken_cm, to_cm: whole.to_cm }
 }
 
@@ -291,6 +300,9 @@ pub fn Roll.remove(edit self, span: Span, made: Stamp, offcut: Int? = none) {
 // Shelves the cloth as an offcut, which goes by this cut's number.
 pub fn Roll.set_aside(edit self, span: Span, made: Stamp) {
   claim succeeds == old (@can_cut(span, none) and cloth.is_one_shade(@stretches, span))
+  claim if succeeds {
+    @has_offcut(@cuts.size) and @cuts[@cuts.size - 1].span == span
+  }
 
   @check_cut(span, none)
   grade = cloth.grade(@stretches, @flaws, span) else fail Refusal.mixed_shades
@@ -328,10 +340,12 @@ pub fn Roll.balance(self) -> Balance {
 
   claim result.remainder_cm == @measured_cm - @cut_cm + result.offcuts_cm
   claim result.remainder_cm >= result.offcuts_cm >= 0
+  claim result.offcuts_cm == all_left_cm(@cuts)
 
   var pieces_cm = 0, waste_cm = 0, offcuts_cm = 0
   for done, cut in @cuts {
     invariant pieces_cm + waste_cm + offcuts_cm == @cuts[..done].sum(made => made.taken_from(none))
+    invariant offcuts_cm == @cuts[..done].sum(made => made.shelf_change_cm())
 
     if cut.piece is not none { pieces_cm += cut.span.length() }
     if cut.is_waste() { waste_cm += cut.span.length() }
@@ -339,6 +353,7 @@ pub fn Roll.balance(self) -> Balance {
     if cut.offcut is not none { offcuts_cm -= cut.span.length() }
   }
 
+  proof shelf_adds_up(@cuts)
   remainder_cm = @measured_cm - @cut_cm + offcuts_cm
   Balance { measured_cm: @measured_cm, pieces_cm, waste_cm, remainder_cm, offcuts_cm }
 }
