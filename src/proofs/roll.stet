@@ -22,7 +22,6 @@ proof fn cut_once(cuts: [Cut], number: Int, cm: Int) {
     == if start <= cm < start + cuts.sum(cut => cut.taken_from(number)) { 1 } else { 0 }
 
   rest = cuts[..cuts.size - 1]
-  without_last(cuts)
   if number < cuts.size { cut_once(rest, number, cm) }
 }
 
@@ -59,6 +58,8 @@ proof fn shelf_adds_up(cuts: [Cut]) {
   without_last(cuts)
   shelf_adds_up(rest)
   prove cuts == rest + [last]
+
+  // The last cut only changes what's left of the offcut that it came from.
   prove every at in 0..rest.size {
     left_cm(cuts, at) == left_cm(rest, at) - last.taken_from(at + 1)
   }
