@@ -121,7 +121,7 @@ fn near_limit(drawn: Roll, limit: Limit, spare: Int) -> Roll {
   roll
 }
 
-test "an offcut is planned as an ended roll of just that cloth would be, whatever the roll has lost" (
+test "an offcut is planned as an ended roll of just that cloth, whatever the roll has lost" (
   drawn: DrawnRoll,
   wanted: DrawnOrders,
   start: u8,

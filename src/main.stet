@@ -10,8 +10,10 @@
 // - A rewind parts a flaw, away from the loose end, so that it counts twice. See `Roll.rewind`.
 // - A cut is lost, or its label changes. See `State.rules` and `label_never_changes`.
 // - A roll and an order disagree about a piece. Every change is proved to keep `State.is_valid`.
-// - The advice is refused, or scraps more than it sells, in one plan or along a roll. That's only
-//   tested, in planner.tests and advice.tests.
+// - Some of an offcut is lost or cut twice. See `offcut_is_accounted_for`. A piece from one is
+//   among its roll's cuts, so all of the above covers it too.
+// - The advice is refused, scraps more than it sells, in one plan or along a roll, or scraps a
+//   length that it should set aside. That's only tested, in planner.tests and advice.tests.
 
 import cores
 import settings
