@@ -1,7 +1,7 @@
 # Notes
 
 ## Open questions for the owner
-- **Should a plan shelve a length that an order could use, to save the scrap at its end?** Here it does, since setting aside costs a plan nothing. With a shortest offcut of 5 m, and two 30 m pieces wanted from 34 m, a hole and 60 m, it sets the 34 m aside and doesn't scrap 4. The alternative is to give cloth that's set aside a small cost.
+- **What should happen to a flaw that starts in waste or an offcut, and runs on into a piece?** Here it gets `already_cut`, although a flaw may otherwise run past the end of its cut. Recording it whole would change that piece's label, and could put the piece over its buyer's allowance, against rules 3, 6 and 13. The inspector can add just the part that's outside the piece, which is scored by its own size. The alternative is to record it whole for the claim, and let the label leave out a flaw that's known.
 
 ## Rules that must always hold
 1. Pieces, waste and the remainder add up to the measured roll, in whole centimeters. What's left of offcuts is part of the remainder.
@@ -9,7 +9,7 @@
 3. No piece has more flaws than its buyer allows.
 4. All the pieces for an order that requires one shade come from the same shade group.
 5. No buyer gets more pieces, shorter pieces, more short pieces or narrower cloth than they agreed to.
-6. A cut that has been recorded is never lost or changed, and nor are the flaws in its cloth or a piece's fabric, so its label stays true.
+6. A cut that has been recorded is never lost or changed, and nor are the flaws recorded in its cloth or a piece's fabric. Waste and what's left of an offcut may gain flaws, but a piece never does, so its label stays true.
 7. The service never advises a cut that it would refuse, or a plan that scraps more sound cloth than it sells. Nor does following it along a roll scrap more than that, so long as the orders stay open, nobody else cuts for them, and no report is corrected. That second part has a known limit. Plans aren't saved, so with four or more open orders a later search can lose the plan that a removal was made for, and a roll whose removal only just paid can end a little behind.
 8. A roll and an order agree about their pieces. Each piece on a roll is in its order, once, and each piece in an order is a cut on a roll of that fabric.
 9. A rewind keeps each flaw whole or takes it back whole, unless it's to the loose end.
@@ -18,6 +18,8 @@
 12. Each centimeter of an offcut is in exactly one place: a piece, waste, or what's left of that offcut.
 13. A piece from an offcut meets every term of its order, including its one shade, and its label never changes.
 14. A roll's advice never scraps a flawless length in one shade that's as long as the shortest offcut.
+15. A flaw that's accepted is in the claim once, and on the tag of each offcut whose remaining cloth it touches.
+16. Adding a flaw never changes a roll's balance.
 
 ## Other rules
 Rolls and orders
@@ -32,7 +34,8 @@ Scoring
 - A flaw that a cut goes through counts in full on both sides. One that a rewind parts at the loose end keeps its points.
 - For a rewind, a running flaw is one flaw. If it was saved before rule 9 was enforced, each of its meters counts as its own.
 - A report with a flaw that the table can't score is refused whole. So is one with a flaw outside its stretch, though any other refusal comes first.
-- A flaw that's found after its cloth has been cut is refused, so that labels never change, and the claim leaves it out.
+- A missed flaw may start in waste or in what's left of an offcut, and then counts wherever it would have if it had been reported in time. A report's flaws can't start in cut cloth.
+- A missed flaw that touches a piece gets `already_cut`, even if it scores no points, and the claim leaves it out. If it starts in waste or an offcut, any other refusal comes first.
 
 Cutting
 - Cloth is only cut from a loose end, the roll's or an offcut's, and no piece crosses a change of shade, whatever its order.
@@ -40,7 +43,7 @@ Cutting
 - An order's terms never change. The clerk closes it and places another.
 
 Offcuts
-- An offcut is in one shade, and can't be set aside from another offcut. Rewinds and missed flaws treat it as cut cloth.
+- An offcut is in one shade, and can't be set aside from another offcut. Reports and rewinds treat it as cut cloth.
 - A roll that has 2,000 cuts can't record any from its offcuts either, so no order's list has them.
 - Pieces and waste from a roll's offcuts count in what that roll has sold and lost.
 
@@ -50,6 +53,7 @@ Advice
 - Cloth is sound unless it has a flaw that scores, or is narrower than both the ticket and every open order.
 - Once a shortest offcut is set, a roll's plan sets aside each whole unbroken length in one shade with no scoring flaw that it would have removed, however narrow, if it's at least that long. That cloth is neither sold nor scrapped, so the limits on scrapping ignore it. Setting aside waits as a removal does.
 - Such a plan may pass over cloth that an order could use: to start an order in one shade in any of the roll's eight largest shades, or to keep a length whole that a piece would leave too short to set aside.
+- It may also shelve a length whole to save the scrap at its end, since that cloth is still the merchant's to sell. For two 30 m pieces from 34 m, a hole and 60 m, with a shortest offcut of 5 m, it sets the 34 m aside and doesn't scrap 4.
 - An offcut is planned as an ended roll would be with no shortest offcut.
 - No removal is advised that holds an unbroken sound length in one shade of 10 meters or more that's also as long as the piece that's planned behind it. If that stops an order's first short piece, the plan doesn't go past it to a longer or a full one. The roll is kept for another order, though the inspector may still remove that cloth.
 - A plan on a long roll may stop after 200 pieces, and goes on as they're cut. The cloth that it passes over is searched again for pieces that an order still wants and that add to its worth, unless the roll is running out of cuts.
