@@ -128,7 +128,7 @@ pub fn Roll.add_flaw(edit self, take flaw: Flaw) {
       and flaw.span.to_cm <= @measured_cm
       and @flaws.size < max_records)
   claim if succeeds { @flaws == old @flaws + [old flaw] }
-  claim @keeps_cut_cloth_of(old self)
+  claim @has_same_cut_cloth_as(old self)
 
   if flaw.span.to_cm > @measured_cm { fail Refusal.not_inspected }
   if flaw.span.from_cm < @cut_cm { fail Refusal.already_cut }
@@ -173,7 +173,7 @@ fn Roll.nearest_rewind(self, at_cm: Position) -> Position {
 // report it again. A flaw that's parted at the loose end keeps its size and its points.
 pub fn Roll.rewind(edit self, at_cm: Position) {
   claim @cuts == old @cuts
-  claim @keeps_cut_cloth_of(old self)
+  claim @has_same_cut_cloth_as(old self)
   claim succeeds == old @can_rewind_to(at_cm)
   claim if fails { self == old self }
   claim if fails ThroughAFlaw(refused) { refused.nearest_cm == @nearest_rewind(at_cm) }
@@ -310,15 +310,31 @@ pub fn Roll.set_aside(edit self, span: Span, made: Stamp) {
   @cut_cm = span.to_cm
 }
 
-// Whether the cloth that had been cut from `earlier` still has the same flaws, and the same fabric
-// if any of it was sold. A label is made from those, as well as from its cut.
-pub fn Roll.keeps_cut_cloth_of(self, earlier: Roll) -> Bool {
-  end = earlier.cut_cm
+// Whether any of this cloth is in a piece, from the roll itself or from an offcut.
+fn Roll.has_piece_in(self, span: Span) -> Bool {
+  @cuts.any(cut => cut.piece is not none and cut.span.overlaps(span))
+}
 
-  // The first test only saves a cut from copying every flaw.
-  (@flaws == earlier.flaws
-      or cloth.flaws_before(@flaws, end) == cloth.flaws_before(earlier.flaws, end))
-    and (@ticket.fabric == earlier.ticket.fabric or earlier.cuts.all(cut => cut.piece is none))
+// Whether the cloth that had been cut from `earlier` still has all of its flaws, and its pieces
+// have no others, and the same fabric. A label is made from those, as well as from its cut.
+pub fn Roll.keeps_cut_cloth_of(self, earlier: Roll) -> Bool {
+  if @ticket.fabric != earlier.ticket.fabric and earlier.cuts.any(cut => cut.piece is not none) {
+    return false
+  }
+
+  // This test only saves a cut from copying every flaw.
+  if @flaws == earlier.flaws { return true }
+
+  had = cloth.flaws_before(earlier.flaws, earlier.cut_cm)
+  has = cloth.flaws_before(@flaws, earlier.cut_cm)
+  has.first_items(had.size) == had
+    and has[had.size..].all(added => not earlier.has_piece_in(added.span))
+}
+
+// Reports and rewinds do more than that, and leave the flaws of waste and offcuts alone too.
+pub spec fn Roll.has_same_cut_cloth_as(self, earlier: Roll) -> Bool {
+  cloth.flaws_before(@flaws, earlier.cut_cm) == cloth.flaws_before(earlier.flaws, earlier.cut_cm)
+    and @ticket == earlier.ticket
 }
 
 // `offcuts_cm` is the part of the remainder that's on the shelf.

@@ -60,7 +60,7 @@ pub fn State.open_orders(self, fabric: Str) -> List<(Text, Order)> {
 
 // Scores a sighting by the points table that's in force, and adds it to the roll.
 pub fn State.add_sighting(self, edit roll: Roll, sighting: Sighting, seen: Stamp) {
-  claim roll.keeps_cut_cloth_of(old roll)
+  claim roll.has_same_cut_cloth_as(old roll)
   claim if succeeds { @has_recorded(roll, sighting) }
   claim if succeeds {
     (old roll.flaws).is_prefix_of(roll.flaws)
@@ -74,7 +74,7 @@ pub fn State.add_sighting(self, edit roll: Roll, sighting: Sighting, seen: Stamp
 
 // Adds the next stretch to the roll, with the flaws that were seen as it was unwound.
 pub fn State.add_report(self, edit roll: Roll, stretch: Stretch, sightings: [Sighting]) {
-  claim roll.keeps_cut_cloth_of(old roll)
+  claim roll.has_same_cut_cloth_as(old roll)
   claim if succeeds { roll.stretches == old roll.stretches + [stretch] }
   claim if succeeds {
     every sighting in sightings { @has_recorded(roll, sighting) }
@@ -204,7 +204,7 @@ pub State is saved_state.Stored {
       new_roll is some(roll) and roll.keeps_cut_cloth_of(was)
     })
 
-    keeps_cloth = tx.keeps_rule("cut cloth keeps its flaws and its fabric", cloth_kept)
+    keeps_cloth = tx.keeps_rule("cut cloth keeps its flaws, and a piece its label", cloth_kept)
     proved require keeps_cloth
 
     orders_kept = orders.all_changes(before.orders, (_, old_order, new_order) => {

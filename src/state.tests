@@ -82,7 +82,7 @@ fn recut(flaws: [Flaw], fabric: Str = "LAWN") -> Roll {
   roll
 }
 
-test "cut cloth keeps its flaws and its fabric, even if its points would be the same" {
+test "a piece keeps its flaws and its fabric, even if its points would be the same" {
   found = harmless_flaw(90, 110)
   fair: [[Flaw]] = [[found, flaw(100, 101)], [Flaw { ..found, span: span(90, 100) }]]
   for flaws in fair {
@@ -96,6 +96,34 @@ test "cut cloth keeps its flaws and its fabric, even if its points would be the 
   }
 
   expect not is_allowed(state => state.rolls.put("R1", recut([found], fabric: "SILK")))
+}
+
+// Its first 100 cm are waste. The next 300 are an offcut, with 100 each of waste, a piece and
+// what's left.
+fn cut_every_way(flaws: [Flaw]) -> Roll {
+  var roll = inspected([stretch(0, 900)], flaws)
+  roll.remove(span(0, 100), stamp())
+  roll.set_aside(span(100, 400), stamp())
+  roll.remove(span(100, 200), stamp(), offcut: 2)
+  _ = roll.cut_piece(span(200, 300), "O1", strict(3, 100).tolerance(), stamp(), offcut: 2)
+  roll
+}
+
+test "waste and offcuts may gain flaws that touch no piece, but never lose or change one" {
+  found = flaw(10, 20)
+  earlier = cut_every_way([found])
+  for added in [flaw(0, 1), flaw(90, 200), flaw(300, 301), flaw(399, 450)] {
+    expect cut_every_way([found, added]).keeps_cut_cloth_of(earlier)
+  }
+
+  unfair: [[Flaw]] = [
+    [],
+    [flaw(10, 20, points: 3)],
+    [flaw(0, 1), flaw(30, 40)],
+    [found, harmless_flaw(190, 201)],
+    [found, flaw(0, 1), harmless_flaw(299, 301)],
+  ]
+  for flaws in unfair { expect not cut_every_way(flaws).keeps_cut_cloth_of(earlier) }
 }
 
 test "an order keeps its terms and its pieces" {
