@@ -531,8 +531,8 @@ test "an offcut gets a tag, stays in the remainder, and is treated as cut cloth"
 
     expect balance(inspector) == [0, 0, 2_000, 1_000]
     expect rewind(inspector, 500).text_at("error") == "already_cut"
-    expect inspector.post("/rolls/R1/flaws", flaw("HOLE", 100, 103)).text_at("error")
-      == "already_cut"
+    running_in = report(2_000, 3_000, flaw("HOLE", 999, 2_001))
+    expect inspector.post("/rolls/R1/reports", running_in).text_at("error") == "already_cut"
 
     printed = inspector.get("/rolls/R1/labels/1").body
     expect printed.contains("OFFCUT") and printed.contains("SLUB at 9.90 m")
@@ -844,6 +844,167 @@ test "an offcut with a flaw is listed with the short piece before it" {
     expect clerk.get("/offcuts?order=O1").json_at("items.0.piece") == length(0, 990).finish()
     expect clerk.post("/rolls/R1/pieces", piece("O1", 0, 1_000, offcut: 1)).text_at("error")
       == "too_many_points"
+  })
+}
+
+fn add_flaw(client: TestClient, kind: Str, from_cm: Int, to_cm: Int) -> Reply {
+  client.post("/rolls/R1/flaws", flaw(kind, from_cm, to_cm))
+}
+
+const readme_points = """
+  \{"bands": [
+    \{"kind": "SLUB", "up_to_cm": 7, "points": 1},
+    \{"kind": "SLUB", "up_to_cm": 15, "points": 2},
+    \{"kind": "SLUB", "points": 4},
+    \{"kind": "HOLE", "points": 4}
+  ]}
+  """
+
+// A shop with README.md's points table. All of its roll R1 has been reported, but not its end.
+fn shop_with_report(length_cm: Int, flaws: Str = "") -> TestClient {
+  (clerk, _) = open_shop()
+  expect clerk.put("/points-table", readme_points).status() == 200
+  ticket = Ticket { ..samples.ticket(), length_cm }
+  expect clerk.put("/rolls/R1/ticket", json.encode(ticket)).status() == 200
+  expect clerk.post("/rolls/R1/reports", report(0, length_cm, flaws)).status() == 200
+  clerk
+}
+
+// The points on the first tag in the list, and the places of its flaws.
+fn first_tag(client: TestClient) -> (Int, List<(Int, Int)>) {
+  page = client.get("/offcuts")
+  places = List.filled_by(page.int_at("items.0.flaws.size"), at => {
+    (page.int_at("items.0.flaws.{at}.from_cm"), page.int_at("items.0.flaws.{at}.to_cm"))
+  })
+
+  (page.int_at("items.0.points"), places)
+}
+
+// The claim's count of flaws, its points, and each removal's points.
+fn claimed(client: TestClient) -> (Int, Int, List<Int>) {
+  evidence = client.get("/rolls/R1/claim")
+  removals =
+    List.filled_by(evidence.int_at("waste.size"), at => evidence.int_at("waste.{at}.points"))
+  (evidence.int_at("flaws.size"), evidence.int_at("points"), removals)
+}
+
+test "a hole that's found in an offcut counts in its tag, the list, its plan and its waste" {
+  with_server(() => {
+    clerk = shop_with_report(3_000)
+    _ = set_aside(clerk, 0, 2_000)
+    place(clerk, "O1", strict(1, 1_200))
+    found = clerk.get("/offcuts?order=O1")
+    expect shelf(found) == ["R1/1"] and found.json_at("items.0.piece") == length(0, 1_200).finish()
+
+    summary = clerk.get("/rolls").json_at("items.0")
+    added = add_flaw(clerk, "HOLE", 700, 703)
+    expect added.status() == 200 and added.body == summary
+    expect first_tag(clerk) == (4, [(700, 703)])
+    expect clerk.get("/rolls/R1/labels/1").body.contains("HOLE at 7.00 m")
+    expect shelf(clerk.get("/offcuts?order=O1")).is_empty()
+    expect clerk.post("/rolls/R1/pieces", piece("O1", 0, 1_200, offcut: 1)).text_at("error")
+      == "too_many_points"
+    expect follow_plan(clerk, offcut: 1) == ["remove 0-703", "cut 703-1903"]
+
+    expect add_flaw(clerk, "SLUB", 1_950, 1_955).status() == 200
+    expect clerk.get("/offcuts").json_at("items.0.span") == length(1_903, 2_000).finish()
+    expect first_tag(clerk) == (1, [(47, 52)])
+    expect add_flaw(clerk, "SLUB", 100, 110).status() == 200
+    expect claimed(clerk) == (3, 7, [6])
+    expect balance(clerk) == [1_200, 703, 1_097, 97]
+  })
+}
+
+test "a flaw that's found in waste can give grounds for a claim" {
+  with_server(() => {
+    clerk = shop_with_report(2_000, flaw("HOLE", 100, 103))
+    _ = clerk.post("/rolls/R1/end", `{"at_cm":2000}`)
+    _ = remove(clerk, 0, 500)
+    evidence = clerk.get("/rolls/R1/claim")
+    expect evidence.int_at("points") == 4 and evidence.int_at("allowed_points") == 4
+    expect evidence.json_at("grounds") == "[]"
+
+    expect add_flaw(clerk, "SLUB", 300, 310).status() == 200
+    expect claimed(clerk) == (2, 6, [6])
+    expect clerk.get("/rolls/R1/claim").json_at("grounds") == `["too_many_points"]`
+    expect balance(clerk) == [0, 500, 1_500, 0]
+  })
+}
+
+test "a flaw that runs from waste into an offcut counts in full on both sides" {
+  with_server(() => {
+    clerk = shop_with_report(2_000)
+    _ = remove(clerk, 0, 200)
+    _ = set_aside(clerk, 200, 1_000)
+    expect add_flaw(clerk, "SLUB", 150, 400).status() == 200
+    expect claimed(clerk) == (3, 12, [4])
+    expect first_tag(clerk) == (12, [(0, 50), (50, 150), (150, 200)])
+  })
+}
+
+test "a flaw that runs from an offcut onto the roll is added once, and outlasts a restart" {
+  with_server(() => {
+    clerk = shop_with_report(2_000)
+    _ = set_aside(clerk, 0, 1_000)
+    retrying = clerk.with_header("idempotency-key", "flaw-1")
+    for _ in 0..2 {
+      expect add_flaw(retrying, "SLUB", 990, 1_030).status() == 200
+    }
+
+    kill()
+    start([])
+    expect claimed(clerk) == (1, 4, [])
+    expect first_tag(clerk) == (4, [(990, 1_000)])
+    place(clerk, "O1", strict(1, 1_000))
+    expect clerk.post("/rolls/R1/pieces", piece("O1", 1_000, 2_000)).text_at("error")
+      == "too_many_points"
+  })
+}
+
+test "a flaw in waste has to be inspected and scored, and can't come by a report or a rewind" {
+  with_server(() => {
+    clerk = shop_with_report(1_000)
+    _ = remove(clerk, 0, 1_000)
+    expect add_flaw(clerk, "HOLE", 990, 1_001).text_at("error") == "not_inspected"
+    expect add_flaw(clerk, "STAIN", 10, 13).text_at("error") == "not_in_points_table"
+    running_in = report(1_000, 2_000, flaw("HOLE", 990, 1_010))
+    expect clerk.post("/rolls/R1/reports", running_in).text_at("error") == "already_cut"
+    expect rewind(clerk, 500).text_at("error") == "already_cut"
+    expect claimed(clerk) == (0, 0, [0])
+    expect clerk.get("/rolls/R1").int_at("measured_cm") == 1_000
+  })
+}
+
+test "a flaw that touches a piece is refused whole, wherever it starts" {
+  with_server(() => {
+    clerk = shop_with_report(3_000)
+    place(clerk, "O1", Terms { ..strict(2, 500), max_points_per_100_m2: 100_000 })
+    _ = remove(clerk, 0, 300)
+    _ = clerk.post("/rolls/R1/pieces", piece("O1", 300, 800))
+    _ = set_aside(clerk, 800, 2_000)
+    _ = remove(clerk, 800, 900, offcut: 3)
+    _ = clerk.post("/rolls/R1/pieces", piece("O1", 900, 1_400, offcut: 3))
+    (roll, labels) = (clerk.get("/rolls/R1").body, clerk.get("/orders/O1/labels").body)
+    for (from_cm, to_cm, code) in [
+      (299, 301, "already_cut"),
+      (50, 301, "already_cut"),
+      (250, 850, "already_cut"),
+      (799, 810, "already_cut"),
+      (890, 901, "already_cut"),
+      (1_399, 1_410, "already_cut"),
+      (1_399, 3_001, "already_cut"),
+      (890, 3_001, "not_inspected"),
+    ] {
+      expect add_flaw(clerk, "SLUB", from_cm, to_cm).text_at("error") == code
+      expect clerk.get("/rolls/R1").body == roll
+    }
+
+    for (from_cm, to_cm) in [(50, 300), (800, 900), (1_400, 1_401)] {
+      expect add_flaw(clerk, "SLUB", from_cm, to_cm).status() == 200
+    }
+
+    expect claimed(clerk) == (5, 17, [12, 4])
+    expect clerk.get("/orders/O1/labels").body == labels
   })
 }
 

@@ -136,6 +136,20 @@ pub fn Roll.add_flaw(edit self, take flaw: Flaw) {
   @flaws.push(flaw)
 }
 
+// Whether the centimeter after this position is in waste, or in what's left of an offcut.
+pub fn Roll.is_cut_but_unsold(self, at_cm: Position) -> Bool {
+  at_cm < @cut_cm and not @has_piece_in(Span { from_cm: at_cm, to_cm: at_cm + 1 })
+}
+
+// Adds all the meters of a flaw that was found in such cloth. It may run on anywhere but into a
+// piece, whose label it would make false.
+pub fn Roll.add_flaw_after_cut(edit self, meters: [Flaw]) {
+  if meters.any(flaw => flaw.span.to_cm > @measured_cm) { fail Refusal.not_inspected }
+  if @flaws.size + meters.size > max_records { fail Refusal.roll_is_full }
+  if meters.any(flaw => @has_piece_in(flaw.span)) { fail Refusal.already_cut }
+  @flaws.extend(meters)
+}
+
 // The inspector says where the roll ends, so that a lost report can't pass for a short roll.
 pub fn Roll.end(edit self, at_cm: Position) {
   claim succeeds == (at_cm == old @measured_cm)

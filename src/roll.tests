@@ -27,6 +27,14 @@ test "a roll has room for 2,000 reports and flaws" {
   expect roll.add_flaw(flaw(0, 1)) fails :roll_is_full
 }
 
+test "a flaw in waste needs room for all of its meters" {
+  var roll = inspected([stretch(0, 500)], List.filled(1_999, flaw(0, 1)))
+  roll.remove(span(0, 500), stamp())
+  expect roll.add_flaw_after_cut([flaw(0, 100), flaw(100, 101)]) fails :roll_is_full
+  roll.add_flaw_after_cut([flaw(0, 100)])
+  expect roll.add_flaw_after_cut([flaw(0, 1)]) fails :roll_is_full
+}
+
 // This allows 2 points in 10 meters of cloth that's a meter wide.
 const usual = Tolerance { min_width_cm: 90, max_points_per_100_m2: 20, max_flaw_points: 2 }
 

@@ -7,7 +7,7 @@ const half_cm = 50
 type Which = Int where 0 <= it <= 1
 type Halves = Int where 1 <= it <= 5
 
-// It starts `back` half meters before the end of the inspected cloth.
+// It starts `back` half meters before the end of the inspected cloth, or of the cut cloth.
 pub data DrawnFlaw { back: Halves, length: Halves, is_wide: Bool }
 type DrawnFlaws = List<DrawnFlaw> where it.size <= 2
 pub data DrawnReport { length: Halves, is_narrow: Bool, is_dark: Bool, flaws: DrawnFlaws }
@@ -15,6 +15,7 @@ pub data DrawnReport { length: Halves, is_narrow: Bool, is_dark: Bool, flaws: Dr
 pub type Action =
   | report(DrawnReport)
   | missed_flaw(DrawnFlaw)
+  | flaw_in_cut_cloth(DrawnFlaw)
   | rewind(Halves)
   | end
   | piece(order: Which, length: Halves)
@@ -68,6 +69,7 @@ pub data ModelRoll {
   loose_end: Int = 0,
   has_ended: Bool = false,
   pieces: List<Piece> = [],
+  sold_halves: List<Int> = [],
   waste_halves: Int = 0,
   cuts: Int = 0,
   shelf: List<Shelved> = [],
@@ -95,7 +97,8 @@ pub fn Shop.perform(edit self, step: Step) -> Sent {
   measured = roll.halves.size
   sent = match step.action {
     :report(drawn) => roll.report(drawn)
-    :missed_flaw(drawn) => roll.add_flaw(drawn)
+    :missed_flaw(drawn) => roll.add_flaw(drawn, measured)
+    :flaw_in_cut_cloth(drawn) => roll.add_flaw(drawn, roll.loose_end)
     :rewind(back) => roll.rewind(max(measured - back + 1, 0))
     :end => {
       roll.has_ended = true
@@ -127,19 +130,20 @@ fn ModelRoll.report(edit self, drawn: DrawnReport) -> Sent {
   from = @halves.size
   @halves.grow_by(drawn.length, half)
   var flaws = List<Sent>()
-  for flaw in drawn.flaws { flaws.push(@add_flaw(flaw)) }
+  for flaw in drawn.flaws { flaws.push(@add_flaw(flaw, @halves.size)) }
   body = """
     \{"from_cm": {from * half_cm}, "to_cm": {@halves.size * half_cm}, "width_cm": {half.width_cm},
       "shade": "{half.shade}", "flaws": [{flaws.map(flaw => flaw.body).join(",")}]}
     """
 
-  all_reach_it = @flaws.last_items(flaws.size).all(flaw => flaw.to > from)
-  is_fair = not @has_ended and flaws.all(flaw => flaw.is_fair) and all_reach_it
+  all_in_place =
+    @flaws.last_items(flaws.size).all(flaw => flaw.from >= @loose_end and flaw.to > from)
+  is_fair = not @has_ended and flaws.all(flaw => flaw.is_fair) and all_in_place
   Sent { route: "reports", body, is_fair }
 }
 
-fn ModelRoll.add_flaw(edit self, drawn: DrawnFlaw) -> Sent {
-  from = max(@halves.size - drawn.back, 0)
+fn ModelRoll.add_flaw(edit self, drawn: DrawnFlaw, end: Int) -> Sent {
+  from = max(end - drawn.back, 0)
   to = from + drawn.length
   points = if drawn.is_wide or drawn.length > 1 { 3 } else { 1 }
   @flaws.push(Mark { from, to, points })
@@ -148,7 +152,8 @@ fn ModelRoll.add_flaw(edit self, drawn: DrawnFlaw) -> Sent {
   }
 
   body = span(from, to).put("kind", "SLUB").put("across_cm", if drawn.is_wide { 51 } else { 50 })
-  Sent { route: "flaws", body: body.finish(), is_fair: @loose_end <= from and to <= @halves.size }
+  is_fair = to <= @halves.size and not @sold_halves.any(half => from <= half < to)
+  Sent { route: "flaws", body: body.finish(), is_fair }
 }
 
 fn ModelRoll.rewind(edit self, at: Int) -> Sent {
@@ -232,5 +237,6 @@ fn ModelRoll.cut(
 
   is_one_shade = @halves[from..to].all(half => half.shade == piece.shade)
   @pieces.push(piece)
+  for half in from..to { @sold_halves.push(half) }
   Sent { route: "pieces", body, is_fair: is_wanted and is_one_shade }
 }

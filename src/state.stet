@@ -4,7 +4,7 @@ part proofs/state
 import error
 import server/saved_state { Tx }
 import server/store
-import ./cloth { Sighting, Stretch }
+import ./cloth { Flaw, Sighting, Stretch }
 import ./cutting
 import ./label { Label }
 import ./order { Order, Supply }
@@ -58,8 +58,15 @@ pub fn State.open_orders(self, fabric: Str) -> List<(Text, Order)> {
   open.sorted_by(((_, order)) => order.placed_at)
 }
 
-// Scores a sighting by the points table that's in force, and adds it to the roll.
-pub fn State.add_sighting(self, edit roll: Roll, sighting: Sighting, seen: Stamp) {
+// Scores a sighting by the points table that's in force.
+fn State.score(self, sighting: Sighting, seen: Stamp) -> List<Flaw> {
+  version = @points_version()
+  scores = @points_tables.get(version) else fail Refusal.not_in_points_table
+  sighting.score(scores, version, seen)
+}
+
+// Adds a sighting in uncut cloth to the roll.
+fn State.add_sighting(self, edit roll: Roll, sighting: Sighting, seen: Stamp) {
   claim roll.has_same_cut_cloth_as(old roll)
   claim if succeeds { @has_recorded(roll, sighting) }
   claim if succeeds {
@@ -67,9 +74,16 @@ pub fn State.add_sighting(self, edit roll: Roll, sighting: Sighting, seen: Stamp
       and roll.flaws.size == old roll.flaws.size + sighting.meters()
   }
 
-  version = @points_version()
-  scores = @points_tables.get(version) else fail Refusal.not_in_points_table
-  for flaw in sighting.score(scores, version, seen) { roll.add_flaw(flaw) }
+  for flaw in @score(sighting, seen) { roll.add_flaw(flaw) }
+}
+
+// Adds a flaw that its report left out. Unlike a report's, it may start in waste or an offcut.
+pub fn State.add_missed_flaw(self, edit roll: Roll, sighting: Sighting, seen: Stamp) {
+  if roll.is_cut_but_unsold(sighting.span.from_cm) {
+    roll.add_flaw_after_cut(@score(sighting, seen))
+  } else {
+    @add_sighting(edit roll, sighting, seen)
+  }
 }
 
 // Adds the next stretch to the roll, with the flaws that were seen as it was unwound.

@@ -127,7 +127,7 @@ fn add_missed_flaw(
     caller,
     request,
     id,
-    (roll, state, seen) => state.add_sighting(edit roll, flaw.sighting(), seen),
+    (roll, state, seen) => state.add_missed_flaw(edit roll, flaw.sighting(), seen),
   )
 }
 
