@@ -881,8 +881,8 @@ fn first_tag(client: TestClient) -> (Int, List<(Int, Int)>) {
 }
 
 // The claim's count of flaws, its points, and each removal's points.
-fn claimed(client: TestClient) -> (Int, Int, List<Int>) {
-  evidence = client.get("/rolls/R1/claim")
+fn claimed(client: TestClient, roll: Str = "R1") -> (Int, Int, List<Int>) {
+  evidence = client.get("/rolls/{roll}/claim")
   removals =
     List.filled_by(evidence.int_at("waste.size"), at => evidence.int_at("waste.{at}.points"))
   (evidence.int_at("flaws.size"), evidence.int_at("points"), removals)
@@ -1008,6 +1008,49 @@ test "a flaw that touches a piece is refused whole, wherever it starts" {
   })
 }
 
+test "of a hole in an offcut and a piece over it at once, only one is recorded" {
+  with_server(() => {
+    clerk = shop_with_report(2_000)
+    _ = set_aside(clerk, 0, 2_000)
+    place(clerk, "O1", strict(1, 1_000))
+    [hole, cut] = simulate(only: [], () => tasks.map_index(2, i => {
+      if i == 0 { return add_flaw(clerk, "HOLE", 700, 703) }
+      clerk.post("/rolls/R1/pieces", piece("O1", 0, 1_000, offcut: 1))
+    })) else panic("there are two replies")
+
+    if hole.status() == 200 {
+      expect cut.text_at("error") == "too_many_points"
+      expect claimed(clerk) == (1, 4, []) and balance(clerk) == [0, 0, 2_000, 2_000]
+    } else {
+      expect hole.text_at("error") == "already_cut" and cut.int_at("points") == 0
+      expect claimed(clerk) == (0, 0, []) and balance(clerk) == [1_000, 0, 1_000, 1_000]
+    }
+  })
+}
+
+test "whatever fails, a running flaw in waste is recorded whole, and once" {
+  with_server(() => {
+    clerk = shop_with_report(2_000)
+    _ = remove(clerk, 0, 200)
+    retrying = clerk.with_header("idempotency-key", "flaw-1")
+    reply = simulate(() => add_flaw(retrying, "SLUB", 150, 400))
+    saved = claimed(clerk)
+    expect saved == (3, 12, [4]) or (saved == (0, 0, [0]) and reply.end is not :status(200))
+
+    expect add_flaw(retrying, "SLUB", 150, 400).status() == 200
+    expect claimed(clerk) == (3, 12, [4])
+  })
+}
+
+// The points of the flaws on each tag in the list, from the least.
+fn tagged(client: TestClient) -> List<List<Int>> {
+  page = client.get("/offcuts")
+  List.filled_by(page.int_at("items.size"), at => {
+    flaws = "items.{at}.flaws"
+    List.filled_by(page.int_at("{flaws}.size"), i => page.int_at("{flaws}.{i}.points")).sorted()
+  })
+}
+
 type Steps = List<shop_model.Step> where it.size <= 30
 
 test "the server accepts just what a plain model does, and its labels never change" (steps: Steps) {
@@ -1047,7 +1090,10 @@ test "the server accepts just what a plain model does, and its labels never chan
     for at in 0..2 {
       expect owner.get("/rolls/R{at}/labels").body == "\{\"labels\":[{labels[at].join(",")}]}"
       expect owner.get("/orders/O{at}/labels").int_at("labels.size") == shop.pieces_for(at).size
+      expect claimed(owner, "R{at}") == shop.rolls[at].claimed()
     }
+
+    expect tagged(owner) == shop.rolls.flat_map(roll => roll.tags())
   })
 }
 

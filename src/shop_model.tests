@@ -61,6 +61,8 @@ pub data Piece { order: Which, length_cm: Int, width_cm: Int, shade: Text, point
 // What's left of an offcut.
 data Shelved { cut_number: Int, from: Int, to: Int }
 
+data Removal { from: Int, to: Int }
+
 // Positions are in half meters. `flaws` are whole, as they were sent, and `marks` are their meters.
 pub data ModelRoll {
   halves: List<Half> = [],
@@ -70,17 +72,35 @@ pub data ModelRoll {
   has_ended: Bool = false,
   pieces: List<Piece> = [],
   sold_halves: List<Int> = [],
-  waste_halves: Int = 0,
+  removals: List<Removal> = [],
   cuts: Int = 0,
   shelf: List<Shelved> = [],
 }
 
 // The measured length, and its pieces, waste, remainder and offcuts.
 pub fn ModelRoll.balance(self) -> [Int; 5] {
-  (measured_cm, waste_cm) = (@halves.size * half_cm, @waste_halves * half_cm)
+  measured_cm = @halves.size * half_cm
+  waste_cm = @removals.sum(removal => removal.to - removal.from) * half_cm
   pieces_cm = @pieces.sum(piece => piece.length_cm)
   offcuts_cm = @shelf.sum(left => left.to - left.from) * half_cm
   [measured_cm, pieces_cm, waste_cm, measured_cm - pieces_cm - waste_cm, offcuts_cm]
+}
+
+fn ModelRoll.scores_between(self, from: Int, to: Int) -> List<Int> {
+  @marks.filter(mark => mark.from < to and from < mark.to).map(mark => mark.points)
+}
+
+// The claim's count of flaws, its points, and each removal's points.
+pub fn ModelRoll.claimed(self) -> (Int, Int, List<Int>) {
+  removals = @removals.map(removal => @scores_between(removal.from, removal.to).sum())
+  (@marks.size, @marks.sum(mark => mark.points), removals)
+}
+
+// The points of the flaws on each tag, from the least.
+pub fn ModelRoll.tags(self) -> List<List<Int>> {
+  @shelf
+    .filter(left => left.from < left.to)
+    .map(left => @scores_between(left.from, left.to).sorted())
 }
 
 pub data Shop { rolls: List<ModelRoll> = [ModelRoll {}, ModelRoll {}] }
@@ -188,8 +208,8 @@ fn ModelRoll.take_next(edit self, offcut: Which?, length: Halves) -> Taken {
 }
 
 fn ModelRoll.remove(edit self, offcut: Which?, length: Halves) -> Sent {
-  Taken { body, is_there, .. } = @take_next(offcut, length)
-  @waste_halves += length
+  Taken { from, to, body, is_there } = @take_next(offcut, length)
+  @removals.push(Removal { from, to })
   Sent { route: "waste", body: body.finish(), is_fair: is_there }
 }
 
@@ -212,7 +232,7 @@ fn ModelRoll.cut(
   body = taken.put("order", "O{order}").finish()
   if not is_there { return Sent { route: "pieces", body, is_fair: false } }
 
-  scores = @marks.filter(mark => mark.from < to and from < mark.to).map(mark => mark.points)
+  scores = @scores_between(from, to)
   piece = Piece {
     order,
     length_cm: (to - from) * half_cm,
