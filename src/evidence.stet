@@ -53,6 +53,12 @@ pub fn Evidence.new(roll: Roll) -> Evidence {
     if it.width_cm < roll.ticket.width_cm { it.span.to_cm - it.span.from_cm } else { 0 }
   })
 
+  // Each of the roll's flaws is listed once, and counts in each removal that it touches.
+  claim is_permutation(result.flaws, roll.flaws)
+  claim every removal in result.waste {
+    removal.points == cloth.points_in(roll.flaws, removal.span)
+  }
+
   claim result.points == all_points
   claim result.allowed_points == points_by_rate / 1_000_000
   claim match result.points_per_100_m2 {

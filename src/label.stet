@@ -162,6 +162,16 @@ pub fn tag(roll_id: Str, roll: Roll, cut_number: Int) -> Tag? {
       and found.flaws == in_order(marks(roll.flaws, found.span))
   }
 
+  // It marks each flaw that touches what's left, and no others.
+  claim if result is some(found) {
+    found.flaws.size == roll.flaws.count(flaw => flaw.span.overlaps(found.span))
+      and every flaw in roll.flaws {
+        if flaw.span.overlaps(found.span) {
+          any mark in found.flaws { mark.shows(flaw, found.span) }
+        }
+      }
+  }
+
   // All that's left is in this shade, and this is the narrowest width that was measured in it.
   claim if result is some(found) {
     (every stretch in roll.stretches {

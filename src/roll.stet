@@ -141,9 +141,22 @@ pub fn Roll.is_cut_but_unsold(self, at_cm: Position) -> Bool {
   at_cm < @cut_cm and not @has_piece_in(Span { from_cm: at_cm, to_cm: at_cm + 1 })
 }
 
+// The cloth has been inspected, and none of it has been sold.
+pub spec fn Roll.can_have_flaw(self, span: Span) -> Bool {
+  span.to_cm <= @measured_cm and every cut in @cuts {
+    cut.piece is none or cut.span.to_cm <= span.from_cm or span.to_cm <= cut.span.from_cm
+  }
+}
+
 // Adds all the meters of a flaw that was found in such cloth. It may run on anywhere but into a
 // piece, whose label it would make false.
 pub fn Roll.add_flaw_after_cut(edit self, meters: [Flaw]) {
+  claim succeeds
+    == old (@flaws.size + meters.size <= max_records
+      and every flaw in meters { @can_have_flaw(flaw.span) })
+  claim if succeeds { @flaws == old @flaws + meters }
+  claim @keeps_cut_cloth_of(old self)
+
   if meters.any(flaw => flaw.span.to_cm > @measured_cm) { fail Refusal.not_inspected }
   if @flaws.size + meters.size > max_records { fail Refusal.roll_is_full }
   if meters.any(flaw => @has_piece_in(flaw.span)) { fail Refusal.already_cut }

@@ -10,7 +10,7 @@ import ./label { Label }
 import ./order { Order, Supply }
 import ./points { PointsTable }
 import ./refusal { Refusal }
-import ./roll { Cut, Roll }
+import ./roll { Cut, Roll, max_records }
 import ./units { Length, Span, Stamp }
 
 pub type State {
@@ -60,6 +60,9 @@ pub fn State.open_orders(self, fabric: Str) -> List<(Text, Order)> {
 
 // Scores a sighting by the points table that's in force.
 fn State.score(self, sighting: Sighting, seen: Stamp) -> List<Flaw> {
+  claim succeeds == @can_score(sighting)
+  claim if succeeds { @are_meters_of(sighting, result) }
+
   version = @points_version()
   scores = @points_tables.get(version) else fail Refusal.not_in_points_table
   sighting.score(scores, version, seen)
@@ -67,23 +70,40 @@ fn State.score(self, sighting: Sighting, seen: Stamp) -> List<Flaw> {
 
 // Adds a sighting in uncut cloth to the roll.
 fn State.add_sighting(self, edit roll: Roll, sighting: Sighting, seen: Stamp) {
+  claim succeeds == (@can_add(old roll, sighting) and old roll.cut_cm <= sighting.span.from_cm)
   claim roll.has_same_cut_cloth_as(old roll)
   claim if succeeds { @has_recorded(roll, sighting) }
-  claim if succeeds {
-    (old roll.flaws).is_prefix_of(roll.flaws)
-      and roll.flaws.size == old roll.flaws.size + sighting.meters()
+  claim if succeeds { @has_added(old roll, roll, sighting) }
+
+  meters = @score(sighting, seen)
+  proof meters_fit_as_whole(self, roll, sighting, meters)
+  for done, flaw in meters {
+    invariant roll.flaws == old roll.flaws + meters[..done]
+    invariant done == 0 or roll.flaws.size <= max_records
+    invariant every added in meters[..done] {
+      roll.cut_cm <= added.span.from_cm and added.span.to_cm <= roll.measured_cm
+    }
+
+    roll.add_flaw(flaw)
   }
 
-  for flaw in @score(sighting, seen) { roll.add_flaw(flaw) }
+  proof added_is_recorded(self, old roll, roll, sighting)
 }
 
 // Adds a flaw that its report left out. Unlike a report's, it may start in waste or an offcut.
 pub fn State.add_missed_flaw(self, edit roll: Roll, sighting: Sighting, seen: Stamp) {
-  if roll.is_cut_but_unsold(sighting.span.from_cm) {
-    roll.add_flaw_after_cut(@score(sighting, seen))
-  } else {
-    @add_sighting(edit roll, sighting, seen)
+  claim succeeds == @can_add(old roll, sighting)
+  claim if succeeds { @has_added(old roll, roll, sighting) }
+  claim roll.keeps_cut_cloth_of(old roll)
+  claim roll.balance() == (old roll).balance()
+
+  if not roll.is_cut_but_unsold(sighting.span.from_cm) {
+    return @add_sighting(edit roll, sighting, seen)
   }
+
+  meters = @score(sighting, seen)
+  proof meters_fit_as_whole(self, roll, sighting, meters)
+  roll.add_flaw_after_cut(meters)
 }
 
 // Adds the next stretch to the roll, with the flaws that were seen as it was unwound.
@@ -120,6 +140,29 @@ pub fn State.add_report(self, edit roll: Roll, stretch: Stretch, sightings: [Sig
 spec fn State.has_recorded(self, roll: Roll, sighting: Sighting) -> Bool {
   @points_tables.row(@points_tables.size()) is some(scores)
     and sighting.is_recorded(roll.flaws, scores)
+}
+
+spec fn State.can_score(self, sighting: Sighting) -> Bool {
+  @points_tables.row(@points_tables.size()) is some(scores)
+    and scores.can_score(sighting.kind, sighting.size_cm())
+}
+
+spec fn State.are_meters_of(self, sighting: Sighting, flaws: [Flaw]) -> Bool {
+  @points_tables.row(@points_tables.size()) is some(scores)
+    and flaws.size == sighting.meters()
+    and every meter, flaw in flaws { sighting.has_meter(meter, flaw, scores) }
+}
+
+spec fn State.can_add(self, roll: Roll, sighting: Sighting) -> Bool {
+  @can_score(sighting)
+    and roll.can_have_flaw(sighting.span)
+    and roll.flaws.size + sighting.meters() <= max_records
+}
+
+// The roll has gained each meter of the sighting once, and no other flaw, and has lost none.
+spec fn State.has_added(self, before: Roll, after: Roll, sighting: Sighting) -> Bool {
+  before.flaws.is_prefix_of(after.flaws)
+    and @are_meters_of(sighting, after.flaws[before.flaws.size..])
 }
 
 // Cuts a piece for an order, saves it in both, and returns its label.

@@ -1,4 +1,5 @@
-// Why the rolls and the orders always agree, and what a buyer gets from that.
+// Why the rolls and the orders always agree, and what a buyer gets from that. The last proofs
+// relate a flaw to its meters.
 part of state
 
 pub proof fn new_state_is_valid() { claim State {}.is_valid() }
@@ -63,4 +64,31 @@ proof fn cut_keeps_valid(before: State, after: State, roll_id: Text, order_id: T
   prove order.is_first_record(order.supplied.size - 1)
   prove every at in 0..order.supplied.size { order.is_first_record(at) }
   prove every at in 0..roll.cuts.size { after.is_in_its_order(roll_id, roll, at) }
+}
+
+// A flaw's meters take up just its cloth, so it's enough to check each of them.
+proof fn meters_fit_as_whole(state: State, roll: Roll, sighting: Sighting, meters: [Flaw]) {
+  require state.are_meters_of(sighting, meters)
+
+  claim roll.can_have_flaw(sighting.span) == every flaw in meters { roll.can_have_flaw(flaw.span) }
+  claim meters.size > 0 and meters[0].span.from_cm == sighting.span.from_cm
+
+  whole = sighting.span
+  prove meters[meters.size - 1].span.to_cm == whole.to_cm
+  prove every cut in roll.cuts {
+    if cut.span.overlaps(whole) {
+      meters[(max(cut.span.from_cm, whole.from_cm) - whole.from_cm) / 100].span.overlaps(cut.span)
+    }
+  }
+}
+
+proof fn added_is_recorded(state: State, before: Roll, after: Roll, sighting: Sighting) {
+  require state.has_added(before, after, sighting)
+
+  claim state.has_recorded(after, sighting)
+
+  scores = state.points_tables.row(state.points_tables.size()) else return
+  prove every meter in 0..sighting.meters() {
+    sighting.has_meter(meter, after.flaws[before.flaws.size + meter], scores)
+  }
 }
