@@ -114,7 +114,6 @@ pub proof fn label_never_changes(
   piece = earlier.cuts[cut_number - 1].span
   later_flaws_leave_no_mark(earlier.flaws, earlier.cut_cm, piece)
   later_flaws_leave_no_mark(later.flaws, earlier.cut_cm, piece)
-  prove later.ticket.fabric == earlier.ticket.fabric
 
   // Both rolls have the same flaws in the cloth that had been cut, and no others touch the piece.
   prove marks(later.flaws, piece) == marks(earlier.flaws, piece)

@@ -74,7 +74,6 @@ proof fn meters_fit_as_whole(state: State, roll: Roll, sighting: Sighting, meter
   claim meters.size > 0 and meters[0].span.from_cm == sighting.span.from_cm
 
   whole = sighting.span
-  prove meters[meters.size - 1].span.to_cm == whole.to_cm
   prove every cut in roll.cuts {
     if cut.span.overlaps(whole) {
       meters[(max(cut.span.from_cm, whole.from_cm) - whole.from_cm) / 100].span.overlaps(cut.span)
@@ -86,9 +85,4 @@ proof fn added_is_recorded(state: State, before: Roll, after: Roll, sighting: Si
   require state.has_added(before, after, sighting)
 
   claim state.has_recorded(after, sighting)
-
-  scores = state.points_tables.row(state.points_tables.size()) else return
-  prove every meter in 0..sighting.meters() {
-    sighting.has_meter(meter, after.flaws[before.flaws.size + meter], scores)
-  }
 }
