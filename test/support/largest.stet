@@ -56,7 +56,17 @@ fn enter_orders(api: web.Client) {
   }
 }
 
-fn inspect_roll(api: web.Client) {
+// The flaw in the stretch that starts here.
+fn slub(at: Int) -> Text {
+  json.object()
+    .put("kind", "SLUB")
+    .put("from_cm", at + 1 + at % 97)
+    .put("to_cm", at + 5 + at % 97)
+    .finish()
+}
+
+// The stretch that starts at `missed_cm` is reported without its flaw.
+fn inspect_roll(api: web.Client, missed_cm: Int) {
   post(
     api,
     "/rolls",
@@ -71,7 +81,7 @@ fn inspect_roll(api: web.Client) {
       "/rolls/R1/reports",
       """
         \{"from_cm": {at}, "to_cm": {at + stretch_cm}, "width_cm": {110 + at % 3}, "shade": "S{at / 50_000}",
-          "flaws": [\{"kind": "SLUB", "from_cm": {at + 1 + at % 97}, "to_cm": {at + 5 + at % 97}}]}
+          "flaws": [{if at == missed_cm { "" } else { slub(at) }}]}
         """,
     )
   }
@@ -101,14 +111,15 @@ fn cut_by_offcut(api: web.Client, from_cm: Int, cut_number: Int) {
   post(api, "/rolls/R1/pieces", piece.put("to_cm", from_cm + stretch_cm).finish())
 }
 
-// The last two cuts are an offcut and a piece from it.
+// The last two cuts are an offcut and a piece from it. The last flaw is found in what's left of it.
 pub fn try_with_cuts(cuts: Int) {
   var server = start()
   api = log_in()
   bands = web.Request { method: "PUT", body: :json(`{"bands":[{"kind":"SLUB","points":1}]}`) }
   _ = api.request("/points-table", bands)
   enter_orders(api)
-  inspect_roll(api)
+  missed_cm = (cuts - 1) * stretch_cm
+  inspect_roll(api, missed_cm)
   check_advice(api, "/rolls/R1/advice")
   shortest = web.Request { method: "PUT", body: :json(`{"shortest_offcut_cm":100}`) }
   _ = api.request("/settings", shortest)
@@ -116,6 +127,7 @@ pub fn try_with_cuts(cuts: Int) {
 
   cut_roll(api, cuts - 2)
   cut_by_offcut(api, (cuts - 2) * stretch_cm, cut_number: cuts - 1)
+  post(api, "/rolls/R1/flaws", slub(missed_cm))
 
   // It's all really on the disk.
   _ = exec.stop(server, :kill, 0s)
