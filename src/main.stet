@@ -6,6 +6,8 @@
 // - An order gets mixed shades, or pieces that it didn't agree to. `Order`'s claims rule that out.
 // - A reported flaw is dropped, gets the wrong points, or misses its report's stretch. See the
 //   claims of `State.add_report`.
+// - A missed flaw is recorded twice, changes the balance, or is left off a tag or the claim. See
+//   the claims of `State.add_missed_flaw`, `label.tag` and `Evidence.new`.
 // - A refused request leaves part of its change behind. Each is one transaction of the store.
 // - A rewind parts a flaw, away from the loose end, so that it counts twice. See `Roll.rewind`.
 // - A cut is lost, or its label changes. See `State.rules` and `label_never_changes`.
