@@ -41,3 +41,36 @@ Each works as README.md or NOTES.md says, but could hurt a user.
 - Four 5 km rolls with 1,999 offcuts each. Searching them all for an order took 0.2 s.
 
 I didn't try data saved by older builds, or the 507 for an order's labels.
+
+## 2027-01-09, of 60a0ea5
+
+A second look at the same code, where the review above didn't look. I found one small bug, and none in what's recorded. The first two gaps below could cost the owner far more than that bug. The cases use the same defaults as above, and were run on the built server.
+
+### Bugs
+
+**1. Of two orders placed in the same millisecond, the later one can get the cloth.**
+- Input: report 0–1000, clean, and end the roll there. From a script, place `PO-9` for one piece of 1000, wait for its 201, and then place `PO-10` with the same terms. Ask for the roll's advice.
+- Right answer: cut for `PO-9`. NOTES.md says that between equal plans the older order is preferred.
+- What it did: it advised the cut for `PO-10` in 389 of 500 tries, each with a fresh fabric and a prefix on its ids. In all of those, the two orders had the same `placed_at`. A clerk who types orders in won't see this, but an import could.
+
+### Named gaps, for the owner to decide
+
+Each follows from a rule in README.md or NOTES.md, but could hurt a user.
+- **Any amount of flawless cloth is scrapped if it's 1 cm under the ticket's width, and no open order takes that width.** Report 0–9000 at 99 cm wide and 9000–10000 at 100, all clean, and end the roll. Order one piece of 1000 at least 95 wide, and one of 100. The first plan cuts the 10 m and removes nothing. Once that order is filled, the advice is to remove the other 80 m, just like the cloth that it sold, to reach the 1 m piece. Rule 7 doesn't cover this, since the cloth stops being sound when the order is filled. Judged by the orders that were open at the start, 30 of 6,000 generated rolls scrapped more than they sold, and all 30 had such cloth. With a shortest offcut, a clean narrow length is set aside.
+- **A slub every 9 m lets the advice scrap 90 m of good cloth.** Report 0–9000 in shade B with a 3 cm SLUB at each of 900, 1800, … 8100, then 9000–19000 in A, clean, and end the roll. Order 10 × 1000 in shade A. The advice is to remove all of B, even with a shortest offcut of 1000. That cloth has 10 points per 100 square meters, half of what its ticket allows. Only unbroken lengths are protected, and cloth at that ticket's limit averages a point every 5 m.
+- **A roll that reaches its limits can't be finished.** On a clean 1 km roll with an order for 2,200 × 45 cm, the last 100 m can never be cut, since there are 2,000 cuts. Two flaws that run for 1 km use all 2,000 flaws. The advice then asks for another report, which gets `roll_is_full` if it has a flaw. Ending the 1.2 km roll there gives the claim a false `short_length`.
+- **The same missed flaw, sent twice without a key, counts twice.** A HOLE at 700–703 in an offcut then has 8 points on the tag and in the claim, with no warning and no way back. Two inspectors who find one hole would do this.
+- **A printed label or tag gives only where a flaw starts.** A SLUB at 50–150 is printed as "SLUB at 0.50 m", so the reader can't tell a speck from a meter.
+- **Advice times out sooner than README.md says.** It says that pieces have to be kilometers long. On a 1 km roll with 2,000 reports and flaws, and 200 orders that take short pieces, pieces of 500 to 700 m got 504, and pieces of 100 to 150 m took 12 s.
+
+### What else I tried, and found right
+- Data from four older builds (94c051e, e5523d7, cf980fd and 3fdc7c1), upgraded directly and through each in turn, with random work before and after. Rolls, labels, claims, sessions and idempotency keys were kept. The three builds from before offcuts refuse to start on today's data.
+- A full disk, by a limit on file size, and full memory. Writes got 507, and after a restart just the accepted ones were there.
+- 20,000 rolls with 40,000 offcuts, and an order filled with 10,000 pieces. Searching the shelf and listing the order's labels each took under 0.1 s, and a restart took 2 s.
+- An order's labels with a million flaws got 200, and with six million, 507. With three million, on a busy machine, they got 500 and not README.md's 507. Each roll's could still be read. No real order has that many.
+- Following the advice along about 17,000 rolls of 30 m to 1.2 km, with up to 60 orders, and with and without a shortest offcut. No cut was refused, no roll ended on a removal, and no two removals in a row scrapped a length worth keeping. Three rolls lost a wanted piece, as in bug 1 of the review above.
+- Following it on about 5,000 ended rolls of 30 to 200 m, against the best plan, with up to three orders, no short pieces and no order for under-width cloth that the roll had. It fell short on 3.9%, and got 99.6% of the total worth. The worst were orders tied to a poor shade, as above.
+- About 8,400 rolls with extreme lengths, widths and points, many at the 5 km limit. Each whole plan was accepted, and so were its offcuts' plans.
+- Printed pages, odd queries and cursors, repeated fields, retries of a 116 KB reply, and restarts with an old `OWNER_PASSWORD` or with an inspector's name as `OWNER_NAME`. Neither restart gave anyone access.
+
+I didn't try a clock that's set back, a retry after its key has expired, or restoring a backup.
