@@ -847,6 +847,42 @@ test "an offcut with a flaw is listed with the short piece before it" {
   })
 }
 
+// Records each step that's advised, and returns them in words, down to what's kept.
+fn follow_advice(client: TestClient, offcut: Int? = none) -> List<Text> {
+  var steps = follow_plan(client, offcut)
+  last = advice(client, offcut)
+  if last.text_at("next.action") != "done" {
+    (from_cm, to_cm) = (last.int_at("next.from_cm"), last.int_at("next.to_cm"))
+    steps.push("{last.text_at("next.action")} {from_cm}-{to_cm}")
+  }
+
+  steps
+}
+
+test "cloth that's under the ticket's width isn't scrapped once its order is filled" {
+  (shortest, expected) = each(
+    ("null", "cut 0-1000, keep 1000-10000"),
+    ("3000", "cut 0-1000, set_aside 1000-9000, cut 9000-9100, keep 9100-10000"),
+  )
+  with_server(() => {
+    clerk = shop_with_roll([report(0, 9_000, width_cm: 99), report(9_000, 10_000)], 10_000)
+    _ = set_shortest_offcut(clerk, shortest)
+    place(clerk, "O1", Terms { ..strict(1, 1_000), min_width_cm: 95 })
+    place(clerk, "O2", strict(1, 100))
+    expect follow_advice(clerk).join(", ") == expected
+  })
+}
+
+test "narrow cloth is only removed for a piece that's longer" {
+  (narrow_cm, expected) = each((500, "keep 0-1000"), (50, "remove 0-50, cut 50-150, keep 150-1000"))
+  with_server(() => {
+    clerk = shop_with_roll([report(0, narrow_cm, width_cm: 99), report(narrow_cm, 1_000)], 1_000)
+    _ = set_shortest_offcut(clerk, "null")
+    place(clerk, "O1", strict(1, 100))
+    expect follow_advice(clerk).join(", ") == expected
+  })
+}
+
 fn add_flaw(client: TestClient, kind: Str, from_cm: Int, to_cm: Int) -> Reply {
   client.post("/rolls/R1/flaws", flaw(kind, from_cm, to_cm))
 }
