@@ -248,7 +248,7 @@ test "near the limit of cuts, a plan fits and pays, and there's one if a first p
   roll.end(roll.measured_cm)
 
   plan = advise(roll, numbered(orders), subject).plan
-  sound = model.sound_shades(roll, orders)
+  sound = model.sound_shades(roll)
   gain_cm = plan.sum(step => match step {
     :cut(piece) => piece.to_cm - piece.from_cm
     :remove(bad) => -model.sound_cm(sound[bad.from_cm..bad.to_cm])
@@ -259,7 +259,7 @@ test "near the limit of cuts, a plan fits and pays, and there's one if a first p
   expect plan.size <= room and (plan.is_empty() or gain_cm > 0)
   if planner.plan(fresh, orders).pieces.first() is some(first) and subject == :roll(none) {
     pays = model.piece_worth(orders[first.order].terms, first.span.length())
-      > model.sound_cm(model.sound_shades(fresh, orders)[..first.span.from_cm])
+      > model.sound_cm(model.sound_shades(fresh)[..first.span.from_cm])
     if pays and room >= 2 { expect not plan.is_empty() }
   }
 }
@@ -296,13 +296,13 @@ fn follow_advice(
 ) -> Outcome {
   var roll = Roll(real.ticket), scrapped = List<Text?>()
   scrapped.grow_to(real.measured_cm, none)
+  sound = model.sound_shades(real)
   loop {
     open = numbered(orders).filter(((_, order)) => order.status() is :open)
     advice = advise(roll, open, :roll(shortest_cm))
     match advice.next {
       :inspect(look) => unwind(edit roll, real, (look.to_cm else units.max_cm) + extra_cm)
       :remove(bad) => {
-        sound = model.sound_shades(real, open.map(((_, order)) => order))
         for cm in bad.from_cm..bad.to_cm { scrapped[cm] = sound[cm] }
 
         // It holds no stock.
@@ -321,9 +321,8 @@ fn follow_advice(
         orders[at] = cut_order
       }
       :set_aside(good) => {
-        flawless = model.flawless_shades(real)[good.from_cm..good.to_cm]
         expect shortest_cm is some(least_cm)
-          and model.longest_sound_cm(flawless) == good.length() >= least_cm
+          and model.longest_sound_cm(sound[good.from_cm..good.to_cm]) == good.length() >= least_cm
         roll.set_aside(good, stamp())
       }
       :keep(_) | :done => return Outcome { roll, scrapped }
@@ -371,7 +370,7 @@ fn expect_advice_pays(
 
   // Rule 14, even across removals that follow one another.
   least_cm = shortest_cm else return
-  var wasted = model.flawless_shades(real)
+  var wasted = model.sound_shades(real)
   for kept in roll.cuts.filter(made => not made.is_waste()) {
     for cm in kept.span.from_cm..kept.span.to_cm { wasted[cm] = none }
   }

@@ -33,16 +33,11 @@ pub fn wants_first_cloth(roll: Roll, orders: [Order]) -> Bool {
   })
 }
 
-// The shade of each centimeter that's sound, and none for one that has a flaw that scores, or is
-// narrower than both the ticket and all of these orders.
-pub fn sound_shades(roll: Roll, open: [Order]) -> List<Text?> {
+// The shade of each centimeter that's sound, however narrow, and none for one that has a flaw that
+// scores.
+pub fn sound_shades(roll: Roll) -> List<Text?> {
   var shades = List<Text?>()
-  for seen in roll.stretches {
-    is_wide = seen.width_cm >= roll.ticket.width_cm
-      or open.any(order => seen.width_cm >= order.terms.min_width_cm)
-    shades.grow_to(seen.span.to_cm, if is_wide { seen.shade } else { none })
-  }
-
+  for seen in roll.stretches { shades.grow_to(seen.span.to_cm, seen.shade) }
   for flaw in roll.flaws {
     if flaw.points == 0 { continue }
     for cm in flaw.span.from_cm..flaw.span.to_cm { shades[cm] = none }
@@ -64,35 +59,16 @@ pub fn longest_sound_cm(shades: [Text?]) -> Int {
   longest
 }
 
-// The shade of each centimeter that has no flaw that scores, however narrow, and none for the rest.
-pub fn flawless_shades(roll: Roll) -> List<Text?> {
-  var shades = List<Text?>()
-  for seen in roll.stretches { shades.grow_to(seen.span.to_cm, seen.shade) }
-  for flaw in roll.flaws {
-    if flaw.points == 0 { continue }
-    for cm in flaw.span.from_cm..flaw.span.to_cm { shades[cm] = none }
-  }
-
-  shades
-}
-
 // `scrapped` has the shade of each centimeter that's sound and is removed, and none for the rest.
 pub data Passed { offcuts: List<Span> = [], removals: Int = 0, scrapped: List<Text?> = [] }
 
 // What becomes of cloth that a plan would remove. `sound` is from `sound_shades`.
-pub fn pass_over(
-  roll: Roll,
-  sound: [Text?],
-  from_cm: Int,
-  to_cm: Int,
-  shortest_cm: Int?,
-) -> Passed {
-  flawless = flawless_shades(roll)
+pub fn pass_over(sound: [Text?], from_cm: Int, to_cm: Int, shortest_cm: Int?) -> Passed {
   var passed = Passed {}, start = from_cm, is_removing = false
   while start < to_cm {
     var end = start + 1
-    while end < to_cm and flawless[end] == flawless[start] { end += 1 }
-    if flawless[start] is not none and shortest_cm is some(least_cm) and end - start >= least_cm {
+    while end < to_cm and sound[end] == sound[start] { end += 1 }
+    if sound[start] is not none and shortest_cm is some(least_cm) and end - start >= least_cm {
       passed.offcuts.push(Span { from_cm: start, to_cm: end })
       passed.scrapped.grow_by(end - start, none)
       is_removing = false
@@ -120,7 +96,7 @@ data Given { pieces: Int = 0, short_pieces: Int = 0, shade: Text }
 // each centimeter it tries scrapping that, every length that could be set aside, and every length
 // for every order.
 pub fn best_worth(roll: Roll, orders: [Order], shortest_offcut_cm: Int? = none) -> Int {
-  (sound, flawless) = (sound_shades(roll, orders), flawless_shades(roll))
+  sound = sound_shades(roll)
   var best_at = List.filled(roll.measured_cm + 1, Map<List<Given>, Int>()), best = 0
   best_at[0][orders.map(order => Given { shade: order.terms.shade else "" })] = 0
   for from_cm in 0..roll.measured_cm {
@@ -130,7 +106,7 @@ pub fn best_worth(roll: Roll, orders: [Order], shortest_offcut_cm: Int? = none) 
     }
 
     for to_cm in from_cm + 1..=roll.measured_cm {
-      if flawless[to_cm - 1] is none or flawless[to_cm - 1] != flawless[from_cm] { break }
+      if sound[to_cm - 1] is none or sound[to_cm - 1] != sound[from_cm] { break }
       if to_cm - from_cm < (shortest_offcut_cm else break) { continue }
       for given, worth in reached { keep_best(edit best_at[to_cm], given, worth) }
     }

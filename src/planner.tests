@@ -126,7 +126,7 @@ test "a whole plan can be cut, and sells more than the sound cloth that it scrap
       inspected(cloth.stretches_before(roll.stretches, end), cloth.flaws_before(roll.flaws, end))
   }
 
-  (pieces, sound) = (plan(roll, orders).pieces, model.sound_shades(roll, orders))
+  (pieces, sound) = (plan(roll, orders).pieces, model.sound_shades(roll))
   for PlannedPiece { order, span: piece } in pieces {
     expect model.accepts(orders[order].terms, roll, piece.from_cm, piece.to_cm)
     gain_cm += piece.length() - model.sound_cm(sound[roll.cut_cm..piece.from_cm])
@@ -196,20 +196,20 @@ test "no plan removes sound stock" (
   scale = each(100, 333)
   shortest_cm: Length? = each(none, some(shortest * scale))
   (roll, orders) = (drawn.build(scale), wanted.map(order => order.build(scale)))
-  sound = model.sound_shades(roll, orders)
+  sound = model.sound_shades(roll)
   var loose_end = 0
   for PlannedPiece { span: piece, .. } in plan(roll, orders, :roll(shortest_cm)).pieces {
-    passed = model.pass_over(roll, sound, loose_end, piece.from_cm, shortest_cm)
+    passed = model.pass_over(sound, loose_end, piece.from_cm, shortest_cm)
     expect model.longest_sound_cm(passed.scrapped) < max(1_000, piece.length())
     loose_end = piece.to_cm
   }
 }
 
 fn worth_of(pieces: [PlannedPiece], roll: Roll, orders: [Order], shortest_cm: Int? = none) -> Int {
-  sound = model.sound_shades(roll, orders)
+  sound = model.sound_shades(roll)
   var worth = 0, loose_end = 0
   for PlannedPiece { order, span: piece } in pieces {
-    passed = model.pass_over(roll, sound, loose_end, piece.from_cm, shortest_cm)
+    passed = model.pass_over(sound, loose_end, piece.from_cm, shortest_cm)
     worth += model.piece_worth(orders[order].terms, piece.length())
       - model.sound_cm(passed.scrapped)
     loose_end = piece.to_cm

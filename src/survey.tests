@@ -43,10 +43,10 @@ test "a gap's offcuts and totals are those that going by centimeters finds" (
   shortest_cm: DrawnShortest,
 ) {
   roll = drawn.build()
-  (survey, sound) = (Survey(roll, 100, :roll(shortest_cm)), model.sound_shades(roll, []))
+  (survey, sound) = (Survey(roll, 100, :roll(shortest_cm)), model.sound_shades(roll))
   for from_cm in 0..roll.measured_cm {
     for to_cm in from_cm..roll.measured_cm {
-      passed = model.pass_over(roll, sound, from_cm, to_cm, shortest_cm)
+      passed = model.pass_over(sound, from_cm, to_cm, shortest_cm)
       expect survey.offcuts_in(from_cm, to_cm) == passed.offcuts
       expect survey.gap(from_cm, to_cm) == Gap {
         scrapped_cm: model.sound_cm(passed.scrapped),
