@@ -50,8 +50,8 @@ Offcuts
 Advice
 - A plan aims to sell the most cloth, less the sound cloth that it scraps. A short piece counts for its length times its share of a full one.
 - It weighs an order's first short piece, and each later one that's longer than all before it, until it has passed four full pieces' length of sound cloth that it would scrap. With a shortest offcut, it weighs at most 12 of those later ones.
-- Cloth is sound unless it has a flaw that scores, or is narrower than both the ticket and every open order.
-- Once a shortest offcut is set, a roll's plan sets aside each whole unbroken length in one shade with no scoring flaw that it would have removed, however narrow, if it's at least that long. That cloth is neither sold nor scrapped, so the limits on scrapping ignore it. Setting aside waits as a removal does.
+- Cloth is sound unless it has a flaw that scores, however narrow it is.
+- Once a shortest offcut is set, a roll's plan sets aside each whole unbroken sound length in one shade that it would have removed, if it's at least that long. That cloth is neither sold nor scrapped, so the limits on scrapping ignore it. Setting aside waits as a removal does.
 - Such a plan may pass over cloth that an order could use: to start an order in one shade in any of the roll's eight largest shades, or to keep a length whole that a piece would leave too short to set aside.
 - It may also shelve a length whole to save the scrap at its end, since that cloth is still the merchant's to sell. For two 30 m pieces from 34 m, a hole and 60 m, with a shortest offcut of 5 m, it sets the 34 m aside and doesn't scrap 4.
 - An offcut is planned as an ended roll would be with no shortest offcut.

@@ -49,7 +49,7 @@ pub fn longest_from_offcut(roll: Roll, cut_number: Int, order: Order) -> Span? {
   if order.status() is not :open or order.terms.fabric != roll.ticket.fabric { return none }
   if roll.cuts_left() == 0 { return none }
 
-  survey = Survey(roll, order.terms.min_width_cm, :offcut(cut_number))
+  survey = Survey(roll, :offcut(cut_number))
   piece = try survey.longest_piece(order.terms, roll.uncut(cut_number).from_cm)
   if piece.length() < order.shortest_cm() { return none }
   if order.required_shade() is some(shade) and shade != survey.shade_at(piece.from_cm) {
@@ -73,7 +73,7 @@ fn without_plan(roll: Roll, orders: [Order], subject: Subject) -> Advice {
     "There's no inspected cloth to cut."
   } else if roll.cuts_left() < 2 {
     "The roll is too near its limit of cuts."
-  } else if planner.owed_cm(roll, orders, subject) > 0 {
+  } else if planner.owed_cm(roll, subject) > 0 {
     "The pieces seen so far wouldn't make up for the sound cloth that has been removed."
   } else {
     "No order's piece fits the inspected cloth without scrapping too much that's sound."

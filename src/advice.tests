@@ -115,7 +115,8 @@ fn near_limit(drawn: Roll, limit: Limit, spare: Int) -> Roll {
   }
 
   var roll = inspected(List.filled_by(reports - 1, at => stretch(at, at + 1)))
-  roll.inspect(stretch(reports - 1, start_cm, width_cm: 1))
+  roll.inspect(stretch(reports - 1, start_cm))
+  roll.add_flaw(flaw(reports - 1, start_cm))
   roll.remove(span(0, start_cm), stamp())
   continue_with(edit roll, drawn)
   roll

@@ -72,8 +72,8 @@ type Search {
 pub fn plan(roll: Roll, orders: [Order], subject: Subject = :roll(none)) -> Plan {
   uncut = subject.uncut(roll)
   if orders.is_empty() or uncut.span() is none { return Plan {} }
-  survey = Survey(roll, sound_width_cm(roll, orders), subject)
-  empty = Draft { score: Score { end_cm: uncut.from_cm, worth: -owed_cm(roll, orders, subject) } }
+  survey = Survey(roll, subject)
+  empty = Draft { score: Score { end_cm: uncut.from_cm, worth: -owed_cm(roll, subject) } }
   var search = Search {
     uncut,
     cuts_left: roll.cuts_left(),
@@ -109,20 +109,15 @@ pub fn plan(roll: Roll, orders: [Order], subject: Subject = :roll(none)) -> Plan
   Plan { pieces, set_aside }
 }
 
-fn sound_width_cm(roll: Roll, orders: [Order]) -> Int {
-  narrowest_wanted = orders.map(order => order.terms.min_width_cm).min() else roll.ticket.width_cm
-  min(narrowest_wanted, roll.ticket.width_cm)
-}
-
 // The sound cloth that has been scrapped and not yet made up for by pieces. A plan has to sell this
 // much from inspected cloth, or it could trade the pieces that a removal was made for against cloth
 // that's only guessed at. Once the roll can't grow there's no guess, and nothing to wait for.
-pub fn owed_cm(roll: Roll, orders: [Order], subject: Subject) -> Int {
+pub fn owed_cm(roll: Roll, subject: Subject) -> Int {
   require subject.uncut(roll).span() is not none
 
   Balance { pieces_cm, waste_cm, .. } = roll.balance()
   if not subject.can_grow(roll) or waste_cm <= pieces_cm { return 0 }
-  max(survey.sound_waste_cm(roll, sound_width_cm(roll, orders)) - pieces_cm, 0)
+  max(survey.sound_waste_cm(roll) - pieces_cm, 0)
 }
 
 fn Search.needs_after(self, draft: Draft) -> List<Need> {

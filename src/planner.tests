@@ -43,9 +43,10 @@ test "the end of the inspected cloth isn't taken for the end of the roll" {
   expect planned(inspected([stretch(0, 4_400)]), [terms]) == [(0, 0, 3_000)]
 }
 
-test "narrow cloth is removed, however much there is" {
-  roll = ended([stretch(0, 5_000, 99), stretch(5_000, 8_000)])
-  expect planned(roll, [strict(1, 3_000)]) == [(0, 5_000, 8_000)]
+test "a little narrow cloth is removed, but not enough to sell" {
+  narrow_cm = each(2_999, 3_000)
+  roll = ended([stretch(0, narrow_cm, 99), stretch(narrow_cm, 9_000)])
+  expect planned(roll, [strict(2, 3_000)]).is_empty() == (narrow_cm == 3_000)
 }
 
 test "a little sound cloth in the wrong shade is removed, but not enough to sell" {

@@ -24,9 +24,11 @@ pub data Section {
   points: Size = 0,      // of all the flaws in it
   new_points: Size = 0,  // of the flaws that aren't in the section before
   worst_flaw: Points = 0,
-  is_sound: Bool = false,
   sound_before_cm: Int = 0,
 }
+
+// Cloth is sound unless it has a flaw that scores, however narrow it is.
+fn Section.is_sound(self) -> Bool { @points == 0 }
 
 // What becomes of the cloth that a plan passes over to reach a piece.
 pub data Gap {
@@ -35,7 +37,7 @@ pub data Gap {
   cuts: Int = 0,
 }
 
-// An unbroken length in one shade with no flaw that scores, which is long enough to set aside.
+// An unbroken length of sound cloth in one shade, which is long enough to set aside.
 // `before` is the gap from the start of the first such length to the start of this one.
 data CleanRun { span: Span, before: Gap }
 
@@ -49,11 +51,10 @@ pub type Survey {
   shade_runs: Map<Text, List<Span>> = Map(),
 }
 
-// Cloth is sound unless it has a flaw that scores, or is narrower than `sound_width_cm`.
-pub fn Survey.new(roll: Roll, sound_width_cm: Int, subject: Subject = :roll(none)) -> Survey {
+pub fn Survey.new(roll: Roll, subject: Subject = :roll(none)) -> Survey {
   Uncut { from_cm, to_cm } = subject.uncut(roll)
   end = if subject.can_grow(roll) { units.max_cm } else { to_cm }
-  var survey = survey_between(from_cm, end, roll, sound_width_cm)
+  var survey = survey_between(from_cm, end, roll)
   for run in survey.runs_of(_ => true) {
     shade = copy survey.shade_at(run.from_cm)
     survey.shade_runs.get_or_insert(shade, []).push(run)
@@ -65,7 +66,7 @@ pub fn Survey.new(roll: Roll, sound_width_cm: Int, subject: Subject = :roll(none
 
 fn Survey.find_clean_runs(edit self, shortest_cm: Length) {
   @shortest_offcut_cm = shortest_cm
-  for span in @runs_of(section => section.points == 0) {
+  for span in @sound_runs() {
     if span.length() < shortest_cm { continue }
     var before = Gap {}
     if @clean_runs.last() is some(last) {
@@ -82,16 +83,16 @@ fn Survey.find_clean_runs(edit self, shortest_cm: Length) {
 }
 
 // How much of the roll's waste was sound.
-pub fn sound_waste_cm(roll: Roll, sound_width_cm: Int) -> Int {
+pub fn sound_waste_cm(roll: Roll) -> Int {
   require roll.cut_cm < roll.measured_cm
 
-  whole = survey_between(0, roll.measured_cm, roll, sound_width_cm)
+  whole = survey_between(0, roll.measured_cm, roll)
   roll.cuts
     .filter(cut => cut.is_waste())
     .sum(cut => whole.sound_cm_before(cut.span.to_cm) - whole.sound_cm_before(cut.span.from_cm))
 }
 
-fn survey_between(start: Position, end: Position, roll: Roll, sound_width_cm: Int) -> Survey {
+fn survey_between(start: Position, end: Position, roll: Roll) -> Survey {
   sections = divide(roll, start, end)
   var survey = Survey { section_ends: sections.map(section => section.span.to_cm), sections }
   for flaw in roll.flaws {
@@ -107,9 +108,8 @@ fn survey_between(start: Position, end: Position, roll: Roll, sound_width_cm: In
 
   var sound_cm = 0
   for edit section in survey.sections {
-    section.is_sound = section.points == 0 and section.width_cm >= sound_width_cm
     section.sound_before_cm = sound_cm
-    if section.is_sound { sound_cm += section.span.length() }
+    if section.is_sound() { sound_cm += section.span.length() }
   }
 
   survey
@@ -155,11 +155,11 @@ pub fn Survey.shades(self) -> List<Text> {
 // How much sound cloth lies between the loose end and `position`, where a piece could start.
 pub fn Survey.sound_cm_before(self, position: Position) -> Int {
   section = @sections[@section_at(position)]
-  section.sound_before_cm + if section.is_sound { position - section.span.from_cm } else { 0 }
+  section.sound_before_cm + if section.is_sound() { position - section.span.from_cm } else { 0 }
 }
 
 // The unbroken lengths of sound cloth in one shade.
-pub fn Survey.sound_runs(self) -> List<Span> { @runs_of(section => section.is_sound) }
+pub fn Survey.sound_runs(self) -> List<Span> { @runs_of(section => section.is_sound()) }
 
 fn Survey.runs_of(self, belongs: fn(Section) -> Bool) -> List<Span> {
   var runs = List<Span>()

@@ -10,7 +10,7 @@ test "the longest piece is the one that trying every length finds" (
 ) {
   var roll = drawn.build()
   if 0 < removed <= roll.measured_cm { roll.remove(span(0, removed), stamp()) }
-  (survey, terms) = (Survey(roll, 100), wanted.build().terms)
+  (survey, terms) = (Survey(roll), wanted.build().terms)
   for from_cm in roll.cut_cm..=roll.measured_cm {
     var longest: Span? = none
     for to_cm in from_cm + 1..=roll.measured_cm {
@@ -21,21 +21,20 @@ test "the longest piece is the one that trying every length finds" (
   }
 }
 
-test "cloth is sound unless it's narrow or has a flaw that scores" {
+test "cloth is sound unless it has a flaw that scores, however narrow it is" {
   roll = ended(
     [stretch(0, 100), stretch(100, 130, 99), stretch(130, 300)],
     [flaw(10, 20), flaw(15, 25), flaw(50, 60, 0)],
   )
-  expect Survey(roll, 100).sound_cm_before(12) == 10
-  expect Survey(roll, 100).sound_cm_before(200) == 155
-  expect Survey(roll, 99).sound_cm_before(200) == 185
+  expect Survey(roll).sound_cm_before(12) == 10
+  expect Survey(roll).sound_cm_before(200) == 185
 }
 
 test "a roll is guessed to go on until its end is reported" {
   terms = strict(1, 500)
-  expect Survey(inspected([stretch(0, 100)]), 100).longest_piece(terms, 0) == span(0, 500)
-  expect Survey(ended([stretch(0, 100)]), 100).longest_piece(terms, 0) is none
-  expect Survey(inspected([]), 100).longest_piece(terms, 0) is none
+  expect Survey(inspected([stretch(0, 100)])).longest_piece(terms, 0) == span(0, 500)
+  expect Survey(ended([stretch(0, 100)])).longest_piece(terms, 0) is none
+  expect Survey(inspected([])).longest_piece(terms, 0) is none
 }
 
 test "a gap's offcuts and totals are those that going by centimeters finds" (
@@ -43,7 +42,7 @@ test "a gap's offcuts and totals are those that going by centimeters finds" (
   shortest_cm: DrawnShortest,
 ) {
   roll = drawn.build()
-  (survey, sound) = (Survey(roll, 100, :roll(shortest_cm)), model.sound_shades(roll))
+  (survey, sound) = (Survey(roll, :roll(shortest_cm)), model.sound_shades(roll))
   for from_cm in 0..roll.measured_cm {
     for to_cm in from_cm..roll.measured_cm {
       passed = model.pass_over(sound, from_cm, to_cm, shortest_cm)
