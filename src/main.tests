@@ -883,6 +883,42 @@ test "narrow cloth is only removed for a piece that's longer" {
   })
 }
 
+// A flaw of 3 cm at each of these positions.
+fn specks(kind: Str, positions: [Int]) -> Text {
+  positions.map(at => flaw(kind, at, at + 3)).join(",")
+}
+
+fn in_shade(shade: Str, pieces: Int, piece_cm: Int) -> Terms {
+  Terms { ..strict(pieces, piece_cm), one_shade: true, shade }
+}
+
+test "cloth with a slub every 9 meters isn't scrapped, since it's within its ticket" {
+  (kind, shortest, expected) = each(
+    ("SLUB", "null", `{"action":"keep","from_cm":0,"to_cm":19000}`),
+    ("SLUB", "1000", `{"action":"keep","from_cm":0,"to_cm":19000}`),
+    ("SLUB", "500", `{"action":"set_aside","from_cm":0,"to_cm":900}`),
+    ("HOLE", "null", `{"action":"remove","from_cm":0,"to_cm":9000}`),
+  )
+  with_server(() => {
+    flaws = specks(kind, List.filled_by(9, at => 900 * (at + 1)))
+    clerk = shop_with_roll([report(0, 9_000, flaws, "B"), report(9_000, 19_000)], 19_000)
+    _ = set_shortest_offcut(clerk, shortest)
+    place(clerk, "O1", in_shade("A", 10, 1_000))
+    expect next_step(clerk) == expected
+  })
+}
+
+test "10 meters are only removed if they have more points than their ticket allows" {
+  (slubs, expected) = each((2, "keep 0-3000"), (3, "remove 0-1000, cut 1000-2000, cut 2000-3000"))
+  with_server(() => {
+    flaws = specks("SLUB", [300, 600, 800][..slubs])
+    clerk = shop_with_roll([report(0, 1_000, flaws, "B"), report(1_000, 3_000)], 3_000)
+    _ = set_shortest_offcut(clerk, "null")
+    place(clerk, "O1", in_shade("A", 2, 1_000))
+    expect follow_advice(clerk).join(", ") == expected
+  })
+}
+
 fn add_flaw(client: TestClient, kind: Str, from_cm: Int, to_cm: Int) -> Reply {
   client.post("/rolls/R1/flaws", flaw(kind, from_cm, to_cm))
 }
