@@ -1,3 +1,4 @@
+import random
 import ./cloth { Flaw }
 import ./cutting
 import ./model
@@ -283,6 +284,35 @@ fn unwind(edit roll: Roll, real: Roll, to_cm: Int) {
   if to_cm > real.measured_cm { roll.end(stop) }
 }
 
+fn expect_no_stock_removed(roll: Roll, plan: [Step]) {
+  for at, step in plan {
+    :remove(bad) = step else continue
+    behind = plan[at..].filter_map(later => {
+      if later is :cut(piece) { max(1_000, piece.to_cm - piece.from_cm) } else { none }
+    })
+
+    next_cm = behind.first() else panic("a piece is planned behind each removal")
+    expect not model.holds_stock(roll, bad.from_cm, bad.to_cm, next_cm)
+  }
+}
+
+// Calls `check` with each of many rolls of real size, its orders and a shortest offcut.
+fn for_real_cases(seed: Int, check: fn(Roll, [Order], Length?)) {
+  var rng = random.new(seed)
+  for _ in 0..40 {
+    var roll = samples.draw_real_roll(edit rng)
+    if rng.below(3) > 0 { roll.end(roll.measured_cm) }
+    orders = samples.draw_real_orders(edit rng)
+    check(roll, orders, samples.draw_real_shortest(edit rng))
+  }
+}
+
+test "no removal holds a length in one shade that's within its ticket's points" (seed: Int) {
+  for_real_cases(seed, (roll, orders, shortest_cm) => {
+    expect_no_stock_removed(roll, advise(roll, numbered(orders), :roll(shortest_cm)).plan)
+  })
+}
+
 // `scrapped` has the shade of each centimeter that was sound when it was removed, and none for the
 // rest.
 data Outcome { roll: Roll, scrapped: List<Text?> }
@@ -306,12 +336,8 @@ fn follow_advice(
       :remove(bad) => {
         for cm in bad.from_cm..bad.to_cm { scrapped[cm] = sound[cm] }
 
-        // It holds no stock.
-        some(:cut(behind)) = advice.plan.first_where(step => step is :cut(_))
-          else panic("a piece is planned behind each removal")
         if shortest_cm is none { expect advice.plan[1] is :cut(_) }
-        expect model.longest_sound_cm(sound[bad.from_cm..bad.to_cm])
-          < max(1_000, behind.to_cm - behind.from_cm)
+        expect_no_stock_removed(roll, advice.plan)
         roll.remove(bad, stamp())
       }
       :cut(CutFor { order: id, from_cm, to_cm }) => {

@@ -59,6 +59,30 @@ pub fn longest_sound_cm(shades: [Text?]) -> Int {
   longest
 }
 
+// Whether there's a length of just `length_cm` between these positions that's in one shade, and has
+// no more points than the ticket allows at its narrowest width.
+pub fn holds_stock(roll: Roll, from_cm: Int, to_cm: Int, length_cm: Int) -> Bool {
+  any start in from_cm..=to_cm - length_cm {
+    is_within_ticket(roll, Span { from_cm: start, to_cm: start + length_cm })
+  }
+}
+
+fn is_within_ticket(roll: Roll, length: Span) -> Bool {
+  first = roll.stretches.first_where(it => touches(it.span, length)) else panic("it's inspected")
+  var width_cm = first.width_cm
+  for seen in roll.stretches {
+    if not touches(seen.span, length) { continue }
+    if seen.shade != first.shade { return false }
+    width_cm = min(width_cm, seen.width_cm)
+  }
+
+  points = roll.flaws.sum(flaw => if touches(flaw.span, length) { Int(flaw.points) } else { 0 })
+  area_cm2 = (length.to_cm - length.from_cm) * width_cm
+  points * 1_000_000 <= roll.ticket.max_points_per_100_m2 * area_cm2
+}
+
+fn touches(a: Span, b: Span) -> Bool { max(a.from_cm, b.from_cm) < min(a.to_cm, b.to_cm) }
+
 // `scrapped` has the shade of each centimeter that's sound and is removed, and none for the rest.
 pub data Passed { offcuts: List<Span> = [], removals: Int = 0, scrapped: List<Text?> = [] }
 

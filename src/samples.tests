@@ -174,3 +174,55 @@ pub fn draw_case(edit rng: random.Rng) -> (DrawnRoll, DrawnOrders) {
 
   (DrawnRoll { stretches, flaws }, orders)
 }
+
+fn pick(edit rng: random.Rng, choices: [Int]) -> Int { choices[rng.below(choices.size)] }
+
+// Whole meters, give or take a centimeter, so that lengths often only just fit.
+fn draw_length(edit rng: random.Rng) -> Int {
+  100 * (1 + rng.below(pick(edit rng, [10, 40]))) + pick(edit rng, [-1, 0, 0, 0, 1])
+}
+
+// A roll of real size in these shades, whose end hasn't been reported. Each of its stretches is
+// clean, or has flaws all along it, often about as many as the ticket allows.
+pub fn draw_real_roll(edit rng: random.Rng, shades: [Str] = ["A", "B", "C"]) -> Roll {
+  var roll = Roll(Ticket { ..ticket(), max_points_per_100_m2: pick(edit rng, [0, 20, 20, 20, 35]) })
+  for _ in 0..=rng.below(3 * shades.size) {
+    (from_cm, to_cm) = (roll.measured_cm, roll.measured_cm + draw_length(edit rng))
+    width_cm = pick(edit rng, [99, 100, 100, 100, 150])
+    roll.inspect(stretch(from_cm, to_cm, width_cm, shades[rng.below(shades.size)]))
+
+    most_apart_cm = pick(edit rng, [400, 1_000, 2_000, 100_000])
+    var at_cm = from_cm + rng.below(most_apart_cm)
+    while at_cm < to_cm {
+      points = pick(edit rng, [0, 1, 1, 1, 1, 2, 4])
+      roll.add_flaw(flaw(at_cm, min(at_cm + pick(edit rng, [1, 3, 60]), to_cm), points))
+      at_cm += rng.below(most_apart_cm)
+    }
+  }
+
+  roll
+}
+
+// One to four orders for such a roll.
+pub fn draw_real_orders(edit rng: random.Rng) -> List<Order> {
+  List.filled_by(1 + rng.below(4), _ => {
+    terms = Terms {
+      ..strict(1 + rng.below(8), draw_length(edit rng)),
+      min_width_cm: pick(edit rng, [95, 100]),
+      max_points_per_100_m2: pick(edit rng, [0, 0, 10, 20, 100]),
+    }
+
+    in_shades = match rng.below(4) {
+      0 => terms
+      1 => Terms { ..terms, one_shade: true }
+      else => Terms { ..terms, one_shade: true, shade: ["A", "B"][rng.below(2)] }
+    }
+
+    if rng.below(3) > 0 { return placed(in_shades) }
+    placed(with_shorts(in_shades, 1 + rng.below(3), 1 + rng.below(terms.piece_cm - 1)))
+  })
+}
+
+pub fn draw_real_shortest(edit rng: random.Rng) -> Length? {
+  if rng.below(2) == 0 { none } else { draw_length(edit rng) }
+}
