@@ -20,6 +20,7 @@
 14. A roll's advice never scraps a flawless length in one shade that's as long as the shortest offcut.
 15. A flaw that's accepted is in the claim once, and on the tag of each offcut whose remaining cloth it touches.
 16. Adding a flaw never changes a roll's balance.
+17. No advised removal holds 10 m in one shade that's within its ticket's points. If a longer piece is planned behind it, that piece's length may take the place of the 10 m.
 
 ## Other rules
 Rolls and orders
@@ -55,7 +56,7 @@ Advice
 - Such a plan may pass over cloth that an order could use: to start an order in one shade in any of the roll's eight largest shades, or to keep a length whole that a piece would leave too short to set aside.
 - It may also shelve a length whole to save the scrap at its end, since that cloth is still the merchant's to sell. For two 30 m pieces from 34 m, a hole and 60 m, with a shortest offcut of 5 m, it sets the 34 m aside and doesn't scrap 4.
 - An offcut is planned as an ended roll would be with no shortest offcut.
-- No removal is advised that holds an unbroken sound length in one shade of 10 meters or more that's also as long as the piece that's planned behind it. If that stops an order's first short piece, the plan doesn't go past it to a longer or a full one. The roll is kept for another order, though the inspector may still remove that cloth.
+- Stock is a length of just 10 m, or of the piece that's planned behind it if that's longer, in one shade and within the ticket's points at its narrowest width. No removal is advised that holds any. If that stops an order's first short piece, the plan doesn't go past it to a longer or a full one. The roll is kept for another order, though the inspector may still remove that cloth.
 - A plan on a long roll may stop after 200 pieces, and goes on as they're cut. The cloth that it passes over is searched again for pieces that an order still wants and that add to its worth, unless the roll is running out of cuts.
 - Between equal plans, it prefers fewer short pieces, then less cloth set aside, then cutting before removing, then the older order.
 - Where there's a choice of order or length, the inspector first looks one longest piece past the next cut. A removal is only advised once the piece behind it has been inspected.

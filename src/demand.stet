@@ -3,9 +3,6 @@ import ./order { Order, Terms }
 import ./survey { Survey }
 import ./units { Code, Position, Span }
 
-// This much sound cloth in one shade is stock that another buyer could use, and not a bad stretch.
-const stock_cm = 1_000
-
 // The search for a longer short piece stops once it has passed this many full pieces' length of
 // sound cloth that would be scrapped, which bounds its work. Past the first of those, only later
 // pieces can pay for it.
@@ -33,9 +30,6 @@ pub type Demand {
   openings: List<Span>,     // the longest piece from the start of each section that has one
   next_longer: List<Size>,  // for each opening, the index of the next that's longer
   full_openings: List<Span>,
-  stock_runs: List<Span>,
-  lost_stock_runs: List<Span>,  // those that no plan can set aside
-  full_stock_runs: List<Span>,  // those of the lost ones that are as long as a full piece
 }
 
 // Sliding a piece along the roll only improves it when it leaves a section behind, so after waste
@@ -43,16 +37,11 @@ pub type Demand {
 pub fn Demand.new(terms: Terms, survey: Survey) -> Demand {
   openings =
     survey.sections.filter_map(section => survey.longest_piece(terms, section.span.from_cm))
-  stock_runs = survey.sound_runs().filter(run => run.length() >= stock_cm)
-  lost_stock_runs = stock_runs.filter(run => not survey.is_in_clean_run(run.from_cm))
   Demand {
     terms,
     full_openings: openings.filter(piece => piece.length() == terms.piece_cm),
     next_longer: next_longer(openings),
     openings,
-    full_stock_runs: lost_stock_runs.filter(run => run.length() >= terms.piece_cm),
-    lost_stock_runs,
-    stock_runs,
   }
 }
 
@@ -68,13 +57,17 @@ fn next_longer(pieces: [Span]) -> List<Size> {
   next
 }
 
-// The least sound cloth that isn't removed to reach a piece of this length.
-fn least_stock_cm(piece_cm: Int) -> Int { max(stock_cm, piece_cm) }
-
-// The pieces that are worth trying once the roll has been cut up to `from_cm`.
-pub fn Demand.choices(self, survey: Survey, need: Need, from_cm: Position) -> List<Span> {
-  var choices = @nearest(survey, need, from_cm, from_cm)
-  choices.retain(piece => not @scraps_stock(survey, from_cm, piece))
+// The pieces that are worth trying once the roll has been cut up to `from_cm`. `scraps_stock` says
+// whether that would be done on the way from there to a piece.
+pub fn Demand.choices(
+  self,
+  survey: Survey,
+  need: Need,
+  from_cm: Position,
+  scraps_stock: fn(Span) -> Bool,
+) -> List<Span> {
+  var choices = @nearest(survey, need, from_cm, from_cm, scraps_stock)
+  choices.retain(piece => not scraps_stock(piece))
   choices
 }
 
@@ -86,16 +79,17 @@ pub fn Demand.far_choices(
   need: Need,
   from_cm: Position,
   shades: [Text],
+  scraps_stock: fn(Span) -> Bool,
 ) -> List<Span> {
   var choices = List<Span>()
-  @add_sparing(edit choices, survey, need, from_cm)
+  @add_sparing(edit choices, survey, need, from_cm, scraps_stock)
   if @terms.one_shade and need.shade is none {
     for shade in shades {
-      @add_sparing(edit choices, survey, Need { ..need, shade }, from_cm)
+      @add_sparing(edit choices, survey, Need { ..need, shade }, from_cm, scraps_stock)
     }
   }
 
-  choices.retain(piece => not @scraps_stock(survey, from_cm, piece))
+  choices.retain(piece => not scraps_stock(piece))
   choices
 }
 
@@ -106,10 +100,11 @@ fn Demand.add_sparing(
   survey: Survey,
   need: Need,
   from_cm: Position,
+  scraps_stock: fn(Span) -> Bool,
 ) {
   var start_cm = from_cm
   for _ in 0..=max_later_starts {
-    found = @nearest(survey, need, from_cm, start_cm)
+    found = @nearest(survey, need, from_cm, start_cm, scraps_stock)
     for piece in found { choices.push_unique(piece) }
     later_starts = found.filter_map(piece => {
       survey.start_that_saves_head(from_cm, piece) else survey.start_that_saves_tail(from_cm, piece)
@@ -127,6 +122,7 @@ fn Demand.nearest(
   need: Need,
   from_cm: Position,
   start_cm: Position,
+  scraps_stock: fn(Span) -> Bool,
 ) -> List<Span> {
   var choices = List<Span>()
   if need.pieces == 0 { return choices }
@@ -138,17 +134,16 @@ fn Demand.nearest(
   }
 
   full_here = if here?.length() == @terms.piece_cm { here } else { none }
-  if @first_usable(survey, need, start_cm, full_here, @full_openings) is some(full) {
+  if need.first_usable(survey, start_cm, full_here, @full_openings) is some(full) {
     choices.push(full)
   }
 
   if need.short_pieces > 0
       and @terms.short_pieces is some(short)
-      and @first_usable(survey, need, start_cm, here, @openings) is some(longest) {
+      and need.first_usable(survey, start_cm, here, @openings) is some(longest) {
     // A full piece farther on would scrap the same stock, and this piece too, unless that
     // would make it long enough to set aside.
-    if @scraps_stock(survey, from_cm, longest)
-        and survey.start_that_saves_head(from_cm, longest) is none {
+    if scraps_stock(longest) and survey.start_that_saves_head(from_cm, longest) is none {
       return []
     }
 
@@ -190,48 +185,10 @@ fn Demand.longer_short_pieces(self, survey: Survey, need: Need, first: Span) -> 
   longer
 }
 
-// Whether stock would be removed, and not set aside, on the way from `from_cm` to the piece.
-pub fn Demand.scraps_stock(self, survey: Survey, from_cm: Position, piece: Span) -> Bool {
-  (to_cm, least_cm) = (piece.from_cm, least_stock_cm(piece.length()))
-  offcuts = survey.reach_of_offcuts(from_cm, to_cm)
-    else return has_run(@stock_runs, from_cm, to_cm, least_cm)
-  has_run(@stock_runs, from_cm, offcuts.from_cm, least_cm)
-    or has_run(@lost_stock_runs, offcuts.from_cm, offcuts.to_cm, least_cm)
-    or has_run(@stock_runs, offcuts.to_cm, to_cm, least_cm)
-}
-
-// Whether one of the runs has at least this much between these positions.
-fn has_run(runs: [Span], from_cm: Position, to_cm: Position, least_cm: Int) -> Bool {
-  if to_cm - from_cm < least_cm { return false }
-  for run in runs[runs.partition_point(it => it.to_cm <= from_cm)..] {
-    if run.from_cm >= to_cm { break }
-    if min(run.to_cm, to_cm) - max(run.from_cm, from_cm) >= least_cm { return true }
-  }
-
-  false
-}
-
-// The first piece in the right shade that isn't behind more lost stock than even a full one is
-// worth.
-fn Demand.first_usable(
-  self,
-  survey: Survey,
-  need: Need,
-  from_cm: Position,
-  here: Span?,
-  later: [Span],
-) -> Span? {
+// The piece that's `here`, or else the first of the `later` ones that's in the right shade.
+fn Need.first_usable(self, survey: Survey, from_cm: Position, here: Span?, later: [Span]) -> Span? {
   if here is not none { return here }
-
-  least_cm = least_stock_cm(@terms.piece_cm)
-  runs = @full_stock_runs
-  var usable = later[later.partition_point(opening => opening.from_cm <= from_cm)..]
-  if runs.get(runs.partition_point(run => run.to_cm - least_cm < from_cm)) is some(stock) {
-    end = max(stock.from_cm, from_cm) + least_cm
-    usable = usable[..usable.partition_point(opening => opening.from_cm < end)]
-  }
-
-  usable[try need.first_in_shade(survey, usable, 0)]
+  later[try @first_in_shade(survey, later, later.partition_point(it => it.from_cm <= from_cm))]
 }
 
 fn Need.takes_shade(self, survey: Survey, position: Position) -> Bool {

@@ -3,6 +3,7 @@
 import ./demand { Demand, Need }
 import ./order { Order }
 import ./roll { Balance, Roll, Uncut }
+import ./stock { Stock }
 import ./survey { Subject, Survey }
 import ./units { Position, Span }
 
@@ -59,6 +60,7 @@ type Search {
   uncut: Uncut,
   cuts_left: Int,
   survey: Survey,
+  stock: Stock,
   shades: List<Text>,
   demands: List<Demand>,
   needs: List<Need>,
@@ -80,6 +82,7 @@ pub fn plan(roll: Roll, orders: [Order], subject: Subject = :roll(none)) -> Plan
     demands: orders.map(order => Demand(order.terms, survey)),
     shades: survey.shades().first_items(max_shades),
     survey,
+    stock: Stock(roll.ticket.max_points_per_100_m2),
     needs: orders.map(order => Need(order)),
     rounds: List.filled(round_count, List<Draft>()),
     best: empty,
@@ -130,17 +133,28 @@ fn Search.needs_after(self, draft: Draft) -> List<Need> {
 }
 
 fn Search.choices(
-  self,
+  edit self,
   order: Size,
   need: Need,
   from_cm: Position,
   may_look_far: Bool,
 ) -> List<Span> {
   if may_look_far and @survey.shortest_offcut_cm is not none {
-    return @demands[order].far_choices(@survey, need, from_cm, @shades)
+    return @demands[order].far_choices(
+      @survey,
+      need,
+      from_cm,
+      @shades,
+      piece => @stock.is_scrapped(@survey, from_cm, piece.from_cm, piece.length()),
+    )
   }
 
-  @demands[order].choices(@survey, need, from_cm)
+  @demands[order].choices(
+    @survey,
+    need,
+    from_cm,
+    piece => @stock.is_scrapped(@survey, from_cm, piece.from_cm, piece.length()),
+  )
 }
 
 // Tries each order's choices as the draft's next piece.
@@ -194,16 +208,16 @@ fn Search.score_with(self, draft: Draft, piece: PlannedPiece) -> Score {
 // The draft's sure pieces, and any others that are still wanted and fit in the gaps between them.
 // A draft that's short of rounds skips small pieces to have more large ones, which would scrap
 // them.
-fn Search.with_gaps_filled(self, draft: Draft) -> List<PlannedPiece> {
+fn Search.with_gaps_filled(edit self, draft: Draft) -> List<PlannedPiece> {
   var spare = Spare { needs: @needs_after(draft), cuts: @cuts_left - draft.score.cuts }
-  pieces = @fill(draft.pieces[..draft.score.sure_pieces], edit spare, (from_cm, to_cm) => {
+  pieces = @fill(draft.pieces[..draft.score.sure_pieces], edit spare, (_, from_cm, to_cm) => {
     [Span { from_cm, to_cm }]
   })
 
   if @survey.shortest_offcut_cm is none { return pieces }
 
   // A piece that would have spoiled an offcut may have hidden one in the waste behind it.
-  @fill(pieces, edit spare, (from_cm, to_cm) => @survey.removals_in(from_cm, to_cm))
+  @fill(pieces, edit spare, (survey, from_cm, to_cm) => survey.removals_in(from_cm, to_cm))
 }
 
 // What a plan hasn't used.
@@ -211,15 +225,15 @@ data Spare { needs: List<Need>, cuts: Int }
 
 // `rooms` gives the parts of a gap to look in.
 fn Search.fill(
-  self,
+  edit self,
   planned: [PlannedPiece],
   edit spare: Spare,
-  rooms: fn(Position, Position) -> List<Span>,
+  rooms: fn(Survey, Position, Position) -> List<Span>,
 ) -> List<PlannedPiece> {
   var pieces = List<PlannedPiece>(), at_cm = @uncut.from_cm
   for next in planned {
     if at_cm < next.span.from_cm {
-      for room in rooms(at_cm, next.span.from_cm) {
+      for room in rooms(@survey, at_cm, next.span.from_cm) {
         for extra in @extras_in(room, at_cm, next, spare) {
           spare.needs[extra.order].use_up(@demands[extra.order].terms, @survey, extra.span)
           spare.cuts -= cuts_per_extra
@@ -239,7 +253,7 @@ fn Search.fill(
 // The pieces to add in a part of the gap from `from_cm` to `next`. One can leave too little of an
 // offcut to set aside, so they stop where the plan is worth the most.
 fn Search.extras_in(
-  self,
+  edit self,
   room: Span,
   from_cm: Position,
   next: PlannedPiece,
@@ -265,15 +279,20 @@ fn Search.extras_in(
   extras
 }
 
-fn Search.scraps_stock(self, from_cm: Position, piece: PlannedPiece) -> Bool {
-  @demands[piece.order].scraps_stock(@survey, from_cm, piece.span)
+fn Search.scraps_stock(edit self, from_cm: Position, piece: PlannedPiece) -> Bool {
+  @stock.is_scrapped(@survey, from_cm, piece.span.from_cm, piece.span.length())
 }
 
 // The longest of the pieces that start first.
-fn Search.first_between(self, needs: [Need], from_cm: Position, to_cm: Position) -> PlannedPiece? {
+fn Search.first_between(
+  edit self,
+  needs: [Need],
+  from_cm: Position,
+  to_cm: Position,
+) -> PlannedPiece? {
   var fitting = List<PlannedPiece>()
   for order, need in needs {
-    for span in @demands[order].choices(@survey, need, from_cm) {
+    for span in @choices(order, need, from_cm, may_look_far: false) {
       if span.to_cm <= to_cm { fitting.push(PlannedPiece { order, span }) }
     }
   }

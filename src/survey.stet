@@ -1,6 +1,6 @@
 // The cloth that's still on a roll or in an offcut, arranged so that the planner can quickly ask
 // where a piece fits and what a removal would lose.
-import ./cloth { Grade }
+import ./cloth { Grade, PointsRate }
 import ./order { Terms }
 import ./points { Points }
 import ./roll { Roll, Uncut }
@@ -66,7 +66,7 @@ pub fn Survey.new(roll: Roll, subject: Subject = :roll(none)) -> Survey {
 
 fn Survey.find_clean_runs(edit self, shortest_cm: Length) {
   @shortest_offcut_cm = shortest_cm
-  for span in @sound_runs() {
+  for span in @runs_of(section => section.is_sound()) {
     if span.length() < shortest_cm { continue }
     var before = Gap {}
     if @clean_runs.last() is some(last) {
@@ -158,9 +158,6 @@ pub fn Survey.sound_cm_before(self, position: Position) -> Int {
   section.sound_before_cm + if section.is_sound() { position - section.span.from_cm } else { 0 }
 }
 
-// The unbroken lengths of sound cloth in one shade.
-pub fn Survey.sound_runs(self) -> List<Span> { @runs_of(section => section.is_sound()) }
-
 fn Survey.runs_of(self, belongs: fn(Section) -> Bool) -> List<Span> {
   var runs = List<Span>()
   for at, section in @sections {
@@ -175,14 +172,50 @@ fn Survey.runs_of(self, belongs: fn(Section) -> Bool) -> List<Span> {
   runs
 }
 
+// Where a piece of just this length could lie, for a buyer with this allowance and no least width.
+// It could lie anywhere inside one of these runs. They may overlap, but start and end in order.
+pub fn Survey.runs_within(self, allowance: PointsRate, length_cm: Length) -> List<Span> {
+  // The piece slides along the roll, from the section at `first` to the one at `last`. `widths` has
+  // those of their widths that have no narrower one after them, so its first is the narrowest.
+  var runs = List<Span>(), first = 0, new_points = 0, widths = Deque<Width>()
+  for last, end in @sections {
+    if end.shade != @sections[first].shade {
+      (first, new_points) = (last, 0)
+      widths.clear()
+    }
+
+    new_points += end.new_points
+    while widths.last() is some(width_cm) and width_cm > end.width_cm { widths.pop_back() }
+    widths.push_back(end.width_cm)
+
+    loop {
+      start = @sections[first]
+      from_cm = max(start.span.from_cm, end.span.from_cm + 1 - length_cm)
+      to_cm = min(start.span.to_cm - 1 + length_cm, end.span.to_cm)
+      if to_cm - from_cm >= length_cm
+          and start.points - start.new_points + new_points
+            <= cloth.allowed_points(allowance, length_cm * widths[0]) {
+        if runs.last()?.to_cm == from_cm + length_cm - 1 {
+          runs[runs.size - 1].to_cm = to_cm
+        } else {
+          runs.push(Span { from_cm, to_cm })
+        }
+      }
+
+      if start.span.to_cm + length_cm > end.span.to_cm { break }
+      new_points -= start.new_points
+      if widths[0] == start.width_cm { widths.pop_front() }
+      first += 1
+    }
+  }
+
+  runs
+}
+
 // The clean run that has the centimeter after this position.
 fn Survey.clean_run_at(self, position: Position) -> Span? {
   run = try @clean_runs.get(@clean_runs.partition_point(it => it.span.to_cm <= position))
   if run.span.from_cm <= position { run.span } else { none }
-}
-
-pub fn Survey.is_in_clean_run(self, position: Position) -> Bool {
-  @clean_run_at(position) is not none
 }
 
 // If the cloth from `from_cm` to the piece ends in a clean run, but has too little of it to set

@@ -1,4 +1,5 @@
 import ./model
+import ./roll { Ticket }
 import ./samples {
   DrawnOrder, DrawnRoll, DrawnShortest, ended, flaw, inspected, span, stamp, stretch, strict,
 }
@@ -53,5 +54,23 @@ test "a gap's offcuts and totals are those that going by centimeters finds" (
         cuts: passed.offcuts.size + passed.removals,
       }
     }
+  }
+}
+
+type DrawnAllowance = Int where 0 <= it <= 4
+
+test "a length lies in a run within an allowance just if trying it as a piece says so" (
+  drawn: DrawnRoll,
+  allowance: DrawnAllowance,
+  length_cm: DrawnShortest,
+) {
+  var roll = drawn.build()
+  roll.correct_ticket(Ticket { ..roll.ticket, max_points_per_100_m2: 1_250 * allowance })
+  runs = Survey(roll).runs_within(roll.ticket.max_points_per_100_m2, length_cm)
+  expect runs.map(run => run.from_cm).is_sorted() and runs.map(run => run.to_cm).is_sorted()
+  for from_cm in 0..=roll.measured_cm - length_cm {
+    to_cm = from_cm + length_cm
+    expect runs.any(run => run.from_cm <= from_cm and to_cm <= run.to_cm)
+      == model.holds_stock(roll, from_cm, to_cm, length_cm)
   }
 }
