@@ -919,6 +919,25 @@ test "10 meters are only removed if they have more points than their ticket allo
   })
 }
 
+test "pieces that an order wants are cut on the way to longer ones, and not scrapped" {
+  shortest = each("null", "3000")
+  with_server(() => {
+    reports = [
+      report(0, 1_000, shade: "B"),
+      report(1_000, 3_500, shade: "C"),
+      report(3_500, 12_500),
+    ]
+    clerk = shop_with_roll(reports, 12_500)
+    _ = set_shortest_offcut(clerk, shortest)
+    place(clerk, "O1", in_shade("A", 3, 3_000))
+    place(clerk, "O2", in_shade("C", 5, 500))
+    steps = follow_advice(clerk)
+    expect steps[0] == "remove 0-1000"
+    expect steps[1..6] == List.filled_by(5, at => "cut {1_000 + 500 * at}-{1_500 + 500 * at}")
+    expect steps[6..].join(", ") == "cut 3500-6500, cut 6500-9500, cut 9500-12500"
+  })
+}
+
 fn add_flaw(client: TestClient, kind: Str, from_cm: Int, to_cm: Int) -> Reply {
   client.post("/rolls/R1/flaws", flaw(kind, from_cm, to_cm))
 }
