@@ -284,6 +284,7 @@ fn unwind(edit roll: Roll, real: Roll, to_cm: Int) {
   if to_cm > real.measured_cm { roll.end(stop) }
 }
 
+// Rule 17. A removal is measured against the next piece, or else the longest.
 fn expect_no_stock_removed(roll: Roll, plan: [Step]) {
   for at, step in plan {
     :remove(bad) = step else continue
@@ -292,17 +293,19 @@ fn expect_no_stock_removed(roll: Roll, plan: [Step]) {
     })
 
     next_cm = behind.first() else panic("a piece is planned behind each removal")
-    expect not model.holds_stock(roll, bad.from_cm, bad.to_cm, next_cm)
+    expect [next_cm, behind.max() else next_cm].any(
+      length_cm => not model.holds_stock(roll, bad.from_cm, bad.to_cm, length_cm)
+    )
   }
 }
 
 // Calls `check` with each of many rolls of real size, its orders and a shortest offcut.
 fn for_real_cases(seed: Int, check: fn(Roll, [Order], Length?)) {
   var rng = random.new(seed)
-  for _ in 0..40 {
+  for _ in 0..100 {
     var roll = samples.draw_real_roll(edit rng)
     if rng.below(3) > 0 { roll.end(roll.measured_cm) }
-    orders = samples.draw_real_orders(edit rng)
+    orders = samples.draw_real_orders(edit rng, roll)
     check(roll, orders, samples.draw_real_shortest(edit rng))
   }
 }
@@ -311,6 +314,37 @@ test "no removal holds a length in one shade that's within its ticket's points" 
   for_real_cases(seed, (roll, orders, shortest_cm) => {
     expect_no_stock_removed(roll, advise(roll, numbered(orders), :roll(shortest_cm)).plan)
   })
+}
+
+// Rule 18. The plan is recorded, to see what the orders then want.
+fn expect_no_wanted_piece_removed(take roll: Roll, take orders: List<Order>, plan: [Step]) {
+  for step in plan { record(edit roll, edit orders, step) }
+  for step in plan {
+    :remove(bad) = step else continue
+    expect not orders.any(order => model.holds_full_piece(roll, bad.from_cm, bad.to_cm, order))
+  }
+}
+
+test "no plan for a roll of real size scraps a full piece that's wanted once it's cut" (seed: Int) {
+  for_real_cases(seed, (roll, orders, shortest_cm) => {
+    plan = advise(roll, numbered(orders), :roll(shortest_cm)).plan
+    expect_no_wanted_piece_removed(roll, orders, plan)
+  })
+}
+
+fn record(edit roll: Roll, edit orders: List<Order>, step: Step) {
+  match step {
+    :cut(CutFor { order: id, from_cm, to_cm }) => {
+      at = id.to_int() else panic("ids are indexes")
+      (cut_roll, cut_order) =
+        cutting.cut_for_order("R", roll, id, orders[at], span(from_cm, to_cm), stamp())
+      roll = cut_roll
+      orders[at] = cut_order
+    }
+    :remove(bad) => roll.remove(bad, stamp())
+    :set_aside(good) => roll.set_aside(good, stamp())
+    else => panic("a plan only cuts, removes and sets aside")
+  }
 }
 
 // `scrapped` has the shade of each centimeter that was sound when it was removed, and none for the
@@ -340,13 +374,7 @@ fn follow_advice(
         expect_no_stock_removed(roll, advice.plan)
         roll.remove(bad, stamp())
       }
-      :cut(CutFor { order: id, from_cm, to_cm }) => {
-        at = id.to_int() else panic("ids are indexes")
-        (cut_roll, cut_order) =
-          cutting.cut_for_order("R", roll, id, orders[at], span(from_cm, to_cm), stamp())
-        roll = cut_roll
-        orders[at] = cut_order
-      }
+      :cut(_) => record(edit roll, edit orders, advice.next)
       :set_aside(good) => {
         expect shortest_cm is some(least_cm)
           and model.longest_sound_cm(sound[good.from_cm..good.to_cm]) == good.length() >= least_cm

@@ -59,26 +59,49 @@ pub fn longest_sound_cm(shades: [Text?]) -> Int {
   longest
 }
 
+// Whether this order would take a full piece from somewhere between these positions. It's quicker
+// than trying each with `accepts`, for rolls of real size.
+pub fn holds_full_piece(roll: Roll, from_cm: Int, to_cm: Int, order: Order) -> Bool {
+  terms = order.terms
+  if order.supplied.size == terms.pieces { return false }
+  shade = if terms.one_shade { terms.shade else order.supplied.first()?.shade } else { none }
+  any start in from_cm..=to_cm - terms.piece_cm {
+    judge(roll, Span { from_cm: start, to_cm: start + terms.piece_cm }) is some(found)
+      and (shade is none or shade == found.shade)
+      and found.width_cm >= terms.min_width_cm
+      and found.worst_flaw <= terms.max_flaw_points
+      and found.points * 1_000_000 <= terms.max_points_per_100_m2 * terms.piece_cm * found.width_cm
+  }
+}
+
 // Whether there's a length of just `length_cm` between these positions that's in one shade, and has
 // no more points than the ticket allows at its narrowest width.
 pub fn holds_stock(roll: Roll, from_cm: Int, to_cm: Int, length_cm: Int) -> Bool {
   any start in from_cm..=to_cm - length_cm {
-    is_within_ticket(roll, Span { from_cm: start, to_cm: start + length_cm })
+    judge(roll, Span { from_cm: start, to_cm: start + length_cm }) is some(found)
+      and found.points * 1_000_000 <= roll.ticket.max_points_per_100_m2 * length_cm * found.width_cm
   }
 }
 
-fn is_within_ticket(roll: Roll, length: Span) -> Bool {
+data Judged { shade: Text, width_cm: Int, points: Int = 0, worst_flaw: Int = 0 }
+
+// Returns none if the length isn't in one shade.
+fn judge(roll: Roll, length: Span) -> Judged? {
   first = roll.stretches.first_where(it => touches(it.span, length)) else panic("it's inspected")
-  var width_cm = first.width_cm
+  var found = Judged { shade: first.shade, width_cm: first.width_cm }
   for seen in roll.stretches {
     if not touches(seen.span, length) { continue }
-    if seen.shade != first.shade { return false }
-    width_cm = min(width_cm, seen.width_cm)
+    if seen.shade != first.shade { return none }
+    found.width_cm = min(found.width_cm, seen.width_cm)
   }
 
-  points = roll.flaws.sum(flaw => if touches(flaw.span, length) { Int(flaw.points) } else { 0 })
-  area_cm2 = (length.to_cm - length.from_cm) * width_cm
-  points * 1_000_000 <= roll.ticket.max_points_per_100_m2 * area_cm2
+  for flaw in roll.flaws {
+    if not touches(flaw.span, length) { continue }
+    found.points += flaw.points
+    found.worst_flaw = max(found.worst_flaw, flaw.points)
+  }
+
+  found
 }
 
 fn touches(a: Span, b: Span) -> Bool { max(a.from_cm, b.from_cm) < min(a.to_cm, b.to_cm) }

@@ -203,23 +203,23 @@ pub fn draw_real_roll(edit rng: random.Rng, shades: [Str] = ["A", "B", "C"]) -> 
   roll
 }
 
-// One to four orders for such a roll.
-pub fn draw_real_orders(edit rng: random.Rng) -> List<Order> {
+// One to four orders for such a roll. Each is in any shades, in one, or in that of a stretch, which
+// its pieces often just fill.
+pub fn draw_real_orders(edit rng: random.Rng, roll: Roll) -> List<Order> {
   List.filled_by(1 + rng.below(4), _ => {
+    seen = roll.stretches[rng.below(roll.stretches.size)]
+    piece_cm = pick(edit rng, [draw_length(edit rng), seen.span.length() / (1 + rng.below(4))])
+    is_named = rng.below(2) == 0
     terms = Terms {
-      ..strict(1 + rng.below(8), draw_length(edit rng)),
+      ..strict(1 + rng.below(8), piece_cm),
       min_width_cm: pick(edit rng, [95, 100]),
       max_points_per_100_m2: pick(edit rng, [0, 0, 10, 20, 100]),
+      one_shade: is_named or rng.below(2) == 0,
+      shade: if is_named { seen.shade } else { none },
     }
 
-    in_shades = match rng.below(4) {
-      0 => terms
-      1 => Terms { ..terms, one_shade: true }
-      else => Terms { ..terms, one_shade: true, shade: ["A", "B"][rng.below(2)] }
-    }
-
-    if rng.below(3) > 0 { return placed(in_shades) }
-    placed(with_shorts(in_shades, 1 + rng.below(3), 1 + rng.below(terms.piece_cm - 1)))
+    if rng.below(3) > 0 { return placed(terms) }
+    placed(with_shorts(terms, 1 + rng.below(3), 1 + rng.below(piece_cm - 1)))
   })
 }
 
