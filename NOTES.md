@@ -21,6 +21,7 @@
 15. A flaw that's accepted is in the claim once, and on the tag of each offcut whose remaining cloth it touches.
 16. Adding a flaw never changes a roll's balance.
 17. No advised removal holds 10 m in one shade that's within its ticket's points. If a longer piece is planned behind it, that piece's length may take the place of the 10 m.
+18. On a roll of up to 400 pieces, with cuts to spare, no plan scraps a full piece that an order would still want once that plan is cut.
 
 ## Other rules
 Rolls and orders
@@ -57,6 +58,7 @@ Advice
 - It may also shelve a length whole to save the scrap at its end, since that cloth is still the merchant's to sell. For two 30 m pieces from 34 m, a hole and 60 m, with a shortest offcut of 5 m, it sets the 34 m aside and doesn't scrap 4.
 - An offcut is planned as an ended roll would be with no shortest offcut.
 - Stock is a length of just 10 m, or of the piece that's planned behind it if that's longer, in one shade and within the ticket's points at its narrowest width. No removal is advised that holds any. If that stops an order's first short piece, the plan doesn't go past it to a longer or a full one. The roll is kept for another order, though the inspector may still remove that cloth.
+- Where a plan cuts wanted pieces out of cloth that it would have passed over anyway, the removals in front of them are measured against the next piece, or else the longest inspected one behind. If one holds stock both ways, the plan stops before it.
 - A plan on a long roll may stop after 200 pieces, and goes on as they're cut. The cloth that it passes over is searched again for pieces that an order still wants and that add to its worth, unless the roll is running out of cuts.
 - Between equal plans, it prefers fewer short pieces, then less cloth set aside, then cutting before removing, then the older order.
 - Where there's a choice of order or length, the inspector first looks one longest piece past the next cut. A removal is only advised once the piece behind it has been inspected.

@@ -499,6 +499,26 @@ test "a removal waits only for sound waste that isn't made up for, and not past 
   expect next(roll, terms) == :remove(hole.span)
 }
 
+test "a wanted piece isn't scrapped because another is planned in cloth that nobody has seen" {
+  roll =
+    inspected([stretch(0, 1_000, 99), stretch(1_000, 1_500), stretch(1_500, 4_600, shade: "B")])
+  expect advise(roll, numbered([dark(1, 3_000), strict(1, 500)].map(placed))).plan
+    == [:remove(span(0, 1_000)), cut("1", 1_000, 1_500), cut("0", 1_500, 4_500)]
+}
+
+// With its hole, shade A is within its ticket over 10 meters and over 20, but not over 15.
+test "a removal isn't measured against a piece that's neither the next nor the longest" {
+  roll = ended(
+    [stretch(0, 2_000), stretch(2_000, 2_500, shade: "C"), stretch(2_500, 8_000, shade: "B")],
+    [flaw(1_200, 1_203)],
+  )
+
+  on_the_way = Terms { ..dark(1, 500), shade: "C" }
+  expect next(roll, [dark(3, 1_500), on_the_way]) == :remove(span(0, 2_000))
+  expect next(roll, [dark(1, 1_500), dark(2, 2_000)]) == :remove(span(0, 2_500))
+  expect next(roll, [dark(1, 1_500), dark(2, 2_000), on_the_way]) == :keep(span(0, 8_000))
+}
+
 // The advice with a shortest offcut, which is usually 5 meters.
 fn thrifty(roll: Roll, terms: [Terms], shortest_cm: Length = 500) -> Advice {
   advise(roll, numbered(terms.map(placed)), :roll(shortest_cm))

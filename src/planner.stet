@@ -5,7 +5,7 @@ import ./order { Order }
 import ./roll { Balance, Roll, Uncut }
 import ./stock { Stock }
 import ./survey { Subject, Survey }
-import ./units { Position, Span }
+import ./units { Length, Position, Span }
 
 // The cloth is divided among the rounds, and each round extends the best drafts that end in its
 // part. That bounds the work, however long the roll is. A draft has at most one piece a round.
@@ -58,6 +58,7 @@ fn Score.is_worth_more(self, other: Score) -> Bool {
 
 type Search {
   uncut: Uncut,
+  horizon_cm: Position,
   cuts_left: Int,
   survey: Survey,
   stock: Stock,
@@ -74,10 +75,31 @@ type Search {
 pub fn plan(roll: Roll, orders: [Order], subject: Subject = :roll(none)) -> Plan {
   uncut = subject.uncut(roll)
   if orders.is_empty() or uncut.span() is none { return Plan {} }
+  var horizon_cm = uncut.to_cm
+  loop {
+    var search = search_before(horizon_cm, roll, orders, subject)
+
+    // If any draft makes up for what's owed, wait until the best one does, since another cut could
+    // spoil the pieces that a removal was made for. If none does, only further removals need wait.
+    if not search.has_sure_draft {
+      return Plan { pieces: search.best_from_loose_end.pieces_before_waste(uncut) }
+    }
+
+    // Filling a gap changes the pieces that its removals are measured against. On a rare roll one
+    // then holds stock, since flaws can be too many for one length and not for a longer one.
+    pieces = search.with_gaps_filled(search.best)
+    horizon_cm = search.first_behind_stock(pieces)?.from_cm else return search.with_offcuts(pieces)
+  }
+}
+
+// Drafts plans in which no piece starts at or past `horizon_cm`.
+fn search_before(horizon_cm: Position, roll: Roll, orders: [Order], subject: Subject) -> Search {
+  uncut = subject.uncut(roll)
   survey = Survey(roll, subject)
   empty = Draft { score: Score { end_cm: uncut.from_cm, worth: -owed_cm(roll, subject) } }
   var search = Search {
     uncut,
+    horizon_cm,
     cuts_left: roll.cuts_left(),
     demands: orders.map(order => Demand(order.terms, survey)),
     shades: survey.shades().first_items(max_shades),
@@ -96,16 +118,13 @@ pub fn plan(roll: Roll, orders: [Order], subject: Subject = :roll(none)) -> Plan
     }
   }
 
-  // If any draft makes up for what's owed, wait until the best one does, since another cut could
-  // spoil the pieces that a removal was made for. If none does, only further removals need wait.
-  if not search.has_sure_draft {
-    return Plan { pieces: search.best_from_loose_end.pieces_before_waste(uncut) }
-  }
+  search
+}
 
-  pieces = search.with_gaps_filled(search.best)
-  var set_aside = List<Span>(), at_cm = uncut.from_cm
+fn Search.with_offcuts(self, take pieces: List<PlannedPiece>) -> Plan {
+  var set_aside = List<Span>(), at_cm = @uncut.from_cm
   for piece in pieces {
-    set_aside.append(search.survey.offcuts_in(at_cm, piece.span.from_cm))
+    set_aside.append(@survey.offcuts_in(at_cm, piece.span.from_cm))
     at_cm = piece.span.to_cm
   }
 
@@ -123,9 +142,9 @@ pub fn owed_cm(roll: Roll, subject: Subject) -> Int {
   max(survey.sound_waste_cm(roll) - pieces_cm, 0)
 }
 
-fn Search.needs_after(self, draft: Draft) -> List<Need> {
+fn Search.needs_after(self, pieces: [PlannedPiece]) -> List<Need> {
   var needs = copy @needs
-  for piece in draft.pieces {
+  for piece in pieces {
     needs[piece.order].use_up(@demands[piece.order].terms, @survey, piece.span)
   }
 
@@ -145,7 +164,7 @@ fn Search.choices(
       need,
       from_cm,
       @shades,
-      piece => @stock.is_scrapped(@survey, from_cm, piece.from_cm, piece.length()),
+      piece => @stock.is_scrapped(@survey, from_cm, piece),
     )
   }
 
@@ -153,15 +172,15 @@ fn Search.choices(
     @survey,
     need,
     from_cm,
-    piece => @stock.is_scrapped(@survey, from_cm, piece.from_cm, piece.length()),
+    piece => @stock.is_scrapped(@survey, from_cm, piece),
   )
 }
 
 // Tries each order's choices as the draft's next piece.
 fn Search.extend(edit self, draft: Draft, round: Int, may_look_far: Bool) {
-  for order, need in @needs_after(draft) {
+  for order, need in @needs_after(draft.pieces) {
     for span in @choices(order, need, draft.score.end_cm, may_look_far) {
-      if span.from_cm >= @uncut.to_cm { continue }
+      if span.from_cm >= @horizon_cm { continue }
       piece = PlannedPiece { order, span }
       score = @score_with(draft, piece)
       if score.cuts > @cuts_left { continue }
@@ -209,14 +228,14 @@ fn Search.score_with(self, draft: Draft, piece: PlannedPiece) -> Score {
 // A draft that's short of rounds skips small pieces to have more large ones, which would scrap
 // them.
 fn Search.with_gaps_filled(edit self, draft: Draft) -> List<PlannedPiece> {
-  var spare = Spare { needs: @needs_after(draft), cuts: @cuts_left - draft.score.cuts }
-  pieces = @fill(draft.pieces[..draft.score.sure_pieces], edit spare, (_, from_cm, to_cm) => {
-    [Span { from_cm, to_cm }]
-  })
+  var pieces = copy draft.pieces[..draft.score.sure_pieces]
+  var spare = Spare { needs: @needs_after(draft.pieces), cuts: @cuts_left - draft.score.cuts }
+  if @survey.shortest_offcut_cm is not none {
+    pieces = @fill(pieces, edit spare, (_, from_cm, to_cm) => [Span { from_cm, to_cm }])
+  }
 
-  if @survey.shortest_offcut_cm is none { return pieces }
-
-  // A piece that would have spoiled an offcut may have hidden one in the waste behind it.
+  // Nothing that's wanted is scrapped, even for a piece that the draft has in cloth not yet seen.
+  spare.needs = @needs_after(pieces)
   @fill(pieces, edit spare, (survey, from_cm, to_cm) => survey.removals_in(from_cm, to_cm))
 }
 
@@ -231,10 +250,10 @@ fn Search.fill(
   rooms: fn(Survey, Position, Position) -> List<Span>,
 ) -> List<PlannedPiece> {
   var pieces = List<PlannedPiece>(), at_cm = @uncut.from_cm
-  for next in planned {
+  for at, next in planned {
     if at_cm < next.span.from_cm {
       for room in rooms(@survey, at_cm, next.span.from_cm) {
-        for extra in @extras_in(room, at_cm, next, spare) {
+        for extra in @extras_in(room, at_cm, planned[at..], spare) {
           spare.needs[extra.order].use_up(@demands[extra.order].terms, @survey, extra.span)
           spare.cuts -= cuts_per_extra
           pieces.push(extra)
@@ -250,27 +269,30 @@ fn Search.fill(
   pieces
 }
 
-// The pieces to add in a part of the gap from `from_cm` to `next`. One can leave too little of an
-// offcut to set aside, so they stop where the plan is worth the most.
+// The pieces to add in a part of the gap from `from_cm` to the ones `behind` it. One can leave too
+// little of an offcut to set aside, so they stop where the plan is worth the most.
 fn Search.extras_in(
   edit self,
   room: Span,
   from_cm: Position,
-  next: PlannedPiece,
+  behind: [PlannedPiece],
   spare: Spare,
 ) -> List<PlannedPiece> {
+  // Pieces in a removal only scrap less, so no stock stops them.
+  is_removal = @survey.reach_of_offcuts(room.from_cm, room.to_cm) is none
+  (next, longest_cm) = (behind[0], if is_removal { units.max_cm } else { longest_cm_of(behind) })
+
   var needs = copy spare.needs, extras = List<PlannedPiece>(), at_cm = from_cm, worth = 0
   var best_worth = -@survey.gap(from_cm, next.span.from_cm).scrapped_cm, best_count: Size = 0
   while at_cm < room.to_cm and cuts_per_extra * (extras.size + 1) <= spare.cuts {
-    extra = @first_between(needs, max(at_cm, room.from_cm), room.to_cm) else break
-    if @scraps_stock(at_cm, extra) { break }
+    extra = @first_between(needs, max(at_cm, room.from_cm), room.to_cm, longest_cm) else break
     needs[extra.order].use_up(@demands[extra.order].terms, @survey, extra.span)
     extras.push(extra)
     worth += @sold_cm(extra) - @survey.gap(at_cm, extra.span.from_cm).scrapped_cm
     at_cm = extra.span.to_cm
 
     total = worth - @survey.gap(at_cm, next.span.from_cm).scrapped_cm
-    if total > best_worth and not @scraps_stock(at_cm, next) {
+    if total > best_worth and not @stock.is_scrapped(@survey, at_cm, next.span, longest_cm) {
       (best_worth, best_count) = (total, extras.size)
     }
   }
@@ -279,8 +301,23 @@ fn Search.extras_in(
   extras
 }
 
-fn Search.scraps_stock(edit self, from_cm: Position, piece: PlannedPiece) -> Bool {
-  @stock.is_scrapped(@survey, from_cm, piece.span.from_cm, piece.span.length())
+fn longest_cm_of(pieces: [PlannedPiece]) -> Length {
+  pieces.map(piece => piece.span.length()).max() else panic("there's a piece")
+}
+
+// The first of a plan's pieces that has stock removed in front of it.
+fn Search.first_behind_stock(edit self, pieces: [PlannedPiece]) -> Span? {
+  var at_cm = @uncut.from_cm
+  for at, PlannedPiece { span, .. } in pieces {
+    if at_cm < span.from_cm
+        and @stock.is_scrapped(@survey, at_cm, span, longest_cm_of(pieces[at..])) {
+      return span
+    }
+
+    at_cm = span.to_cm
+  }
+
+  none
 }
 
 // The longest of the pieces that start first.
@@ -289,10 +326,17 @@ fn Search.first_between(
   needs: [Need],
   from_cm: Position,
   to_cm: Position,
+  longest_cm: Length,
 ) -> PlannedPiece? {
   var fitting = List<PlannedPiece>()
   for order, need in needs {
-    for span in @choices(order, need, from_cm, may_look_far: false) {
+    choices = @demands[order].choices(
+      @survey,
+      need,
+      from_cm,
+      piece => @stock.is_scrapped(@survey, from_cm, piece, longest_cm),
+    )
+    for span in choices {
       if span.to_cm <= to_cm { fitting.push(PlannedPiece { order, span }) }
     }
   }

@@ -1,6 +1,5 @@
-// Stock is cloth that another buyer could use, so that it's not a bad stretch to be removed: a
-// length in one shade whose points the ticket allows, of 10 meters or of the piece behind it if
-// that's longer.
+// Stock is cloth that another buyer could use, and not a bad stretch: a length in one shade whose
+// points the ticket allows, of 10 meters or of a piece that's planned behind it if that's longer.
 import ./cloth { PointsRate }
 import ./survey { Survey }
 import ./units { Length, Position, Span }
@@ -17,9 +16,20 @@ data Places {
 
 pub fn Stock.new(allowance: PointsRate) -> Stock { Stock { allowance } }
 
-// Whether stock would be removed, and not set aside, by a plan that passes over the cloth between
-// these positions to reach a piece of this length.
+// Whether stock would be removed, and not set aside, on the way from `from_cm` to the piece. That's
+// measured against the piece, or else against `longest_cm`, if one so long is planned behind it.
 pub fn Stock.is_scrapped(
+  edit self,
+  survey: Survey,
+  from_cm: Position,
+  piece: Span,
+  longest_cm: Length? = none,
+) -> Bool {
+  if not @lies_between(survey, from_cm, piece.from_cm, piece.length()) { return false }
+  @lies_between(survey, from_cm, piece.from_cm, longest_cm else return true)
+}
+
+fn Stock.lies_between(
   edit self,
   survey: Survey,
   from_cm: Position,
