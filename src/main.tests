@@ -938,6 +938,23 @@ test "pieces that an order wants are cut on the way to longer ones, and not scra
   })
 }
 
+test "an order in one shade starts in one that fills it, unless that would scrap stock" {
+  head_cm = each(300, 1_200)
+  with_server(() => {
+    end_cm = head_cm + 3_000
+    clerk = shop_with_roll([report(0, head_cm, shade: "B"), report(head_cm, end_cm)], end_cm)
+    _ = set_shortest_offcut(clerk, "null")
+    place(clerk, "O1", Terms { ..strict(10, 300), one_shade: true })
+    cuts = List.filled_by(11, at => "cut {300 * at}-{300 * (at + 1)}")
+    expect follow_advice(clerk).join(", ")
+      == if head_cm == 300 {
+        "remove 0-300, {cuts[1..].join(", ")}"
+      } else {
+        "{cuts[..4].join(", ")}, keep 1200-4200"
+      }
+  })
+}
+
 fn add_flaw(client: TestClient, kind: Str, from_cm: Int, to_cm: Int) -> Reply {
   client.post("/rolls/R1/flaws", flaw(kind, from_cm, to_cm))
 }
