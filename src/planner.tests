@@ -219,6 +219,10 @@ fn worth_of(pieces: [PlannedPiece], roll: Roll, orders: [Order], shortest_cm: In
   worth
 }
 
+fn worth_of_plan(roll: Roll, orders: [Order], shortest_cm: Length?) -> Int {
+  worth_of(plan(roll, orders, :roll(shortest_cm)).pieces, roll, orders, shortest_cm)
+}
+
 // Four pieces for three orders can be arranged in at most 12 ways, so no round has to drop a draft.
 test "the plan is the best there is, for four full pieces with no flaws and no shade to choose" (
   drawn: DrawnRoll,
@@ -255,6 +259,31 @@ test "the plan is the best there is, for one piece that may be short" (
       ),
     ]
     expect worth_of(plan(roll, orders).pieces, roll, orders) == model.best_worth(roll, orders)
+  }
+}
+
+test "a lone order for full pieces does as well as if it had named any of the eight largest shades" (
+  seed: Int,
+) {
+  var rng = random.new(seed)
+  shades: List<Str> = ["A", "B", "C", "D", "E", "F", "G", "H", "I", "J", "K", "L"]
+  for _ in 0..10 {
+    var roll = samples.draw_real_roll(edit rng, shades[..1 + rng.below(shades.size)])
+    roll.end(roll.measured_cm)
+    drawn = samples.draw_real_orders(edit rng, roll)[0].terms
+    terms = Terms { ..drawn, short_pieces: none, one_shade: true, shade: none }
+    shortest_cm = samples.draw_real_shortest(edit rng)
+
+    free_worth = worth_of_plan(roll, [placed(terms)], shortest_cm)
+    largest = shades.sorted_by(shade => -roll.stretches.sum(seen => if seen.shade == shade {
+      seen.span.length()
+    } else {
+      0
+    }))
+
+    for shade in largest[..8] {
+      expect free_worth >= worth_of_plan(roll, [placed(Terms { ..terms, shade })], shortest_cm)
+    }
   }
 }
 
