@@ -52,9 +52,10 @@ Offcuts
 Advice
 - A plan aims to sell the most cloth, less the sound cloth that it scraps. A short piece counts for its length times its share of a full one.
 - It weighs an order's first short piece, and each later one that's longer than all before it, until it has passed four full pieces' length of sound cloth that it would scrap. With a shortest offcut, it weighs at most 12 of those later ones.
+- It weighs starting an order in one shade in each of the eight shades that have the most inspected, uncut cloth, and may scrap or set aside cloth that the order could use to get there. It doesn't wait to see more shades.
 - Cloth is sound unless it has a flaw that scores, however narrow it is.
 - Once a shortest offcut is set, a roll's plan sets aside each whole unbroken sound length in one shade that it would have removed, if it's at least that long. That cloth is neither sold nor scrapped, so the limits on scrapping ignore it. Setting aside waits as a removal does.
-- Such a plan may pass over cloth that an order could use: to start an order in one shade in any of the roll's eight largest shades, or to keep a length whole that a piece would leave too short to set aside.
+- Such a plan may pass over cloth that an order could use, to keep a length whole that a piece would leave too short to set aside.
 - It may also shelve a length whole to save the scrap at its end, since that cloth is still the merchant's to sell. For two 30 m pieces from 34 m, a hole and 60 m, with a shortest offcut of 5 m, it sets the 34 m aside and doesn't scrap 4.
 - An offcut is planned as an ended roll would be with no shortest offcut.
 - Stock is a length of just 10 m, or of the piece that's planned behind it if that's longer, in one shade and within the ticket's points at its narrowest width. No removal is advised that holds any. If that stops an order's first short piece, the plan doesn't go past it to a longer or a full one. The roll is kept for another order, though the inspector may still remove that cloth.

@@ -71,8 +71,8 @@ pub fn Demand.choices(
   choices
 }
 
-// Those, and some that pass over cloth that the order could use, which may cost nothing if it's set
-// aside. That can save an offcut from being spoiled, or start the order in another of the `shades`.
+// Those, and some that pass over cloth that the order could use. That can save an offcut from being
+// spoiled, or start the order in another of the `shades`.
 pub fn Demand.far_choices(
   self,
   survey: Survey,

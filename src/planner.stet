@@ -12,8 +12,8 @@ import ./units { Length, Position, Span }
 const round_count = 200
 const drafts_per_round = 16
 
-// Where cloth can be set aside, each round's best drafts look farther along the roll, until that
-// has been done for this many orders. They look at the shades that have the most cloth.
+// Each round's best drafts look farther along the roll, until that has been done for this many
+// orders. They look at the shades that have the most inspected cloth.
 const far_looks_per_round = 32
 const max_shades = 8
 
@@ -102,7 +102,7 @@ fn search_before(horizon_cm: Position, roll: Roll, orders: [Order], subject: Sub
     horizon_cm,
     cuts_left: roll.cuts_left(),
     demands: orders.map(order => Demand(order.terms, survey)),
-    shades: survey.shades().first_items(max_shades),
+    shades: survey.shades_before(uncut.to_cm).first_items(max_shades),
     survey,
     stock: Stock(roll.ticket.max_points_per_100_m2),
     needs: orders.map(order => Need(order)),
@@ -158,7 +158,7 @@ fn Search.choices(
   from_cm: Position,
   may_look_far: Bool,
 ) -> List<Span> {
-  if may_look_far and @survey.shortest_offcut_cm is not none {
+  if may_look_far {
     return @demands[order].far_choices(
       @survey,
       need,

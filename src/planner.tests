@@ -262,6 +262,14 @@ test "the plan is the best there is, for one piece that may be short" (
   }
 }
 
+test "a shade isn't among the eight largest for cloth that's only guessed at" {
+  // Seven shades have 9 meters each, nearly all of it flawed, and shade A has 8.
+  var stretches = List.filled_by(7, at => stretch(900 * at, 900 * (at + 1), shade: "S{at}"))
+  stretches.append([stretch(6_300, 7_100), stretch(7_100, 7_101, shade: "B")])
+  roll = inspected(stretches, List.filled_by(7, at => flaw(max(900 * at, 100), 900 * (at + 1))))
+  expect planned(roll, [Terms { ..strict(9, 100), one_shade: true }]).size == 8
+}
+
 test "a lone order for full pieces does as well as if it had named any of the eight largest shades" (
   seed: Int,
 ) {

@@ -146,9 +146,9 @@ pub fn Survey.next_in_shade(self, shade: Str, position: Position) -> Position? {
   max(run.from_cm, position)
 }
 
-// The shades, from the one with the most cloth to the one with the least.
-pub fn Survey.shades(self) -> List<Text> {
-  totals = @shade_runs.map((shade, runs) => (-runs.sum(run => run.length()), shade))
+// The shades, from the one with the most cloth before this position to the one with the least.
+pub fn Survey.shades_before(self, end: Position) -> List<Text> {
+  totals = @shade_runs.map((shade, runs) => (-runs.sum(run => run.before(end).length()), shade))
   totals.sorted().map(((_, shade)) => shade)
 }
 
