@@ -506,6 +506,29 @@ test "a wanted piece isn't scrapped because another is planned in cloth that nob
     == [:remove(span(0, 1_000)), cut("1", 1_000, 1_500), cut("0", 1_500, 4_500)]
 }
 
+test "an order starts in a shade behind stock, if a longer piece is then planned behind both" {
+  roll = ended([
+    stretch(0, 1_000),
+    stretch(1_000, 3_500, shade: "C"),
+    stretch(3_500, 12_500, shade: "B"),
+  ])
+
+  in_one_shade = Terms { ..strict(5, 500), one_shade: true }
+  expect advise(roll, numbered([dark(3, 3_000), in_one_shade].map(placed))).plan[..2]
+    == [:remove(span(0, 1_000)), cut("1", 1_000, 1_500)]
+
+  // It's not enough that one is on order.
+  too_wide = Terms { ..dark(3, 3_000), min_width_cm: 101 }
+  expect next(roll, [too_wide, in_one_shade]) == cut("1", 0, 500)
+}
+
+test "an order isn't tied to a poor shade because other orders can be cut in many ways" {
+  roll = ended([stretch(0, 300), stretch(300, 6_300, shade: "B")])
+  terms = [Terms { ..strict(10, 300), one_shade: true }, dark(4, 100), dark(4, 200), dark(4, 400)]
+  plan = advise(roll, numbered(terms.map(placed))).plan
+  expect plan[0] == :remove(span(0, 300)) and plan.size == 23
+}
+
 // With its hole, shade A is within its ticket over 10 meters and over 20, but not over 15.
 test "a removal isn't measured against a piece that's neither the next nor the longest" {
   roll = ended(
