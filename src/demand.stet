@@ -57,6 +57,8 @@ fn next_longer(pieces: [Span]) -> List<Size> {
   next
 }
 
+pub fn Demand.has_shade_to_choose(self, need: Need) -> Bool { @terms.one_shade and need.shade is none }
+
 // The pieces that are worth trying once the roll has been cut up to `from_cm`. `scraps_stock` says
 // whether that would be done on the way from there to a piece.
 pub fn Demand.choices(
@@ -83,7 +85,7 @@ pub fn Demand.far_choices(
 ) -> List<Span> {
   var choices = List<Span>()
   @add_sparing(edit choices, survey, need, from_cm, scraps_stock)
-  if @terms.one_shade and need.shade is none {
+  if @has_shade_to_choose(need) {
     for shade in shades {
       @add_sparing(edit choices, survey, Need { ..need, shade }, from_cm, scraps_stock)
     }

@@ -1,5 +1,6 @@
 // Chooses the pieces to cut from the cloth that has been seen, by a beam search along the roll. It
 // only proposes them: a cut has to pass the roll's and the order's own rules to be recorded.
+import fnv
 import ./demand { Demand, Need }
 import ./order { Order }
 import ./roll { Balance, Roll, Uncut }
@@ -11,6 +12,10 @@ import ./units { Length, Position, Span }
 // part. That bounds the work, however long the roll is. A draft has at most one piece a round.
 const round_count = 200
 const drafts_per_round = 16
+
+// A poor shade may lose nothing until it runs out. So past this many places, a round prefers the
+// best draft for each choice of shades.
+const places_by_loss_alone = 8
 
 // Each round's best drafts look farther along the roll, until that has been done for this many
 // orders. They look at the shades that have the most inspected cloth.
@@ -36,6 +41,7 @@ data Score {
   short_pieces: Int = 0,
   set_aside_cm: Int = 0,
   first: PlannedPiece? = none,
+  chosen_shades: u64 = 0,  // a hash of the orders that it has tied to a shade, and those shades
   // how many of the first pieces are inspected, and worth more than their waste
   sure_pieces: Size = 0,
 }
@@ -182,7 +188,7 @@ fn Search.extend(edit self, draft: Draft, round: Int, may_look_far: Bool) {
     for span in @choices(order, need, draft.score.end_cm, may_look_far) {
       if span.from_cm >= @horizon_cm { continue }
       piece = PlannedPiece { order, span }
-      score = @score_with(draft, piece)
+      score = @score_with(draft, piece, need)
       if score.cuts > @cuts_left { continue }
       if score.is_worth_more(@best.score) { @best = draft.followed_by(piece, score) }
       if score.sure_pieces > 0 { @has_sure_draft = true }
@@ -207,7 +213,7 @@ fn Search.sold_cm(self, piece: PlannedPiece) -> Int {
   (seen_cm * piece.span.length()).ceil_div(@demands[piece.order].terms.piece_cm)
 }
 
-fn Search.score_with(self, draft: Draft, piece: PlannedPiece) -> Score {
+fn Search.score_with(self, draft: Draft, piece: PlannedPiece, need: Need) -> Score {
   (span, before) = (piece.span, draft.score)
   full_cm = @demands[piece.order].terms.piece_cm
   gap = @survey.gap(before.end_cm, span.from_cm)
@@ -220,8 +226,14 @@ fn Search.score_with(self, draft: Draft, piece: PlannedPiece) -> Score {
     short_pieces: before.short_pieces + if span.length() < full_cm { 1 } else { 0 },
     set_aside_cm: before.set_aside_cm + gap.set_aside_cm,
     first: before.first else piece,
+    chosen_shades: before.chosen_shades ^ @shade_chosen_by(piece, need),
     sure_pieces: if is_sure { draft.pieces.size + 1 } else { before.sure_pieces },
   }
+}
+
+fn Search.shade_chosen_by(self, piece: PlannedPiece, need: Need) -> u64 {
+  if not @demands[piece.order].has_shade_to_choose(need) { return 0 }
+  fnv.hash_64("{piece.order} {@survey.shade_at(piece.span.from_cm)}")
 }
 
 // The draft's sure pieces, and any others that are still wanted and fit in the gaps between them.
@@ -363,7 +375,24 @@ fn Draft.followed_by(self, piece: PlannedPiece, score: Score) -> Draft {
 // Adds the extended draft to a round if it's among that round's best, which are kept in order.
 fn offer(edit rivals: List<Draft>, draft: Draft, piece: PlannedPiece, score: Score) {
   place = rivals.partition_point(rival => not score.loses_less(rival.score))
-  if place >= drafts_per_round { return }
+  if place >= drafts_per_round
+      and (has_chosen_alike(rivals, score) or last_repeat(rivals) is none) {
+    return
+  }
+
   rivals.insert(place, draft.followed_by(piece, score))
-  rivals.truncate(drafts_per_round)
+  if rivals.size > drafts_per_round { rivals.remove(last_repeat(rivals) else drafts_per_round) }
+}
+
+fn has_chosen_alike(drafts: [Draft], score: Score) -> Bool {
+  drafts.any(draft => draft.score.chosen_shades == score.chosen_shades)
+}
+
+// The place of the worst draft that may give way to one with other shades.
+fn last_repeat(drafts: [Draft]) -> Int? {
+  for place in reverse places_by_loss_alone..drafts.size {
+    if has_chosen_alike(drafts[..place], drafts[place].score) { return place }
+  }
+
+  none
 }
