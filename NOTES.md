@@ -59,7 +59,7 @@ Advice
 - It may also shelve a length whole to save the scrap at its end, since that cloth is still the merchant's to sell. For two 30 m pieces from 34 m, a hole and 60 m, with a shortest offcut of 5 m, it sets the 34 m aside and doesn't scrap 4.
 - An offcut is planned as an ended roll would be with no shortest offcut.
 - Stock is a length of just 10 m, or of the piece that's planned behind it if that's longer, in one shade and within the ticket's points at its narrowest width. No removal is advised that holds any. If that stops an order's first short piece, the plan doesn't go past it to a longer or a full one. The roll is kept for another order, though the inspector may still remove that cloth.
-- Where a plan cuts wanted pieces out of cloth that it would have passed over anyway, the removals in front of them are measured against the next piece, or else the longest inspected one behind. If one holds stock both ways, the plan stops before it.
+- A removal is measured against the next piece. It may be measured against the longest inspected one behind it instead, for two ends: to cut wanted pieces out of cloth that the plan would have passed over anyway, or to start an order in one shade. If that leaves a removal that holds stock both ways, the plan stops before it.
 - A plan on a long roll may stop after 200 pieces, and goes on as they're cut. The cloth that it passes over is searched again for pieces that an order still wants and that add to its worth, unless the roll is running out of cuts.
 - Between equal plans, it prefers fewer short pieces, then less cloth set aside, then cutting before removing, then the older order.
 - Where there's a choice of order or length, the inspector first looks one longest piece past the next cut. A removal is only advised once the piece behind it has been inspected.

@@ -57,7 +57,9 @@ fn next_longer(pieces: [Span]) -> List<Size> {
   next
 }
 
-pub fn Demand.has_shade_to_choose(self, need: Need) -> Bool { @terms.one_shade and need.shade is none }
+pub fn Demand.has_shade_to_choose(self, need: Need) -> Bool {
+  @terms.one_shade and need.shade is none
+}
 
 // The pieces that are worth trying once the roll has been cut up to `from_cm`. `scraps_stock` says
 // whether that would be done on the way from there to a piece.

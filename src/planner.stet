@@ -42,6 +42,8 @@ data Score {
   set_aside_cm: Int = 0,
   first: PlannedPiece? = none,
   chosen_shades: u64 = 0,  // a hash of the orders that it has tied to a shade, and those shades
+  // If a removal holds stock by its next piece, one this long has to follow for the draft to stand.
+  awaited_cm: Int = 0,
   // how many of the first pieces are inspected, and worth more than their waste
   sure_pieces: Size = 0,
 }
@@ -70,6 +72,7 @@ type Search {
   stock: Stock,
   shades: List<Text>,
   demands: List<Demand>,
+  piece_lengths: List<Length>,  // of the orders, from the shortest
   needs: List<Need>,
   rounds: List<List<Draft>>,
   best: Draft,
@@ -108,6 +111,7 @@ fn search_before(horizon_cm: Position, roll: Roll, orders: [Order], subject: Sub
     horizon_cm,
     cuts_left: roll.cuts_left(),
     demands: orders.map(order => Demand(order.terms, survey)),
+    piece_lengths: orders.map(order => order.terms.piece_cm).sorted(),
     shades: survey.shades_before(uncut.to_cm).first_items(max_shades),
     survey,
     stock: Stock(roll.ticket.max_points_per_100_m2),
@@ -164,22 +168,22 @@ fn Search.choices(
   from_cm: Position,
   may_look_far: Bool,
 ) -> List<Span> {
-  if may_look_far {
-    return @demands[order].far_choices(
+  demand = @demands[order]
+  if not may_look_far {
+    return demand.choices(
       @survey,
       need,
       from_cm,
-      @shades,
       piece => @stock.is_scrapped(@survey, from_cm, piece),
     )
   }
 
-  @demands[order].choices(
-    @survey,
-    need,
-    from_cm,
-    piece => @stock.is_scrapped(@survey, from_cm, piece),
-  )
+  // To reach a better shade, a removal may count on another order's longer piece behind it.
+  longest_cm = @piece_lengths[@piece_lengths.size - 1]
+  may_count_on = demand.has_shade_to_choose(need) and longest_cm > demand.terms.piece_cm
+  demand.far_choices(@survey, need, from_cm, @shades, piece => {
+    @stock.is_scrapped(@survey, from_cm, piece, if may_count_on { longest_cm } else { none })
+  })
 }
 
 // Tries each order's choices as the draft's next piece.
@@ -190,7 +194,10 @@ fn Search.extend(edit self, draft: Draft, round: Int, may_look_far: Bool) {
       piece = PlannedPiece { order, span }
       score = @score_with(draft, piece, need)
       if score.cuts > @cuts_left { continue }
-      if score.is_worth_more(@best.score) { @best = draft.followed_by(piece, score) }
+      if score.awaited_cm == 0 and score.is_worth_more(@best.score) {
+        @best = draft.followed_by(piece, score)
+      }
+
       if score.sure_pieces > 0 { @has_sure_draft = true }
       if not @has_sure_draft
           and score.first?.span.from_cm == @uncut.from_cm
@@ -213,12 +220,18 @@ fn Search.sold_cm(self, piece: PlannedPiece) -> Int {
   (seen_cm * piece.span.length()).ceil_div(@demands[piece.order].terms.piece_cm)
 }
 
-fn Search.score_with(self, draft: Draft, piece: PlannedPiece, need: Need) -> Score {
+fn Search.score_with(edit self, draft: Draft, piece: PlannedPiece, need: Need) -> Score {
   (span, before) = (piece.span, draft.score)
   full_cm = @demands[piece.order].terms.piece_cm
   gap = @survey.gap(before.end_cm, span.from_cm)
   worth = before.worth + @sold_cm(piece) - gap.scrapped_cm
-  is_sure = span.to_cm <= @uncut.to_cm and worth > 0
+  is_seen = span.to_cm <= @uncut.to_cm
+  awaited_cm = max(
+    if is_seen and span.length() >= before.awaited_cm { 0 } else { before.awaited_cm },
+    @longer_piece_needed(before.end_cm, span) else 0,
+  )
+
+  is_sure = is_seen and worth > 0 and awaited_cm == 0
   Score {
     end_cm: span.to_cm,
     worth,
@@ -227,8 +240,20 @@ fn Search.score_with(self, draft: Draft, piece: PlannedPiece, need: Need) -> Sco
     set_aside_cm: before.set_aside_cm + gap.set_aside_cm,
     first: before.first else piece,
     chosen_shades: before.chosen_shades ^ @shade_chosen_by(piece, need),
+    awaited_cm,
     sure_pieces: if is_sure { draft.pieces.size + 1 } else { before.sure_pieces },
   }
+}
+
+// If the way to one of the choices holds stock by that piece, a length on order by which it
+// doesn't.
+fn Search.longer_piece_needed(edit self, from_cm: Position, piece: Span) -> Length? {
+  if not @stock.is_scrapped(@survey, from_cm, piece) { return none }
+  too_short = @piece_lengths.partition_point(length_cm => {
+    length_cm <= piece.length() or @stock.is_scrapped(@survey, from_cm, piece, length_cm)
+  })
+
+  @piece_lengths[too_short]
 }
 
 fn Search.shade_chosen_by(self, piece: PlannedPiece, need: Need) -> u64 {
