@@ -978,6 +978,39 @@ fn shop_with_report(length_cm: Int, flaws: Str = "") -> TestClient {
   clerk
 }
 
+// A shop whose shortest offcut is 5 meters, with an order for 30. A hole has turned up in its
+// offcut of 50.
+fn shop_with_holed_offcut(hole_cm: Int) -> TestClient {
+  clerk = shop_with_roll([report(0, 5_000)], 5_000)
+  expect set_aside(clerk, 0, 5_000).status() == 201
+  expect add_flaw(clerk, "HOLE", hole_cm, hole_cm + 3).status() == 200
+  place(clerk, "O1", strict(1, 3_000))
+  clerk
+}
+
+test "an offcut's flawless 19 meters aren't scrapped, but kept until an order wants them" {
+  with_server(() => {
+    clerk = shop_with_holed_offcut(1_900)
+    expect follow_advice(clerk, offcut: 1) == ["keep 0-5000"]
+    place(clerk, "O2", strict(1, 1_900))
+    expect follow_advice(clerk, offcut: 1)
+      == ["cut 0-1900", "remove 1900-1903", "cut 1903-4903", "keep 4903-5000"]
+  })
+}
+
+test "a flawless length is only removed from an offcut if it's under the shortest offcut" {
+  (hole_cm, shortest, expected) = each(
+    (500, "500", "keep 0-5000"),
+    (500, "null", "remove 0-503, cut 503-3503, keep 3503-5000"),
+    (499, "500", "remove 0-502, cut 502-3502, keep 3502-5000"),
+  )
+  with_server(() => {
+    clerk = shop_with_holed_offcut(hole_cm)
+    _ = set_shortest_offcut(clerk, shortest)
+    expect follow_advice(clerk, offcut: 1).join(", ") == expected
+  })
+}
+
 // The points on the first tag in the list, and the places of its flaws.
 fn first_tag(client: TestClient) -> (Int, List<(Int, Int)>) {
   page = client.get("/offcuts")
