@@ -49,7 +49,7 @@ pub fn longest_from_offcut(roll: Roll, cut_number: Int, order: Order) -> Span? {
   if order.status() is not :open or order.terms.fabric != roll.ticket.fabric { return none }
   if roll.cuts_left() == 0 { return none }
 
-  survey = Survey(roll, :offcut(cut_number))
+  survey = Survey(roll, :offcut(cut_number, none))
   piece = try survey.longest_piece(order.terms, roll.uncut(cut_number).from_cm)
   if piece.length() < order.shortest_cm() { return none }
   if order.required_shade() is some(shade) and shade != survey.shade_at(piece.from_cm) {
@@ -61,7 +61,7 @@ pub fn longest_from_offcut(roll: Roll, cut_number: Int, order: Order) -> Span? {
 
 fn without_plan(roll: Roll, orders: [Order], subject: Subject) -> Advice {
   rest = subject.uncut(roll).span()
-  reason = if subject is :offcut(_) and rest is none {
+  reason = if subject is :offcut(_, _) and rest is none {
     "Nothing is left of the offcut."
   } else if subject is :roll(_) and not roll.has_ended and not roll.can_grow() {
     "The roll has no room for another report. If it ends here, report its end."

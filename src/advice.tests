@@ -145,7 +145,7 @@ test "an offcut is planned as an ended roll of just that cloth, whatever the rol
   }
 
   open = numbered(wanted.map(order => order.build()))
-  expect advise(shelved, open, :offcut(1)) == advise(alone, open)
+  expect advise(shelved, open, :offcut(1, none)) == advise(alone, open)
 }
 
 test "the longest piece from an offcut is the one that trying every cut finds" (
@@ -332,16 +332,16 @@ test "no plan for a roll of real size scraps a full piece that's wanted once it'
   })
 }
 
-fn record(edit roll: Roll, edit orders: List<Order>, step: Step) {
+fn record(edit roll: Roll, edit orders: List<Order>, step: Step, offcut: Int? = none) {
   match step {
     :cut(CutFor { order: id, from_cm, to_cm }) => {
       at = id.to_int() else panic("ids are indexes")
       (cut_roll, cut_order) =
-        cutting.cut_for_order("R", roll, id, orders[at], span(from_cm, to_cm), stamp())
+        cutting.cut_for_order("R", roll, id, orders[at], span(from_cm, to_cm), stamp(), offcut)
       roll = cut_roll
       orders[at] = cut_order
     }
-    :remove(bad) => roll.remove(bad, stamp())
+    :remove(bad) => roll.remove(bad, stamp(), offcut)
     :set_aside(good) => roll.set_aside(good, stamp())
     else => panic("a plan only cuts, removes and sets aside")
   }
@@ -423,14 +423,19 @@ fn expect_advice_pays(
   // Nothing is removed or set aside unless a piece is cut behind it.
   if roll.cuts.last() is some(last) { expect last.piece is not none }
 
-  // Rule 14, even across removals that follow one another.
-  least_cm = shortest_cm else return
-  var wasted = model.sound_shades(real)
-  for kept in roll.cuts.filter(made => not made.is_waste()) {
-    for cm in kept.span.from_cm..kept.span.to_cm { wasted[cm] = none }
+  if shortest_cm is some(least_cm) { expect longest_flawless_waste_cm(roll) < least_cm }
+}
+
+// For rule 14, which holds even across removals that follow one another.
+fn longest_flawless_waste_cm(roll: Roll) -> Int {
+  sound = model.sound_shades(roll)
+  var wasted = List<Text?>()
+  wasted.grow_to(sound.size, none)
+  for waste in roll.cuts.filter(made => made.is_waste()) {
+    for cm in waste.span.from_cm..waste.span.to_cm { wasted[cm] = sound[cm] }
   }
 
-  expect model.longest_sound_cm(wasted[..roll.cut_cm]) < least_cm
+  model.longest_sound_cm(wasted)
 }
 
 test "following the advice scraps no more sound cloth than it sells" (
@@ -451,6 +456,28 @@ test "with a shortest offcut it does so too, and scraps no flawless length that'
   scale = each(1, 200)
   orders = wanted.map(order => order.build(scale))
   expect_advice_pays(drawn.build(scale), orders, extra_cm, shortest * scale)
+}
+
+test "following an offcut's advice scraps no flawless length as long as the shortest offcut" (
+  seed: Int,
+) {
+  var rng = random.new(seed)
+  for _ in 0..50 {
+    var roll = samples.draw_real_roll(edit rng, ["A"])
+    var orders = samples.draw_real_orders(edit rng, roll)
+    shortest_cm: Length = 1 + rng.below(1_500)
+    roll.set_aside(span(0, roll.measured_cm), stamp())
+    loop {
+      open = numbered(orders).filter(((_, order)) => order.status() is :open)
+      advice = advise(roll, open, :offcut(1, shortest_cm))
+      if advice.next is :keep(_) | :done { break }
+      expect advice.next is :cut(_) | :remove(_)
+      expect_no_stock_removed(roll, advice.plan)
+      record(edit roll, edit orders, advice.next, offcut: 1)
+    }
+
+    expect longest_flawless_waste_cm(roll) < shortest_cm
+  }
 }
 
 fn dark(pieces: Int, piece_cm: Length) -> Terms {

@@ -8,10 +8,11 @@ import ./units { Code, Length, Position, Span, Width }
 
 // Which of a roll's cloth is being planned: what's still on it, or what's left of one offcut.
 // Cloth is only set aside from a roll, and only if there's a shortest offcut.
-pub type Subject = roll(shortest_offcut_cm: Length?) | offcut(cut_number: Int)
+pub type Subject =
+  roll(shortest_offcut_cm: Length?) | offcut(cut_number: Int, shortest_offcut_cm: Length?)
 
 pub fn Subject.uncut(self, roll: Roll) -> Uncut {
-  roll.uncut(if self is :offcut(number) { number } else { none })
+  roll.uncut(if self is :offcut(number, _) { number } else { none })
 }
 
 pub fn Subject.can_grow(self, roll: Roll) -> Bool { self is :roll(_) and roll.can_grow() }

@@ -26,7 +26,7 @@ fn advise(_: SignedIn<Text>, request: Request, id: Str, wanted: Wanted) -> Advic
     roll = error.found(state.rolls.get(id))
     roll.check_offcut(wanted.offcut) catch refused { fail refused.to_error() }
     subject: Subject = if wanted.offcut is some(number) {
-      :offcut(number)
+      :offcut(number, state.shortest_offcut_cm)
     } else {
       :roll(state.shortest_offcut_cm)
     }
