@@ -17,7 +17,7 @@
 11. A refused request changes nothing.
 12. Each centimeter of an offcut is in exactly one place: a piece, waste, or what's left of that offcut.
 13. A piece from an offcut meets every term of its order, including its one shade, and its label never changes.
-14. A roll's advice never scraps a flawless length in one shade that's as long as the shortest offcut.
+14. No advice, for a roll or an offcut, scraps a flawless length in one shade that's as long as the shortest offcut.
 15. A flaw that's accepted is in the claim once, and on the tag of each offcut whose remaining cloth it touches.
 16. Adding a flaw never changes a roll's balance.
 17. No advised removal holds 10 m in one shade that's within its ticket's points. If a longer piece is planned behind it, that piece's length may take the place of the 10 m.
@@ -57,7 +57,7 @@ Advice
 - Once a shortest offcut is set, a roll's plan sets aside each whole unbroken sound length in one shade that it would have removed, if it's at least that long. That cloth is neither sold nor scrapped, so the limits on scrapping ignore it. Setting aside waits as a removal does.
 - Such a plan may pass over cloth that an order could use, to keep a length whole that a piece would leave too short to set aside.
 - It may also shelve a length whole to save the scrap at its end, since that cloth is still the merchant's to sell. For two 30 m pieces from 34 m, a hole and 60 m, with a shortest offcut of 5 m, it sets the 34 m aside and doesn't scrap 4.
-- An offcut is planned as an ended roll would be with no shortest offcut.
+- An offcut is planned as an ended roll would be, except that nothing is set aside. So a flawless length that's as long as the shortest offcut stops a removal, as stock does.
 - Stock is a length of just 10 m, or of the piece that's planned behind it if that's longer, in one shade and within the ticket's points at its narrowest width. No removal is advised that holds any. If that stops an order's first short piece, the plan doesn't go past it to a longer or a full one. The roll is kept for another order, though the inspector may still remove that cloth.
 - A removal is measured against the next piece. It may be measured against the longest inspected one behind it instead, for two ends: to cut wanted pieces out of cloth that the plan would have passed over anyway, or to start an order in one shade. If that leaves a removal that holds stock both ways, the plan stops before it.
 - A plan on a long roll may stop after 200 pieces, and goes on as they're cut. The cloth that it passes over is searched again for pieces that an order still wants and that add to its worth, unless the roll is running out of cuts.

@@ -113,8 +113,8 @@ fn search_before(horizon_cm: Position, roll: Roll, orders: [Order], subject: Sub
     demands: orders.map(order => Demand(order.terms, survey)),
     piece_lengths: orders.map(order => order.terms.piece_cm).sorted(),
     shades: survey.shades_before(uncut.to_cm).first_items(max_shades),
+    stock: Stock(roll.ticket.max_points_per_100_m2, survey, subject),
     survey,
-    stock: Stock(roll.ticket.max_points_per_100_m2),
     needs: orders.map(order => Need(order)),
     rounds: List.filled(round_count, List<Draft>()),
     best: empty,

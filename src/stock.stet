@@ -1,20 +1,32 @@
 // Stock is cloth that another buyer could use, and not a bad stretch: a length in one shade whose
 // points the ticket allows, of 10 meters or of a piece that's planned behind it if that's longer.
+// So is a flawless length that's as long as the shortest offcut, where it can't be set aside.
 import ./cloth { PointsRate }
-import ./survey { Survey }
+import ./survey { Subject, Survey }
 import ./units { Length, Position, Span }
 
 const least_stock_cm = 1_000
 
 // Where a survey has stock. Each length is looked for once, when it's first asked about.
-pub type Stock { allowance: PointsRate, by_length: Map<Length, Places> = Map() }
+pub type Stock {
+  allowance: PointsRate,
+  by_length: Map<Length, Places> = Map(),
+  flawless: Flawless? = none,
+}
+
+// An offcut's flawless runs that are as long as the shortest offcut.
+data Flawless { runs: List<Span>, shortest_cm: Length }
 
 data Places {
   runs: List<Span>,
   removals: List<Span>,  // those between the roll's offcuts that hold stock
 }
 
-pub fn Stock.new(allowance: PointsRate) -> Stock { Stock { allowance } }
+pub fn Stock.new(allowance: PointsRate, survey: Survey, subject: Subject) -> Stock {
+  :offcut(_, some(shortest_cm)) = subject else return Stock { allowance }
+  runs = survey.sound_runs().filter(run => run.length() >= shortest_cm)
+  Stock { allowance, flawless: Flawless { runs, shortest_cm } }
+}
 
 // Whether stock would be removed, and not set aside, on the way from `from_cm` to the piece. That's
 // measured against the piece, or else against `longest_cm`, if one so long is planned behind it.
@@ -25,6 +37,10 @@ pub fn Stock.is_scrapped(
   piece: Span,
   longest_cm: Length? = none,
 ) -> Bool {
+  if @flawless is some(kept) and has_run(kept.runs, from_cm, piece.from_cm, kept.shortest_cm) {
+    return true
+  }
+
   if not @lies_between(survey, from_cm, piece.from_cm, piece.length()) { return false }
   @lies_between(survey, from_cm, piece.from_cm, longest_cm else return true)
 }

@@ -7,9 +7,11 @@ import ./roll { Roll, Uncut }
 import ./units { Code, Length, Position, Span, Width }
 
 // Which of a roll's cloth is being planned: what's still on it, or what's left of one offcut.
-// Cloth is only set aside from a roll, and only if there's a shortest offcut.
+// Neither has a flawless length scrapped that's as long as the shortest offcut, but only a roll can
+// have it set aside.
 pub type Subject =
-  roll(shortest_offcut_cm: Length?) | offcut(cut_number: Int, shortest_offcut_cm: Length?)
+  | roll(shortest_offcut_cm: Length?)
+  | offcut(cut_number: Int, shortest_offcut_cm: Length?)
 
 pub fn Subject.uncut(self, roll: Roll) -> Uncut {
   roll.uncut(if self is :offcut(number, _) { number } else { none })
@@ -67,7 +69,7 @@ pub fn Survey.new(roll: Roll, subject: Subject = :roll(none)) -> Survey {
 
 fn Survey.find_clean_runs(edit self, shortest_cm: Length) {
   @shortest_offcut_cm = shortest_cm
-  for span in @runs_of(section => section.is_sound()) {
+  for span in @sound_runs() {
     if span.length() < shortest_cm { continue }
     var before = Gap {}
     if @clean_runs.last() is some(last) {
@@ -158,6 +160,9 @@ pub fn Survey.sound_cm_before(self, position: Position) -> Int {
   section = @sections[@section_at(position)]
   section.sound_before_cm + if section.is_sound() { position - section.span.from_cm } else { 0 }
 }
+
+// The unbroken lengths of sound cloth in one shade.
+pub fn Survey.sound_runs(self) -> List<Span> { @runs_of(section => section.is_sound()) }
 
 fn Survey.runs_of(self, belongs: fn(Section) -> Bool) -> List<Span> {
   var runs = List<Span>()
