@@ -651,6 +651,26 @@ test "between equal plans, fewer short pieces come first, and then less cloth se
     == [:set_aside(span(0, 1_000)), cut("0", 1_000, 2_000), cut("0", 2_000, 3_000)]
 }
 
+test "two removals in a row don't scrap an offcut's length between them, if a piece can be cut instead" {
+  (slub_cm, offcut) = (each(499, 500), each(none, some(1)))
+  var roll = ended([stretch(0, 400, 99), stretch(400, 5_000)], [flaw(slub_cm, slub_cm + 3, 1)])
+  if offcut is not none { roll.set_aside(span(0, 5_000), stamp()) }
+  subject: Subject = if offcut is some(number) { :offcut(number, 500) } else { :roll(500) }
+  lenient = placed(Terms { ..strict(1, 1_000), max_points_per_100_m2: 20 })
+  if offcut is not none {
+    expect advise(roll, numbered([lenient]), subject).next == :remove(span(0, 400))
+  }
+
+  roll.remove(span(0, 400), stamp(), offcut)
+
+  long = placed(strict(1, 4_000))
+  expect advise(roll, numbered([lenient, long]), subject).next
+    == if slub_cm < 500 { :remove(span(400, 502)) } else { cut("0", 400, 1_400) }
+
+  // With no piece to cut, the cloth that's already gone holds nothing up.
+  expect advise(roll, numbered([long]), subject).next == :remove(span(400, slub_cm + 3))
+}
+
 test "an offcut takes one of a roll's cuts, and isn't scrapped to save one" {
   var roll = ended([stretch(0, 4_000)], [flaw(2_600, 2_603)])
   for at in 0..1_997 { roll.remove(span(at, at + 1), stamp()) }
