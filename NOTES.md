@@ -57,6 +57,7 @@ Advice
 - Once a shortest offcut is set, a roll's plan sets aside each whole unbroken sound length in one shade that it would have removed, if it's at least that long. That cloth is neither sold nor scrapped, so the limits on scrapping ignore it. Setting aside waits as a removal does.
 - Such a plan may pass over cloth that an order could use, to keep a length whole that a piece would leave too short to set aside.
 - It may also shelve a length whole to save the scrap at its end, since that cloth is still the merchant's to sell. For two 30 m pieces from 34 m, a hole and 60 m, with a shortest offcut of 5 m, it sets the 34 m aside and doesn't scrap 4.
+- Where a wanted piece fits just behind waste, no second removal is advised that would bring a flawless length in that waste up to the shortest offcut. Otherwise each removal is judged by itself.
 - An offcut is planned as an ended roll would be, except that nothing is set aside. So a flawless length that's as long as the shortest offcut stops a removal, as stock does.
 - Stock is a length of just 10 m, or of the piece that's planned behind it if that's longer, in one shade and within the ticket's points at its narrowest width. No removal is advised that holds any. If that stops an order's first short piece, the plan doesn't go past it to a longer or a full one. The roll is kept for another order, though the inspector may still remove that cloth.
 - A removal is measured against the next piece. It may be measured against the longest inspected one behind it instead, for two ends: to cut wanted pieces out of cloth that the plan would have passed over anyway, or to start an order in one shade. If that leaves a removal that holds stock both ways, the plan stops before it.

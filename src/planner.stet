@@ -121,6 +121,7 @@ fn search_before(horizon_cm: Position, roll: Roll, orders: [Order], subject: Sub
     best_from_loose_end: empty,
   }
 
+  search.spare_rest_of_wasted_length(roll, subject)
   search.rounds[0].push(empty)
   for round in 0..round_count {
     for place, draft in replace(edit search.rounds[round], []) {
@@ -129,6 +130,14 @@ fn search_before(horizon_cm: Position, roll: Roll, orders: [Order], subject: Sub
   }
 
   search
+}
+
+// The piece that a removal was made for isn't dropped for a second removal, if the two would scrap
+// a length that's worth keeping.
+fn Search.spare_rest_of_wasted_length(edit self, roll: Roll, subject: Subject) {
+  rest = survey.rest_of_wasted_length(roll, subject) else return
+  first = @first_between(@needs, @uncut.from_cm, @uncut.to_cm, units.max_cm) else return
+  if first.span.from_cm == rest.from_cm { @stock.spared_head = rest }
 }
 
 fn Search.with_offcuts(self, take pieces: List<PlannedPiece>) -> Plan {

@@ -12,6 +12,7 @@ pub type Stock {
   allowance: PointsRate,
   by_length: Map<Length, Places> = Map(),
   flawless: Flawless? = none,
+  pub spared_head: Span? = none,  // cloth at the loose end that no removal may hold all of
 }
 
 // An offcut's flawless runs that are as long as the shortest offcut.
@@ -38,6 +39,13 @@ pub fn Stock.is_scrapped(
   longest_cm: Length? = none,
 ) -> Bool {
   if @flawless is some(kept) and has_run(kept.runs, from_cm, piece.from_cm, kept.shortest_cm) {
+    return true
+  }
+
+  if @spared_head is some(head)
+      and from_cm == head.from_cm
+      and head.to_cm <= piece.from_cm
+      and survey.reach_of_offcuts(from_cm, piece.from_cm)?.from_cm != from_cm {
     return true
   }
 

@@ -13,9 +13,11 @@ pub type Subject =
   | roll(shortest_offcut_cm: Length?)
   | offcut(cut_number: Int, shortest_offcut_cm: Length?)
 
-pub fn Subject.uncut(self, roll: Roll) -> Uncut {
-  roll.uncut(if self is :offcut(number, _) { number } else { none })
+fn Subject.cut_number(self) -> Int? {
+  if self is :offcut(number, _) { number } else { none }
 }
+
+pub fn Subject.uncut(self, roll: Roll) -> Uncut { roll.uncut(@cut_number()) }
 
 pub fn Subject.can_grow(self, roll: Roll) -> Bool { self is :roll(_) and roll.can_grow() }
 
@@ -93,6 +95,28 @@ pub fn sound_waste_cm(roll: Roll) -> Int {
   roll.cuts
     .filter(cut => cut.is_waste())
     .sum(cut => whole.sound_cm_before(cut.span.to_cm) - whole.sound_cm_before(cut.span.from_cm))
+}
+
+// The cloth at the loose end that would make the flawless length in the waste before it as long as
+// the shortest offcut, if it were removed too.
+pub fn rest_of_wasted_length(roll: Roll, subject: Subject) -> Span? {
+  shortest_cm = try match subject {
+    :roll(shortest_cm) | :offcut(_, shortest_cm) => shortest_cm
+  }
+
+  Uncut { from_cm, to_cm } = subject.uncut(roll)
+  var waste_from_cm = from_cm
+  for cut in reverse roll.cuts {
+    if cut.offcut != subject.cut_number() { continue }
+    if not cut.is_waste() { break }
+    waste_from_cm = cut.span.from_cm
+  }
+
+  if waste_from_cm == from_cm { return none }
+  runs = survey_between(waste_from_cm, to_cm, roll).sound_runs()
+  run = try runs.last_where(it => it.from_cm < from_cm)
+  enough_cm = run.from_cm + shortest_cm
+  if from_cm < enough_cm <= run.to_cm { Span { from_cm, to_cm: enough_cm } } else { none }
 }
 
 fn survey_between(start: Position, end: Position, roll: Roll) -> Survey {
