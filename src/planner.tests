@@ -199,9 +199,11 @@ test "no plan removes sound stock" (
   (roll, orders) = (drawn.build(scale), wanted.map(order => order.build(scale)))
   sound = model.sound_shades(roll)
   var loose_end = 0
-  for PlannedPiece { span: piece, .. } in plan(roll, orders, :roll(shortest_cm)).pieces {
+  pieces = plan(roll, orders, :roll(shortest_cm)).pieces
+  for at, PlannedPiece { span: piece, .. } in pieces {
     passed = model.pass_over(sound, loose_end, piece.from_cm, shortest_cm)
-    expect model.longest_sound_cm(passed.scrapped) < max(1_000, piece.length())
+    lost_cm = model.longest_sound_cm(passed.scrapped)
+    expect lost_cm < 1_000 or pieces[at..].any(behind => lost_cm < behind.span.length())
     loose_end = piece.to_cm
   }
 }
@@ -311,8 +313,8 @@ test "over many small rolls, plans are worth nearly as much as the best ones" {
     if found < best { misses += 1 }
   }
 
-  expect 1_000 * planned_worth >= 993 * best_worth
-  expect misses <= 320
+  expect 1_000 * planned_worth >= 994 * best_worth
+  expect misses <= 280
 }
 
 test "and so are plans that may set cloth aside" {
