@@ -15,7 +15,9 @@
 // - Some of an offcut is lost or cut twice. See `offcut_is_accounted_for`. A piece from one is
 //   among its roll's cuts, so all of the above covers it too.
 // - The advice is refused, scraps more than it sells, in one plan or along a roll, or scraps a
-//   length that it should set aside. That's only tested, in planner.tests and advice.tests.
+//   length that's worth keeping, cloth that's within its ticket or a piece that's wanted.
+//   stock.stet and the planner see to that, and it's only tested, in planner.tests and
+//   advice.tests.
 
 import cores
 import settings

@@ -271,8 +271,8 @@ fn Search.shade_chosen_by(self, piece: PlannedPiece, need: Need) -> u64 {
 }
 
 // The draft's sure pieces, and any others that are still wanted and fit in the gaps between them.
-// A draft that's short of rounds skips small pieces to have more large ones, which would scrap
-// them.
+// A draft skips small pieces that lie behind stock, or to have more large ones if it's short of
+// rounds, which would scrap them.
 fn Search.with_gaps_filled(edit self, draft: Draft) -> List<PlannedPiece> {
   var pieces = copy draft.pieces[..draft.score.sure_pieces]
   var spare = Spare { needs: @needs_after(draft.pieces), cuts: @cuts_left - draft.score.cuts }
@@ -324,7 +324,7 @@ fn Search.extras_in(
   behind: [PlannedPiece],
   spare: Spare,
 ) -> List<PlannedPiece> {
-  // Pieces in a removal only scrap less, so no stock stops them.
+  // Pieces in a removal only scrap less. Measured against the longest roll, no stock stops them.
   is_removal = @survey.reach_of_offcuts(room.from_cm, room.to_cm) is none
   (next, longest_cm) = (behind[0], if is_removal { units.max_cm } else { longest_cm_of(behind) })
 
@@ -366,7 +366,7 @@ fn Search.first_behind_stock(edit self, pieces: [PlannedPiece]) -> Span? {
   none
 }
 
-// The longest of the pieces that start first.
+// The longest of the pieces that start first. `longest_cm` is the longest that's planned behind it.
 fn Search.first_between(
   edit self,
   needs: [Need],
