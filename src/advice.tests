@@ -284,7 +284,7 @@ fn unwind(edit roll: Roll, real: Roll, to_cm: Int) {
   if to_cm > real.measured_cm { roll.end(stop) }
 }
 
-// Rule 17. A removal is measured against the next piece, or else the longest.
+// Rule 9. A removal is measured against the next piece, or else the longest.
 fn expect_no_stock_removed(roll: Roll, plan: [Step]) {
   for at, step in plan {
     :remove(bad) = step else continue
@@ -316,7 +316,7 @@ test "no removal holds a length in one shade that's within its ticket's points" 
   })
 }
 
-// Rule 18. The plan is recorded, to see what the orders then want.
+// Rule 10. The plan is recorded, to see what the orders then want.
 fn expect_no_wanted_piece_removed(take roll: Roll, take orders: List<Order>, plan: [Step]) {
   for step in plan { record(edit roll, edit orders, step) }
   for step in plan {
@@ -426,7 +426,7 @@ fn expect_advice_pays(
   if shortest_cm is some(least_cm) { expect longest_flawless_waste_cm(roll) < least_cm }
 }
 
-// For rule 14, which holds even across removals that follow one another.
+// For rule 8, which holds even across removals that follow one another.
 fn longest_flawless_waste_cm(roll: Roll) -> Int {
   sound = model.sound_shades(roll)
   var wasted = List<Text?>()
