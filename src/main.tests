@@ -1,97 +1,20 @@
 // These tests run the real server on a simulated network, disk and clock.
-import json { Json }
 import tasks
 import server/access_test { Customer }
 import server/request_search
 import server/scenarios { Reply, TestClient, anonymous, as_user, kill, start, wait }
 import ./order { Terms }
-import ./roll { Ticket }
 import ./samples { strict, with_shorts }
+import ./scenes/shop {
+  add_flaw, add_order, add_roll, advice, balance, claimed, first_tag, flaw, follow_advice,
+  follow_plan, four_points, hire, in_shade, lawn_ticket, length, log_in, next_step, offered_cm,
+  open_shop, piece, place, readme_points, remove, report, rewind, set_aside, set_shortest_offcut,
+  shelf, shop_with_holed_offcut, shop_with_report, shop_with_roll, specks, tagged, usual_terms,
+  with_server,
+}
 import ./shop_model
 
 with scenarios
-
-fn with_server(scenario: fn()) {
-  scenarios.run(main, settings: ["OWNER_NAME=omar", "OWNER_PASSWORD=omar password"], scenario)
-}
-
-fn log_in(name: Str) -> TestClient {
-  as_user(name)
-    .with_login(anonymous().post("/login", "name={name}&password={name}+password", :form))
-}
-
-fn hire(name: Str, role: Role) -> TestClient {
-  person = json.object().put("name", name).put("password", "{name} password").put("role", role.name)
-  expect log_in("omar").post("/staff", person.finish()).status() == 201
-  log_in(name)
-}
-
-const four_points = """
-  \{"bands": [
-    \{"kind": "SLUB", "up_to_cm": 7, "points": 1},
-    \{"kind": "SLUB", "points": 4},
-    \{"kind": "HOLE", "points": 4}
-  ]}
-  """
-
-const lawn_ticket =
-  `{"mill":"Indus","fabric":"LAWN","length_cm":10000,"width_cm":100,"max_points_per_100_m2":20}`
-
-fn add_roll(clerk: TestClient, id: Str) -> Reply {
-  clerk.post("/rolls", "\{\"id\":\"{id}\",\"ticket\":{lawn_ticket}}")
-}
-
-// Two pieces of 10 meters in one shade, each of which may have 2 points.
-const usual_terms = """
-  \{"buyer": "Noor & Sons", "fabric": "LAWN", "pieces": 2, "piece_cm": 1000, "min_width_cm": 100,
-    "max_points_per_100_m2": 20, "one_shade": true}
-  """
-
-fn add_order(clerk: TestClient, id: Str, terms: Str = usual_terms) -> Reply {
-  clerk.post("/orders", "\{\"id\":\"{id}\",\"terms\":{terms}}")
-}
-
-// Enters a points table and the roll R1, and returns a clerk and an inspector.
-fn open_shop() -> (TestClient, TestClient) {
-  clerk = hire("sana", :clerk)
-  expect clerk.put("/points-table", four_points).status() == 200
-  expect add_roll(clerk, "R1").status() == 201
-  (clerk, hire("bilal", :inspector))
-}
-
-fn report(
-  from_cm: Int,
-  to_cm: Int,
-  flaws: Str = "",
-  shade: Str = "A",
-  width_cm: Int = 100,
-) -> Text {
-  """
-    \{"from_cm":{from_cm},"to_cm":{to_cm},"width_cm":{width_cm},"shade":"{shade}","flaws":[{flaws}]}
-    """
-}
-
-fn flaw(kind: Str, from_cm: Int, to_cm: Int) -> Text {
-  json.object().put("kind", kind).put("from_cm", from_cm).put("to_cm", to_cm).finish()
-}
-
-fn length(from_cm: Int, to_cm: Int, offcut: Int? = none) -> json.Writer {
-  body = json.object().put("from_cm", from_cm).put("to_cm", to_cm)
-  if offcut is some(number) { body.put("offcut", number) } else { body }
-}
-
-fn piece(order: Str, from_cm: Int, to_cm: Int, offcut: Int? = none) -> Text {
-  length(from_cm, to_cm, offcut).put("order", order).finish()
-}
-
-fn advice(client: TestClient, offcut: Int? = none) -> Reply {
-  if offcut is some(number) { return client.get("/rolls/R1/advice?offcut={number}") }
-  client.get("/rolls/R1/advice")
-}
-
-fn next_step(client: TestClient, offcut: Int? = none) -> Text {
-  advice(client, offcut).json_at("next")
-}
 
 test "every version of the points table survives a crash" {
   with_server(() => {
@@ -370,17 +293,6 @@ test "a missed flaw stops a cut, and a mistaken one can be taken back" {
   })
 }
 
-fn rewind(client: TestClient, at_cm: Int) -> Reply {
-  client.post("/rolls/R1/rewind", json.object().put("at_cm", at_cm).finish())
-}
-
-// The position that a refusal to part a flaw offers in its place.
-fn offered_cm(refusal: Reply) -> Int? {
-  expect refusal.status() == 409 and refusal.text_at("error") == "through_a_flaw"
-  [position] = refusal.text_at("message").words().filter_map(word => word.to_int()) else return none
-  position
-}
-
 test "a correction doesn't count a flaw twice against the mill" {
   with_server(() => {
     (clerk, inspector) = open_shop()
@@ -502,20 +414,6 @@ test "a claim shows the points table that scored the flaws, and not a later one"
   })
 }
 
-fn remove(client: TestClient, from_cm: Int, to_cm: Int, offcut: Int? = none) -> Reply {
-  client.post("/rolls/R1/waste", length(from_cm, to_cm, offcut).finish())
-}
-
-fn set_aside(client: TestClient, from_cm: Int, to_cm: Int, roll: Str = "R1") -> Reply {
-  client.post("/rolls/{roll}/offcuts", length(from_cm, to_cm).finish())
-}
-
-// The pieces, the waste, the remainder and the offcuts.
-fn balance(client: TestClient) -> List<Int> {
-  roll = client.get("/rolls/R1")
-  ["pieces_cm", "waste_cm", "remainder_cm", "offcuts_cm"].map(name => roll.int_at(name))
-}
-
 test "an offcut gets a tag, stays in the remainder, and is treated as cut cloth" {
   with_server(() => {
     (_, inspector) = open_shop()
@@ -590,13 +488,6 @@ test "an offcut is cut from its own loose end until it's used up" {
     kill()
     start([])
     expect clerk.get("/orders/O1/labels").json_at("labels.1") == label.body
-  })
-}
-
-// Each offcut's roll and cut number.
-fn shelf(page: Reply) -> List<Text> {
-  List.filled_by(page.int_at("items.size"), at => {
-    "{page.text_at("items.{at}.roll")}/{page.int_at("items.{at}.cut_number")}"
   })
 }
 
@@ -685,10 +576,6 @@ test "of a piece and a removal from one offcut at once, only one is made" {
   })
 }
 
-fn set_shortest_offcut(client: TestClient, cm: Str) -> Reply {
-  client.put("/settings", "\{\"shortest_offcut_cm\":{cm}}")
-}
-
 test "the shortest offcut starts as null, and a clerk sets it to a length or to null" {
   with_server(() => {
     (clerk, inspector) = open_shop()
@@ -722,47 +609,6 @@ test "an offcut is made once, and follows its ticket's fabric past a restart, li
     expect set_shortest_offcut(inspector, "600").status() == 403
     expect clerk.get("/settings").int_at("shortest_offcut_cm") == 500
   })
-}
-
-// A shop whose shortest offcut is 5 meters. Its roll R1 has these reports, and has ended.
-fn shop_with_roll(reports: [Text], end_cm: Int, width_cm: Int = 100) -> TestClient {
-  (clerk, _) = open_shop()
-  ticket = Ticket { ..samples.ticket(), length_cm: end_cm, width_cm }
-  expect clerk.put("/rolls/R1/ticket", json.encode(ticket)).status() == 200
-  expect set_shortest_offcut(clerk, "500").status() == 200
-  for body in reports { expect clerk.post("/rolls/R1/reports", body).status() == 200 }
-  expect clerk.post("/rolls/R1/end", "\{\"at_cm\":{end_cm}}").status() == 200
-  clerk
-}
-
-data SentOrder is Json { id: Text, terms: Terms }
-
-fn place(clerk: TestClient, id: Str, terms: Terms) {
-  expect clerk.post("/orders", json.encode(SentOrder { id, terms })).status() == 201
-}
-
-// Records each step of the plan, and returns them in words.
-fn follow_plan(client: TestClient, offcut: Int? = none) -> List<Text> {
-  advised = advice(client, offcut)
-  var steps = List<Text>()
-  for at in 0..advised.int_at("plan.size") {
-    action = advised.text_at("plan.{at}.action")
-    (from_cm, to_cm) = (advised.int_at("plan.{at}.from_cm"), advised.int_at("plan.{at}.to_cm"))
-    expect next_step(client, offcut) == advised.json_at("plan.{at}")
-    reply = match action {
-      "set_aside" => set_aside(client, from_cm, to_cm)
-      "remove" => remove(client, from_cm, to_cm, offcut)
-      else => {
-        order = advised.text_at("plan.{at}.order")
-        client.post("/rolls/R1/pieces", piece(order, from_cm, to_cm, offcut))
-      }
-    }
-
-    expect reply.status() == if action == "remove" { 200 } else { 201 }
-    steps.push("{action} {from_cm}-{to_cm}")
-  }
-
-  steps
 }
 
 test "clean cloth before a hole is set aside, sold to a later order, and used up" {
@@ -847,18 +693,6 @@ test "an offcut with a flaw is listed with the short piece before it" {
   })
 }
 
-// Records each step that's advised, and returns them in words, down to what's kept.
-fn follow_advice(client: TestClient, offcut: Int? = none) -> List<Text> {
-  var steps = follow_plan(client, offcut)
-  last = advice(client, offcut)
-  if last.text_at("next.action") != "done" {
-    (from_cm, to_cm) = (last.int_at("next.from_cm"), last.int_at("next.to_cm"))
-    steps.push("{last.text_at("next.action")} {from_cm}-{to_cm}")
-  }
-
-  steps
-}
-
 test "cloth that's under the ticket's width isn't scrapped once its order is filled" {
   (shortest, expected) = each(
     ("null", "cut 0-1000, keep 1000-10000"),
@@ -881,15 +715,6 @@ test "narrow cloth is only removed for a piece that's longer" {
     place(clerk, "O1", strict(1, 100))
     expect follow_advice(clerk).join(", ") == expected
   })
-}
-
-// A flaw of 3 cm at each of these positions.
-fn specks(kind: Str, positions: [Int]) -> Text {
-  positions.map(at => flaw(kind, at, at + 3)).join(",")
-}
-
-fn in_shade(shade: Str, pieces: Int, piece_cm: Int) -> Terms {
-  Terms { ..strict(pieces, piece_cm), one_shade: true, shade }
 }
 
 test "cloth with a slub every 9 meters isn't scrapped, since it's within its ticket" {
@@ -955,39 +780,6 @@ test "an order in one shade starts in one that fills it, unless that would scrap
   })
 }
 
-fn add_flaw(client: TestClient, kind: Str, from_cm: Int, to_cm: Int) -> Reply {
-  client.post("/rolls/R1/flaws", flaw(kind, from_cm, to_cm))
-}
-
-const readme_points = """
-  \{"bands": [
-    \{"kind": "SLUB", "up_to_cm": 7, "points": 1},
-    \{"kind": "SLUB", "up_to_cm": 15, "points": 2},
-    \{"kind": "SLUB", "points": 4},
-    \{"kind": "HOLE", "points": 4}
-  ]}
-  """
-
-// A shop with README.md's points table. All of its roll R1 has been reported, but not its end.
-fn shop_with_report(length_cm: Int, flaws: Str = "") -> TestClient {
-  (clerk, _) = open_shop()
-  expect clerk.put("/points-table", readme_points).status() == 200
-  ticket = Ticket { ..samples.ticket(), length_cm }
-  expect clerk.put("/rolls/R1/ticket", json.encode(ticket)).status() == 200
-  expect clerk.post("/rolls/R1/reports", report(0, length_cm, flaws)).status() == 200
-  clerk
-}
-
-// A shop whose shortest offcut is 5 meters, with an order for 30. A hole has turned up in its
-// offcut of 50.
-fn shop_with_holed_offcut(hole_cm: Int) -> TestClient {
-  clerk = shop_with_roll([report(0, 5_000)], 5_000)
-  expect set_aside(clerk, 0, 5_000).status() == 201
-  expect add_flaw(clerk, "HOLE", hole_cm, hole_cm + 3).status() == 200
-  place(clerk, "O1", strict(1, 3_000))
-  clerk
-}
-
 test "an offcut's flawless 19 meters aren't scrapped, but kept until an order wants them" {
   with_server(() => {
     clerk = shop_with_holed_offcut(1_900)
@@ -1009,24 +801,6 @@ test "a flawless length is only removed from an offcut if it's under the shortes
     _ = set_shortest_offcut(clerk, shortest)
     expect follow_advice(clerk, offcut: 1).join(", ") == expected
   })
-}
-
-// The points on the first tag in the list, and the places of its flaws.
-fn first_tag(client: TestClient) -> (Int, List<(Int, Int)>) {
-  page = client.get("/offcuts")
-  places = List.filled_by(page.int_at("items.0.flaws.size"), at => {
-    (page.int_at("items.0.flaws.{at}.from_cm"), page.int_at("items.0.flaws.{at}.to_cm"))
-  })
-
-  (page.int_at("items.0.points"), places)
-}
-
-// The claim's count of flaws, its points, and each removal's points.
-fn claimed(client: TestClient, roll: Str = "R1") -> (Int, Int, List<Int>) {
-  evidence = client.get("/rolls/{roll}/claim")
-  removals =
-    List.filled_by(evidence.int_at("waste.size"), at => evidence.int_at("waste.{at}.points"))
-  (evidence.int_at("flaws.size"), evidence.int_at("points"), removals)
 }
 
 test "a hole that's found in an offcut counts in its tag, the list, its plan and its waste" {
@@ -1180,15 +954,6 @@ test "whatever fails, a running flaw in waste is recorded whole, and once" {
 
     expect add_flaw(retrying, "SLUB", 150, 400).status() == 200
     expect claimed(clerk) == (3, 12, [4])
-  })
-}
-
-// The points of the flaws on each tag in the list, from the least.
-fn tagged(client: TestClient) -> List<List<Int>> {
-  page = client.get("/offcuts")
-  List.filled_by(page.int_at("items.size"), at => {
-    flaws = "items.{at}.flaws"
-    List.filled_by(page.int_at("{flaws}.size"), i => page.int_at("{flaws}.{i}.points")).sorted()
   })
 }
 

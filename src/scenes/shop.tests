@@ -1,0 +1,262 @@
+// The helpers for scenes, which are tests that run the real server on a simulated network, disk and
+// clock. Each feature's scenes are in a file beside this one, and main.tests has those for the
+// whole server.
+import json { Json }
+import server/scenarios { Reply, TestClient, anonymous, as_user }
+import /src/access { Role }
+import /src/main
+import /src/order { Terms }
+import /src/roll { Ticket }
+import /src/samples { strict }
+
+// The server and its staff.
+
+pub fn with_server(scenario: fn()) {
+  scenarios.run(main.main, settings: ["OWNER_NAME=omar", "OWNER_PASSWORD=omar password"], scenario)
+}
+
+pub fn log_in(name: Str) -> TestClient {
+  as_user(name)
+    .with_login(anonymous().post("/login", "name={name}&password={name}+password", :form))
+}
+
+pub fn hire(name: Str, role: Role) -> TestClient {
+  person = json.object().put("name", name).put("password", "{name} password").put("role", role.name)
+  expect log_in("omar").post("/staff", person.finish()).status() == 201
+  log_in(name)
+}
+
+// The bodies of requests.
+
+pub const four_points = """
+  \{"bands": [
+    \{"kind": "SLUB", "up_to_cm": 7, "points": 1},
+    \{"kind": "SLUB", "points": 4},
+    \{"kind": "HOLE", "points": 4}
+  ]}
+  """
+
+pub const readme_points = """
+  \{"bands": [
+    \{"kind": "SLUB", "up_to_cm": 7, "points": 1},
+    \{"kind": "SLUB", "up_to_cm": 15, "points": 2},
+    \{"kind": "SLUB", "points": 4},
+    \{"kind": "HOLE", "points": 4}
+  ]}
+  """
+
+pub const lawn_ticket =
+  `{"mill":"Indus","fabric":"LAWN","length_cm":10000,"width_cm":100,"max_points_per_100_m2":20}`
+
+// Two pieces of 10 meters in one shade, each of which may have 2 points.
+pub const usual_terms = """
+  \{"buyer": "Noor & Sons", "fabric": "LAWN", "pieces": 2, "piece_cm": 1000, "min_width_cm": 100,
+    "max_points_per_100_m2": 20, "one_shade": true}
+  """
+
+pub fn in_shade(shade: Str, pieces: Int, piece_cm: Int) -> Terms {
+  Terms { ..strict(pieces, piece_cm), one_shade: true, shade }
+}
+
+pub fn report(
+  from_cm: Int,
+  to_cm: Int,
+  flaws: Str = "",
+  shade: Str = "A",
+  width_cm: Int = 100,
+) -> Text {
+  """
+    \{"from_cm":{from_cm},"to_cm":{to_cm},"width_cm":{width_cm},"shade":"{shade}","flaws":[{flaws}]}
+    """
+}
+
+pub fn flaw(kind: Str, from_cm: Int, to_cm: Int) -> Text {
+  json.object().put("kind", kind).put("from_cm", from_cm).put("to_cm", to_cm).finish()
+}
+
+// A flaw of 3 cm at each of these positions.
+pub fn specks(kind: Str, positions: [Int]) -> Text {
+  positions.map(at => flaw(kind, at, at + 3)).join(",")
+}
+
+pub fn length(from_cm: Int, to_cm: Int, offcut: Int? = none) -> json.Writer {
+  body = json.object().put("from_cm", from_cm).put("to_cm", to_cm)
+  if offcut is some(number) { body.put("offcut", number) } else { body }
+}
+
+pub fn piece(order: Str, from_cm: Int, to_cm: Int, offcut: Int? = none) -> Text {
+  length(from_cm, to_cm, offcut).put("order", order).finish()
+}
+
+// Requests.
+
+pub fn set_shortest_offcut(client: TestClient, cm: Str) -> Reply {
+  client.put("/settings", "\{\"shortest_offcut_cm\":{cm}}")
+}
+
+pub fn add_order(clerk: TestClient, id: Str, terms: Str = usual_terms) -> Reply {
+  clerk.post("/orders", "\{\"id\":\"{id}\",\"terms\":{terms}}")
+}
+
+data SentOrder is Json { id: Text, terms: Terms }
+
+pub fn place(clerk: TestClient, id: Str, terms: Terms) {
+  expect clerk.post("/orders", json.encode(SentOrder { id, terms })).status() == 201
+}
+
+pub fn add_roll(clerk: TestClient, id: Str) -> Reply {
+  clerk.post("/rolls", "\{\"id\":\"{id}\",\"ticket\":{lawn_ticket}}")
+}
+
+pub fn add_flaw(client: TestClient, kind: Str, from_cm: Int, to_cm: Int) -> Reply {
+  client.post("/rolls/R1/flaws", flaw(kind, from_cm, to_cm))
+}
+
+pub fn rewind(client: TestClient, at_cm: Int) -> Reply {
+  client.post("/rolls/R1/rewind", json.object().put("at_cm", at_cm).finish())
+}
+
+pub fn remove(client: TestClient, from_cm: Int, to_cm: Int, offcut: Int? = none) -> Reply {
+  client.post("/rolls/R1/waste", length(from_cm, to_cm, offcut).finish())
+}
+
+pub fn set_aside(client: TestClient, from_cm: Int, to_cm: Int, roll: Str = "R1") -> Reply {
+  client.post("/rolls/{roll}/offcuts", length(from_cm, to_cm).finish())
+}
+
+pub fn advice(client: TestClient, offcut: Int? = none) -> Reply {
+  if offcut is some(number) { return client.get("/rolls/R1/advice?offcut={number}") }
+  client.get("/rolls/R1/advice")
+}
+
+// Shops to start from.
+
+// Enters a points table and the roll R1, and returns a clerk and an inspector.
+pub fn open_shop() -> (TestClient, TestClient) {
+  clerk = hire("sana", :clerk)
+  expect clerk.put("/points-table", four_points).status() == 200
+  expect add_roll(clerk, "R1").status() == 201
+  (clerk, hire("bilal", :inspector))
+}
+
+// A shop whose shortest offcut is 5 meters. Its roll R1 has these reports, and has ended.
+pub fn shop_with_roll(reports: [Text], end_cm: Int, width_cm: Int = 100) -> TestClient {
+  (clerk, _) = open_shop()
+  ticket = Ticket { ..samples.ticket(), length_cm: end_cm, width_cm }
+  expect clerk.put("/rolls/R1/ticket", json.encode(ticket)).status() == 200
+  expect set_shortest_offcut(clerk, "500").status() == 200
+  for body in reports { expect clerk.post("/rolls/R1/reports", body).status() == 200 }
+  expect clerk.post("/rolls/R1/end", "\{\"at_cm\":{end_cm}}").status() == 200
+  clerk
+}
+
+// A shop with README.md's points table. All of its roll R1 has been reported, but not its end.
+pub fn shop_with_report(length_cm: Int, flaws: Str = "") -> TestClient {
+  (clerk, _) = open_shop()
+  expect clerk.put("/points-table", readme_points).status() == 200
+  ticket = Ticket { ..samples.ticket(), length_cm }
+  expect clerk.put("/rolls/R1/ticket", json.encode(ticket)).status() == 200
+  expect clerk.post("/rolls/R1/reports", report(0, length_cm, flaws)).status() == 200
+  clerk
+}
+
+// A shop whose shortest offcut is 5 meters, with an order for 30. A hole has turned up in its
+// offcut of 50.
+pub fn shop_with_holed_offcut(hole_cm: Int) -> TestClient {
+  clerk = shop_with_roll([report(0, 5_000)], 5_000)
+  expect set_aside(clerk, 0, 5_000).status() == 201
+  expect add_flaw(clerk, "HOLE", hole_cm, hole_cm + 3).status() == 200
+  place(clerk, "O1", strict(1, 3_000))
+  clerk
+}
+
+// What the replies say.
+
+// The position that a refusal to part a flaw offers in its place.
+pub fn offered_cm(refusal: Reply) -> Int? {
+  expect refusal.status() == 409 and refusal.text_at("error") == "through_a_flaw"
+  [position] = refusal.text_at("message").words().filter_map(word => word.to_int()) else return none
+  position
+}
+
+// The pieces, the waste, the remainder and the offcuts.
+pub fn balance(client: TestClient) -> List<Int> {
+  roll = client.get("/rolls/R1")
+  ["pieces_cm", "waste_cm", "remainder_cm", "offcuts_cm"].map(name => roll.int_at(name))
+}
+
+// Each offcut's roll and cut number.
+pub fn shelf(page: Reply) -> List<Text> {
+  List.filled_by(page.int_at("items.size"), at => {
+    "{page.text_at("items.{at}.roll")}/{page.int_at("items.{at}.cut_number")}"
+  })
+}
+
+// The points on the first tag in the list, and the places of its flaws.
+pub fn first_tag(client: TestClient) -> (Int, List<(Int, Int)>) {
+  page = client.get("/offcuts")
+  places = List.filled_by(page.int_at("items.0.flaws.size"), at => {
+    (page.int_at("items.0.flaws.{at}.from_cm"), page.int_at("items.0.flaws.{at}.to_cm"))
+  })
+
+  (page.int_at("items.0.points"), places)
+}
+
+// The points of the flaws on each tag in the list, from the least.
+pub fn tagged(client: TestClient) -> List<List<Int>> {
+  page = client.get("/offcuts")
+  List.filled_by(page.int_at("items.size"), at => {
+    flaws = "items.{at}.flaws"
+    List.filled_by(page.int_at("{flaws}.size"), i => page.int_at("{flaws}.{i}.points")).sorted()
+  })
+}
+
+// The claim's count of flaws, its points, and each removal's points.
+pub fn claimed(client: TestClient, roll: Str = "R1") -> (Int, Int, List<Int>) {
+  evidence = client.get("/rolls/{roll}/claim")
+  removals =
+    List.filled_by(evidence.int_at("waste.size"), at => evidence.int_at("waste.{at}.points"))
+  (evidence.int_at("flaws.size"), evidence.int_at("points"), removals)
+}
+
+pub fn next_step(client: TestClient, offcut: Int? = none) -> Text {
+  advice(client, offcut).json_at("next")
+}
+
+// Doing as the advice says.
+
+// Records each step of the plan, and returns them in words.
+pub fn follow_plan(client: TestClient, offcut: Int? = none) -> List<Text> {
+  advised = advice(client, offcut)
+  var steps = List<Text>()
+  for at in 0..advised.int_at("plan.size") {
+    action = advised.text_at("plan.{at}.action")
+    (from_cm, to_cm) = (advised.int_at("plan.{at}.from_cm"), advised.int_at("plan.{at}.to_cm"))
+    expect next_step(client, offcut) == advised.json_at("plan.{at}")
+    reply = match action {
+      "set_aside" => set_aside(client, from_cm, to_cm)
+      "remove" => remove(client, from_cm, to_cm, offcut)
+      else => {
+        order = advised.text_at("plan.{at}.order")
+        client.post("/rolls/R1/pieces", piece(order, from_cm, to_cm, offcut))
+      }
+    }
+
+    expect reply.status() == if action == "remove" { 200 } else { 201 }
+    steps.push("{action} {from_cm}-{to_cm}")
+  }
+
+  steps
+}
+
+// Records each step that's advised, and returns them in words, down to what's kept.
+pub fn follow_advice(client: TestClient, offcut: Int? = none) -> List<Text> {
+  var steps = follow_plan(client, offcut)
+  last = advice(client, offcut)
+  if last.text_at("next.action") != "done" {
+    (from_cm, to_cm) = (last.int_at("next.from_cm"), last.int_at("next.to_cm"))
+    steps.push("{last.text_at("next.action")} {from_cm}-{to_cm}")
+  }
+
+  steps
+}
