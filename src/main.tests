@@ -3,11 +3,14 @@
 import server/access_test { Customer }
 import server/request_search
 import server/scenarios { kill, start }
+import ./roll { Ticket }
 import ./scenes/shop {
-  add_order, add_roll, claimed, flaw, four_points, hire, lawn_ticket, length, log_in, piece, report,
-  set_aside, set_shortest_offcut, tagged, usual_terms, with_server,
+  add_flaw, add_order, add_roll, claimed, correct_ticket, cut, end, flaw, four_points, hire, log_in,
+  remove, report, rewind, set_aside, set_points, set_shortest_offcut, stretch, tagged, usual_terms,
+  with_server,
 }
 import ./shop_model
+import ./samples
 
 with scenarios
 
@@ -17,7 +20,7 @@ test "the server accepts just what a plain model does, and its labels never chan
   set_time_limit(5m)
   with_server(() => {
     owner = log_in("omar")
-    _ = owner.put("/points-table", shop_model.points_table)
+    _ = set_points(owner, shop_model.points_table)
     for at, terms in shop_model.terms {
       expect add_order(owner, "O{at}", terms).status() == 201
       expect add_roll(owner, "R{at}").status() == 201
@@ -61,33 +64,33 @@ test "the server accepts just what a plain model does, and its labels never chan
 fn set_up_shift(name: Str) -> Customer {
   (clerk, inspector) = (hire("{name}_clerk", :clerk), hire("{name}_inspector", :inspector))
   id = name.upper_ascii()
-  _ = clerk.put("/points-table", four_points)
+  _ = set_points(clerk, four_points)
   _ = set_shortest_offcut(clerk, "500")
   _ = add_order(clerk, id, usual_terms.replace("Noor", name))
   _ = add_roll(clerk, id)
-  _ = clerk.put("/rolls/{id}/ticket", lawn_ticket.replace("Indus", name))
-  _ = inspector.post("/rolls/{id}/reports", report(0, 3_000, flaw("SLUB", 5, 10)))
-  expect inspector.post("/rolls/{id}/pieces", piece(id, 0, 1_000)).status() == 201
+  _ = correct_ticket(clerk, Ticket { ..samples.ticket(), mill: name }, roll: id)
+  _ = report(inspector, stretch(0, 3_000, flaw("SLUB", 5, 10)), roll: id)
+  expect cut(inspector, id, 0, 1_000, roll: id).status() == 201
   _ = inspector.get("/rolls/{id}/labels/1")
-  _ = inspector.post("/rolls/{id}/flaws", flaw("HOLE", 1_090, 1_100))
-  _ = inspector.post("/rolls/{id}/waste", `{"from_cm":1000,"to_cm":1100}`)
-  _ = inspector.post("/rolls/{id}/end", `{"at_cm":3000}`)
-  _ = inspector.post("/rolls/{id}/rewind", `{"at_cm":2500}`)
+  _ = add_flaw(inspector, flaw("HOLE", 1_090, 1_100), roll: id)
+  _ = remove(inspector, 1_000, 1_100, roll: id)
+  _ = end(inspector, 3_000, roll: id)
+  _ = rewind(inspector, 2_500, roll: id)
 
   // A cut only works once, so the search needs uncut rolls to repeat those requests on.
   for spare in ["{id}-2", "{id}-3", "{id}-6"] {
     _ = add_roll(clerk, spare)
-    _ = inspector.post("/rolls/{spare}/reports", report(0, 3_000))
+    _ = report(inspector, stretch(0, 3_000), roll: spare)
   }
 
-  _ = inspector.post("/rolls/{id}-2/waste", `{"from_cm":0,"to_cm":1000}`)
+  _ = remove(inspector, 0, 1_000, roll: "{id}-2")
   _ = set_aside(inspector, 0, 2_500, roll: "{id}-6")
-  _ = inspector.post("/rolls/{id}-6/waste", length(0, 1_000, offcut: 1).finish())
+  _ = remove(inspector, 0, 1_000, offcut: 1, roll: "{id}-6")
 
   // Likewise, a report only works where the last one ended, so the search needs a roll with none.
   _ = add_roll(clerk, "{id}-4")
   _ = add_roll(clerk, "{id}-5")
-  _ = inspector.post("/rolls/{id}-4/reports", report(0, 1_000))
+  _ = report(inspector, stretch(0, 1_000), roll: "{id}-4")
   Customer {
     people: [log_in("omar"), clerk, inspector],
     refused: [

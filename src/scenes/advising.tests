@@ -3,9 +3,9 @@ import server/scenarios { wait }
 import /src/order { Terms }
 import /src/samples { strict }
 import ./shop {
-  add_order, flaw, follow_advice, in_shade, next_step, open_shop, piece, place, remove, report,
-  set_aside, set_shortest_offcut, shop_with_holed_offcut, shop_with_roll, specks, usual_terms,
-  with_server,
+  add_order, close_order, cut, end, flaw, follow_advice, in_shade, next_step, open_shop, place,
+  remove, report, set_aside, set_shortest_offcut, shop_with_holed_offcut, shop_with_roll, specks,
+  stretch, usual_terms, with_server,
 }
 
 with scenarios
@@ -15,12 +15,12 @@ test "the advice leads an inspector along a roll" {
     (clerk, inspector) = open_shop()
     _ = add_order(clerk, "O1")
     expect next_step(inspector) == `{"action":"inspect","to_cm":1000}`
-    _ = inspector.post("/rolls/R1/reports", report(0, 1_500, flaw("HOLE", 90, 100)))
+    _ = report(inspector, stretch(0, 1_500, flaw("HOLE", 90, 100)))
     expect next_step(inspector) == `{"action":"remove","from_cm":0,"to_cm":100}`
-    _ = inspector.post("/rolls/R1/waste", `{"from_cm":0,"to_cm":100}`)
+    _ = remove(inspector, 0, 100)
     expect next_step(inspector) == `{"action":"cut","order":"O1","from_cm":100,"to_cm":1100}`
-    _ = inspector.post("/rolls/R1/pieces", piece("O1", 100, 1_100))
-    _ = inspector.post("/rolls/R1/end", `{"at_cm":1500}`)
+    _ = cut(inspector, "O1", 100, 1_100)
+    _ = end(inspector, 1_500)
     expect next_step(inspector) == `{"action":"keep","from_cm":1100,"to_cm":1500}`
   })
 }
@@ -34,8 +34,8 @@ test "the advice is for the oldest open order in the roll's fabric" {
       _ = add_order(clerk, id)
     }
 
-    _ = clerk.post("/orders/B/close", "")
-    _ = inspector.post("/rolls/R1/reports", report(0, 2_000))
+    _ = close_order(clerk, "B")
+    _ = report(inspector, stretch(0, 2_000))
     expect inspector.get("/rolls/R1/advice").text_at("next.order") == "D"
   })
 }
@@ -46,7 +46,7 @@ test "cloth that's under the ticket's width isn't scrapped once its order is fil
     ("3000", "cut 0-1000, set_aside 1000-9000, cut 9000-9100, keep 9100-10000"),
   )
   with_server(() => {
-    clerk = shop_with_roll([report(0, 9_000, width_cm: 99), report(9_000, 10_000)], 10_000)
+    clerk = shop_with_roll([stretch(0, 9_000, width_cm: 99), stretch(9_000, 10_000)], 10_000)
     _ = set_shortest_offcut(clerk, shortest)
     place(clerk, "O1", Terms { ..strict(1, 1_000), min_width_cm: 95 })
     place(clerk, "O2", strict(1, 100))
@@ -57,7 +57,7 @@ test "cloth that's under the ticket's width isn't scrapped once its order is fil
 test "narrow cloth is only removed for a piece that's longer" {
   (narrow_cm, expected) = each((500, "keep 0-1000"), (50, "remove 0-50, cut 50-150, keep 150-1000"))
   with_server(() => {
-    clerk = shop_with_roll([report(0, narrow_cm, width_cm: 99), report(narrow_cm, 1_000)], 1_000)
+    clerk = shop_with_roll([stretch(0, narrow_cm, width_cm: 99), stretch(narrow_cm, 1_000)], 1_000)
     _ = set_shortest_offcut(clerk, "null")
     place(clerk, "O1", strict(1, 100))
     expect follow_advice(clerk).join(", ") == expected
@@ -73,7 +73,7 @@ test "cloth with a slub every 9 meters isn't scrapped, since it's within its tic
   )
   with_server(() => {
     flaws = specks(kind, List.filled_by(9, at => 900 * (at + 1)))
-    clerk = shop_with_roll([report(0, 9_000, flaws, "B"), report(9_000, 19_000)], 19_000)
+    clerk = shop_with_roll([stretch(0, 9_000, flaws, "B"), stretch(9_000, 19_000)], 19_000)
     _ = set_shortest_offcut(clerk, shortest)
     place(clerk, "O1", in_shade("A", 10, 1_000))
     expect next_step(clerk) == expected
@@ -84,7 +84,7 @@ test "10 meters are only removed if they have more points than their ticket allo
   (slubs, expected) = each((2, "keep 0-3000"), (3, "remove 0-1000, cut 1000-2000, cut 2000-3000"))
   with_server(() => {
     flaws = specks("SLUB", [300, 600, 800][..slubs])
-    clerk = shop_with_roll([report(0, 1_000, flaws, "B"), report(1_000, 3_000)], 3_000)
+    clerk = shop_with_roll([stretch(0, 1_000, flaws, "B"), stretch(1_000, 3_000)], 3_000)
     _ = set_shortest_offcut(clerk, "null")
     place(clerk, "O1", in_shade("A", 2, 1_000))
     expect follow_advice(clerk).join(", ") == expected
@@ -95,9 +95,9 @@ test "pieces that an order wants are cut on the way to longer ones, and not scra
   shortest = each("null", "3000")
   with_server(() => {
     reports = [
-      report(0, 1_000, shade: "B"),
-      report(1_000, 3_500, shade: "C"),
-      report(3_500, 12_500),
+      stretch(0, 1_000, shade: "B"),
+      stretch(1_000, 3_500, shade: "C"),
+      stretch(3_500, 12_500),
     ]
     clerk = shop_with_roll(reports, 12_500)
     _ = set_shortest_offcut(clerk, shortest)
@@ -114,7 +114,7 @@ test "an order in one shade starts in one that fills it, unless that would scrap
   head_cm = each(300, 1_200)
   with_server(() => {
     end_cm = head_cm + 3_000
-    clerk = shop_with_roll([report(0, head_cm, shade: "B"), report(head_cm, end_cm)], end_cm)
+    clerk = shop_with_roll([stretch(0, head_cm, shade: "B"), stretch(head_cm, end_cm)], end_cm)
     _ = set_shortest_offcut(clerk, "null")
     place(clerk, "O1", Terms { ..strict(10, 300), one_shade: true })
     cuts = List.filled_by(11, at => "cut {300 * at}-{300 * (at + 1)}")
@@ -131,11 +131,11 @@ test "a roll and its offcut each have their own advice" {
   with_server(() => {
     (clerk, inspector) = open_shop()
     _ = add_order(clerk, "O1")
-    _ = inspector.post("/rolls/R1/reports", report(0, 1_500, flaw("HOLE", 90, 100)))
+    _ = report(inspector, stretch(0, 1_500, flaw("HOLE", 90, 100)))
     _ = set_aside(inspector, 0, 1_500)
     expect next_step(inspector) == `{"action":"inspect","to_cm":2500}`
     expect next_step(inspector, offcut: 1) == `{"action":"remove","from_cm":0,"to_cm":100}`
-    _ = inspector.post("/rolls/R1/end", `{"at_cm":1500}`)
+    _ = end(inspector, 1_500)
     expect next_step(inspector) == `{"action":"done"}`
 
     _ = remove(inspector, 0, 1_000, offcut: 1)

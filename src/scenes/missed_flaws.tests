@@ -4,8 +4,8 @@ import server/scenarios { kill, start }
 import /src/order { Terms }
 import /src/samples { strict }
 import ./shop {
-  add_flaw, balance, claimed, first_tag, flaw, follow_plan, length, piece, place, remove, report,
-  rewind, set_aside, shelf, shop_with_report, with_server,
+  add_flaw, balance, claimed, cut, end, first_tag, flaw, follow_plan, length, place, remove, report,
+  rewind, set_aside, shelf, shop_with_report, stretch, with_server,
 }
 
 with scenarios
@@ -19,19 +19,18 @@ test "a hole that's found in an offcut counts in its tag, the list, its plan and
     expect shelf(found) == ["R1/1"] and found.json_at("items.0.piece") == length(0, 1_200).finish()
 
     summary = clerk.get("/rolls").json_at("items.0")
-    added = add_flaw(clerk, "HOLE", 700, 703)
+    added = add_flaw(clerk, flaw("HOLE", 700, 703))
     expect added.status() == 200 and added.body == summary
     expect first_tag(clerk) == (4, [(700, 703)])
     expect clerk.get("/rolls/R1/labels/1").body.contains("HOLE at 7.00 m")
     expect shelf(clerk.get("/offcuts?order=O1")).is_empty()
-    expect clerk.post("/rolls/R1/pieces", piece("O1", 0, 1_200, offcut: 1)).text_at("error")
-      == "too_many_points"
+    expect cut(clerk, "O1", 0, 1_200, offcut: 1).text_at("error") == "too_many_points"
     expect follow_plan(clerk, offcut: 1) == ["remove 0-703", "cut 703-1903"]
 
-    expect add_flaw(clerk, "SLUB", 1_950, 1_955).status() == 200
+    expect add_flaw(clerk, flaw("SLUB", 1_950, 1_955)).status() == 200
     expect clerk.get("/offcuts").json_at("items.0.span") == length(1_903, 2_000).finish()
     expect first_tag(clerk) == (1, [(47, 52)])
-    expect add_flaw(clerk, "SLUB", 100, 110).status() == 200
+    expect add_flaw(clerk, flaw("SLUB", 100, 110)).status() == 200
     expect claimed(clerk) == (3, 7, [6])
     expect balance(clerk) == [1_200, 703, 1_097, 97]
   })
@@ -40,13 +39,13 @@ test "a hole that's found in an offcut counts in its tag, the list, its plan and
 test "a flaw that's found in waste can give grounds for a claim" {
   with_server(() => {
     clerk = shop_with_report(2_000, flaw("HOLE", 100, 103))
-    _ = clerk.post("/rolls/R1/end", `{"at_cm":2000}`)
+    _ = end(clerk, 2_000)
     _ = remove(clerk, 0, 500)
     evidence = clerk.get("/rolls/R1/claim")
     expect evidence.int_at("points") == 4 and evidence.int_at("allowed_points") == 4
     expect evidence.json_at("grounds") == "[]"
 
-    expect add_flaw(clerk, "SLUB", 300, 310).status() == 200
+    expect add_flaw(clerk, flaw("SLUB", 300, 310)).status() == 200
     expect claimed(clerk) == (2, 6, [6])
     expect clerk.get("/rolls/R1/claim").json_at("grounds") == `["too_many_points"]`
     expect balance(clerk) == [0, 500, 1_500, 0]
@@ -58,7 +57,7 @@ test "a flaw that runs from waste into an offcut counts in full on both sides" {
     clerk = shop_with_report(2_000)
     _ = remove(clerk, 0, 200)
     _ = set_aside(clerk, 200, 1_000)
-    expect add_flaw(clerk, "SLUB", 150, 400).status() == 200
+    expect add_flaw(clerk, flaw("SLUB", 150, 400)).status() == 200
     expect claimed(clerk) == (3, 12, [4])
     expect first_tag(clerk) == (12, [(0, 50), (50, 150), (150, 200)])
   })
@@ -70,7 +69,7 @@ test "a flaw that runs from an offcut onto the roll is added once, and outlasts 
     _ = set_aside(clerk, 0, 1_000)
     retrying = clerk.with_header("idempotency-key", "flaw-1")
     for _ in 0..2 {
-      expect add_flaw(retrying, "SLUB", 990, 1_030).status() == 200
+      expect add_flaw(retrying, flaw("SLUB", 990, 1_030)).status() == 200
     }
 
     kill()
@@ -78,8 +77,7 @@ test "a flaw that runs from an offcut onto the roll is added once, and outlasts 
     expect claimed(clerk) == (1, 4, [])
     expect first_tag(clerk) == (4, [(990, 1_000)])
     place(clerk, "O1", strict(1, 1_000))
-    expect clerk.post("/rolls/R1/pieces", piece("O1", 1_000, 2_000)).text_at("error")
-      == "too_many_points"
+    expect cut(clerk, "O1", 1_000, 2_000).text_at("error") == "too_many_points"
   })
 }
 
@@ -87,10 +85,10 @@ test "a flaw in waste has to be inspected and scored, and can't come by a report
   with_server(() => {
     clerk = shop_with_report(1_000)
     _ = remove(clerk, 0, 1_000)
-    expect add_flaw(clerk, "HOLE", 990, 1_001).text_at("error") == "not_inspected"
-    expect add_flaw(clerk, "STAIN", 10, 13).text_at("error") == "not_in_points_table"
-    running_in = report(1_000, 2_000, flaw("HOLE", 990, 1_010))
-    expect clerk.post("/rolls/R1/reports", running_in).text_at("error") == "already_cut"
+    expect add_flaw(clerk, flaw("HOLE", 990, 1_001)).text_at("error") == "not_inspected"
+    expect add_flaw(clerk, flaw("STAIN", 10, 13)).text_at("error") == "not_in_points_table"
+    running_in = stretch(1_000, 2_000, flaw("HOLE", 990, 1_010))
+    expect report(clerk, running_in).text_at("error") == "already_cut"
     expect rewind(clerk, 500).text_at("error") == "already_cut"
     expect claimed(clerk) == (0, 0, [0])
     expect clerk.get("/rolls/R1").int_at("measured_cm") == 1_000
@@ -102,10 +100,10 @@ test "a flaw that touches a piece is refused whole, wherever it starts" {
     clerk = shop_with_report(3_000)
     place(clerk, "O1", Terms { ..strict(2, 500), max_points_per_100_m2: 100_000 })
     _ = remove(clerk, 0, 300)
-    _ = clerk.post("/rolls/R1/pieces", piece("O1", 300, 800))
+    _ = cut(clerk, "O1", 300, 800)
     _ = set_aside(clerk, 800, 2_000)
     _ = remove(clerk, 800, 900, offcut: 3)
-    _ = clerk.post("/rolls/R1/pieces", piece("O1", 900, 1_400, offcut: 3))
+    _ = cut(clerk, "O1", 900, 1_400, offcut: 3)
     (roll, labels) = (clerk.get("/rolls/R1").body, clerk.get("/orders/O1/labels").body)
     for (from_cm, to_cm, code) in [
       (299, 301, "already_cut"),
@@ -117,12 +115,12 @@ test "a flaw that touches a piece is refused whole, wherever it starts" {
       (1_399, 3_001, "already_cut"),
       (890, 3_001, "not_inspected"),
     ] {
-      expect add_flaw(clerk, "SLUB", from_cm, to_cm).text_at("error") == code
+      expect add_flaw(clerk, flaw("SLUB", from_cm, to_cm)).text_at("error") == code
       expect clerk.get("/rolls/R1").body == roll
     }
 
     for (from_cm, to_cm) in [(50, 300), (800, 900), (1_400, 1_401)] {
-      expect add_flaw(clerk, "SLUB", from_cm, to_cm).status() == 200
+      expect add_flaw(clerk, flaw("SLUB", from_cm, to_cm)).status() == 200
     }
 
     expect claimed(clerk) == (5, 17, [12, 4])
@@ -136,8 +134,8 @@ test "of a hole in an offcut and a piece over it at once, only one is recorded" 
     _ = set_aside(clerk, 0, 2_000)
     place(clerk, "O1", strict(1, 1_000))
     [hole, cut] = simulate(only: [], () => tasks.map_index(2, i => {
-      if i == 0 { return add_flaw(clerk, "HOLE", 700, 703) }
-      clerk.post("/rolls/R1/pieces", piece("O1", 0, 1_000, offcut: 1))
+      if i == 0 { return add_flaw(clerk, flaw("HOLE", 700, 703)) }
+      cut(clerk, "O1", 0, 1_000, offcut: 1)
     })) else panic("there are two replies")
 
     if hole.status() == 200 {
@@ -155,11 +153,11 @@ test "whatever fails, a running flaw in waste is recorded whole, and once" {
     clerk = shop_with_report(2_000)
     _ = remove(clerk, 0, 200)
     retrying = clerk.with_header("idempotency-key", "flaw-1")
-    reply = simulate(() => add_flaw(retrying, "SLUB", 150, 400))
+    reply = simulate(() => add_flaw(retrying, flaw("SLUB", 150, 400)))
     saved = claimed(clerk)
     expect saved == (3, 12, [4]) or (saved == (0, 0, [0]) and reply.end is not :status(200))
 
-    expect add_flaw(retrying, "SLUB", 150, 400).status() == 200
+    expect add_flaw(retrying, flaw("SLUB", 150, 400)).status() == 200
     expect claimed(clerk) == (3, 12, [4])
   })
 }

@@ -3,10 +3,11 @@ import tasks
 import server/scenarios { kill, start }
 import /src/order { Terms }
 import /src/samples { strict, with_shorts }
+import /src/roll { Ticket }
 import ./shop {
-  add_order, add_roll, balance, flaw, follow_plan, lawn_ticket, length, next_step, open_shop, piece,
-  place, remove, report, rewind, set_aside, set_shortest_offcut, shelf, shop_with_roll, usual_terms,
-  with_server,
+  add_order, add_roll, balance, correct_ticket, cut, flaw, follow_plan, length, next_step,
+  open_shop, place, remove, report, rewind, set_aside, set_shortest_offcut, shelf, shop_with_roll,
+  stretch, usual_terms, with_server,
 }
 
 with scenarios
@@ -29,7 +30,7 @@ test "the shortest offcut starts as null, and a clerk sets it to a length or to 
 test "an offcut gets a tag, stays in the remainder, and is treated as cut cloth" {
   with_server(() => {
     (_, inspector) = open_shop()
-    _ = inspector.post("/rolls/R1/reports", report(0, 2_000, flaw("SLUB", 990, 1_030)))
+    _ = report(inspector, stretch(0, 2_000, flaw("SLUB", 990, 1_030)))
     tag = set_aside(inspector, 0, 1_000)
     expect tag.status() == 201
     expect tag.body
@@ -41,8 +42,8 @@ test "an offcut gets a tag, stays in the remainder, and is treated as cut cloth"
 
     expect balance(inspector) == [0, 0, 2_000, 1_000]
     expect rewind(inspector, 500).text_at("error") == "already_cut"
-    running_in = report(2_000, 3_000, flaw("HOLE", 999, 2_001))
-    expect inspector.post("/rolls/R1/reports", running_in).text_at("error") == "already_cut"
+    running_in = stretch(2_000, 3_000, flaw("HOLE", 999, 2_001))
+    expect report(inspector, running_in).text_at("error") == "already_cut"
 
     printed = inspector.get("/rolls/R1/labels/1").body
     expect printed.contains("OFFCUT") and printed.contains("SLUB at 9.90 m")
@@ -55,8 +56,8 @@ test "an offcut gets a tag, stays in the remainder, and is treated as cut cloth"
 test "setting aside is refused as a removal is, or else for a change of shade" {
   with_server(() => {
     (_, inspector) = open_shop()
-    _ = inspector.post("/rolls/R1/reports", report(0, 1_000))
-    _ = inspector.post("/rolls/R1/reports", report(1_000, 2_000, shade: "B"))
+    _ = report(inspector, stretch(0, 1_000))
+    _ = report(inspector, stretch(1_000, 2_000, shade: "B"))
     expect set_aside(inspector, 0, 1).status() == 201
     for (from_cm, to_cm, code) in [
       (0, 1_001, "already_cut"),
@@ -76,11 +77,11 @@ test "an offcut is made once, and follows its ticket's fabric past a restart, li
   with_server(() => {
     (clerk, inspector) = open_shop()
     _ = set_shortest_offcut(clerk, "500")
-    _ = inspector.post("/rolls/R1/reports", report(0, 2_000))
+    _ = report(inspector, stretch(0, 2_000))
     retrying = inspector.with_header("idempotency-key", "offcut-1")
     _ = simulate(() => set_aside(retrying, 0, 300))
     expect set_aside(retrying, 0, 300).int_at("cut_number") == 1
-    expect clerk.put("/rolls/R1/ticket", lawn_ticket.replace("LAWN", "SILK")).status() == 200
+    expect correct_ticket(clerk, Ticket { ..samples.ticket(), fabric: "SILK" }).status() == 200
 
     kill()
     start([])
@@ -96,11 +97,11 @@ test "an offcut is cut from its own loose end until it's used up" {
   with_server(() => {
     (clerk, inspector) = open_shop()
     _ = add_order(clerk, "O1")
-    _ = inspector.post("/rolls/R1/reports", report(0, 4_000, flaw("SLUB", 1_200, 1_205)))
+    _ = report(inspector, stretch(0, 4_000, flaw("SLUB", 1_200, 1_205)))
     _ = remove(inspector, 0, 100)
     _ = set_aside(inspector, 100, 1_500)
-    expect not inspector.post("/rolls/R1/pieces", piece("O1", 1_500, 2_500)).contains("offcut")
-    label = inspector.post("/rolls/R1/pieces", piece("O1", 100, 1_100, offcut: 2))
+    expect not cut(inspector, "O1", 1_500, 2_500).contains("offcut")
+    label = cut(inspector, "O1", 100, 1_100, offcut: 2)
     expect label.int_at("cut_number") == 4 and label.int_at("offcut") == 2
     expect inspector.get("/rolls/R1/labels/4").body.contains("from offcut R1/2")
     expect inspector.get("/rolls/R1/labels/2").body.contains("SLUB at 1.00 m")
@@ -127,7 +128,7 @@ test "an offcut that doesn't exist gets 404 before any refusal" {
   with_server(() => {
     (clerk, inspector) = open_shop()
     _ = add_order(clerk, "O1", usual_terms.replace("LAWN", "SILK"))
-    expect inspector.post("/rolls/R1/pieces", piece("O1", 5, 6, offcut: 1)).status() == 404
+    expect cut(inspector, "O1", 5, 6, offcut: 1).status() == 404
   })
 }
 
@@ -135,11 +136,11 @@ test "of a piece and a removal from one offcut at once, only one is made" {
   with_server(() => {
     (clerk, inspector) = open_shop()
     _ = add_order(clerk, "O1")
-    _ = inspector.post("/rolls/R1/reports", report(0, 2_000))
+    _ = report(inspector, stretch(0, 2_000))
     _ = set_aside(inspector, 0, 2_000)
     replies = simulate(only: [], () => tasks.map_index(2, i => {
       if i == 0 { return remove(inspector, 0, 1_000, offcut: 1) }
-      inspector.post("/rolls/R1/pieces", piece("O1", 0, 1_000, offcut: 1))
+      cut(inspector, "O1", 0, 1_000, offcut: 1)
     }))
 
     expect replies.count(reply => reply.contains("already_cut")) == 1
@@ -152,9 +153,9 @@ test "offcuts are listed by roll and cut number, in pages, for a fabric or an or
     (clerk, inspector) = open_shop()
     _ = add_order(clerk, "O1")
     for id in ["R1-A", "R0"] { _ = add_roll(clerk, id) }
-    _ = clerk.put("/rolls/R0/ticket", lawn_ticket.replace("LAWN", "SILK"))
+    _ = correct_ticket(clerk, Ticket { ..samples.ticket(), fabric: "SILK" }, roll: "R0")
     for roll in ["R1-A", "R1", "R0"] {
-      _ = inspector.post("/rolls/{roll}/reports", report(0, 3_000))
+      _ = report(inspector, stretch(0, 3_000), roll)
       for (from_cm, to_cm) in [(0, 1_000), (1_000, 1_999), (1_999, 3_000)] {
         _ = set_aside(inspector, from_cm, to_cm, roll)
       }
@@ -191,19 +192,18 @@ test "offcuts are listed by roll and cut number, in pages, for a fabric or an or
 
 test "an offcut with a flaw is listed with the short piece before it" {
   with_server(() => {
-    clerk = shop_with_roll([report(0, 2_000, flaw("SLUB", 990, 1_030))], 2_000)
+    clerk = shop_with_roll([stretch(0, 2_000, flaw("SLUB", 990, 1_030))], 2_000)
     _ = set_aside(clerk, 0, 1_000)
     expect set_aside(clerk, 1_000, 2_001).text_at("error") == "not_inspected"
     place(clerk, "O1", with_shorts(strict(1, 1_000), 1, 500))
     expect clerk.get("/offcuts?order=O1").json_at("items.0.piece") == length(0, 990).finish()
-    expect clerk.post("/rolls/R1/pieces", piece("O1", 0, 1_000, offcut: 1)).text_at("error")
-      == "too_many_points"
+    expect cut(clerk, "O1", 0, 1_000, offcut: 1).text_at("error") == "too_many_points"
   })
 }
 
 test "clean cloth before a hole is set aside, sold to a later order, and used up" {
   with_server(() => {
-    clerk = shop_with_roll([report(0, 9_000, flaw("HOLE", 2_950, 2_953))], 9_000)
+    clerk = shop_with_roll([stretch(0, 9_000, flaw("HOLE", 2_950, 2_953))], 9_000)
     place(clerk, "O1", strict(5, 3_000))
     _ = set_shortest_offcut(clerk, "null")
     expect next_step(clerk) == `{"action":"remove","from_cm":0,"to_cm":2953}`
@@ -228,7 +228,7 @@ test "clean cloth before a hole is set aside, sold to a later order, and used up
     expect balance(clerk) == [8_400, 3, 597, 550]
     expect next_step(clerk, offcut: 1) == `{"action":"keep","from_cm":2400,"to_cm":2950}`
 
-    again = clerk.post("/rolls/R1/pieces", piece("O2", 1_200, 2_400, offcut: 1))
+    again = cut(clerk, "O2", 1_200, 2_400, offcut: 1)
     expect again.text_at("error") == "already_cut"
     expect remove(clerk, 2_500, 2_600, offcut: 1).text_at("error") == "not_at_loose_end"
     past_its_end = remove(clerk, 2_400, 2_951, offcut: 1)
@@ -245,7 +245,7 @@ test "clean cloth before a hole is set aside, sold to a later order, and used up
 
 test "a head in another shade is set aside, and can't then be cut for the same order" {
   with_server(() => {
-    clerk = shop_with_roll([report(0, 1_000), report(1_000, 11_000, shade: "B")], 11_000)
+    clerk = shop_with_roll([stretch(0, 1_000), stretch(1_000, 11_000, shade: "B")], 11_000)
     place(clerk, "O1", Terms { ..strict(11, 1_000), one_shade: true })
     expect set_aside(clerk, 0, 1_001).text_at("error") == "mixed_shades"
     in_b = List.filled_by(10, at => "cut {1_000 * (at + 1)}-{1_000 * (at + 2)}")
@@ -253,14 +253,13 @@ test "a head in another shade is set aside, and can't then be cut for the same o
     expect steps[0] == "set_aside 0-1000" and steps[1..] == in_b
 
     expect shelf(clerk.get("/offcuts?order=O1")).is_empty()
-    expect clerk.post("/rolls/R1/pieces", piece("O1", 0, 1_000, offcut: 1)).text_at("error")
-      == "wrong_shade"
+    expect cut(clerk, "O1", 0, 1_000, offcut: 1).text_at("error") == "wrong_shade"
   })
 }
 
 test "narrow cloth is set aside, and still counts against the mill" {
   with_server(() => {
-    reports = [report(0, 9_000, width_cm: 109), report(9_000, 10_000, width_cm: 112)]
+    reports = [stretch(0, 9_000, width_cm: 109), stretch(9_000, 10_000, width_cm: 112)]
     clerk = shop_with_roll(reports, 10_000, width_cm: 110)
     place(clerk, "O1", Terms { ..strict(1, 1_000), min_width_cm: 110 })
     expect follow_plan(clerk) == ["set_aside 0-9000", "cut 9000-10000"]

@@ -1,6 +1,6 @@
 // Placing and closing orders.
 import server/scenarios
-import ./shop { add_order, log_in, open_shop, usual_terms, with_server }
+import ./shop { add_order, close_order, log_in, open_shop, usual_terms, with_server }
 
 with scenarios
 
@@ -10,8 +10,8 @@ test "only a clerk places and closes an order" {
     expect add_order(inspector, "O1").status() == 403
     expect add_order(clerk, "O1").text_at("status") == "open"
     expect add_order(clerk, "O1").text_at("error") == "id_taken"
-    expect inspector.post("/orders/O1/close", "").status() == 403
-    expect clerk.post("/orders/O1/close", "").status() == 200
+    expect close_order(inspector, "O1").status() == 403
+    expect close_order(clerk, "O1").status() == 200
     expect inspector.get("/orders").text_at("items.0.status") == "closed"
   })
 }

@@ -1,6 +1,8 @@
 // Labels, printed pages and claims against the mill.
 import server/scenarios { kill, start }
-import ./shop { add_order, flaw, open_shop, piece, report, with_server }
+import ./shop {
+  add_order, cut, end, flaw, open_shop, remove, report, rewind, set_points, stretch, with_server,
+}
 
 with scenarios
 
@@ -8,12 +10,12 @@ test "a piece has the same label when it's cut, under its roll and under its ord
   with_server(() => {
     (clerk, inspector) = open_shop()
     _ = add_order(clerk, "O1")
-    _ = inspector.post("/rolls/R1/reports", report(0, 1_500, flaw("SLUB", 300, 305)))
-    _ = inspector.post("/rolls/R1/waste", `{"from_cm":0,"to_cm":100}`)
-    label = inspector.post("/rolls/R1/pieces", piece("O1", 100, 1_100))
+    _ = report(inspector, stretch(0, 1_500, flaw("SLUB", 300, 305)))
+    _ = remove(inspector, 0, 100)
+    label = cut(inspector, "O1", 100, 1_100)
     expect label.int_at("cut_number") == 2 and label.int_at("points") == 1
 
-    _ = inspector.post("/rolls/R1/rewind", `{"at_cm":1100}`)
+    _ = rewind(inspector, 1_100)
     kill()
     start([])
     for path in ["/rolls/R1/labels", "/orders/O1/labels"] {
@@ -30,9 +32,9 @@ test "a piece has the same label when it's cut, under its roll and under its ord
 test "a claim shows the points table that scored the flaws, and not a later one" {
   with_server(() => {
     (clerk, inspector) = open_shop()
-    _ = inspector.post("/rolls/R1/reports", report(0, 1_500, flaw("HOLE", 90, 100)))
-    _ = inspector.post("/rolls/R1/end", `{"at_cm":1500}`)
-    _ = clerk.put("/points-table", `{"bands":[{"kind":"HOLE","points":9}]}`)
+    _ = report(inspector, stretch(0, 1_500, flaw("HOLE", 90, 100)))
+    _ = end(inspector, 1_500)
+    _ = set_points(clerk, `{"bands":[{"kind":"HOLE","points":9}]}`)
 
     evidence = clerk.get("/rolls/R1/claim")
     expect evidence.json_at("grounds") == `["short_length","too_many_points"]`

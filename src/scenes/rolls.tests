@@ -1,6 +1,10 @@
 // Entering a roll, and reporting its cloth and its flaws.
 import server/scenarios
-import ./shop { add_roll, flaw, lawn_ticket, open_shop, report, with_server }
+import /src/roll { Ticket }
+import /src/samples
+import ./shop {
+  add_flaw, add_roll, correct_ticket, flaw, open_shop, remove, report, stretch, with_server,
+}
 
 with scenarios
 
@@ -9,7 +13,7 @@ test "only a clerk enters a roll, once, and rolls are listed in pages" {
     (clerk, inspector) = open_shop()
     expect add_roll(inspector, "R2").status() == 403
     expect add_roll(clerk, "R1").text_at("error") == "id_taken"
-    expect inspector.post("/rolls/R2/reports", report(0, 500)).status() == 404
+    expect report(inspector, stretch(0, 500), roll: "R2").status() == 404
     expect add_roll(clerk, "R2").status() == 201
     next = clerk.get("/rolls?limit=1").text_at("next")
     expect clerk.get("/rolls?from={next}").text_at("items.0.id") == "R2"
@@ -19,9 +23,9 @@ test "only a clerk enters a roll, once, and rolls are listed in pages" {
 test "only a clerk corrects a ticket" {
   with_server(() => {
     (clerk, inspector) = open_shop()
-    ticket = lawn_ticket.replace("Indus", "Ravi")
-    expect inspector.put("/rolls/R1/ticket", ticket).status() == 403
-    expect clerk.put("/rolls/R1/ticket", ticket).text_at("ticket.mill") == "Ravi"
+    ticket = Ticket { ..samples.ticket(), mill: "Ravi" }
+    expect correct_ticket(inspector, ticket).status() == 403
+    expect correct_ticket(clerk, ticket).text_at("ticket.mill") == "Ravi"
   })
 }
 
@@ -30,8 +34,8 @@ test "every flaw that's sent is stored, with its size across and all of its leng
     (_, inspector) = open_shop()
     wide = `{"kind":"SLUB","from_cm":10,"to_cm":11,"across_cm":8}`
     flaws = [wide, flaw("SLUB", 50, 251), flaw("SLUB", 20, 27), flaw("SLUB", 20, 27)]
-    expect inspector.post("/rolls/R1/reports", report(0, 500, flaws.join(","))).status() == 200
-    expect inspector.post("/rolls/R1/flaws", wide).status() == 200
+    expect report(inspector, stretch(0, 500, flaws.join(","))).status() == 200
+    expect add_flaw(inspector, wide).status() == 200
 
     roll = inspector.get("/rolls/R1")
     stored = List.filled_by(roll.int_at("flaws.size"), at => {
@@ -54,14 +58,14 @@ test "a report that can't be scored leaves its cloth uninspected" {
   with_server(() => {
     (_, inspector) = open_shop()
     for (body, status) in [
-      (report(0, 500, flaw("STAIN", 10, 12)), 409),
-      (report(0, 500, flaw("HOLE", 499, 501)), 409),
-      (report(0, 500, flaw("HOLE", 10, 10)), 400),
-      (report(0, 500, shade: "a"), 400),
-      (report(0, 500).replace("500", "500.5"), 400),
-      (report(0, 0), 400),
+      (stretch(0, 500, flaw("STAIN", 10, 12)), 409),
+      (stretch(0, 500, flaw("HOLE", 499, 501)), 409),
+      (stretch(0, 500, flaw("HOLE", 10, 10)), 400),
+      (stretch(0, 500, shade: "a"), 400),
+      (stretch(0, 500).replace("500", "500.5"), 400),
+      (stretch(0, 0), 400),
     ] {
-      expect inspector.post("/rolls/R1/reports", body).status() == status
+      expect report(inspector, body).status() == status
     }
 
     expect inspector.get("/rolls/R1").int_at("measured_cm") == 0
@@ -71,37 +75,37 @@ test "a report that can't be scored leaves its cloth uninspected" {
 test "a report with a flaw outside its stretch is refused whole" {
   with_server(() => {
     (_, inspector) = open_shop()
-    _ = inspector.post("/rolls/R1/reports", report(0, 2_000))
+    _ = report(inspector, stretch(0, 2_000))
     before = inspector.get("/rolls/R1").body
     for flaws in [
       flaw("HOLE", 250, 253),
       [flaw("HOLE", 2_500, 2_503), flaw("HOLE", 1_997, 2_000)].join(","),
     ] {
-      refusal = inspector.post("/rolls/R1/reports", report(2_000, 3_000, flaws))
+      refusal = report(inspector, stretch(2_000, 3_000, flaws))
       expect refusal.status() == 409 and refusal.text_at("error") == "flaw_outside_report"
       expect inspector.get("/rolls/R1").body == before
     }
 
-    running_in = report(2_000, 3_000, flaw("HOLE", 1_999, 2_002))
-    expect inspector.post("/rolls/R1/reports", running_in).status() == 200
-    expect inspector.post("/rolls/R1/flaws", flaw("HOLE", 250, 253)).status() == 200
+    running_in = stretch(2_000, 3_000, flaw("HOLE", 1_999, 2_002))
+    expect report(inspector, running_in).status() == 200
+    expect add_flaw(inspector, flaw("HOLE", 250, 253)).status() == 200
   })
 }
 
 test "a report that's wrong in another way too is refused for that" {
   with_server(() => {
     (_, inspector) = open_shop()
-    _ = inspector.post("/rolls/R1/reports", report(0, 2_000))
-    _ = inspector.post("/rolls/R1/waste", `{"from_cm":0,"to_cm":100}`)
+    _ = report(inspector, stretch(0, 2_000))
+    _ = remove(inspector, 0, 100)
     typo = flaw("HOLE", 250, 253)
     for (body, code) in [
-      (report(2_001, 3_000, typo), "not_next_stretch"),
-      (report(2_000, 3_000, flaw("HOLE", 50, 53)), "already_cut"),
-      (report(2_000, 3_000, flaw("HOLE", 3_000, 3_003)), "not_inspected"),
-      (report(2_000, 3_000, "{typo},{flaw("STAIN", 2_500, 2_503)}"), "not_in_points_table"),
-      (report(2_000, 300_000, "{typo},{flaw("SLUB", 2_000, 202_000)}"), "roll_is_full"),
+      (stretch(2_001, 3_000, typo), "not_next_stretch"),
+      (stretch(2_000, 3_000, flaw("HOLE", 50, 53)), "already_cut"),
+      (stretch(2_000, 3_000, flaw("HOLE", 3_000, 3_003)), "not_inspected"),
+      (stretch(2_000, 3_000, "{typo},{flaw("STAIN", 2_500, 2_503)}"), "not_in_points_table"),
+      (stretch(2_000, 300_000, "{typo},{flaw("SLUB", 2_000, 202_000)}"), "roll_is_full"),
     ] {
-      expect inspector.post("/rolls/R1/reports", body).text_at("error") == code
+      expect report(inspector, body).text_at("error") == code
     }
   })
 }

@@ -1,6 +1,6 @@
 // The points table, and which version of it scores a flaw.
 import server/scenarios { anonymous, kill, start }
-import ./shop { flaw, four_points, log_in, open_shop, report, with_server }
+import ./shop { flaw, four_points, log_in, open_shop, report, set_points, stretch, with_server }
 
 with scenarios
 
@@ -8,10 +8,10 @@ test "every version of the points table survives a crash" {
   with_server(() => {
     owner = log_in("omar")
     expect owner.get("/points-table").status() == 404
-    expect anonymous().put("/points-table", four_points).status() == 401
-    expect owner.put("/points-table", four_points).int_at("version") == 1
-    expect owner.put("/points-table", `{"bands":[{"kind":"hole","points":4}]}`).status() == 400
-    expect owner.put("/points-table", `{"bands":[{"kind":"HOLE","points":9}]}`).status() == 200
+    expect set_points(anonymous(), four_points).status() == 401
+    expect set_points(owner, four_points).int_at("version") == 1
+    expect set_points(owner, `{"bands":[{"kind":"hole","points":4}]}`).status() == 400
+    expect set_points(owner, `{"bands":[{"kind":"HOLE","points":9}]}`).status() == 200
 
     kill()
     start([])
@@ -23,9 +23,9 @@ test "every version of the points table survives a crash" {
 test "a flaw keeps the points that it was given when it was reported" {
   with_server(() => {
     (clerk, inspector) = open_shop()
-    expect inspector.post("/rolls/R1/reports", report(0, 500, flaw("HOLE", 10, 12))).status() == 200
-    expect clerk.put("/points-table", `{"bands":[{"kind":"HOLE","points":9}]}`).status() == 200
-    _ = inspector.post("/rolls/R1/reports", report(500, 900, flaw("HOLE", 600, 602)))
+    expect report(inspector, stretch(0, 500, flaw("HOLE", 10, 12))).status() == 200
+    expect set_points(clerk, `{"bands":[{"kind":"HOLE","points":9}]}`).status() == 200
+    _ = report(inspector, stretch(500, 900, flaw("HOLE", 600, 602)))
 
     roll = clerk.get("/rolls/R1")
     expect roll.int_at("measured_cm") == 900 and roll.text_at("stretches.1.seen.by") == "bilal"

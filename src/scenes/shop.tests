@@ -45,9 +45,6 @@ pub const readme_points = """
   ]}
   """
 
-pub const lawn_ticket =
-  `{"mill":"Indus","fabric":"LAWN","length_cm":10000,"width_cm":100,"max_points_per_100_m2":20}`
-
 // Two pieces of 10 meters in one shade, each of which may have 2 points.
 pub const usual_terms = """
   \{"buyer": "Noor & Sons", "fabric": "LAWN", "pieces": 2, "piece_cm": 1000, "min_width_cm": 100,
@@ -58,7 +55,7 @@ pub fn in_shade(shade: Str, pieces: Int, piece_cm: Int) -> Terms {
   Terms { ..strict(pieces, piece_cm), one_shade: true, shade }
 }
 
-pub fn report(
+pub fn stretch(
   from_cm: Int,
   to_cm: Int,
   flaws: Str = "",
@@ -84,11 +81,9 @@ pub fn length(from_cm: Int, to_cm: Int, offcut: Int? = none) -> json.Writer {
   if offcut is some(number) { body.put("offcut", number) } else { body }
 }
 
-pub fn piece(order: Str, from_cm: Int, to_cm: Int, offcut: Int? = none) -> Text {
-  length(from_cm, to_cm, offcut).put("order", order).finish()
-}
+// Requests, each of which returns its reply. Those for a roll are for R1, unless they name another.
 
-// Requests.
+pub fn set_points(client: TestClient, table: Str) -> Reply { client.put("/points-table", table) }
 
 pub fn set_shortest_offcut(client: TestClient, cm: Str) -> Reply {
   client.put("/settings", "\{\"shortest_offcut_cm\":{cm}}")
@@ -104,20 +99,51 @@ pub fn place(clerk: TestClient, id: Str, terms: Terms) {
   expect clerk.post("/orders", json.encode(SentOrder { id, terms })).status() == 201
 }
 
-pub fn add_roll(clerk: TestClient, id: Str) -> Reply {
-  clerk.post("/rolls", "\{\"id\":\"{id}\",\"ticket\":{lawn_ticket}}")
+pub fn close_order(client: TestClient, id: Str) -> Reply { client.post("/orders/{id}/close", "") }
+
+pub fn add_roll(client: TestClient, id: Str) -> Reply {
+  client.post("/rolls", json.object().put("id", id).put("ticket", samples.ticket()).finish())
 }
 
-pub fn add_flaw(client: TestClient, kind: Str, from_cm: Int, to_cm: Int) -> Reply {
-  client.post("/rolls/R1/flaws", flaw(kind, from_cm, to_cm))
+pub fn correct_ticket(client: TestClient, ticket: Ticket, roll: Str = "R1") -> Reply {
+  client.put("/rolls/{roll}/ticket", json.encode(ticket))
 }
 
-pub fn rewind(client: TestClient, at_cm: Int) -> Reply {
-  client.post("/rolls/R1/rewind", json.object().put("at_cm", at_cm).finish())
+pub fn report(client: TestClient, body: Str, roll: Str = "R1") -> Reply {
+  client.post("/rolls/{roll}/reports", body)
 }
 
-pub fn remove(client: TestClient, from_cm: Int, to_cm: Int, offcut: Int? = none) -> Reply {
-  client.post("/rolls/R1/waste", length(from_cm, to_cm, offcut).finish())
+pub fn add_flaw(client: TestClient, body: Str, roll: Str = "R1") -> Reply {
+  client.post("/rolls/{roll}/flaws", body)
+}
+
+pub fn rewind(client: TestClient, at_cm: Int, roll: Str = "R1") -> Reply {
+  client.post("/rolls/{roll}/rewind", json.object().put("at_cm", at_cm).finish())
+}
+
+pub fn end(client: TestClient, at_cm: Int, roll: Str = "R1") -> Reply {
+  client.post("/rolls/{roll}/end", json.object().put("at_cm", at_cm).finish())
+}
+
+pub fn cut(
+  client: TestClient,
+  order: Str,
+  from_cm: Int,
+  to_cm: Int,
+  offcut: Int? = none,
+  roll: Str = "R1",
+) -> Reply {
+  client.post("/rolls/{roll}/pieces", length(from_cm, to_cm, offcut).put("order", order).finish())
+}
+
+pub fn remove(
+  client: TestClient,
+  from_cm: Int,
+  to_cm: Int,
+  offcut: Int? = none,
+  roll: Str = "R1",
+) -> Reply {
+  client.post("/rolls/{roll}/waste", length(from_cm, to_cm, offcut).finish())
 }
 
 pub fn set_aside(client: TestClient, from_cm: Int, to_cm: Int, roll: Str = "R1") -> Reply {
@@ -134,7 +160,7 @@ pub fn advice(client: TestClient, offcut: Int? = none) -> Reply {
 // Enters a points table and the roll R1, and returns a clerk and an inspector.
 pub fn open_shop() -> (TestClient, TestClient) {
   clerk = hire("sana", :clerk)
-  expect clerk.put("/points-table", four_points).status() == 200
+  expect set_points(clerk, four_points).status() == 200
   expect add_roll(clerk, "R1").status() == 201
   (clerk, hire("bilal", :inspector))
 }
@@ -143,29 +169,29 @@ pub fn open_shop() -> (TestClient, TestClient) {
 pub fn shop_with_roll(reports: [Text], end_cm: Int, width_cm: Int = 100) -> TestClient {
   (clerk, _) = open_shop()
   ticket = Ticket { ..samples.ticket(), length_cm: end_cm, width_cm }
-  expect clerk.put("/rolls/R1/ticket", json.encode(ticket)).status() == 200
+  expect correct_ticket(clerk, ticket).status() == 200
   expect set_shortest_offcut(clerk, "500").status() == 200
-  for body in reports { expect clerk.post("/rolls/R1/reports", body).status() == 200 }
-  expect clerk.post("/rolls/R1/end", "\{\"at_cm\":{end_cm}}").status() == 200
+  for body in reports { expect report(clerk, body).status() == 200 }
+  expect end(clerk, end_cm).status() == 200
   clerk
 }
 
 // A shop with README.md's points table. All of its roll R1 has been reported, but not its end.
 pub fn shop_with_report(length_cm: Int, flaws: Str = "") -> TestClient {
   (clerk, _) = open_shop()
-  expect clerk.put("/points-table", readme_points).status() == 200
+  expect set_points(clerk, readme_points).status() == 200
   ticket = Ticket { ..samples.ticket(), length_cm }
-  expect clerk.put("/rolls/R1/ticket", json.encode(ticket)).status() == 200
-  expect clerk.post("/rolls/R1/reports", report(0, length_cm, flaws)).status() == 200
+  expect correct_ticket(clerk, ticket).status() == 200
+  expect report(clerk, stretch(0, length_cm, flaws)).status() == 200
   clerk
 }
 
 // A shop whose shortest offcut is 5 meters, with an order for 30. A hole has turned up in its
 // offcut of 50.
 pub fn shop_with_holed_offcut(hole_cm: Int) -> TestClient {
-  clerk = shop_with_roll([report(0, 5_000)], 5_000)
+  clerk = shop_with_roll([stretch(0, 5_000)], 5_000)
   expect set_aside(clerk, 0, 5_000).status() == 201
-  expect add_flaw(clerk, "HOLE", hole_cm, hole_cm + 3).status() == 200
+  expect add_flaw(clerk, flaw("HOLE", hole_cm, hole_cm + 3)).status() == 200
   place(clerk, "O1", strict(1, 3_000))
   clerk
 }
@@ -238,7 +264,7 @@ pub fn follow_plan(client: TestClient, offcut: Int? = none) -> List<Text> {
       "remove" => remove(client, from_cm, to_cm, offcut)
       else => {
         order = advised.text_at("plan.{at}.order")
-        client.post("/rolls/R1/pieces", piece(order, from_cm, to_cm, offcut))
+        cut(client, order, from_cm, to_cm, offcut)
       }
     }
 
