@@ -3,14 +3,15 @@
 import server/access_test { Customer }
 import server/request_search
 import server/scenarios { kill, start }
+import ./order { Terms }
 import ./roll { Ticket }
+import ./samples
 import ./scenes/shop {
-  add_flaw, add_order, add_roll, claimed, correct_ticket, cut, end, flaw, four_points, hire, log_in,
+  add_flaw, add_roll, claimed, correct_ticket, cut, end, flaw, hire, log_in, place, points_table,
   remove, report, rewind, set_aside, set_points, set_shortest_offcut, stretch, tagged, usual_terms,
   with_server,
 }
 import ./shop_model
-import ./samples
 
 with scenarios
 
@@ -22,7 +23,7 @@ test "the server accepts just what a plain model does, and its labels never chan
     owner = log_in("omar")
     _ = set_points(owner, shop_model.points_table)
     for at, terms in shop_model.terms {
-      expect add_order(owner, "O{at}", terms).status() == 201
+      expect owner.post("/orders", "\{\"id\":\"O{at}\",\"terms\":{terms}}").status() == 201
       expect add_roll(owner, "R{at}").status() == 201
     }
 
@@ -64,9 +65,10 @@ test "the server accepts just what a plain model does, and its labels never chan
 fn set_up_shift(name: Str) -> Customer {
   (clerk, inspector) = (hire("{name}_clerk", :clerk), hire("{name}_inspector", :inspector))
   id = name.upper_ascii()
-  _ = set_points(clerk, four_points)
+  _ = set_points(clerk, points_table)
   _ = set_shortest_offcut(clerk, "500")
-  _ = add_order(clerk, id, usual_terms.replace("Noor", name))
+  _ = place(clerk, id, Terms { ..usual_terms(), buyer: "{name} & Sons" })
+  _ = place(clerk, "{id}-2", Terms { ..usual_terms(), buyer: name, one_shade: false })
   _ = add_roll(clerk, id)
   _ = correct_ticket(clerk, Ticket { ..samples.ticket(), mill: name }, roll: id)
   _ = report(inspector, stretch(0, 3_000, flaw("SLUB", 5, 10)), roll: id)

@@ -3,9 +3,9 @@ import server/scenarios { wait }
 import /src/order { Terms }
 import /src/samples { strict }
 import ./shop {
-  add_order, close_order, cut, end, flaw, follow_advice, in_shade, next_step, open_shop, place,
-  remove, report, set_aside, set_shortest_offcut, shop_with_holed_offcut, shop_with_roll, specks,
-  stretch, usual_terms, with_server,
+  close_order, cut, end, flaw, follow_advice, in_shade, next_step, open_shop, place, remove, report,
+  set_aside, set_shortest_offcut, shop_with_holed_offcut, shop_with_roll, specks, stretch,
+  usual_terms, with_server,
 }
 
 with scenarios
@@ -13,7 +13,7 @@ with scenarios
 test "the advice leads an inspector along a roll" {
   with_server(() => {
     (clerk, inspector) = open_shop()
-    _ = add_order(clerk, "O1")
+    _ = place(clerk, "O1")
     expect next_step(inspector) == `{"action":"inspect","to_cm":1000}`
     _ = report(inspector, stretch(0, 1_500, flaw("HOLE", 90, 100)))
     expect next_step(inspector) == `{"action":"remove","from_cm":0,"to_cm":100}`
@@ -28,10 +28,10 @@ test "the advice leads an inspector along a roll" {
 test "the advice is for the oldest open order in the roll's fabric" {
   with_server(() => {
     (clerk, inspector) = open_shop()
-    _ = add_order(clerk, "A", usual_terms.replace("LAWN", "SILK"))
+    _ = place(clerk, "A", Terms { ..usual_terms(), fabric: "SILK" })
     for id in ["B", "D", "C"] {
       wait(1s)
-      _ = add_order(clerk, id)
+      _ = place(clerk, id)
     }
 
     _ = close_order(clerk, "B")
@@ -46,10 +46,10 @@ test "cloth that's under the ticket's width isn't scrapped once its order is fil
     ("3000", "cut 0-1000, set_aside 1000-9000, cut 9000-9100, keep 9100-10000"),
   )
   with_server(() => {
-    clerk = shop_with_roll([stretch(0, 9_000, width_cm: 99), stretch(9_000, 10_000)], 10_000)
+    clerk = shop_with_roll([stretch(0, 9_000, width_cm: 99), stretch(9_000, 10_000)])
     _ = set_shortest_offcut(clerk, shortest)
-    place(clerk, "O1", Terms { ..strict(1, 1_000), min_width_cm: 95 })
-    place(clerk, "O2", strict(1, 100))
+    expect place(clerk, "O1", Terms { ..strict(1, 1_000), min_width_cm: 95 }).status() == 201
+    expect place(clerk, "O2", strict(1, 100)).status() == 201
     expect follow_advice(clerk).join(", ") == expected
   })
 }
@@ -57,9 +57,8 @@ test "cloth that's under the ticket's width isn't scrapped once its order is fil
 test "narrow cloth is only removed for a piece that's longer" {
   (narrow_cm, expected) = each((500, "keep 0-1000"), (50, "remove 0-50, cut 50-150, keep 150-1000"))
   with_server(() => {
-    clerk = shop_with_roll([stretch(0, narrow_cm, width_cm: 99), stretch(narrow_cm, 1_000)], 1_000)
-    _ = set_shortest_offcut(clerk, "null")
-    place(clerk, "O1", strict(1, 100))
+    clerk = shop_with_roll([stretch(0, narrow_cm, width_cm: 99), stretch(narrow_cm, 1_000)])
+    expect place(clerk, "O1", strict(1, 100)).status() == 201
     expect follow_advice(clerk).join(", ") == expected
   })
 }
@@ -73,9 +72,9 @@ test "cloth with a slub every 9 meters isn't scrapped, since it's within its tic
   )
   with_server(() => {
     flaws = specks(kind, List.filled_by(9, at => 900 * (at + 1)))
-    clerk = shop_with_roll([stretch(0, 9_000, flaws, "B"), stretch(9_000, 19_000)], 19_000)
+    clerk = shop_with_roll([stretch(0, 9_000, flaws, "B"), stretch(9_000, 19_000)])
     _ = set_shortest_offcut(clerk, shortest)
-    place(clerk, "O1", in_shade("A", 10, 1_000))
+    expect place(clerk, "O1", in_shade("A", 10, 1_000)).status() == 201
     expect next_step(clerk) == expected
   })
 }
@@ -84,9 +83,8 @@ test "10 meters are only removed if they have more points than their ticket allo
   (slubs, expected) = each((2, "keep 0-3000"), (3, "remove 0-1000, cut 1000-2000, cut 2000-3000"))
   with_server(() => {
     flaws = specks("SLUB", [300, 600, 800][..slubs])
-    clerk = shop_with_roll([stretch(0, 1_000, flaws, "B"), stretch(1_000, 3_000)], 3_000)
-    _ = set_shortest_offcut(clerk, "null")
-    place(clerk, "O1", in_shade("A", 2, 1_000))
+    clerk = shop_with_roll([stretch(0, 1_000, flaws, "B"), stretch(1_000, 3_000)])
+    expect place(clerk, "O1", in_shade("A", 2, 1_000)).status() == 201
     expect follow_advice(clerk).join(", ") == expected
   })
 }
@@ -99,10 +97,10 @@ test "pieces that an order wants are cut on the way to longer ones, and not scra
       stretch(1_000, 3_500, shade: "C"),
       stretch(3_500, 12_500),
     ]
-    clerk = shop_with_roll(reports, 12_500)
+    clerk = shop_with_roll(reports)
     _ = set_shortest_offcut(clerk, shortest)
-    place(clerk, "O1", in_shade("A", 3, 3_000))
-    place(clerk, "O2", in_shade("C", 5, 500))
+    expect place(clerk, "O1", in_shade("A", 3, 3_000)).status() == 201
+    expect place(clerk, "O2", in_shade("C", 5, 500)).status() == 201
     steps = follow_advice(clerk)
     expect steps[0] == "remove 0-1000"
     expect steps[1..6] == List.filled_by(5, at => "cut {1_000 + 500 * at}-{1_500 + 500 * at}")
@@ -114,9 +112,8 @@ test "an order in one shade starts in one that fills it, unless that would scrap
   head_cm = each(300, 1_200)
   with_server(() => {
     end_cm = head_cm + 3_000
-    clerk = shop_with_roll([stretch(0, head_cm, shade: "B"), stretch(head_cm, end_cm)], end_cm)
-    _ = set_shortest_offcut(clerk, "null")
-    place(clerk, "O1", Terms { ..strict(10, 300), one_shade: true })
+    clerk = shop_with_roll([stretch(0, head_cm, shade: "B"), stretch(head_cm, end_cm)])
+    expect place(clerk, "O1", Terms { ..strict(10, 300), one_shade: true }).status() == 201
     cuts = List.filled_by(11, at => "cut {300 * at}-{300 * (at + 1)}")
     expect follow_advice(clerk).join(", ")
       == if head_cm == 300 {
@@ -130,7 +127,7 @@ test "an order in one shade starts in one that fills it, unless that would scrap
 test "a roll and its offcut each have their own advice" {
   with_server(() => {
     (clerk, inspector) = open_shop()
-    _ = add_order(clerk, "O1")
+    _ = place(clerk, "O1")
     _ = report(inspector, stretch(0, 1_500, flaw("HOLE", 90, 100)))
     _ = set_aside(inspector, 0, 1_500)
     expect next_step(inspector) == `{"action":"inspect","to_cm":2500}`
@@ -149,8 +146,9 @@ test "a roll and its offcut each have their own advice" {
 test "an offcut's flawless 19 meters aren't scrapped, but kept until an order wants them" {
   with_server(() => {
     clerk = shop_with_holed_offcut(1_900)
+    expect set_shortest_offcut(clerk, "500").status() == 200
     expect follow_advice(clerk, offcut: 1) == ["keep 0-5000"]
-    place(clerk, "O2", strict(1, 1_900))
+    expect place(clerk, "O2", strict(1, 1_900)).status() == 201
     expect follow_advice(clerk, offcut: 1)
       == ["cut 0-1900", "remove 1900-1903", "cut 1903-4903", "keep 4903-5000"]
   })

@@ -4,17 +4,17 @@ import server/scenarios { kill, start }
 import /src/order { Terms }
 import /src/samples { strict }
 import ./shop {
-  add_flaw, balance, claimed, cut, end, first_tag, flaw, follow_plan, length, place, remove, report,
-  rewind, set_aside, shelf, shop_with_report, stretch, with_server,
+  add_flaw, balance, claimed, cut, first_tag, flaw, follow_plan, length, place, remove, report,
+  rewind, set_aside, shelf, shop_with_roll, stretch, with_server,
 }
 
 with scenarios
 
 test "a hole that's found in an offcut counts in its tag, the list, its plan and its waste" {
   with_server(() => {
-    clerk = shop_with_report(3_000)
+    clerk = shop_with_roll([stretch(0, 3_000)], has_ended: false)
     _ = set_aside(clerk, 0, 2_000)
-    place(clerk, "O1", strict(1, 1_200))
+    expect place(clerk, "O1", strict(1, 1_200)).status() == 201
     found = clerk.get("/offcuts?order=O1")
     expect shelf(found) == ["R1/1"] and found.json_at("items.0.piece") == length(0, 1_200).finish()
 
@@ -38,8 +38,7 @@ test "a hole that's found in an offcut counts in its tag, the list, its plan and
 
 test "a flaw that's found in waste can give grounds for a claim" {
   with_server(() => {
-    clerk = shop_with_report(2_000, flaw("HOLE", 100, 103))
-    _ = end(clerk, 2_000)
+    clerk = shop_with_roll([stretch(0, 2_000, flaw("HOLE", 100, 103))])
     _ = remove(clerk, 0, 500)
     evidence = clerk.get("/rolls/R1/claim")
     expect evidence.int_at("points") == 4 and evidence.int_at("allowed_points") == 4
@@ -54,7 +53,7 @@ test "a flaw that's found in waste can give grounds for a claim" {
 
 test "a flaw that runs from waste into an offcut counts in full on both sides" {
   with_server(() => {
-    clerk = shop_with_report(2_000)
+    clerk = shop_with_roll([stretch(0, 2_000)], has_ended: false)
     _ = remove(clerk, 0, 200)
     _ = set_aside(clerk, 200, 1_000)
     expect add_flaw(clerk, flaw("SLUB", 150, 400)).status() == 200
@@ -65,7 +64,7 @@ test "a flaw that runs from waste into an offcut counts in full on both sides" {
 
 test "a flaw that runs from an offcut onto the roll is added once, and outlasts a restart" {
   with_server(() => {
-    clerk = shop_with_report(2_000)
+    clerk = shop_with_roll([stretch(0, 2_000)], has_ended: false)
     _ = set_aside(clerk, 0, 1_000)
     retrying = clerk.with_header("idempotency-key", "flaw-1")
     for _ in 0..2 {
@@ -76,14 +75,14 @@ test "a flaw that runs from an offcut onto the roll is added once, and outlasts 
     start([])
     expect claimed(clerk) == (1, 4, [])
     expect first_tag(clerk) == (4, [(990, 1_000)])
-    place(clerk, "O1", strict(1, 1_000))
+    expect place(clerk, "O1", strict(1, 1_000)).status() == 201
     expect cut(clerk, "O1", 1_000, 2_000).text_at("error") == "too_many_points"
   })
 }
 
 test "a flaw in waste has to be inspected and scored, and can't come by a report or a rewind" {
   with_server(() => {
-    clerk = shop_with_report(1_000)
+    clerk = shop_with_roll([stretch(0, 1_000)], has_ended: false)
     _ = remove(clerk, 0, 1_000)
     expect add_flaw(clerk, flaw("HOLE", 990, 1_001)).text_at("error") == "not_inspected"
     expect add_flaw(clerk, flaw("STAIN", 10, 13)).text_at("error") == "not_in_points_table"
@@ -97,8 +96,9 @@ test "a flaw in waste has to be inspected and scored, and can't come by a report
 
 test "a flaw that touches a piece is refused whole, wherever it starts" {
   with_server(() => {
-    clerk = shop_with_report(3_000)
-    place(clerk, "O1", Terms { ..strict(2, 500), max_points_per_100_m2: 100_000 })
+    clerk = shop_with_roll([stretch(0, 3_000)], has_ended: false)
+    expect place(clerk, "O1", Terms { ..strict(2, 500), max_points_per_100_m2: 100_000 }).status()
+      == 201
     _ = remove(clerk, 0, 300)
     _ = cut(clerk, "O1", 300, 800)
     _ = set_aside(clerk, 800, 2_000)
@@ -130,9 +130,9 @@ test "a flaw that touches a piece is refused whole, wherever it starts" {
 
 test "of a hole in an offcut and a piece over it at once, only one is recorded" {
   with_server(() => {
-    clerk = shop_with_report(2_000)
+    clerk = shop_with_roll([stretch(0, 2_000)], has_ended: false)
     _ = set_aside(clerk, 0, 2_000)
-    place(clerk, "O1", strict(1, 1_000))
+    expect place(clerk, "O1", strict(1, 1_000)).status() == 201
     [hole, cut] = simulate(only: [], () => tasks.map_index(2, i => {
       if i == 0 { return add_flaw(clerk, flaw("HOLE", 700, 703)) }
       cut(clerk, "O1", 0, 1_000, offcut: 1)
@@ -150,7 +150,7 @@ test "of a hole in an offcut and a piece over it at once, only one is recorded" 
 
 test "whatever fails, a running flaw in waste is recorded whole, and once" {
   with_server(() => {
-    clerk = shop_with_report(2_000)
+    clerk = shop_with_roll([stretch(0, 2_000)], has_ended: false)
     _ = remove(clerk, 0, 200)
     retrying = clerk.with_header("idempotency-key", "flaw-1")
     reply = simulate(() => add_flaw(retrying, flaw("SLUB", 150, 400)))

@@ -5,9 +5,9 @@ import /src/order { Terms }
 import /src/samples { strict, with_shorts }
 import /src/roll { Ticket }
 import ./shop {
-  add_order, add_roll, balance, correct_ticket, cut, flaw, follow_plan, length, next_step,
-  open_shop, place, remove, report, rewind, set_aside, set_shortest_offcut, shelf, shop_with_roll,
-  stretch, usual_terms, with_server,
+  add_roll, balance, correct_ticket, cut, flaw, follow_plan, length, next_step, open_shop, place,
+  remove, report, rewind, set_aside, set_shortest_offcut, shelf, shop_with_roll, stretch,
+  usual_terms, with_server,
 }
 
 with scenarios
@@ -96,7 +96,7 @@ test "an offcut is made once, and follows its ticket's fabric past a restart, li
 test "an offcut is cut from its own loose end until it's used up" {
   with_server(() => {
     (clerk, inspector) = open_shop()
-    _ = add_order(clerk, "O1")
+    _ = place(clerk, "O1")
     _ = report(inspector, stretch(0, 4_000, flaw("SLUB", 1_200, 1_205)))
     _ = remove(inspector, 0, 100)
     _ = set_aside(inspector, 100, 1_500)
@@ -127,7 +127,7 @@ test "an offcut is cut from its own loose end until it's used up" {
 test "an offcut that doesn't exist gets 404 before any refusal" {
   with_server(() => {
     (clerk, inspector) = open_shop()
-    _ = add_order(clerk, "O1", usual_terms.replace("LAWN", "SILK"))
+    _ = place(clerk, "O1", Terms { ..usual_terms(), fabric: "SILK" })
     expect cut(inspector, "O1", 5, 6, offcut: 1).status() == 404
   })
 }
@@ -135,7 +135,7 @@ test "an offcut that doesn't exist gets 404 before any refusal" {
 test "of a piece and a removal from one offcut at once, only one is made" {
   with_server(() => {
     (clerk, inspector) = open_shop()
-    _ = add_order(clerk, "O1")
+    _ = place(clerk, "O1")
     _ = report(inspector, stretch(0, 2_000))
     _ = set_aside(inspector, 0, 2_000)
     replies = simulate(only: [], () => tasks.map_index(2, i => {
@@ -151,7 +151,7 @@ test "of a piece and a removal from one offcut at once, only one is made" {
 test "offcuts are listed by roll and cut number, in pages, for a fabric or an order" {
   with_server(() => {
     (clerk, inspector) = open_shop()
-    _ = add_order(clerk, "O1")
+    _ = place(clerk, "O1")
     for id in ["R1-A", "R0"] { _ = add_roll(clerk, id) }
     _ = correct_ticket(clerk, Ticket { ..samples.ticket(), fabric: "SILK" }, roll: "R0")
     for roll in ["R1-A", "R1", "R0"] {
@@ -192,10 +192,10 @@ test "offcuts are listed by roll and cut number, in pages, for a fabric or an or
 
 test "an offcut with a flaw is listed with the short piece before it" {
   with_server(() => {
-    clerk = shop_with_roll([stretch(0, 2_000, flaw("SLUB", 990, 1_030))], 2_000)
+    clerk = shop_with_roll([stretch(0, 2_000, flaw("SLUB", 990, 1_030))])
     _ = set_aside(clerk, 0, 1_000)
     expect set_aside(clerk, 1_000, 2_001).text_at("error") == "not_inspected"
-    place(clerk, "O1", with_shorts(strict(1, 1_000), 1, 500))
+    expect place(clerk, "O1", with_shorts(strict(1, 1_000), 1, 500)).status() == 201
     expect clerk.get("/offcuts?order=O1").json_at("items.0.piece") == length(0, 990).finish()
     expect cut(clerk, "O1", 0, 1_000, offcut: 1).text_at("error") == "too_many_points"
   })
@@ -203,9 +203,8 @@ test "an offcut with a flaw is listed with the short piece before it" {
 
 test "clean cloth before a hole is set aside, sold to a later order, and used up" {
   with_server(() => {
-    clerk = shop_with_roll([stretch(0, 9_000, flaw("HOLE", 2_950, 2_953))], 9_000)
-    place(clerk, "O1", strict(5, 3_000))
-    _ = set_shortest_offcut(clerk, "null")
+    clerk = shop_with_roll([stretch(0, 9_000, flaw("HOLE", 2_950, 2_953))])
+    expect place(clerk, "O1", strict(5, 3_000)).status() == 201
     expect next_step(clerk) == `{"action":"remove","from_cm":0,"to_cm":2953}`
     _ = set_shortest_offcut(clerk, "500")
     expect follow_plan(clerk)
@@ -213,7 +212,7 @@ test "clean cloth before a hole is set aside, sold to a later order, and used up
     expect balance(clerk) == [6_000, 3, 2_997, 2_950]
     expect next_step(clerk) == `{"action":"keep","from_cm":8953,"to_cm":9000}`
 
-    place(clerk, "O2", strict(3, 1_200))
+    expect place(clerk, "O2", strict(3, 1_200)).status() == 201
     found = clerk.get("/offcuts?order=O2")
     expect shelf(found) == ["R1/1"] and found.json_at("items.0.piece") == length(0, 1_200).finish()
     expect shelf(clerk.get("/offcuts?order=O1")).is_empty()
@@ -245,8 +244,9 @@ test "clean cloth before a hole is set aside, sold to a later order, and used up
 
 test "a head in another shade is set aside, and can't then be cut for the same order" {
   with_server(() => {
-    clerk = shop_with_roll([stretch(0, 1_000), stretch(1_000, 11_000, shade: "B")], 11_000)
-    place(clerk, "O1", Terms { ..strict(11, 1_000), one_shade: true })
+    clerk = shop_with_roll([stretch(0, 1_000), stretch(1_000, 11_000, shade: "B")])
+    expect set_shortest_offcut(clerk, "500").status() == 200
+    expect place(clerk, "O1", Terms { ..strict(11, 1_000), one_shade: true }).status() == 201
     expect set_aside(clerk, 0, 1_001).text_at("error") == "mixed_shades"
     in_b = List.filled_by(10, at => "cut {1_000 * (at + 1)}-{1_000 * (at + 2)}")
     steps = follow_plan(clerk)
@@ -260,8 +260,9 @@ test "a head in another shade is set aside, and can't then be cut for the same o
 test "narrow cloth is set aside, and still counts against the mill" {
   with_server(() => {
     reports = [stretch(0, 9_000, width_cm: 109), stretch(9_000, 10_000, width_cm: 112)]
-    clerk = shop_with_roll(reports, 10_000, width_cm: 110)
-    place(clerk, "O1", Terms { ..strict(1, 1_000), min_width_cm: 110 })
+    clerk = shop_with_roll(reports, ticket_width_cm: 110)
+    expect set_shortest_offcut(clerk, "500").status() == 200
+    expect place(clerk, "O1", Terms { ..strict(1, 1_000), min_width_cm: 110 }).status() == 201
     expect follow_plan(clerk) == ["set_aside 0-9000", "cut 9000-10000"]
 
     evidence = clerk.get("/rolls/R1/claim")

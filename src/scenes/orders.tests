@@ -1,15 +1,15 @@
 // Placing and closing orders.
 import server/scenarios
-import ./shop { add_order, close_order, log_in, open_shop, usual_terms, with_server }
+import ./shop { close_order, log_in, open_shop, place, with_server }
 
 with scenarios
 
 test "only a clerk places and closes an order" {
   with_server(() => {
     (clerk, inspector) = open_shop()
-    expect add_order(inspector, "O1").status() == 403
-    expect add_order(clerk, "O1").text_at("status") == "open"
-    expect add_order(clerk, "O1").text_at("error") == "id_taken"
+    expect place(inspector, "O1").status() == 403
+    expect place(clerk, "O1").text_at("status") == "open"
+    expect place(clerk, "O1").text_at("error") == "id_taken"
     expect close_order(inspector, "O1").status() == 403
     expect close_order(clerk, "O1").status() == 200
     expect inspector.get("/orders").text_at("items.0.status") == "closed"
@@ -19,8 +19,17 @@ test "only a clerk places and closes an order" {
 test "terms that contradict themselves are refused" {
   with_server(() => {
     owner = log_in("omar")
-    for ending in [`false, "shade": "A"`, `true, "short_pieces": {"count": 1, "min_cm": 1000}`] {
-      expect add_order(owner, "O1", usual_terms.replace("true", ending)).status() == 400
+    for (ending, status) in [
+      (`false, "shade": "A"`, 400),
+      (`true, "short_pieces": {"count": 1, "min_cm": 1000}`, 400),
+      (`true, "shade": "A", "short_pieces": {"count": 1, "min_cm": 999}`, 201),
+    ] {
+      order = """
+        \{"id": "O1", "terms": \{"buyer": "Noor", "fabric": "LAWN", "pieces": 2, "piece_cm": 1000,
+          "min_width_cm": 100, "max_points_per_100_m2": 20, "one_shade": {ending}}}
+        """
+
+      expect owner.post("/orders", order).status() == status
     }
   })
 }

@@ -1,7 +1,7 @@
 // Labels, printed pages and claims against the mill.
 import server/scenarios { kill, start }
 import ./shop {
-  add_order, cut, end, flaw, open_shop, remove, report, rewind, set_points, stretch, with_server,
+  cut, end, flaw, open_shop, place, remove, report, rewind, set_points, stretch, with_server,
 }
 
 with scenarios
@@ -9,7 +9,7 @@ with scenarios
 test "a piece has the same label when it's cut, under its roll and under its order" {
   with_server(() => {
     (clerk, inspector) = open_shop()
-    _ = add_order(clerk, "O1")
+    _ = place(clerk, "O1")
     _ = report(inspector, stretch(0, 1_500, flaw("SLUB", 300, 305)))
     _ = remove(inspector, 0, 100)
     label = cut(inspector, "O1", 100, 1_100)

@@ -1,14 +1,14 @@
 // Cutting pieces, when requests race or fail.
 import tasks
 import server/scenarios
-import ./shop { add_order, add_roll, cut, open_shop, remove, report, stretch, with_server }
+import ./shop { add_roll, cut, open_shop, place, remove, report, stretch, with_server }
 
 with scenarios
 
 test "of two inspectors who start one order in different shades at once, only one succeeds" {
   with_server(() => {
     (clerk, inspector) = open_shop()
-    _ = add_order(clerk, "O1")
+    _ = place(clerk, "O1")
     _ = add_roll(clerk, "R2")
     _ = report(inspector, stretch(0, 1_000))
     _ = report(inspector, stretch(0, 1_000, shade: "B"), roll: "R2")
@@ -26,7 +26,7 @@ test "of two inspectors who start one order in different shades at once, only on
 test "cloth that two orders want at once is cut for only one" {
   with_server(() => {
     (clerk, inspector) = open_shop()
-    for id in ["O0", "O1"] { _ = add_order(clerk, id) }
+    for id in ["O0", "O1"] { _ = place(clerk, id) }
     _ = report(inspector, stretch(0, 2_000))
     statuses = simulate(only: [], () => tasks.map_index(2, i => {
       cut(inspector, "O{i}", 0, 1_000).status()
@@ -39,7 +39,7 @@ test "cloth that two orders want at once is cut for only one" {
 test "whatever fails, a cut is in both its roll and its order or in neither, and is made once" {
   with_server(() => {
     (clerk, inspector) = open_shop()
-    _ = add_order(clerk, "O1")
+    _ = place(clerk, "O1")
     _ = report(inspector, stretch(0, 2_500))
     retrying = inspector.with_header("idempotency-key", "cut-1")
     reply = simulate(() => cut(retrying, "O1", 0, 1_000))

@@ -3,8 +3,8 @@ import server/scenarios { kill, start }
 import /src/roll { Ticket }
 import /src/samples
 import ./shop {
-  add_flaw, add_order, correct_ticket, cut, end, flaw, offered_cm, open_shop, remove, report,
-  rewind, stretch, with_server,
+  add_flaw, correct_ticket, cut, end, flaw, offered_cm, open_shop, place, remove, report, rewind,
+  stretch, with_server,
 }
 
 with scenarios
@@ -12,7 +12,7 @@ with scenarios
 test "a missed flaw stops a cut, and a mistaken one can be taken back" {
   with_server(() => {
     (clerk, inspector) = open_shop()
-    _ = add_order(clerk, "O1")
+    _ = place(clerk, "O1")
     _ = report(inspector, stretch(0, 2_000))
     expect add_flaw(inspector, flaw("HOLE", 700, 702)).status() == 200
     expect cut(inspector, "O1", 0, 1_000).contains("too_many_points")

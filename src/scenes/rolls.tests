@@ -43,13 +43,13 @@ test "every flaw that's sent is stored, with its size across and all of its leng
     })
 
     expect stored == [
-      [10, 11, 4],
+      [10, 11, 2],
       [50, 150, 4],
       [150, 250, 4],
       [250, 251, 4],
       [20, 27, 1],
       [20, 27, 1],
-      [10, 11, 4],
+      [10, 11, 2],
     ]
   })
 }

@@ -1,6 +1,6 @@
 // The points table, and which version of it scores a flaw.
 import server/scenarios { anonymous, kill, start }
-import ./shop { flaw, four_points, log_in, open_shop, report, set_points, stretch, with_server }
+import ./shop { flaw, log_in, open_shop, points_table, report, set_points, stretch, with_server }
 
 with scenarios
 
@@ -8,15 +8,15 @@ test "every version of the points table survives a crash" {
   with_server(() => {
     owner = log_in("omar")
     expect owner.get("/points-table").status() == 404
-    expect set_points(anonymous(), four_points).status() == 401
-    expect set_points(owner, four_points).int_at("version") == 1
+    expect set_points(anonymous(), points_table).status() == 401
+    expect set_points(owner, points_table).int_at("version") == 1
     expect set_points(owner, `{"bands":[{"kind":"hole","points":4}]}`).status() == 400
     expect set_points(owner, `{"bands":[{"kind":"HOLE","points":9}]}`).status() == 200
 
     kill()
     start([])
     expect owner.get("/points-table").int_at("bands.0.points") == 9
-    expect owner.get("/points-table?version=1").int_at("bands.size") == 3
+    expect owner.get("/points-table?version=1").int_at("bands.size") == 4
   })
 }
 

@@ -28,15 +28,8 @@ pub fn hire(name: Str, role: Role) -> TestClient {
 
 // The bodies of requests.
 
-pub const four_points = """
-  \{"bands": [
-    \{"kind": "SLUB", "up_to_cm": 7, "points": 1},
-    \{"kind": "SLUB", "points": 4},
-    \{"kind": "HOLE", "points": 4}
-  ]}
-  """
-
-pub const readme_points = """
+// README.md's points table.
+pub const points_table = """
   \{"bands": [
     \{"kind": "SLUB", "up_to_cm": 7, "points": 1},
     \{"kind": "SLUB", "up_to_cm": 15, "points": 2},
@@ -46,10 +39,9 @@ pub const readme_points = """
   """
 
 // Two pieces of 10 meters in one shade, each of which may have 2 points.
-pub const usual_terms = """
-  \{"buyer": "Noor & Sons", "fabric": "LAWN", "pieces": 2, "piece_cm": 1000, "min_width_cm": 100,
-    "max_points_per_100_m2": 20, "one_shade": true}
-  """
+pub fn usual_terms() -> Terms {
+  Terms { ..strict(2, 1_000), buyer: "Noor & Sons", max_points_per_100_m2: 20, one_shade: true }
+}
 
 pub fn in_shade(shade: Str, pieces: Int, piece_cm: Int) -> Terms {
   Terms { ..strict(pieces, piece_cm), one_shade: true, shade }
@@ -89,14 +81,10 @@ pub fn set_shortest_offcut(client: TestClient, cm: Str) -> Reply {
   client.put("/settings", "\{\"shortest_offcut_cm\":{cm}}")
 }
 
-pub fn add_order(clerk: TestClient, id: Str, terms: Str = usual_terms) -> Reply {
-  clerk.post("/orders", "\{\"id\":\"{id}\",\"terms\":{terms}}")
-}
-
 data SentOrder is Json { id: Text, terms: Terms }
 
-pub fn place(clerk: TestClient, id: Str, terms: Terms) {
-  expect clerk.post("/orders", json.encode(SentOrder { id, terms })).status() == 201
+pub fn place(client: TestClient, id: Str, terms: Terms = usual_terms()) -> Reply {
+  client.post("/orders", json.encode(SentOrder { id, terms }))
 }
 
 pub fn close_order(client: TestClient, id: Str) -> Reply { client.post("/orders/{id}/close", "") }
@@ -160,39 +148,32 @@ pub fn advice(client: TestClient, offcut: Int? = none) -> Reply {
 // Enters a points table and the roll R1, and returns a clerk and an inspector.
 pub fn open_shop() -> (TestClient, TestClient) {
   clerk = hire("sana", :clerk)
-  expect set_points(clerk, four_points).status() == 200
+  expect set_points(clerk, points_table).status() == 200
   expect add_roll(clerk, "R1").status() == 201
   (clerk, hire("bilal", :inspector))
 }
 
-// A shop whose shortest offcut is 5 meters. Its roll R1 has these reports, and has ended.
-pub fn shop_with_roll(reports: [Text], end_cm: Int, width_cm: Int = 100) -> TestClient {
+// Opens the shop, and returns its clerk. R1 has these reports, and its ticket has their length.
+pub fn shop_with_roll(
+  reports: [Text],
+  has_ended: Bool = true,
+  ticket_width_cm: Int = 100,
+) -> TestClient {
   (clerk, _) = open_shop()
-  ticket = Ticket { ..samples.ticket(), length_cm: end_cm, width_cm }
-  expect correct_ticket(clerk, ticket).status() == 200
-  expect set_shortest_offcut(clerk, "500").status() == 200
   for body in reports { expect report(clerk, body).status() == 200 }
-  expect end(clerk, end_cm).status() == 200
-  clerk
-}
-
-// A shop with README.md's points table. All of its roll R1 has been reported, but not its end.
-pub fn shop_with_report(length_cm: Int, flaws: Str = "") -> TestClient {
-  (clerk, _) = open_shop()
-  expect set_points(clerk, readme_points).status() == 200
-  ticket = Ticket { ..samples.ticket(), length_cm }
+  length_cm = clerk.get("/rolls/R1").int_at("measured_cm")
+  ticket = Ticket { ..samples.ticket(), length_cm, width_cm: ticket_width_cm }
   expect correct_ticket(clerk, ticket).status() == 200
-  expect report(clerk, stretch(0, length_cm, flaws)).status() == 200
+  if has_ended { expect end(clerk, length_cm).status() == 200 }
   clerk
 }
 
-// A shop whose shortest offcut is 5 meters, with an order for 30. A hole has turned up in its
-// offcut of 50.
+// A shop with an order for 30 meters. A hole has turned up in its offcut of 50.
 pub fn shop_with_holed_offcut(hole_cm: Int) -> TestClient {
-  clerk = shop_with_roll([stretch(0, 5_000)], 5_000)
+  clerk = shop_with_roll([stretch(0, 5_000)])
   expect set_aside(clerk, 0, 5_000).status() == 201
   expect add_flaw(clerk, flaw("HOLE", hole_cm, hole_cm + 3)).status() == 200
-  place(clerk, "O1", strict(1, 3_000))
+  expect place(clerk, "O1", strict(1, 3_000)).status() == 201
   clerk
 }
 

@@ -2,15 +2,15 @@
 import tasks
 import server/scenarios { anonymous }
 import /src/access { Role }
-import ./shop { four_points, hire, log_in, set_points, with_server }
+import ./shop { hire, log_in, points_table, set_points, with_server }
 
 with scenarios
 
 test "only the owner hires, and only a clerk or the owner sets the points" {
   with_server(() => {
     (clerk, inspector) = (hire("sana", :clerk), hire("bilal", :inspector))
-    expect set_points(clerk, four_points).status() == 200
-    expect set_points(inspector, four_points).status() == 403
+    expect set_points(clerk, points_table).status() == 200
+    expect set_points(inspector, points_table).status() == 403
     expect inspector.get("/points-table").status() == 200
 
     friend = `{"name":"zia","password":"zia password","role":"inspector"}`
