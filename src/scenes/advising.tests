@@ -3,9 +3,9 @@ import server/scenarios { wait }
 import /src/order { Terms }
 import /src/samples { strict }
 import ./shop {
-  close_order, cut, end, flaw, follow_advice, in_shade, next_step, open_shop, place, remove, report,
-  set_aside, set_shortest_offcut, shop_with_holed_offcut, shop_with_roll, specks, stretch,
-  usual_terms, with_server,
+  close_order, cut, end, flaw, follow_advice, in_shade, next_in_words, next_step, open_shop, place,
+  remove, report, set_aside, set_shortest_offcut, shop_with_holed_offcut, shop_with_roll, specks,
+  stretch, usual_terms, with_server,
 }
 
 with scenarios
@@ -164,5 +164,47 @@ test "a flawless length is only removed from an offcut if it's under the shortes
     clerk = shop_with_holed_offcut(hole_cm)
     _ = set_shortest_offcut(clerk, shortest)
     expect follow_advice(clerk, offcut: 1).join(", ") == expected
+  })
+}
+
+test "15 meters are removed if no 10 of them are within their ticket, though the whole is" {
+  (slubs, expected) = each(
+    ([700, 750, 800], "remove 0-1500, cut 1500-2500, cut 2500-3500"),
+    ([100, 750, 1_400], "keep 0-3500"),
+  )
+  with_server(() => {
+    clerk = shop_with_roll([stretch(0, 1_500, specks("SLUB", slubs), "B"), stretch(1_500, 3_500)])
+    expect place(clerk, "O1", in_shade("A", 2, 1_000)).status() == 201
+    expect follow_advice(clerk).join(", ") == expected
+  })
+}
+
+test "the advice says why a roll is kept, and when nothing is left of it or of its offcut" {
+  with_server(() => {
+    clerk = shop_with_roll([stretch(0, 1_000)])
+    expect next_in_words(clerk) == "keep 0-1000: No order is open for this fabric."
+    expect place(clerk, "O1", strict(1, 1_001)).status() == 201
+    expect next_in_words(clerk)
+      == "keep 0-1000: No order's piece fits the inspected cloth without scrapping too much that's sound."
+
+    expect set_aside(clerk, 0, 1_000).status() == 201
+    expect next_in_words(clerk) == "done: Nothing is left of the roll."
+    expect remove(clerk, 0, 1_000, offcut: 1).status() == 200
+    expect next_in_words(clerk, offcut: 1) == "done: Nothing is left of the offcut."
+  })
+}
+
+test "the advice says why it sets cloth aside, removes it or cuts it" {
+  with_server(() => {
+    clerk = shop_with_roll([stretch(0, 4_000, flaw("HOLE", 600, 603))])
+    expect set_shortest_offcut(clerk, "500").status() == 200
+    expect place(clerk, "O1", strict(1, 3_000)).status() == 201
+    expect next_in_words(clerk)
+      == "set_aside 0-600: This length is in the way of a piece, but is good enough to sell later."
+    expect set_aside(clerk, 0, 600).status() == 201
+    expect next_in_words(clerk)
+      == "remove 600-603: This stretch is in the way of a piece that a buyer accepts."
+    expect remove(clerk, 600, 603).status() == 200
+    expect next_in_words(clerk) == "cut 603-3603: This piece meets its order's terms."
   })
 }

@@ -161,3 +161,23 @@ test "whatever fails, a running flaw in waste is recorded whole, and once" {
     expect claimed(clerk) == (3, 12, [4])
   })
 }
+
+// The roll has room for one more meter. Its first 3 meters are waste, and the next 3 are a piece.
+test "a flaw with several faults is refused for the first, which depends on where it starts" {
+  with_server(() => {
+    clerk = shop_with_roll([stretch(0, 1_000)], has_ended: false)
+    expect report(clerk, stretch(1_000, 200_900, flaw("SLUB", 1_000, 200_900))).status() == 200
+    expect place(clerk, "O1", strict(1, 300)).status() == 201
+    expect remove(clerk, 0, 300).status() == 200 and cut(clerk, "O1", 300, 600).status() == 201
+    for (from_cm, to_cm, code) in [
+      (250, 200_901, "not_inspected"),
+      (250, 351, "roll_is_full"),
+      (250, 350, "already_cut"),
+      (550, 200_901, "already_cut"),
+      (200_700, 200_901, "roll_is_full"),
+      (200_701, 200_901, "not_inspected"),
+    ] {
+      expect add_flaw(clerk, flaw("SLUB", from_cm, to_cm)).text_at("error") == code
+    }
+  })
+}

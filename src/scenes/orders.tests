@@ -1,6 +1,7 @@
 // Placing and closing orders.
 import server/scenarios
-import ./shop { close_order, log_in, open_shop, place, with_server }
+import /src/samples { strict }
+import ./shop { close_order, cut, log_in, open_shop, place, shop_with_roll, stretch, with_server }
 
 with scenarios
 
@@ -31,5 +32,21 @@ test "terms that contradict themselves are refused" {
 
       expect owner.post("/orders", order).status() == status
     }
+  })
+}
+
+test "a fabric's 201st open order is refused until another is filled, which then stays filled" {
+  with_server(() => {
+    clerk = shop_with_roll([stretch(0, 1_000)])
+    terms = strict(1, 1_000)
+    for number in 1..=200 { expect place(clerk, "O{number}", terms).status() == 201 }
+    refusal = place(clerk, "O201", terms)
+    expect refusal.status() == 409 and refusal.text_at("error") == "conflict"
+    expect refusal.text_at("message") == "A fabric can have 200 open orders."
+    expect clerk.get("/orders/O201").status() == 404
+
+    expect cut(clerk, "O1", 0, 1_000).status() == 201
+    expect place(clerk, "O201", terms).status() == 201
+    expect close_order(clerk, "O1").text_at("status") == "filled"
   })
 }

@@ -230,6 +230,19 @@ pub fn next_step(client: TestClient, offcut: Int? = none) -> Text {
   advice(client, offcut).json_at("next")
 }
 
+// One of the advice's steps, as in "cut 0-300".
+fn in_words(advised: Reply, step: Str) -> Text {
+  action = advised.text_at("{step}.action")
+  if action == "done" { return action }
+  "{action} {advised.int_at("{step}.from_cm")}-{advised.int_at("{step}.to_cm")}"
+}
+
+// The next step and its reason.
+pub fn next_in_words(client: TestClient, offcut: Int? = none) -> Text {
+  advised = advice(client, offcut)
+  "{in_words(advised, "next")}: {advised.text_at("reason")}"
+}
+
 // Doing as the advice says.
 
 // Records each step of the plan, and returns them in words.
@@ -243,14 +256,11 @@ pub fn follow_plan(client: TestClient, offcut: Int? = none) -> List<Text> {
     reply = match action {
       "set_aside" => set_aside(client, from_cm, to_cm)
       "remove" => remove(client, from_cm, to_cm, offcut)
-      else => {
-        order = advised.text_at("plan.{at}.order")
-        cut(client, order, from_cm, to_cm, offcut)
-      }
+      else => cut(client, advised.text_at("plan.{at}.order"), from_cm, to_cm, offcut)
     }
 
     expect reply.status() == if action == "remove" { 200 } else { 201 }
-    steps.push("{action} {from_cm}-{to_cm}")
+    steps.push(in_words(advised, "plan.{at}"))
   }
 
   steps
@@ -259,11 +269,7 @@ pub fn follow_plan(client: TestClient, offcut: Int? = none) -> List<Text> {
 // Records each step that's advised, and returns them in words, down to what's kept.
 pub fn follow_advice(client: TestClient, offcut: Int? = none) -> List<Text> {
   var steps = follow_plan(client, offcut)
-  last = advice(client, offcut)
-  if last.text_at("next.action") != "done" {
-    (from_cm, to_cm) = (last.int_at("next.from_cm"), last.int_at("next.to_cm"))
-    steps.push("{last.text_at("next.action")} {from_cm}-{to_cm}")
-  }
-
+  last = in_words(advice(client, offcut), "next")
+  if last != "done" { steps.push(last) }
   steps
 }

@@ -73,3 +73,13 @@ test "a new password ends the old one and its sessions" {
     expect anonymous().post("/login", "name=bilal&password=bilal+password", :form).status() == 401
   })
 }
+
+test "logging out ends just that session, and the health check needs none" {
+  with_server(() => {
+    (first, second) = (log_in("omar"), log_in("omar"))
+    expect second.post("/logout", "").status() == 204
+    expect second.get("/orders").status() == 401
+    expect first.get("/orders").status() == 200
+    expect anonymous().get("/healthz").status() == 200
+  })
+}
