@@ -3,8 +3,8 @@ import ./cloth { Flaw }
 import ./cutting
 import ./model
 import ./samples {
-  DrawnOrder, DrawnOrders, DrawnRoll, DrawnShortest, ended, flaw, inspected, placed, span, stamp,
-  stretch, strict, with_shorts,
+  DrawnOrder, DrawnOrders, DrawnRoll, DrawnShortest, ended, flaw, in_one_shade, inspected, placed,
+  span, stamp, stretch, strict, with_shorts,
 }
 import ./order { Terms }
 import ./units { Length }
@@ -13,7 +13,10 @@ fn numbered(orders: [Order]) -> List<(Text, Order)> {
   List.filled_by(orders.size, at => ("{at}", orders[at]))
 }
 
-fn next(roll: Roll, terms: [Terms]) -> Step { advise(roll, numbered(terms.map(placed))).next }
+// The advice for new orders with these terms.
+fn advised(roll: Roll, terms: [Terms], shortest_offcut_cm: Length? = none) -> Advice {
+  advise(roll, numbered(terms.map(placed)), :roll(shortest_offcut_cm))
+}
 
 fn inspect(to_cm: Position?) -> Step { :inspect(Inspect { to_cm }) }
 
@@ -23,83 +26,83 @@ fn cut(order: Str, from_cm: Position, to_cm: Position) -> Step {
 
 test "the only length on order is cut as soon as it has been inspected" {
   terms = [strict(3, 3_000)]
-  expect next(inspected([]), terms) == inspect(3_000)
-  expect advise(inspected([]), numbered(terms.map(placed))).reason.contains("no inspected cloth")
-  expect next(inspected([stretch(0, 2_999)]), terms) is :inspect(_)
-  expect next(inspected([stretch(0, 3_000)]), terms) == cut("0", 0, 3_000)
+  expect advised(inspected([]), terms).next == inspect(3_000)
+  expect advised(inspected([]), terms).reason.contains("no inspected cloth")
+  expect advised(inspected([stretch(0, 2_999)]), terms).next is :inspect(_)
+  expect advised(inspected([stretch(0, 3_000)]), terms).next == cut("0", 0, 3_000)
 }
 
 test "a choice of lengths waits for a look ahead, and changes with what that finds" {
   terms = [strict(2, 3_000), strict(2, 2_000)]
-  early = advise(inspected([stretch(0, 3_000)]), numbered(terms.map(placed)))
+  early = advised(inspected([stretch(0, 3_000)]), terms)
   expect early.next == inspect(6_000) and early.plan == [cut("0", 0, 3_000)]
-  expect next(inspected([stretch(0, 6_000)]), terms) == cut("0", 0, 3_000)
-  expect next(inspected([stretch(0, 6_000)], [flaw(4_000, 4_005)]), terms) == cut("1", 0, 2_000)
-  expect next(ended([stretch(0, 3_000)]), terms) == cut("0", 0, 3_000)
+  expect advised(inspected([stretch(0, 6_000)]), terms).next == cut("0", 0, 3_000)
+  expect advised(inspected([stretch(0, 6_000)], [flaw(4_000, 4_005)]), terms).next
+    == cut("1", 0, 2_000)
+  expect advised(ended([stretch(0, 3_000)]), terms).next == cut("0", 0, 3_000)
 }
 
 test "a short piece waits for a look ahead" {
   terms = [with_shorts(strict(1, 3_000), 1, 1_000)]
-  expect next(inspected([stretch(0, 1_300)], [flaw(1_200, 1_201)]), terms) == inspect(4_200)
+  expect advised(inspected([stretch(0, 1_300)], [flaw(1_200, 1_201)]), terms).next == inspect(4_200)
 }
 
 test "a short piece is passed over for a much longer one behind a hole" {
   terms = [with_shorts(strict(1, 3_000), 1, 500)]
   var roll = ended([stretch(0, 3_400)], [flaw(500, 503)])
-  expect advise(roll, numbered(terms.map(placed))).plan
-    == [:remove(span(0, 503)), cut("0", 503, 3_400)]
+  expect advised(roll, terms).plan == [:remove(span(0, 503)), cut("0", 503, 3_400)]
   roll.remove(span(0, 503), stamp())
-  expect next(roll, terms) == cut("0", 503, 3_400)
+  expect advised(roll, terms).next == cut("0", 503, 3_400)
 }
 
 test "but not for one that isn't worth the cloth before it" {
-  order = placed(with_shorts(strict(1, 3_000), 1, 500))
+  terms = [with_shorts(strict(1, 3_000), 1, 500)]
   roll = ended([stretch(0, 4_100)], [flaw(2_000, 2_003)])
-  expect advise(roll, numbered([order])).plan == [cut("0", 0, 2_000)]
+  expect advised(roll, terms).plan == [cut("0", 0, 2_000)]
 }
 
 test "a bad stretch is removed only once the piece behind it has been seen" {
   (terms, hole) = ([strict(1, 3_000)], [flaw(100, 105)])
-  expect next(inspected([stretch(0, 3_104)], hole), terms) is :inspect(_)
-  expect next(inspected([stretch(0, 3_105)], hole), terms) == :remove(span(0, 105))
-  expect next(ended([stretch(0, 3_104)], hole), terms) == :keep(span(0, 3_104))
+  expect advised(inspected([stretch(0, 3_104)], hole), terms).next is :inspect(_)
+  expect advised(inspected([stretch(0, 3_105)], hole), terms).next == :remove(span(0, 105))
+  expect advised(ended([stretch(0, 3_104)], hole), terms).next == :keep(span(0, 3_104))
 }
 
 test "with no orders, a roll is inspected to its end and kept" {
-  expect next(inspected([stretch(0, 500)], [flaw(0, 5)]), []) == inspect(none)
-  expect next(ended([stretch(0, 500)], [flaw(0, 5)]), []) == :keep(span(0, 500))
-  expect next(ended([]), [strict(1, 100)]) == :done
+  expect advised(inspected([stretch(0, 500)], [flaw(0, 5)]), []).next == inspect(none)
+  expect advised(ended([stretch(0, 500)], [flaw(0, 5)]), []).next == :keep(span(0, 500))
+  expect advised(ended([]), [strict(1, 100)]).next == :done
 }
 
 test "the longest roll is cut without a look past its limit" {
   terms = [strict(1, 500_000), strict(1, 499_999)]
-  expect next(inspected([stretch(0, 500_000)]), terms) == cut("0", 0, 500_000)
+  expect advised(inspected([stretch(0, 500_000)]), terms).next == cut("0", 0, 500_000)
 }
 
 test "no cut is advised that the roll has no room to record" {
   var roll = ended([stretch(0, 3_000)])
   for at in 0..1_999 { roll.remove(span(at, at + 1), stamp()) }
   terms = [strict(5, 100)]
-  expect advise(roll, numbered(terms.map(placed))).plan == [cut("0", 1_999, 2_099)]
+  expect advised(roll, terms).plan == [cut("0", 1_999, 2_099)]
 
   var flawed = copy roll
   flawed.add_flaw(flaw(1_999, 2_000))
-  expect next(flawed, terms) == :keep(span(1_999, 3_000))
+  expect advised(flawed, terms).next == :keep(span(1_999, 3_000))
   roll.remove(span(1_999, 2_000), stamp())
-  expect next(roll, terms) == :keep(span(2_000, 3_000))
+  expect advised(roll, terms).next == :keep(span(2_000, 3_000))
   expect roll.remove(span(2_000, 2_001), stamp()) fails :roll_is_full
 }
 
 test "a roll with room for 150 more cuts isn't given up because its plan has more" {
   var roll = ended([stretch(0, 21_850)], [flaw(1_850, 1_851)])
   for at in 0..1_850 { roll.remove(span(at, at + 1), stamp()) }
-  expect next(roll, [strict(500, 100)]) == :remove(span(1_850, 1_851))
+  expect advised(roll, [strict(500, 100)]).next == :remove(span(1_850, 1_851))
 }
 
 test "a roll with 2,000 reports is cut without a look ahead, which it couldn't record" {
   roll = inspected(List.filled_by(2_000, at => stretch(at, at + 1)))
-  expect next(roll, [strict(1, 2_000), strict(1, 1_500)]) == cut("0", 0, 2_000)
-  expect next(roll, [strict(1, 2_001)]) == :keep(span(0, 2_000))
+  expect advised(roll, [strict(1, 2_000), strict(1, 1_500)]).next == cut("0", 0, 2_000)
+  expect advised(roll, [strict(1, 2_001)]).next == :keep(span(0, 2_000))
 
   var spent = copy roll
   spent.remove(span(0, 2_000), stamp())
@@ -197,9 +200,9 @@ test "no piece is offered to a closed order, one for another fabric, or from a r
 test "an offcut isn't waste that holds up a removal, until it's scrapped" {
   var roll = inspected([stretch(0, 4_000)], [flaw(2_000, 2_003)])
   roll.set_aside(span(0, 2_000), stamp())
-  expect next(roll, [strict(1, 1_000)]) == :remove(span(2_000, 2_003))
+  expect advised(roll, [strict(1, 1_000)]).next == :remove(span(2_000, 2_003))
   roll.remove(span(0, 2_000), stamp(), offcut: 1)
-  expect next(roll, [strict(1, 1_000)]) == inspect(5_000)
+  expect advised(roll, [strict(1, 1_000)]).next == inspect(5_000)
 }
 
 fn continue_with(edit roll: Roll, drawn: Roll) {
@@ -480,10 +483,6 @@ test "following an offcut's advice scraps no flawless length as long as the shor
   }
 }
 
-fn dark(pieces: Int, piece_cm: Length) -> Terms {
-  Terms { ..strict(pieces, piece_cm), one_shade: true, shade: "B" }
-}
-
 // Generated rolls seldom have a removal that only just pays.
 test "it does so on every small roll whose wanted shade lies behind another" {
   set_time_limit(2m)
@@ -492,7 +491,14 @@ test "it does so on every small roll whose wanted shade lies behind another" {
       real = ended([stretch(0, light_cm), stretch(light_cm, light_cm + dark_cm, shade: "B")])
       for long_cm in 1..=9 {
         for short_cm in 1..long_cm {
-          expect_advice_pays(real, [placed(dark(2, short_cm)), placed(dark(2, long_cm))], 0)
+          expect_advice_pays(
+            real,
+            [
+              placed(in_one_shade(strict(2, short_cm), "B")),
+              placed(in_one_shade(strict(2, long_cm), "B")),
+            ],
+            0,
+          )
         }
       }
     }
@@ -500,16 +506,16 @@ test "it does so on every small roll whose wanted shade lies behind another" {
 }
 
 test "the pieces that a removal was made for aren't traded for cloth that nobody has seen" {
-  terms = [dark(1, 300), dark(2, 1_600)]
+  terms = [in_one_shade(strict(1, 300), "B"), in_one_shade(strict(2, 1_600), "B")]
   var roll = inspected([stretch(0, 3_001), stretch(3_001, 6_201, shade: "B")], [flaw(1_500, 1_501)])
-  expect next(roll, terms) == :remove(span(0, 3_001))
+  expect advised(roll, terms).next == :remove(span(0, 3_001))
   roll.remove(span(0, 3_001), stamp())
 
   // Cutting the 3 meters first would sell 19 for the 30 that were scrapped, if the roll ended here.
-  waiting = advise(roll, numbered(terms.map(placed)))
+  waiting = advised(roll, terms)
   expect waiting.next is :inspect(_) and waiting.reason.contains("make up for")
   roll.end(6_201)
-  expect next(roll, terms) == cut("1", 3_001, 4_601)
+  expect advised(roll, terms).next == cut("1", 3_001, 4_601)
 }
 
 test "a removal waits only for sound waste that isn't made up for, and not past the roll's end" {
@@ -517,19 +523,20 @@ test "a removal waits only for sound waste that isn't made up for, and not past 
   var roll = inspected([stretch(0, 900)], [flaw(0, 100)])
   waste_cm = each(199, 200)
   roll.remove(span(0, waste_cm), stamp())
-  expect next(roll, terms) is :cut(_)
+  expect advised(roll, terms).next is :cut(_)
 
   hole = flaw(waste_cm, waste_cm + 1)
   roll.add_flaw(hole)
-  expect next(roll, terms) == if waste_cm == 199 { :remove(hole.span) } else { inspect(1_000) }
+  expect advised(roll, terms).next
+    == if waste_cm == 199 { :remove(hole.span) } else { inspect(1_000) }
   roll.end(900)
-  expect next(roll, terms) == :remove(hole.span)
+  expect advised(roll, terms).next == :remove(hole.span)
 }
 
 test "a wanted piece isn't scrapped because another is planned in cloth that nobody has seen" {
   roll =
     inspected([stretch(0, 1_000, 99), stretch(1_000, 1_500), stretch(1_500, 4_600, shade: "B")])
-  expect advise(roll, numbered([dark(1, 3_000), strict(1, 500)].map(placed))).plan
+  expect advised(roll, [in_one_shade(strict(1, 3_000), "B"), strict(1, 500)]).plan
     == [:remove(span(0, 1_000)), cut("1", 1_000, 1_500), cut("0", 1_500, 4_500)]
 }
 
@@ -540,19 +547,24 @@ test "an order starts in a shade behind stock, if a longer piece is then planned
     stretch(3_500, 12_500, shade: "B"),
   ])
 
-  in_one_shade = Terms { ..strict(5, 500), one_shade: true }
-  expect advise(roll, numbered([dark(3, 3_000), in_one_shade].map(placed))).plan[..2]
+  any_shade = in_one_shade(strict(5, 500))
+  expect advised(roll, [in_one_shade(strict(3, 3_000), "B"), any_shade]).plan[..2]
     == [:remove(span(0, 1_000)), cut("1", 1_000, 1_500)]
 
   // It's not enough that one is on order.
-  too_wide = Terms { ..dark(3, 3_000), min_width_cm: 101 }
-  expect next(roll, [too_wide, in_one_shade]) == cut("1", 0, 500)
+  too_wide = Terms { ..in_one_shade(strict(3, 3_000), "B"), min_width_cm: 101 }
+  expect advised(roll, [too_wide, any_shade]).next == cut("1", 0, 500)
 }
 
 test "an order isn't tied to a poor shade because other orders can be cut in many ways" {
   roll = ended([stretch(0, 300), stretch(300, 6_300, shade: "B")])
-  terms = [Terms { ..strict(10, 300), one_shade: true }, dark(4, 100), dark(4, 200), dark(4, 400)]
-  plan = advise(roll, numbered(terms.map(placed))).plan
+  terms = [
+    in_one_shade(strict(10, 300)),
+    in_one_shade(strict(4, 100), "B"),
+    in_one_shade(strict(4, 200), "B"),
+    in_one_shade(strict(4, 400), "B"),
+  ]
+  plan = advised(roll, terms).plan
   expect plan[0] == :remove(span(0, 300)) and plan.size == 23
 }
 
@@ -563,48 +575,52 @@ test "a removal isn't measured against a piece that's neither the next nor the l
     [flaw(1_200, 1_203)],
   )
 
-  on_the_way = Terms { ..dark(1, 500), shade: "C" }
-  expect next(roll, [dark(3, 1_500), on_the_way]) == :remove(span(0, 2_000))
-  expect next(roll, [dark(1, 1_500), dark(2, 2_000)]) == :remove(span(0, 2_500))
-  expect next(roll, [dark(1, 1_500), dark(2, 2_000), on_the_way]) == :keep(span(0, 8_000))
-}
-
-// The advice with a shortest offcut, which is usually 5 meters.
-fn thrifty(roll: Roll, terms: [Terms], shortest_cm: Length = 500) -> Advice {
-  advise(roll, numbered(terms.map(placed)), :roll(shortest_cm))
+  on_the_way = in_one_shade(strict(1, 500), "C")
+  expect advised(roll, [in_one_shade(strict(3, 1_500), "B"), on_the_way]).next
+    == :remove(span(0, 2_000))
+  expect advised(roll, [
+    in_one_shade(strict(1, 1_500), "B"),
+    in_one_shade(strict(2, 2_000), "B"),
+  ]).next == :remove(span(0, 2_500))
+  expect advised(roll, [
+    in_one_shade(strict(1, 1_500), "B"),
+    in_one_shade(strict(2, 2_000), "B"),
+    on_the_way,
+  ]).next == :keep(span(0, 8_000))
 }
 
 test "a flawless length is set aside if it's as long as the shortest offcut, and the tail is kept" {
   roll = ended([stretch(0, 4_100)], [flaw(500, 503), flaw(1_002, 1_005)])
-  expect thrifty(roll, [strict(1, 3_000)]).plan
+  expect advised(roll, [strict(1, 3_000)], 500).plan
     == [:set_aside(span(0, 500)), :remove(span(500, 1_005)), cut("0", 1_005, 4_005)]
-  expect thrifty(roll, [strict(1, 4_000)]).next == :keep(span(0, 4_100))
+  expect advised(roll, [strict(1, 4_000)], 500).next == :keep(span(0, 4_100))
 }
 
 test "a head in the wrong shade only blocks a roll if it's stock that's too short to set aside" {
   roll = ended([stretch(0, 2_000), stretch(2_000, 9_000, shade: "B")])
-  expect thrifty(roll, [dark(7, 1_000)], 2_000).next == :set_aside(span(0, 2_000))
-  expect thrifty(roll, [dark(7, 1_000)], 2_001).next == :keep(span(0, 9_000))
-  expect thrifty(roll, [dark(1, 1)], 2_000).next == :set_aside(span(0, 2_000))
+  expect advised(roll, [in_one_shade(strict(7, 1_000), "B")], 2_000).next
+    == :set_aside(span(0, 2_000))
+  expect advised(roll, [in_one_shade(strict(7, 1_000), "B")], 2_001).next == :keep(span(0, 9_000))
+  expect advised(roll, [in_one_shade(strict(1, 1), "B")], 2_000).next == :set_aside(span(0, 2_000))
 }
 
 test "setting aside waits for the piece behind it, and for earlier waste to be made up" {
   hole = [flaw(2_600, 2_603)]
   var roll = inspected([stretch(0, 5_602)], hole)
-  expect thrifty(roll, [strict(1, 3_000)]).next is :inspect(_)
+  expect advised(roll, [strict(1, 3_000)], 500).next is :inspect(_)
   roll.inspect(stretch(5_602, 5_603))
-  expect thrifty(roll, [strict(1, 3_000)]).next == :set_aside(span(0, 2_600))
+  expect advised(roll, [strict(1, 3_000)], 500).next == :set_aside(span(0, 2_600))
 
   var owing = half_removed(hole)
-  expect thrifty(owing, [strict(1, 1_000)]).next is :inspect(_)
+  expect advised(owing, [strict(1, 1_000)], 500).next is :inspect(_)
   owing.end(4_000)
-  expect thrifty(owing, [strict(1, 1_000)]).next == :set_aside(span(2_000, 2_600))
+  expect advised(owing, [strict(1, 1_000)], 500).next == :set_aside(span(2_000, 2_600))
 }
 
 test "a longer short piece is found behind any amount of cloth that's set aside" {
   holes = List.filled_by(100, at => flaw(601 * at + 600, 601 * at + 601))
   roll = ended([stretch(0, 63_000)], holes)
-  plan = thrifty(roll, [with_shorts(strict(1, 3_000), 1, 500)]).plan
+  plan = advised(roll, [with_shorts(strict(1, 3_000), 1, 500)], 500).plan
   expect plan.size == 201 and plan.last() == cut("0", 60_100, 63_000)
 }
 
@@ -615,7 +631,7 @@ test "an order in one shade passes over a shade that has too little, but no more
     holes,
   )
   (pieces, start_cm) = each((4, 0), (5, 4_003), (6, 9_003))
-  plan = thrifty(roll, [Terms { ..strict(pieces, 1_000), one_shade: true }]).plan
+  plan = advised(roll, [in_one_shade(strict(pieces, 1_000))], 500).plan
   expect plan.first_where(step => step is :cut(_)) == cut("0", start_cm, start_cm + 1_000)
   expect plan.count(step => step is :cut(_)) == pieces
 }
@@ -627,14 +643,14 @@ test "a piece starts a little later, if the cloth before it is then an offcut" {
     min_width_cm: 110,
   }
 
-  expect thrifty(roll, [wide], 1_500).plan == [:set_aside(span(0, 1_500)), cut("0", 1_500, 2_500)]
+  expect advised(roll, [wide], 1_500).plan == [:set_aside(span(0, 1_500)), cut("0", 1_500, 2_500)]
 }
 
 test "a length is set aside whole to save scrap, but not if cutting it is as good" {
   terms = [strict(2, 3_000)]
-  expect thrifty(ended([stretch(0, 9_403)], [flaw(3_400, 3_403)]), terms).next
+  expect advised(ended([stretch(0, 9_403)], [flaw(3_400, 3_403)]), terms, 500).next
     == :set_aside(span(0, 3_400))
-  expect thrifty(ended([stretch(0, 9_503)], [flaw(3_500, 3_503)]), terms).plan[..2]
+  expect advised(ended([stretch(0, 9_503)], [flaw(3_500, 3_503)]), terms, 500).plan[..2]
     == [cut("0", 0, 3_000), :set_aside(span(3_000, 3_500))]
 }
 
@@ -642,12 +658,12 @@ test "between equal plans, fewer short pieces come first, and then less cloth se
   // Half of a piece of 20 meters counts for as much as one of 5.
   half = with_shorts(strict(1, 2_000), 1, 1_000)
   wide = Terms { ..strict(1, 500), min_width_cm: 110 }
-  expect thrifty(ended([stretch(0, 500), stretch(500, 1_000, 110)]), [half, wide]).plan
+  expect advised(ended([stretch(0, 500), stretch(500, 1_000, 110)]), [half, wide], 500).plan
     == [:set_aside(span(0, 500)), cut("1", 500, 1_000)]
 
   // Starting in shade A would sell as much, and cut first, but pass over all of shade B.
   roll = ended([stretch(0, 1_000), stretch(1_000, 3_000, shade: "B"), stretch(3_000, 4_000)])
-  expect thrifty(roll, [Terms { ..strict(2, 1_000), one_shade: true }]).plan
+  expect advised(roll, [in_one_shade(strict(2, 1_000))], 500).plan
     == [:set_aside(span(0, 1_000)), cut("0", 1_000, 2_000), cut("0", 2_000, 3_000)]
 }
 
@@ -674,26 +690,29 @@ test "two removals in a row don't scrap an offcut's length between them, if a pi
 test "an offcut takes one of a roll's cuts, and isn't scrapped to save one" {
   var roll = ended([stretch(0, 4_000)], [flaw(2_600, 2_603)])
   for at in 0..1_997 { roll.remove(span(at, at + 1), stamp()) }
-  expect thrifty(roll, [strict(1, 1_000)]).plan.size == 3
+  expect advised(roll, [strict(1, 1_000)], 500).plan.size == 3
   roll.remove(span(1_997, 1_998), stamp())
-  expect thrifty(roll, [strict(1, 1_000)]).next == :keep(span(1_998, 4_000))
+  expect advised(roll, [strict(1, 1_000)], 500).next == :keep(span(1_998, 4_000))
 }
 
 test "cloth that a buyer wants isn't set aside because the rest makes over 200 pieces for another" {
-  light = Terms { ..strict(3, 300), one_shade: true, shade: "A" }
+  light = in_one_shade(strict(3, 300), "A")
   roll = ended([stretch(0, 900), stretch(900, 200_000, shade: "B")])
-  expect thrifty(roll, [light, dark(300, 900)]).plan[..3]
+  expect advised(roll, [light, in_one_shade(strict(300, 900), "B")], 500).plan[..3]
     == [cut("0", 0, 300), cut("0", 300, 600), cut("0", 600, 900)]
 
   // But an offcut isn't spoiled for a piece that's worth less than what it would leave.
-  expect thrifty(roll, [Terms { ..light, pieces: 1 }, dark(300, 900)], 900).next
-    == :set_aside(span(0, 900))
+  expect advised(
+    roll,
+    [Terms { ..light, pieces: 1 }, in_one_shade(strict(300, 900), "B")],
+    900,
+  ).next == :set_aside(span(0, 900))
 }
 
 test "nor is it scrapped because the piece before it would have spoiled an offcut" {
-  light = Terms { ..with_shorts(strict(1, 5), 1, 1), one_shade: true, shade: "A" }
+  light = in_one_shade(with_shorts(strict(1, 5), 1, 1), "A")
   roll = ended([stretch(0, 17), stretch(17, 8_017, shade: "B")], [flaw(10, 12)])
-  expect thrifty(roll, [light, dark(200, 40)], 6).plan[..3]
+  expect advised(roll, [light, in_one_shade(strict(200, 40), "B")], 6).plan[..3]
     == [:set_aside(span(0, 10)), :remove(span(10, 12)), cut("0", 12, 17)]
 }
 
@@ -705,30 +724,30 @@ fn half_removed(flaws: [Flaw] = []) -> Roll {
 }
 
 test "cloth that's already gone doesn't hold up a piece that fits" {
-  expect next(half_removed(), [strict(1, 1_000)]) == cut("0", 2_000, 3_000)
+  expect advised(half_removed(), [strict(1, 1_000)]).next == cut("0", 2_000, 3_000)
 }
 
 test "a choice of lengths behind it gets the usual look ahead" {
-  open = numbered([strict(1, 1_100), strict(1, 800)].map(placed))
+  terms = [strict(1, 1_100), strict(1, 800)]
   var roll = half_removed()
-  early = advise(roll, open)
+  early = advised(roll, terms)
   expect early.next == inspect(4_200)
   expect early.plan == [cut("0", 2_000, 3_100), cut("1", 3_100, 3_900)]
   roll.inspect(stretch(4_000, 4_200))
-  expect advise(roll, open).next == cut("0", 2_000, 3_100)
+  expect advised(roll, terms).next == cut("0", 2_000, 3_100)
 }
 
 test "a short piece that fits doesn't wait for a longer one whose removal has to" {
   var roll = inspected([stretch(0, 8_000)], [flaw(4_500, 4_503), flaw(7_400, 8_000)])
   roll.remove(span(0, 4_000), stamp())
   terms = [with_shorts(strict(1, 3_000), 1, 500)]
-  expect next(roll, terms) == cut("0", 4_000, 4_500)
+  expect advised(roll, terms).next == cut("0", 4_000, 4_500)
   roll.end(8_000)
-  expect next(roll, terms) == :remove(span(4_000, 4_503))
+  expect advised(roll, terms).next == :remove(span(4_000, 4_503))
 }
 
 test "cloth that's already gone still holds up another removal" {
-  expect next(half_removed([flaw(2_500, 2_503)]), [strict(1, 1_000)]) == inspect(5_000)
+  expect advised(half_removed([flaw(2_500, 2_503)]), [strict(1, 1_000)]).next == inspect(5_000)
 }
 
 // The drawn cloth is too short to make up for the meter before it. The cloth behind it is of no

@@ -1,5 +1,5 @@
 import ./order { ShortPieces, Terms }
-import ./samples { inspected, placed, span, stamp, stretch, strict }
+import ./samples { in_one_shade, inspected, placed, span, stamp, stretch, strict }
 
 // Cuts these lengths, one after another, from 30 meters of shade A and then 30 of shade B.
 fn cut_lengths(take order: Order, lengths: [Int]) -> Order {
@@ -33,8 +33,6 @@ test "short pieces are limited in number and in length" {
 test "an order in one shade keeps to the one that it names, or else to its first piece's" {
   terms = strict(2, 3_000)
   expect cut_lengths(placed(terms), [3_000, 3_000]).status() == :filled
-  expect cut_lengths(placed(Terms { ..terms, one_shade: true }), [3_000, 3_000]) fails :wrong_shade
-  expect cut_lengths(placed(Terms { ..terms, one_shade: true, shade: "B" }), [
-    3_000,
-  ]) fails :wrong_shade
+  expect cut_lengths(placed(in_one_shade(terms)), [3_000, 3_000]) fails :wrong_shade
+  expect cut_lengths(placed(in_one_shade(terms, "B")), [3_000]) fails :wrong_shade
 }

@@ -5,8 +5,8 @@ import ./model
 import ./units { Length }
 import ./order { ShortPieces, Terms }
 import ./samples {
-  DrawnOrder, DrawnOrders, DrawnRoll, DrawnShortest, ended, flaw, inspected, placed, span, stamp,
-  stretch, strict, with_shorts,
+  DrawnOrder, DrawnOrders, DrawnRoll, DrawnShortest, ended, flaw, in_one_shade, inspected, placed,
+  span, stamp, stretch, strict, with_shorts,
 }
 
 // Each piece's order, start and end.
@@ -51,18 +51,14 @@ test "a little narrow cloth is removed, but not enough to sell" {
 
 test "a little sound cloth in the wrong shade is removed, but not enough to sell" {
   (piece_cm, stock_cm) = each((200, 1_000), (3_000, 3_000))
-  dark = Terms { ..strict(50, piece_cm), one_shade: true, shade: "B" }
+  dark = in_one_shade(strict(50, piece_cm), "B")
   light_cm = each(stock_cm - 1, stock_cm)
   roll = ended([stretch(0, light_cm), stretch(light_cm, 20_000, shade: "B")])
   expect planned(roll, [dark]).is_empty() == (light_cm == stock_cm)
 }
 
 test "stock isn't removed to reach a short piece, even if it's shorter than a full one" {
-  dark = Terms {
-    ..with_shorts(strict(3, 3_000), 1, each(1_200, 1_500)),
-    one_shade: true,
-    shade: "B",
-  }
+  dark = in_one_shade(with_shorts(strict(3, 3_000), 1, each(1_200, 1_500)), "B")
 
   light_cm = each(1_499, 1_500)
   roll = ended(
@@ -76,7 +72,7 @@ test "stock isn't removed to reach a short piece, even if it's shorter than a fu
 }
 
 test "nor is it removed to reach a longer short piece" {
-  dark = Terms { ..with_shorts(strict(1, 1_500), 1, 100), one_shade: true, shade: "B" }
+  dark = in_one_shade(with_shorts(strict(1, 1_500), 1, 100), "B")
   light_cm = each(1_399, 1_400)
   start = 100 + light_cm
   roll = ended([
@@ -87,7 +83,7 @@ test "nor is it removed to reach a longer short piece" {
   ])
 
   // The last piece would pay for the removal either way.
-  tail = Terms { ..strict(1, 3_000), one_shade: true, shade: "C" }
+  tail = in_one_shade(strict(1, 3_000), "C")
   expect planned(roll, [dark, tail])[0]
     == if light_cm < 1_400 { (0, start, start + 1_400) } else { (0, 0, 100) }
 }
@@ -108,8 +104,8 @@ test "nearly clean cloth isn't scrapped to reach one piece for a strict buyer" {
 }
 
 test "cloth that one buyer wants isn't scrapped because the rest makes over 200 pieces for another" {
-  light = Terms { ..strict(3, 300), one_shade: true, shade: "A" }
-  dark = Terms { ..strict(300, 900), one_shade: true, shade: "B" }
+  light = in_one_shade(strict(3, 300), "A")
+  dark = in_one_shade(strict(300, 900), "B")
   roll = ended([stretch(0, 900), stretch(900, 200_000, shade: "B")])
   expect planned(roll, [light, dark])[..4]
     == [(0, 0, 300), (0, 300, 600), (0, 600, 900), (1, 900, 1_800)]
@@ -161,7 +157,7 @@ test "no plan scraps a full piece that an order still wants, however long the ro
   roll.rewind(roll.measured_cm)
   roll.inspect(stretch(roll.measured_cm, roll.measured_cm + 40 * tail_pieces, shade: "C"))
   roll.end(roll.measured_cm)
-  orders.push(placed(Terms { ..strict(tail_pieces, 40), one_shade: true, shade: "C" }))
+  orders.push(placed(in_one_shade(strict(tail_pieces, 40), "C")))
 
   Plan { pieces, set_aside } = plan(roll, orders, :roll(each(none, some(shortest))))
   for PlannedPiece { order, span: piece } in pieces {
@@ -269,7 +265,7 @@ test "a shade isn't among the eight largest for cloth that's only guessed at" {
   var stretches = List.filled_by(7, at => stretch(900 * at, 900 * (at + 1), shade: "S{at}"))
   stretches.append([stretch(6_300, 7_100), stretch(7_100, 7_101, shade: "B")])
   roll = inspected(stretches, List.filled_by(7, at => flaw(max(900 * at, 100), 900 * (at + 1))))
-  expect planned(roll, [Terms { ..strict(9, 100), one_shade: true }]).size == 8
+  expect planned(roll, [in_one_shade(strict(9, 100))]).size == 8
 }
 
 test "a lone order for full pieces does as well as if it had named any of the eight largest shades" (
@@ -281,7 +277,7 @@ test "a lone order for full pieces does as well as if it had named any of the ei
     var roll = samples.draw_real_roll(edit rng, shades[..1 + rng.below(shades.size)])
     roll.end(roll.measured_cm)
     drawn = samples.draw_real_orders(edit rng, roll)[0].terms
-    terms = Terms { ..drawn, short_pieces: none, one_shade: true, shade: none }
+    terms = in_one_shade(Terms { ..drawn, short_pieces: none })
     shortest_cm = samples.draw_real_shortest(edit rng)
 
     free_worth = worth_of_plan(roll, [placed(terms)], shortest_cm)
@@ -292,7 +288,7 @@ test "a lone order for full pieces does as well as if it had named any of the ei
     }))
 
     for shade in largest[..8] {
-      expect free_worth >= worth_of_plan(roll, [placed(Terms { ..terms, shade })], shortest_cm)
+      expect free_worth >= worth_of_plan(roll, [placed(in_one_shade(terms, shade))], shortest_cm)
     }
   }
 }

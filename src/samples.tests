@@ -71,6 +71,11 @@ pub fn with_shorts(terms: Terms, count: Int, min_cm: Length) -> Terms {
   Terms { ..terms, short_pieces: ShortPieces { count, min_cm } }
 }
 
+// Without a `shade`, the first piece decides which.
+pub fn in_one_shade(terms: Terms, shade: Str? = none) -> Terms {
+  Terms { ..terms, one_shade: true, shade }
+}
+
 pub fn placed(terms: Terms) -> Order { Order(terms, Moment.epoch()) }
 
 // Generated rolls and orders. They're tiny, so that edges often meet and a model can try every cut.

@@ -1,11 +1,11 @@
 // The advice for a roll or an offcut.
 import server/scenarios { wait }
 import /src/order { Terms }
-import /src/samples { strict }
+import /src/samples { in_one_shade, strict }
 import ./shop {
-  close_order, cut, end, flaw, follow_advice, in_shade, next_in_words, next_step, open_shop, place,
-  remove, report, set_aside, set_shortest_offcut, shop_with_holed_offcut, shop_with_roll, specks,
-  stretch, usual_terms, with_server,
+  close_order, cut, end, flaw, follow_advice, next_in_words, next_step, open_shop, place, remove,
+  report, set_aside, set_shortest_offcut, shop_with_holed_offcut, shop_with_roll, specks, stretch,
+  usual_terms, with_server,
 }
 
 with scenarios
@@ -74,7 +74,7 @@ test "cloth with a slub every 9 meters isn't scrapped, since it's within its tic
     flaws = specks(kind, List.filled_by(9, at => 900 * (at + 1)))
     clerk = shop_with_roll([stretch(0, 9_000, flaws, "B"), stretch(9_000, 19_000)])
     _ = set_shortest_offcut(clerk, shortest)
-    expect place(clerk, "O1", in_shade("A", 10, 1_000)).status() == 201
+    expect place(clerk, "O1", in_one_shade(strict(10, 1_000), "A")).status() == 201
     expect next_step(clerk) == expected
   })
 }
@@ -84,7 +84,7 @@ test "10 meters are only removed if they have more points than their ticket allo
   with_server(() => {
     flaws = specks("SLUB", [300, 600, 800][..slubs])
     clerk = shop_with_roll([stretch(0, 1_000, flaws, "B"), stretch(1_000, 3_000)])
-    expect place(clerk, "O1", in_shade("A", 2, 1_000)).status() == 201
+    expect place(clerk, "O1", in_one_shade(strict(2, 1_000), "A")).status() == 201
     expect follow_advice(clerk).join(", ") == expected
   })
 }
@@ -99,8 +99,8 @@ test "pieces that an order wants are cut on the way to longer ones, and not scra
     ]
     clerk = shop_with_roll(reports)
     _ = set_shortest_offcut(clerk, shortest)
-    expect place(clerk, "O1", in_shade("A", 3, 3_000)).status() == 201
-    expect place(clerk, "O2", in_shade("C", 5, 500)).status() == 201
+    expect place(clerk, "O1", in_one_shade(strict(3, 3_000), "A")).status() == 201
+    expect place(clerk, "O2", in_one_shade(strict(5, 500), "C")).status() == 201
     steps = follow_advice(clerk)
     expect steps[0] == "remove 0-1000"
     expect steps[1..6] == List.filled_by(5, at => "cut {1_000 + 500 * at}-{1_500 + 500 * at}")
@@ -113,7 +113,7 @@ test "an order in one shade starts in one that fills it, unless that would scrap
   with_server(() => {
     end_cm = head_cm + 3_000
     clerk = shop_with_roll([stretch(0, head_cm, shade: "B"), stretch(head_cm, end_cm)])
-    expect place(clerk, "O1", Terms { ..strict(10, 300), one_shade: true }).status() == 201
+    expect place(clerk, "O1", in_one_shade(strict(10, 300))).status() == 201
     cuts = List.filled_by(11, at => "cut {300 * at}-{300 * (at + 1)}")
     expect follow_advice(clerk).join(", ")
       == if head_cm == 300 {
@@ -174,7 +174,7 @@ test "15 meters are removed if no 10 of them are within their ticket, though the
   )
   with_server(() => {
     clerk = shop_with_roll([stretch(0, 1_500, specks("SLUB", slubs), "B"), stretch(1_500, 3_500)])
-    expect place(clerk, "O1", in_shade("A", 2, 1_000)).status() == 201
+    expect place(clerk, "O1", in_one_shade(strict(2, 1_000), "A")).status() == 201
     expect follow_advice(clerk).join(", ") == expected
   })
 }

@@ -2,7 +2,7 @@
 import tasks
 import server/scenarios { kill, start }
 import /src/order { Terms }
-import /src/samples { strict, with_shorts }
+import /src/samples { in_one_shade, strict, with_shorts }
 import /src/roll { Ticket }
 import ./shop {
   add_roll, balance, correct_ticket, cut, flaw, follow_plan, length, next_step, open_shop, place,
@@ -246,7 +246,7 @@ test "a head in another shade is set aside, and can't then be cut for the same o
   with_server(() => {
     clerk = shop_with_roll([stretch(0, 1_000), stretch(1_000, 11_000, shade: "B")])
     expect set_shortest_offcut(clerk, "500").status() == 200
-    expect place(clerk, "O1", Terms { ..strict(11, 1_000), one_shade: true }).status() == 201
+    expect place(clerk, "O1", in_one_shade(strict(11, 1_000))).status() == 201
     expect set_aside(clerk, 0, 1_001).text_at("error") == "mixed_shades"
     in_b = List.filled_by(10, at => "cut {1_000 * (at + 1)}-{1_000 * (at + 2)}")
     steps = follow_plan(clerk)

@@ -7,7 +7,7 @@ import /src/access { Role }
 import /src/main
 import /src/order { Terms }
 import /src/roll { Ticket }
-import /src/samples { strict }
+import /src/samples { in_one_shade, strict }
 
 // The server and its staff.
 
@@ -40,11 +40,7 @@ pub const points_table = """
 
 // Two pieces of 10 meters in one shade, each of which may have 2 points.
 pub fn usual_terms() -> Terms {
-  Terms { ..strict(2, 1_000), buyer: "Noor & Sons", max_points_per_100_m2: 20, one_shade: true }
-}
-
-pub fn in_shade(shade: Str, pieces: Int, piece_cm: Int) -> Terms {
-  Terms { ..strict(pieces, piece_cm), one_shade: true, shade }
+  Terms { ..in_one_shade(strict(2, 1_000)), buyer: "Noor & Sons", max_points_per_100_m2: 20 }
 }
 
 pub fn stretch(
