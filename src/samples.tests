@@ -78,6 +78,11 @@ pub fn in_one_shade(terms: Terms, shade: Str? = none) -> Terms {
 
 pub fn placed(terms: Terms) -> Order { Order(terms, Moment.epoch()) }
 
+// The orders with ids, which are their indexes.
+pub fn numbered(orders: [Order]) -> List<(Text, Order)> {
+  List.filled_by(orders.size, at => ("{at}", orders[at]))
+}
+
 // Generated rolls and orders. They're tiny, so that edges often meet and a model can try every cut.
 type Few = Int where 1 <= it <= 4
 type Small = Int where 1 <= it <= 16
