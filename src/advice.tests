@@ -2,8 +2,8 @@ import ./cloth { Flaw }
 import ./cutting
 import ./model
 import ./samples {
-  DrawnOrder, DrawnOrders, DrawnRoll, DrawnShortest, ended, flaw, in_one_shade, inspected, numbered,
-  placed, span, stamp, stretch, strict, with_shorts,
+  DrawnOrder, DrawnOrders, DrawnRoll, ended, flaw, in_one_shade, inspected, numbered, placed, span,
+  stamp, stretch, strict, with_shorts,
 }
 import ./order { Terms }
 import ./units { Length }

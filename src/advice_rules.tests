@@ -1,6 +1,7 @@
 // The advice's rules in NOTES.md, tried on generated rolls. advice.tests has the examples.
 import random
 import ./advice { CutFor, Step, advise }
+import ./cloth
 import ./cutting
 import ./model
 import ./order { Order }
@@ -10,15 +11,17 @@ import ./samples {
   DrawnOrders, DrawnRoll, DrawnShortest, ended, flaw, in_one_shade, inspected, numbered, placed,
   span, stamp, stretch, strict,
 }
-import ./survey { Subject }
 import ./units { Length }
 
+fn order_of(piece: CutFor) -> Int { piece.order.to_int() else panic("ids are indexes") }
+
+// Records one of a plan's steps, which fails if the roll or the order refuses it.
 fn record(edit roll: Roll, edit orders: List<Order>, step: Step, offcut: Int? = none) {
   match step {
-    :cut(CutFor { order: id, from_cm, to_cm }) => {
-      at = id.to_int() else panic("ids are indexes")
+    :cut(piece) => {
+      (at, length) = (order_of(piece), span(piece.from_cm, piece.to_cm))
       (cut_roll, cut_order) =
-        cutting.cut_for_order("R", roll, id, orders[at], span(from_cm, to_cm), stamp(), offcut)
+        cutting.cut_for_order("R", roll, piece.order, orders[at], length, stamp(), offcut)
       roll = cut_roll
       orders[at] = cut_order
     }
@@ -65,22 +68,25 @@ fn follow_advice(
     open = numbered(orders).filter(((_, order)) => order.status() is :open)
     advice = advise(roll, open, :roll(shortest_cm))
     match advice.next {
-      :inspect(look) => unwind(edit roll, real, (look.to_cm else units.max_cm) + extra_cm)
+      :inspect(look) => {
+        unwind(edit roll, real, (look.to_cm else units.max_cm) + extra_cm)
+        continue
+      }
       :remove(bad) => {
         for cm in bad.from_cm..bad.to_cm { scrapped[cm] = sound[cm] }
 
         if shortest_cm is none { expect advice.plan[1] is :cut(_) }
         expect_no_stock_removed(roll, advice.plan)
-        roll.remove(bad, stamp())
       }
-      :cut(_) => record(edit roll, edit orders, advice.next)
+      :cut(_) => {}
       :set_aside(good) => {
         expect shortest_cm is some(least_cm)
           and model.longest_sound_cm(sound[good.from_cm..good.to_cm]) == good.length() >= least_cm
-        roll.set_aside(good, stamp())
       }
       :keep(_) | :done => return Outcome { roll, scrapped }
     }
+
+    record(edit roll, edit orders, advice.next)
   }
 }
 
@@ -92,6 +98,42 @@ fn for_real_cases(seed: Int, check: fn(Roll, [Order], Length?)) {
     if rng.below(3) > 0 { roll.end(roll.measured_cm) }
     orders = samples.draw_real_orders(edit rng, roll)
     check(roll, orders, samples.draw_real_shortest(edit rng))
+  }
+}
+
+// Rule 7, for one plan.
+fn expect_plan_pays(roll: Roll, plan: [Step], shortest_cm: Length? = none) {
+  sound = model.sound_shades(roll)
+  gain_cm = plan.sum(step => match step {
+    :cut(piece) => piece.to_cm - piece.from_cm
+    :remove(bad) => -model.sound_cm(sound[bad.from_cm..bad.to_cm])
+    :set_aside(_) if shortest_cm is not none => 0
+    else => panic("a plan only cuts, removes and sets aside")
+  })
+
+  expect plan.is_empty() or gain_cm > 0
+}
+
+test "a whole plan can be cut, and sells more than the sound cloth that it scraps" (
+  drawn: DrawnRoll,
+  wanted: DrawnOrders,
+  seen_cm: u8,
+) {
+  var roll = drawn.build(), orders = wanted.map(order => order.build())
+  if seen_cm > 0 {
+    end = min(Int(seen_cm), roll.measured_cm)
+    roll =
+      inspected(cloth.stretches_before(roll.stretches, end), cloth.flaws_before(roll.flaws, end))
+  }
+
+  plan = advise(roll, numbered(orders)).plan
+  expect_plan_pays(roll, plan)
+  for step in plan {
+    if step is :cut(piece) {
+      expect model.accepts(orders[order_of(piece)].terms, roll, piece.from_cm, piece.to_cm)
+    }
+
+    record(edit roll, edit orders, step)
   }
 }
 
@@ -227,10 +269,24 @@ fn expect_no_stock_removed(roll: Roll, plan: [Step]) {
   }
 }
 
-test "no removal holds a length in one shade that's within its ticket's points" (seed: Int) {
+test "no plan for a roll of real size removes a length that's within its ticket's points" (
+  seed: Int,
+) {
   for_real_cases(seed, (roll, orders, shortest_cm) => {
     expect_no_stock_removed(roll, advise(roll, numbered(orders), :roll(shortest_cm)).plan)
   })
+}
+
+// At these scales, stretches and pieces are often just either side of 10 meters.
+test "no plan for a scaled-up roll removes a length that's within its ticket's points" (
+  drawn: DrawnRoll,
+  wanted: DrawnOrders,
+  shortest: DrawnShortest,
+) {
+  scale = each(100, 333)
+  shortest_cm: Length? = each(none, some(shortest * scale))
+  (roll, orders) = (drawn.build(scale), wanted.map(order => order.build(scale)))
+  expect_no_stock_removed(roll, advise(roll, numbered(orders), :roll(shortest_cm)).plan)
 }
 
 // Rule 10. The plan is recorded, to see what the orders then want.
@@ -247,6 +303,25 @@ test "no plan for a roll of real size scraps a full piece that's wanted once it'
     plan = advise(roll, numbered(orders), :roll(shortest_cm)).plan
     expect_no_wanted_piece_removed(roll, orders, plan)
   })
+}
+
+// The tail is in a shade of its own, for a buyer who takes all of it.
+type TailPieces = Int where 1 <= it <= 400
+
+test "no plan scraps a full piece that an order still wants, however long the roll is" (
+  drawn: DrawnRoll,
+  wanted: DrawnOrders,
+  tail_pieces: TailPieces,
+  shortest: DrawnShortest,
+) {
+  var roll = drawn.build(), orders = wanted.map(order => order.build())
+  roll.rewind(roll.measured_cm)
+  roll.inspect(stretch(roll.measured_cm, roll.measured_cm + 40 * tail_pieces, shade: "C"))
+  roll.end(roll.measured_cm)
+  orders.push(placed(in_one_shade(strict(tail_pieces, 40), "C")))
+
+  plan = advise(roll, numbered(orders), :roll(each(none, some(shortest)))).plan
+  expect_no_wanted_piece_removed(roll, orders, plan)
 }
 
 fn continue_with(edit roll: Roll, drawn: Roll) {
@@ -305,24 +380,17 @@ test "near the limit of cuts, a plan fits and pays, and there's one if a first p
   room: Room,
   shortest: DrawnShortest,
 ) {
-  subject: Subject = :roll(each(none, some(shortest)))
+  shortest_cm: Length? = each(none, some(shortest))
   (fresh, orders) = (drawn.build(), wanted.map(order => order.build()))
   var roll = inspected([stretch(0, 2_000 - room)])
   for at in 0..2_000 - room { roll.remove(span(at, at + 1), stamp()) }
   continue_with(edit roll, fresh)
   roll.end(roll.measured_cm)
 
-  plan = advise(roll, numbered(orders), subject).plan
-  sound = model.sound_shades(roll)
-  gain_cm = plan.sum(step => match step {
-    :cut(piece) => piece.to_cm - piece.from_cm
-    :remove(bad) => -model.sound_cm(sound[bad.from_cm..bad.to_cm])
-    :set_aside(_) if subject != :roll(none) => 0
-    else => panic("a plan only cuts, removes and sets aside")
-  })
-
-  expect plan.size <= room and (plan.is_empty() or gain_cm > 0)
-  if planner.plan(fresh, orders).pieces.first() is some(first) and subject == :roll(none) {
+  plan = advise(roll, numbered(orders), :roll(shortest_cm)).plan
+  expect plan.size <= room
+  expect_plan_pays(roll, plan, shortest_cm)
+  if planner.plan(fresh, orders).pieces.first() is some(first) and shortest_cm is none {
     pays = model.piece_worth(orders[first.order].terms, first.span.length())
       > model.sound_cm(model.sound_shades(fresh)[..first.span.from_cm])
     if pays and room >= 2 { expect not plan.is_empty() }
@@ -350,17 +418,7 @@ test "after a great loss, a piece is advised just if one fits, and nothing more 
   }
 
   for step in advice.plan {
-    :cut(piece) = step else panic("a removal or an offcut has to wait")
-    at = piece.order.to_int() else panic("ids are indexes")
-    (cut_roll, cut_order) = cutting.cut_for_order(
-      "R",
-      roll,
-      piece.order,
-      orders[at],
-      span(piece.from_cm, piece.to_cm),
-      stamp(),
-    )
-    roll = cut_roll
-    orders[at] = cut_order
+    expect step is :cut(_)
+    record(edit roll, edit orders, step)
   }
 }

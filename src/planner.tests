@@ -1,12 +1,10 @@
 import random
-import ./cloth
-import ./cutting
 import ./model
 import ./units { Length }
-import ./order { ShortPieces, Terms }
+import ./order { Terms }
 import ./samples {
-  DrawnOrder, DrawnOrders, DrawnRoll, DrawnShortest, ended, flaw, in_one_shade, inspected, placed,
-  span, stamp, stretch, strict, with_shorts,
+  DrawnOrder, DrawnOrders, DrawnRoll, ended, flaw, in_one_shade, inspected, placed, span, stretch,
+  strict, with_shorts,
 }
 
 // Each piece's order, start and end.
@@ -111,97 +109,12 @@ test "cloth that one buyer wants isn't scrapped because the rest makes over 200 
     == [(0, 0, 300), (0, 300, 600), (0, 600, 900), (1, 900, 1_800)]
 }
 
-test "a whole plan can be cut, and sells more than the sound cloth that it scraps" (
-  drawn: DrawnRoll,
-  wanted: DrawnOrders,
-  seen_cm: u8,
-) {
-  var roll = drawn.build(), orders = wanted.map(order => order.build()), gain_cm = 0
-  if seen_cm > 0 {
-    end = min(Int(seen_cm), roll.measured_cm)
-    roll =
-      inspected(cloth.stretches_before(roll.stretches, end), cloth.flaws_before(roll.flaws, end))
-  }
-
-  (pieces, sound) = (plan(roll, orders).pieces, model.sound_shades(roll))
-  for PlannedPiece { order, span: piece } in pieces {
-    expect model.accepts(orders[order].terms, roll, piece.from_cm, piece.to_cm)
-    gain_cm += piece.length() - model.sound_cm(sound[roll.cut_cm..piece.from_cm])
-    if roll.cut_cm < piece.from_cm { roll.remove(span(roll.cut_cm, piece.from_cm), stamp()) }
-    (cut_roll, cut_order) = cutting.cut_for_order("R1", roll, "O", orders[order], piece, stamp())
-    roll = cut_roll
-    orders[order] = cut_order
-  }
-
-  expect pieces.is_empty() or gain_cm > 0
-}
-
 test "there's a plan whenever a buyer would take a piece off the loose end" (
   drawn: DrawnRoll,
   wanted: DrawnOrders,
 ) {
   (roll, orders) = (drawn.build(), wanted.map(order => order.build()))
   if model.wants_first_cloth(roll, orders) { expect not plan(roll, orders).pieces.is_empty() }
-}
-
-// The tail is in a shade of its own, for a buyer who takes all of it.
-type TailPieces = Int where 1 <= it <= 400
-
-test "no plan scraps a full piece that an order still wants, however long the roll is" (
-  drawn: DrawnRoll,
-  wanted: DrawnOrders,
-  tail_pieces: TailPieces,
-  shortest: DrawnShortest,
-) {
-  var roll = drawn.build(), orders = wanted.map(order => order.build())
-  roll.rewind(roll.measured_cm)
-  roll.inspect(stretch(roll.measured_cm, roll.measured_cm + 40 * tail_pieces, shade: "C"))
-  roll.end(roll.measured_cm)
-  orders.push(placed(in_one_shade(strict(tail_pieces, 40), "C")))
-
-  Plan { pieces, set_aside } = plan(roll, orders, :roll(each(none, some(shortest))))
-  for PlannedPiece { order, span: piece } in pieces {
-    for offcut in set_aside {
-      if not (roll.cut_cm <= offcut.from_cm < piece.from_cm) { continue }
-      if roll.cut_cm < offcut.from_cm { roll.remove(span(roll.cut_cm, offcut.from_cm), stamp()) }
-      roll.set_aside(offcut, stamp())
-    }
-
-    if roll.cut_cm < piece.from_cm { roll.remove(span(roll.cut_cm, piece.from_cm), stamp()) }
-    (cut_roll, cut_order) = cutting.cut_for_order("R1", roll, "O", orders[order], piece, stamp())
-    roll = cut_roll
-    orders[order] = cut_order
-  }
-
-  for waste in roll.cuts.filter(cut => cut.is_waste()) {
-    for order in orders.filter(it => it.status() is :open) {
-      for from_cm in waste.span.from_cm..=waste.span.to_cm - order.terms.piece_cm {
-        shade = roll.stretches.first_where(it => from_cm < it.span.to_cm)?.shade
-        if order.required_shade() is not none and order.required_shade() != shade { continue }
-        expect not model.accepts(order.terms, roll, from_cm, from_cm + order.terms.piece_cm)
-      }
-    }
-  }
-}
-
-// At these scales, stretches and pieces are often just either side of 10 meters.
-test "no plan removes sound stock" (
-  drawn: DrawnRoll,
-  wanted: DrawnOrders,
-  shortest: DrawnShortest,
-) {
-  scale = each(100, 333)
-  shortest_cm: Length? = each(none, some(shortest * scale))
-  (roll, orders) = (drawn.build(scale), wanted.map(order => order.build(scale)))
-  sound = model.sound_shades(roll)
-  var loose_end = 0
-  pieces = plan(roll, orders, :roll(shortest_cm)).pieces
-  for at, PlannedPiece { span: piece, .. } in pieces {
-    passed = model.pass_over(sound, loose_end, piece.from_cm, shortest_cm)
-    lost_cm = model.longest_sound_cm(passed.scrapped)
-    expect lost_cm < 1_000 or pieces[at..].any(behind => lost_cm < behind.span.length())
-    loose_end = piece.to_cm
-  }
 }
 
 fn worth_of(pieces: [PlannedPiece], roll: Roll, orders: [Order], shortest_cm: Int? = none) -> Int {
