@@ -50,7 +50,7 @@ test "a short piece is passed over for a much longer one behind a hole" {
   expect advised(roll, terms).next == cut("0", 503, 3_400)
 }
 
-test "but not for one that isn't worth the cloth before it" {
+test "a short piece isn't passed over for a longer one that isn't worth the cloth before it" {
   terms = [with_shorts(strict(1, 3_000), 1, 500)]
   roll = ended([stretch(0, 4_100)], [flaw(2_000, 2_003)])
   expect advised(roll, terms).plan == [cut("0", 0, 2_000)]
@@ -388,7 +388,7 @@ test "cloth that a buyer wants isn't set aside because the rest makes over 200 p
   ).next == :set_aside(span(0, 900))
 }
 
-test "nor is it scrapped because the piece before it would have spoiled an offcut" {
+test "wanted cloth isn't scrapped because the piece before it would have spoiled an offcut" {
   light = in_one_shade(with_shorts(strict(1, 5), 1, 1), "A")
   roll = ended([stretch(0, 17), stretch(17, 8_017, shade: "B")], [flaw(10, 12)])
   expect advised(roll, [light, in_one_shade(strict(200, 40), "B")], 6).plan[..3]
@@ -406,7 +406,7 @@ test "cloth that's already gone doesn't hold up a piece that fits" {
   expect advised(half_removed(), [strict(1, 1_000)]).next == cut("0", 2_000, 3_000)
 }
 
-test "a choice of lengths behind it gets the usual look ahead" {
+test "a choice of lengths behind earlier waste gets the usual look ahead" {
   terms = [strict(1, 1_100), strict(1, 800)]
   var roll = half_removed()
   early = advised(roll, terms)
@@ -425,6 +425,6 @@ test "a short piece that fits doesn't wait for a longer one whose removal has to
   expect advised(roll, terms).next == :remove(span(4_000, 4_503))
 }
 
-test "cloth that's already gone still holds up another removal" {
+test "cloth that's already gone holds up another removal" {
   expect advised(half_removed([flaw(2_500, 2_503)]), [strict(1, 1_000)]).next == inspect(5_000)
 }

@@ -188,7 +188,7 @@ test "following the advice scraps no more sound cloth than it sells" (
 }
 
 // Generated rolls seldom have a removal that only just pays.
-test "it does so on every small roll whose wanted shade lies behind another" {
+test "following the advice pays on every small roll whose wanted shade lies behind another" {
   set_time_limit(2m)
   for light_cm in 1..=20 {
     for dark_cm in 1..=24 {
@@ -221,7 +221,7 @@ fn longest_flawless_waste_cm(roll: Roll) -> Int {
   model.longest_sound_cm(wasted)
 }
 
-test "with a shortest offcut it does so too, and scraps no flawless length that's as long" (
+test "following the advice with a shortest offcut pays, and scraps no sound length that's as long" (
   drawn: DrawnRoll,
   wanted: DrawnOrders,
   extra_cm: u8,

@@ -69,7 +69,7 @@ test "stock isn't removed to reach a short piece, even if it's shorter than a fu
   expect first == if light_cm < 1_500 { span(1_499, 2_999) } else { none }
 }
 
-test "nor is it removed to reach a longer short piece" {
+test "stock isn't removed to reach a longer short piece" {
   dark = in_one_shade(with_shorts(strict(1, 1_500), 1, 100), "B")
   light_cm = each(1_399, 1_400)
   start = 100 + light_cm
@@ -226,7 +226,7 @@ test "over many small rolls, plans are worth nearly as much as the best ones" {
   expect misses <= 280
 }
 
-test "and so are plans that may set cloth aside" {
+test "over many small rolls, plans that may set cloth aside are worth nearly as much as the best" {
   set_time_limit(2m)
   var rng = random.new(2), planned_worth = 0, best_worth = 0, misses = 0
   for _ in 0..10_000 {
