@@ -3,7 +3,8 @@ import json { Json }
 import ./order { Order }
 import ./planner { Plan, PlannedPiece }
 import ./roll { Roll }
-import ./survey { Subject, Survey }
+import ./subject { Subject }
+import ./survey { Survey }
 import ./units { Position, Span }
 
 // `keep` leaves the rest of the roll or the offcut for later orders, and `done` means that there's
@@ -20,7 +21,7 @@ pub data CutFor { order: Text, from_cm: Position, to_cm: Position }
 pub data Advice is Json { next: Step, reason: Text, plan: List<Step> = [] }
 
 // `open` has the ids and the open orders for the roll's fabric, oldest first.
-pub fn advise(roll: Roll, open: [(Text, Order)], subject: Subject = :roll(none)) -> Advice {
+pub fn advise(roll: Roll, open: [(Text, Order)], subject: Subject = Subject {}) -> Advice {
   orders = open.map(((_, order)) => order)
   planned = planner.plan(roll, orders, subject)
   first = planned.pieces.first() else return without_plan(roll, orders, subject)
@@ -49,7 +50,7 @@ pub fn longest_from_offcut(roll: Roll, cut_number: Int, order: Order) -> Span? {
   if order.status() is not :open or order.terms.fabric != roll.ticket.fabric { return none }
   if roll.cuts_left() == 0 { return none }
 
-  survey = Survey(roll, :offcut(cut_number, none))
+  survey = Survey(roll, Subject { offcut: cut_number })
   piece = try survey.longest_piece(order.terms, roll.uncut(cut_number).from_cm)
   if piece.length() < order.shortest_cm() { return none }
   if order.required_shade() is some(shade) and shade != survey.shade_at(piece.from_cm) {
@@ -61,9 +62,9 @@ pub fn longest_from_offcut(roll: Roll, cut_number: Int, order: Order) -> Span? {
 
 fn without_plan(roll: Roll, orders: [Order], subject: Subject) -> Advice {
   rest = subject.uncut(roll).span()
-  reason = if subject is :offcut(_, _) and rest is none {
+  reason = if subject.offcut is not none and rest is none {
     "Nothing is left of the offcut."
-  } else if subject is :roll(_) and not roll.has_ended and not roll.can_grow() {
+  } else if subject.offcut is none and not roll.has_ended and not roll.can_grow() {
     "The roll has no room for another report. If it ends here, report its end."
   } else if roll.has_ended and rest is none {
     "Nothing is left of the roll."

@@ -10,7 +10,7 @@ import ./units { Length }
 
 // The advice for new orders with these terms.
 fn advised(roll: Roll, terms: [Terms], shortest_offcut_cm: Length? = none) -> Advice {
-  advise(roll, numbered(terms.map(placed)), :roll(shortest_offcut_cm))
+  advise(roll, numbered(terms.map(placed)), Subject { shortest_offcut_cm })
 }
 
 fn inspect(to_cm: Position?) -> Step { :inspect(Inspect { to_cm }) }
@@ -127,7 +127,7 @@ test "an offcut is planned as an ended roll of just that cloth, whatever the rol
   }
 
   open = numbered(wanted.map(order => order.build()))
-  expect advise(shelved, open, :offcut(1, none)) == advise(alone, open)
+  expect advise(shelved, open, Subject { offcut: 1 }) == advise(alone, open)
 }
 
 test "the longest piece from an offcut is the one that trying every cut finds" (
@@ -268,7 +268,7 @@ test "a removal isn't measured against a piece that's neither the next nor the l
   ]).next == :keep(span(0, 8_000))
 }
 
-test "a flawless length is set aside if it's as long as the shortest offcut, and the tail is kept" {
+test "a sound length is set aside if it's as long as the shortest offcut, and the tail is kept" {
   roll = ended([stretch(0, 4_100)], [flaw(500, 503), flaw(1_002, 1_005)])
   expect advised(roll, [strict(1, 3_000)], 500).plan
     == [:set_aside(span(0, 500)), :remove(span(500, 1_005)), cut("0", 1_005, 4_005)]
@@ -350,7 +350,7 @@ test "two removals in a row don't scrap an offcut's length between them, if a pi
   (slub_cm, offcut) = (each(499, 500), each(none, some(1)))
   var roll = ended([stretch(0, 400, 99), stretch(400, 5_000)], [flaw(slub_cm, slub_cm + 3, 1)])
   if offcut is not none { roll.set_aside(span(0, 5_000), stamp()) }
-  subject: Subject = if offcut is some(number) { :offcut(number, 500) } else { :roll(500) }
+  subject = Subject { offcut, shortest_offcut_cm: 500 }
   lenient = placed(Terms { ..strict(1, 1_000), max_points_per_100_m2: 20 })
   if offcut is not none {
     expect advise(roll, numbered([lenient]), subject).next == :remove(span(0, 400))

@@ -11,6 +11,7 @@ import ./samples {
   DrawnOrders, DrawnRoll, DrawnShortest, ended, flaw, in_one_shade, inspected, numbered, placed,
   span, stamp, stretch, strict,
 }
+import ./subject { Subject }
 import ./units { Length }
 
 fn order_of(piece: CutFor) -> Int { piece.order.to_int() else panic("ids are indexes") }
@@ -59,14 +60,14 @@ fn follow_advice(
   real: Roll,
   edit orders: List<Order>,
   extra_cm: u8,
-  shortest_cm: Length? = none,
+  shortest_offcut_cm: Length? = none,
 ) -> Outcome {
   var roll = Roll(real.ticket), scrapped = List<Text?>()
   scrapped.grow_to(real.measured_cm, none)
   sound = model.sound_shades(real)
   loop {
     open = numbered(orders).filter(((_, order)) => order.status() is :open)
-    advice = advise(roll, open, :roll(shortest_cm))
+    advice = advise(roll, open, Subject { shortest_offcut_cm })
     match advice.next {
       :inspect(look) => {
         unwind(edit roll, real, (look.to_cm else units.max_cm) + extra_cm)
@@ -75,12 +76,12 @@ fn follow_advice(
       :remove(bad) => {
         for cm in bad.from_cm..bad.to_cm { scrapped[cm] = sound[cm] }
 
-        if shortest_cm is none { expect advice.plan[1] is :cut(_) }
+        if shortest_offcut_cm is none { expect advice.plan[1] is :cut(_) }
         expect_no_stock_removed(roll, advice.plan)
       }
       :cut(_) => {}
       :set_aside(good) => {
-        expect shortest_cm is some(least_cm)
+        expect shortest_offcut_cm is some(least_cm)
           and model.longest_sound_cm(sound[good.from_cm..good.to_cm]) == good.length() >= least_cm
       }
       :keep(_) | :done => return Outcome { roll, scrapped }
@@ -102,12 +103,12 @@ fn for_real_cases(seed: Int, check: fn(Roll, [Order], Length?)) {
 }
 
 // Rule 7, for one plan.
-fn expect_plan_pays(roll: Roll, plan: [Step], shortest_cm: Length? = none) {
+fn expect_plan_pays(roll: Roll, plan: [Step], shortest_offcut_cm: Length? = none) {
   sound = model.sound_shades(roll)
   gain_cm = plan.sum(step => match step {
     :cut(piece) => piece.to_cm - piece.from_cm
     :remove(bad) => -model.sound_cm(sound[bad.from_cm..bad.to_cm])
-    :set_aside(_) if shortest_cm is not none => 0
+    :set_aside(_) if shortest_offcut_cm is not none => 0
     else => panic("a plan only cuts, removes and sets aside")
   })
 
@@ -167,15 +168,15 @@ fn expect_advice_pays(
   real: Roll,
   take orders: List<Order>,
   extra_cm: u8,
-  shortest_cm: Length? = none,
+  shortest_offcut_cm: Length? = none,
 ) {
-  Outcome { roll, scrapped } = follow_advice(real, edit orders, extra_cm, shortest_cm)
+  Outcome { roll, scrapped } = follow_advice(real, edit orders, extra_cm, shortest_offcut_cm)
   expect model.sound_cm(scrapped) <= roll.balance().pieces_cm
 
   // Nothing is removed or set aside unless a piece is cut behind it.
   if roll.cuts.last() is some(last) { expect last.piece is not none }
 
-  if shortest_cm is some(least_cm) { expect longest_flawless_waste_cm(roll) < least_cm }
+  if shortest_offcut_cm is some(least_cm) { expect longest_sound_waste_cm(roll) < least_cm }
 }
 
 test "following the advice scraps no more sound cloth than it sells" (
@@ -210,7 +211,7 @@ test "following the advice pays on every small roll whose wanted shade lies behi
 }
 
 // For rule 8, which holds even across removals that follow one another.
-fn longest_flawless_waste_cm(roll: Roll) -> Int {
+fn longest_sound_waste_cm(roll: Roll) -> Int {
   sound = model.sound_shades(roll)
   var wasted = List<Text?>()
   wasted.grow_to(sound.size, none)
@@ -232,25 +233,25 @@ test "following the advice with a shortest offcut pays, and scraps no sound leng
   expect_advice_pays(drawn.build(scale), orders, extra_cm, shortest * scale)
 }
 
-test "following an offcut's advice scraps no flawless length as long as the shortest offcut" (
+test "following an offcut's advice scraps no sound length as long as the shortest offcut" (
   seed: Int,
 ) {
   var rng = random.new(seed)
   for _ in 0..50 {
     var roll = samples.draw_real_roll(edit rng, ["A"])
     var orders = samples.draw_real_orders(edit rng, roll)
-    shortest_cm: Length = 1 + rng.below(1_500)
+    shortest_offcut_cm: Length = 1 + rng.below(1_500)
     roll.set_aside(span(0, roll.measured_cm), stamp())
     loop {
       open = numbered(orders).filter(((_, order)) => order.status() is :open)
-      advice = advise(roll, open, :offcut(1, shortest_cm))
+      advice = advise(roll, open, Subject { offcut: 1, shortest_offcut_cm })
       if advice.next is :keep(_) | :done { break }
       expect advice.next is :cut(_) | :remove(_)
       expect_no_stock_removed(roll, advice.plan)
       record(edit roll, edit orders, advice.next, offcut: 1)
     }
 
-    expect longest_flawless_waste_cm(roll) < shortest_cm
+    expect longest_sound_waste_cm(roll) < shortest_offcut_cm
   }
 }
 
@@ -272,8 +273,11 @@ fn expect_no_stock_removed(roll: Roll, plan: [Step]) {
 test "no plan for a roll of real size removes a length that's within its ticket's points" (
   seed: Int,
 ) {
-  for_real_cases(seed, (roll, orders, shortest_cm) => {
-    expect_no_stock_removed(roll, advise(roll, numbered(orders), :roll(shortest_cm)).plan)
+  for_real_cases(seed, (roll, orders, shortest_offcut_cm) => {
+    expect_no_stock_removed(
+      roll,
+      advise(roll, numbered(orders), Subject { shortest_offcut_cm }).plan,
+    )
   })
 }
 
@@ -284,9 +288,9 @@ test "no plan for a scaled-up roll removes a length that's within its ticket's p
   shortest: DrawnShortest,
 ) {
   scale = each(100, 333)
-  shortest_cm: Length? = each(none, some(shortest * scale))
+  shortest_offcut_cm: Length? = each(none, some(shortest * scale))
   (roll, orders) = (drawn.build(scale), wanted.map(order => order.build(scale)))
-  expect_no_stock_removed(roll, advise(roll, numbered(orders), :roll(shortest_cm)).plan)
+  expect_no_stock_removed(roll, advise(roll, numbered(orders), Subject { shortest_offcut_cm }).plan)
 }
 
 // Rule 10. The plan is recorded, to see what the orders then want.
@@ -299,8 +303,8 @@ fn expect_no_wanted_piece_removed(take roll: Roll, take orders: List<Order>, pla
 }
 
 test "no plan for a roll of real size scraps a full piece that's wanted once it's cut" (seed: Int) {
-  for_real_cases(seed, (roll, orders, shortest_cm) => {
-    plan = advise(roll, numbered(orders), :roll(shortest_cm)).plan
+  for_real_cases(seed, (roll, orders, shortest_offcut_cm) => {
+    plan = advise(roll, numbered(orders), Subject { shortest_offcut_cm }).plan
     expect_no_wanted_piece_removed(roll, orders, plan)
   })
 }
@@ -320,7 +324,8 @@ test "no plan scraps a full piece that an order still wants, however long the ro
   roll.end(roll.measured_cm)
   orders.push(placed(in_one_shade(strict(tail_pieces, 40), "C")))
 
-  plan = advise(roll, numbered(orders), :roll(each(none, some(shortest)))).plan
+  plan =
+    advise(roll, numbered(orders), Subject { shortest_offcut_cm: each(none, some(shortest)) }).plan
   expect_no_wanted_piece_removed(roll, orders, plan)
 }
 
@@ -380,17 +385,17 @@ test "near the limit of cuts, a plan fits and pays, and there's one if a first p
   room: Room,
   shortest: DrawnShortest,
 ) {
-  shortest_cm: Length? = each(none, some(shortest))
+  shortest_offcut_cm: Length? = each(none, some(shortest))
   (fresh, orders) = (drawn.build(), wanted.map(order => order.build()))
   var roll = inspected([stretch(0, 2_000 - room)])
   for at in 0..2_000 - room { roll.remove(span(at, at + 1), stamp()) }
   continue_with(edit roll, fresh)
   roll.end(roll.measured_cm)
 
-  plan = advise(roll, numbered(orders), :roll(shortest_cm)).plan
+  plan = advise(roll, numbered(orders), Subject { shortest_offcut_cm }).plan
   expect plan.size <= room
-  expect_plan_pays(roll, plan, shortest_cm)
-  if planner.plan(fresh, orders).pieces.first() is some(first) and shortest_cm is none {
+  expect_plan_pays(roll, plan, shortest_offcut_cm)
+  if planner.plan(fresh, orders).pieces.first() is some(first) and shortest_offcut_cm is none {
     pays = model.piece_worth(orders[first.order].terms, first.span.length())
       > model.sound_cm(model.sound_shades(fresh)[..first.span.from_cm])
     if pays and room >= 2 { expect not plan.is_empty() }
@@ -410,7 +415,8 @@ test "after a great loss, a piece is advised just if one fits, and nothing more 
   continue_with(edit roll, fresh)
   roll.inspect(stretch(roll.measured_cm, roll.measured_cm + 16, width_cm: 1))
 
-  advice = advise(roll, numbered(orders), :roll(each(none, some(shortest))))
+  advice =
+    advise(roll, numbered(orders), Subject { shortest_offcut_cm: each(none, some(shortest)) })
   expect if model.wants_first_cloth(fresh, orders) {
     advice.next is :cut(_)
   } else {

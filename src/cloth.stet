@@ -48,7 +48,7 @@ pub spec fn Sighting.has_meter(self, meter: Int, flaw: Flaw, scores: PointsTable
     and scores.gives(@kind, @size_cm(), flaw.points)
 }
 
-// Each of its meters is among the flaws, so none of its length is taken for clean cloth.
+// Each of its meters is among the flaws, so none of its length is taken for sound cloth.
 pub spec fn Sighting.is_recorded(self, flaws: [Flaw], scores: PointsTable) -> Bool {
   every meter in 0..@meters() {
     any flaw in flaws { @has_meter(meter, flaw, scores) }

@@ -183,7 +183,7 @@ fn Demand.longer_short_pieces(self, survey: Survey, need: Need, first: Span) -> 
 
     longest_cm = piece.length()
     longer.push(piece)
-    if longer.size == max_longer_pieces and survey.shortest_offcut_cm is not none { break }
+    if longer.size == max_longer_pieces and survey.subject.may_set_aside() { break }
   }
 
   longer

@@ -5,7 +5,8 @@ import ./demand { Demand, Need }
 import ./order { Order }
 import ./roll { Balance, Roll, Uncut }
 import ./stock { Stock }
-import ./survey { Subject, Survey }
+import ./subject { Subject }
+import ./survey { Survey }
 import ./units { Length, Position, Span }
 
 // The cloth is divided among the rounds, and each round extends the best drafts that end in its
@@ -81,7 +82,7 @@ type Search {
 }
 
 // `orders` are the open ones for the roll's fabric, oldest first.
-pub fn plan(roll: Roll, orders: [Order], subject: Subject = :roll(none)) -> Plan {
+pub fn plan(roll: Roll, orders: [Order], subject: Subject = Subject {}) -> Plan {
   uncut = subject.uncut(roll)
   if orders.is_empty() or uncut.span() is none { return Plan {} }
   var horizon_cm = uncut.to_cm
@@ -113,7 +114,7 @@ fn search_before(horizon_cm: Position, roll: Roll, orders: [Order], subject: Sub
     demands: orders.map(order => Demand(order.terms, survey)),
     piece_lengths: orders.map(order => order.terms.piece_cm).sorted(),
     shades: survey.shades_before(uncut.to_cm).first_items(max_shades),
-    stock: Stock(roll.ticket.max_points_per_100_m2, survey, subject),
+    stock: Stock(roll.ticket.max_points_per_100_m2),
     survey,
     needs: orders.map(order => Need(order)),
     rounds: List.filled(round_count, List<Draft>()),
@@ -276,7 +277,7 @@ fn Search.shade_chosen_by(self, piece: PlannedPiece, need: Need) -> u64 {
 fn Search.with_gaps_filled(edit self, draft: Draft) -> List<PlannedPiece> {
   var pieces = copy draft.pieces[..draft.score.sure_pieces]
   var spare = Spare { needs: @needs_after(draft.pieces), cuts: @cuts_left - draft.score.cuts }
-  if @survey.shortest_offcut_cm is not none {
+  if @survey.subject.may_set_aside() {
     pieces = @fill(pieces, edit spare, (_, from_cm, to_cm) => [Span { from_cm, to_cm }])
   }
 

@@ -13,7 +13,7 @@ fn planned(roll: Roll, terms: [Terms]) -> List<(Int, Int, Int)> {
     .map(it => (Int(it.order), Int(it.span.from_cm), Int(it.span.to_cm)))
 }
 
-test "a flaw goes to the buyer who tolerates it, and the clean cloth to the one who doesn't" {
+test "a flaw goes to the buyer who tolerates it, and the sound cloth to the one who doesn't" {
   roll = ended([stretch(0, 6_000)], [flaw(500, 510)])
   lenient = Terms { ..strict(1, 3_000), max_points_per_100_m2: 20 }
   expect planned(roll, [strict(1, 3_000), lenient]) == [(1, 0, 3_000), (0, 3_000, 6_000)]
@@ -93,7 +93,7 @@ test "a longer short piece is found behind several holes, if the pieces after it
     == [(0, 3_201, 6_100), (0, 6_101, 9_101)]
 }
 
-test "nearly clean cloth isn't scrapped to reach one piece for a strict buyer" {
+test "nearly sound cloth isn't scrapped to reach one piece for a strict buyer" {
   roll = ended(
     [stretch(0, 9_001)],
     [flaw(2_000, 2_001, 1), flaw(4_000, 4_001, 1), flaw(6_000, 6_001, 1)],
@@ -117,11 +117,16 @@ test "there's a plan whenever a buyer would take a piece off the loose end" (
   if model.wants_first_cloth(roll, orders) { expect not plan(roll, orders).pieces.is_empty() }
 }
 
-fn worth_of(pieces: [PlannedPiece], roll: Roll, orders: [Order], shortest_cm: Int? = none) -> Int {
+fn worth_of(
+  pieces: [PlannedPiece],
+  roll: Roll,
+  orders: [Order],
+  shortest_offcut_cm: Int? = none,
+) -> Int {
   sound = model.sound_shades(roll)
   var worth = 0, loose_end = 0
   for PlannedPiece { order, span: piece } in pieces {
-    passed = model.pass_over(sound, loose_end, piece.from_cm, shortest_cm)
+    passed = model.pass_over(sound, loose_end, piece.from_cm, shortest_offcut_cm)
     worth += model.piece_worth(orders[order].terms, piece.length())
       - model.sound_cm(passed.scrapped)
     loose_end = piece.to_cm
@@ -130,8 +135,13 @@ fn worth_of(pieces: [PlannedPiece], roll: Roll, orders: [Order], shortest_cm: In
   worth
 }
 
-fn worth_of_plan(roll: Roll, orders: [Order], shortest_cm: Length?) -> Int {
-  worth_of(plan(roll, orders, :roll(shortest_cm)).pieces, roll, orders, shortest_cm)
+fn worth_of_plan(roll: Roll, orders: [Order], shortest_offcut_cm: Length?) -> Int {
+  worth_of(
+    plan(roll, orders, Subject { shortest_offcut_cm }).pieces,
+    roll,
+    orders,
+    shortest_offcut_cm,
+  )
 }
 
 // Four pieces for three orders can be arranged in at most 12 ways, so no round has to drop a draft.
@@ -191,9 +201,9 @@ test "a lone order for full pieces does as well as if it had named any of the ei
     roll.end(roll.measured_cm)
     drawn = samples.draw_real_orders(edit rng, roll)[0].terms
     terms = in_one_shade(Terms { ..drawn, short_pieces: none })
-    shortest_cm = samples.draw_real_shortest(edit rng)
+    shortest_offcut_cm = samples.draw_real_shortest(edit rng)
 
-    free_worth = worth_of_plan(roll, [placed(terms)], shortest_cm)
+    free_worth = worth_of_plan(roll, [placed(terms)], shortest_offcut_cm)
     largest = shades.sorted_by(shade => -roll.stretches.sum(seen => if seen.shade == shade {
       seen.span.length()
     } else {
@@ -201,7 +211,8 @@ test "a lone order for full pieces does as well as if it had named any of the ei
     }))
 
     for shade in largest[..8] {
-      expect free_worth >= worth_of_plan(roll, [placed(in_one_shade(terms, shade))], shortest_cm)
+      expect free_worth
+        >= worth_of_plan(roll, [placed(in_one_shade(terms, shade))], shortest_offcut_cm)
     }
   }
 }
@@ -231,9 +242,15 @@ test "over many small rolls, plans that may set cloth aside are worth nearly as 
   var rng = random.new(2), planned_worth = 0, best_worth = 0, misses = 0
   for _ in 0..10_000 {
     (drawn, wanted) = samples.draw_case(edit rng)
-    (roll, orders, shortest_cm) = (drawn.build(), wanted.map(it => it.build()), 1 + rng.below(12))
-    found = worth_of(plan(roll, orders, :roll(shortest_cm)).pieces, roll, orders, shortest_cm)
-    best = model.best_worth(roll, orders, shortest_cm)
+    (roll, orders, shortest_offcut_cm) =
+      (drawn.build(), wanted.map(it => it.build()), 1 + rng.below(12))
+    found = worth_of(
+      plan(roll, orders, Subject { shortest_offcut_cm }).pieces,
+      roll,
+      orders,
+      shortest_offcut_cm,
+    )
+    best = model.best_worth(roll, orders, shortest_offcut_cm)
     expect found <= best
     planned_worth += found
     best_worth += best

@@ -193,7 +193,7 @@ fn draw_length(edit rng: random.Rng) -> Int {
 }
 
 // A roll of real size in these shades, whose end hasn't been reported. Each of its stretches is
-// clean, or has flaws all along it, often about as many as the ticket allows.
+// sound, or has flaws all along it, often about as many as the ticket allows.
 pub fn draw_real_roll(edit rng: random.Rng, shades: [Str] = ["A", "B", "C"]) -> Roll {
   var roll = Roll(Ticket { ..ticket(), max_points_per_100_m2: pick(edit rng, [0, 20, 20, 20, 35]) })
   for _ in 0..=rng.below(3 * shades.size) {

@@ -1,8 +1,8 @@
 // Stock is cloth that another buyer could use, and not a bad stretch: a length in one shade whose
 // points the ticket allows, of 10 meters or of a piece that's planned behind it if that's longer.
-// So is a flawless length that's as long as the shortest offcut, where it can't be set aside.
+// So is a sound length that's as long as the shortest offcut, where it can't be set aside.
 import ./cloth { PointsRate }
-import ./survey { Subject, Survey }
+import ./survey { Survey }
 import ./units { Length, Position, Span }
 
 const least_stock_cm = 1_000
@@ -11,23 +11,15 @@ const least_stock_cm = 1_000
 pub type Stock {
   allowance: PointsRate,
   by_length: Map<Length, Places> = Map(),
-  flawless: Flawless? = none,
   pub spared_head: Span? = none,  // cloth at the loose end that no removal may hold all of
 }
-
-// An offcut's flawless runs that are as long as the shortest offcut.
-data Flawless { runs: List<Span>, shortest_cm: Length }
 
 data Places {
   runs: List<Span>,
   removals: List<Span>,  // those between the roll's offcuts that hold stock
 }
 
-pub fn Stock.new(allowance: PointsRate, survey: Survey, subject: Subject) -> Stock {
-  :offcut(_, some(shortest_cm)) = subject else return Stock { allowance }
-  runs = survey.sound_runs().filter(run => run.length() >= shortest_cm)
-  Stock { allowance, flawless: Flawless { runs, shortest_cm } }
-}
+pub fn Stock.new(allowance: PointsRate) -> Stock { Stock { allowance } }
 
 // Whether stock would be removed, and not set aside, on the way from `from_cm` to the piece. That's
 // measured against the piece, or else against `longest_cm`, if one so long is planned behind it.
@@ -38,7 +30,7 @@ pub fn Stock.is_scrapped(
   piece: Span,
   longest_cm: Length? = none,
 ) -> Bool {
-  if @flawless is some(kept) and has_run(kept.runs, from_cm, piece.from_cm, kept.shortest_cm) {
+  if not survey.subject.may_set_aside() and survey.has_long_run_in(from_cm, piece.from_cm) {
     return true
   }
 

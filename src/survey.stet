@@ -4,22 +4,8 @@ import ./cloth { Grade, PointsRate }
 import ./order { Terms }
 import ./points { Points }
 import ./roll { Roll, Uncut }
+import ./subject { Subject }
 import ./units { Code, Length, Position, Span, Width }
-
-// Which of a roll's cloth is being planned: what's still on it, or what's left of one offcut.
-// Neither has a flawless length scrapped that's as long as the shortest offcut, but only a roll can
-// have it set aside.
-pub type Subject =
-  | roll(shortest_offcut_cm: Length?)
-  | offcut(cut_number: Int, shortest_offcut_cm: Length?)
-
-fn Subject.cut_number(self) -> Int? {
-  if self is :offcut(number, _) { number } else { none }
-}
-
-pub fn Subject.uncut(self, roll: Roll) -> Uncut { roll.uncut(@cut_number()) }
-
-pub fn Subject.can_grow(self, roll: Roll) -> Bool { self is :roll(_) and roll.can_grow() }
 
 // Cloth that's the same throughout, since no stretch or flaw starts or ends inside it.
 pub data Section {
@@ -42,39 +28,40 @@ pub data Gap {
   cuts: Int = 0,
 }
 
-// An unbroken length of sound cloth in one shade, which is long enough to set aside.
+// An unbroken length of sound cloth in one shade, which is as long as the shortest offcut.
 // `before` is the gap from the start of the first such length to the start of this one.
-data CleanRun { span: Span, before: Gap }
+data LongRun { span: Span, before: Gap }
 
 // The sections run from the loose end. If there's more to inspect, the last is a guess that the
 // cloth goes on as it is, without flaws. Otherwise a plan would be cut to suit a false end.
 pub type Survey {
+  pub readonly subject: Subject = Subject {},
   pub readonly sections: List<Section>,
   section_ends: List<Position>,  // apart from the sections, since they're searched so often
-  pub readonly shortest_offcut_cm: Length? = none,
-  clean_runs: List<CleanRun> = [],
+  long_runs: List<LongRun> = [],
   shade_runs: Map<Text, List<Span>> = Map(),
 }
 
-pub fn Survey.new(roll: Roll, subject: Subject = :roll(none)) -> Survey {
+pub fn Survey.new(roll: Roll, subject: Subject = Subject {}) -> Survey {
   Uncut { from_cm, to_cm } = subject.uncut(roll)
   end = if subject.can_grow(roll) { units.max_cm } else { to_cm }
   var survey = survey_between(from_cm, end, roll)
+  survey.subject = subject
   for run in survey.runs_of(_ => true) {
     shade = copy survey.shade_at(run.from_cm)
     survey.shade_runs.get_or_insert(shade, []).push(run)
   }
 
-  if subject is :roll(some(shortest_cm)) { survey.find_clean_runs(shortest_cm) }
+  survey.find_long_runs()
   survey
 }
 
-fn Survey.find_clean_runs(edit self, shortest_cm: Length) {
-  @shortest_offcut_cm = shortest_cm
+fn Survey.find_long_runs(edit self) {
+  shortest_cm = @subject.shortest_offcut_cm else return
   for span in @sound_runs() {
     if span.length() < shortest_cm { continue }
     var before = Gap {}
-    if @clean_runs.last() is some(last) {
+    if @long_runs.last() is some(last) {
       between = @removal(last.span.to_cm, span.from_cm)
       before = Gap {
         scrapped_cm: last.before.scrapped_cm + between.scrapped_cm,
@@ -83,7 +70,7 @@ fn Survey.find_clean_runs(edit self, shortest_cm: Length) {
       }
     }
 
-    @clean_runs.push(CleanRun { span, before })
+    @long_runs.push(LongRun { span, before })
   }
 }
 
@@ -97,17 +84,14 @@ pub fn sound_waste_cm(roll: Roll) -> Int {
     .sum(cut => whole.sound_cm_before(cut.span.to_cm) - whole.sound_cm_before(cut.span.from_cm))
 }
 
-// The cloth at the loose end that would make the flawless length in the waste before it as long as
+// The cloth at the loose end that would make the sound length in the waste before it as long as
 // the shortest offcut, if it were removed too.
 pub fn rest_of_wasted_length(roll: Roll, subject: Subject) -> Span? {
-  shortest_cm = try match subject {
-    :roll(shortest_cm) | :offcut(_, shortest_cm) => shortest_cm
-  }
-
+  shortest_cm = try subject.shortest_offcut_cm
   Uncut { from_cm, to_cm } = subject.uncut(roll)
   var waste_from_cm = from_cm
   for cut in reverse roll.cuts {
-    if cut.offcut != subject.cut_number() { continue }
+    if cut.offcut != subject.offcut { continue }
     if not cut.is_waste() { break }
     waste_from_cm = cut.span.from_cm
   }
@@ -242,40 +226,51 @@ pub fn Survey.runs_within(self, allowance: PointsRate, length_cm: Length) -> Lis
   runs
 }
 
-// The clean run that has the centimeter after this position.
-fn Survey.clean_run_at(self, position: Position) -> Span? {
-  run = try @clean_runs.get(@clean_runs.partition_point(it => it.span.to_cm <= position))
+// The long runs that have at least the shortest offcut between these positions.
+fn Survey.long_runs_in(self, from_cm: Position, to_cm: Position) -> [LongRun] {
+  shortest_cm = @subject.shortest_offcut_cm else return []
+  if to_cm - from_cm < shortest_cm { return [] }
+  later = @long_runs[@long_runs.partition_point(run => run.span.to_cm < from_cm + shortest_cm)..]
+  later[..later.partition_point(run => run.span.from_cm + shortest_cm <= to_cm)]
+}
+
+// Whether a sound length that's as long as the shortest offcut lies between these positions.
+pub fn Survey.has_long_run_in(self, from_cm: Position, to_cm: Position) -> Bool {
+  not @long_runs_in(from_cm, to_cm).is_empty()
+}
+
+// The runs that a plan sets cloth aside from, if it passes over the cloth between these positions.
+fn Survey.runs_set_aside(self, from_cm: Position, to_cm: Position) -> [LongRun] {
+  if @subject.may_set_aside() { @long_runs_in(from_cm, to_cm) } else { [] }
+}
+
+// The run that could be set aside, and has the centimeter after this position.
+fn Survey.run_to_save_at(self, position: Position) -> Span? {
+  if not @subject.may_set_aside() { return none }
+  run = try @long_runs.get(@long_runs.partition_point(it => it.span.to_cm <= position))
   if run.span.from_cm <= position { run.span } else { none }
 }
 
-// If the cloth from `from_cm` to the piece ends in a clean run, but has too little of it to set
+// If the cloth from `from_cm` to the piece ends in a long run, but has too little of it to set
 // aside, this is where it would have enough.
 pub fn Survey.start_that_saves_head(self, from_cm: Position, piece: Span) -> Position? {
-  run = try @clean_run_at(piece.from_cm)
+  run = try @run_to_save_at(piece.from_cm)
   start = max(run.from_cm, from_cm)
-  enough = start + try @shortest_offcut_cm
+  enough = start + try @subject.shortest_offcut_cm
   if start < piece.from_cm < enough <= run.to_cm { enough } else { none }
 }
 
-// If the piece would leave too little of a clean run to set aside, and passing over it wouldn't,
+// If the piece would leave too little of a long run to set aside, and passing over it wouldn't,
 // this is that run's end.
 pub fn Survey.start_that_saves_tail(self, from_cm: Position, piece: Span) -> Position? {
-  run = try @clean_run_at(piece.to_cm)
-  last_start = run.to_cm - try @shortest_offcut_cm
+  run = try @run_to_save_at(piece.to_cm)
+  last_start = run.to_cm - try @subject.shortest_offcut_cm
   if from_cm <= last_start < piece.to_cm { run.to_cm } else { none }
-}
-
-// The clean runs that have at least the shortest offcut between these positions.
-fn Survey.clean_runs_in(self, from_cm: Position, to_cm: Position) -> [CleanRun] {
-  shortest_cm = @shortest_offcut_cm else return []
-  if to_cm - from_cm < shortest_cm { return [] }
-  later = @clean_runs[@clean_runs.partition_point(run => run.span.to_cm < from_cm + shortest_cm)..]
-  later[..later.partition_point(run => run.span.from_cm + shortest_cm <= to_cm)]
 }
 
 // What's set aside by a plan that passes over the cloth between these positions.
 pub fn Survey.offcuts_in(self, from_cm: Position, to_cm: Position) -> List<Span> {
-  @clean_runs_in(from_cm, to_cm)
+  @runs_set_aside(from_cm, to_cm)
     .map(run => Span { from_cm: max(run.span.from_cm, from_cm), to_cm: min(run.span.to_cm, to_cm) })
 }
 
@@ -296,14 +291,14 @@ pub fn Survey.removals_in(self, from_cm: Position, to_cm: Position) -> List<Span
 
 // From the start of the first of those offcuts to the end of the last.
 pub fn Survey.reach_of_offcuts(self, from_cm: Position, to_cm: Position) -> Span? {
-  runs = @clean_runs_in(from_cm, to_cm)
+  runs = @runs_set_aside(from_cm, to_cm)
   (first, last) = (try runs.first(), try runs.last())
   Span { from_cm: max(first.span.from_cm, from_cm), to_cm: min(last.span.to_cm, to_cm) }
 }
 
 // The totals for those offcuts and the removals around them, without visiting each.
 pub fn Survey.gap(self, from_cm: Position, to_cm: Position) -> Gap {
-  runs = @clean_runs_in(from_cm, to_cm)
+  runs = @runs_set_aside(from_cm, to_cm)
   if runs.is_empty() { return @removal(from_cm, to_cm) }
 
   (first, last) = (runs[0], runs[runs.size - 1])

@@ -43,7 +43,8 @@ test "a gap's offcuts and totals are those that going by centimeters finds" (
   shortest_cm: DrawnShortest,
 ) {
   roll = drawn.build()
-  (survey, sound) = (Survey(roll, :roll(shortest_cm)), model.sound_shades(roll))
+  (survey, sound) =
+    (Survey(roll, Subject { shortest_offcut_cm: shortest_cm }), model.sound_shades(roll))
   for from_cm in 0..roll.measured_cm {
     for to_cm in from_cm..roll.measured_cm {
       passed = model.pass_over(sound, from_cm, to_cm, shortest_cm)

@@ -7,7 +7,7 @@ import server/verbs { Verbs }
 import /src/access
 import /src/advice { Advice }
 import /src/state { database }
-import /src/survey { Subject }
+import /src/subject { Subject }
 import /src/units { Code, Span }
 import ./rolls
 
@@ -25,12 +25,7 @@ fn advise(_: SignedIn<Text>, request: Request, id: Str, wanted: Wanted) -> Advic
   database.read(request, state => {
     roll = error.found(state.rolls.get(id))
     roll.check_offcut(wanted.offcut) catch refused { fail refused.to_error() }
-    subject: Subject = if wanted.offcut is some(number) {
-      :offcut(number, state.shortest_offcut_cm)
-    } else {
-      :roll(state.shortest_offcut_cm)
-    }
-
+    subject = Subject { offcut: wanted.offcut, shortest_offcut_cm: state.shortest_offcut_cm }
     advice.advise(roll, state.open_orders(roll.ticket.fabric), subject)
   })
 }

@@ -101,7 +101,7 @@ fn FlawReport.sighting(self) -> Sighting {
   Sighting { kind: @kind, span: @span.value, across_cm: @across_cm }
 }
 
-// `flaws` has no default, so that cloth is never taken for clean because a field was left out.
+// `flaws` has no default, so that cloth is never taken for sound because a field was left out.
 data Report is Json { span: Flat<Span>, width_cm: Width, shade: Code, flaws: List<FlawReport> }
 
 fn report(caller: SignedIn<Text>, request: Request, id: Str, sent: Report) -> Response {

@@ -143,7 +143,7 @@ test "a roll and its offcut each have their own advice" {
   })
 }
 
-test "an offcut's flawless 19 meters aren't scrapped, but kept until an order wants them" {
+test "an offcut's sound 19 meters aren't scrapped, but kept until an order wants them" {
   with_server(() => {
     clerk = shop_with_holed_offcut(1_900)
     expect set_shortest_offcut(clerk, "500").status() == 200
@@ -154,7 +154,7 @@ test "an offcut's flawless 19 meters aren't scrapped, but kept until an order wa
   })
 }
 
-test "a flawless length is only removed from an offcut if it's under the shortest offcut" {
+test "a sound length is only removed from an offcut if it's under the shortest offcut" {
   (hole_cm, shortest, expected) = each(
     (500, "500", "keep 0-5000"),
     (500, "null", "remove 0-503, cut 503-3503, keep 3503-5000"),

@@ -201,7 +201,7 @@ test "an offcut with a flaw is listed with the short piece before it" {
   })
 }
 
-test "clean cloth before a hole is set aside, sold to a later order, and used up" {
+test "sound cloth before a hole is set aside, sold to a later order, and used up" {
   with_server(() => {
     clerk = shop_with_roll([stretch(0, 9_000, flaw("HOLE", 2_950, 2_953))])
     expect place(clerk, "O1", strict(5, 3_000)).status() == 201
