@@ -6,6 +6,7 @@ import ./roll { Roll }
 import ./subject { Subject }
 import ./survey { Survey }
 import ./units { Position, Span }
+import ./waste
 
 // `keep` leaves the rest of the roll or the offcut for later orders, and `done` means that there's
 // none.
@@ -74,7 +75,7 @@ fn without_plan(roll: Roll, orders: [Order], subject: Subject) -> Advice {
     "There's no inspected cloth to cut."
   } else if roll.cuts_left() < 2 {
     "The roll is too near its limit of cuts."
-  } else if planner.owed_cm(roll, subject) > 0 {
+  } else if waste.owed_cm(roll, subject) > 0 {
     "The pieces seen so far wouldn't make up for the sound cloth that has been removed."
   } else {
     "No order's piece fits the inspected cloth without scrapping too much that's sound."

@@ -1,5 +1,6 @@
 // Where an open order's next piece could be cut.
 import ./order { Order, Terms }
+import ./roll { Uncut }
 import ./survey { Survey }
 import ./units { Code, Position, Span }
 
@@ -75,8 +76,8 @@ pub fn Demand.choices(
   choices
 }
 
-// Those, and some that pass over cloth that the order could use. That can save an offcut from being
-// spoiled, or start the order in another of the `shades`.
+// The choices, and some that pass over cloth that the order could use. That can save an offcut from
+// being spoiled, or start the order in another of the `shades`.
 pub fn Demand.far_choices(
   self,
   survey: Survey,
@@ -95,6 +96,12 @@ pub fn Demand.far_choices(
 
   choices.retain(piece => not scraps_stock(piece))
   choices
+}
+
+// Whether the order would take an inspected piece straight off the loose end.
+pub fn Demand.fits_at_start_of(self, survey: Survey, need: Need, uncut: Uncut) -> Bool {
+  @choices(survey, need, uncut.from_cm, _ => false)
+    .any(piece => piece.from_cm == uncut.from_cm and piece.to_cm <= uncut.to_cm)
 }
 
 // Adds the nearest pieces, and while one of them would spoil an offcut, the nearest behind that.

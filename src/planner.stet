@@ -3,11 +3,12 @@
 import fnv
 import ./demand { Demand, Need }
 import ./order { Order }
-import ./roll { Balance, Roll, Uncut }
+import ./roll { Roll, Uncut }
 import ./stock { Stock }
 import ./subject { Subject }
 import ./survey { Survey }
 import ./units { Length, Position, Span }
+import ./waste
 
 // The cloth is divided among the rounds, and each round extends the best drafts that end in its
 // part. That bounds the work, however long the roll is. A draft has at most one piece a round.
@@ -106,23 +107,28 @@ pub fn plan(roll: Roll, orders: [Order], subject: Subject = Subject {}) -> Plan 
 fn search_before(horizon_cm: Position, roll: Roll, orders: [Order], subject: Subject) -> Search {
   uncut = subject.uncut(roll)
   survey = Survey(roll, subject)
-  empty = Draft { score: Score { end_cm: uncut.from_cm, worth: -owed_cm(roll, subject) } }
+  empty = Draft { score: Score { end_cm: uncut.from_cm, worth: -waste.owed_cm(roll, subject) } }
+  demands = orders.map(order => Demand(order.terms, survey))
+  needs = orders.map(order => Need(order))
+  stock = Stock(roll, survey, () => {
+    any order, need in needs { demands[order].fits_at_start_of(survey, need, uncut) }
+  })
+
   var search = Search {
     uncut,
     horizon_cm,
     cuts_left: roll.cuts_left(),
-    demands: orders.map(order => Demand(order.terms, survey)),
+    demands,
     piece_lengths: orders.map(order => order.terms.piece_cm).sorted(),
     shades: survey.shades_before(uncut.to_cm).first_items(max_shades),
-    stock: Stock(roll.ticket.max_points_per_100_m2),
+    stock,
     survey,
-    needs: orders.map(order => Need(order)),
+    needs,
     rounds: List.filled(round_count, List<Draft>()),
     best: empty,
     best_from_loose_end: empty,
   }
 
-  search.spare_rest_of_wasted_length(roll, subject)
   search.rounds[0].push(empty)
   for round in 0..round_count {
     for place, draft in replace(edit search.rounds[round], []) {
@@ -133,14 +139,6 @@ fn search_before(horizon_cm: Position, roll: Roll, orders: [Order], subject: Sub
   search
 }
 
-// The piece that a removal was made for isn't dropped for a second removal, if the two would scrap
-// a length that's worth keeping.
-fn Search.spare_rest_of_wasted_length(edit self, roll: Roll, subject: Subject) {
-  rest = survey.rest_of_wasted_length(roll, subject) else return
-  first = @first_between(@needs, @uncut.from_cm, @uncut.to_cm, units.max_cm) else return
-  if first.span.from_cm == rest.from_cm { @stock.spared_head = rest }
-}
-
 fn Search.with_offcuts(self, take pieces: List<PlannedPiece>) -> Plan {
   var set_aside = List<Span>(), at_cm = @uncut.from_cm
   for piece in pieces {
@@ -149,17 +147,6 @@ fn Search.with_offcuts(self, take pieces: List<PlannedPiece>) -> Plan {
   }
 
   Plan { pieces, set_aside }
-}
-
-// The sound cloth that has been scrapped and not yet made up for by pieces. A plan has to sell this
-// much from inspected cloth, or it could trade the pieces that a removal was made for against cloth
-// that's only guessed at. Once the roll can't grow there's no guess, and nothing to wait for.
-pub fn owed_cm(roll: Roll, subject: Subject) -> Int {
-  require subject.uncut(roll).span() is not none
-
-  Balance { pieces_cm, waste_cm, .. } = roll.balance()
-  if not subject.can_grow(roll) or waste_cm <= pieces_cm { return 0 }
-  max(survey.sound_waste_cm(roll) - pieces_cm, 0)
 }
 
 fn Search.needs_after(self, pieces: [PlannedPiece]) -> List<Need> {

@@ -45,7 +45,7 @@ pub type Survey {
 pub fn Survey.new(roll: Roll, subject: Subject = Subject {}) -> Survey {
   Uncut { from_cm, to_cm } = subject.uncut(roll)
   end = if subject.can_grow(roll) { units.max_cm } else { to_cm }
-  var survey = survey_between(from_cm, end, roll)
+  var survey = between(from_cm, end, roll)
   survey.subject = subject
   for run in survey.runs_of(_ => true) {
     shade = copy survey.shade_at(run.from_cm)
@@ -74,36 +74,8 @@ fn Survey.find_long_runs(edit self) {
   }
 }
 
-// How much of the roll's waste was sound.
-pub fn sound_waste_cm(roll: Roll) -> Int {
-  require roll.cut_cm < roll.measured_cm
-
-  whole = survey_between(0, roll.measured_cm, roll)
-  roll.cuts
-    .filter(cut => cut.is_waste())
-    .sum(cut => whole.sound_cm_before(cut.span.to_cm) - whole.sound_cm_before(cut.span.from_cm))
-}
-
-// The cloth at the loose end that would make the sound length in the waste before it as long as
-// the shortest offcut, if it were removed too.
-pub fn rest_of_wasted_length(roll: Roll, subject: Subject) -> Span? {
-  shortest_cm = try subject.shortest_offcut_cm
-  Uncut { from_cm, to_cm } = subject.uncut(roll)
-  var waste_from_cm = from_cm
-  for cut in reverse roll.cuts {
-    if cut.offcut != subject.offcut { continue }
-    if not cut.is_waste() { break }
-    waste_from_cm = cut.span.from_cm
-  }
-
-  if waste_from_cm == from_cm { return none }
-  runs = survey_between(waste_from_cm, to_cm, roll).sound_runs()
-  run = try runs.last_where(it => it.from_cm < from_cm)
-  enough_cm = run.from_cm + shortest_cm
-  if from_cm < enough_cm <= run.to_cm { Span { from_cm, to_cm: enough_cm } } else { none }
-}
-
-fn survey_between(start: Position, end: Position, roll: Roll) -> Survey {
+// Just the sections between these positions, which may be in cloth that has been cut.
+pub fn between(start: Position, end: Position, roll: Roll) -> Survey {
   sections = divide(roll, start, end)
   var survey = Survey { section_ends: sections.map(section => section.span.to_cm), sections }
   for flaw in roll.flaws {
