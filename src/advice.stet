@@ -1,7 +1,8 @@
 // What the inspector should do next. It's planned afresh each time, and nothing is reserved.
 import json { Json }
+import ./job { PlannedPiece }
 import ./order { Order }
-import ./planner { Plan, PlannedPiece }
+import ./planner { Plan }
 import ./roll { Roll }
 import ./subject { Subject }
 import ./survey { Survey }
