@@ -38,12 +38,20 @@ data Score {
   short_pieces: Int = 0,
   set_aside_cm: Int = 0,
   first: PlannedPiece? = none,
-  chosen_shades: u64 = 0,  // a hash of the orders that it has tied to a shade, and those shades
+  chosen_shades: ChosenShades = ChosenShades {},
   // If a removal holds stock by its next piece, one this long has to follow for the draft to stand.
-  awaited_cm: Int = 0,
+  awaited_cm: Length? = none,
   // how many of the first pieces are inspected, and worth more than their waste
   sure_pieces: Size = 0,
 }
+
+// The orders that a draft has tied to a shade, and those shades. Drafts are compared by this very
+// often, so it's only a hash. At worst, a collision lets one draft take another's place in a round.
+data ChosenShades { hash: u64 = 0 }
+
+// With XOR, the same choices have the same hash in whatever order they were made. An order only
+// chooses once, so none cancels itself out.
+fn ChosenShades.add(edit self, order: Size, shade: Str) { @hash ^= fnv.hash_64("{order} {shade}") }
 
 // Between equals, prefer fewer short pieces, then less cloth set aside, cutting before scrapping,
 // the older order and the longer piece.
@@ -107,7 +115,7 @@ fn Search.extend(edit self, edit job: Job, draft: Draft, round: Int, may_look_fa
       piece = PlannedPiece { order, span }
       score = @score_with(edit job, draft, piece, need)
       if score.cuts > job.cuts_left { continue }
-      if score.awaited_cm == 0 and score.is_worth_more(@best.score) {
+      if score.awaited_cm is none and score.is_worth_more(@best.score) {
         @best = draft.followed_by(piece, score)
       }
 
@@ -158,12 +166,18 @@ fn Search.score_with(self, edit job: Job, draft: Draft, piece: PlannedPiece, nee
   gap = job.survey.gap(before.end_cm, span.from_cm)
   worth = before.worth + job.sold_cm(piece) - gap.scrapped_cm
   is_seen = span.to_cm <= job.uncut.to_cm
-  awaited_cm = max(
-    if is_seen and span.length() >= before.awaited_cm { 0 } else { before.awaited_cm },
-    @longer_piece_needed(edit job, before.end_cm, span) else 0,
+  is_awaited = is_seen and before.awaited_cm is some(least_cm) and span.length() >= least_cm
+  awaited_cm = longer_of(
+    if is_awaited { none } else { before.awaited_cm },
+    @longer_piece_needed(edit job, before.end_cm, span),
   )
 
-  is_sure = is_seen and worth > 0 and awaited_cm == 0
+  var chosen_shades = before.chosen_shades
+  if job.demands[piece.order].has_shade_to_choose(need) {
+    chosen_shades.add(piece.order, job.survey.shade_at(span.from_cm))
+  }
+
+  is_sure = is_seen and worth > 0 and awaited_cm is none
   Score {
     end_cm: span.to_cm,
     worth,
@@ -171,7 +185,7 @@ fn Search.score_with(self, edit job: Job, draft: Draft, piece: PlannedPiece, nee
     short_pieces: before.short_pieces + if span.length() < full_cm { 1 } else { 0 },
     set_aside_cm: before.set_aside_cm + gap.set_aside_cm,
     first: before.first else piece,
-    chosen_shades: before.chosen_shades ^ shade_chosen_by(job, piece, need),
+    chosen_shades,
     awaited_cm,
     sure_pieces: if is_sure { draft.pieces.size + 1 } else { before.sure_pieces },
   }
@@ -188,10 +202,7 @@ fn Search.longer_piece_needed(self, edit job: Job, from_cm: Position, piece: Spa
   @piece_lengths[too_short]
 }
 
-fn shade_chosen_by(job: Job, piece: PlannedPiece, need: Need) -> u64 {
-  if not job.demands[piece.order].has_shade_to_choose(need) { return 0 }
-  fnv.hash_64("{piece.order} {job.survey.shade_at(piece.span.from_cm)}")
-}
+fn longer_of(a: Length?, b: Length?) -> Length? { max(a else return b, b else return a) }
 
 // Its first pieces, for as long as they're inspected and need no removal.
 fn Draft.pieces_before_waste(self, uncut: Uncut) -> List<PlannedPiece> {
