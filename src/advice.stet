@@ -2,7 +2,7 @@
 import json { Json }
 import ./job { PlannedPiece }
 import ./order { Order }
-import ./planner { Plan }
+import ./planner { Leg }
 import ./roll { Roll }
 import ./subject { Subject }
 import ./survey { Survey }
@@ -25,9 +25,9 @@ pub data Advice is Json { next: Step, reason: Text, plan: List<Step> = [] }
 // `open` has the ids and the open orders for the roll's fabric, oldest first.
 pub fn advise(roll: Roll, open: [(Text, Order)], subject: Subject = Subject {}) -> Advice {
   orders = open.map(((_, order)) => order)
-  planned = planner.plan(roll, orders, subject)
-  first = planned.pieces.first() else return without_plan(roll, orders, subject)
-  plan = steps(subject.uncut(roll).from_cm, planned, open.map(((id, _)) => id))
+  legs = planner.plan(roll, orders, subject)
+  first = legs.first()?.piece else return without_plan(roll, orders, subject)
+  plan = steps(legs, open.map(((id, _)) => id))
 
   // A cut can't be undone, so where there's a choice, see what the next piece would meet.
   look_to_cm = one_piece_past(first.span.to_cm, orders)
@@ -105,23 +105,18 @@ fn has_choice(orders: [Order], first: PlannedPiece) -> Bool {
     or (only.short_pieces_left() > 0 and only.pieces_left() > 1)
 }
 
-fn steps(loose_end: Position, planned: Plan, order_ids: [Text]) -> List<Step> {
-  var saved = List<(Span, Step)>()
-  for span in planned.set_aside { saved.push((span, :set_aside(span))) }
-  for PlannedPiece { order, span } in planned.pieces {
-    piece = CutFor { order: order_ids[order], from_cm: span.from_cm, to_cm: span.to_cm }
-    saved.push((span, :cut(piece)))
-  }
-
-  saved.sort_by(((span, _)) => span.from_cm)
-  var plan = List<Step>(), at_cm = loose_end
-  for (span, step) in take saved {
-    if at_cm < span.from_cm {
-      plan.push(:remove(Span { from_cm: at_cm, to_cm: span.from_cm }))
+fn steps(legs: [Leg], order_ids: [Text]) -> List<Step> {
+  var plan = List<Step>()
+  for Leg { passed, piece } in legs {
+    for part in passed {
+      plan.push(match part {
+        :remove(span) => :remove(span)
+        :set_aside(span) => :set_aside(span)
+      })
     }
 
-    plan.push(step)
-    at_cm = span.to_cm
+    Span { from_cm, to_cm } = piece.span
+    plan.push(:cut(CutFor { order: order_ids[piece.order], from_cm, to_cm }))
   }
 
   plan

@@ -395,7 +395,7 @@ test "near the limit of cuts, a plan fits and pays, and there's one if a first p
   plan = advise(roll, numbered(orders), Subject { shortest_offcut_cm }).plan
   expect plan.size <= room
   expect_plan_pays(roll, plan, shortest_offcut_cm)
-  if planner.plan(fresh, orders).pieces.first() is some(first) and shortest_offcut_cm is none {
+  if planner.plan(fresh, orders).first()?.piece is some(first) and shortest_offcut_cm is none {
     pays = model.piece_worth(orders[first.order].terms, first.span.length())
       > model.sound_cm(model.sound_shades(fresh)[..first.span.from_cm])
     if pays and room >= 2 { expect not plan.is_empty() }

@@ -10,17 +10,18 @@ import ./order { Order }
 import ./roll { Roll }
 import ./search
 import ./subject { Subject }
+import ./survey { Passed }
 import ./units { Span }
 
-// The cloth before and between the pieces is waste, unless it's set aside.
-pub data Plan { pieces: List<PlannedPiece> = [], set_aside: List<Span> = [] }
+// A piece, and what becomes of the cloth that's passed over to reach it.
+pub data Leg { passed: List<Passed>, piece: PlannedPiece }
 
 // `orders` are the open ones for the roll's fabric, oldest first.
-pub fn plan(roll: Roll, orders: [Order], subject: Subject = Subject {}) -> Plan {
-  if orders.is_empty() or subject.uncut(roll).span() is none { return Plan {} }
+pub fn plan(roll: Roll, orders: [Order], subject: Subject = Subject {}) -> List<Leg> {
+  if orders.is_empty() or subject.uncut(roll).span() is none { return [] }
   var job = Job(roll, orders, subject)
   pieces = choose_pieces(edit job)
-  with_offcuts(job, pieces)
+  legs_to(job, pieces)
 }
 
 fn choose_pieces(edit job: Job) -> List<PlannedPiece> {
@@ -52,12 +53,12 @@ fn first_behind_stock(edit job: Job, pieces: [PlannedPiece]) -> Span? {
   none
 }
 
-fn with_offcuts(job: Job, take pieces: List<PlannedPiece>) -> Plan {
-  var set_aside = List<Span>(), at_cm = job.uncut.from_cm
+fn legs_to(job: Job, pieces: [PlannedPiece]) -> List<Leg> {
+  var legs = List<Leg>(), at_cm = job.uncut.from_cm
   for piece in pieces {
-    set_aside.append(job.survey.offcuts_in(at_cm, piece.span.from_cm))
+    legs.push(Leg { passed: job.survey.pass_over(at_cm, piece.span.from_cm), piece })
     at_cm = piece.span.to_cm
   }
 
-  Plan { pieces, set_aside }
+  legs
 }

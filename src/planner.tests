@@ -9,7 +9,8 @@ import ./samples {
 
 // Each piece's order, start and end.
 fn planned(roll: Roll, terms: [Terms]) -> List<(Int, Int, Int)> {
-  plan(roll, terms.map(placed)).pieces
+  plan(roll, terms.map(placed))
+    .map(leg => leg.piece)
     .map(it => (Int(it.order), Int(it.span.from_cm), Int(it.span.to_cm)))
 }
 
@@ -65,7 +66,7 @@ test "stock isn't removed to reach a short piece, even if it's shorter than a fu
   )
 
   // Nor are the 15 dark meters scrapped along with it, to reach the full piece behind them.
-  first = plan(roll, [placed(dark)]).pieces.first()?.span
+  first = plan(roll, [placed(dark)]).first()?.piece.span
   expect first == if light_cm < 1_500 { span(1_499, 2_999) } else { none }
 }
 
@@ -114,18 +115,14 @@ test "there's a plan whenever a buyer would take a piece off the loose end" (
   wanted: DrawnOrders,
 ) {
   (roll, orders) = (drawn.build(), wanted.map(order => order.build()))
-  if model.wants_first_cloth(roll, orders) { expect not plan(roll, orders).pieces.is_empty() }
+  if model.wants_first_cloth(roll, orders) { expect not plan(roll, orders).is_empty() }
 }
 
-fn worth_of(
-  pieces: [PlannedPiece],
-  roll: Roll,
-  orders: [Order],
-  shortest_offcut_cm: Int? = none,
-) -> Int {
+fn worth_of_plan(roll: Roll, orders: [Order], shortest_offcut_cm: Length? = none) -> Int {
   sound = model.sound_shades(roll)
   var worth = 0, loose_end = 0
-  for PlannedPiece { order, span: piece } in pieces {
+  for leg in plan(roll, orders, Subject { shortest_offcut_cm }) {
+    PlannedPiece { order, span: piece } = leg.piece
     passed = model.pass_over(sound, loose_end, piece.from_cm, shortest_offcut_cm)
     worth += model.piece_worth(orders[order].terms, piece.length())
       - model.sound_cm(passed.scrapped)
@@ -133,15 +130,6 @@ fn worth_of(
   }
 
   worth
-}
-
-fn worth_of_plan(roll: Roll, orders: [Order], shortest_offcut_cm: Length?) -> Int {
-  worth_of(
-    plan(roll, orders, Subject { shortest_offcut_cm }).pieces,
-    roll,
-    orders,
-    shortest_offcut_cm,
-  )
 }
 
 // Four pieces for three orders can be arranged in at most 12 ways, so no round has to drop a draft.
@@ -161,7 +149,7 @@ test "the plan is the best there is, for four full pieces with no flaws and no s
     })
   })
 
-  expect worth_of(plan(roll, orders).pieces, roll, orders) == model.best_worth(roll, orders)
+  expect worth_of_plan(roll, orders) == model.best_worth(roll, orders)
 }
 
 test "the plan is the best there is, for one piece that may be short" (
@@ -179,7 +167,7 @@ test "the plan is the best there is, for one piece that may be short" (
         )
       ),
     ]
-    expect worth_of(plan(roll, orders).pieces, roll, orders) == model.best_worth(roll, orders)
+    expect worth_of_plan(roll, orders) == model.best_worth(roll, orders)
   }
 }
 
@@ -225,8 +213,7 @@ test "over many small rolls, plans are worth nearly as much as the best ones" {
   for _ in 0..10_000 {
     (drawn, wanted) = samples.draw_case(edit rng)
     (roll, orders) = (drawn.build(), wanted.map(order => order.build()))
-    (found, best) =
-      (worth_of(plan(roll, orders).pieces, roll, orders), model.best_worth(roll, orders))
+    (found, best) = (worth_of_plan(roll, orders), model.best_worth(roll, orders))
     expect found <= best
     planned_worth += found
     best_worth += best
@@ -244,12 +231,7 @@ test "over many small rolls, plans that may set cloth aside are worth nearly as 
     (drawn, wanted) = samples.draw_case(edit rng)
     (roll, orders, shortest_offcut_cm) =
       (drawn.build(), wanted.map(it => it.build()), 1 + rng.below(12))
-    found = worth_of(
-      plan(roll, orders, Subject { shortest_offcut_cm }).pieces,
-      roll,
-      orders,
-      shortest_offcut_cm,
-    )
+    found = worth_of_plan(roll, orders, shortest_offcut_cm)
     best = model.best_worth(roll, orders, shortest_offcut_cm)
     expect found <= best
     planned_worth += found

@@ -1,5 +1,5 @@
 // The cloth that's still on a roll or in an offcut, arranged so that the planner can quickly ask
-// where a piece fits and what a removal would lose.
+// where a piece fits, and what would be set aside or scrapped on the way to it.
 import ./cloth { Grade, PointsRate }
 import ./order { Terms }
 import ./points { Points }
@@ -21,7 +21,10 @@ pub data Section {
 // Cloth is sound unless it has a flaw that scores, however narrow it is.
 fn Section.is_sound(self) -> Bool { @points == 0 }
 
-// What becomes of the cloth that a plan passes over to reach a piece.
+// One part of the cloth that a plan passes over to reach a piece.
+pub type Passed = remove(Span) | set_aside(Span)
+
+// The totals for all of that cloth.
 pub data Gap {
   scrapped_cm: Int = 0,  // of sound cloth
   set_aside_cm: Int = 0,
@@ -240,35 +243,36 @@ pub fn Survey.start_that_saves_tail(self, from_cm: Position, piece: Span) -> Pos
   if from_cm <= last_start < piece.to_cm { run.to_cm } else { none }
 }
 
-// What's set aside by a plan that passes over the cloth between these positions.
-pub fn Survey.offcuts_in(self, from_cm: Position, to_cm: Position) -> List<Span> {
-  @runs_set_aside(from_cm, to_cm)
-    .map(run => Span { from_cm: max(run.span.from_cm, from_cm), to_cm: min(run.span.to_cm, to_cm) })
-}
-
-// The cloth around those offcuts.
-pub fn Survey.removals_in(self, from_cm: Position, to_cm: Position) -> List<Span> {
-  var removals = List<Span>(), at_cm = from_cm
-  for offcut in @offcuts_in(from_cm, to_cm) {
+// What a plan does with the cloth between these positions if it passes over it, in order.
+pub fn Survey.pass_over(self, from_cm: Position, to_cm: Position) -> List<Passed> {
+  var parts = List<Passed>(), at_cm = from_cm
+  for run in @runs_set_aside(from_cm, to_cm) {
+    offcut = Span { from_cm: max(run.span.from_cm, from_cm), to_cm: min(run.span.to_cm, to_cm) }
     if at_cm < offcut.from_cm {
-      removals.push(Span { from_cm: at_cm, to_cm: offcut.from_cm })
+      parts.push(:remove(Span { from_cm: at_cm, to_cm: offcut.from_cm }))
     }
 
+    parts.push(:set_aside(offcut))
     at_cm = offcut.to_cm
   }
 
-  if at_cm < to_cm { removals.push(Span { from_cm: at_cm, to_cm }) }
-  removals
+  if at_cm < to_cm { parts.push(:remove(Span { from_cm: at_cm, to_cm })) }
+  parts
 }
 
-// From the start of the first of those offcuts to the end of the last.
+// Just the removals among those parts.
+pub fn Survey.removals_in(self, from_cm: Position, to_cm: Position) -> List<Span> {
+  @pass_over(from_cm, to_cm).filter_map(part => if part is :remove(span) { span } else { none })
+}
+
+// From the start of the first offcut among those parts to the end of the last.
 pub fn Survey.reach_of_offcuts(self, from_cm: Position, to_cm: Position) -> Span? {
   runs = @runs_set_aside(from_cm, to_cm)
   (first, last) = (try runs.first(), try runs.last())
   Span { from_cm: max(first.span.from_cm, from_cm), to_cm: min(last.span.to_cm, to_cm) }
 }
 
-// The totals for those offcuts and the removals around them, without visiting each.
+// The totals for those parts, without visiting each.
 pub fn Survey.gap(self, from_cm: Position, to_cm: Position) -> Gap {
   runs = @runs_set_aside(from_cm, to_cm)
   if runs.is_empty() { return @removal(from_cm, to_cm) }

@@ -48,7 +48,10 @@ test "a gap's offcuts and totals are those that going by centimeters finds" (
   for from_cm in 0..roll.measured_cm {
     for to_cm in from_cm..roll.measured_cm {
       passed = model.pass_over(sound, from_cm, to_cm, shortest_cm)
-      expect survey.offcuts_in(from_cm, to_cm) == passed.offcuts
+      parts = survey.pass_over(from_cm, to_cm)
+      expect parts.filter_map(part => if part is :set_aside(offcut) { offcut } else { none })
+        == passed.offcuts
+      expect survey.removals_in(from_cm, to_cm).size == passed.removals
       expect survey.gap(from_cm, to_cm) == Gap {
         scrapped_cm: model.sound_cm(passed.scrapped),
         set_aside_cm: passed.offcuts.sum(offcut => offcut.length()),
