@@ -81,7 +81,7 @@ test "no cut is advised that the roll has no room to record" {
   expect advised(roll, terms).plan == [cut("0", 1_999, 2_099)]
 
   var flawed = copy roll
-  flawed.add_flaw(flaw(1_999, 2_000))
+  flawed.add_flaw([flaw(1_999, 2_000)])
   expect advised(flawed, terms).next == :keep(span(1_999, 3_000))
   roll.remove(span(1_999, 2_000), stamp())
   expect advised(roll, terms).next == :keep(span(2_000, 3_000))
@@ -205,7 +205,7 @@ test "a removal waits only for sound waste that isn't made up for, and not past 
   expect advised(roll, terms).next is :cut(_)
 
   hole = flaw(waste_cm, waste_cm + 1)
-  roll.add_flaw(hole)
+  roll.add_flaw([hole])
   expect advised(roll, terms).next
     == if waste_cm == 199 { :remove(hole.span) } else { inspect(1_000) }
   roll.end(900)

@@ -44,7 +44,7 @@ fn unwind(edit roll: Roll, real: Roll, to_cm: Int) {
   }
 
   for found in real.flaws {
-    if start <= found.span.from_cm < stop { roll.add_flaw(found) }
+    if start <= found.span.from_cm < stop { roll.add_flaw([found]) }
   }
 
   if to_cm > real.measured_cm { roll.end(stop) }
@@ -336,7 +336,7 @@ fn continue_with(edit roll: Roll, drawn: Roll) {
   }
 
   for found in drawn.flaws {
-    roll.add_flaw(flaw(start_cm + found.span.from_cm, start_cm + found.span.to_cm, found.points))
+    roll.add_flaw([flaw(start_cm + found.span.from_cm, start_cm + found.span.to_cm, found.points)])
   }
 }
 
@@ -352,7 +352,7 @@ fn near_limit(drawn: Roll, limit: Limit, spare: Int) -> Roll {
 
   var roll = inspected(List.filled_by(reports - 1, at => stretch(at, at + 1)))
   roll.inspect(stretch(reports - 1, start_cm))
-  roll.add_flaw(flaw(reports - 1, start_cm))
+  roll.add_flaw([flaw(reports - 1, start_cm)])
   roll.remove(span(0, start_cm), stamp())
   continue_with(edit roll, drawn)
   roll

@@ -122,25 +122,6 @@ pub fn Roll.inspect(edit self, take stretch: Stretch) {
   @stretches.push(stretch)
 }
 
-pub fn Roll.add_flaw(edit self, take flaw: Flaw) {
-  claim succeeds
-    == old (@cut_cm <= flaw.span.from_cm
-      and flaw.span.to_cm <= @measured_cm
-      and @flaws.size < max_records)
-  claim if succeeds { @flaws == old @flaws + [old flaw] }
-  claim @has_same_cut_cloth_as(old self)
-
-  if flaw.span.to_cm > @measured_cm { fail Refusal.not_inspected }
-  if flaw.span.from_cm < @cut_cm { fail Refusal.already_cut }
-  if @flaws.size >= max_records { fail Refusal.roll_is_full }
-  @flaws.push(flaw)
-}
-
-// Whether the centimeter after this position is in waste, or in what's left of an offcut.
-pub fn Roll.is_cut_but_unsold(self, at_cm: Position) -> Bool {
-  at_cm < @cut_cm and not @has_piece_in(Span { from_cm: at_cm, to_cm: at_cm + 1 })
-}
-
 // The cloth has been inspected, and none of it has been sold.
 pub spec fn Roll.can_have_flaw(self, span: Span) -> Bool {
   span.to_cm <= @measured_cm and every cut in @cuts {
@@ -148,19 +129,67 @@ pub spec fn Roll.can_have_flaw(self, span: Span) -> Bool {
   }
 }
 
-// Adds all the meters of a flaw that was found in such cloth. It may run on anywhere but into a
-// piece, whose label it would make false.
-pub fn Roll.add_flaw_after_cut(edit self, meters: [Flaw]) {
-  claim succeeds
-    == old (@flaws.size + meters.size <= max_records
-      and every flaw in meters { @can_have_flaw(flaw.span) })
+spec fn Roll.can_add(self, meters: [Flaw]) -> Bool {
+  @flaws.size + meters.size <= max_records and every flaw in meters { @can_have_flaw(flaw.span) }
+}
+
+// Adds all the meters of one flaw, or none. It may lie anywhere but in a piece, whose label it
+// would make false.
+pub fn Roll.add_flaw(edit self, meters: [Flaw]) {
+  require meters.size > 0
+  claim succeeds == old @can_add(meters)
   claim if succeeds { @flaws == old @flaws + meters }
   claim @keeps_cut_cloth_of(old self)
+  claim if every flaw in meters { @cut_cm <= flaw.span.from_cm } {
+    @has_same_cut_cloth_as(old self)
+  }
 
-  if meters.any(flaw => flaw.span.to_cm > @measured_cm) { fail Refusal.not_inspected }
-  if @flaws.size + meters.size > max_records { fail Refusal.roll_is_full }
-  if meters.any(flaw => @has_piece_in(flaw.span)) { fail Refusal.already_cut }
+  // Both refuse just the same flaws. They only differ in which fault they give, if there are
+  // several, and callers can see that.
+  refusal = if @is_cut_but_unsold(meters[0].span.from_cm) {
+    @refusal_of_whole(meters)
+  } else {
+    @refusal_of_first_bad_meter(meters)
+  }
+
+  if refusal is some(refused) { fail refused }
   @flaws.extend(meters)
+}
+
+// Whether the centimeter after this position is in waste, or in what's left of an offcut.
+fn Roll.is_cut_but_unsold(self, at_cm: Position) -> Bool {
+  at_cm < @cut_cm and not @has_piece_in(Span { from_cm: at_cm, to_cm: at_cm + 1 })
+}
+
+// Running on into a piece is the last fault that's looked for.
+fn Roll.refusal_of_whole(self, meters: [Flaw]) -> Refusal? {
+  claim (result is none) == @can_add(meters)
+
+  if meters.any(flaw => flaw.span.to_cm > @measured_cm) { return :not_inspected }
+  if @flaws.size + meters.size > max_records { return :roll_is_full }
+  if meters.any(flaw => @has_piece_in(flaw.span)) { return :already_cut }
+  none
+}
+
+fn Roll.refusal_of_first_bad_meter(self, meters: [Flaw]) -> Refusal? {
+  require meters.size > 0
+  claim (result is none) == @can_add(meters)
+
+  for earlier, flaw in meters {
+    invariant earlier == 0 or @flaws.size + earlier <= max_records
+
+    if flaw.span.to_cm > @measured_cm { return :not_inspected }
+    if @has_piece_in(flaw.span) { return :already_cut }
+    if @flaws.size + earlier >= max_records { return :roll_is_full }
+  }
+
+  none
+}
+
+// Fails unless all of this cloth has been inspected, and is still on the roll.
+pub fn Roll.check_uncut(self, span: Span) {
+  if span.to_cm > @measured_cm { fail Refusal.not_inspected }
+  if span.from_cm < @cut_cm { fail Refusal.already_cut }
 }
 
 // The inspector says where the roll ends, so that a lost report can't pass for a short roll.
@@ -339,7 +368,8 @@ pub fn Roll.set_aside(edit self, span: Span, made: Stamp) {
 
 // Whether any of this cloth is in a piece, from the roll itself or from an offcut.
 fn Roll.has_piece_in(self, span: Span) -> Bool {
-  @cuts.any(cut => cut.piece is not none and cut.span.overlaps(span))
+  // The first test only saves time.
+  span.from_cm < @cut_cm and @cuts.any(cut => cut.piece is not none and cut.span.overlaps(span))
 }
 
 // Whether the cloth that had been cut from `earlier` still has all of its flaws, and its pieces

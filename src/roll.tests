@@ -9,7 +9,7 @@ test "reports can't skip cloth or repeat it" {
 
 test "a flaw has to be in inspected cloth" {
   var roll = inspected([stretch(0, 500)], [flaw(499, 500)])
-  expect roll.add_flaw(flaw(499, 501)) fails :not_inspected
+  expect roll.add_flaw([flaw(499, 501)]) fails :not_inspected
 }
 
 test "a roll ends where the last report did" {
@@ -24,15 +24,15 @@ test "a roll has room for 2,000 reports and flaws" {
   var roll =
     inspected(List.filled_by(2_000, i => stretch(i, i + 1)), List.filled(2_000, flaw(0, 1)))
   expect roll.inspect(stretch(2_000, 2_001)) fails :roll_is_full
-  expect roll.add_flaw(flaw(0, 1)) fails :roll_is_full
+  expect roll.add_flaw([flaw(0, 1)]) fails :roll_is_full
 }
 
-test "a flaw in waste needs room for all of its meters" {
+test "a flaw needs room for all of its meters, on the roll or in waste" {
   var roll = inspected([stretch(0, 500)], List.filled(1_999, flaw(0, 1)))
-  roll.remove(span(0, 500), stamp())
-  expect roll.add_flaw_after_cut([flaw(0, 100), flaw(100, 101)]) fails :roll_is_full
-  roll.add_flaw_after_cut([flaw(0, 100)])
-  expect roll.add_flaw_after_cut([flaw(0, 1)]) fails :roll_is_full
+  if each(false, true) { roll.remove(span(0, 500), stamp()) }
+  expect roll.add_flaw([flaw(0, 100), flaw(100, 101)]) fails :roll_is_full
+  roll.add_flaw([flaw(0, 100)])
+  expect roll.add_flaw([flaw(0, 1)]) fails :roll_is_full
 }
 
 // This allows 2 points in 10 meters of cloth that's a meter wide.
@@ -76,7 +76,7 @@ test "cuts come off the loose end, from inspected cloth, and add up" {
   _ = roll.cut_to(600)
   expect roll.remove(span(599, 700), stamp()) fails :already_cut
   expect roll.remove(span(601, 700), stamp()) fails :not_at_loose_end
-  expect roll.add_flaw(flaw(599, 601)) fails :already_cut
+  expect roll.add_flaw([flaw(599, 601)]) fails :already_cut
   roll.remove(span(600, 700), stamp())
   expect roll.balance() == Balance {
     measured_cm: 1_000,

@@ -44,7 +44,7 @@ pub fn ticket() -> Ticket {
 pub fn inspected(stretches: [Stretch], flaws: [Flaw] = []) -> Roll {
   var roll = Roll(ticket())
   for seen in stretches { roll.inspect(seen) }
-  for found in flaws { roll.add_flaw(found) }
+  for found in flaws { roll.add_flaw([found]) }
   roll
 }
 
@@ -107,7 +107,9 @@ pub fn DrawnRoll.build(self, scale: Int = 1) -> Roll {
 
   for drawn in @flaws {
     from_cm = drawn.at_cm * scale % roll.measured_cm
-    roll.add_flaw(flaw(from_cm, min(from_cm + drawn.length_cm, roll.measured_cm), drawn.points - 1))
+    roll.add_flaw([
+      flaw(from_cm, min(from_cm + drawn.length_cm, roll.measured_cm), drawn.points - 1),
+    ])
   }
 
   roll.end(roll.measured_cm)
@@ -205,7 +207,7 @@ pub fn draw_real_roll(edit rng: random.Rng, shades: [Str] = ["A", "B", "C"]) -> 
     var at_cm = from_cm + rng.below(most_apart_cm)
     while at_cm < to_cm {
       points = pick(edit rng, [0, 1, 1, 1, 1, 2, 4])
-      roll.add_flaw(flaw(at_cm, min(at_cm + pick(edit rng, [1, 3, 60]), to_cm), points))
+      roll.add_flaw([flaw(at_cm, min(at_cm + pick(edit rng, [1, 3, 60]), to_cm), points)])
       at_cm += rng.below(most_apart_cm)
     }
   }

@@ -68,8 +68,8 @@ fn State.score(self, sighting: Sighting, seen: Stamp) -> List<Flaw> {
   sighting.score(scores, version, seen)
 }
 
-// Adds a sighting in uncut cloth to the roll.
-fn State.add_sighting(self, edit roll: Roll, sighting: Sighting, seen: Stamp) {
+// Adds one of a report's flaws, which has to start in uncut cloth.
+fn State.add_reported_flaw(self, edit roll: Roll, sighting: Sighting, seen: Stamp) {
   claim succeeds == (@can_add(old roll, sighting) and old roll.cut_cm <= sighting.span.from_cm)
   claim roll.has_same_cut_cloth_as(old roll)
   claim if succeeds { @has_recorded(roll, sighting) }
@@ -77,16 +77,8 @@ fn State.add_sighting(self, edit roll: Roll, sighting: Sighting, seen: Stamp) {
 
   meters = @score(sighting, seen)
   proof meters_fit_as_whole(self, roll, sighting, meters)
-  for done, flaw in meters {
-    invariant roll.flaws == old roll.flaws + meters[..done]
-    invariant done == 0 or roll.flaws.size <= max_records
-    invariant every added in meters[..done] {
-      roll.cut_cm <= added.span.from_cm and added.span.to_cm <= roll.measured_cm
-    }
-
-    roll.add_flaw(flaw)
-  }
-
+  roll.check_uncut(meters[0].span)
+  roll.add_flaw(meters)
   proof added_is_recorded(self, old roll, roll, sighting)
 }
 
@@ -97,13 +89,9 @@ pub fn State.add_missed_flaw(self, edit roll: Roll, sighting: Sighting, seen: St
   claim roll.keeps_cut_cloth_of(old roll)
   claim roll.balance() == (old roll).balance()
 
-  if not roll.is_cut_but_unsold(sighting.span.from_cm) {
-    return @add_sighting(edit roll, sighting, seen)
-  }
-
   meters = @score(sighting, seen)
   proof meters_fit_as_whole(self, roll, sighting, meters)
-  roll.add_flaw_after_cut(meters)
+  roll.add_flaw(meters)
 }
 
 // Adds the next stretch to the roll, with the flaws that were seen as it was unwound.
@@ -128,7 +116,7 @@ pub fn State.add_report(self, edit roll: Roll, stretch: Stretch, sightings: [Sig
   }
 
   roll.inspect(stretch)
-  for sighting in sightings { @add_sighting(edit roll, sighting, stretch.seen) }
+  for sighting in sightings { @add_reported_flaw(edit roll, sighting, stretch.seen) }
 
   // This comes last, so that any other refusal of the report is the one that's given.
   if not sightings.all(sighting => sighting.span.overlaps(stretch.span)) {
