@@ -106,7 +106,7 @@ pub proof fn label_never_changes(
   cut_number: Int,
   terms: Terms,
 ) {
-  require earlier.cuts.is_prefix_of(later.cuts) and later.keeps_cut_cloth_of(earlier)
+  require earlier.cuts.is_prefix_of(later.cuts) and later.changes_only_unsold_cloth_of(earlier)
   require 1 <= cut_number <= earlier.cuts.size and earlier.cuts[cut_number - 1].piece is not none
 
   claim Label(id, later, cut_number, terms) == Label(id, earlier, cut_number, terms)

@@ -139,9 +139,9 @@ pub fn Roll.add_flaw(edit self, meters: [Flaw]) {
   require meters.size > 0
   claim succeeds == old @can_add(meters)
   claim if succeeds { @flaws == old @flaws + meters }
-  claim @keeps_cut_cloth_of(old self)
+  claim @changes_only_unsold_cloth_of(old self)
   claim if every flaw in meters { @cut_cm <= flaw.span.from_cm } {
-    @has_same_cut_cloth_as(old self)
+    @changes_only_uncut_cloth_of(old self)
   }
 
   // Both refuse just the same flaws. They only differ in which fault they give, if there are
@@ -229,7 +229,7 @@ fn Roll.nearest_rewind(self, at_cm: Position) -> Position {
 // report it again. A flaw that's parted at the loose end keeps its size and its points.
 pub fn Roll.rewind(edit self, at_cm: Position) {
   claim @cuts == old @cuts
-  claim @has_same_cut_cloth_as(old self)
+  claim @changes_only_uncut_cloth_of(old self)
   claim succeeds == old @can_rewind_to(at_cm)
   claim if fails { self == old self }
   claim if fails ThroughAFlaw(refused) { refused.nearest_cm == @nearest_rewind(at_cm) }
@@ -372,9 +372,10 @@ fn Roll.has_piece_in(self, span: Span) -> Bool {
   span.from_cm < @cut_cm and @cuts.any(cut => cut.piece is not none and cut.span.overlaps(span))
 }
 
-// Whether the cloth that had been cut from `earlier` still has all of its flaws, and its pieces
-// have no others, and the same fabric. A label is made from those, as well as from its cut.
-pub fn Roll.keeps_cut_cloth_of(self, earlier: Roll) -> Bool {
+// Whether the pieces that had been cut from `earlier` have the same flaws and fabric, which a label
+// is made from, as well as from its cut. Its waste and offcuts may have gained flaws, but have lost
+// none. Every change to a roll has to meet this.
+pub fn Roll.changes_only_unsold_cloth_of(self, earlier: Roll) -> Bool {
   if @ticket.fabric != earlier.ticket.fabric and earlier.cuts.any(cut => cut.piece is not none) {
     return false
   }
@@ -388,8 +389,9 @@ pub fn Roll.keeps_cut_cloth_of(self, earlier: Roll) -> Bool {
     and has[had.size..].all(added => not earlier.has_piece_in(added.span))
 }
 
-// Reports and rewinds do more than that, and leave the flaws of waste and offcuts alone too.
-pub spec fn Roll.has_same_cut_cloth_as(self, earlier: Roll) -> Bool {
+// Whether all the cloth that had been cut from `earlier` has the same flaws, even its waste and
+// offcuts, and the ticket is the same. Reports and rewinds meet this stricter rule.
+pub spec fn Roll.changes_only_uncut_cloth_of(self, earlier: Roll) -> Bool {
   cloth.flaws_before(@flaws, earlier.cut_cm) == cloth.flaws_before(earlier.flaws, earlier.cut_cm)
     and @ticket == earlier.ticket
 }

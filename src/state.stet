@@ -71,7 +71,7 @@ fn State.score(self, sighting: Sighting, seen: Stamp) -> List<Flaw> {
 // Adds one of a report's flaws, which has to start in uncut cloth.
 fn State.add_reported_flaw(self, edit roll: Roll, sighting: Sighting, seen: Stamp) {
   claim succeeds == (@can_add(old roll, sighting) and old roll.cut_cm <= sighting.span.from_cm)
-  claim roll.has_same_cut_cloth_as(old roll)
+  claim roll.changes_only_uncut_cloth_of(old roll)
   claim if succeeds { @has_recorded(roll, sighting) }
   claim if succeeds { @has_added(old roll, roll, sighting) }
 
@@ -86,7 +86,7 @@ fn State.add_reported_flaw(self, edit roll: Roll, sighting: Sighting, seen: Stam
 pub fn State.add_missed_flaw(self, edit roll: Roll, sighting: Sighting, seen: Stamp) {
   claim succeeds == @can_add(old roll, sighting)
   claim if succeeds { @has_added(old roll, roll, sighting) }
-  claim roll.keeps_cut_cloth_of(old roll)
+  claim roll.changes_only_unsold_cloth_of(old roll)
   claim roll.balance() == (old roll).balance()
 
   meters = @score(sighting, seen)
@@ -96,7 +96,7 @@ pub fn State.add_missed_flaw(self, edit roll: Roll, sighting: Sighting, seen: St
 
 // Adds the next stretch to the roll, with the flaws that were seen as it was unwound.
 pub fn State.add_report(self, edit roll: Roll, stretch: Stretch, sightings: [Sighting]) {
-  claim roll.has_same_cut_cloth_as(old roll)
+  claim roll.changes_only_uncut_cloth_of(old roll)
   claim if succeeds { roll.stretches == old roll.stretches + [stretch] }
   claim if succeeds {
     every sighting in sightings { @has_recorded(roll, sighting) }
@@ -246,7 +246,7 @@ pub State is saved_state.Stored {
 
     cloth_kept = rolls.all_changes(before.rolls, (_, old_roll, new_roll) => {
       was = old_roll else return true
-      new_roll is some(roll) and roll.keeps_cut_cloth_of(was)
+      new_roll is some(roll) and roll.changes_only_unsold_cloth_of(was)
     })
 
     keeps_cloth = tx.keeps_rule("cut cloth keeps its flaws, and a piece its label", cloth_kept)

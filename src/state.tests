@@ -113,7 +113,7 @@ test "waste and offcuts may gain flaws that touch no piece, but never lose or ch
   found = flaw(10, 20)
   earlier = cut_every_way([found])
   for added in [flaw(0, 1), flaw(90, 200), flaw(300, 301), flaw(399, 450)] {
-    expect cut_every_way([found, added]).keeps_cut_cloth_of(earlier)
+    expect cut_every_way([found, added]).changes_only_unsold_cloth_of(earlier)
   }
 
   unfair: [[Flaw]] = [
@@ -123,7 +123,9 @@ test "waste and offcuts may gain flaws that touch no piece, but never lose or ch
     [found, harmless_flaw(190, 201)],
     [found, flaw(0, 1), harmless_flaw(299, 301)],
   ]
-  for flaws in unfair { expect not cut_every_way(flaws).keeps_cut_cloth_of(earlier) }
+  for flaws in unfair {
+    expect not cut_every_way(flaws).changes_only_unsold_cloth_of(earlier)
+  }
 }
 
 test "an order keeps its terms and its pieces" {
