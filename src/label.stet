@@ -206,48 +206,81 @@ fn listed(flaws: [MarkedFlaw]) -> Text {
   flaws.map(flaw => "{flaw.kind} at {meters(flaw.from_cm)}").join(", ")
 }
 
-// A page to print.
-pub fn Label.html(self) -> Html {
-  shortfall = if @short_by_cm > 0 { " (short by {meters(@short_by_cm)})" } else { "" }
-  source = if @offcut is some(number) { ", from offcut {@roll}/{number}" } else { "" }
+// What's printed for a label or a tag. A row that's none is left out.
+data Sheet {
+  title: Text,
+  heading: Html,
+  order: Text? = none,
+  fabric: Text,
+  shade: Text,
+  length_cm: Int,
+  length_note: Text = "",
+  position: Span? = none,
+  width_cm: Int,
+  points: Int,
+  points_note: Text = "",
+  flaws: List<MarkedFlaw>,
+  cut_by: Text? = none,
+}
+
+fn row(name: Str, value: Html) -> Html { "  <tr><td>{name}</td><td>{value}</td></tr>\n" }
+
+fn Sheet.html(self) -> Html {
+  var rows = List<Html>()
+  if @order is some(order) { rows.push(row("Order", "<b>{order}</b>")) }
+  rows.push(row("Fabric", "<b>{@fabric}</b>"))
+  rows.push(row("Shade", "<b>{@shade}</b>"))
+  rows.push(row("Length", "<b>{meters(@length_cm)}</b>{@length_note}"))
+  if @position is some(span) {
+    rows.push(row("Position", "{span.from_cm} to {span.to_cm} cm"))
+  }
+
+  rows.push(row("Width", "<b>{@width_cm} cm</b>"))
+  rows.push(row("Points", "<b>{@points}</b>{@points_note}"))
+  rows.push(row("Flaws", "{listed(@flaws)}"))
+  if @cut_by is some(cut_by) { rows.push(row("Cut by", "{cut_by}")) }
   """
     <!doctype html>
     <meta charset="utf-8">
-    <title>{@roll}/{@cut_number}</title>
+    <title>{@title}</title>
     <body style="font: 12pt sans-serif; width: 90mm; padding: 4mm; border: 1px solid">
-    <h1 style="margin: 0">{@roll}/{@cut_number}</h1>
-    <h2 dir="auto" style="margin: 2mm 0">{@buyer}</h2>
+    <h1 style="margin: 0">{@title}</h1>
+    {@heading}
     <table>
-      <tr><td>Order</td><td><b>{@order}</b></td></tr>
-      <tr><td>Fabric</td><td><b>{@fabric}</b></td></tr>
-      <tr><td>Shade</td><td><b>{@shade}</b></td></tr>
-      <tr><td>Length</td><td><b>{meters(@length_cm)}</b>{shortfall}</td></tr>
-      <tr><td>Width</td><td><b>{@width_cm} cm</b></td></tr>
-      <tr><td>Points</td><td><b>{@points}</b> ({@points_per_100_m2.text()} per 100 m²)</td></tr>
-      <tr><td>Flaws</td><td>{listed(@flaws)}</td></tr>
-      <tr><td>Cut by</td><td>{@made.by}{source}</td></tr>
-    </table>
+    {rows}</table>
     </body>
     """
 }
 
+// A page to print.
+pub fn Label.html(self) -> Html {
+  source = if @offcut is some(number) { ", from offcut {@roll}/{number}" } else { "" }
+  Sheet {
+    title: "{@roll}/{@cut_number}",
+    heading: "<h2 dir=\"auto\" style=\"margin: 2mm 0\">{@buyer}</h2>",
+    order: @order,
+    fabric: @fabric,
+    shade: @shade,
+    length_cm: @length_cm,
+    length_note: if @short_by_cm > 0 { " (short by {meters(@short_by_cm)})" } else { "" },
+    width_cm: @width_cm,
+    points: @points,
+    points_note: " ({@points_per_100_m2.text()} per 100 m²)",
+    flaws: @flaws,
+    cut_by: "{@made.by}{source}",
+  }.html()
+}
+
 pub fn Tag.html(self) -> Html {
-  """
-    <!doctype html>
-    <meta charset="utf-8">
-    <title>{@roll}/{@cut_number}</title>
-    <body style="font: 12pt sans-serif; width: 90mm; padding: 4mm; border: 1px solid">
-    <h1 style="margin: 0">{@roll}/{@cut_number}</h1>
-    <h2 style="margin: 2mm 0">OFFCUT</h2>
-    <table>
-      <tr><td>Fabric</td><td><b>{@fabric}</b></td></tr>
-      <tr><td>Shade</td><td><b>{@shade}</b></td></tr>
-      <tr><td>Length</td><td><b>{meters(@length_cm)}</b></td></tr>
-      <tr><td>Position</td><td>{@span.from_cm} to {@span.to_cm} cm</td></tr>
-      <tr><td>Width</td><td><b>{@width_cm} cm</b></td></tr>
-      <tr><td>Points</td><td><b>{@points}</b></td></tr>
-      <tr><td>Flaws</td><td>{listed(@flaws)}</td></tr>
-    </table>
-    </body>
-    """
+  Sheet {
+    title: "{@roll}/{@cut_number}",
+    heading: `<h2 style="margin: 2mm 0">OFFCUT</h2>`,
+    fabric: @fabric,
+    shade: @shade,
+    length_cm: @length_cm,
+    position: @span,
+    width_cm: @width_cm,
+    points: @points,
+    flaws: @flaws,
+  }.html()
 }
