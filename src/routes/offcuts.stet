@@ -4,7 +4,6 @@ import format { Flat }
 import json { Json }
 import server/http { Created, Reply, Request, Response, SignedIn }
 import server/verbs { Verbs }
-import /src/access
 import /src/advice
 import /src/label { Tag }
 import /src/order { Order }
@@ -12,6 +11,7 @@ import /src/roll { Roll }
 import /src/state { database }
 import /src/units { Code, Span }
 import ./paging { Page, Paging }
+import ./rolls
 
 pub fn add_routes(edit router: http.Router<Text>) {
   router.write("POST /rolls/:id/offcuts", set_aside)
@@ -21,13 +21,16 @@ pub fn add_routes(edit router: http.Router<Text>) {
 data NewOffcut is Json { span: Flat<Span> }
 
 fn set_aside(caller: SignedIn<Text>, request: Request, id: Str, new: NewOffcut) -> Response {
-  database.write(request, caller, (state, tx) => {
-    var roll = error.found(state.rolls.get(id))
-    roll.set_aside(new.span.value, access.stamp(tx)) catch refused { fail refused.to_error() }
-    tag = label.tag(id, roll, roll.cuts.size) else panic("it has just been set aside")
-    state.rolls.put(id, roll)
-    Created(tag).respond()
-  })
+  rolls.change_and_reply(
+    caller,
+    request,
+    id,
+    (roll, _, made) => roll.set_aside(new.span.value, made),
+    roll => {
+      tag = label.tag(id, roll, roll.cuts.size) else panic("it has just been set aside")
+      Created(tag).respond()
+    },
+  )
 }
 
 data Filter is http.Query { fabric: Code?, order: Text? }
@@ -60,13 +63,13 @@ fn list(_: SignedIn<Text>, request: Request, paging: Paging, filter: Filter) -> 
   database.read(request, state => {
     var order: Order? = none
     if filter.order is some(id) { order = error.found(state.orders.get(id)) }
-    rolls = match filter.fabric else order?.terms.fabric {
+    shelved = match filter.fabric else order?.terms.fabric {
       some(fabric) => state.rolls.all_with_key(it => it.shelved_in_fabric, fabric)
       none => state.rolls.all_by(it => it.shelved)
     }
 
     var items = List<Listed>()
-    for row in rolls.from(start?.0 else "") {
+    for row in shelved.from(start?.0 else "") {
       (id, roll) = (row.key(), row.value())
       for cut_number in 1..=roll.cuts.size {
         if start is some((first_id, first)) and id == first_id and cut_number < first { continue }

@@ -43,6 +43,17 @@ pub fn change_roll(
   id: Str,
   change: pure fn(edit Roll, State, Stamp) fails Refusal | ThroughAFlaw,
 ) -> Response {
+  change_and_reply(caller, request, id, change, roll => http.json_of(200, summary(id, roll)))
+}
+
+// Edits one roll in a transaction. `reply` is given the roll as it then is.
+pub fn change_and_reply(
+  caller: SignedIn<Text>,
+  request: Request,
+  id: Str,
+  change: pure fn(edit Roll, State, Stamp) fails Refusal | ThroughAFlaw,
+  reply: pure fn(Roll) -> Response,
+) -> Response {
   database.write(request, caller, (state, tx) => {
     var roll = error.found(state.rolls.get(id))
     change(edit roll, state, access.stamp(tx)) catch failure {
@@ -52,7 +63,7 @@ pub fn change_roll(
       }
     }
 
-    response = http.json_of(200, summary(id, roll))
+    response = reply(roll)
     state.rolls.put(id, roll)
     response
   })
