@@ -1,23 +1,22 @@
 // A service that follows an inspector along a roll of cloth, and says where to cut it.
 //
-// What must never happen, and what stops it:
-// - A roll doesn't add up, or cloth is cut twice or uninspected. `Roll`'s claims rule those out.
-// - A piece is too flawed or too narrow for its buyer. So do they.
-// - An order gets mixed shades, or pieces that it didn't agree to. `Order`'s claims rule that out.
-// - A reported flaw is dropped, gets the wrong points, or misses its report's stretch. See the
-//   claims of `State.add_report`.
-// - A missed flaw is recorded twice, changes the balance, or is left off a tag or the claim. See
-//   the claims of `State.add_missed_flaw`, `label.tag` and `Evidence.new`.
-// - A refused request leaves part of its change behind. Each is one transaction of the store.
-// - A rewind parts a flaw, away from the loose end, so that it counts twice. See `Roll.rewind`.
-// - A cut is lost, or its label changes. See `State.rules` and `label_never_changes`.
-// - A roll and an order disagree about a piece. Every change is proved to keep `State.is_valid`.
-// - Some of an offcut is lost or cut twice. See `offcut_is_accounted_for`. A piece from one is
-//   among its roll's cuts, so all of the above covers it too.
-// - The advice is refused, scraps more than it sells, in one plan or along a roll, or scraps a
-//   length that's worth keeping, cloth that's within its ticket or a piece that's wanted.
-//   stock.stet and the planner see to that, and it's only tested, in planner.tests and
-//   advice.tests.
+// What must never happen, and what stops it. The numbers are those of the rules in NOTES.md.
+// - 1. A roll doesn't add up, or a missed flaw changes its balance. See the claims of `Roll`,
+//   `Roll.balance` and `State.add_missed_flaw`.
+// - 2. Cloth is cut twice or uninspected, or some of an offcut is lost. See `Roll`'s claims and
+//   `offcut_is_accounted_for`.
+// - 3. A piece is too flawed or too narrow, or an order gets mixed shades or pieces that it didn't
+//   agree to. `Roll`'s and `Order`'s claims rule those out, for a piece from an offcut too. For a
+//   cut that's lost or a label that changes, see `State.rules` and `label_never_changes`.
+// - 4. A roll and an order disagree about a piece. Every change is proved to keep `State.is_valid`.
+// - 5. A flaw is dropped, counted twice, given the wrong points, or left off a tag or the claim.
+//   See the claims of `State.add_report`, `State.add_missed_flaw`, `Roll.rewind`, `label.tag` and
+//   `Evidence.new`.
+// - 6. A flaw misses its report's stretch. See the claims of `State.add_report`.
+// - 7 to 10. The advice is refused, scraps more than it sells, or scraps a length that's worth
+//   keeping, cloth that's within its ticket or a piece that's wanted. stock.stet and the stages in
+//   planner.stet see to that. It's only tested, in advice_rules.tests.
+// - 11. A refused request leaves part of its change behind. Each is one transaction of the store.
 
 import cores
 import settings

@@ -65,11 +65,11 @@ fn Survey.find_long_runs(edit self) {
     if span.length() < shortest_cm { continue }
     var before = Gap {}
     if @long_runs.last() is some(last) {
-      between = @removal(last.span.to_cm, span.from_cm)
+      removed = @removal(last.span.to_cm, span.from_cm)
       before = Gap {
-        scrapped_cm: last.before.scrapped_cm + between.scrapped_cm,
+        scrapped_cm: last.before.scrapped_cm + removed.scrapped_cm,
         set_aside_cm: last.before.set_aside_cm + last.span.length(),
-        cuts: last.before.cuts + 1 + between.cuts,
+        cuts: last.before.cuts + 1 + removed.cuts,
       }
     }
 
