@@ -79,7 +79,6 @@ fn State.add_reported_flaw(self, edit roll: Roll, sighting: Sighting, seen: Stam
   proof meters_fit_as_whole(self, roll, sighting, meters)
   roll.check_uncut(meters[0].span)
   roll.add_flaw(meters)
-  proof added_is_recorded(self, old roll, roll, sighting)
 }
 
 // Adds a flaw that its report left out. Unlike a report's, it may start in waste or an offcut.

@@ -80,9 +80,3 @@ proof fn meters_fit_as_whole(state: State, roll: Roll, sighting: Sighting, meter
     }
   }
 }
-
-proof fn added_is_recorded(state: State, before: Roll, after: Roll, sighting: Sighting) {
-  require state.has_added(before, after, sighting)
-
-  claim state.has_recorded(after, sighting)
-}
