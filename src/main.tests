@@ -1,5 +1,6 @@
 // The scenes that try the whole server at once. Each feature's own are in scenes/, and the helpers
 // are in scenes/shop.tests.
+import json
 import server/access_test { Customer }
 import server/request_search
 import server/scenarios { kill, start }
@@ -93,13 +94,19 @@ fn set_up_shift(name: Str) -> Customer {
   _ = add_roll(clerk, "{id}-4")
   _ = add_roll(clerk, "{id}-5")
   _ = report(inspector, stretch(0, 1_000), roll: "{id}-4")
+
+  // The search can't guess a password, so it needs a change of one to repeat.
+  password = "{name}_inspector password"
+  change = json.object().put("old_password", password).put("password", password).finish()
+  expect inspector.post("/password", change).status() == 200
+  returned = log_in("{name}_inspector")
   Customer {
-    people: [log_in("omar"), clerk, inspector],
+    people: [log_in("omar"), clerk, returned],
     refused: [
       (clerk, "/staff/*"),
-      (inspector, "/staff/*"),
-      (inspector, "POST /orders/*"),
-      (inspector, "PUT /*"),
+      (returned, "/staff/*"),
+      (returned, "POST /orders/*"),
+      (returned, "PUT /*"),
     ],
   }
 }
